@@ -1,0 +1,15 @@
+# Notes
+
+## Open questions
+- **In what sense does the error grow slowly?** SPEC.md doesn't say how an error is measured. We bound each item's error relative to the size of the whole result, and that bound grows as log n at every length. We also bound the size of all the errors together. That grows as log n too, except where Bluestein's algorithm is used: there the worst case has a factor of √n, which we know no way to remove without a second, more precise float type.
+- **Is 0 a length?** We refuse it, and a shape with no axes too, since the inverse would divide by 0 and the real forms need a last axis.
+
+## Rules that must always hold
+1. A transform gives me what the direct sum would, within the stated error, for any shape and any float type.
+2. The inverse gives me my input back, within the stated error.
+3. The real forms and the convolutions give me what their direct sums would, within their stated errors.
+4. No length is slow: a prime takes n log n time too.
+5. Data that doesn't fit my plan is refused, and never padded or cut short. Data that fits is never refused.
+6. Using a plan doesn't change it, so the same data always gets the same answer.
+
+## Other rules

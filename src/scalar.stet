@@ -1,0 +1,51 @@
+// What the package needs of a float type.
+
+// Each function's result has to be as accurate as its comment says, where u is `unit_roundoff()`.
+// The package can't check that, and its error bounds rest on it.
+pub trait Scalar: Copy + Owned {
+  // The largest relative error of one operation: 2^-p for a type that rounds to the nearest of p
+  // bits. If that's too small for an F64, give `F64.smallest_normal()`.
+  unit_roundoff() -> F64 uses nothing
+
+  // These have a relative error of at most u.
+  from_int(n: Int) -> Self uses nothing
+  plus(self, other: Self) -> Self uses nothing
+  minus(self, other: Self) -> Self uses nothing
+  times(self, other: Self) -> Self uses nothing
+  over(self, other: Self) -> Self uses nothing
+
+  // This is exact.
+  negated(self) -> Self uses nothing
+
+  // These are within 2u of the true value. They're only given angles from 0 to 4 radians.
+  sin(self) -> Self uses nothing
+  cos(self) -> Self uses nothing
+}
+
+pub F64 is Scalar {
+  fn unit_roundoff() -> F64 { F64.epsilon() / 2.0 }
+  fn from_int(n: Int) -> F64 { F64(n) }
+  fn plus(self, other: F64) -> F64 { self + other }
+  fn minus(self, other: F64) -> F64 { self - other }
+  fn times(self, other: F64) -> F64 { self * other }
+  fn over(self, other: F64) -> F64 { self / other }
+  fn negated(self) -> F64 { -self }
+  fn sin(self) -> F64 { F64.sin(self) }
+  fn cos(self) -> F64 { F64.cos(self) }
+}
+
+pub F32 is Scalar {
+  fn unit_roundoff() -> F64 { F64(F32.epsilon()) / 2.0 }
+  fn from_int(n: Int) -> F32 { F32(n) }
+  fn plus(self, other: F32) -> F32 { self + other }
+  fn minus(self, other: F32) -> F32 { self - other }
+  fn times(self, other: F32) -> F32 { self * other }
+  fn over(self, other: F32) -> F32 { self / other }
+  fn negated(self) -> F32 { -self }
+  fn sin(self) -> F32 { F32.sin(self) }
+  fn cos(self) -> F32 { F32.cos(self) }
+}
+
+pub fn ratio<T: Scalar>(numerator: Int, denominator: Int) -> T {
+  T.from_int(numerator).over(T.from_int(denominator))
+}

@@ -1,0 +1,74 @@
+// The shapes of arrays, and the test that data fits one.
+
+// No list can hold more items than this.
+pub const max_size = 1 << 48
+
+pub type Length = Int where 1 <= it <= max_size
+
+// The length of each axis of an array that's stored row by row, so the last index changes fastest.
+pub type Shape { pub readonly lengths: List<Length>, pub readonly size: Length }
+  where lengths.size > 0
+  claim @size == product(@lengths)
+
+pub type BadShape = no_axes | empty_axis(Int) | too_large
+
+BadShape is Shown {
+  fn text(self) -> Text {
+    match self {
+      :no_axes => "a shape needs at least one axis"
+      :empty_axis(axis) => "the length of axis {axis} is less than 1"
+      :too_large => "the shape has more items than a list can hold"
+    }
+  }
+}
+
+// Data that doesn't fit its plan.
+pub data WrongSize { expected: Int, found: Int }
+
+WrongSize is Shown {
+  fn text(self) -> Text {
+    "the plan is for {@expected} items, but the data has {@found}"
+  }
+}
+
+pub fn Shape.new(lengths: [Int]) -> Shape fails BadShape {
+  claim succeeds == is_shape(lengths)
+  claim if succeeds { result.lengths == lengths }
+
+  if lengths.is_empty() { fail :no_axes }
+  if lengths.find_where(length => length < 1) is some(axis) { fail :empty_axis(axis) }
+
+  var size: Length = 1
+  for axis, length in lengths {
+    invariant size == product(lengths[..axis])
+
+    proof product_only_grows(lengths, axis + 1)
+    size = Length.of(size.checked_mul(length) else fail :too_large) else fail :too_large
+  }
+
+  Shape { lengths: lengths.map(length => Length(length)), size }
+}
+
+pub fn Shape.check(self, size: Size) fails WrongSize {
+  claim succeeds == (size == @size)
+
+  if size != @size { fail WrongSize { expected: @size, found: size } }
+}
+
+pub spec fn product(lengths: [Int]) -> Int {
+  last = lengths.last() else return 1
+  product(lengths[..lengths.size - 1]) * last
+}
+
+pub spec fn is_shape(lengths: [Int]) -> Bool {
+  lengths.size > 0 and (every length in lengths { length >= 1 }) and product(lengths) <= max_size
+}
+
+proof fn product_only_grows(lengths: [Int], count: Int) {
+  require 0 <= count <= lengths.size, every length in lengths { length >= 1 }
+  claim 1 <= product(lengths[..count]) <= product(lengths)
+
+  if lengths.size > 0 {
+    product_only_grows(lengths[..lengths.size - 1], min(count, lengths.size - 1))
+  }
+}

@@ -5,14 +5,11 @@ import ./scalar { Scalar, ratio }
 // The unit circle, in a float type.
 pub type Circle<T: Scalar> { pi: T }
 
-// A float type needn't supply pi, since x + sin(x) converges on it, cubing its error each time.
+// A float type needn't supply pi, since x + sin(x) converges on it. Each step cubes the error, so
+// six take it below any roundoff that a type can state.
 pub fn Circle.new() -> Circle<T> {
-  var pi = T.from_int(3), error = 0.15
-  while error > T.unit_roundoff() / 16.0 {
-    pi = pi.plus(pi.sin())
-    error = error * error * error / 6.0
-  }
-
+  var pi = T.from_int(3)
+  for _ in 0..6 { pi = pi.plus(pi.sin()) }
   Circle { pi }
 }
 

@@ -1,0 +1,95 @@
+// The slow, plain definitions that the package is compared with, in twice an F64's precision.
+import random
+import /src/complex { Complex }
+import /src/scalar { Scalar, ratio }
+import ./floats { Exact, Measured, Precise, distance, exact, exact_root }
+
+pub fn size_of(lengths: [Int]) -> Int {
+  var size = 1
+  for length in lengths { size *= length }
+  size
+}
+
+// The indexes of each item of an array, in the order in which the items are stored.
+pub fn all_indexes(lengths: [Int]) -> List<List<Int>> {
+  var found: List<List<Int>> = [[]]
+  for length in lengths {
+    found = found.flat_map(start => List.filled_by(length, last => start + [last]))
+  }
+
+  found
+}
+
+// X[k] = the sum of x[j] exp(-2πi (j₁k₁/n₁ + j₂k₂/n₂ + …)).
+pub fn direct_sum<T: Measured>(lengths: [Int], signal: [Complex<T>]) -> List<Exact> {
+  size = size_of(lengths)
+  roots = List.filled_by(size, k => exact_root(k, size))
+  indexes = all_indexes(lengths)
+  indexes.map(k => {
+    var sum = Exact.zero()
+    for at, j in indexes {
+      var turn = 0
+      for axis, length in lengths { turn += j[axis] * k[axis] * (size / length) }
+      sum = sum.plus(exact(signal[at]).times(roots[turn % size]))
+    }
+
+    sum
+  })
+}
+
+pub fn real_noise<T: Scalar>(size: Size, seed: Int) -> List<T> {
+  var rng = random.new(seed)
+  List.filled_by(size, _ => ratio<T>(rng.between(-10_000, 10_000), 9973))
+}
+
+pub fn noise<T: Scalar>(size: Size, seed: Int) -> List<Complex<T>> {
+  parts = real_noise<T>(2 * size, seed)
+  List.filled_by(size, at => Complex(parts[2 * at], parts[2 * at + 1]))
+}
+
+// The square root of the sum of the squares.
+pub fn norm(values: [Exact]) -> F64 { values.sum(z => z.magnitude_squared().high).sqrt() }
+
+// The largest item's error and the norm of all the errors, each relative to the expected norm.
+pub data Errors { per_item: F64, overall: F64 }
+
+pub fn errors<T: Measured>(found: [Complex<T>], expected: [Exact]) -> Errors {
+  if found.size != expected.size { panic("{found.size} items, and not {expected.size}") }
+  distances = List.filled_by(found.size, at => distance(found[at], expected[at]))
+  if distances.all(gap => gap == 0.0) { return Errors { per_item: 0.0, overall: 0.0 } }
+
+  var largest = 0.0
+  for gap in distances { largest = max(largest, gap) }
+  Errors {
+    per_item: largest / norm(expected),
+    overall: distances.sum(gap => gap * gap).sqrt() / norm(expected),
+  }
+}
+
+fn whole(re: Int, im: Int) -> Exact { Complex(Precise.from_int(re), Precise.from_int(im)) }
+
+test "the direct sum gives the textbook's answers" {
+  ramp = [whole(1, 0), whole(2, 0), whole(3, 0), whole(4, 0)]
+  expect errors(direct_sum([4], ramp), [
+    whole(10, 0),
+    whole(-2, 2),
+    whole(-2, 0),
+    whole(-2, -2),
+  ]).overall < 1e-29
+  expect errors(direct_sum([2, 2], ramp), [
+    whole(10, 0),
+    whole(-2, 0),
+    whole(-4, 0),
+    whole(0, 0),
+  ]).overall < 1e-29
+}
+
+test "errors are measured against the whole of what's expected" {
+  found = errors([whole(3, 0), whole(0, 14)], [whole(6, 0), whole(0, 8)])
+  expect found.per_item == 0.6 and found.overall.is_near((0.45).sqrt(), 1e-15)
+}
+
+test "a NaN is never taken for a small error" {
+  found = errors([Complex(F64.nan(), 0.0), Complex(1.0, 0.0)], [whole(1, 0), whole(1, 0)])
+  expect found.per_item.is_nan() and found.overall.is_nan()
+}

@@ -1,0 +1,168 @@
+// The outer transform. A sweep is one step of Stockham's algorithm, with a radix of up to a
+// thousand or so. It copies a few lines at a time into a tile that stays in the cache, has the
+// kernel transform them, and copies them out. So a million points only go through memory twice.
+import ./circle { Circle }
+import ./complex { Complex }
+import ./factors { balanced_groups }
+import ./kernel { Kernel }
+import ./lanes { Lanes, lane_count }
+import ./scalar { Scalar }
+
+// The kernel length to aim for at most. A tile of F64s is then 128 KB.
+const cached_length = 1024
+
+// Below this, a second sweep costs more than leaving lanes idle does.
+const min_split_length = 16
+
+// One axis of an array of `size` items. Neighbors along it are `width` items apart.
+pub data Axis { length: Size, width: Size, size: Size }
+
+// Splits each transform along an axis into `kernel.length` shorter ones, of length `rest`.
+pub type Sweep<T: Scalar> {
+  pub readonly kernel: Kernel<T>,
+  rest: Size,
+  width: Size,
+  twiddles: List<Complex<T>>,  // For each of the kernel's outputs, a factor for each position.
+}
+
+// Returns sweeps that take these radices out of the axis. If they're all of its factors, that
+// transforms it.
+pub fn sweeps_for<T: Scalar>(axis: Axis, radices: [Int], circle: Circle<T>) -> List<Sweep<T>> {
+  var sweeps = List<Sweep<T>>(), span = axis.length, width = axis.width
+  for group in balanced_groups(radices, sweep_count(radices, axis.size)) {
+    kernel = Kernel.new(group, circle)
+    rest = span / kernel.length
+    twiddles = List.filled_by(
+      if rest == 1 { 0 } else { span },
+      k => circle.root((k / rest) * (k % rest), span),
+    )
+    sweeps.push(Sweep { kernel, rest, width, twiddles })
+    span = rest
+    width *= kernel.length
+  }
+
+  sweeps
+}
+
+// Uses as few sweeps as the cache allows, but splits a lone line so that its parts fill the lanes.
+fn sweep_count(radices: [Int], size: Size) -> Size {
+  var length = 1
+  for radix in radices { length *= radix }
+  if length > cached_length {
+    return (length - 1).bit_width().ceil_div((cached_length - 1).bit_width())
+  }
+
+  if length >= min_split_length and size / length < lane_count { 2 } else { 1 }
+}
+
+// `spare` is working space, which starts empty and can be passed on to the next sweep.
+pub fn Sweep.run(self, edit items: List<Complex<T>>, edit spare: List<Complex<T>>) {
+  require spare.is_empty() or spare.size == items.size
+  claim items.size == old items.size
+
+  length = @kernel.length
+  line_count = items.size / length
+  if @rest > 1 { spare.grow_to(items.size, Complex.zero()) }
+
+  var tile = List.filled(length, Lanes<T>.filled(Complex.zero())), spare_tile = copy tile
+  var cursor = Cursor {}
+  for first in 0..line_count by lane_count {
+    lines = @next_lines(edit cursor, min(lane_count, line_count - first))
+    gather(items, lines.from, @rest * @width, edit tile)
+    @kernel.run(edit tile, edit spare_tile)
+    if @rest == 1 {
+      // The last step puts each line back where it was.
+      scatter(tile, lines.to, @width, edit items)
+    } else {
+      gather(@twiddles, lines.position, @rest, edit spare_tile)
+      multiply(edit tile, spare_tile)
+      scatter(tile, lines.to, @width, edit spare)
+    }
+  }
+
+  if @rest > 1 { swap(edit items, edit spare) }
+}
+
+type Offsets = [Size; lane_count]
+
+// Where each lane's line is read from and written to, and which twiddle factors it takes.
+data Lines { from: Offsets, to: Offsets, position: Offsets }
+
+// The next line. Counting up saves the divisions that would find these from the line's number.
+data Cursor { block_start: Size = 0, position: Size = 0, column: Size = 0 }
+
+// If there are fewer lines than lanes, the last line is repeated, and so is written more than once.
+fn Sweep.next_lines(self, edit cursor: Cursor, count: Int) -> Lines {
+  var lines = Lines { from: [0; lane_count], to: [0; lane_count], position: [0; lane_count] }
+  for lane in 0..lane_count {
+    start = cursor.block_start + cursor.column
+    lines.from[lane] = start + cursor.position * @width
+    lines.to[lane] = start + cursor.position * @width * @kernel.length
+    lines.position[lane] = cursor.position
+    if lane + 1 < count or count == lane_count { @advance(edit cursor) }
+  }
+
+  lines
+}
+
+inline fn Sweep.advance(self, edit cursor: Cursor) {
+  cursor.column += 1
+  if cursor.column < @width { return }
+  cursor.column = 0
+  cursor.position += 1
+  if cursor.position < @rest { return }
+  cursor.position = 0
+  cursor.block_start += @kernel.length * @rest * @width
+}
+
+inline fn are_adjacent(starts: Offsets) -> Bool {
+  for lane in 1..lane_count {
+    if starts[lane] != starts[0] + lane { return false }
+  }
+
+  true
+}
+
+simd fn gather<T: Scalar>(items: [Complex<T>], starts: Offsets, step: Size, edit tile: [Lanes<T>]) {
+  if are_adjacent(starts) {
+    for k in 0..tile.size {
+      start = starts[0] + k * step
+      row = items[start..start + lane_count]
+      tile[k] = Lanes.filled_by(lane => row[lane])
+    }
+  } else {
+    for k in 0..tile.size {
+      offset = k * step
+      tile[k] = Lanes.filled_by(lane => items[starts[lane] + offset])
+    }
+  }
+}
+
+simd fn scatter<T: Scalar>(
+  tile: [Lanes<T>],
+  starts: Offsets,
+  step: Size,
+  edit items: [Complex<T>],
+) {
+  if are_adjacent(starts) {
+    for k, lanes in tile {
+      start = starts[0] + k * step
+      edit row = items[start..start + lane_count]
+      for lane in 0..lane_count { row[lane] = lanes.at(lane) }
+    }
+  } else {
+    for k, lanes in tile {
+      offset = k * step
+      for lane in 0..lane_count { items[starts[lane] + offset] = lanes.at(lane) }
+    }
+  }
+}
+
+simd fn multiply<T: Scalar>(edit tile: [Lanes<T>], factors: [Lanes<T>]) {
+  require factors.size == tile.size
+
+  for k, factor in factors {
+    lanes = tile[k]
+    tile[k] = Lanes.filled_by(lane => lanes.at(lane).times(factor.at(lane)))
+  }
+}

@@ -1,4 +1,4 @@
-import /tests/direct { direct_sum, errors, noise }
+import /tests/direct { largest_line_error, noise }
 import ./factors { factor }
 
 // Transforms the middle axis of a 3-D array, and returns the error of its worst line.
@@ -6,17 +6,7 @@ fn largest_error(blocks: Size, length: Size, width: Size, sweeps: [Sweep<F64>]) 
   signal = noise<F64>(blocks * length * width, 1)
   var items = copy signal, spare = List<Complex<F64>>()
   for sweep in sweeps { sweep.run(edit items, edit spare) }
-
-  var largest = 0.0
-  for block in 0..blocks {
-    for column in 0..width {
-      line = List.filled_by(length, k => (block * length + k) * width + column)
-      expected = direct_sum([length], line.map(at => signal[at]))
-      largest = max(largest, errors(line.map(at => items[at]), expected).overall)
-    }
-  }
-
-  largest
+  largest_line_error(signal, items, length, width)
 }
 
 test "sweeps transform an axis, however its lines fall into lanes" {

@@ -66,6 +66,25 @@ pub fn errors<T: Measured>(found: [Complex<T>], expected: [Exact]) -> Errors {
   }
 }
 
+// The error of the worst line, after a transform along one axis whose neighbors are `width` apart.
+pub fn largest_line_error(
+  signal: [Complex<F64>],
+  found: [Complex<F64>],
+  length: Size,
+  width: Size,
+) -> F64 {
+  var largest = 0.0
+  for block in 0..signal.size / (length * width) {
+    for column in 0..width {
+      line = List.filled_by(length, k => (block * length + k) * width + column)
+      expected = direct_sum([length], line.map(at => signal[at]))
+      largest = max(largest, errors(line.map(at => found[at]), expected).overall)
+    }
+  }
+
+  largest
+}
+
 fn whole(re: Int, im: Int) -> Exact { Complex(Precise.from_int(re), Precise.from_int(im)) }
 
 test "the direct sum gives the textbook's answers" {

@@ -3,7 +3,12 @@
 pub module
 
 import ./src/complex
+import ./src/plan
 import ./src/scalar
+import ./src/shape
 
 pub trait Scalar = scalar.Scalar
 pub type Complex<T: Scalar> = complex.Complex<T>
+pub type Plan<T: Scalar> = plan.Plan<T>
+pub type BadShape = shape.BadShape
+pub type WrongSize = shape.WrongSize

@@ -1,0 +1,87 @@
+// Plans for transforms of complex data.
+import ./bluestein { Bluestein }
+import ./circle { Circle }
+import ./complex { Complex }
+import ./factors { factor }
+import ./scalar { Scalar, ratio }
+import ./shape { BadShape, Shape, WrongSize, is_shape, product }
+import ./sweep { Axis, Sweep, sweeps_for }
+
+// All that can be worked out ahead for one shape. Using a plan never changes it.
+pub type Plan<T: Scalar> { shape: Shape, steps: List<Step<T>> }
+
+type Step<T: Scalar> = sweep(Sweep<T>) | bluestein(Bluestein<T>)
+
+// Takes the length of each axis, such as `[samples]` or `[rows, columns]`.
+pub fn Plan.new(lengths: [Int]) -> Plan<T> fails BadShape {
+  claim succeeds == is_shape(lengths)
+  claim if succeeds {
+    result.lengths() == lengths and result.size() == product(lengths)
+  }
+
+  shape = Shape(lengths)
+  Plan { steps: steps_for(shape, Circle<T>.new()), shape }
+}
+
+// Each axis has its small factors swept out, and Bluestein's algorithm does what's left of it.
+fn steps_for<T: Scalar>(shape: Shape, circle: Circle<T>) -> List<Step<T>> {
+  var steps = List<Step<T>>(), width: Size = shape.size
+  for length in shape.lengths {
+    width /= length
+    factors = factor(length)
+    for sweep in take sweeps_for(
+      Axis { length, width, size: shape.size },
+      factors.radices,
+      circle,
+    ) {
+      steps.push(:sweep(sweep))
+    }
+
+    if factors.rest > 1 {
+      steps.push(:bluestein(Bluestein.new(factors.rest, width * (length / factors.rest), circle)))
+    }
+  }
+
+  steps
+}
+
+pub fn Plan.lengths(self) -> [Int] { @shape.lengths }
+
+// How many items a signal has, and so does its spectrum.
+pub fn Plan.size(self) -> Size { @shape.size }
+
+// Returns X[k] = Σ x[j] exp(-2πi jk/n), along every axis. The signal's memory is reused if the
+// caller has no more use for it.
+pub fn Plan.forward(self, take signal: List<Complex<T>>) -> List<Complex<T>> fails WrongSize {
+  claim succeeds == (old signal.size == @size())
+  claim if succeeds { result.size == @size() }
+
+  @shape.check(signal.size)
+  @run(edit signal)
+  signal
+}
+
+// Returns x[j] = Σ X[k] exp(2πi jk/n) / n, along every axis, which undoes `forward`.
+pub fn Plan.inverse(self, take spectrum: List<Complex<T>>) -> List<Complex<T>> fails WrongSize {
+  claim succeeds == (old spectrum.size == @size())
+  claim if succeeds { result.size == @size() }
+
+  @shape.check(spectrum.size)
+  for edit z in spectrum { z = z.conjugate() }
+  @run(edit spectrum)
+  scale = ratio<T>(1, @size())
+  for edit z in spectrum { z = z.conjugate().scaled(scale) }
+  spectrum
+}
+
+fn Plan.run(self, edit items: List<Complex<T>>) {
+  claim items.size == old items.size
+
+  var spare = List<Complex<T>>()
+  for step in @steps {
+    match step {
+      :sweep(sweep) => sweep.run(edit items, edit spare)
+      :bluestein(bluestein) => bluestein.run(edit items)
+    }
+  }
+}

@@ -2,6 +2,7 @@
 
 pub module
 
+import ./src/bounds
 import ./src/complex
 import ./src/plan
 import ./src/scalar
@@ -10,5 +11,6 @@ import ./src/shape
 pub trait Scalar = scalar.Scalar
 pub type Complex<T: Scalar> = complex.Complex<T>
 pub type Plan<T: Scalar> = plan.Plan<T>
+pub type ErrorBound = bounds.ErrorBound
 pub type BadShape = shape.BadShape
 pub type WrongSize = shape.WrongSize

@@ -1,5 +1,6 @@
 // Plans for transforms of complex data.
 import ./bluestein { Bluestein }
+import ./bounds { ErrorBound, Roundings, bluestein_error, scaling_error, sweep_error }
 import ./circle { Circle }
 import ./complex { Complex }
 import ./factors { factor }
@@ -72,6 +73,22 @@ pub fn Plan.inverse(self, take spectrum: List<Complex<T>>) -> List<Complex<T>> f
   scale = ratio<T>(1, @size())
   for edit z in spectrum { z = z.conjugate().scaled(scale) }
   spectrum
+}
+
+// Holds for `forward` and for `inverse`. One after the other, they restore the input within twice
+// this.
+pub fn Plan.error_bound(self) -> ErrorBound { @roundings().bound<T>() }
+
+internal fn Plan.roundings(self) -> Roundings {
+  var total = Roundings(scaling_error)
+  for step in @steps {
+    total = total.plus(match step {
+      :sweep(sweep) => Roundings(sweep_error(sweep))
+      :bluestein(bluestein) => bluestein_error(bluestein)
+    })
+  }
+
+  total
 }
 
 fn Plan.run(self, edit items: List<Complex<T>>) {

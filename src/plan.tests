@@ -1,5 +1,6 @@
-import /tests/direct { direct_sum, errors, noise }
-import /tests/floats { exact }
+import /tests/direct { direct_inverse, direct_sum, errors, noise }
+import /tests/floats { Coarse, Measured, Precise, exact }
+import /tests/signals { Signal, SmallShape }
 
 test "the sign, the scaling and the layout" {
   ramp = [1.0, 2.0, 3.0, 4.0].map(x => Complex.from_real(x))
@@ -57,4 +58,54 @@ test "a plan and its copy give the same answer, whatever they were used for befo
   first = plan.forward(signal)
   _ = plan.inverse(List.filled(plan.size(), Complex(F64.nan(), F64.infinity())))
   expect plan.forward(signal) == first and (copy plan).forward(signal) == first
+}
+
+fn keeps_bound<T: Measured>(lengths: [Int], kind: Signal, seed: u16) -> Bool {
+  plan = Plan<T>.new(lengths)
+  bound = plan.error_bound()
+  signal = kind.samples<T>(plan.size(), seed)
+  errors(plan.forward(signal), direct_sum(lengths, signal)).are_within(bound)
+    and errors(plan.inverse(signal), direct_inverse(lengths, signal)).are_within(bound)
+    and errors(plan.inverse(plan.forward(signal)), signal.map(z => exact(z))).are_within(bound, 2.0)
+}
+
+test "F64s keep the stated bound" (shape: SmallShape, kind: Signal, seed: u16) {
+  expect keeps_bound<F64>(shape.lengths(), kind, seed)
+}
+
+test "F32s keep the stated bound" (shape: SmallShape, kind: Signal, seed: u16) {
+  expect keeps_bound<F32>(shape.lengths(), kind, seed)
+}
+
+test "a type with more precision gets all of it" (shape: SmallShape, kind: Signal, seed: u16) {
+  expect keeps_bound<Precise>(shape.lengths(), kind, seed)
+}
+
+test "a type whose errors all lean one way keeps the stated bound" (
+  shape: SmallShape,
+  kind: Signal,
+  seed: u16,
+) {
+  expect keeps_bound<Coarse>(shape.lengths(), kind, seed)
+}
+
+test "the hardest signals keep the stated bound in Bluestein's algorithm" {
+  expect keeps_bound<Coarse>([each(67, 127, 134)], each(Signal.all), 5)
+}
+
+fn roundings(lengths: [Int]) -> Roundings { Plan<F32>.new(lengths).roundings() }
+
+test "the bound grows as log n, by the factors in README.md" {
+  for size in List.filled_by(300, k => k + 1) + [1009, 4096, 67 * 67, 61 * 61, 10_007, 32_771] {
+    Roundings { per_item, overall } = roundings([size])
+    factors = factor(size)
+    per_bit = if factors.rest > 1 { 330.0 } else if size.count_ones() == 1 { 12.0 } else { 55.0 }
+    expect per_item <= per_bit * F64(size).log2() + 4.0
+    expect if factors.rest > 1 { overall > per_item } else { overall == per_item }
+  }
+}
+
+test "the axes' bounds add up" {
+  expect roundings([4]) == Roundings(17.0)
+  expect roundings([4, 2, 16]) == Roundings(17.0 + 12.0 + 26.0)
 }

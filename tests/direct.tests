@@ -1,5 +1,6 @@
 // The slow, plain definitions that the package is compared with, in twice an F64's precision.
 import random
+import /src/bounds { ErrorBound }
 import /src/complex { Complex }
 import /src/scalar { Scalar, ratio }
 import ./floats { Exact, Measured, Precise, distance, exact, exact_root }
@@ -37,6 +38,12 @@ pub fn direct_sum<T: Measured>(lengths: [Int], signal: [Complex<T>]) -> List<Exa
   })
 }
 
+// The same with the opposite sign, over the number of items.
+pub fn direct_inverse<T: Measured>(lengths: [Int], spectrum: [Complex<T>]) -> List<Exact> {
+  scale = Precise.from_int(1).over(Precise.from_int(spectrum.size))
+  direct_sum(lengths, spectrum.map(z => z.conjugate())).map(z => z.conjugate().scaled(scale))
+}
+
 pub fn real_noise<T: Scalar>(size: Size, seed: Int) -> List<T> {
   var rng = random.new(seed)
   List.filled_by(size, _ => ratio<T>(rng.between(-10_000, 10_000), 9973))
@@ -64,6 +71,10 @@ pub fn errors<T: Measured>(found: [Complex<T>], expected: [Exact]) -> Errors {
     per_item: largest / norm(expected),
     overall: distances.sum(gap => gap * gap).sqrt() / norm(expected),
   }
+}
+
+pub fn Errors.are_within(self, bound: ErrorBound, times: F64 = 1.0) -> Bool {
+  bound.overall < 0.1 and @per_item <= times * bound.per_item and @overall <= times * bound.overall
 }
 
 // The error of the worst line, after a transform along one axis whose neighbors are `width` apart.

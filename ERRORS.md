@@ -1,0 +1,34 @@
+# Where the error bounds come from
+This is the argument behind src/bounds.stet. It was made by hand, and no machine has checked it.
+
+u is the float type's unit roundoff, ‖x‖ is the square root of the sum of x's squared magnitudes, and ‖x‖₁ is the sum of its magnitudes. We assume what `Scalar` asks of the type, and that nothing overflows or underflows. Errors are counted to first order, in units of u, until "Errors of errors".
+
+## Roots of unity: 8
+π is within 1.7u, relatively, and the angle takes four more roundings. It's at most π/4, so it's off by at most 4.5u. The sine and cosine add 2u each, which is 2.9u as a distance.
+
+A complex product is within 2√2 u, which we count as 3. So multiplying by a root costs 11.
+
+## Passes
+A pass is a multiple of a unitary map. So it keeps the errors that came before it at the same size relative to the whole signal, and the passes' errors add up, over all the axes. Each pass costs 11 for its twiddle factors, and this for its butterflies:
+
+| Radix | Cost | Why |
+|-|-|-|
+| 2 | 1 | One addition |
+| 4 | 2 | Two in a row |
+| An odd p = 2h + 1 | √p (h + 10) + 1 | Each term has a root's 8, a sum of two inputs, a product and h additions. By Cauchy-Schwarz, the terms' magnitudes add up to √p‖x‖ at most, which is the norm of all p outputs. One last addition joins the cosines and the sines |
+
+Call the total ε. Then the errors' norm is at most εu times the result's. Each input reaches each output by one path, so it's also true that no output is off by more than εu‖x‖₁. The inverse's scaling adds 4, which is counted in every plan.
+
+## Bluestein's algorithm
+Let r be its length, which is at least 67, and ε the cost of one padded transform.
+
+A sum of r terms of the chirp, at any frequency, is at most 3.5√r. The phase steps are 1/r of a turn apart, so at most 2δr + 1 of them are within δ of a whole turn. The others form two runs, each of which adds up to 2/πδ at most, by the Kusmin-Landau inequality. The best δ gives 3.2√r + 2. The filter is made of two such sums, so it's nowhere more than 7 times the transform's own gain of √r.
+
+**Running it** takes two transforms and a product with the scaled filter, whose errors can each be magnified by that 7, and two products with the chirp. That's 7(2ε + 7) + 22.
+
+**The filter** has an error d of its own, since it's a transform of 2r rounded roots. If m is the padded length, ‖d‖ ≤ (ε + 8)u √(2rm), and no item of d is over (ε + 8)u 2r.
+- By the second of those, d adds 2√r (ε + 8) to `overall`. This is the one term that doesn't grow as a logarithm. It needs nearly all the roundings to line up at one frequency, and the signal's energy to be there too.
+- By the first and Cauchy-Schwarz, d adds only √2 (ε + 8) to any one item. An item of a round trip is the error's product with a row of the inverse, which is a chirp by the time that it meets d, so there it's 3.5 times that. `per_item` counts the larger figure.
+
+## Errors of errors
+Let s be either first-order bound, times u, and w the overall one. An error that passes through a further inexact step is magnified by at most 1 plus that step's overall bound, so all orders together stay under s / (1 - w). We report s / (1 - 2w), so that a round trip, whose s and w are doubled, is within twice what's reported. If 2w reaches 1, the bound is infinite.

@@ -1,0 +1,64 @@
+// Worst-case errors. ERRORS.md derives each of these numbers.
+import ./bluestein { Bluestein }
+import ./scalar { Scalar }
+import ./sweep { Sweep }
+
+// How far a result can be from the exact one. Both are fractions of the exact result's norm, which
+// is the square root of the sum of its items' squared magnitudes.
+pub data ErrorBound {
+  per_item: F64,  // For any one item's error.
+  overall: F64,   // For the norm of all the items' errors.
+}
+
+// The same two bounds to first order, as multiples of the unit roundoff.
+pub data Roundings { per_item: F64, overall: F64 }
+
+pub const root_error = 8.0
+pub const product_error = 3.0
+
+// For working out 1/n and multiplying by it.
+pub const scaling_error = 4.0
+
+// For multiplying by a root of unity.
+const twiddle_error = root_error + product_error
+
+// No sum of n terms of a chirp of length n, at any frequency, is more than this times √n.
+const chirp_peak = 3.5
+
+pub fn Roundings.new(count: F64) -> Roundings { Roundings { per_item: count, overall: count } }
+
+pub fn Roundings.plus(self, other: Roundings) -> Roundings {
+  Roundings { per_item: @per_item + other.per_item, overall: @overall + other.overall }
+}
+
+// Allows for the errors of errors, by enough that a round trip is within twice the result. If the
+// type is too coarse to promise anything, the bounds are infinite.
+pub fn Roundings.bound<T: Scalar>(self) -> ErrorBound {
+  margin = 1.0 - 2.0 * @overall * T.unit_roundoff()
+  unit = if margin > 0.0 { T.unit_roundoff() / margin } else { F64.infinity() }
+  ErrorBound { per_item: @per_item * unit, overall: @overall * unit }
+}
+
+fn butterfly_error(radix: Size) -> F64 {
+  match radix {
+    2 => 1.0
+    4 => 2.0
+    else => F64(radix).sqrt() * (root_error + F64(radix / 2 + 2)) + 1.0
+  }
+}
+
+// A kernel's last pass has no twiddle factors, and its sweep's take their place in the count.
+pub fn sweep_error<T: Scalar>(sweep: Sweep<T>) -> F64 {
+  sweep.kernel.passes.sum(pass => butterfly_error(pass.radix) + twiddle_error)
+}
+
+pub fn bluestein_error<T: Scalar>(bluestein: Bluestein<T>) -> Roundings {
+  transform = bluestein.sweeps.sum(sweep => sweep_error(sweep))
+  running =
+    2.0 * chirp_peak * (2.0 * transform + product_error + scaling_error) + 2.0 * twiddle_error
+  filter = transform + root_error
+  Roundings {
+    per_item: running + (2.0).sqrt() * chirp_peak * filter,
+    overall: running + 2.0 * F64(bluestein.length).sqrt() * filter,
+  }
+}

@@ -22,13 +22,18 @@ Call the total ε. Then the errors' norm is at most εu times the result's. Each
 ## Bluestein's algorithm
 Let r be its length, which is at least 67, and ε the cost of one padded transform.
 
-A sum of r terms of the chirp, at any frequency, is at most 3.5√r. The phase steps are 1/r of a turn apart, so at most 2δr + 1 of them are within δ of a whole turn. The others form two runs, each of which adds up to 2/πδ at most, by the Kusmin-Landau inequality. The best δ gives 3.2√r + 2. The filter is made of two such sums, so it's nowhere more than 7 times the transform's own gain of √r.
+A sum of up to r terms of the chirp, at any frequency, is at most 3.5√r. The phase steps are 1/r of a turn apart, so at most 2δr + 1 of them are within δ of a whole turn. The others form two runs, each of which adds up to 2/πδ at most, by the Kusmin-Landau inequality. The best δ gives 3.2√r + 2. The filter is made of two such sums, so it's nowhere more than 7 times the transform's own gain of √r.
 
 **Running it** takes two transforms and a product with the scaled filter, whose errors can each be magnified by that 7, and two products with the chirp. That's 7(2ε + 7) + 22.
 
 **The filter** has an error d of its own, since it's a transform of 2r rounded roots. If m is the padded length, ‖d‖ ≤ (ε + 8)u √(2rm), and no item of d is over (ε + 8)u 2r.
 - By the second of those, d adds 2√r (ε + 8) to `overall`. This is the one term that doesn't grow as a logarithm. It needs nearly all the roundings to line up at one frequency, and the signal's energy to be there too.
 - By the first and Cauchy-Schwarz, d adds only √2 (ε + 8) to any one item. An item of a round trip is the error's product with a row of the inverse, which is a chirp by the time that it meets d, so there it's 3.5 times that. `per_item` counts the larger figure.
+
+## Real forms
+Packing or unpacking a spectrum is a multiple of a unitary map too. It costs 1 for a sum, 11 for a twiddle factor, 1 for another sum and 4 for halving, and the inverse's averaging of columns 0 and n/2 costs 5 more. That's 22.
+
+The total is then doubled. The compact spectrum's norm can be √2 times smaller than the full one's, and on the way back, an error in it counts again for its mirror image.
 
 ## Errors of errors
 Let s be either first-order bound, times u, and w the overall one. An error that passes through a further inexact step is magnified by at most 1 plus that step's overall bound, so all orders together stay under s / (1 - w). We report s / (1 - 2w), so that a round trip, whose s and w are doubled, is within twice what's reported. If 2w reaches 1, the bound is infinite.

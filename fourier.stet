@@ -5,12 +5,14 @@ pub module
 import ./src/bounds
 import ./src/complex
 import ./src/plan
+import ./src/real_plan
 import ./src/scalar
 import ./src/shape
 
 pub trait Scalar = scalar.Scalar
 pub type Complex<T: Scalar> = complex.Complex<T>
 pub type Plan<T: Scalar> = plan.Plan<T>
+pub type RealPlan<T: Scalar> = real_plan.RealPlan<T>
 pub type ErrorBound = bounds.ErrorBound
 pub type BadShape = shape.BadShape
 pub type WrongSize = shape.WrongSize

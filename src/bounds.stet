@@ -19,6 +19,9 @@ pub const product_error = 3.0
 // For working out 1/n and multiplying by it.
 pub const scaling_error = 4.0
 
+// For turning a real signal's spectrum into that of its packed samples, or back.
+const packing_error = 22.0
+
 // For multiplying by a root of unity.
 const twiddle_error = root_error + product_error
 
@@ -61,4 +64,10 @@ pub fn bluestein_error<T: Scalar>(bluestein: Bluestein<T>) -> Roundings {
     per_item: running + (2.0).sqrt() * chirp_peak * filter,
     overall: running + 2.0 * F64(bluestein.length).sqrt() * filter,
   }
+}
+
+// Each item of a compact spectrum stands for up to two of the full one's.
+pub fn real_error(inner: Roundings) -> Roundings {
+  total = inner.plus(Roundings(packing_error))
+  total.plus(total)
 }

@@ -9,7 +9,7 @@ import ./shape { BadShape, Shape, WrongSize, is_shape, product }
 import ./sweep { Axis, Sweep, sweeps_for }
 
 // All that can be worked out ahead for one shape. Using a plan never changes it.
-pub type Plan<T: Scalar> { shape: Shape, steps: List<Step<T>> }
+pub type Plan<T: Scalar> { internal shape: Shape, steps: List<Step<T>> }
 
 type Step<T: Scalar> = sweep(Sweep<T>) | bluestein(Bluestein<T>)
 
@@ -20,7 +20,10 @@ pub fn Plan.new(lengths: [Int]) -> Plan<T> fails BadShape {
     result.lengths() == lengths and result.size() == product(lengths)
   }
 
-  shape = Shape(lengths)
+  Plan.for_shape(Shape(lengths))
+}
+
+internal fn Plan.for_shape(take shape: Shape) -> Plan<T> {
   Plan { steps: steps_for(shape, Circle<T>.new()), shape }
 }
 
@@ -58,7 +61,7 @@ pub fn Plan.forward(self, take signal: List<Complex<T>>) -> List<Complex<T>> fai
   claim if succeeds { result.size == @size() }
 
   @shape.check(signal.size)
-  @run(edit signal)
+  @run_forward(edit signal)
   signal
 }
 
@@ -68,10 +71,7 @@ pub fn Plan.inverse(self, take spectrum: List<Complex<T>>) -> List<Complex<T>> f
   claim if succeeds { result.size == @size() }
 
   @shape.check(spectrum.size)
-  for edit z in spectrum { z = z.conjugate() }
-  @run(edit spectrum)
-  scale = ratio<T>(1, @size())
-  for edit z in spectrum { z = z.conjugate().scaled(scale) }
+  @run_inverse(edit spectrum)
   spectrum
 }
 
@@ -91,7 +91,19 @@ internal fn Plan.roundings(self) -> Roundings {
   total
 }
 
-fn Plan.run(self, edit items: List<Complex<T>>) {
+// A transform between two conjugations is an inverse transform.
+internal fn Plan.run_inverse(self, edit items: List<Complex<T>>) {
+  require items.size == @size()
+  claim items.size == old items.size
+
+  for edit z in items { z = z.conjugate() }
+  @run_forward(edit items)
+  scale = ratio<T>(1, @size())
+  for edit z in items { z = z.conjugate().scaled(scale) }
+}
+
+internal fn Plan.run_forward(self, edit items: List<Complex<T>>) {
+  require items.size == @size()
   claim items.size == old items.size
 
   var spare = List<Complex<T>>()

@@ -55,6 +55,19 @@ pub fn Shape.check(self, size: Size) fails WrongSize {
   if size != @size { fail WrongSize { expected: @size, found: size } }
 }
 
+// The length of the last axis.
+pub fn Shape.columns(self) -> Length { @lengths[@lengths.size - 1] }
+
+// The same shape, with a shorter last axis.
+pub fn Shape.narrowed(self, columns: Length) -> Shape {
+  require columns <= @columns()
+  claim result.lengths == @lengths[..@lengths.size - 1] + [columns]
+
+  var lengths = copy @lengths[..@lengths.size - 1]
+  lengths.push(columns)
+  Shape { lengths, size: @size / @columns() * columns }
+}
+
 pub spec fn product(lengths: [Int]) -> Int {
   last = lengths.last() else return 1
   product(lengths[..lengths.size - 1]) * last

@@ -44,6 +44,10 @@ pub fn direct_inverse<T: Measured>(lengths: [Int], spectrum: [Complex<T>]) -> Li
   direct_sum(lengths, spectrum.map(z => z.conjugate())).map(z => z.conjugate().scaled(scale))
 }
 
+pub fn as_complex<T: Scalar>(samples: [T]) -> List<Complex<T>> {
+  samples.map(x => Complex.from_real(x))
+}
+
 pub fn real_noise<T: Scalar>(size: Size, seed: Int) -> List<T> {
   var rng = random.new(seed)
   List.filled_by(size, _ => ratio<T>(rng.between(-10_000, 10_000), 9973))

@@ -1,0 +1,86 @@
+import /tests/direct {
+  all_indexes, as_complex, direct_inverse, direct_sum, errors, noise, real_noise,
+}
+import /tests/floats { Coarse, Exact, Measured, Precise, exact }
+import /tests/signals { Signal, SmallShape }
+
+test "only the columns up to n/2 are kept" {
+  plan = RealPlan<F64>.new([4])
+  spectrum = [Complex(10.0, 0.0), Complex(-2.0, 2.0), Complex(-2.0, 0.0)]
+  expect plan.forward([1.0, 2.0, 3.0, 4.0]) == spectrum
+  expect plan.inverse(spectrum) == [1.0, 2.0, 3.0, 4.0]
+  expect RealPlan<F64>.new([3, each(6, 7)]).spectrum_lengths() == [3, 4]
+}
+
+fn direct_compact<T: Measured>(lengths: [Int], signal: [T]) -> List<Exact> {
+  n = lengths[lengths.size - 1]
+  direct_sum(lengths, as_complex(signal)).chunks(n).list().flat_map(row => copy row[..=n / 2])
+}
+
+// Each kept item counts twice, unless its mirror image is in its own column. Then the real part is
+// taken.
+fn direct_real_inverse<T: Measured>(lengths: [Int], spectrum: [Complex<T>]) -> List<Exact> {
+  n = lengths[lengths.size - 1]
+  var full = List<Exact>()
+  for row in spectrum.chunks(n / 2 + 1) {
+    for k, z in row {
+      full.push(exact(z).scaled(Precise.from_int(if 2 * k % n == 0 { 1 } else { 2 })))
+    }
+
+    full.grow_by(n - row.size, Exact.zero())
+  }
+
+  as_complex(direct_inverse(lengths, full).map(z => z.re))
+}
+
+// This is far tighter than the stated bound. No real signal has the noise as its spectrum.
+fn is_accurate(lengths: [Int]) -> Bool {
+  plan = RealPlan<F64>.new(lengths)
+  signal = real_noise<F64>(plan.size(), 5)
+  spectrum = noise<F64>(plan.spectrum_size(), 6)
+  errors(plan.forward(signal), direct_compact(lengths, signal)).overall < 1e-15
+    and errors(as_complex(plan.inverse(spectrum)), direct_real_inverse(lengths, spectrum)).overall
+      < 1e-15
+}
+
+test "every short length gives the direct sums" {
+  for length in 1..=70 { expect is_accurate([length]) }
+}
+
+test "so do longer ones" { expect is_accurate([each(127, 128, 2 * 67, 3 * 67, 4 * 67)]) }
+
+test "so do arrays of several axes, odd and even" {
+  expect is_accurate([each(1, 2, 5), each(1, 2, 3, 8)])
+  expect is_accurate([3, 4, each(5, 6)]) and is_accurate([67, 2])
+}
+
+fn keeps_bound<T: Measured>(lengths: [Int], kind: Signal, seed: u16) -> Bool {
+  plan = RealPlan<T>.new(lengths)
+  bound = plan.error_bound()
+  signal = kind.real_samples<T>(plan.size(), seed)
+  spectrum = kind.samples<T>(plan.spectrum_size(), seed)
+  restored = as_complex(plan.inverse(plan.forward(signal)))
+  errors(plan.forward(signal), direct_compact(lengths, signal)).are_within(bound)
+    and errors(as_complex(plan.inverse(spectrum)), direct_real_inverse(lengths, spectrum))
+      .are_within(bound)
+    and errors(restored, as_complex(signal).map(z => exact(z))).are_within(bound, 2.0)
+}
+
+test "the built-in floats keep the stated bound" (shape: SmallShape, kind: Signal, seed: u16) {
+  expect keeps_bound<F64>(shape.lengths(), kind, seed)
+  expect keeps_bound<F32>(shape.lengths(), kind, seed)
+}
+
+test "a user's floats keep the stated bound" (shape: SmallShape, kind: Signal, seed: u16) {
+  expect keeps_bound<Precise>(shape.lengths(), kind, seed)
+  expect keeps_bound<Coarse>(shape.lengths(), kind, seed)
+}
+
+expect RealPlan<F64>.new([8]).roundings() == Roundings(2.0 * (17.0 + 22.0))
+
+test "data that doesn't fit is refused" {
+  plan = RealPlan<F64>.new([2, 6])
+  expect plan.forward(real_noise<F64>(each(0, 8, 11, 13), 1)) fails WrongSize { expected: 12, .. }
+  expect plan.inverse(noise<F64>(each(6, 12), 1)) fails WrongSize { expected: 8, .. }
+  expect RealPlan<F64>.new([]) fails :no_axes
+}

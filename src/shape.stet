@@ -10,7 +10,7 @@ pub type Shape { pub readonly lengths: List<Length>, pub readonly size: Length }
   where lengths.size > 0
   claim @size == product(@lengths)
 
-pub type BadShape = no_axes | empty_axis(Int) | too_large
+pub type BadShape = no_axes | empty_axis(Int) | too_large | different_axes
 
 BadShape is Shown {
   fn text(self) -> Text {
@@ -18,6 +18,7 @@ BadShape is Shown {
       :no_axes => "a shape needs at least one axis"
       :empty_axis(axis) => "the length of axis {axis} is less than 1"
       :too_large => "the shape has more items than a list can hold"
+      :different_axes => "the signal and the kernel have different numbers of axes"
     }
   }
 }

@@ -35,5 +35,10 @@ Packing or unpacking a spectrum is a multiple of a unitary map too. It costs 1 f
 
 The total is then doubled. The compact spectrum's norm can be √2 times smaller than the full one's, and on the way back, an error in it counts again for its mirror image.
 
+## Convolution
+The padded shape never needs Bluestein's algorithm. Let it have N items, and let ε be its plan's total, real or complex. For inputs a and b, the product C of their spectra has ‖C‖₁ ≤ N‖a‖‖b‖, and by Cauchy-Schwarz the magnitudes of its errors add up to (2ε + 3)u times that. The inverse divides both by N, and adds εu‖C‖₁/N to each item. So no item is off by more than (3ε + 3)u ‖a‖‖b‖.
+
+A circular convolution wraps each padded axis, which adds up t of those items, where t doubles for each such axis. That costs t(3ε + 3 + t).
+
 ## Errors of errors
 Let s be either first-order bound, times u, and w the overall one. An error that passes through a further inexact step is magnified by at most 1 plus that step's overall bound, so all orders together stay under s / (1 - w). We report s / (1 - 2w), so that a round trip, whose s and w are doubled, is within twice what's reported. If 2w reaches 1, the bound is infinite.

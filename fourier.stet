@@ -4,6 +4,7 @@ pub module
 
 import ./src/bounds
 import ./src/complex
+import ./src/convolution
 import ./src/plan
 import ./src/real_plan
 import ./src/scalar
@@ -13,6 +14,8 @@ pub trait Scalar = scalar.Scalar
 pub type Complex<T: Scalar> = complex.Complex<T>
 pub type Plan<T: Scalar> = plan.Plan<T>
 pub type RealPlan<T: Scalar> = real_plan.RealPlan<T>
+pub type Convolution<T: Scalar> = convolution.Convolution<T>
+pub type RealConvolution<T: Scalar> = convolution.RealConvolution<T>
 pub type ErrorBound = bounds.ErrorBound
 pub type BadShape = shape.BadShape
 pub type WrongSize = shape.WrongSize

@@ -71,3 +71,8 @@ pub fn real_error(inner: Roundings) -> Roundings {
   total = inner.plus(Roundings(packing_error))
   total.plus(total)
 }
+
+// For three transforms and a product, with `terms` of the results added up for each output.
+pub fn convolution_error<T: Scalar>(transform: Roundings, terms: Int) -> F64 {
+  Roundings(F64(terms) * (3.0 * transform.overall + product_error + F64(terms))).bound<T>().per_item
+}

@@ -44,6 +44,27 @@ pub fn direct_inverse<T: Measured>(lengths: [Int], spectrum: [Complex<T>]) -> Li
   direct_sum(lengths, spectrum.map(z => z.conjugate())).map(z => z.conjugate().scaled(scale))
 }
 
+// Adds signal[i] kernel[j] to output[i + j], wrapping around along any axis where that doesn't fit.
+pub fn direct_convolution(
+  signal_lengths: [Int],
+  signal: [Exact],
+  kernel_lengths: [Int],
+  kernel: [Exact],
+  lengths: [Int],
+) -> List<Exact> {
+  var output = List.filled(size_of(lengths), Exact.zero())
+  kernel_indexes = all_indexes(kernel_lengths)
+  for signal_at, i in all_indexes(signal_lengths) {
+    for kernel_at, j in kernel_indexes {
+      var at = 0
+      for axis, length in lengths { at = at * length + (i[axis] + j[axis]) % length }
+      output[at] = output[at].plus(signal[signal_at].times(kernel[kernel_at]))
+    }
+  }
+
+  output
+}
+
 pub fn as_complex<T: Scalar>(samples: [T]) -> List<Complex<T>> {
   samples.map(x => Complex.from_real(x))
 }

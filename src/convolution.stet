@@ -1,0 +1,115 @@
+// Plans for convolutions, which multiply two spectra.
+import ./bounds { convolution_error }
+import ./complex { Complex }
+import ./padding { Padding, is_full_size }
+import ./plan { Plan }
+import ./real_plan { RealPlan }
+import ./scalar { Scalar }
+import ./shape { BadShape, WrongSize, product }
+
+// Convolves complex data: output[k] = Σ signal[j] kernel[k - j].
+pub type Convolution<T: Scalar> { padding: Padding, plan: Plan<T> }
+  claim @plan.size() == @padding.padded.size
+
+// The output has every overlap, so along each axis its length is the inputs' sum, less 1.
+pub fn Convolution.linear(signal_lengths: [Int], kernel_lengths: [Int]) -> Convolution<T>
+    fails BadShape {
+  claim if succeeds {
+    result.takes(product(signal_lengths), product(kernel_lengths))
+  }
+
+  claim if succeeds {
+    is_full_size(result.output_lengths(), signal_lengths, kernel_lengths)
+  }
+
+  Convolution.for_padding(Padding.linear(signal_lengths, kernel_lengths))
+}
+
+// The inputs and the output all have one shape, and k - j wraps around.
+pub fn Convolution.circular(lengths: [Int]) -> Convolution<T> fails BadShape {
+  claim if succeeds { result.takes(product(lengths), product(lengths)) }
+  claim if succeeds { result.output_lengths() == lengths }
+
+  Convolution.for_padding(Padding.circular(lengths))
+}
+
+fn Convolution.for_padding(take padding: Padding) -> Convolution<T> {
+  Convolution { plan: Plan<T>.for_shape(padding.padded), padding }
+}
+
+pub spec fn Convolution.takes(self, signal_size: Int, kernel_size: Int) -> Bool {
+  signal_size == @padding.signal.size and kernel_size == @padding.kernel.size
+}
+
+pub fn Convolution.output_lengths(self) -> [Int] { @padding.output.lengths }
+
+pub fn Convolution.apply(self, signal: [Complex<T>], kernel: [Complex<T>]) -> List<Complex<T>>
+    fails WrongSize {
+  claim succeeds == @takes(signal.size, kernel.size)
+  claim if succeeds { result.size == product(@output_lengths()) }
+
+  zero = Complex<T>.zero()
+  var spectrum = @plan.forward(@padding.pad(@padding.signal, signal, zero))
+  multiply(edit spectrum, @plan.forward(@padding.pad(@padding.kernel, kernel, zero)))
+  @padding.unpad(@plan.inverse(spectrum), zero, (a, b) => a.plus(b))
+}
+
+// No item of the output is off by more than this, times the signal's norm, times the kernel's.
+pub fn Convolution.error_bound(self) -> F64 {
+  convolution_error<T>(@plan.roundings(), @padding.max_terms())
+}
+
+// The same for real data, in about half the time and memory.
+pub type RealConvolution<T: Scalar> { padding: Padding, plan: RealPlan<T> }
+  claim @plan.size() == @padding.padded.size
+
+pub fn RealConvolution.linear(signal_lengths: [Int], kernel_lengths: [Int]) -> RealConvolution<T>
+    fails BadShape {
+  claim if succeeds {
+    result.takes(product(signal_lengths), product(kernel_lengths))
+  }
+
+  claim if succeeds {
+    is_full_size(result.output_lengths(), signal_lengths, kernel_lengths)
+  }
+
+  RealConvolution.for_padding(Padding.linear(signal_lengths, kernel_lengths))
+}
+
+pub fn RealConvolution.circular(lengths: [Int]) -> RealConvolution<T> fails BadShape {
+  claim if succeeds { result.takes(product(lengths), product(lengths)) }
+  claim if succeeds { result.output_lengths() == lengths }
+
+  RealConvolution.for_padding(Padding.circular(lengths))
+}
+
+fn RealConvolution.for_padding(take padding: Padding) -> RealConvolution<T> fails BadShape {
+  RealConvolution { plan: RealPlan<T>.new(padding.padded.lengths), padding }
+}
+
+pub spec fn RealConvolution.takes(self, signal_size: Int, kernel_size: Int) -> Bool {
+  signal_size == @padding.signal.size and kernel_size == @padding.kernel.size
+}
+
+pub fn RealConvolution.output_lengths(self) -> [Int] { @padding.output.lengths }
+
+pub fn RealConvolution.apply(self, signal: [T], kernel: [T]) -> List<T> fails WrongSize {
+  claim succeeds == @takes(signal.size, kernel.size)
+  claim if succeeds { result.size == product(@output_lengths()) }
+
+  zero = T.from_int(0)
+  var spectrum = @plan.forward(@padding.pad(@padding.signal, signal, zero))
+  multiply(edit spectrum, @plan.forward(@padding.pad(@padding.kernel, kernel, zero)))
+  @padding.unpad(@plan.inverse(spectrum), zero, (a, b) => a.plus(b))
+}
+
+// No item of the output is off by more than this, times the signal's norm, times the kernel's.
+pub fn RealConvolution.error_bound(self) -> F64 {
+  convolution_error<T>(@plan.roundings(), @padding.max_terms())
+}
+
+fn multiply<T: Scalar>(edit spectrum: [Complex<T>], gains: [Complex<T>]) {
+  require gains.size == spectrum.size
+
+  for k, gain in gains { spectrum[k] = spectrum[k].times(gain) }
+}

@@ -1,0 +1,144 @@
+import /tests/direct { as_complex, direct_convolution, noise, norm, real_noise, size_of }
+import /tests/floats { Coarse, Measured, Precise, distance, exact }
+import /tests/signals { Long, Short, Signal, SmallShape, Tiny }
+
+fn rounded(values: [F64]) -> List<F64> { values.map(x => x.round_to(9)) }
+
+test "a linear convolution multiplies polynomials" {
+  plan = RealConvolution<F64>.linear([3], [2])
+  expect plan.output_lengths() == [4]
+  expect rounded(plan.apply([1.0, 2.0, 3.0], [4.0, 5.0])) == [4.0, 13.0, 22.0, 15.0]
+}
+
+test "a circular convolution with an impulse is a rotation" {
+  plan = RealConvolution<F64>.circular([3])
+  expect rounded(plan.apply([1.0, 2.0, 3.0], [0.0, 1.0, 0.0])) == [3.0, 1.0, 2.0]
+}
+
+test "neither input is conjugated" {
+  i = Complex(0.0, 1.0)
+  expect Convolution<F64>.linear([1], [1]).apply([i], [i]) == [Complex(-1.0, 0.0)]
+}
+
+data Problem { signal: List<Int>, kernel: List<Int>, is_circular: Bool = false }
+
+fn circular(lengths: [Int]) -> Problem {
+  Problem { signal: lengths, kernel: lengths, is_circular: true }
+}
+
+// Whether no item is further from the direct sum than the limit times the inputs' norms.
+fn Problem.agrees<T: Measured>(
+  self,
+  signal: [Complex<T>],
+  kernel: [Complex<T>],
+  found: [Complex<T>],
+  limit: F64,
+) -> Bool {
+  lengths = if @is_circular {
+    copy @signal
+  } else {
+    List.filled_by(@signal.size, axis => @signal[axis] + @kernel[axis] - 1)
+  }
+
+  (a, b) = (signal.map(z => exact(z)), kernel.map(z => exact(z)))
+  expected = direct_convolution(@signal, a, @kernel, b, lengths)
+  allowed = limit * norm(a) * norm(b)
+  found.size == expected.size
+    and List
+      .filled_by(found.size, at => distance(found[at], expected[at]))
+      .all(gap => gap <= allowed)
+}
+
+// Tries both plans. Each has to keep its stated bound, and 100u too, which is tighter for all but
+// tiny shapes.
+fn Problem.is_solved<T: Measured>(
+  self,
+  signal_kind: Signal,
+  kernel_kind: Signal,
+  seed: u16,
+) -> Bool {
+  signal = signal_kind.samples<T>(size_of(@signal), seed)
+  kernel = kernel_kind.samples<T>(size_of(@kernel), seed +% 1)
+  (real_signal, real_kernel) = (signal.map(z => z.re), kernel.map(z => z.re))
+  plan = if @is_circular {
+    Convolution<T>.circular(@signal)
+  } else {
+    Convolution<T>.linear(@signal, @kernel)
+  }
+
+  real_plan = if @is_circular {
+    RealConvolution<T>.circular(@signal)
+  } else {
+    RealConvolution<T>.linear(@signal, @kernel)
+  }
+
+  real_output = as_complex(real_plan.apply(real_signal, real_kernel))
+  limit = 100.0 * T.unit_roundoff()
+  @agrees(signal, kernel, plan.apply(signal, kernel), min(limit, plan.error_bound()))
+    and @agrees(
+      as_complex(real_signal),
+      as_complex(real_kernel),
+      real_output,
+      min(limit, real_plan.error_bound()),
+    )
+}
+
+fn Problem.is_always_solved(self, signal: Signal, kernel: Signal, seed: u16) -> Bool {
+  @is_solved<F64>(signal, kernel, seed)
+    and @is_solved<F32>(signal, kernel, seed)
+    and @is_solved<Precise>(signal, kernel, seed)
+    and @is_solved<Coarse>(signal, kernel, seed)
+}
+
+test "every pair of short lengths gives the direct sum" {
+  for a in 1..=12 {
+    for b in 1..=12 {
+      expect Problem { signal: [a], kernel: [b] }.is_solved<F64>(:noise, :noise, 1)
+    }
+  }
+}
+
+test "a linear convolution keeps its bound" (a: Long, b: Long, kinds: (Signal, Signal), seed: u16) {
+  expect Problem { signal: [a], kernel: [b] }.is_always_solved(kinds.0, kinds.1, seed)
+}
+
+test "so does one of three axes" (a: (Tiny, Short, Tiny), b: (Tiny, Tiny, Short), seed: u16) {
+  problem = Problem { signal: [a.0, a.1, a.2], kernel: [b.0, b.1, b.2] }
+  expect problem.is_solved<F64>(:noise, :noise, seed)
+}
+
+test "a circular convolution keeps its bound" (
+  shape: SmallShape,
+  kinds: (Signal, Signal),
+  seed: u16,
+) {
+  expect circular(shape.lengths()).is_always_solved(kinds.0, kinds.1, seed)
+}
+
+test "a circular convolution wraps a prime length on any axis" {
+  expect circular([67]).is_always_solved(each(Signal.all), :steady, 1)
+  expect circular([67, 3]).is_solved<F64>(:noise, :noise, 1)
+  expect circular([2, 71]).is_solved<F64>(:noise, :noise, 1)
+}
+
+test "the bound is the one in ERRORS.md" {
+  u = F64.unit_roundoff()
+  expect (Convolution<F64>.circular([4]).error_bound() / u).is_near(3.0 * 17.0 + 4.0, 1e-6)
+  expect (RealConvolution<F64>.circular([8]).error_bound() / u).is_near(3.0 * 78.0 + 4.0, 1e-6)
+  padded = Plan<F64>.new([144]).roundings().overall
+  expect (Convolution<F64>.circular([67]).error_bound() / u).is_near(
+    2.0 * (3.0 * padded + 5.0),
+    1e-6,
+  )
+}
+
+test "data that doesn't fit is refused, even if the padding has room for it" {
+  plan = Convolution<F64>.linear([9], [5])
+  real_plan = RealConvolution<F64>.linear([9], [5])
+  (a, b, expected, found) = each((10, 5, 9, 10), (9, 4, 5, 4), (5, 9, 9, 5), (0, 5, 9, 0))
+  expect plan.apply(noise<F64>(a, 1), noise<F64>(b, 2)) fails WrongSize { expected, found }
+  expect real_plan.apply(real_noise<F64>(a, 1), real_noise<F64>(b, 2)) fails WrongSize {
+    expected,
+    found,
+  }
+}

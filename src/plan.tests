@@ -1,6 +1,6 @@
-import /tests/direct { direct_inverse, direct_sum, errors, noise }
+import /tests/direct { direct_inverse, direct_sum, errors, noise, size_of }
 import /tests/floats { Coarse, Measured, Precise, exact }
-import /tests/signals { Signal, SmallShape }
+import /tests/signals { Signal, SmallShape, Tiny }
 
 test "the sign, the scaling and the layout" {
   ramp = [1.0, 2.0, 3.0, 4.0].map(x => Complex.from_real(x))
@@ -108,4 +108,34 @@ test "the bound grows as log n, by the factors in README.md" {
 test "the axes' bounds add up" {
   expect roundings([4]) == Roundings(17.0)
   expect roundings([4, 2, 16]) == Roundings(17.0 + 12.0 + 26.0)
+}
+
+// Each pass takes time in proportion to its radix, for each item.
+fn work_per_item(sweep: Sweep<F32>) -> Int { sweep.kernel.passes.sum(pass => pass.radix) }
+
+fn work(plan: Plan<F32>) -> Int {
+  plan.steps.sum(step => match step {
+    :sweep(sweep) => plan.size() * work_per_item(sweep)
+    :bluestein(bluestein) => {
+      padded = size_of(bluestein.sweeps.map(sweep => sweep.kernel.length))
+      2 * (plan.size() / bluestein.length) * padded
+        * bluestein.sweeps.sum(sweep => work_per_item(sweep))
+    }
+  })
+}
+
+type TimedLength = Int where 1 <= it <= 20_000
+
+// A power of two takes 2 n log n.
+test "no length plans more than 11 n log n of work" (a: TimedLength, b: Tiny) {
+  shapes: List<List<Int>> = [[a], [a, b], [b, a]]
+  for lengths in shapes {
+    size = F64(size_of(lengths))
+    expect F64(work(Plan<F32>.new(lengths))) <= 11.0 * size * size.log2()
+  }
+}
+
+test "nor do the most awkward lengths" {
+  size = each(61, 67, 257, 61 * 61, 61 * 67, 67 * 67, 2 * 4099, 65_537)
+  expect F64(work(Plan<F32>.new([size]))) <= 11.0 * F64(size) * F64(size).log2()
 }

@@ -1,0 +1,54 @@
+// These see only what a user of the package would.
+import fourier { BadShape, Complex, Convolution, ErrorBound, Plan, RealPlan, Scalar, WrongSize }
+import tasks
+
+// A float that owns memory, as one of arbitrary precision would.
+data Boxed { value: Box<F64> }
+
+fn boxed(value: F64) -> Boxed { Boxed { value: Box.of(value) } }
+fn Boxed.number(self) -> F64 { @value }
+
+Boxed is Scalar {
+  fn unit_roundoff() -> F64 { F64.epsilon() / 2.0 }
+  fn from_int(n: Int) -> Boxed { boxed(F64(n)) }
+  fn plus(self, other: Boxed) -> Boxed { boxed(@number() + other.number()) }
+  fn minus(self, other: Boxed) -> Boxed { boxed(@number() - other.number()) }
+  fn times(self, other: Boxed) -> Boxed { boxed(@number() * other.number()) }
+  fn over(self, other: Boxed) -> Boxed { boxed(@number() / other.number()) }
+  fn negated(self) -> Boxed { boxed(-@number()) }
+  fn sin(self) -> Boxed { boxed(@number().sin()) }
+  fn cos(self) -> Boxed { boxed(@number().cos()) }
+}
+
+fn wave(size: Size, step: Int) -> List<F64> { List.filled_by(size, at => F64(at * step).sin()) }
+
+test "a float that owns memory gets the same answers as the one inside it" {
+  lengths = [3, each(5, 40, 134)]
+  signal = wave(3 * lengths[1], 1)
+  spectrum = RealPlan<Boxed>.new(lengths).forward(signal.map(x => boxed(x)))
+  expect spectrum.map(z => Complex(z.re.number(), z.im.number()))
+    == RealPlan<F64>.new(lengths).forward(signal)
+}
+
+test "several tasks can use one plan at once" {
+  plan = RealPlan<F64>.new([134])
+  steps = [1, 2, 3]
+  expected = steps.map(step => plan.forward(wave(134, step)))
+  simulate(only: [], () => {
+    expect tasks.map(steps, step => plan.forward(wave(134, step))) == expected
+  })
+}
+
+test "a NaN or an infinity spoils the result, and isn't hidden" {
+  var signal = wave(each(12, 67), 1)
+  signal[5] = each(F64.nan(), F64.infinity())
+  spectrum = RealPlan<F64>.new([signal.size]).forward(signal)
+  expect spectrum.all(z => not z.magnitude_squared().is_finite())
+}
+
+test "a user can name each failure, and the bound" {
+  expect Plan<F32>.new([0]) fails BadShape.empty_axis(0)
+  expect Convolution<F32>.circular([2]).apply([], []) fails WrongSize { expected: 2, found: 0 }
+  bound: ErrorBound = Plan<F32>.new([1024]).error_bound()
+  expect 0.0 < bound.per_item < 1e-5
+}

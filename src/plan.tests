@@ -126,16 +126,17 @@ fn work(plan: Plan<F32>) -> Int {
 
 type TimedLength = Int where 1 <= it <= 20_000
 
-// A power of two takes 2 n log n.
-test "no length plans more than 11 n log n of work" (a: TimedLength, b: Tiny) {
+// A power of two takes 2 n log n, and radix 61 takes 10.3. Bluestein's algorithm takes the most:
+// two transforms of under 2.5n items, at 2 log(2.5n) + 0.2 each, where n is at least 67.
+test "no length plans more than 12.5 n log n of work" (a: TimedLength, b: Tiny) {
   shapes: List<List<Int>> = [[a], [a, b], [b, a]]
   for lengths in shapes {
     size = F64(size_of(lengths))
-    expect F64(work(Plan<F32>.new(lengths))) <= 11.0 * size * size.log2()
+    expect F64(work(Plan<F32>.new(lengths))) <= 12.5 * size * size.log2()
   }
 }
 
 test "nor do the most awkward lengths" {
-  size = each(61, 67, 257, 61 * 61, 61 * 67, 67 * 67, 2 * 4099, 65_537)
-  expect F64(work(Plan<F32>.new([size]))) <= 11.0 * F64(size) * F64(size).log2()
+  size = each(61, 67, 97, 257, 61 * 61, 61 * 67, 67 * 67, 2 * 4099, 65_537)
+  expect F64(work(Plan<F32>.new([size]))) <= 12.5 * F64(size) * F64(size).log2()
 }

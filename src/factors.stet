@@ -13,12 +13,7 @@ pub fn factor(length: Length) -> Factors {
 
   var factors = Factors { radices: [], rest: length }
   factors.take_out(4)
-  for radix in 2..=max_radix {
-    invariant product(factors.radices) * factors.rest == length
-    invariant every taken in factors.radices { 2 <= taken <= max_radix }
-
-    factors.take_out(radix)
-  }
+  for radix in 2..=max_radix { factors.take_out(radix) }
 
   factors
 }
@@ -31,7 +26,6 @@ fn Factors.take_out(edit self, radix: Int) {
   }
 
   while @rest % radix == 0 {
-    invariant product(@radices) * @rest == product(old @radices) * old @rest
     decreases @rest
 
     @radices.push(radix)

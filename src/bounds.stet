@@ -46,11 +46,14 @@ fn butterfly_error(radix: Size) -> F64 {
   match radix {
     2 => 1.0
     4 => 2.0
+    8 | 16 => butterfly_error(4) + twiddle_error + butterfly_error(radix / 4)
+    6 | 10 | 14 => butterfly_error(2) + butterfly_error(radix / 2)
+    12 | 15 => butterfly_error(3) + butterfly_error(radix / 3)
     else => F64(radix).sqrt() * (root_error + F64(radix / 2 + 2)) + 1.0
   }
 }
 
-// A kernel's last pass has no twiddle factors, and its sweep's take their place in the count.
+// A kernel's first pass has no twiddle factors, and its sweep's take their place in the count.
 pub fn sweep_error<T: Scalar>(sweep: Sweep<T>) -> F64 {
   sweep.kernel.passes.sum(pass => butterfly_error(pass.radix) + twiddle_error)
 }

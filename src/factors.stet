@@ -33,6 +33,12 @@ fn Factors.take_out(edit self, radix: Int) {
   }
 }
 
+pub fn product_of(radices: [Int]) -> Size {
+  var length = 1
+  for radix in radices { length *= radix }
+  length
+}
+
 // Deals the radices out into groups whose products are about equal.
 pub fn balanced_groups(radices: [Int], count: Size) -> List<List<Int>> {
   require count > 0

@@ -1,12 +1,11 @@
 import /tests/direct { direct_sum, errors, noise, size_of }
-import ./lanes { lane_count }
 
 fn largest_error(radices: [Int]) -> F64 {
   length = size_of(radices)
-  lines = List.filled_by(lane_count, lane => noise<F64>(length, lane))
-  var tile = List.filled_by(length, at => Lanes.filled_by(lane => lines[lane][at]))
-  var spare = copy tile
-  Kernel.new(radices, Circle<F64>.new()).run(edit tile, edit spare)
+  lines = List.filled_by(8, lane => noise<F64>(length, lane))
+  var tile = List.filled(length, Lanes<F64, 8>.zero())
+  kernel = Kernel.new(radices, Circle<F64>.new())
+  kernel.run(edit tile, j => Lanes<F64, 8>.filled_by(lane => lines[lane][j]))
 
   var largest = 0.0
   for lane, line in lines {
@@ -18,11 +17,21 @@ fn largest_error(radices: [Int]) -> F64 {
 }
 
 test "each radix gives the direct sum in every lane" {
-  expect largest_error([each(2, 3, 4, 5, 7, 11, 61)]) < 5e-16
+  expect largest_error([each(2..=17)]) < 5e-16 and largest_error([61]) < 5e-16
 }
 
 test "any two radices work together, in either order" {
-  expect largest_error([each(2, 3, 4, 5, 7), each(2, 3, 4, 5, 7)]) < 5e-16
+  expect largest_error([each(2, 3, 4, 5, 7), each(2..=17)]) < 5e-16
 }
 
 test "a pass works between two others" { expect largest_error([3, each(2, 3, 4, 5, 7), 2]) < 5e-16 }
+
+test "a tile that's too long for the cache is done in runs" {
+  expect largest_error([16, 9, 2]) < 5e-16
+}
+
+test "the radices multiply back to the length" {
+  for length in 1..=2000 {
+    if factor(length).rest == 1 { expect size_of(radices_for(length)) == length }
+  }
+}

@@ -110,8 +110,10 @@ test "the axes' bounds add up" {
   expect roundings([4, 2, 16]) == Roundings(17.0 + 12.0 + 26.0)
 }
 
-// Each pass takes time in proportion to its radix, for each item.
-fn work_per_item(sweep: Sweep<F32>) -> Int { sweep.kernel.passes.sum(pass => pass.radix) }
+// For each item, a butterfly takes time in proportion to the radices that it's made of.
+fn work_per_item(sweep: Sweep<F32>) -> Int {
+  sweep.kernel.passes.sum(pass => factor(pass.radix).radices.sum())
+}
 
 fn work(plan: Plan<F32>) -> Int {
   plan.steps.sum(step => match step {

@@ -14,6 +14,12 @@ pub trait Scalar: Copy + Owned {
   times(self, other: Self) -> Self uses nothing
   over(self, other: Self) -> Self uses nothing
 
+  // Returns self × factor + addend. A type that can do that with one rounding may replace this, but
+  // the bounds allow for two.
+  fused_times_plus(self, factor: Self, addend: Self) -> Self uses nothing {
+    @times(factor).plus(addend)
+  }
+
   // This is exact.
   negated(self) -> Self uses nothing
 
@@ -29,6 +35,7 @@ pub F64 is Scalar {
   fn minus(self, other: F64) -> F64 { self - other }
   fn times(self, other: F64) -> F64 { self * other }
   fn over(self, other: F64) -> F64 { self / other }
+  fn fused_times_plus(self, factor: F64, addend: F64) -> F64 { @mul_add(factor, addend) }
   fn negated(self) -> F64 { -self }
   fn sin(self) -> F64 { F64.sin(self) }
   fn cos(self) -> F64 { F64.cos(self) }
@@ -41,6 +48,7 @@ pub F32 is Scalar {
   fn minus(self, other: F32) -> F32 { self - other }
   fn times(self, other: F32) -> F32 { self * other }
   fn over(self, other: F32) -> F32 { self / other }
+  fn fused_times_plus(self, factor: F32, addend: F32) -> F32 { @mul_add(factor, addend) }
   fn negated(self) -> F32 { -self }
   fn sin(self) -> F32 { F32.sin(self) }
   fn cos(self) -> F32 { F32.cos(self) }

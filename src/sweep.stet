@@ -3,10 +3,13 @@
 // kernel transform them, and copies them out. So a million points only go through memory twice.
 import ./circle { Circle }
 import ./complex { Complex }
-import ./factors { balanced_groups }
+import ./factors { balanced_groups, product_of }
 import ./kernel { Kernel }
-import ./lanes { Lanes, lane_count }
+import ./lanes { Lanes }
 import ./scalar { Scalar }
+
+// Lines that aren't side by side are copied one item at a time, so more lanes wouldn't help.
+const lane_count = 8
 
 // The kernel length to aim for at most. A tile of F64s is then 128 KB.
 const cached_length = 1024
@@ -30,7 +33,7 @@ pub type Sweep<T: Scalar> {
 pub fn sweeps_for<T: Scalar>(axis: Axis, radices: [Int], circle: Circle<T>) -> List<Sweep<T>> {
   var sweeps = List<Sweep<T>>(), span = axis.length, width = axis.width
   for group in balanced_groups(radices, sweep_count(radices, axis.size)) {
-    kernel = Kernel.new(group, circle)
+    kernel = Kernel.for_length(product_of(group), circle)
     rest = span / kernel.length
     twiddles = List.filled_by(
       if rest == 1 { 0 } else { span },
@@ -46,8 +49,7 @@ pub fn sweeps_for<T: Scalar>(axis: Axis, radices: [Int], circle: Circle<T>) -> L
 
 // Uses as few sweeps as the cache allows, but splits a lone line so that its parts fill the lanes.
 fn sweep_count(radices: [Int], size: Size) -> Size {
-  var length = 1
-  for radix in radices { length *= radix }
+  length = product_of(radices)
   if length > cached_length {
     return (length - 1).bit_width().ceil_div((cached_length - 1).bit_width())
   }
@@ -64,12 +66,12 @@ pub fn Sweep.run(self, edit items: List<Complex<T>>, edit spare: List<Complex<T>
   line_count = items.size / length
   if @rest > 1 { spare.grow_to(items.size, Complex.zero()) }
 
-  var tile = List.filled(length, Lanes<T>.filled(Complex.zero())), spare_tile = copy tile
+  var tile = List.filled(length, Lanes<T, lane_count>.zero()), spare_tile = copy tile
   var cursor = Cursor {}
   for first in 0..line_count by lane_count {
     lines = @next_lines(edit cursor, min(lane_count, line_count - first))
-    gather(items, lines.from, @rest * @width, edit tile)
-    @kernel.run(edit tile, edit spare_tile)
+    gather(items, lines.from, @rest * @width, edit spare_tile)
+    transform(@kernel, spare_tile, edit tile)
     if @rest == 1 {
       // The last step puts each line back where it was.
       scatter(tile, lines.to, @width, edit items)
@@ -123,23 +125,28 @@ inline fn are_adjacent(starts: Offsets) -> Bool {
   true
 }
 
-simd fn gather<T: Scalar>(items: [Complex<T>], starts: Offsets, step: Size, edit tile: [Lanes<T>]) {
+simd fn gather<T: Scalar>(
+  items: [Complex<T>],
+  starts: Offsets,
+  step: Size,
+  edit tile: [Lanes<T, lane_count>],
+) {
   if are_adjacent(starts) {
     for k in 0..tile.size {
       start = starts[0] + k * step
       row = items[start..start + lane_count]
-      tile[k] = Lanes.filled_by(lane => row[lane])
+      tile[k] = Lanes<T, lane_count>.filled_by(lane => row[lane])
     }
   } else {
     for k in 0..tile.size {
       offset = k * step
-      tile[k] = Lanes.filled_by(lane => items[starts[lane] + offset])
+      tile[k] = Lanes<T, lane_count>.filled_by(lane => items[starts[lane] + offset])
     }
   }
 }
 
 simd fn scatter<T: Scalar>(
-  tile: [Lanes<T>],
+  tile: [Lanes<T, lane_count>],
   starts: Offsets,
   step: Size,
   edit items: [Complex<T>],
@@ -158,11 +165,16 @@ simd fn scatter<T: Scalar>(
   }
 }
 
-simd fn multiply<T: Scalar>(edit tile: [Lanes<T>], factors: [Lanes<T>]) {
+simd fn transform<T: Scalar>(
+  kernel: Kernel<T>,
+  lines: [Lanes<T, lane_count>],
+  edit tile: [Lanes<T, lane_count>],
+) {
+  kernel.run(edit tile, j => lines[j])
+}
+
+simd fn multiply<T: Scalar>(edit tile: [Lanes<T, lane_count>], factors: [Lanes<T, lane_count>]) {
   require factors.size == tile.size
 
-  for k, factor in factors {
-    lanes = tile[k]
-    tile[k] = Lanes.filled_by(lane => lanes.at(lane).times(factor.at(lane)))
-  }
+  for k, factor in factors { tile[k] = tile[k].times_each(factor) }
 }

@@ -15,6 +15,11 @@ Boxed is Scalar {
   fn minus(self, other: Boxed) -> Boxed { boxed(@number() - other.number()) }
   fn times(self, other: Boxed) -> Boxed { boxed(@number() * other.number()) }
   fn over(self, other: Boxed) -> Boxed { boxed(@number() / other.number()) }
+
+  fn fused_times_plus(self, factor: Boxed, addend: Boxed) -> Boxed {
+    boxed(@number().mul_add(factor.number(), addend.number()))
+  }
+
   fn negated(self) -> Boxed { boxed(-@number()) }
   fn sin(self) -> Boxed { boxed(@number().sin()) }
   fn cos(self) -> Boxed { boxed(@number().cos()) }

@@ -1,5 +1,7 @@
 // Worst-case errors. ERRORS.md derives each of these numbers.
 import ./bluestein { Bluestein }
+import ./grid { Grid }
+import ./kernel { Kernel }
 import ./scalar { Scalar }
 import ./sweep { Sweep }
 
@@ -53,9 +55,16 @@ fn butterfly_error(radix: Size) -> F64 {
   }
 }
 
-// A kernel's first pass has no twiddle factors, and its sweep's take their place in the count.
-pub fn sweep_error<T: Scalar>(sweep: Sweep<T>) -> F64 {
-  sweep.kernel.passes.sum(pass => butterfly_error(pass.radix) + twiddle_error)
+// A kernel's first pass has no twiddle factors, and its sweep's or its grid's take their place in
+// the count.
+fn kernel_error<T: Scalar>(kernel: Kernel<T>) -> F64 {
+  kernel.passes.sum(pass => butterfly_error(pass.radix) + twiddle_error)
+}
+
+pub fn sweep_error<T: Scalar>(sweep: Sweep<T>) -> F64 { kernel_error(sweep.kernel) }
+
+pub fn grid_error<T: Scalar>(grid: Grid<T>) -> F64 {
+  kernel_error(grid.down) + kernel_error(grid.across)
 }
 
 pub fn bluestein_error<T: Scalar>(bluestein: Bluestein<T>) -> Roundings {

@@ -33,6 +33,9 @@ fn Factors.take_out(edit self, radix: Int) {
   }
 }
 
+// Whether radices can do all of a length.
+pub fn is_smooth(length: Length) -> Bool { factor(length).rest == 1 }
+
 pub fn product_of(radices: [Int]) -> Size {
   var length = 1
   for radix in radices { length *= radix }

@@ -1,5 +1,6 @@
 // The inner transform. It works on several short lines at once, one in each lane of a tile. It
 // reads their rows in digit-reversed order, so its passes work in place and end in natural order.
+import hint
 import ./butterflies { butterfly }
 import ./circle { Circle }
 import ./complex { Complex }
@@ -93,6 +94,14 @@ fn Pass.new(radix: Radix, step: Step, circle: Circle<T>) -> Pass<T> {
   }
 }
 
+// Roughly how many cycles a kernel takes for each row, for choosing between plans.
+pub fn cycles_per_row(length: Size) -> F64 {
+  radices_for(length).sum(radix => match radix {
+    2 | 4 | 8 | 16 => 2.0 + 1.2 * F64(radix).log2()
+    else => if is_unrolled(radix) { 3.0 + 0.35 * F64(radix) } else { 6.0 + 0.7 * F64(radix) }
+  })
+}
+
 fn is_unrolled(radix: Int) -> Bool { radix <= 16 and radix is not 9 | 11 }
 
 // Puts the transform of rows 0 to `length` at the start of the tile. Call it from a `simd fn`.
@@ -107,6 +116,7 @@ pub inline fn Kernel.run<T, n>(self, edit tile: [Lanes<T, n>], row: fn(Int) -> L
 }
 
 fn Pass.run<T, n>(self, edit tile: [Lanes<T, n>]) {
+  hint.no_inline()
   match @radix {
     2 => @run_unrolled<n, 2>(edit tile)
     3 => @run_unrolled<n, 3>(edit tile)

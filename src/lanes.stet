@@ -2,6 +2,14 @@
 import ./complex { Complex }
 import ./scalar { Scalar }
 
+// A type that's no more precise than an F32 is taken to be as small as one, and gets 16 lanes where
+// others get 8. Either fills a 64-byte vector. The choice only affects speed.
+pub inline fn is_narrow<T: Scalar>() -> Bool { T.unit_roundoff() > 1e-8 }
+
+pub fn lane_count<T: Scalar>() -> Size {
+  if is_narrow<T>() { 16 } else { 8 }
+}
+
 pub data Lanes<T: Scalar, n> { re: [T; n], im: [T; n] }
 
 pub inline fn Lanes.zero() -> Lanes<T, n> {
@@ -72,4 +80,82 @@ pub inline fn Lanes.plus_scaled(self, other: Lanes<T, n>, factor: T) -> Lanes<T,
 
 pub inline fn Lanes.times_minus_i(self) -> Lanes<T, n> {
   Lanes<T, n>.filled_by(lane => Complex { re: @im[lane], im: @re[lane].negated() })
+}
+
+pub inline fn Lanes.conjugate(self) -> Lanes<T, n> {
+  Lanes<T, n>.filled_by(lane => @at(lane).conjugate())
+}
+
+// Loads the items from `at` on. Lanes that are past the end of the list get zeros.
+pub inline fn Lanes.load(items: [Complex<T>], at: Size) -> Lanes<T, n> {
+  if at + n > items.size {
+    var lanes = Lanes<T, n>.zero()
+    for lane, z in items[at..] { (lanes.re[lane], lanes.im[lane]) = (z.re, z.im) }
+    return lanes
+  }
+
+  row = items[at..at + n]
+  Lanes<T, n>.filled_by(lane => row[lane])
+}
+
+pub inline fn Lanes.store(self, edit items: [Complex<T>], at: Int) {
+  edit row = items[at..at + n]
+  for lane in 0..n { row[lane] = @at(lane) }
+}
+
+// Stores the lanes from `at` on, but none at `end` or after it.
+pub inline fn Lanes.store_before(self, edit items: [Complex<T>], at: Int, end: Int) {
+  if at + n <= end { return @store(edit items, at) }
+  edit row = items[at..end]
+  for lane in 0..row.size { row[lane] = @at(lane) }
+}
+
+// Turns n rows into n columns, which it passes to `put`.
+pub inline fn transpose<T: Scalar, n>(row: fn(Int) -> Lanes<T, n>, put: fn(Int, Lanes<T, n>)) {
+  var re = [[T.from_int(0); n]; n], im = [[T.from_int(0); n]; n]
+  for i in 0..n {
+    lanes = row(i)
+    re[i] = lanes.re
+    im[i] = lanes.im
+  }
+
+  (re_columns, im_columns) = (transposed(re), transposed(im))
+  for i in 0..n { put(i, Lanes { re: re_columns[i], im: im_columns[i] }) }
+}
+
+// The compiler only turns this into shuffles if it's written on plain arrays.
+inline fn transposed<T: Scalar, n>(rows: [[T; n]; n]) -> [[T; n]; n] {
+  var columns = [[T.from_int(0); n]; n]
+  for i in 0..n {
+    for lane in 0..n { columns[i][lane] = rows[lane][i] }
+  }
+
+  columns
+}
+
+// The lanes from `first` up to `end` each go to a run of `size` items. Lane 0's would be at
+// `start`, and each is `step` further on.
+pub data Runs { start: Int, step: Int, size: Size, first: Size, end: Size }
+
+// Stores rows 0 to `runs.size`, so that each lane's items are side by side.
+pub inline fn store_runs<T: Scalar, n>(
+  edit items: [Complex<T>],
+  runs: Runs,
+  row: fn(Size) -> Lanes<T, n>,
+) {
+  for t in 0..runs.size / n {
+    transpose(
+      i => row(t * n + i),
+      (lane, z) => {
+        if runs.first <= lane < runs.end {
+          z.store(edit items, runs.start + lane * runs.step + t * n)
+        }
+      },
+    )
+  }
+
+  for k in runs.size / n * n..runs.size {
+    z = row(k)
+    for lane in runs.first..runs.end { items[runs.start + lane * runs.step + k] = z.at(lane) }
+  }
 }

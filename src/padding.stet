@@ -1,6 +1,6 @@
 // How a convolution's arrays are padded to a shape that's fast to transform, and how its result is
 // taken back out. A transform convolves circularly, so the padding has to keep the ends apart.
-import ./factors { factor, fast_length }
+import ./factors { fast_length, is_smooth }
 import ./shape { BadShape, Length, Shape, WrongSize }
 
 pub type Padding {
@@ -49,8 +49,6 @@ pub fn Padding.circular(lengths: [Int]) -> Padding fails BadShape {
   padded = Shape(shape.lengths.map(n => if is_smooth(n) { n } else { fast_length(2 * n - 1) }))
   Padding { signal: shape, kernel: shape, padded, used, output: shape }
 }
-
-fn is_smooth(length: Length) -> Bool { factor(length).rest == 1 }
 
 pub spec fn is_full_size(output: [Int], signal: [Int], kernel: [Int]) -> Bool {
   output.size == signal.size

@@ -1,17 +1,19 @@
 // Plans for transforms of complex data.
 import ./bluestein { Bluestein }
-import ./bounds { ErrorBound, Roundings, bluestein_error, scaling_error, sweep_error }
+import ./bounds { ErrorBound, Roundings, bluestein_error, grid_error, scaling_error, sweep_error }
 import ./circle { Circle }
 import ./complex { Complex }
+import ./direction { Direction }
 import ./factors { factor }
-import ./scalar { Scalar, ratio }
+import ./grid { Grid }
+import ./scalar { Scalar }
 import ./shape { BadShape, Shape, WrongSize, is_shape, product }
 import ./sweep { Axis, Sweep, sweeps_for }
 
 // All that can be worked out ahead for one shape. Using a plan never changes it.
 pub type Plan<T: Scalar> { internal shape: Shape, steps: List<Step<T>> }
 
-type Step<T: Scalar> = sweep(Sweep<T>) | bluestein(Bluestein<T>)
+type Step<T: Scalar> = grid(Grid<T>) | sweep(Sweep<T>) | bluestein(Bluestein<T>)
 
 // Takes the length of each axis, such as `[samples]` or `[rows, columns]`.
 pub fn Plan.new(lengths: [Int]) -> Plan<T> fails BadShape {
@@ -27,8 +29,11 @@ internal fn Plan.for_shape(take shape: Shape) -> Plan<T> {
   Plan { steps: steps_for(shape, Circle<T>.new()), shape }
 }
 
-// Each axis has its small factors swept out, and Bluestein's algorithm does what's left of it.
+// A grid does a line or an image with no large factors. Otherwise each axis has its small factors
+// swept out, and Bluestein's algorithm does what's left of it.
 fn steps_for<T: Scalar>(shape: Shape, circle: Circle<T>) -> List<Step<T>> {
+  if Grid.for_lengths(shape.lengths, :complex, circle) is some(grid) { return [:grid(grid)] }
+
   var steps = List<Step<T>>(), width: Size = shape.size
   for length in shape.lengths {
     width /= length
@@ -83,6 +88,7 @@ internal fn Plan.roundings(self) -> Roundings {
   var total = Roundings(scaling_error)
   for step in @steps {
     total = total.plus(match step {
+      :grid(grid) => Roundings(grid_error(grid))
       :sweep(sweep) => Roundings(sweep_error(sweep))
       :bluestein(bluestein) => bluestein_error(bluestein)
     })
@@ -91,26 +97,36 @@ internal fn Plan.roundings(self) -> Roundings {
   total
 }
 
-// A transform between two conjugations is an inverse transform.
-internal fn Plan.run_inverse(self, edit items: List<Complex<T>>) {
-  require items.size == @size()
-  claim items.size == old items.size
-
-  for edit z in items { z = z.conjugate() }
-  @run_forward(edit items)
-  scale = ratio<T>(1, @size())
-  for edit z in items { z = z.conjugate().scaled(scale) }
-}
-
 internal fn Plan.run_forward(self, edit items: List<Complex<T>>) {
   require items.size == @size()
   claim items.size == old items.size
 
+  @run(edit items, Direction<T>.forward())
+}
+
+internal fn Plan.run_inverse(self, edit items: List<Complex<T>>) {
+  require items.size == @size()
+  claim items.size == old items.size
+
+  @run(edit items, Direction<T>.inverse(@size()))
+}
+
+// A lone step handles the direction as it reads and writes, which saves two passes over the data.
+fn Plan.run(self, edit items: List<Complex<T>>, direction: Direction<T>) {
+  require items.size == @size()
+  claim items.size == old items.size
+
+  if @steps is [:grid(grid)] { return grid.transform(edit items, direction) }
+
   var spare = List<Complex<T>>()
+  direction.enter_all(edit items)
   for step in @steps {
     match step {
+      :grid(grid) => grid.transform(edit items, Direction<T>.forward())
       :sweep(sweep) => sweep.run(edit items, edit spare)
       :bluestein(bluestein) => bluestein.run(edit items)
     }
   }
+
+  direction.leave_all(edit items)
 }

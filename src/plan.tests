@@ -1,6 +1,7 @@
 import /tests/direct { direct_inverse, direct_sum, errors, noise, size_of }
 import /tests/floats { Coarse, Measured, Precise, exact }
 import /tests/signals { Signal, SmallShape, Tiny }
+import ./kernel { Kernel }
 
 test "the sign, the scaling and the layout" {
   ramp = [1.0, 2.0, 3.0, 4.0].map(x => Complex.from_real(x))
@@ -111,17 +112,22 @@ test "the axes' bounds add up" {
 }
 
 // For each item, a butterfly takes time in proportion to the radices that it's made of.
-fn work_per_item(sweep: Sweep<F32>) -> Int {
-  sweep.kernel.passes.sum(pass => factor(pass.radix).radices.sum())
+fn work_per_item(kernel: Kernel<F32>) -> Int {
+  kernel.passes.sum(pass => factor(pass.radix).radices.sum())
+}
+
+fn grid_work(grid: Grid<F32>) -> Int {
+  grid.size() * (work_per_item(grid.down) + work_per_item(grid.across))
 }
 
 fn work(plan: Plan<F32>) -> Int {
   plan.steps.sum(step => match step {
-    :sweep(sweep) => plan.size() * work_per_item(sweep)
+    :grid(grid) => grid_work(grid)
+    :sweep(sweep) => plan.size() * work_per_item(sweep.kernel)
     :bluestein(bluestein) => {
       padded = size_of(bluestein.sweeps.map(sweep => sweep.kernel.length))
       2 * (plan.size() / bluestein.length) * padded
-        * bluestein.sweeps.sum(sweep => work_per_item(sweep))
+        * bluestein.sweeps.sum(sweep => work_per_item(sweep.kernel))
     }
   })
 }

@@ -2,6 +2,7 @@
 import ./bluestein { Bluestein }
 import ./grid { Grid }
 import ./kernel { Kernel }
+import ./real_grid { RealGrid }
 import ./scalar { Scalar }
 import ./sweep { Sweep }
 
@@ -65,6 +66,10 @@ pub fn sweep_error<T: Scalar>(sweep: Sweep<T>) -> F64 { kernel_error(sweep.kerne
 
 pub fn grid_error<T: Scalar>(grid: Grid<T>) -> F64 {
   kernel_error(grid.down) + kernel_error(grid.across)
+}
+
+pub fn real_grid_error<T: Scalar>(grid: RealGrid<T>) -> Roundings {
+  Roundings(max(grid_error(grid.from_real), grid_error(grid.to_real)) + scaling_error)
 }
 
 pub fn bluestein_error<T: Scalar>(bluestein: Bluestein<T>) -> Roundings {

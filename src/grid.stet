@@ -1,6 +1,7 @@
 // Transforms an image, or a line that's been folded into a matrix, in two passes through memory.
 // The first transforms the columns, n at a time, and puts them on a board with each block
 // transposed. The second then has n rows side by side. A line has twiddle factors between the two.
+import parallel
 import cpu/simd512
 import ./board { Board, Cell, Layout }
 import ./circle { Circle }
@@ -49,7 +50,7 @@ pub fn Grid.new(
   may_share: Bool = true,
 ) -> Grid<T> {
   n = lane_count<T>()
-  kept = sides.kept(use)
+  kept = sides.kept(use, n)
   size = sides.rows * sides.columns
   Grid {
     down: Kernel.for_length(sides.rows, circle),
@@ -66,11 +67,11 @@ pub fn Grid.new(
 }
 
 // How much of the matrix goes on the board.
-fn Sides.kept(self, use: Use) -> Sides {
+fn Sides.kept(self, use: Use, n: Size) -> Sides {
   match use {
     :complex => self
     :from_real => Sides { rows: @rows / 2 + 1, columns: @columns }
-    :to_real => Sides { rows: @rows, columns: @columns / 2 + 1 }
+    :to_real => Sides { rows: @rows.round_up(2 * n), columns: @columns / 2 + 1 }
   }
 }
 
@@ -89,7 +90,7 @@ pub fn fold(length: Size, use: Use, n: Size) -> Sides {
 
 // Roughly how long a transform takes.
 pub fn Sides.cycles(self, use: Use, n: Size) -> F64 {
-  kept = @kept(use)
+  kept = @kept(use, n)
   (row_tiles, column_tiles) = (kept.rows.ceil_div(n), kept.columns.ceil_div(n))
   downs = if use is :from_real { column_tiles.ceil_div(2) } else { column_tiles }
   acrosses = if use is :to_real { row_tiles.ceil_div(2) } else { row_tiles }
@@ -110,6 +111,25 @@ pub fn Grid.size(self) -> Size { @rows() * @columns() }
 // Room for a kernel's output, and zeros after it to fill the last block.
 pub fn new_tile<T: Scalar, n>(kernel: Kernel<T>) -> List<Lanes<T, n>> {
   List.filled(kernel.length.round_up(n), Lanes<T, n>.zero())
+}
+
+// Fills a board by `first_pass`, and makes a list for the result. Only one thread can clear a list,
+// so the others get on with the pass meanwhile.
+pub inline fn Grid.begin<T, n, Item: Copy + Owned>(
+  self,
+  edit board: Board<T, n>,
+  size: Size,
+  zero: Item,
+  first_pass: pure fn(edit Board<T, n>),
+) -> List<Item> {
+  claim result.size == size
+
+  if @layout.is_shared() {
+    return parallel.both_complete(() => List.filled(size, zero), () => first_pass(edit board)).0
+  }
+
+  first_pass(edit board)
+  List.filled(size, zero)
 }
 
 pub fn Grid.transform(self, edit items: [Complex<T>], direction: Direction<T>) {
@@ -163,7 +183,7 @@ simd fn Grid.transform_column_strip<T, n>(
   load: pure fn(Size, Size) -> Lanes<T, n>,
 ) {
   simd512.enable()
-  var tile = new_tile<T, n>(@down)
+  var tile = List.filled(@layout.rows.tiles * n, Lanes<T, n>.zero())
   for t in @layout.columns.start(number)..@layout.columns.start(number + 1) {
     @down.run(edit tile, j => load(j, t))
     for s in 0..@layout.rows.tiles {
@@ -288,8 +308,9 @@ simd fn Grid.transform_in_place<T, n>(
   var tile = new_tile<T, n>(@across)
   for s in @layout.rows.start(number)..@layout.rows.start(number + 1) by step {
     transform(edit tile, strip, s)
-    for t in 0..@layout.columns.tiles {
-      (cell, at) = @layout.in_row_strip(s, t)
+    for t in 0..tile.size / n {
+      place = @output_place(s, t)
+      (cell, at) = @layout.in_row_strip(place.0, place.1)
       edit block = strip[cell][at]
       rows = tile[t * n..t * n + n]
       for i in 0..n { block[i] = rows[i] }
@@ -306,12 +327,23 @@ simd fn Grid.write_runs<T, n, Item: Owned>(
   put: pure fn(edit [Item], Size, Size, Lanes<T, n>, Lanes<T, n>),
 ) {
   simd512.enable()
-  (rows, layout) = (@rows(), @layout)
-  for s in 0..layout.rows.tiles by step {
-    block = board.by_rows(layout, s, first / n)
+  (rows, last) = (@rows(), @columns() - 1)
+  for s in 0..@layout.rows.tiles by step {
+    block = @output_block(board, s, first / n)
     for i in 0..part.size.ceil_div(rows) {
-      mirror: Size = @columns() - 1 - first - i
-      put(edit part, i * rows, s, block[i], board.by_rows(layout, s, mirror / n)[mirror % n])
+      mirror: Size = last - first - i
+      put(edit part, i * rows, s, block[i], @output_block(board, s, mirror / n)[mirror % n])
     }
   }
+}
+
+// Where block t of the outputs for tile s waits. Real outputs come from two tiles of half the
+// length, so their second half goes in the next one.
+inline fn Grid.output_place(self, s: Size, t: Size) -> (Size, Size) {
+  if t < @layout.columns.tiles { (s, t) } else { (s + 1, t - @layout.columns.tiles) }
+}
+
+inline fn Grid.output_block<T, n>(self, board: Board<T, n>, s: Size, t: Size) -> [Lanes<T, n>] {
+  place = @output_place(s, t)
+  board.by_rows(@layout, place.0, place.1)
 }

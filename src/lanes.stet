@@ -86,6 +86,26 @@ pub inline fn Lanes.conjugate(self) -> Lanes<T, n> {
   Lanes<T, n>.filled_by(lane => @at(lane).conjugate())
 }
 
+pub inline fn Lanes.reversed(self) -> Lanes<T, n> {
+  Lanes<T, n>.filled_by(lane => @at(n - 1 - lane))
+}
+
+// If two real lines were transformed as the parts of one, these give twice an item of either's
+// spectrum, from that item of the joint one and its mirror image.
+pub inline fn Lanes.first_real(self, mirror: Lanes<T, n>) -> Lanes<T, n> {
+  Lanes<T, n>.filled_by(lane => Complex {
+    re: @re[lane].plus(mirror.re[lane]),
+    im: @im[lane].minus(mirror.im[lane]),
+  })
+}
+
+pub inline fn Lanes.second_real(self, mirror: Lanes<T, n>) -> Lanes<T, n> {
+  Lanes<T, n>.filled_by(lane => Complex {
+    re: @im[lane].plus(mirror.im[lane]),
+    im: mirror.re[lane].minus(@re[lane]),
+  })
+}
+
 // Loads the items from `at` on. Lanes that are past the end of the list get zeros.
 pub inline fn Lanes.load(items: [Complex<T>], at: Size) -> Lanes<T, n> {
   if at + n > items.size {

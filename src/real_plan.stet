@@ -1,22 +1,19 @@
 // Plans for transforms of real data. Such a spectrum is its own mirror image, X[-k] = conj(X[k]),
 // so only columns 0 to n/2 of it are kept, where n is the length of the last axis.
-import ./bounds { ErrorBound, Roundings, real_error }
+import ./bounds { ErrorBound, Roundings, real_error, real_grid_error }
 import ./circle { Circle }
 import ./complex { Complex }
-import ./plan { Plan }
-import ./scalar { Scalar, ratio }
+import ./packing { Packing }
+import ./real_grid { RealGrid }
+import ./scalar { Scalar }
 import ./shape { BadShape, Shape, WrongSize, is_shape, product }
 
-// If n is even, each two neighboring samples are packed into one complex number, which halves the
-// work. Otherwise they're transformed as they are.
-pub type RealPlan<T: Scalar> {
-  shape: Shape,
-  spectrum_shape: Shape,
-  inner: Plan<T>,
-  mirror_rows: List<Size>,     // For each row, the one whose indexes are its negatives.
-  twiddles: List<Complex<T>>,  // exp(-2πi k/n) for each column that's kept, if n is even.
-  half: T,
-}
+pub type RealPlan<T: Scalar> { shape: Shape, spectrum_shape: Shape, method: Method<T> }
+  claim if @method is :packing(packing) {
+    packing.size() == @shape.size and packing.spectrum_size() == @spectrum_shape.size
+  }
+
+type Method<T: Scalar> = grid(RealGrid<T>) | packing(Packing<T>)
 
 // Takes the length of each axis of the signal, such as `[samples]` or `[rows, columns]`.
 pub fn RealPlan.new(lengths: [Int]) -> RealPlan<T> fails BadShape {
@@ -30,27 +27,13 @@ pub fn RealPlan.new(lengths: [Int]) -> RealPlan<T> fails BadShape {
   }
 
   shape = Shape(lengths)
-  n = shape.columns()
+  spectrum_shape = shape.narrowed(shape.columns() / 2 + 1)
   circle = Circle<T>.new()
-  RealPlan {
-    spectrum_shape: shape.narrowed(n / 2 + 1),
-    inner: Plan<T>.for_shape(shape.narrowed(if n % 2 == 0 { n / 2 } else { n })),
-    mirror_rows: mirror_rows(lengths[..lengths.size - 1]),
-    twiddles: List.filled_by(if n % 2 == 0 { n / 2 + 1 } else { 0 }, k => circle.root(k, n)),
-    half: ratio<T>(1, 2),
-    shape,
-  }
-}
-
-fn mirror_rows(lengths: [Int]) -> List<Size> {
-  var mirrors: List<Size> = [0]
-  for length in lengths {
-    mirrors = mirrors.flat_map(
-      outer => List.filled_by(length, k => Size(outer * length + (length - k) % length))
-    )
+  if RealGrid.for_shape(shape, circle) is some(grid) {
+    return RealPlan { shape, spectrum_shape, method: :grid(grid) }
   }
 
-  mirrors
+  RealPlan { method: :packing(Packing.new(shape, spectrum_shape, circle)), shape, spectrum_shape }
 }
 
 pub fn RealPlan.lengths(self) -> [Int] { @shape.lengths }
@@ -66,14 +49,9 @@ pub fn RealPlan.forward(self, signal: [T]) -> List<Complex<T>> fails WrongSize {
   claim if succeeds { result.size == @spectrum_size() }
 
   @shape.check(signal.size)
-  if @is_packed() {
-    var pairs = List.filled_by(@inner.size(), at => Complex(signal[2 * at], signal[2 * at + 1]))
-    @inner.run_forward(edit pairs)
-    filled_grid(@spectrum_shape, (row, k) => @unpacked(pairs, row, k))
-  } else {
-    var full = signal.map(sample => Complex.from_real(sample))
-    @inner.run_forward(edit full)
-    filled_grid(@spectrum_shape, (row, k) => full[row * @shape.columns() + k])
+  match @method {
+    :grid(grid) => grid.forward(signal, @spectrum_size())
+    :packing(packing) => packing.forward(signal)
   }
 }
 
@@ -84,14 +62,9 @@ pub fn RealPlan.inverse(self, spectrum: [Complex<T>]) -> List<T> fails WrongSize
   claim if succeeds { result.size == @size() }
 
   @spectrum_shape.check(spectrum.size)
-  if @is_packed() {
-    var pairs = filled_grid(@inner.shape, (row, k) => @packed(spectrum, row, k))
-    @inner.run_inverse(edit pairs)
-    List.filled_by(@size(), at => if at % 2 == 0 { pairs[at / 2].re } else { pairs[at / 2].im })
-  } else {
-    var full = filled_grid(@shape, (row, k) => @full_item(spectrum, row, k))
-    @inner.run_inverse(edit full)
-    full.map(z => z.re)
+  match @method {
+    :grid(grid) => grid.inverse(spectrum, @size())
+    :packing(packing) => packing.inverse(spectrum)
   }
 }
 
@@ -99,47 +72,9 @@ pub fn RealPlan.inverse(self, spectrum: [Complex<T>]) -> List<T> fails WrongSize
 // this.
 pub fn RealPlan.error_bound(self) -> ErrorBound { @roundings().bound<T>() }
 
-internal fn RealPlan.roundings(self) -> Roundings { real_error(@inner.roundings()) }
-
-inline fn RealPlan.is_packed(self) -> Bool { not @twiddles.is_empty() }
-
-// The packed spectrum is E + iO, where E is the even samples' and O the odd ones'. Each of those is
-// its own mirror image, which tells them apart, and then X = E + exp(-2πi k/n) O.
-inline fn RealPlan.unpacked(self, pairs: [Complex<T>], row: Int, k: Int) -> Complex<T> {
-  columns = @twiddles.size - 1
-  z = pairs[row * columns + if k == columns { 0 } else { k }]
-  mirrored = pairs[@mirror_rows[row] * columns + if k == 0 { 0 } else { columns - k }].conjugate()
-  z.plus(mirrored).minus(z.minus(mirrored).times(@twiddles[k]).times_i()).scaled(@half)
-}
-
-// The reverse of `unpacked`.
-inline fn RealPlan.packed(self, spectrum: [Complex<T>], row: Int, k: Int) -> Complex<T> {
-  low = @full_item(spectrum, row, k)
-  high = @full_item(spectrum, row, k + @twiddles.size - 1)
-  low.plus(high).plus(low.minus(high).times(@twiddles[k].conjugate()).times_i()).scaled(@half)
-}
-
-// Returns an item of the full spectrum, in any of its n columns.
-inline fn RealPlan.full_item(self, spectrum: [Complex<T>], row: Int, k: Int) -> Complex<T> {
-  n = @shape.columns()
-  kept = n / 2 + 1
-  if 0 < 2 * k < n { return spectrum[row * kept + k] }
-  mirrored = spectrum[@mirror_rows[row] * kept + min(k, n - k)].conjugate()
-  if 2 * k > n { mirrored } else { spectrum[row * kept + k].plus(mirrored).scaled(@half) }
-}
-
-// Makes an array from each item's row and column.
-inline fn filled_grid<T: Scalar>(
-  shape: Shape,
-  item: fn(Int, Int) -> Complex<T>,
-) -> List<Complex<T>> {
-  claim result.size == shape.size
-
-  columns = shape.columns()
-  var items = List.filled(shape.size, Complex<T>.zero())
-  for row in 0..shape.size / columns {
-    for k in 0..columns { items[row * columns + k] = item(row, k) }
-  }
-
-  items
+internal fn RealPlan.roundings(self) -> Roundings {
+  real_error(match @method {
+    :grid(grid) => real_grid_error(grid)
+    :packing(packing) => packing.inner.roundings()
+  })
 }

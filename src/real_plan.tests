@@ -49,6 +49,10 @@ test "every short length gives the direct sums" {
 
 test "so do longer ones" { expect is_accurate([each(127, 128, 2 * 67, 3 * 67, 4 * 67)]) }
 
+test "so do images whose rows don't fill the lanes" {
+  expect is_accurate([each(4, 9, 18), each(4, 7, 17)])
+}
+
 test "so do arrays of several axes, odd and even" {
   expect is_accurate([each(1, 2, 5), each(1, 2, 3, 8)])
   expect is_accurate([3, 4, each(5, 6)]) and is_accurate([67, 2])

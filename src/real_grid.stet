@@ -1,0 +1,362 @@
+// Real transforms on a grid, for even and odd lengths alike. Two real lines are transformed at
+// once, as the real and imaginary parts of one. Each has a spectrum that's its own mirror image,
+// which tells them apart, and leaves only half as many lines for the other pass.
+import parallel
+import cpu/simd512
+import ./board { Board, Cell }
+import ./circle { Circle }
+import ./complex { Complex }
+import ./grid { Grid, new_tile }
+import ./lanes { Lanes, Runs, is_narrow, store_runs, transpose }
+import ./reals { load_reals, store_reals }
+import ./scalar { Scalar, ratio }
+import ./shape { Shape }
+
+pub type RealGrid<T: Scalar> {
+  pub readonly from_real: Grid<T>,
+  pub readonly to_real: Grid<T>,
+  half: T,
+  scale: T,
+}
+
+// Returns none for a shape that a grid doesn't suit.
+pub fn RealGrid.for_shape(shape: Shape, circle: Circle<T>) -> RealGrid<T>? {
+  // A grid ignores axes of length 1, so it would halve the wrong one.
+  if shape.columns() == 1 { return none }
+  RealGrid.new(
+    try Grid.for_lengths(shape.lengths, :from_real, circle),
+    try Grid.for_lengths(shape.lengths, :to_real, circle),
+  )
+}
+
+fn RealGrid.new(take from_real: Grid<T>, take to_real: Grid<T>) -> RealGrid<T> {
+  RealGrid { half: ratio<T>(1, 2), scale: ratio<T>(1, to_real.size()), from_real, to_real }
+}
+
+// `size` is the compact spectrum's.
+pub fn RealGrid.forward(self, signal: [T], size: Size) -> List<Complex<T>> {
+  claim result.size == size
+
+  if is_narrow<T>() { @forward_in<16>(signal, size) } else { @forward_in<8>(signal, size) }
+}
+
+fn RealGrid.forward_in<T, n>(self, signal: [T], size: Size) -> List<Complex<T>> {
+  claim result.size == size
+
+  grid = @from_real
+  var board = Board<T, n>.new(grid.layout)
+  var spectrum = grid.begin(edit board, size, Complex<T>.zero(), (edit empty) => {
+    empty.each_strip((number, edit strip) => @transform_real_columns(edit strip, number, signal))
+  })
+
+  board.turn()
+  (rows, columns) = (grid.rows(), grid.columns())
+  if grid.is_line {
+    grid.write_line(
+      edit board,
+      edit spectrum,
+      1,
+      (edit tile, strip, s) => grid.transform_rows(edit tile, strip, s),
+      (edit part, at, s, z, mirrored) => put_both_halves(edit part, at, rows, s * n, z, mirrored),
+    )
+  } else {
+    spectrum.edit_split((rows / 2 + 1) * (columns / 2 + 1), (edit lower, edit upper) => {
+      @write_halves(board, 0, grid.layout.rows.strips(), edit lower, edit upper)
+    })
+  }
+
+  @each_real_frequency(at => { spectrum[at].im = T.from_int(0) })
+  spectrum
+}
+
+// Visits the items of the spectrum that are their own mirror images.
+inline fn RealGrid.each_real_frequency(self, visit: fn(Int)) {
+  grid = @from_real
+  (rows, columns) = if grid.is_line { (1, grid.size()) } else { (grid.rows(), grid.columns()) }
+  for row in 0..2 - rows % 2 {
+    start = row * (rows / 2) * (columns / 2 + 1)
+    visit(start)
+    if columns % 2 == 0 { visit(start + columns / 2) }
+  }
+}
+
+// Transforms two tiles of columns at a time.
+simd fn RealGrid.transform_real_columns<T, n>(
+  self,
+  edit strip: [Cell<T, n>],
+  number: Size,
+  signal: [T],
+) {
+  simd512.enable()
+  grid = @from_real
+  (rows, columns, layout, half) = (grid.rows(), grid.columns(), grid.layout, @half)
+
+  // Output k's mirror image is output `rows - k`, so there's a spare row after the last output, and
+  // there are some before the first if the last block reaches beyond `rows`.
+  margin = max(0, layout.rows.tiles * n - 1 - rows)
+  var tile = List.filled(margin + max(rows + 1, layout.rows.tiles * n), Lanes<T, n>.zero())
+  for t in layout.columns.start(number)..layout.columns.start(number + 1) by 2 {
+    grid.down.run(edit tile[margin..], j => {
+      (start, end) = (j * columns, (j + 1) * columns)
+      Lanes {
+        re: load_reals<T, n>(signal, start + t * n, start, end),
+        im: load_reals<T, n>(signal, start + t * n + n, start, end),
+      }
+    })
+
+    tile[margin + rows] = tile[margin]
+    for s in 0..layout.rows.tiles {
+      outputs = tile[margin + s * n..][..n]
+      mirrors = tile[margin + rows - s * n - (n - 1)..][..n]
+      grid.put_block(edit strip, s, t, i => outputs[i].first_real(mirrors[n - 1 - i]).scaled(half))
+      if t + 1 == layout.columns.tiles { continue }
+      grid.put_block(
+        edit strip,
+        s,
+        t + 1,
+        i => outputs[i].second_real(mirrors[n - 1 - i]).scaled(half),
+      )
+    }
+  }
+}
+
+// Stores part of a run of a line's spectrum, from `first` up, and its mirror image from the run's
+// end down.
+inline fn put_both_halves<T: Scalar, n>(
+  edit part: [Complex<T>],
+  start: Size,
+  run_size: Size,
+  first: Size,
+  z: Lanes<T, n>,
+  mirrored: Lanes<T, n>,
+) {
+  top = start + run_size - first
+  if first + n <= run_size and start + run_size < part.size {
+    z.store(edit part, start + first)
+    mirrored.reversed().conjugate().store(edit part, top - (n - 1))
+    return
+  }
+
+  lanes = min(n, run_size - first)
+  for lane in 0..min(lanes, part.size - start - first) { part[start + first + lane] = z.at(lane) }
+  for lane in max(0, top + 1 - part.size)..lanes {
+    part[top - lane] = mirrored.at(lane).conjugate()
+  }
+}
+
+// Finishes the strips of an image from `first` up to `end`. Each transformed row k gives row k of
+// the spectrum, which is in `lower`, and row -k, which is in `upper`. A parallel loop can't hand
+// out one list forward and the other backward, so this splits them in two until one strip is left.
+fn RealGrid.write_halves<T, n>(
+  self,
+  board: Board<T, n>,
+  first: Size,
+  end: Size,
+  edit lower: [Complex<T>],
+  edit upper: [Complex<T>],
+) {
+  decreases end - first
+
+  if end - first <= 1 {
+    return @write_strip(board.strip(first), first, edit lower, edit upper)
+  }
+
+  grid = @from_real
+  middle = (first + end) / 2
+  (top, cut) = (grid.layout.rows.start(first) * n, grid.layout.rows.start(middle) * n)
+  width = grid.columns() / 2 + 1
+  lower.edit_split((cut - top) * width, (edit early, edit late) => {
+    upper.edit_split(
+      upper.size - (cut - max(top, 1)) * width,
+      (edit late_upper, edit early_upper) => {
+        _ = parallel.both_complete(
+          () => @write_halves(board, first, middle, edit early, edit early_upper),
+          () => @write_halves(board, middle, end, edit late, edit late_upper),
+        )
+      },
+    )
+  })
+}
+
+simd fn RealGrid.write_strip<T, n>(
+  self,
+  strip: [Cell<T, n>],
+  number: Size,
+  edit lower: [Complex<T>],
+  edit upper: [Complex<T>],
+) {
+  simd512.enable()
+  grid = @from_real
+  (rows, columns) = (grid.rows(), grid.columns())
+  width = columns / 2 + 1
+  top = grid.layout.rows.start(number) * n
+  var tile = new_tile<T, n>(grid.across)
+  for s in grid.layout.rows.start(number)..grid.layout.rows.start(number + 1) {
+    grid.transform_rows(edit tile, strip, s)
+    k = s * n
+    runs = Runs {
+      start: (k - top) * width,
+      step: width,
+      size: width,
+      first: 0,
+      end: min(n, rows / 2 + 1 - k),
+    }
+
+    store_runs(edit lower, runs, column => tile[column])
+
+    // Rows 0 and rows/2 are their own mirror images.
+    mirrored_runs = Runs {
+      start: upper.size - (k + 1 - max(top, 1)) * width,
+      step: -width,
+      size: width,
+      first: Int(k == 0),
+      end: min(n, (rows + 1) / 2 - k),
+    }
+
+    store_runs(edit upper, mirrored_runs, column => {
+      tile[if column == 0 { 0 } else { columns - column }].conjugate()
+    })
+  }
+}
+
+// `size` is the signal's. A real signal is its own conjugate, so it's the forward transform of its
+// spectrum's conjugate, scaled.
+pub fn RealGrid.inverse(self, spectrum: [Complex<T>], size: Size) -> List<T> {
+  claim result.size == size
+
+  if is_narrow<T>() { @inverse_in<16>(spectrum, size) } else { @inverse_in<8>(spectrum, size) }
+}
+
+fn RealGrid.inverse_in<T, n>(self, spectrum: [Complex<T>], size: Size) -> List<T> {
+  claim result.size == size
+
+  grid = @to_real
+  (rows, columns, scale) = (grid.rows(), grid.columns(), @scale)
+  var board = Board<T, n>.new(grid.layout)
+  var signal = grid.begin(edit board, size, T.from_int(0), (edit empty) => {
+    if grid.is_line {
+      grid.transform_columns(
+        edit empty,
+        (j, t) => line_row<T, n>(spectrum, size, j * columns + t * n),
+      )
+    } else {
+      grid.transform_columns(edit empty, (j, t) => @image_row<n>(spectrum, j, t * n))
+    }
+  })
+
+  board.turn()
+  if grid.is_line {
+    grid.write_line(
+      edit board,
+      edit signal,
+      2,
+      (edit tile, strip, s) => @transform_real_rows(edit tile, strip, s),
+      (edit part, at, s, z, _) => {
+        scaled = z.scaled(scale)
+        store_reals(scaled.re, edit part, at + s * n, at + rows)
+        store_reals(scaled.im, edit part, at + s * n + n, at + rows)
+      },
+    )
+  } else {
+    strip_size = grid.layout.rows.start(1) * n * columns
+    signal.parallel_chunks(strip_size, (start, edit part) => {
+      @write_real_rows(board.strip(start / strip_size), start / strip_size, edit part)
+    })
+  }
+
+  signal
+}
+
+// The conjugates of the items from `at` on, in the full spectrum of a line of this size. Any part
+// that no real signal could have is left out.
+inline fn line_row<T: Scalar, n>(spectrum: [Complex<T>], size: Size, at: Size) -> Lanes<T, n> {
+  if 0 < at and 2 * (at + n - 1) < size { return Lanes<T, n>.load(spectrum, at).conjugate() }
+  if size < 2 * at and at + n <= size {
+    return Lanes<T, n>.load(spectrum, size - at - (n - 1)).reversed()
+  }
+
+  var lanes = Lanes<T, n>.zero()
+  for k in at..min(at + n, size) {
+    z = if 2 * k > size { spectrum[size - k] } else { spectrum[k].conjugate() }
+    lanes.re[k - at] = z.re
+    if k > 0 and 2 * k != size { lanes.im[k - at] = z.im }
+  }
+
+  lanes
+}
+
+// The same for row j of an image's spectrum, from a column on.
+inline fn RealGrid.image_row<T, n>(
+  self,
+  spectrum: [Complex<T>],
+  j: Size,
+  column: Size,
+) -> Lanes<T, n> {
+  (rows, columns) = (@to_real.rows(), @to_real.columns())
+  width = columns / 2 + 1
+  z = Lanes<T, n>.load(spectrum, j * width + column).conjugate()
+  if 0 < column and 2 * (column + n - 1) < columns { return z }
+
+  // Columns 0 and columns/2 are their own mirror images.
+  mirror = if j == 0 { 0 } else { rows - j }
+  mean = z.plus(Lanes<T, n>.load(spectrum, mirror * width + column)).scaled(@half)
+  first = i32(if column == 0 { 0 } else { -1 })
+  last = i32(if columns % 2 == 0 { min(columns / 2 - column, n) } else { -1 })
+  Lanes<T, n>.filled_by(lane => {
+    is_own = (i32(lane) == first) | (i32(lane) == last)
+    Complex {
+      re: if is_own { mean.re[lane] } else { z.re[lane] },
+      im: if is_own { mean.im[lane] } else { z.im[lane] },
+    }
+  })
+}
+
+// Transforms tiles s and s + 1 of the rows, whose results are the real and the imaginary parts.
+simd fn RealGrid.transform_real_rows<T, n>(
+  self,
+  edit tile: [Lanes<T, n>],
+  strip: [Cell<T, n>],
+  s: Size,
+) {
+  simd512.enable()
+  grid = @to_real
+  (columns, layout) = (grid.columns(), grid.layout)
+  grid.across.run(edit tile, j => {
+    kept: Size = min(j, columns - j)
+    (cell, block) = layout.in_row_strip(s, kept / n)
+    first = strip[cell][block][kept % n]
+    second = strip[cell][block + 1][kept % n]
+    if j == kept { first.plus_i(second) } else { first.minus_i(second).conjugate() }
+  })
+}
+
+simd fn RealGrid.write_real_rows<T, n>(self, strip: [Cell<T, n>], number: Size, edit part: [T]) {
+  simd512.enable()
+  grid = @to_real
+  (columns, scale, first) = (grid.columns(), @scale, grid.layout.rows.start(number))
+  var tile = new_tile<T, n>(grid.across)
+  for s in first..grid.layout.rows.start(number + 1) by 2 {
+    @transform_real_rows(edit tile, strip, s)
+    (start, height) = ((s - first) * n * columns, min(2 * n, grid.rows() - s * n))
+    for t in 0..columns / n {
+      outputs = tile[t * n..t * n + n]
+      transpose(
+        i => outputs[i].scaled(scale),
+        (lane, z) => {
+          at = start + lane * columns + t * n
+          if lane < height { store_reals(z.re, edit part, at, at + n) }
+          if lane + n < height {
+            store_reals(z.im, edit part, at + n * columns, at + n * columns + n)
+          }
+        },
+      )
+    }
+
+    for column in columns / n * n..columns {
+      z = tile[column].scaled(scale)
+      for lane in 0..height {
+        part[start + lane * columns + column] = if lane < n { z.re[lane] } else { z.im[lane - n] }
+      }
+    }
+  }
+}

@@ -1,0 +1,59 @@
+import /tests/direct { as_complex, errors, noise, real_noise }
+import /tests/floats { Exact, Measured, Precise, exact }
+import /tests/plain { plain_inverse, plain_transform }
+import ./grid { Sides }
+
+// No real signal has the noise as its spectrum, so the inverse has to find the nearest.
+fn is_accurate<T: Measured>(sides: Sides, is_line: Bool) -> Bool {
+  circle = Circle<T>.new()
+  grid = RealGrid.new(
+    Grid.new(sides, is_line, :from_real, circle),
+    Grid.new(sides, is_line, :to_real, circle),
+  )
+
+  size = sides.rows * sides.columns
+  n = if is_line { size } else { sides.columns }
+  lengths = [size / n, n]
+  (signal, spectrum) = (real_noise<T>(size, 1), noise<T>(size / n * (n / 2 + 1), 2))
+  compact = plain_transform(lengths, as_complex(signal))
+    .chunks(n)
+    .list()
+    .flat_map(row => copy row[..=n / 2])
+  doubled = List.filled_by(size, at => {
+    (row, k) = (at / n, at % n)
+    if 2 * k > n { return Exact.zero() }
+    exact(spectrum[row * (n / 2 + 1) + k])
+      .scaled(Precise.from_int(if 2 * k % n == 0 { 1 } else { 2 }))
+  })
+
+  nearest = as_complex(plain_inverse(lengths, doubled).map(z => z.re))
+  errors(grid.forward(signal, spectrum.size), compact).overall < 6.0 * T.unit_roundoff()
+    and errors(as_complex(grid.inverse(spectrum, size)), nearest).overall < 6.0 * T.unit_roundoff()
+}
+
+type Side = Int where 1 <= it <= 50
+
+test "a line or an image is transformed, however it falls into tiles" (
+  rows: Side,
+  columns: Side,
+  is_line: Bool,
+) {
+  sides = Sides { rows, columns }
+  expect is_accurate<F64>(sides, is_line) and is_accurate<F32>(sides, is_line)
+}
+
+test "so is one that's shared among threads" {
+  set_time_limit(120s)
+  sides = each(Sides { rows: 128, columns: 135 }, Sides { rows: 105, columns: 160 })
+  expect Grid.new(sides, true, :from_real, Circle<F64>.new()).layout.is_shared()
+  expect Grid.new(sides, true, :to_real, Circle<F64>.new()).layout.is_shared()
+  expect is_accurate<F64>(sides, each(true, false))
+}
+
+test "the frequencies that are their own mirror images are exactly real" {
+  line = RealGrid.for_shape(Shape([90]), Circle<F64>.new()) else never
+  spectrum = line.forward(real_noise<F64>(90, 1), 46)
+  expect spectrum[0].im == 0.0 and spectrum[45].im == 0.0 and spectrum[44].im != 0.0
+}
+
+expect RealGrid.for_shape(Shape([64, 1]), Circle<F64>.new()) is none

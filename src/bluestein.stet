@@ -1,73 +1,160 @@
 // Bluestein's algorithm, for a length that has no small factors. Since 2jk = j² + k² - (k - j)², a
 // transform is a convolution with a chirp, and that can be padded to a length that's fast.
+import parallel
+import cpu/simd512
+import ./board { Board }
 import ./circle { Circle }
 import ./complex { Complex }
-import ./factors { factor, fast_length }
-import ./scalar { Scalar, ratio }
-import ./sweep { Axis, Sweep, sweeps_for }
+import ./direction { Direction }
+import ./factors { fast_length }
+import ./filter { Gains, Rows }
+import ./grid { Grid, fold }
+import ./lanes { Lanes, is_narrow, lane_count }
+import ./scalar { Scalar }
+import ./tables { Phases, phases_by }
 
 pub type Bluestein<T: Scalar> {
   pub readonly length: Size,
   width: Size,
-  chirp: List<Complex<T>>,  // exp(-πi k²/length)
-  filter: List<Complex<T>>,  // The spectrum of the chirp's conjugate, over the padded length.
-  pub readonly sweeps: List<Sweep<T>>,  // These transform the padded length.
+  pub readonly grid: Grid<T>,  // For the padded length.
+  chirp: Chirp<T>,
+  gains: Gains<T>,  // The spectrum of the chirp's conjugate.
 }
+
+// exp(-πi k²/length) for each item k of a grid, as a product of three factors.
+type Chirp<T: Scalar> { tiles: List<Phases<T>>, rows: List<Complex<T>> }
 
 // For an axis whose neighbors are `width` items apart.
 pub fn Bluestein.new(length: Size, width: Size, circle: Circle<T>) -> Bluestein<T> {
-  // The square is reduced exactly, since as an angle it would lose most of its digits.
-  chirp = List.filled_by(length, k => circle.root(Size(i128(k) * k % (2 * length)), 2 * length))
-  padded = fast_length(2 * length - 1)
+  n = lane_count<T>()
+  grid = Grid.new(fold(fast_length(2 * length - 1), :complex, n), true, :complex, circle)
   Bluestein {
     length,
     width,
-    filter: filter_for(chirp, padded, circle),
-    chirp,
-    sweeps: padded_sweeps(padded, width, circle),
+    chirp: Chirp.new(length, grid.columns(), circle),
+    gains: if is_narrow<T>() {
+      chirp_gains<T, 16>(length, grid, circle)
+    } else {
+      chirp_gains<T, 8>(length, grid, circle)
+    },
+    grid,
   }
 }
 
-fn padded_sweeps<T: Scalar>(length: Size, width: Size, circle: Circle<T>) -> List<Sweep<T>> {
-  sweeps_for(Axis { length, width, size: length * width }, factor(length).radices, circle)
+// Returns exp(-πi phase/length). The phase is reduced exactly, since as an angle it would lose most
+// of its digits.
+fn half_turns<T: Scalar>(phase: i128, length: Size, circle: Circle<T>) -> Complex<T> {
+  circle.root(Size(phase % (2 * length)), 2 * length)
 }
 
-fn filter_for<T: Scalar>(chirp: [Complex<T>], padded: Size, circle: Circle<T>) -> List<Complex<T>> {
-  var filter = List.filled(padded, Complex<T>.zero()), spare = List<Complex<T>>()
-  for k, z in chirp {
-    filter[k] = z.conjugate()
-    filter[(padded - k) % padded] = z.conjugate()
-  }
+fn square(k: Size) -> i128 { i128(k) * k }
 
-  for sweep in padded_sweeps(padded, 1, circle) { sweep.run(edit filter, edit spare) }
-  scale = ratio<T>(1, padded)
-  for edit z in filter { z = z.scaled(scale) }
-  filter
-}
-
-pub fn Bluestein.run(self, edit items: [Complex<T>]) {
-  block_size = @length * @width
-  var padded = List.filled(@filter.size * @width, Complex<T>.zero()), spare = List<Complex<T>>()
-  for number in 0..items.size / block_size {
-    edit block = items.chunk(number, block_size)
-    if number > 0 { padded[block_size..].fill(Complex.zero()) }
-    @each_item(@chirp, (at, chirp) => { padded[at] = block[at].times(chirp) })
-    for sweep in @sweeps { sweep.run(edit padded, edit spare) }
-
-    // A transform between two conjugations is an inverse transform.
-    @each_item(@filter, (at, gain) => { padded[at] = padded[at].times(gain).conjugate() })
-    for sweep in @sweeps { sweep.run(edit padded, edit spare) }
-    @each_item(@chirp, (at, chirp) => { block[at] = padded[at].conjugate().times(chirp) })
+// If item k is in row sn + i and column j, then k = a + b + j, where a = sn × columns and b = i ×
+// columns. So k² = (a + j)² + 2bj + b(2a + b).
+fn Chirp.new(length: Size, columns: Size, circle: Circle<T>) -> Chirp<T> {
+  n = lane_count<T>()
+  rows = length.ceil_div(columns).round_up(n)
+  Chirp {
+    tiles: phases_by(
+      rows,
+      columns,
+      (row, j) => half_turns(square(row * columns + j), length, circle),
+      (i, j) => half_turns(i128(2 * i * columns) * j, length, circle),
+    ),
+    rows: List.filled_by(rows, row => {
+      half_turns(square(row * columns) - square(row / n * n * columns), length, circle)
+    }),
   }
 }
 
-// Visits each place in a block, with the factor for its index along the axis.
-inline fn Bluestein.each_item(self, factors: [Complex<T>], visit: fn(Int, Complex<T>)) {
-  if @width == 1 {
-    for k, z in factors { visit(k, z) }
+inline fn Chirp.applied<T, n>(self, row: Size, t: Size, z: Lanes<T, n>) -> Lanes<T, n> {
+  @tiles[t].applied(row, z).times(@rows[row])
+}
+
+// The kernel has the chirp's conjugate at k and at -k. Each of these roots is worked out by itself,
+// since the kernel's error counts for more than the signal's.
+fn chirp_gains<T: Scalar, n>(length: Size, grid: Grid<T>, circle: Circle<T>) -> Gains<T> {
+  // The chirp at length - k is the one at k, negated if the length is odd.
+  half = parallel.filled_by(length / 2 + 1, k => half_turns(square(k), length, circle).conjugate())
+  (size, columns) = (grid.size(), grid.columns())
+  var board = Board<T, n>.new(grid.layout)
+  Gains.new(grid, edit board, (row, t) => {
+    Lanes<T, n>.filled_by(lane => {
+      at = row * columns + t * n + lane
+      k = min(at, size - at)
+      if k < 0 or k >= length { return Complex.zero() }
+      if k < half.size { return half[k] }
+      if length % 2 == 0 { half[length - k] } else { half[length - k].times_i().times_i() }
+    })
+  })
+}
+
+// Transforms each line of the axis.
+pub fn Bluestein.run(self, edit items: [Complex<T>], direction: Direction<T>) {
+  if is_narrow<T>() {
+    @run_in<16>(edit items, direction)
   } else {
-    for k, z in factors {
-      for at in k * @width..(k + 1) * @width { visit(at, z) }
+    @run_in<8>(edit items, direction)
+  }
+}
+
+fn Bluestein.run_in<T, n>(self, edit items: [Complex<T>], direction: Direction<T>) {
+  var board = Board<T, n>.new(@grid.layout)
+  var line = List.filled(if @width == 1 { 0 } else { @length }, Complex<T>.zero())
+  for number in 0..items.size / (@length * @width) {
+    edit block = items.chunk(number, @length * @width)
+    if @width == 1 {
+      @run_line(edit block, edit board, direction)
+      continue
+    }
+
+    for column in 0..@width {
+      for k in 0..@length { line[k] = block[k * @width + column] }
+      @run_line(edit line, edit board, direction)
+      for k, z in line { block[k * @width + column] = z }
+    }
+  }
+}
+
+fn Bluestein.run_line<T, n>(
+  self,
+  edit line: [Complex<T>],
+  edit board: Board<T, n>,
+  direction: Direction<T>,
+) {
+  columns = @grid.columns()
+  @gains.convolve(
+    @grid,
+    edit board,
+    Rows { first: 0, end: @length.ceil_div(columns) },
+    (row, t) => {
+      at = row * columns + t * n
+      if at >= line.size { return Lanes<T, n>.zero() }
+      @chirp.applied(row, t, direction.entering(Lanes<T, n>.load(line, at)))
+    },
+    (row, t, z) => direction.leaving(@chirp.applied(row, t, z.conjugate())),
+  )
+
+  // A short line isn't worth sharing.
+  part_size = if @grid.layout.is_shared() { n * columns } else { line.size }
+  line.parallel_chunks(
+    part_size,
+    (start, edit part) => @write_rows(board, start / columns, edit part),
+  )
+}
+
+// `first` is a multiple of n.
+simd fn Bluestein.write_rows<T, n>(self, board: Board<T, n>, first: Size, edit part: [Complex<T>]) {
+  simd512.enable()
+  (columns, layout) = (@grid.columns(), @grid.layout)
+  rows = part.size.ceil_div(columns)
+  for top in 0..rows by n {
+    for t in 0..layout.columns.tiles {
+      block = board.by_columns(layout, (first + top) / n, t)
+      for i in 0..min(n, rows - top) {
+        start = (top + i) * columns
+        block[i].store_before(edit part, start + t * n, min(start + columns, part.size))
+      }
     }
   }
 }

@@ -1,9 +1,10 @@
-import /tests/direct { largest_line_error, noise }
+import /tests/direct { errors, largest_line_error, noise }
+import /tests/plain { plain_inverse, plain_transform }
 
 fn largest_error(blocks: Size, length: Size, width: Size) -> F64 {
   signal = noise<F64>(blocks * length * width, 2)
   var items = copy signal
-  Bluestein.new(length, width, Circle<F64>.new()).run(edit items)
+  Bluestein.new(length, width, Circle<F64>.new()).run(edit items, Direction<F64>.forward())
   largest_line_error(signal, items, length, width)
 }
 
@@ -20,6 +21,25 @@ test "it transforms each line of an axis" {
 // The error bound takes this from a theorem on sums of exponentials.
 test "the chirp's spectrum is nowhere above 7√n" {
   length = each(67, 71, 101, 257, 1009, 67 * 67)
-  filter = Bluestein.new(length, 1, Circle<F64>.new()).filter
-  expect filter.all(z => z.scaled(F64(filter.size)).magnitude_squared() <= 49.0 * F64(length))
+  Bluestein { grid, gains, .. } = Bluestein.new(length, 1, Circle<F64>.new())
+  for k in 0..grid.size() {
+    (row, column) = (k % grid.rows(), k / grid.rows())
+    gain = gains.row<8>(row / 8, column).at(row % 8)
+    expect gain.scaled(F64(grid.size())).magnitude_squared() <= 49.0 * F64(length)
+  }
+}
+
+// The plain transform is only fast on small factors, but the algorithm doesn't care about those.
+test "a long line is shared among threads, in both directions" {
+  set_time_limit(120s)
+  length = each(4125, 4374)
+  bluestein = Bluestein.new(length, 1, Circle<F64>.new())
+  expect bluestein.grid.layout.is_shared()
+
+  signal = noise<F64>(length, 3)
+  var spectrum = copy signal, inverse = copy signal
+  bluestein.run(edit spectrum, Direction<F64>.forward())
+  bluestein.run(edit inverse, Direction<F64>.inverse(length))
+  expect errors(spectrum, plain_transform([length], signal)).overall < 1e-15
+  expect errors(inverse, plain_inverse([length], signal)).overall < 1e-15
 }

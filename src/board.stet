@@ -26,7 +26,7 @@ fn Tiling.new(tiles: Count, strips: Size) -> Tiling {
 
 pub fn Tiling.strips(self) -> Size { @tiles.ceil_div(1 << @shift) }
 pub fn Tiling.start(self, strip: Size) -> Count { min(strip << @shift, @tiles) }
-inline fn Tiling.strip_of(self, tile: Count) -> Count { tile >> @shift }
+pub inline fn Tiling.strip_of(self, tile: Count) -> Count { tile >> @shift }
 inline fn Tiling.within_strip(self, tile: Count) -> Count { tile & ((1 << @shift) - 1) }
 
 pub data Layout { rows: Tiling, columns: Tiling, cell_height: Count }
@@ -92,6 +92,13 @@ pub inline fn Board.each_strip(edit self, job: pure fn(Int, edit [Cell<T, n>])) 
 // Returns a block of a board that's in strips of rows.
 pub inline fn Board.by_rows(self, layout: Layout, s: Count, t: Count) -> [Lanes<T, n>] {
   @cells[layout.rows.strip_of(s) * @strip_size + layout.columns.strip_of(t)][layout.block_number(
+    s, t,
+  )]
+}
+
+// The same for one that's in strips of columns.
+pub inline fn Board.by_columns(self, layout: Layout, s: Count, t: Count) -> [Lanes<T, n>] {
+  @cells[layout.columns.strip_of(t) * @strip_size + layout.rows.strip_of(s)][layout.block_number(
     s, t,
   )]
 }

@@ -28,6 +28,9 @@ const packing_error = 22.0
 // For multiplying by a root of unity.
 const twiddle_error = root_error + product_error
 
+// For multiplying by the chirp, which is kept as three roots.
+const chirp_error = 3.0 * twiddle_error
+
 // No sum of n terms of a chirp of length n, at any frequency, is more than this times √n.
 const chirp_peak = 3.5
 
@@ -73,9 +76,8 @@ pub fn real_grid_error<T: Scalar>(grid: RealGrid<T>) -> Roundings {
 }
 
 pub fn bluestein_error<T: Scalar>(bluestein: Bluestein<T>) -> Roundings {
-  transform = bluestein.sweeps.sum(sweep => sweep_error(sweep))
-  running =
-    2.0 * chirp_peak * (2.0 * transform + product_error + scaling_error) + 2.0 * twiddle_error
+  transform = grid_error(bluestein.grid)
+  running = 2.0 * chirp_peak * (2.0 * transform + product_error + scaling_error) + 2.0 * chirp_error
   filter = transform + root_error
   Roundings {
     per_item: running + (2.0).sqrt() * chirp_peak * filter,

@@ -24,7 +24,7 @@ pub type Grid<T: Scalar> {
   pub readonly across: Kernel<T>,  // Transforms rows.
   pub readonly layout: Layout,
   pub readonly is_line: Bool,
-  twiddles: List<Phases<T>>,  // For each tile of columns, if it's a line.
+  pub readonly twiddles: List<Phases<T>>,  // For each tile of columns, if it's a line.
 }
 
 pub data Sides { rows: Size, columns: Size }

@@ -126,8 +126,7 @@ pub inline fn Lanes.store(self, edit items: [Complex<T>], at: Int) {
 // Stores the lanes from `at` on, but none at `end` or after it.
 pub inline fn Lanes.store_before(self, edit items: [Complex<T>], at: Int, end: Int) {
   if at + n <= end { return @store(edit items, at) }
-  edit row = items[at..end]
-  for lane in 0..row.size { row[lane] = @at(lane) }
+  for lane in 0..end - at { items[at + lane] = @at(lane) }
 }
 
 // Turns n rows into n columns, which it passes to `put`.

@@ -117,6 +117,7 @@ fn Plan.run(self, edit items: List<Complex<T>>, direction: Direction<T>) {
   claim items.size == old items.size
 
   if @steps is [:grid(grid)] { return grid.transform(edit items, direction) }
+  if @steps is [:bluestein(bluestein)] { return bluestein.run(edit items, direction) }
 
   var spare = List<Complex<T>>()
   direction.enter_all(edit items)
@@ -124,7 +125,7 @@ fn Plan.run(self, edit items: List<Complex<T>>, direction: Direction<T>) {
     match step {
       :grid(grid) => grid.transform(edit items, Direction<T>.forward())
       :sweep(sweep) => sweep.run(edit items, edit spare)
-      :bluestein(bluestein) => bluestein.run(edit items)
+      :bluestein(bluestein) => bluestein.run(edit items, Direction<T>.forward())
     }
   }
 

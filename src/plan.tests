@@ -124,11 +124,7 @@ fn work(plan: Plan<F32>) -> Int {
   plan.steps.sum(step => match step {
     :grid(grid) => grid_work(grid)
     :sweep(sweep) => plan.size() * work_per_item(sweep.kernel)
-    :bluestein(bluestein) => {
-      padded = size_of(bluestein.sweeps.map(sweep => sweep.kernel.length))
-      2 * (plan.size() / bluestein.length) * padded
-        * bluestein.sweeps.sum(sweep => work_per_item(sweep.kernel))
-    }
+    :bluestein(bluestein) => 2 * (plan.size() / bluestein.length) * grid_work(bluestein.grid)
   })
 }
 

@@ -20,6 +20,18 @@ pub fn Table.filled_by(rows: Size, item: fn(Int, Int) -> Complex<T>) -> Table<T>
   Table { parts }
 }
 
+pub inline fn Table.of_rows<T, n>(rows: Size, row: fn(Size) -> Lanes<T, n>) -> Table<T> {
+  var parts = List.filled(2 * n * rows, T.from_int(0))
+  for at in 0..rows {
+    lanes = row(at)
+    edit stored = parts[2 * n * at..2 * n * at + 2 * n]
+    for lane in 0..n { stored[lane] = lanes.re[lane] }
+    for lane in 0..n { stored[n + lane] = lanes.im[lane] }
+  }
+
+  Table { parts }
+}
+
 pub inline fn Table.row<T, n>(self, at: Size) -> Lanes<T, n> { row_of<T, n>(@parts, at) }
 
 inline fn row_of<T: Scalar, n>(parts: [T], at: Size) -> Lanes<T, n> {

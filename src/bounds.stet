@@ -91,6 +91,11 @@ pub fn real_error(inner: Roundings) -> Roundings {
   total.plus(total)
 }
 
+// A pair of patches can hold an item of the signal twice, so its norm can be √2 times the signal's.
+pub fn patch_error<T: Scalar>(grid: Grid<T>) -> Roundings {
+  Roundings(2.0 * (grid_error(grid) + scaling_error))
+}
+
 // For three transforms and a product, with `terms` of the results added up for each output.
 pub fn convolution_error<T: Scalar>(transform: Roundings, terms: Int) -> F64 {
   Roundings(F64(terms) * (3.0 * transform.overall + product_error + F64(terms))).bound<T>().per_item

@@ -1,7 +1,9 @@
 // Plans for convolutions, which multiply two spectra.
-import ./bounds { convolution_error }
+import ./bounds { convolution_error, patch_error }
+import ./circle { Circle }
 import ./complex { Complex }
 import ./padding { Padding, is_full_size }
+import ./patches { Patches }
 import ./plan { Plan }
 import ./real_plan { RealPlan }
 import ./scalar { Scalar }
@@ -60,8 +62,10 @@ pub fn Convolution.error_bound(self) -> F64 {
 }
 
 // The same for real data, in about half the time and memory.
-pub type RealConvolution<T: Scalar> { padding: Padding, plan: RealPlan<T> }
-  claim @plan.size() == @padding.padded.size
+pub type RealConvolution<T: Scalar> { padding: Padding, method: RealMethod<T> }
+  claim if @method is :padded(plan) { plan.size() == @padding.padded.size }
+
+type RealMethod<T: Scalar> = patches(Patches<T>) | padded(RealPlan<T>)
 
 pub fn RealConvolution.linear(signal_lengths: [Int], kernel_lengths: [Int]) -> RealConvolution<T>
     fails BadShape {
@@ -73,7 +77,12 @@ pub fn RealConvolution.linear(signal_lengths: [Int], kernel_lengths: [Int]) -> R
     is_full_size(result.output_lengths(), signal_lengths, kernel_lengths)
   }
 
-  RealConvolution.for_padding(Padding.linear(signal_lengths, kernel_lengths))
+  padding = Padding.linear(signal_lengths, kernel_lengths)
+  if Patches.for_lengths(signal_lengths, kernel_lengths, Circle<T>.new()) is some(patches) {
+    return RealConvolution { padding, method: :patches(patches) }
+  }
+
+  RealConvolution.for_padding(padding)
 }
 
 pub fn RealConvolution.circular(lengths: [Int]) -> RealConvolution<T> fails BadShape {
@@ -84,7 +93,7 @@ pub fn RealConvolution.circular(lengths: [Int]) -> RealConvolution<T> fails BadS
 }
 
 fn RealConvolution.for_padding(take padding: Padding) -> RealConvolution<T> fails BadShape {
-  RealConvolution { plan: RealPlan<T>.new(padding.padded.lengths), padding }
+  RealConvolution { method: :padded(RealPlan<T>.new(padding.padded.lengths)), padding }
 }
 
 pub spec fn RealConvolution.takes(self, signal_size: Int, kernel_size: Int) -> Bool {
@@ -97,15 +106,29 @@ pub fn RealConvolution.apply(self, signal: [T], kernel: [T]) -> List<T> fails Wr
   claim succeeds == @takes(signal.size, kernel.size)
   claim if succeeds { result.size == product(@output_lengths()) }
 
-  zero = T.from_int(0)
-  var spectrum = @plan.forward(@padding.pad(@padding.signal, signal, zero))
-  multiply(edit spectrum, @plan.forward(@padding.pad(@padding.kernel, kernel, zero)))
-  @padding.unpad(@plan.inverse(spectrum), zero, (a, b) => a.plus(b))
+  match @method {
+    :patches(patches) => {
+      @padding.signal.check(signal.size)
+      @padding.kernel.check(kernel.size)
+      patches.convolve(signal, kernel, @padding.output.size)
+    }
+    :padded(plan) => {
+      zero = T.from_int(0)
+      var spectrum = plan.forward(@padding.pad(@padding.signal, signal, zero))
+      multiply(edit spectrum, plan.forward(@padding.pad(@padding.kernel, kernel, zero)))
+      @padding.unpad(plan.inverse(spectrum), zero, (a, b) => a.plus(b))
+    }
+  }
 }
 
 // No item of the output is off by more than this, times the signal's norm, times the kernel's.
 pub fn RealConvolution.error_bound(self) -> F64 {
-  convolution_error<T>(@plan.roundings(), @padding.max_terms())
+  roundings = match @method {
+    :patches(patches) => patch_error(patches.grid)
+    :padded(plan) => plan.roundings()
+  }
+
+  convolution_error<T>(roundings, @padding.max_terms())
 }
 
 fn multiply<T: Scalar>(edit spectrum: [Complex<T>], gains: [Complex<T>]) {

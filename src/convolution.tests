@@ -102,6 +102,14 @@ test "a linear convolution keeps its bound" (a: Long, b: Long, kinds: (Signal, S
   expect Problem { signal: [a], kernel: [b] }.is_always_solved(kinds.0, kinds.1, seed)
 }
 
+test "so does one of two axes, whichever input is larger" (
+  a: (Short, Short),
+  kinds: (Signal, Signal),
+) {
+  problem = Problem { signal: [a.0 + 2, a.1 + 2], kernel: [9, 8] }
+  expect problem.is_solved<F64>(kinds.0, kinds.1, 1)
+}
+
 test "so does one of three axes" (a: (Tiny, Short, Tiny), b: (Tiny, Tiny, Short), seed: u16) {
   problem = Problem { signal: [a.0, a.1, a.2], kernel: [b.0, b.1, b.2] }
   expect problem.is_solved<F64>(:noise, :noise, seed)
@@ -138,6 +146,16 @@ test "data that doesn't fit is refused, even if the padding has room for it" {
   (a, b, expected, found) = each((10, 5, 9, 10), (9, 4, 5, 4), (5, 9, 9, 5), (0, 5, 9, 0))
   expect plan.apply(noise<F64>(a, 1), noise<F64>(b, 2)) fails WrongSize { expected, found }
   expect real_plan.apply(real_noise<F64>(a, 1), real_noise<F64>(b, 2)) fails WrongSize {
+    expected,
+    found,
+  }
+}
+
+test "it's refused by a plan that cuts its signal into patches too" {
+  plan = RealConvolution<F64>.linear([900], [5])
+  expect plan.method is :patches(_)
+  (a, b, expected, found) = each((901, 5, 900, 901), (900, 4, 5, 4), (5, 900, 900, 5))
+  expect plan.apply(real_noise<F64>(a, 1), real_noise<F64>(b, 2)) fails WrongSize {
     expected,
     found,
   }

@@ -89,7 +89,7 @@ pub fn fold(length: Size, use: Use, n: Size) -> Sides {
 }
 
 // Roughly how long a transform takes.
-pub fn Sides.cycles(self, use: Use, n: Size) -> F64 {
+fn Sides.cycles(self, use: Use, n: Size) -> F64 {
   kept = @kept(use, n)
   (row_tiles, column_tiles) = (kept.rows.ceil_div(n), kept.columns.ceil_div(n))
   downs = if use is :from_real { column_tiles.ceil_div(2) } else { column_tiles }
@@ -100,7 +100,7 @@ pub fn Sides.cycles(self, use: Use, n: Size) -> F64 {
 }
 
 // A longer tile has to work in a slower cache.
-fn tile_cycles(length: Size) -> F64 {
+pub fn tile_cycles(length: Size) -> F64 {
   60.0 + F64(length) * (6.0 + cycles_per_row(length) + F64(length).sqrt() / 8.0)
 }
 

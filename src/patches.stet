@@ -1,0 +1,165 @@
+// Linear convolution of a real line or image, by the overlap-save method. The signal is cut into
+// overlapping patches that are a few times the kernel's size, so a small kernel needs only small
+// transforms, which stay in the cache. Two patches, one above the other, go through each complex
+// transform, and a *band* is the rows of the output that such a pair gives.
+//
+// A line is treated as an image that's exactly as wide as a patch.
+import cpu/simd512
+import ./board { Board }
+import ./circle { Circle }
+import ./filter { Gains, Rows }
+import ./grid { Grid, Sides }
+import ./lanes { Lanes, is_narrow, lane_count }
+import ./patching { Patching }
+import ./reals { load_reals, store_reals }
+import ./scalar { Scalar }
+
+// Each job has its own board, so there shouldn't be many more jobs than cores.
+const max_jobs = 32
+
+pub type Patches<T: Scalar> {
+  pub readonly grid: Grid<T>,
+  signal: Matrix,
+  kernel: Matrix,
+  output: Matrix,
+  overlap: Sides,  // The top and the left of each patch's result, where it wrapped around.
+  // Whether the caller's kernel is the larger input, and so is the one that's cut.
+  is_swapped: Bool,
+}
+
+// The last row may be short.
+data Matrix { columns: Size, size: Size }
+
+// Returns none for shapes that patches don't suit.
+pub fn Patches.for_lengths(signal: [Int], kernel: [Int], circle: Circle<T>) -> Patches<T>? {
+  Patches.new(try Patching.choose(signal, kernel, lane_count<T>()), circle)
+}
+
+fn Patches.new(patching: Patching, circle: Circle<T>) -> Patches<T> {
+  Patches {
+    grid: Grid.new(patching.patch, patching.is_line, :complex, circle, patching.is_shared),
+    signal: matrix(patching, patching.signal),
+    kernel: matrix(patching, patching.kernel),
+    output: matrix(patching, patching.output()),
+    overlap: patching.overlap(lane_count<T>()),
+    is_swapped: patching.is_swapped,
+  }
+}
+
+fn matrix(patching: Patching, sides: Sides) -> Matrix {
+  Matrix {
+    columns: if patching.is_line { patching.patch.columns } else { sides.columns },
+    size: sides.rows * sides.columns,
+  }
+}
+
+// Loads n items of a row from a column on, with zeros for those that are outside the matrix.
+inline fn Matrix.load<T: Scalar, n>(self, items: [T], row: Int, column: Int) -> [T; n] {
+  start = row * @columns
+  load_reals<T, n>(items, start + column, max(start, 0), min(start + @columns, items.size))
+}
+
+// `size` is the output's.
+pub fn Patches.convolve(self, signal: [T], kernel: [T], size: Size) -> List<T> {
+  claim result.size == size
+
+  (cut, whole) = if @is_swapped { (kernel, signal) } else { (signal, kernel) }
+  if is_narrow<T>() {
+    @convolve_in<16>(cut, whole, size)
+  } else {
+    @convolve_in<8>(cut, whole, size)
+  }
+}
+
+fn Patches.convolve_in<T, n>(self, signal: [T], kernel: [T], size: Size) -> List<T> {
+  claim result.size == size
+
+  var board = Board<T, n>.new(@grid.layout)
+  gains = Gains.new(@grid, edit board, (row, t) => {
+    Lanes { re: @kernel.load<T, n>(kernel, row, t * n), im: [T.from_int(0); n] }
+  })
+
+  var output = List.filled(size, T.from_int(0))
+  band_size = @band_size()
+  bands = size.ceil_div(band_size)
+  if @grid.layout.is_shared() or bands == 1 {
+    @fill_bands(signal, gains, edit board, 0, edit output)
+  } else {
+    output.parallel_chunks(bands.ceil_div(max_jobs) * band_size, (start, edit part) => {
+      var own_board = Board<T, n>.new(@grid.layout)
+      @fill_bands(signal, gains, edit own_board, start / @output.columns, edit part)
+    })
+  }
+
+  output
+}
+
+// How far apart the patches are.
+inline fn Patches.step(self) -> Sides {
+  Sides { rows: @grid.rows() - @overlap.rows, columns: @grid.columns() - @overlap.columns }
+}
+
+fn Patches.band_size(self) -> Size { 2 * @step().rows * @output.columns }
+
+// Fills a part of the output that starts with a band, at this row.
+fn Patches.fill_bands<T, n>(
+  self,
+  signal: [T],
+  gains: Gains<T>,
+  edit board: Board<T, n>,
+  first_row: Size,
+  edit part: [T],
+) {
+  step = @step()
+  for number in 0..part.size.ceil_div(@band_size()) {
+    edit band = part.chunk_up_to(number, @band_size())
+    top = first_row + 2 * number * step.rows - @overlap.rows
+    for column in 0..@output.columns by step.columns {
+      left = column - @overlap.columns
+      gains.convolve(
+        @grid,
+        edit board,
+        Rows { first: @overlap.rows, end: @grid.rows() },
+        (row, t) => Lanes {
+          re: @signal.load<T, n>(signal, top + row, left + t * n),
+          im: @signal.load<T, n>(signal, top + step.rows + row, left + t * n),
+        },
+        (_, _, z) => z.conjugate(),
+      )
+
+      if @grid.layout.is_shared() {
+        band.parallel_chunks(2 * n * @output.columns, (start, edit rows) => {
+          @write_rows(board, start / @output.columns, column, edit rows)
+        })
+      } else {
+        @write_rows(board, 0, column, edit band)
+      }
+    }
+  }
+}
+
+// Copies a pair's results to some rows of its band, from a column on.
+simd fn Patches.write_rows<T, n>(
+  self,
+  board: Board<T, n>,
+  first: Size,
+  column: Size,
+  edit rows: [T],
+) {
+  simd512.enable()
+  (step, layout, width, margin) = (@step(), @grid.layout, @output.columns, @overlap.columns / n)
+  for number in 0..rows.size.ceil_div(width) {
+    edit row = rows.chunk_up_to(number, width)
+    is_upper = first + number < step.rows
+    k: Size = @overlap.rows + first + number - if is_upper { 0 } else { step.rows }
+    end = min(column + step.columns, row.size)
+    for t in 0..(end - column).ceil_div(n) {
+      z = board.by_columns(layout, k / n, margin + t)[k % n]
+      if is_upper {
+        store_reals(z.re, edit row, column + t * n, end)
+      } else {
+        store_reals(z.im, edit row, column + t * n, end)
+      }
+    }
+  }
+}

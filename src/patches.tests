@@ -1,0 +1,60 @@
+import /tests/direct { as_complex, direct_convolution, norm, real_noise }
+import /tests/floats { Measured, distance, exact }
+import ./complex { Complex }
+
+fn is_accurate<T: Measured>(patching: Patching) -> Bool {
+  (a, b, output) = (patching.signal, patching.kernel, patching.output())
+  (signal, kernel) = (real_noise<T>(a.rows * a.columns, 1), real_noise<T>(b.rows * b.columns, 2))
+  found =
+    Patches.new(patching, Circle<T>.new()).convolve(signal, kernel, output.rows * output.columns)
+  (x, y) = (as_complex(signal).map(z => exact(z)), as_complex(kernel).map(z => exact(z)))
+  expected = direct_convolution([a.rows, a.columns], x, [b.rows, b.columns], y, [
+    output.rows,
+    output.columns,
+  ])
+  allowed = 6.0 * T.unit_roundoff() * norm(x) * norm(y)
+  gaps = List.filled_by(found.size, at => distance(Complex.from_real(found[at]), expected[at]))
+  found.size == expected.size and gaps.all(gap => gap <= allowed)
+}
+
+fn sides(rows: Size, columns: Size) -> Sides { Sides { rows, columns } }
+
+fn line(signal: Size, kernel: Size, patch: Sides) -> Patching {
+  Patching { signal: sides(1, signal), kernel: sides(1, kernel), is_line: true, patch }
+}
+
+type Samples = Int where 1 <= it <= 1200
+type Taps = Int where 1 <= it <= 35
+type Pixels = Int where 1 <= it <= 45
+type Few = Int where 1 <= it <= 4
+
+test "the patches of a line join up" (signal: Samples, kernel: Taps) {
+  patching = line(signal, kernel, sides(16, 16))
+  expect is_accurate<F64>(patching) and is_accurate<F32>(patching)
+}
+
+test "so do those of an image" (signal: (Pixels, Pixels), kernel: (Few, Few)) {
+  patching = Patching {
+    signal: sides(signal.0, signal.1),
+    kernel: sides(kernel.0, kernel.1),
+    is_line: false,
+    patch: sides(16, 32),
+  }
+
+  expect is_accurate<F64>(patching) and is_accurate<F32>(patching)
+}
+
+test "a job can have several bands" { expect is_accurate<F64>(line(9000, 3, sides(8, 8))) }
+
+test "patches can be shared among threads" {
+  set_time_limit(120s)
+  patch = sides(96, 96)
+  expect is_accurate<F64>(Patching { ..line(20_000, 3, patch), is_shared: true })
+  expect is_accurate<F64>(Patching {
+    signal: sides(200, 100),
+    kernel: sides(2, 2),
+    is_line: false,
+    patch,
+    is_shared: true,
+  })
+}

@@ -1,0 +1,117 @@
+// Chooses the patches that a linear convolution is cut into.
+import ./factors { fast_length }
+import ./grid { Sides, tile_cycles }
+
+// A smaller output is quicker to make with one plain transform.
+const min_output_size = 128
+
+// A patch that one core does by itself has to fit in its cache, with the kernel's spectrum.
+const max_private_rows = 5000
+
+// A patch that all cores share has to be worth the sharing.
+const min_shared_rows = 4096
+
+// Answers mustn't depend on the machine, so the choice is made for this many cores on all of them.
+const typical_cores = 4
+
+// A line's signal and kernel have one row.
+pub data Patching {
+  signal: Sides,
+  kernel: Sides,
+  is_line: Bool,
+  is_swapped: Bool = false,
+  patch: Sides,
+  is_shared: Bool = false,
+}
+
+// Returns none unless the output is a line or an image that can fill n lanes.
+pub fn Patching.choose(signal: [Int], kernel: [Int], n: Size) -> Patching? {
+  axes = List.filled_by(signal.size, axis => axis).filter(axis => signal[axis] + kernel[axis] > 2)
+  if not (1 <= axes.size <= 2) { return none }
+  (a, b) = (sides_of(signal, axes), sides_of(kernel, axes))
+  is_swapped = a.rows * a.columns < b.rows * b.columns
+  problem = Patching {
+    signal: if is_swapped { b } else { a },
+    kernel: if is_swapped { a } else { b },
+    is_line: axes.size == 1,
+    is_swapped,
+    patch: Sides { rows: n, columns: n },
+  }
+
+  output = problem.output()
+  if output.rows * output.columns < min_output_size { return none }
+  if not problem.is_line and min(output.rows, output.columns) < n { return none }
+  problem.with_best_patch(n)
+}
+
+fn sides_of(lengths: [Int], axes: [Int]) -> Sides {
+  if axes.size == 1 { return Sides { rows: 1, columns: lengths[axes[0]] } }
+  Sides { rows: lengths[axes[0]], columns: lengths[axes[1]] }
+}
+
+pub fn Patching.output(self) -> Sides {
+  Sides { rows: @signal.rows + @kernel.rows - 1, columns: @signal.columns + @kernel.columns - 1 }
+}
+
+// How much of a patch's result is spoiled by wrapping around, rounded up to whole rows of lanes.
+pub fn Patching.overlap(self, n: Size) -> Sides {
+  if @is_line {
+    return Sides { rows: (@kernel.columns - 1).ceil_div(@patch.columns), columns: 0 }
+  }
+
+  Sides { rows: @kernel.rows - 1, columns: (@kernel.columns - 1).round_up(n) }
+}
+
+fn Patching.with_best_patch(self, n: Size) -> Patching? {
+  output = @output()
+  longest = 4 * (output.columns + @kernel.columns).isqrt()
+  heights = side_choices(if @is_line { longest } else { output.rows + @kernel.rows }, n)
+  widths = side_choices(if @is_line { longest } else { output.columns + @kernel.columns + n }, n)
+  var best: Patching? = none, least = F64.infinity()
+  for (rows, down) in heights {
+    for (columns, across) in widths {
+      transform =
+        (F64(columns) * down + F64(rows) * across + 10.0 * F64(rows) * F64(columns)) / F64(n)
+      for is_shared in [false, true] {
+        choice = Patching { ..self, patch: Sides { rows, columns }, is_shared }
+        cycles = (transform + 1000.0) * (choice.transform_count(n) else continue)
+        if cycles < least { (best, least) = (choice, cycles) }
+      }
+    }
+  }
+
+  best
+}
+
+// The fast lengths that are multiples of n, up to the first that reaches `longest`, with their
+// costs.
+fn side_choices(longest: Size, n: Size) -> List<(Size, F64)> {
+  var choices = [(n, tile_cycles(n))].list(), tiles = 1
+  while tiles * n < longest {
+    tiles = fast_length(tiles + 1)
+    choices.push((tiles * n, tile_cycles(tiles * n)))
+  }
+
+  choices
+}
+
+// How many of a patch's transforms the work takes as long as, or none if the patch can't be used.
+fn Patching.transform_count(self, n: Size) -> F64? {
+  overlap = @overlap(n)
+  if overlap.rows >= @patch.rows or overlap.columns >= @patch.columns { return none }
+
+  output = @output()
+  rows = if @is_line { output.columns.ceil_div(@patch.columns) } else { output.rows }
+  bands = rows.ceil_div(2 * (@patch.rows - overlap.rows))
+  across = if @is_line { 1 } else { output.columns.ceil_div(@patch.columns - overlap.columns) }
+  board_rows = F64(@patch.rows) * F64(@patch.columns / n)
+  if @is_shared {
+    if board_rows < F64(min_shared_rows) { return none }
+
+    // Each pass waits for memory about as long as it computes.
+    return 2.0 * (2.0 * F64(bands) * F64(across) + 1.0) / F64(typical_cores)
+  }
+
+  if board_rows > F64(max_private_rows) { return none }
+  2.0 * F64(bands.ceil_div(typical_cores)) * F64(across) + 1.0
+}

@@ -2,16 +2,17 @@
 // transform is a convolution with a chirp, and that can be padded to a length that's fast.
 import parallel
 import cpu/simd512
-import ./board { Board }
+import ./board { Board, Span }
 import ./circle { Circle }
 import ./complex { Complex }
 import ./direction { Direction }
 import ./factors { fast_length }
-import ./filter { Gains, Rows }
-import ./grid { Grid, fold }
+import ./filter { Gains }
+import ./folding { fold }
+import ./grid { Grid }
 import ./lanes { Lanes, is_narrow, lane_count }
 import ./scalar { Scalar }
-import ./tables { Phases, phases_by }
+import ./tables { Table }
 
 pub type Bluestein<T: Scalar> {
   pub readonly length: Size,
@@ -22,7 +23,12 @@ pub type Bluestein<T: Scalar> {
 }
 
 // exp(-πi k²/length) for each item k of a grid, as a product of three factors.
-type Chirp<T: Scalar> { tiles: List<Phases<T>>, rows: List<Complex<T>> }
+type Chirp<T: Scalar> {
+  rows: Table<T>,
+  tiles: Table<T>,
+  starts: List<Complex<T>>,  // For the first lane of each row of each tile.
+  tile_count: Size,
+}
 
 // For an axis whose neighbors are `width` items apart.
 pub fn Bluestein.new(length: Size, width: Size, circle: Circle<T>) -> Bluestein<T> {
@@ -49,26 +55,28 @@ fn half_turns<T: Scalar>(phase: i128, length: Size, circle: Circle<T>) -> Comple
 
 fn square(k: Size) -> i128 { i128(k) * k }
 
-// If item k is in row sn + i and column j, then k = a + b + j, where a = sn × columns and b = i ×
-// columns. So k² = (a + j)² + 2bj + b(2a + b).
+// If item k is in a row that starts at a, and a lane of a tile that starts at b, then k² = (a + b)²
+// + 2a × lane + (2b + lane) × lane.
 fn Chirp.new(length: Size, columns: Size, circle: Circle<T>) -> Chirp<T> {
   n = lane_count<T>()
-  rows = length.ceil_div(columns).round_up(n)
+  (rows, tile_count) = (length.ceil_div(columns), columns.ceil_div(n))
   Chirp {
-    tiles: phases_by(
+    rows: Table.filled_by(
       rows,
-      columns,
-      (row, j) => half_turns(square(row * columns + j), length, circle),
-      (i, j) => half_turns(i128(2 * i * columns) * j, length, circle),
+      (row, lane) => half_turns(2 * row * columns * lane, length, circle),
     ),
-    rows: List.filled_by(rows, row => {
-      half_turns(square(row * columns) - square(row / n * n * columns), length, circle)
+    tiles: Table.filled_by(tile_count, (t, lane) => {
+      half_turns((2 * t * n + lane) * lane, length, circle)
     }),
+    starts: parallel.filled_by(rows * tile_count, at => {
+      half_turns(square(at / tile_count * columns + at % tile_count * n), length, circle)
+    }),
+    tile_count,
   }
 }
 
 inline fn Chirp.applied<T, n>(self, row: Size, t: Size, z: Lanes<T, n>) -> Lanes<T, n> {
-  @tiles[t].applied(row, z).times(@rows[row])
+  z.times_each(@rows.row<n>(row)).times_each(@tiles.row<n>(t)).times(@starts[row * @tile_count + t])
 }
 
 // The kernel has the chirp's conjugate at k and at -k. Each of these roots is worked out by itself,
@@ -77,8 +85,7 @@ fn chirp_gains<T: Scalar, n>(length: Size, grid: Grid<T>, circle: Circle<T>) -> 
   // The chirp at length - k is the one at k, negated if the length is odd.
   half = parallel.filled_by(length / 2 + 1, k => half_turns(square(k), length, circle).conjugate())
   (size, columns) = (grid.size(), grid.columns())
-  var board = Board<T, n>.new(grid.layout)
-  Gains.new(grid, edit board, (row, t) => {
+  Gains.new(grid, (row, t) => {
     Lanes<T, n>.filled_by(lane => {
       at = row * columns + t * n + lane
       k = min(at, size - at)
@@ -99,7 +106,7 @@ pub fn Bluestein.run(self, edit items: [Complex<T>], direction: Direction<T>) {
 }
 
 fn Bluestein.run_in<T, n>(self, edit items: [Complex<T>], direction: Direction<T>) {
-  var board = Board<T, n>.new(@grid.layout)
+  var board = Board<T, n>.new(@grid)
   var line = List.filled(if @width == 1 { 0 } else { @length }, Complex<T>.zero())
   for number in 0..items.size / (@length * @width) {
     edit block = items.chunk(number, @length * @width)
@@ -126,35 +133,36 @@ fn Bluestein.run_line<T, n>(
   @gains.convolve(
     @grid,
     edit board,
-    Rows { first: 0, end: @length.ceil_div(columns) },
+    Span { first: 0, end: @length.ceil_div(columns) },
     (row, t) => {
       at = row * columns + t * n
       if at >= line.size { return Lanes<T, n>.zero() }
-      @chirp.applied(row, t, direction.entering(Lanes<T, n>.load(line, at)))
+      @chirp.applied(row, t, direction.entering(Lanes<T, n>.load(line, at, columns)))
     },
-    (row, t, z) => direction.leaving(@chirp.applied(row, t, z.conjugate())),
   )
 
   // A short line isn't worth sharing.
-  part_size = if @grid.layout.is_shared() { n * columns } else { line.size }
-  line.parallel_chunks(
-    part_size,
-    (start, edit part) => @write_rows(board, start / columns, edit part),
-  )
+  part_size = if @grid.is_shared() { n * columns } else { line.size }
+  line.parallel_chunks(part_size, (start, edit part) => {
+    @write_rows(board, start / columns, edit part, direction)
+  })
 }
 
-// `first` is a multiple of n.
-simd fn Bluestein.write_rows<T, n>(self, board: Board<T, n>, first: Size, edit part: [Complex<T>]) {
+simd fn Bluestein.write_rows<T, n>(
+  self,
+  board: Board<T, n>,
+  first: Size,
+  edit part: [Complex<T>],
+  direction: Direction<T>,
+) {
   simd512.enable()
-  (columns, layout) = (@grid.columns(), @grid.layout)
-  rows = part.size.ceil_div(columns)
-  for top in 0..rows by n {
-    for t in 0..layout.columns.tiles {
-      block = board.by_columns(layout, (first + top) / n, t)
-      for i in 0..min(n, rows - top) {
-        start = (top + i) * columns
-        block[i].store_before(edit part, start + t * n, min(start + columns, part.size))
-      }
-    }
-  }
+  columns = @grid.columns()
+  rows = Span { first, end: first + part.size.ceil_div(columns) }
+  board.each_result(@grid, rows, Span { first: 0, end: @chirp.tile_count }, (row, t, z) => {
+    start = (row - first) * columns
+    part.prefetch(start + (t + 2) * n)
+    part.prefetch(start + (t + 2) * n + n / 2)
+    direction.leaving(@chirp.applied(row, t, z))
+      .store_before(edit part, start + t * n, min(start + columns, part.size))
+  })
 }

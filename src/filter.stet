@@ -1,74 +1,142 @@
 // Circular convolution on a grid, in three passes that stay on one board. The first transforms the
 // columns. The second transforms each row, multiplies it by the kernel's spectrum and transforms it
 // back, and the third does the same for the columns. The spectrum is never put in order.
+//
+// An inverse transform is a forward one between two conjugations. The first is made with the
+// product, and the second as the result is read.
 import parallel
 import cpu/simd512
-import ./board { Board, Cell }
+import ./board { Board, Cell, Span }
 import ./grid { Grid, new_tile }
-import ./lanes { Lanes, transpose }
+import ./lanes { Lanes }
 import ./scalar { Scalar, ratio }
+import ./sheet { TileMap }
 import ./tables { Table }
 
-// A kernel's spectrum, over the grid's size. There's a table for each tile of rows.
+// A kernel's spectrum, over the grid's size. There's a table for each tile of rows, in which the
+// outputs are in the places where the kernel leaves them.
 pub type Gains<T: Scalar> { tiles: List<Table<T>> }
 
 // `load` is as in `Grid.transform_columns`.
-pub inline fn Gains.new<T, n>(
-  grid: Grid<T>,
-  edit board: Board<T, n>,
-  load: pure fn(Size, Size) -> Lanes<T, n>,
-) -> Gains<T> {
-  grid.transform_columns(edit board, load)
-  board.turn()
-  tiles = parallel.filled_by(grid.layout.rows.tiles, s => gains_of_tile(grid, board, s))
-  board.turn()
-  Gains { tiles }
+pub inline fn Gains.new<T, n>(grid: Grid<T>, load: pure fn(Size, Size) -> Lanes<T, n>) -> Gains<T> {
+  sheet = grid.transform_columns(load)
+  Gains { tiles: parallel.filled_by(grid.row_tiling.tiles, s => gains_of_tile(grid, sheet, s)) }
 }
 
-simd fn gains_of_tile<T: Scalar, n>(grid: Grid<T>, board: Board<T, n>, s: Size) -> Table<T> {
+simd fn gains_of_tile<T: Scalar, n>(grid: Grid<T>, sheet: [Cell<T, n>], s: Size) -> Table<T> {
   simd512.enable()
   var tile = new_tile<T, n>(grid.across)
-  grid.transform_rows(edit tile, board.strip(grid.layout.rows.strip_of(s)), s)
+  load_rows(edit tile, grid, sheet, grid.tile_map, s, s * n)
+  grid.across.run_reversed(edit tile)
   scale = ratio<T>(1, grid.size())
-  Table<T>.of_rows<n>(grid.columns(), k => tile[k].scaled(scale))
+  Table<T>.of_rows<n>(grid.columns(), at => tile[at].scaled(scale))
 }
 
-// The gains at column k of tile s of the rows.
-pub inline fn Gains.row<T, n>(self, s: Size, k: Size) -> Lanes<T, n> { @tiles[s].row<n>(k) }
+// Loads tile s of the rows, in order. It starts at row `top` of the sheet.
+simd fn load_rows<T: Scalar, n>(
+  edit tile: [Lanes<T, n>],
+  grid: Grid<T>,
+  sheet: [Cell<T, n>],
+  map: TileMap,
+  s: Size,
+  top: Size,
+) {
+  simd512.enable()
+  for t in 0..grid.column_tiling.tiles {
+    grid.look_ahead(sheet, map, t, top)
+    rows = map.tile(sheet, t)[top..top + n]
+    edit block = tile[t * n..t * n + n]
+    grid.turn_block(s, t, i => rows[i], (i, z) => { block[i] = z })
+  }
+}
 
-// The rows of a result that are wanted.
-pub data Rows { first: Size, end: Size }
+// The gains for tile s of the rows, at one place in it.
+pub inline fn Gains.row<T, n>(self, s: Size, at: Size) -> Lanes<T, n> { @tiles[s].row<n>(at) }
 
-// Convolves what `load` gives, and leaves the wanted rows for `Board.by_columns`. They first go
-// through `finish`, which takes a row's number, a tile's, and the result's conjugate.
+// Convolves what `load` gives, and leaves the wanted rows for `Board.each_result`.
 pub inline fn Gains.convolve<T, n>(
   self,
   grid: Grid<T>,
   edit board: Board<T, n>,
-  wanted: Rows,
+  wanted: Span,
   load: pure fn(Size, Size) -> Lanes<T, n>,
-  finish: pure fn(Size, Size, Lanes<T, n>) -> Lanes<T, n>,
 ) {
-  grid.transform_columns(edit board, load)
-  board.turn()
-  board.each_strip((number, edit strip) => @filter_rows(grid, edit strip, number))
-  board.turn()
-  board.each_strip((number, edit strip) => finish_columns(grid, edit strip, number, wanted, finish))
+  board.each_column_strip((tiles, edit strip) => {
+    if grid.is_shared() {
+      begin_columns(grid, edit strip, tiles, load)
+    } else {
+      grid.transform_tiles(edit strip[0], 0, load)
+    }
+  })
+
+  board.each_row_strip(
+    grid,
+    (number, map, edit strip) => @filter_rows(grid, edit strip, map, number),
+  )
+  board.each_column_strip((tiles, edit strip) => {
+    if grid.is_shared() {
+      finish_columns(grid, edit strip, tiles, wanted)
+    } else {
+      for t in 0..tiles.end {
+        grid.down.run_reversed(edit strip[0].chunk(t, grid.tile_map.height))
+      }
+    }
+  })
 }
 
-// A transform between two conjugations is an inverse transform. This makes the first conjugation.
-simd fn Gains.filter_rows<T, n>(self, grid: Grid<T>, edit strip: [Cell<T, n>], number: Size) {
+// The rows of a tile of columns that are in this cell.
+inline fn rows_in_cell<T: Scalar, n>(grid: Grid<T>, cell: Size) -> Span {
+  Span { first: grid.row_tiling.start(cell) * n, end: grid.row_tiling.start(cell + 1) * n }
+}
+
+// A shared board's tiles are in pieces, so they're transformed elsewhere and then dealt out.
+fn begin_columns<T: Scalar, n>(
+  grid: Grid<T>,
+  edit strip: [Cell<T, n>],
+  span: Span,
+  load: pure fn(Size, Size) -> Lanes<T, n>,
+) {
+  for number, edit cell in strip {
+    rows = rows_in_cell<T, n>(grid, number)
+    cell.clear()
+    cell.reserve_exact((span.end - span.first) * (rows.end - rows.first))
+  }
+
+  (height, at_once) = (grid.tile_map.height, grid.column_tiling.start(1))
+  var tiles = List.filled(at_once * height, Lanes<T, n>.zero())
+  for first in span.first..span.end by at_once {
+    count = min(at_once, span.end - first)
+    grid.transform_tiles(edit tiles[..count * height], first, load)
+    for number, edit cell in strip {
+      rows = rows_in_cell<T, n>(grid, number)
+      for t in 0..count { cell.extend(tiles.chunk(t, height)[rows.first..rows.end]) }
+    }
+  }
+}
+
+simd fn Gains.filter_rows<T, n>(
+  self,
+  grid: Grid<T>,
+  edit strip: [Cell<T, n>],
+  map: TileMap,
+  number: Size,
+) {
   simd512.enable()
-  layout = grid.layout
-  var spectrum = new_tile<T, n>(grid.across), tile = new_tile<T, n>(grid.across)
-  for s in layout.rows.start(number)..layout.rows.start(number + 1) {
-    grid.transform_rows(edit spectrum, strip, s)
-    grid.across.run(edit tile, k => spectrum[k].times_each(@row<n>(s, k)).conjugate())
-    for t in 0..layout.columns.tiles {
-      (cell, at) = layout.in_row_strip(s, t)
-      edit block = strip[cell][at]
+  var tile = new_tile<T, n>(grid.across)
+  first = grid.row_tiling.start(number)
+  for s in first..grid.row_tiling.start(number + 1) {
+    top = (s - first) * n
+    load_rows(edit tile, grid, strip, map, s, top)
+    grid.across.run_twice(edit tile, (start, edit run) => {
+      for at, edit z in run { z = z.times_each(@row<n>(s, start + at)).conjugate() }
+    })
+
+    for t in 0..grid.column_tiling.tiles {
+      grid.look_ahead(strip, map, t, top)
+      (cell, start) = map.find(t)
+      edit block = strip[cell][start + top..start + top + n]
       rows = tile[t * n..t * n + n]
-      transpose(i => rows[i], (i, z) => { block[i] = z })
+      grid.turn_block_back(s, t, i => rows[i], (i, z) => { block[i] = z })
     }
   }
 }
@@ -76,25 +144,26 @@ simd fn Gains.filter_rows<T, n>(self, grid: Grid<T>, edit strip: [Cell<T, n>], n
 simd fn finish_columns<T: Scalar, n>(
   grid: Grid<T>,
   edit strip: [Cell<T, n>],
-  number: Size,
-  wanted: Rows,
-  finish: pure fn(Size, Size, Lanes<T, n>) -> Lanes<T, n>,
+  span: Span,
+  wanted: Span,
 ) {
   simd512.enable()
-  layout = grid.layout
   var tile = new_tile<T, n>(grid.down)
-  for t in layout.columns.start(number)..layout.columns.start(number + 1) {
-    grid.down.run(edit tile, k => {
-      (cell, at) = layout.in_column_strip(k / n, t)
-      z = strip[cell][at][k % n]
-      if grid.is_line { grid.twiddles[t].applied(k, z) } else { z }
-    })
+  for t in 0..span.end - span.first {
+    for number, cell in strip {
+      rows = rows_in_cell<T, n>(grid, number)
+      places = grid.down.places[rows.first..rows.end]
+      piece = cell.chunk(t, places.size)
+      for i, at in places { tile[at] = piece[i] }
+    }
 
-    for s in wanted.first / n..wanted.end.ceil_div(n) {
-      (cell, at) = layout.in_column_strip(s, t)
-      edit block = strip[cell][at]
-      rows = tile[s * n..s * n + n]
-      for i in 0..n { block[i] = finish(s * n + i, t, rows[i]) }
+    grid.down.run(edit tile)
+    for number, edit cell in strip {
+      rows = rows_in_cell<T, n>(grid, number)
+      edit piece = cell.chunk(t, rows.end - rows.first)
+      for row in max(rows.first, wanted.first)..min(rows.end, wanted.end) {
+        piece[row - rows.first] = tile[row]
+      }
     }
   }
 }

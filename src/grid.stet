@@ -1,33 +1,44 @@
 // Transforms an image, or a line that's been folded into a matrix, in two passes through memory.
-// The first transforms the columns, n at a time, and puts them on a board with each block
-// transposed. The second then has n rows side by side. A line has twiddle factors between the two.
+// The first transforms the columns, n at a time, and leaves them on a sheet. The second transposes
+// blocks of that to get n rows side by side. A line has twiddle factors between the two.
+import hint
 import parallel
 import cpu/simd512
-import ./board { Board, Cell, Layout }
 import ./circle { Circle }
 import ./complex { Complex }
 import ./direction { Direction }
 import ./factors { is_smooth }
-import ./kernel { Kernel, cycles_per_row }
+import ./folding { Sides, Use, fold }
+import ./kernel { Kernel }
 import ./lanes { Lanes, Runs, is_narrow, lane_count, store_runs, transpose }
 import ./scalar { Scalar }
-import ./tables { Phases, fine_row, phases_by }
+import ./sheet { Sheet, TileMap, Tiling }
+import ./tables { Table, Twiddles, row_of }
 
 // A shorter line would leave most of the lanes idle.
 const min_line_length = 32
 
-// Real data needs only half of the columns' outputs, and making it needs only half of the columns.
-pub type Use = complex | from_real | to_real
+// A matrix with fewer blocks than this is done on one thread.
+const min_shared_blocks = 128
+
+// About how many strips of rows a larger one has.
+const row_strips = 16
+
+// Its strips of columns are this many tiles wide, since memory is quicker to read in longer pieces.
+const strip_tiles = 4
+
+// How many runs of a line one job writes.
+const runs_at_once = 8
 
 pub type Grid<T: Scalar> {
   pub readonly down: Kernel<T>,    // Transforms columns.
   pub readonly across: Kernel<T>,  // Transforms rows.
-  pub readonly layout: Layout,
   pub readonly is_line: Bool,
-  pub readonly twiddles: List<Phases<T>>,  // For each tile of columns, if it's a line.
+  pub readonly row_tiling: Tiling,
+  pub readonly column_tiling: Tiling,
+  pub readonly tile_map: TileMap,  // For its sheet.
+  twiddles: List<Twiddles<T>>,     // For each tile of rows, if it's a line.
 }
-
-pub data Sides { rows: Size, columns: Size }
 
 // Returns none for a shape that a grid doesn't suit.
 pub fn Grid.for_lengths(lengths: [Int], use: Use, circle: Circle<T>) -> Grid<T>? {
@@ -51,85 +62,69 @@ pub fn Grid.new(
 ) -> Grid<T> {
   n = lane_count<T>()
   kept = sides.kept(use, n)
-  size = sides.rows * sides.columns
+  (row_tiles, whole_tiles) = (kept.rows.ceil_div(n), kept.columns.ceil_div(n))
+  is_shared = may_share and row_tiles * whole_tiles >= min_shared_blocks
+
+  // Two tiles of real columns are transformed as one.
+  column_tiles = if use is :from_real { whole_tiles.ceil_div(2) } else { whole_tiles }
+  column_tiling = Tiling(column_tiles, if is_shared { strip_tiles } else { column_tiles })
   Grid {
     down: Kernel.for_length(sides.rows, circle),
     across: Kernel.for_length(sides.columns, circle),
-    layout: Layout(kept.rows.ceil_div(n), kept.columns.ceil_div(n), may_share),
     is_line,
-    twiddles: phases_by(
-      kept.rows,
-      if is_line { kept.columns } else { 0 },
-      (k, j) => circle.root(k * j % size, size),
-      (k, j) => circle.root(k * j % size, size),
+    row_tiling: Tiling(
+      row_tiles,
+      if is_shared { row_tiles.ceil_div(row_strips) } else { row_tiles },
     ),
+    column_tiling,
+    tile_map: column_tiling.map(max(sides.rows, row_tiles * n)),
+    twiddles: if is_line { line_twiddles(sides, row_tiles, whole_tiles, circle) } else { [] },
   }
 }
 
-// How much of the matrix goes on the board.
-fn Sides.kept(self, use: Use, n: Size) -> Sides {
-  match use {
-    :complex => self
-    :from_real => Sides { rows: @rows / 2 + 1, columns: @columns }
-    :to_real => Sides { rows: @rows.round_up(2 * n), columns: @columns / 2 + 1 }
-  }
+// Output k of column j has the factor exp(-2πi jk/size).
+fn line_twiddles<T: Scalar>(
+  sides: Sides,
+  row_tiles: Size,
+  column_tiles: Size,
+  circle: Circle<T>,
+) -> List<Twiddles<T>> {
+  (n, size) = (lane_count<T>(), sides.rows * sides.columns)
+  parallel.filled_by(row_tiles, s => Twiddles {
+    coarse: Table.filled_by(
+      column_tiles,
+      (t, lane) => circle.root(t * n * (s * n + lane) % size, size),
+    ),
+    fine: Table.filled_by(n, (j, lane) => circle.root(j * (s * n + lane) % size, size)),
+  })
 }
 
-// Chooses the quickest matrix to fold a line into, which is usually one that fills the lanes.
-pub fn fold(length: Size, use: Use, n: Size) -> Sides {
-  var choices = List<Sides>()
-  for short in reverse 1..=length.isqrt() {
-    if short * short * 64 < length and not choices.is_empty() { break }
-    if length % short != 0 { continue }
-    choices.push(Sides { rows: short, columns: length / short })
-    choices.push(Sides { rows: length / short, columns: short })
-  }
-
-  choices.min_by(sides => sides.cycles(use, n)) else never
-}
-
-// Roughly how long a transform takes.
-fn Sides.cycles(self, use: Use, n: Size) -> F64 {
-  kept = @kept(use, n)
-  (row_tiles, column_tiles) = (kept.rows.ceil_div(n), kept.columns.ceil_div(n))
-  downs = if use is :from_real { column_tiles.ceil_div(2) } else { column_tiles }
-  acrosses = if use is :to_real { row_tiles.ceil_div(2) } else { row_tiles }
-  F64(downs) * tile_cycles(@rows)
-    + F64(row_tiles * column_tiles * n) * 10.0
-    + F64(acrosses) * tile_cycles(@columns)
-}
-
-// A longer tile has to work in a slower cache.
-pub fn tile_cycles(length: Size) -> F64 {
-  60.0 + F64(length) * (6.0 + cycles_per_row(length) + F64(length).sqrt() / 8.0)
+pub inline fn Grid.is_shared(self) -> Bool {
+  @row_tiling.strips() > 1 or @column_tiling.strips() > 1
 }
 
 pub inline fn Grid.rows(self) -> Size { @down.length }
 pub inline fn Grid.columns(self) -> Size { @across.length }
 pub fn Grid.size(self) -> Size { @rows() * @columns() }
 
-// Room for a kernel's output, and zeros after it to fill the last block.
+// Room for a kernel's output, and rows after it to fill the last block.
 pub fn new_tile<T: Scalar, n>(kernel: Kernel<T>) -> List<Lanes<T, n>> {
   List.filled(kernel.length.round_up(n), Lanes<T, n>.zero())
 }
 
-// Fills a board by `first_pass`, and makes a list for the result. Only one thread can clear a list,
-// so the others get on with the pass meanwhile.
+// Runs the first pass, and makes a list for the result. Only one thread can clear a list, so the
+// others get on with the pass meanwhile.
 pub inline fn Grid.begin<T, n, Item: Copy + Owned>(
   self,
-  edit board: Board<T, n>,
   size: Size,
   zero: Item,
-  first_pass: pure fn(edit Board<T, n>),
-) -> List<Item> {
-  claim result.size == size
+  first_pass: pure fn() -> Sheet<T, n>,
+) -> (Sheet<T, n>, List<Item>) {
+  claim result.1.size == size
 
-  if @layout.is_shared() {
-    return parallel.both_complete(() => List.filled(size, zero), () => first_pass(edit board)).0
-  }
-
-  first_pass(edit board)
-  List.filled(size, zero)
+  if not @is_shared() { return (first_pass(), List.filled(size, zero)) }
+  (items, sheet) = parallel.both_complete(() => List.filled(size, zero), () => first_pass())
+  (sheet, items)
 }
 
 pub fn Grid.transform(self, edit items: [Complex<T>], direction: Direction<T>) {
@@ -144,25 +139,23 @@ pub fn Grid.transform(self, edit items: [Complex<T>], direction: Direction<T>) {
 
 fn Grid.transform_in<T, n>(self, edit items: [Complex<T>], direction: Direction<T>) {
   (rows, columns) = (@rows(), @columns())
-  var board = Board<T, n>.new(@layout)
-  @transform_columns(edit board, (j, t) => {
-    direction.entering(Lanes<T, n>.load(items, j * columns + t * n))
+  sheet = @transform_columns((j, t) => {
+    direction.entering(Lanes<T, n>.load(items, j * columns + t * n, columns))
   })
 
-  board.turn()
   if @is_line {
-    @write_line(
-      edit board,
+    @write_line<n, Complex<T>>(
       edit items,
       1,
-      (edit tile, strip, s) => @transform_rows(edit tile, strip, s),
-      (edit part, at, s, z, _) => direction.leaving(z)
-        .store_before(edit part, at + s * n, at + rows),
+      (edit tile, s) => @transform_rows(edit tile, sheet, s),
+      (edit part, at, s, z, _) => {
+        direction.leaving(z).store_before(edit part, at + s * n, at + rows)
+      },
     )
   } else {
-    strip_size = @layout.rows.start(1) * n * columns
+    strip_size = @row_tiling.start(1) * n * columns
     items.parallel_chunks(strip_size, (start, edit part) => {
-      @write_rows(board.strip(start / strip_size), start / strip_size, edit part, direction)
+      @write_rows(sheet, start / strip_size, edit part, direction)
     })
   }
 }
@@ -170,80 +163,111 @@ fn Grid.transform_in<T, n>(self, edit items: [Complex<T>], direction: Direction<
 // The first pass. `load` takes a row's number and a tile's.
 pub inline fn Grid.transform_columns<T, n>(
   self,
-  edit board: Board<T, n>,
   load: pure fn(Size, Size) -> Lanes<T, n>,
-) {
-  board.each_strip((number, edit strip) => @transform_column_strip(edit strip, number, load))
+) -> Sheet<T, n> {
+  parallel.filled_by(@column_tiling.strips(), strip => {
+    (first, end) = (@column_tiling.start(strip), @column_tiling.start(strip + 1))
+    var tiles = List.filled((end - first) * @tile_map.height, Lanes<T, n>.zero())
+    @transform_tiles(edit tiles, first, load)
+    tiles
+  })
 }
 
-simd fn Grid.transform_column_strip<T, n>(
+// Loads and transforms as many tiles of columns as there's room for, from `first` on.
+pub simd fn Grid.transform_tiles<T, n>(
   self,
-  edit strip: [Cell<T, n>],
-  number: Size,
-  load: pure fn(Size, Size) -> Lanes<T, n>,
+  edit tiles: [Lanes<T, n>],
+  first: Size,
+  load: fn(Size, Size) -> Lanes<T, n>,
 ) {
   simd512.enable()
-  var tile = List.filled(@layout.rows.tiles * n, Lanes<T, n>.zero())
-  for t in @layout.columns.start(number)..@layout.columns.start(number + 1) {
-    @down.run(edit tile, j => load(j, t))
-    for s in 0..@layout.rows.tiles {
-      rows = tile[s * n..s * n + n]
-      @put_block(edit strip, s, t, i => rows[i])
-    }
+  hint.no_inline()
+  height = @tile_map.height
+  count = tiles.size / height
+  for j, at in @down.places[..@rows()] {
+    for t in 0..count { tiles[t * height + at] = load(j, first + t) }
   }
+
+  for t in 0..count { @down.run(edit tiles.chunk(t, height)) }
 }
 
-// Puts n rows of a transformed tile of columns on the board.
-pub inline fn Grid.put_block<T, n>(
+// Asks for n rows of a tile that's a little after tile t. The processor can't guess where that is.
+pub inline fn Grid.look_ahead<T, n>(
   self,
-  edit strip: [Cell<T, n>],
+  sheet: [List<Lanes<T, n>>],
+  map: TileMap,
+  t: Size,
+  row: Int,
+) {
+  if not @is_shared() or t + 16 / n >= @column_tiling.tiles { return }
+  tile = map.tile(sheet, t + 16 / n)
+  for i in 0..n { tile.prefetch(row + i) }
+}
+
+// Transposes the block where row tile s crosses column tile t, and applies its twiddle factors.
+pub inline fn Grid.turn_block<T, n>(
+  self,
+  s: Size,
+  t: Size,
+  row: fn(Int) -> Lanes<T, n>,
+  put: fn(Int, Lanes<T, n>),
+) {
+  if not @is_line { return transpose(row, put) }
+  (fine, coarse) = (@twiddles[s].fine.block<n>(), @twiddles[s].coarse.row<n>(t))
+  transpose(row, (i, z) => put(i, z.times_each(row_of<T, n>(fine, i)).times_each(coarse)))
+}
+
+// The same steps in reverse order.
+pub inline fn Grid.turn_block_back<T, n>(
+  self,
+  s: Size,
+  t: Size,
+  row: fn(Int) -> Lanes<T, n>,
+  put: fn(Int, Lanes<T, n>),
+) {
+  if not @is_line { return transpose(row, put) }
+  (fine, coarse) = (@twiddles[s].fine.block<n>(), @twiddles[s].coarse.row<n>(t))
+  transpose(i => row(i).times_each(row_of<T, n>(fine, i)).times_each(coarse), put)
+}
+
+// Turns a block, and puts its rows where the kernel needs them.
+pub inline fn Grid.place_block<T, n>(
+  self,
+  edit tile: [Lanes<T, n>],
   s: Size,
   t: Size,
   row: fn(Int) -> Lanes<T, n>,
 ) {
-  (cell, at) = @layout.in_column_strip(s, t)
-  @layout.make_room(edit strip[cell], at)
-  edit block = strip[cell][at]
-  if not @is_line {
-    return transpose(row, (i, z) => { block[i] = z })
-  }
-
-  (fine, coarse) = (@twiddles[t].fine_rows<n>(), @twiddles[t].coarse.row<n>(s))
-  transpose(
-    i => row(i).times_each(fine_row<T, n>(fine, i)).times_each(coarse),
-    (i, z) => { block[i] = z },
-  )
+  places = @across.places[t * n..t * n + n]
+  @turn_block(s, t, row, (i, z) => { tile[places[i]] = z })
 }
 
-// The second pass, for tile s of a strip of rows.
-pub simd fn Grid.transform_rows<T, n>(
-  self,
-  edit tile: [Lanes<T, n>],
-  strip: [Cell<T, n>],
-  s: Size,
-) {
+// The second pass, for tile s of the rows.
+simd fn Grid.transform_rows<T, n>(self, edit tile: [Lanes<T, n>], sheet: Sheet<T, n>, s: Size) {
   simd512.enable()
-  layout = @layout
-  @across.run(edit tile, j => {
-    (cell, block) = layout.in_row_strip(s, j / n)
-    strip[cell][block][j % n]
-  })
+  for t in 0..@column_tiling.tiles {
+    @look_ahead(sheet, @tile_map, t, s * n)
+    rows = @tile_map.tile(sheet, t)[s * n..s * n + n]
+    @place_block(edit tile, s, t, i => rows[i])
+  }
+
+  @across.run(edit tile)
 }
 
 // Finishes a strip of an image's rows.
 simd fn Grid.write_rows<T, n>(
   self,
-  strip: [Cell<T, n>],
+  sheet: Sheet<T, n>,
   number: Size,
   edit part: [Complex<T>],
   direction: Direction<T>,
 ) {
   simd512.enable()
   columns = @columns()
-  first = @layout.rows.start(number)
+  first = @row_tiling.start(number)
   var tile = new_tile<T, n>(@across)
-  for s in first..@layout.rows.start(number + 1) {
-    @transform_rows(edit tile, strip, s)
+  for s in first..@row_tiling.start(number + 1) {
+    @transform_rows(edit tile, sheet, s)
     runs = Runs {
       start: (s - first) * n * columns,
       step: columns,
@@ -261,89 +285,57 @@ simd fn Grid.write_rows<T, n>(
 // run starts in it, the tile's number, its output k, and its output k from the end.
 pub inline fn Grid.write_line<T, n, Item: Owned>(
   self,
-  edit board: Board<T, n>,
   edit line: [Item],
   step: Size,
-  transform: pure fn(edit [Lanes<T, n>], [Cell<T, n>], Size),
+  transform: pure fn(edit [Lanes<T, n>], Size),
   put: pure fn(edit [Item], Size, Size, Lanes<T, n>, Lanes<T, n>),
 ) {
-  if not @layout.is_shared() {
-    return @write_all_runs(board, edit line, step, transform, put)
+  if not @is_shared() {
+    var tile = new_tile<T, n>(@across)
+    for s in 0..@row_tiling.tiles by step {
+      transform(edit tile, s)
+      @write_runs(tile, s, 0, edit line, put)
+    }
+
+    return
   }
 
-  // A thread can only edit one stretch of the line, so the outputs wait on the board.
-  board.each_strip((number, edit strip) => @transform_in_place(edit strip, number, step, transform))
-  line.parallel_chunks(n * @rows(), (start, edit part) => {
-    @write_runs(board, start / @rows(), edit part, step, put)
+  // A thread can only edit one stretch of the line, so all of the tiles have to be ready first.
+  tiles = parallel.filled_by(@row_tiling.tiles.ceil_div(step), number => {
+    var tile = new_tile<T, n>(@across)
+    transform(edit tile, number * step)
+    tile
+  })
+
+  rows = @rows()
+  line.parallel_chunks(runs_at_once * rows, (start, edit part) => {
+    for number, tile in tiles {
+      if tiles.get(number + 1) is some(next) {
+        for k in 0..runs_at_once {
+          next.prefetch(start / rows + k)
+          part.prefetch(k * rows + (number + 1) * step * n + step * n / 2)
+          part.prefetch(k * rows + (number + 2) * step * n)
+        }
+      }
+
+      @write_runs(tile, number * step, start / rows, edit part, put)
+    }
   })
 }
 
-simd fn Grid.write_all_runs<T, n, Item: Owned>(
-  self,
-  board: Board<T, n>,
-  edit line: [Item],
-  step: Size,
-  transform: pure fn(edit [Lanes<T, n>], [Cell<T, n>], Size),
-  put: pure fn(edit [Item], Size, Size, Lanes<T, n>, Lanes<T, n>),
-) {
-  simd512.enable()
-  (rows, columns) = (@rows(), @columns())
-  var tile = new_tile<T, n>(@across)
-  for s in 0..@layout.rows.tiles by step {
-    transform(edit tile, board.strip(0), s)
-    for k in 0..line.size.ceil_div(rows) {
-      put(edit line, k * rows, s, tile[k], tile[columns - 1 - k])
-    }
-  }
-}
-
-simd fn Grid.transform_in_place<T, n>(
-  self,
-  edit strip: [Cell<T, n>],
-  number: Size,
-  step: Size,
-  transform: pure fn(edit [Lanes<T, n>], [Cell<T, n>], Size),
-) {
-  simd512.enable()
-  var tile = new_tile<T, n>(@across)
-  for s in @layout.rows.start(number)..@layout.rows.start(number + 1) by step {
-    transform(edit tile, strip, s)
-    for t in 0..tile.size / n {
-      place = @output_place(s, t)
-      (cell, at) = @layout.in_row_strip(place.0, place.1)
-      edit block = strip[cell][at]
-      rows = tile[t * n..t * n + n]
-      for i in 0..n { block[i] = rows[i] }
-    }
-  }
-}
-
+// Writes tile s's share of each run in a part of the line, which starts with run `first`.
 simd fn Grid.write_runs<T, n, Item: Owned>(
   self,
-  board: Board<T, n>,
+  tile: [Lanes<T, n>],
+  s: Size,
   first: Size,
   edit part: [Item],
-  step: Size,
   put: pure fn(edit [Item], Size, Size, Lanes<T, n>, Lanes<T, n>),
 ) {
   simd512.enable()
-  (rows, last) = (@rows(), @columns() - 1)
-  for s in 0..@layout.rows.tiles by step {
-    block = @output_block(board, s, first / n)
-    for i in 0..part.size.ceil_div(rows) {
-      mirror: Size = last - first - i
-      put(edit part, i * rows, s, block[i], @output_block(board, s, mirror / n)[mirror % n])
-    }
+  (rows, count) = (@rows(), part.size.ceil_div(@rows()))
+  (outputs, mirrors) = (tile[first..first + count], tile[@columns() - first - count..][..count])
+  for k in 0..count {
+    put(edit part, k * rows, s, outputs[k], mirrors[count - 1 - k])
   }
-}
-
-// Where block t of the outputs for tile s waits. Real outputs come from two tiles of half the
-// length, so their second half goes in the next one.
-inline fn Grid.output_place(self, s: Size, t: Size) -> (Size, Size) {
-  if t < @layout.columns.tiles { (s, t) } else { (s + 1, t - @layout.columns.tiles) }
-}
-
-inline fn Grid.output_block<T, n>(self, board: Board<T, n>, s: Size, t: Size) -> [Lanes<T, n>] {
-  place = @output_place(s, t)
-  board.by_rows(@layout, place.0, place.1)
 }

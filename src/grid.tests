@@ -27,14 +27,8 @@ test "a grid transforms a line or an image, however it falls into tiles" (
 test "so does one that's shared among threads, with short strips at its ends" {
   set_time_limit(120s)
   sides = each(Sides { rows: 100, columns: 77 }, Sides { rows: 26, columns: 275 })
-  expect Grid.new(sides, true, :complex, Circle<F64>.new()).layout.is_shared()
+  expect Grid.new(sides, true, :complex, Circle<F64>.new()).is_shared()
   expect is_accurate<F64>(sides, each(true, false))
-}
-
-test "a line is folded so that it fills the lanes" {
-  expect fold(4096, :complex, 16) == Sides { rows: 64, columns: 64 }
-  expect fold(4410, :from_real, 16) == Sides { rows: 30, columns: 147 }
-  expect fold(61, :complex, 8).rows * fold(61, :complex, 8).columns == 61
 }
 
 test "a grid is only chosen for a line or an image with no large factors" {

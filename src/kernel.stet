@@ -1,5 +1,5 @@
-// The inner transform. It works on several short lines at once, one in each lane of a tile. It
-// reads their rows in digit-reversed order, so its passes work in place and end in natural order.
+// The inner transform. It works on several short lines at once, one in each lane of a tile. Its
+// passes work in place, so either its inputs or its outputs are in digit-reversed order.
 import hint
 import ./butterflies { butterfly }
 import ./circle { Circle }
@@ -14,7 +14,8 @@ const cached_rows = 256
 pub type Kernel<T: Scalar> {
   pub readonly length: Size,
   pub readonly passes: List<Pass<T>>,
-  order: List<u32>,    // The row that goes in each place of the tile.
+  // Where each row goes in digit-reversed order. Rows that only fill out a block stay put.
+  pub readonly places: List<u32>,
   early_passes: Size,  // These are finished on one run of rows while it's in the cache.
   run_length: Size,
 }
@@ -63,15 +64,17 @@ pub fn radices_for(length: Size) -> List<Int> {
 pub fn Kernel.new(radices: [Int], circle: Circle<T>) -> Kernel<T> {
   require radices.all(radix => radix <= 16 or radix % 2 == 1)
 
-  var passes = List<Pass<T>>(), order: List<u32> = [0], early_passes = 0, run_length = 1
+  var passes = List<Pass<T>>(), places: List<u32> = [0], early_passes = 0, run_length = 1
   for radix in radices {
-    step = order.size
+    step = places.size
     passes.push(Pass.new(radix, step, circle))
-    order = List.filled_by(radix * step, at => u32(radix * order[at % step] + at / step))
-    if order.size <= cached_rows { (early_passes, run_length) = (passes.size, order.size) }
+    places = List.filled_by(radix * step, j => u32(j % radix * step + places[j / radix]))
+    if places.size <= cached_rows { (early_passes, run_length) = (passes.size, places.size) }
   }
 
-  Kernel { length: product_of(radices), passes, order, early_passes, run_length }
+  length = product_of(radices)
+  for spare in length..length.round_up(16) { places.push(u32(spare)) }
+  Kernel { length, passes, places, early_passes, run_length }
 }
 
 fn Pass.new(radix: Radix, step: Step, circle: Circle<T>) -> Pass<T> {
@@ -104,38 +107,70 @@ pub fn cycles_per_row(length: Size) -> F64 {
 
 fn is_unrolled(radix: Int) -> Bool { radix <= 16 and radix is not 9 | 11 }
 
-// Puts the transform of rows 0 to `length` at the start of the tile. Call it from a `simd fn`.
-pub inline fn Kernel.run<T, n>(self, edit tile: [Lanes<T, n>], row: fn(Int) -> Lanes<T, n>) {
+// Transforms a tile whose rows are in their `places`, and leaves the outputs in order.
+pub fn Kernel.run<T, n>(self, edit tile: [Lanes<T, n>]) {
+  for start in 0..@length by @run_length { @run_early(edit tile[start..start + @run_length]) }
+  for pass in @passes[@early_passes..] { pass.run(edit tile[..@length], :twiddles_first) }
+}
+
+// Transforms a tile whose rows are in order, and leaves the outputs in their `places`. A
+// transform's matrix is symmetric, so it can be made of the same steps in reverse.
+pub fn Kernel.run_reversed<T, n>(self, edit tile: [Lanes<T, n>]) {
+  for pass in reverse @passes[@early_passes..] { pass.run(edit tile[..@length], :twiddles_last) }
+  for start in 0..@length by @run_length {
+    @run_early_reversed(edit tile[start..start + @run_length])
+  }
+}
+
+// Does `run_reversed`, `change` and `run`. `change` is given each run of rows while that's in the
+// cache, with where it starts.
+pub inline fn Kernel.run_twice<T, n>(
+  self,
+  edit tile: [Lanes<T, n>],
+  change: fn(Size, edit [Lanes<T, n>]),
+) {
+  for pass in reverse @passes[@early_passes..] { pass.run(edit tile[..@length], :twiddles_last) }
   for start in 0..@length by @run_length {
     edit run = tile[start..start + @run_length]
-    for at, j in @order[start..start + @run_length] { run[at] = row(j) }
-    for pass in @passes[..@early_passes] { pass.run(edit run) }
+    @run_early_reversed(edit run)
+    change(start, edit run)
+    @run_early(edit run)
   }
 
-  for pass in @passes[@early_passes..] { pass.run(edit tile[..@length]) }
+  for pass in @passes[@early_passes..] { pass.run(edit tile[..@length], :twiddles_first) }
 }
 
-fn Pass.run<T, n>(self, edit tile: [Lanes<T, n>]) {
+fn Kernel.run_early<T, n>(self, edit run: [Lanes<T, n>]) {
+  for pass in @passes[..@early_passes] { pass.run(edit run, :twiddles_first) }
+}
+
+fn Kernel.run_early_reversed<T, n>(self, edit run: [Lanes<T, n>]) {
+  for pass in reverse @passes[..@early_passes] { pass.run(edit run, :twiddles_last) }
+}
+
+type Order = twiddles_first | twiddles_last
+
+fn Pass.run<T, n>(self, edit tile: [Lanes<T, n>], order: Order) {
   hint.no_inline()
   match @radix {
-    2 => @run_unrolled<n, 2>(edit tile)
-    3 => @run_unrolled<n, 3>(edit tile)
-    4 => @run_unrolled<n, 4>(edit tile)
-    5 => @run_unrolled<n, 5>(edit tile)
-    6 => @run_unrolled<n, 6>(edit tile)
-    7 => @run_unrolled<n, 7>(edit tile)
-    8 => @run_unrolled<n, 8>(edit tile)
-    10 => @run_unrolled<n, 10>(edit tile)
-    12 => @run_unrolled<n, 12>(edit tile)
-    13 => @run_unrolled<n, 13>(edit tile)
-    14 => @run_unrolled<n, 14>(edit tile)
-    15 => @run_unrolled<n, 15>(edit tile)
-    16 => @run_unrolled<n, 16>(edit tile)
-    else => @run_odd(edit tile)
+    2 => @run_unrolled<n, 2>(edit tile, order)
+    3 => @run_unrolled<n, 3>(edit tile, order)
+    4 => @run_unrolled<n, 4>(edit tile, order)
+    5 => @run_unrolled<n, 5>(edit tile, order)
+    6 => @run_unrolled<n, 6>(edit tile, order)
+    7 => @run_unrolled<n, 7>(edit tile, order)
+    8 => @run_unrolled<n, 8>(edit tile, order)
+    10 => @run_unrolled<n, 10>(edit tile, order)
+    12 => @run_unrolled<n, 12>(edit tile, order)
+    13 => @run_unrolled<n, 13>(edit tile, order)
+    14 => @run_unrolled<n, 14>(edit tile, order)
+    15 => @run_unrolled<n, 15>(edit tile, order)
+    16 => @run_unrolled<n, 16>(edit tile, order)
+    else => @run_odd(edit tile, order)
   }
 }
 
-simd fn Pass.run_unrolled<T, n, r>(self, edit tile: [Lanes<T, n>]) {
+simd fn Pass.run_unrolled<T, n, r>(self, edit tile: [Lanes<T, n>], order: Order) {
   var roots = [Complex<T>.zero(); r], rows = [Lanes<T, n>.zero(); r]
   for k in 0..r { roots[k] = @roots[k] }
   if @step == 1 {
@@ -152,30 +187,35 @@ simd fn Pass.run_unrolled<T, n, r>(self, edit tile: [Lanes<T, n>]) {
   step = @step
   for start in 0..tile.size by r * step {
     edit group = tile[start..start + r * step]
-    for position in 0..step {
-      twiddles = @twiddles.chunk(position, r - 1)
-      rows[0] = group[position]
-      for j in 1..r { rows[j] = group[position + j * step].times(twiddles[j - 1]) }
-      butterfly(edit rows, roots)
-      for k in 0..r { group[position + k * step] = rows[k] }
+    if order is :twiddles_first {
+      for position in 0..step {
+        twiddles = @twiddles.chunk(position, r - 1)
+        rows[0] = group[position]
+        for j in 1..r { rows[j] = group[position + j * step].times(twiddles[j - 1]) }
+        butterfly(edit rows, roots)
+        for k in 0..r { group[position + k * step] = rows[k] }
+      }
+    } else {
+      for position in 0..step {
+        twiddles = @twiddles.chunk(position, r - 1)
+        for j in 0..r { rows[j] = group[position + j * step] }
+        butterfly(edit rows, roots)
+        group[position] = rows[0]
+        for k in 1..r { group[position + k * step] = rows[k].times(twiddles[k - 1]) }
+      }
     }
   }
 }
 
 // The same sum as in `odd_butterfly`, for a radix that's only known at run time.
-simd fn Pass.run_odd<T, n>(self, edit tile: [Lanes<T, n>]) {
+simd fn Pass.run_odd<T, n>(self, edit tile: [Lanes<T, n>], order: Order) {
   (r, step) = (@radix, @step)
   var pairs = List.filled(r, Lanes<T, n>.zero())
   for start in 0..tile.size by r * step {
     edit group = tile[start..start + r * step]
     for position in 0..step {
+      if position > 0 and order is :twiddles_first { @twiddle(edit group, position) }
       for j in 0..r { pairs[j] = group[position + j * step] }
-      if position > 0 {
-        for j, twiddle in @twiddles.chunk(position, r - 1) {
-          pairs[j + 1] = pairs[j + 1].times(twiddle)
-        }
-      }
-
       var total = pairs[0]
       for j in 1..=r / 2 {
         (pairs[j], pairs[r - j]) = (pairs[j].plus(pairs[r - j]), pairs[j].minus(pairs[r - j]))
@@ -193,6 +233,15 @@ simd fn Pass.run_odd<T, n>(self, edit tile: [Lanes<T, n>]) {
         group[position + k * step] = cosines.plus_i(sines)
         group[position + (r - k) * step] = cosines.minus_i(sines)
       }
+
+      if position > 0 and order is :twiddles_last { @twiddle(edit group, position) }
     }
+  }
+}
+
+inline fn Pass.twiddle<T, n>(self, edit group: [Lanes<T, n>], position: Size) {
+  for j, twiddle in @twiddles.chunk(position, @radix - 1) {
+    edit row = group[position + (j + 1) * @step]
+    row = row.times(twiddle)
   }
 }

@@ -1,4 +1,5 @@
 // Several complex numbers side by side, laid out so that arithmetic on them is vector code.
+import hint
 import ./complex { Complex }
 import ./scalar { Scalar }
 
@@ -9,6 +10,9 @@ pub inline fn is_narrow<T: Scalar>() -> Bool { T.unit_roundoff() > 1e-8 }
 pub fn lane_count<T: Scalar>() -> Size {
   if is_narrow<T>() { 16 } else { 8 }
 }
+
+// How many loads ahead to prefetch. The processor doesn't follow long steps by itself.
+pub const loads_ahead = 4
 
 pub data Lanes<T: Scalar, n> { re: [T; n], im: [T; n] }
 
@@ -106,16 +110,23 @@ pub inline fn Lanes.second_real(self, mirror: Lanes<T, n>) -> Lanes<T, n> {
   })
 }
 
-// Loads the items from `at` on. Lanes that are past the end of the list get zeros.
-pub inline fn Lanes.load(items: [Complex<T>], at: Size) -> Lanes<T, n> {
-  if at + n > items.size {
-    var lanes = Lanes<T, n>.zero()
-    for lane, z in items[at..] { (lanes.re[lane], lanes.im[lane]) = (z.re, z.im) }
-    return lanes
-  }
+// Loads the items from `at` on. Lanes that are past the end of the list get zeros. The next load is
+// likely to be `step` further on.
+pub inline fn Lanes.load(items: [Complex<T>], at: Size, step: Int) -> Lanes<T, n> {
+  items.prefetch(at + loads_ahead * step)
+  items.prefetch(at + loads_ahead * step + n / 2)
+  if at + n <= items.size { return Lanes<T, n>.of(items[at..at + n]) }
+  hint.cold_path()
+  Lanes<T, n>.of(padded<T, n>(items[at..]))
+}
 
-  row = items[at..at + n]
-  Lanes<T, n>.filled_by(lane => row[lane])
+inline fn Lanes.of(row: [Complex<T>]) -> Lanes<T, n> { Lanes<T, n>.filled_by(lane => row[lane]) }
+
+fn padded<T: Scalar, n>(items: [Complex<T>]) -> [Complex<T>; n] {
+  hint.no_inline()
+  var row = [Complex<T>.zero(); n]
+  for lane, z in items { row[lane] = z }
+  row
 }
 
 pub inline fn Lanes.store(self, edit items: [Complex<T>], at: Int) {
@@ -163,6 +174,11 @@ pub inline fn store_runs<T: Scalar, n>(
   row: fn(Size) -> Lanes<T, n>,
 ) {
   for t in 0..runs.size / n {
+    for lane in runs.first..runs.end {
+      items.prefetch(runs.start + lane * runs.step + (t + 1) * n + n / 2)
+      items.prefetch(runs.start + lane * runs.step + (t + 2) * n)
+    }
+
     transpose(
       i => row(t * n + i),
       (lane, z) => {

@@ -4,12 +4,14 @@
 // transform, and a *band* is the rows of the output that such a pair gives.
 //
 // A line is treated as an image that's exactly as wide as a patch.
+import parallel
 import cpu/simd512
-import ./board { Board }
+import ./board { Board, Span }
 import ./circle { Circle }
-import ./filter { Gains, Rows }
-import ./grid { Grid, Sides }
-import ./lanes { Lanes, is_narrow, lane_count }
+import ./filter { Gains }
+import ./folding { Sides }
+import ./grid { Grid }
+import ./lanes { Lanes, is_narrow, lane_count, loads_ahead }
 import ./patching { Patching }
 import ./reals { load_reals, store_reals }
 import ./scalar { Scalar }
@@ -56,6 +58,7 @@ fn matrix(patching: Patching, sides: Sides) -> Matrix {
 // Loads n items of a row from a column on, with zeros for those that are outside the matrix.
 inline fn Matrix.load<T: Scalar, n>(self, items: [T], row: Int, column: Int) -> [T; n] {
   start = row * @columns
+  items.prefetch(start + column + loads_ahead * @columns)
   load_reals<T, n>(items, start + column, max(start, 0), min(start + @columns, items.size))
 }
 
@@ -74,22 +77,17 @@ pub fn Patches.convolve(self, signal: [T], kernel: [T], size: Size) -> List<T> {
 fn Patches.convolve_in<T, n>(self, signal: [T], kernel: [T], size: Size) -> List<T> {
   claim result.size == size
 
-  var board = Board<T, n>.new(@grid.layout)
-  gains = Gains.new(@grid, edit board, (row, t) => {
+  gains = Gains.new(@grid, (row, t) => {
     Lanes { re: @kernel.load<T, n>(kernel, row, t * n), im: [T.from_int(0); n] }
   })
 
   var output = List.filled(size, T.from_int(0))
   band_size = @band_size()
   bands = size.ceil_div(band_size)
-  if @grid.layout.is_shared() or bands == 1 {
-    @fill_bands(signal, gains, edit board, 0, edit output)
-  } else {
-    output.parallel_chunks(bands.ceil_div(max_jobs) * band_size, (start, edit part) => {
-      var own_board = Board<T, n>.new(@grid.layout)
-      @fill_bands(signal, gains, edit own_board, start / @output.columns, edit part)
-    })
-  }
+  per_job = if @grid.is_shared() { bands } else { bands.ceil_div(max_jobs) }
+  output.parallel_chunks(per_job * band_size, (start, edit part) => {
+    @fill_bands<n>(signal, gains, start / @output.columns, edit part)
+  })
 
   output
 }
@@ -102,15 +100,9 @@ inline fn Patches.step(self) -> Sides {
 fn Patches.band_size(self) -> Size { 2 * @step().rows * @output.columns }
 
 // Fills a part of the output that starts with a band, at this row.
-fn Patches.fill_bands<T, n>(
-  self,
-  signal: [T],
-  gains: Gains<T>,
-  edit board: Board<T, n>,
-  first_row: Size,
-  edit part: [T],
-) {
+fn Patches.fill_bands<T, n>(self, signal: [T], gains: Gains<T>, first_row: Size, edit part: [T]) {
   step = @step()
+  var board = Board<T, n>.new(@grid)
   for number in 0..part.size.ceil_div(@band_size()) {
     edit band = part.chunk_up_to(number, @band_size())
     top = first_row + 2 * number * step.rows - @overlap.rows
@@ -119,47 +111,71 @@ fn Patches.fill_bands<T, n>(
       gains.convolve(
         @grid,
         edit board,
-        Rows { first: @overlap.rows, end: @grid.rows() },
-        (row, t) => Lanes {
-          re: @signal.load<T, n>(signal, top + row, left + t * n),
-          im: @signal.load<T, n>(signal, top + step.rows + row, left + t * n),
+        Span { first: @overlap.rows, end: @grid.rows() },
+        (row, t) => {
+          Lanes {
+            re: @signal.load<T, n>(signal, top + row, left + t * n),
+            im: @signal.load<T, n>(signal, top + step.rows + row, left + t * n),
+          }
         },
-        (_, _, z) => z.conjugate(),
       )
 
-      if @grid.layout.is_shared() {
-        band.parallel_chunks(2 * n * @output.columns, (start, edit rows) => {
-          @write_rows(board, start / @output.columns, column, edit rows)
-        })
-      } else {
-        @write_rows(board, 0, column, edit band)
-      }
+      band.edit_split(min(band.size, @band_size() / 2), (edit upper, edit lower) => {
+        @write_band(board, column, edit upper, edit lower)
+      })
     }
   }
 }
 
-// Copies a pair's results to some rows of its band, from a column on.
+// Copies a pair's results to the two halves of its band, from a column on. The lower half may be
+// short or empty.
+fn Patches.write_band<T, n>(
+  self,
+  board: Board<T, n>,
+  column: Size,
+  edit upper: [T],
+  edit lower: [T],
+) {
+  if not @grid.is_shared() { return @write_rows(board, 0, column, edit upper, edit lower) }
+
+  size = n * @output.columns
+  pairs = lower.size.ceil_div(size)
+  parallel.each_index(pairs, k => {
+    @write_rows(
+      board,
+      k * n,
+      column,
+      edit upper.chunk_up_to(k, size),
+      edit lower.chunk_up_to(k, size),
+    )
+  })
+
+  upper[min(pairs * size, upper.size)..].parallel_chunks(size, (start, edit rows) => {
+    var nothing = List<T>()
+    @write_rows(board, pairs * n + start / @output.columns, column, edit rows, edit nothing)
+  })
+}
+
 simd fn Patches.write_rows<T, n>(
   self,
   board: Board<T, n>,
   first: Size,
   column: Size,
-  edit rows: [T],
+  edit upper: [T],
+  edit lower: [T],
 ) {
   simd512.enable()
-  (step, layout, width, margin) = (@step(), @grid.layout, @output.columns, @overlap.columns / n)
-  for number in 0..rows.size.ceil_div(width) {
-    edit row = rows.chunk_up_to(number, width)
-    is_upper = first + number < step.rows
-    k: Size = @overlap.rows + first + number - if is_upper { 0 } else { step.rows }
-    end = min(column + step.columns, row.size)
-    for t in 0..(end - column).ceil_div(n) {
-      z = board.by_columns(layout, k / n, margin + t)[k % n]
-      if is_upper {
-        store_reals(z.re, edit row, column + t * n, end)
-      } else {
-        store_reals(z.im, edit row, column + t * n, end)
-      }
-    }
-  }
+  (width, top, margin) = (@output.columns, @overlap.rows + first, @overlap.columns / n)
+  end = min(column + @step().columns, width)
+  rows = Span { first: top, end: top + upper.size.ceil_div(width) }
+  tiles = Span { first: margin, end: margin + (end - column).ceil_div(n) }
+  ahead = if @grid.is_shared() { 4 * n } else { 2 * width }
+  board.each_result(@grid, rows, tiles, (row, t, z) => {
+    start = (row - top) * width
+    at = start + column + (t - margin) * n
+    upper.prefetch(at + ahead)
+    lower.prefetch(at + ahead)
+    store_reals(z.re, edit upper, at, min(start + end, upper.size))
+    store_reals(z.im, edit lower, at, min(start + end, lower.size))
+  })
 }

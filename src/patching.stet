@@ -1,6 +1,6 @@
 // Chooses the patches that a linear convolution is cut into.
 import ./factors { fast_length }
-import ./grid { Sides, tile_cycles }
+import ./folding { Sides, tile_cycles }
 
 // A smaller output is quicker to make with one plain transform.
 const min_output_size = 128

@@ -3,14 +3,14 @@
 // which tells them apart, and leaves only half as many lines for the other pass.
 import parallel
 import cpu/simd512
-import ./board { Board, Cell }
 import ./circle { Circle }
 import ./complex { Complex }
 import ./grid { Grid, new_tile }
-import ./lanes { Lanes, Runs, is_narrow, store_runs, transpose }
+import ./lanes { Lanes, Runs, is_narrow, loads_ahead, store_runs, transpose }
 import ./reals { load_reals, store_reals }
 import ./scalar { Scalar, ratio }
 import ./shape { Shape }
+import ./sheet { Sheet }
 
 pub type RealGrid<T: Scalar> {
   pub readonly from_real: Grid<T>,
@@ -44,24 +44,30 @@ fn RealGrid.forward_in<T, n>(self, signal: [T], size: Size) -> List<Complex<T>> 
   claim result.size == size
 
   grid = @from_real
-  var board = Board<T, n>.new(grid.layout)
-  var spectrum = grid.begin(edit board, size, Complex<T>.zero(), (edit empty) => {
-    empty.each_strip((number, edit strip) => @transform_real_columns(edit strip, number, signal))
+  (rows, columns) = (grid.rows(), grid.columns())
+  (sheet, empty) = grid.begin(size, Complex<T>.zero(), () => {
+    grid.transform_columns((j, t) => {
+      (start, at) = (j * columns, j * columns + 2 * t * n)
+      signal.prefetch(at + loads_ahead * columns)
+      signal.prefetch(at + loads_ahead * columns + n)
+      Lanes {
+        re: load_reals<T, n>(signal, at, start, start + columns),
+        im: load_reals<T, n>(signal, at + n, start, start + columns),
+      }
+    })
   })
 
-  board.turn()
-  (rows, columns) = (grid.rows(), grid.columns())
+  var spectrum = empty
   if grid.is_line {
-    grid.write_line(
-      edit board,
+    grid.write_line<n, Complex<T>>(
       edit spectrum,
       1,
-      (edit tile, strip, s) => grid.transform_rows(edit tile, strip, s),
+      (edit tile, s) => @transform_rows(edit tile, sheet, s),
       (edit part, at, s, z, mirrored) => put_both_halves(edit part, at, rows, s * n, z, mirrored),
     )
   } else {
     spectrum.edit_split((rows / 2 + 1) * (columns / 2 + 1), (edit lower, edit upper) => {
-      @write_halves(board, 0, grid.layout.rows.strips(), edit lower, edit upper)
+      @write_halves(sheet, 0, grid.row_tiling.strips(), edit lower, edit upper)
     })
   }
 
@@ -80,44 +86,34 @@ inline fn RealGrid.each_real_frequency(self, visit: fn(Int)) {
   }
 }
 
-// Transforms two tiles of columns at a time.
-simd fn RealGrid.transform_real_columns<T, n>(
-  self,
-  edit strip: [Cell<T, n>],
-  number: Size,
-  signal: [T],
-) {
+// Each tile of the sheet has the spectra of two tiles of real columns. This separates their outputs
+// for tile s of the rows, and transforms that.
+simd fn RealGrid.transform_rows<T, n>(self, edit tile: [Lanes<T, n>], sheet: Sheet<T, n>, s: Size) {
   simd512.enable()
   grid = @from_real
-  (rows, columns, layout, half) = (grid.rows(), grid.columns(), grid.layout, @half)
+  (rows, half, first) = (grid.rows(), @half, s * n)
+  for pair in 0..grid.column_tiling.tiles {
+    grid.look_ahead(sheet, grid.tile_map, pair, first)
+    grid.look_ahead(sheet, grid.tile_map, pair, rows - first - (n - 1))
+    spectra = grid.tile_map.tile(sheet, pair)
+    outputs = spectra[first..first + n]
 
-  // Output k's mirror image is output `rows - k`, so there's a spare row after the last output, and
-  // there are some before the first if the last block reaches beyond `rows`.
-  margin = max(0, layout.rows.tiles * n - 1 - rows)
-  var tile = List.filled(margin + max(rows + 1, layout.rows.tiles * n), Lanes<T, n>.zero())
-  for t in layout.columns.start(number)..layout.columns.start(number + 1) by 2 {
-    grid.down.run(edit tile[margin..], j => {
-      (start, end) = (j * columns, (j + 1) * columns)
-      Lanes {
-        re: load_reals<T, n>(signal, start + t * n, start, end),
-        im: load_reals<T, n>(signal, start + t * n + n, start, end),
-      }
+    // Output k's mirror image is output `rows - k`, but output 0 is its own. Any after `rows` only
+    // fill out the block.
+    (own, mirrors) = (spectra[if s == 0 { 0 } else { rows - first }], spectra[..])
+    grid.place_block(edit tile, s, 2 * pair, i => {
+      outputs[i].first_real(if i == 0 { own } else { mirrors[max(rows - first - i, 0)] })
+        .scaled(half)
     })
 
-    tile[margin + rows] = tile[margin]
-    for s in 0..layout.rows.tiles {
-      outputs = tile[margin + s * n..][..n]
-      mirrors = tile[margin + rows - s * n - (n - 1)..][..n]
-      grid.put_block(edit strip, s, t, i => outputs[i].first_real(mirrors[n - 1 - i]).scaled(half))
-      if t + 1 == layout.columns.tiles { continue }
-      grid.put_block(
-        edit strip,
-        s,
-        t + 1,
-        i => outputs[i].second_real(mirrors[n - 1 - i]).scaled(half),
-      )
-    }
+    if (2 * pair + 1) * n >= grid.columns() { break }
+    grid.place_block(edit tile, s, 2 * pair + 1, i => {
+      outputs[i].second_real(if i == 0 { own } else { mirrors[max(rows - first - i, 0)] })
+        .scaled(half)
+    })
   }
+
+  grid.across.run(edit tile)
 }
 
 // Stores part of a run of a line's spectrum, from `first` up, and its mirror image from the run's
@@ -149,7 +145,7 @@ inline fn put_both_halves<T: Scalar, n>(
 // out one list forward and the other backward, so this splits them in two until one strip is left.
 fn RealGrid.write_halves<T, n>(
   self,
-  board: Board<T, n>,
+  sheet: Sheet<T, n>,
   first: Size,
   end: Size,
   edit lower: [Complex<T>],
@@ -157,21 +153,19 @@ fn RealGrid.write_halves<T, n>(
 ) {
   decreases end - first
 
-  if end - first <= 1 {
-    return @write_strip(board.strip(first), first, edit lower, edit upper)
-  }
+  if end - first <= 1 { return @write_strip(sheet, first, edit lower, edit upper) }
 
   grid = @from_real
   middle = (first + end) / 2
-  (top, cut) = (grid.layout.rows.start(first) * n, grid.layout.rows.start(middle) * n)
+  (top, cut) = (grid.row_tiling.start(first) * n, grid.row_tiling.start(middle) * n)
   width = grid.columns() / 2 + 1
   lower.edit_split((cut - top) * width, (edit early, edit late) => {
     upper.edit_split(
       upper.size - (cut - max(top, 1)) * width,
       (edit late_upper, edit early_upper) => {
         _ = parallel.both_complete(
-          () => @write_halves(board, first, middle, edit early, edit early_upper),
-          () => @write_halves(board, middle, end, edit late, edit late_upper),
+          () => @write_halves(sheet, first, middle, edit early, edit early_upper),
+          () => @write_halves(sheet, middle, end, edit late, edit late_upper),
         )
       },
     )
@@ -180,7 +174,7 @@ fn RealGrid.write_halves<T, n>(
 
 simd fn RealGrid.write_strip<T, n>(
   self,
-  strip: [Cell<T, n>],
+  sheet: Sheet<T, n>,
   number: Size,
   edit lower: [Complex<T>],
   edit upper: [Complex<T>],
@@ -189,10 +183,10 @@ simd fn RealGrid.write_strip<T, n>(
   grid = @from_real
   (rows, columns) = (grid.rows(), grid.columns())
   width = columns / 2 + 1
-  top = grid.layout.rows.start(number) * n
+  top = grid.row_tiling.start(number) * n
   var tile = new_tile<T, n>(grid.across)
-  for s in grid.layout.rows.start(number)..grid.layout.rows.start(number + 1) {
-    grid.transform_rows(edit tile, strip, s)
+  for s in grid.row_tiling.start(number)..grid.row_tiling.start(number + 1) {
+    @transform_rows(edit tile, sheet, s)
     k = s * n
     runs = Runs {
       start: (k - top) * width,
@@ -232,25 +226,20 @@ fn RealGrid.inverse_in<T, n>(self, spectrum: [Complex<T>], size: Size) -> List<T
 
   grid = @to_real
   (rows, columns, scale) = (grid.rows(), grid.columns(), @scale)
-  var board = Board<T, n>.new(grid.layout)
-  var signal = grid.begin(edit board, size, T.from_int(0), (edit empty) => {
+  (sheet, empty) = grid.begin(size, T.from_int(0), () => {
     if grid.is_line {
-      grid.transform_columns(
-        edit empty,
-        (j, t) => line_row<T, n>(spectrum, size, j * columns + t * n),
-      )
+      grid.transform_columns((j, t) => line_row<T, n>(spectrum, size, j * columns + t * n, columns))
     } else {
-      grid.transform_columns(edit empty, (j, t) => @image_row<n>(spectrum, j, t * n))
+      grid.transform_columns((j, t) => @image_row<n>(spectrum, j, t * n))
     }
   })
 
-  board.turn()
+  var signal = empty
   if grid.is_line {
-    grid.write_line(
-      edit board,
+    grid.write_line<n, T>(
       edit signal,
       2,
-      (edit tile, strip, s) => @transform_real_rows(edit tile, strip, s),
+      (edit tile, s) => @transform_real_rows(edit tile, sheet, s),
       (edit part, at, s, z, _) => {
         scaled = z.scaled(scale)
         store_reals(scaled.re, edit part, at + s * n, at + rows)
@@ -258,9 +247,9 @@ fn RealGrid.inverse_in<T, n>(self, spectrum: [Complex<T>], size: Size) -> List<T
       },
     )
   } else {
-    strip_size = grid.layout.rows.start(1) * n * columns
+    strip_size = grid.row_tiling.start(1) * n * columns
     signal.parallel_chunks(strip_size, (start, edit part) => {
-      @write_real_rows(board.strip(start / strip_size), start / strip_size, edit part)
+      @write_real_rows(sheet, start / strip_size, edit part)
     })
   }
 
@@ -269,10 +258,15 @@ fn RealGrid.inverse_in<T, n>(self, spectrum: [Complex<T>], size: Size) -> List<T
 
 // The conjugates of the items from `at` on, in the full spectrum of a line of this size. Any part
 // that no real signal could have is left out.
-inline fn line_row<T: Scalar, n>(spectrum: [Complex<T>], size: Size, at: Size) -> Lanes<T, n> {
-  if 0 < at and 2 * (at + n - 1) < size { return Lanes<T, n>.load(spectrum, at).conjugate() }
+inline fn line_row<T: Scalar, n>(
+  spectrum: [Complex<T>],
+  size: Size,
+  at: Size,
+  step: Size,
+) -> Lanes<T, n> {
+  if 0 < at and 2 * (at + n - 1) < size { return Lanes<T, n>.load(spectrum, at, step).conjugate() }
   if size < 2 * at and at + n <= size {
-    return Lanes<T, n>.load(spectrum, size - at - (n - 1)).reversed()
+    return Lanes<T, n>.load(spectrum, size - at - (n - 1), -step).reversed()
   }
 
   var lanes = Lanes<T, n>.zero()
@@ -294,12 +288,12 @@ inline fn RealGrid.image_row<T, n>(
 ) -> Lanes<T, n> {
   (rows, columns) = (@to_real.rows(), @to_real.columns())
   width = columns / 2 + 1
-  z = Lanes<T, n>.load(spectrum, j * width + column).conjugate()
+  z = Lanes<T, n>.load(spectrum, j * width + column, width).conjugate()
   if 0 < column and 2 * (column + n - 1) < columns { return z }
 
   // Columns 0 and columns/2 are their own mirror images.
   mirror = if j == 0 { 0 } else { rows - j }
-  mean = z.plus(Lanes<T, n>.load(spectrum, mirror * width + column)).scaled(@half)
+  mean = z.plus(Lanes<T, n>.load(spectrum, mirror * width + column, -width)).scaled(@half)
   first = i32(if column == 0 { 0 } else { -1 })
   last = i32(if columns % 2 == 0 { min(columns / 2 - column, n) } else { -1 })
   Lanes<T, n>.filled_by(lane => {
@@ -315,30 +309,44 @@ inline fn RealGrid.image_row<T, n>(
 simd fn RealGrid.transform_real_rows<T, n>(
   self,
   edit tile: [Lanes<T, n>],
-  strip: [Cell<T, n>],
+  sheet: Sheet<T, n>,
   s: Size,
 ) {
   simd512.enable()
   grid = @to_real
-  (columns, layout) = (grid.columns(), grid.layout)
-  grid.across.run(edit tile, j => {
-    kept: Size = min(j, columns - j)
-    (cell, block) = layout.in_row_strip(s, kept / n)
-    first = strip[cell][block][kept % n]
-    second = strip[cell][block + 1][kept % n]
-    if j == kept { first.plus_i(second) } else { first.minus_i(second).conjugate() }
-  })
+  (columns, places) = (grid.columns(), grid.across.places[..])
+  var blocks = [[Lanes<T, n>.zero(); n]; 2]
+  for t in 0..grid.column_tiling.tiles {
+    for half in 0..2 {
+      grid.look_ahead(sheet, grid.tile_map, t, (s + half) * n)
+      rows = grid.tile_map.tile(sheet, t)[(s + half) * n..][..n]
+      grid.turn_block(s + half, t, i => rows[i], (i, z) => { blocks[half][i] = z })
+    }
+
+    // Column -j is the conjugate of column j, which may be the same one.
+    for i in 0..min(n, columns / 2 + 1 - t * n) {
+      (j, first, second) = (t * n + i, blocks[0][i], blocks[1][i])
+      if j > 0 {
+        tile[places[columns - j]] = first.minus_i(second).conjugate()
+      }
+
+      tile[places[j]] = first.plus_i(second)
+    }
+  }
+
+  grid.across.run(edit tile)
 }
 
-simd fn RealGrid.write_real_rows<T, n>(self, strip: [Cell<T, n>], number: Size, edit part: [T]) {
+simd fn RealGrid.write_real_rows<T, n>(self, sheet: Sheet<T, n>, number: Size, edit part: [T]) {
   simd512.enable()
   grid = @to_real
-  (columns, scale, first) = (grid.columns(), @scale, grid.layout.rows.start(number))
+  (columns, scale, first) = (grid.columns(), @scale, grid.row_tiling.start(number))
   var tile = new_tile<T, n>(grid.across)
-  for s in first..grid.layout.rows.start(number + 1) by 2 {
-    @transform_real_rows(edit tile, strip, s)
+  for s in first..grid.row_tiling.start(number + 1) by 2 {
+    @transform_real_rows(edit tile, sheet, s)
     (start, height) = ((s - first) * n * columns, min(2 * n, grid.rows() - s * n))
     for t in 0..columns / n {
+      for lane in 0..height { part.prefetch(start + lane * columns + (t + 2) * n) }
       outputs = tile[t * n..t * n + n]
       transpose(
         i => outputs[i].scaled(scale),

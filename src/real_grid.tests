@@ -1,7 +1,7 @@
 import /tests/direct { as_complex, errors, noise, real_noise }
 import /tests/floats { Exact, Measured, Precise, exact }
 import /tests/plain { plain_inverse, plain_transform }
-import ./grid { Sides }
+import ./folding { Sides }
 
 // No real signal has the noise as its spectrum, so the inverse has to find the nearest.
 fn is_accurate<T: Measured>(sides: Sides, is_line: Bool) -> Bool {
@@ -45,8 +45,8 @@ test "a line or an image is transformed, however it falls into tiles" (
 test "so is one that's shared among threads" {
   set_time_limit(120s)
   sides = each(Sides { rows: 128, columns: 135 }, Sides { rows: 105, columns: 160 })
-  expect Grid.new(sides, true, :from_real, Circle<F64>.new()).layout.is_shared()
-  expect Grid.new(sides, true, :to_real, Circle<F64>.new()).layout.is_shared()
+  expect Grid.new(sides, true, :from_real, Circle<F64>.new()).is_shared()
+  expect Grid.new(sides, true, :to_real, Circle<F64>.new()).is_shared()
   expect is_accurate<F64>(sides, each(true, false))
 }
 

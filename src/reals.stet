@@ -1,34 +1,36 @@
 // Moves real numbers in and out of lanes.
+import hint
 import ./scalar { Scalar }
 
 // Loads n items from `at` on, with zeros in place of those that aren't from `start` up to `end`.
 pub inline fn load_reals<T: Scalar, n>(items: [T], at: Int, start: Int, end: Int) -> [T; n] {
-  var loaded = [T.from_int(0); n]
-  if start <= at and at + n <= end {
-    row = items[at..at + n]
-    for lane in 0..n { loaded[lane] = row[lane] }
-    return loaded
-  }
-
-  if at + n <= start or at >= end { return loaded }
-  (first, last) = (i32(max(start - at, 0)), i32(min(end - at, n)))
+  if start <= at and at + n <= end { return whole_row<T, n>(items[at..at + n]) }
+  if at + n <= start or at >= end { return [T.from_int(0); n] }
   if at < 0 or at + n > items.size {
-    var few = [T.from_int(0); n]
-    for lane in Int(first)..Int(last) { few[lane] = items[at + lane] }
-    return few
+    hint.cold_path()
+    return edge_row<T, n>(items, at, start, end)
   }
 
-  row = items[at..at + n]
-  for lane in 0..n { loaded[lane] = row[lane] }
+  (first, last) = (i32(max(start - at, 0)), i32(min(end - at, n)))
+  var row = whole_row<T, n>(items[at..at + n])
   for lane in 0..n {
-    loaded[lane] = if (first <= i32(lane)) & (i32(lane) < last) {
-      loaded[lane]
-    } else {
-      T.from_int(0)
-    }
+    row[lane] = if (first <= i32(lane)) & (i32(lane) < last) { row[lane] } else { T.from_int(0) }
   }
 
-  loaded
+  row
+}
+
+inline fn whole_row<T: Scalar, n>(items: [T]) -> [T; n] {
+  var row = [T.from_int(0); n]
+  for lane in 0..n { row[lane] = items[lane] }
+  row
+}
+
+fn edge_row<T: Scalar, n>(items: [T], at: Int, start: Int, end: Int) -> [T; n] {
+  hint.no_inline()
+  var row = [T.from_int(0); n]
+  for k in max(at, start)..min(at + n, end) { row[k - at] = items[k] }
+  row
 }
 
 // Stores the lanes from `at` on, but none at `end` or after it.

@@ -66,18 +66,19 @@ pub fn Sweep.run(self, edit items: List<Complex<T>>, edit spare: List<Complex<T>
   line_count = items.size / length
   if @rest > 1 { spare.grow_to(items.size, Complex.zero()) }
 
-  var tile = List.filled(length, Lanes<T, lane_count>.zero()), spare_tile = copy tile
+  var tile = List.filled(length, Lanes<T, lane_count>.zero())
+  var factors = List.filled(if @rest == 1 { 0 } else { length }, Lanes<T, lane_count>.zero())
   var cursor = Cursor {}
   for first in 0..line_count by lane_count {
     lines = @next_lines(edit cursor, min(lane_count, line_count - first))
-    gather(items, lines.from, @rest * @width, edit spare_tile)
-    transform(@kernel, spare_tile, edit tile)
+    gather(items, lines.from, @rest * @width, @kernel.places, edit tile)
+    @kernel.run(edit tile)
     if @rest == 1 {
       // The last step puts each line back where it was.
       scatter(tile, lines.to, @width, edit items)
     } else {
-      gather(@twiddles, lines.position, @rest, edit spare_tile)
-      multiply(edit tile, spare_tile)
+      gather(@twiddles, lines.position, @rest, @kernel.places, edit factors)
+      multiply(edit tile, factors, @kernel.places)
       scatter(tile, lines.to, @width, edit spare)
     }
   }
@@ -129,18 +130,19 @@ simd fn gather<T: Scalar>(
   items: [Complex<T>],
   starts: Offsets,
   step: Size,
+  places: [u32],
   edit tile: [Lanes<T, lane_count>],
 ) {
   if are_adjacent(starts) {
     for k in 0..tile.size {
       start = starts[0] + k * step
       row = items[start..start + lane_count]
-      tile[k] = Lanes<T, lane_count>.filled_by(lane => row[lane])
+      tile[places[k]] = Lanes<T, lane_count>.filled_by(lane => row[lane])
     }
   } else {
     for k in 0..tile.size {
       offset = k * step
-      tile[k] = Lanes<T, lane_count>.filled_by(lane => items[starts[lane] + offset])
+      tile[places[k]] = Lanes<T, lane_count>.filled_by(lane => items[starts[lane] + offset])
     }
   }
 }
@@ -165,16 +167,12 @@ simd fn scatter<T: Scalar>(
   }
 }
 
-simd fn transform<T: Scalar>(
-  kernel: Kernel<T>,
-  lines: [Lanes<T, lane_count>],
+simd fn multiply<T: Scalar>(
   edit tile: [Lanes<T, lane_count>],
+  factors: [Lanes<T, lane_count>],
+  places: [u32],
 ) {
-  kernel.run(edit tile, j => lines[j])
-}
-
-simd fn multiply<T: Scalar>(edit tile: [Lanes<T, lane_count>], factors: [Lanes<T, lane_count>]) {
   require factors.size == tile.size
 
-  for k, factor in factors { tile[k] = tile[k].times_each(factor) }
+  for k in 0..tile.size { tile[k] = tile[k].times_each(factors[places[k]]) }
 }

@@ -1,0 +1,45 @@
+// Chooses the matrix that a line is folded into.
+import ./kernel { cycles_per_row }
+
+// Real data needs only half of the columns' outputs, and making it needs only half of the columns.
+pub type Use = complex | from_real | to_real
+
+pub data Sides { rows: Size, columns: Size }
+
+// How much of the matrix is kept between the two passes.
+pub fn Sides.kept(self, use: Use, n: Size) -> Sides {
+  match use {
+    :complex => self
+    :from_real => Sides { rows: @rows / 2 + 1, columns: @columns }
+    :to_real => Sides { rows: @rows.round_up(2 * n), columns: @columns / 2 + 1 }
+  }
+}
+
+// Chooses the quickest matrix to fold a line into, which is usually one that fills the lanes.
+pub fn fold(length: Size, use: Use, n: Size) -> Sides {
+  var choices = List<Sides>()
+  for short in reverse 1..=length.isqrt() {
+    if short * short * 64 < length and not choices.is_empty() { break }
+    if length % short != 0 { continue }
+    choices.push(Sides { rows: short, columns: length / short })
+    choices.push(Sides { rows: length / short, columns: short })
+  }
+
+  choices.min_by(sides => sides.cycles(use, n)) else never
+}
+
+// Roughly how long a transform takes.
+fn Sides.cycles(self, use: Use, n: Size) -> F64 {
+  kept = @kept(use, n)
+  (row_tiles, column_tiles) = (kept.rows.ceil_div(n), kept.columns.ceil_div(n))
+  downs = if use is :from_real { column_tiles.ceil_div(2) } else { column_tiles }
+  acrosses = if use is :to_real { row_tiles.ceil_div(2) } else { row_tiles }
+  F64(downs) * tile_cycles(@rows)
+    + F64(row_tiles * column_tiles * n) * 10.0
+    + F64(acrosses) * tile_cycles(@columns)
+}
+
+// A longer tile has to work in a slower cache.
+pub fn tile_cycles(length: Size) -> F64 {
+  60.0 + F64(length) * (6.0 + cycles_per_row(length) + F64(length).sqrt() / 8.0)
+}

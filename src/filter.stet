@@ -10,7 +10,7 @@ import ./board { Board, Cell, Span }
 import ./grid { Grid, new_tile }
 import ./lanes { Lanes }
 import ./scalar { Scalar, ratio }
-import ./sheet { TileMap }
+import ./sheet { TileMap, add_rows }
 import ./tables { Table }
 
 // A kernel's spectrum, over the grid's size. There's a table for each tile of rows, in which the
@@ -109,7 +109,9 @@ fn begin_columns<T: Scalar, n>(
     grid.transform_tiles(edit tiles[..count * height], first, load)
     for number, edit cell in strip {
       rows = rows_in_cell<T, n>(grid, number)
-      for t in 0..count { cell.extend(tiles.chunk(t, height)[rows.first..rows.end]) }
+      for t in 0..count {
+        add_rows(edit cell, tiles.chunk(t, height)[rows.first..rows.end])
+      }
     }
   }
 }

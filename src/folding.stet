@@ -25,8 +25,12 @@ pub fn fold(length: Size, use: Use, n: Size) -> Sides {
     choices.push(Sides { rows: length / short, columns: short })
   }
 
-  choices.min_by(sides => sides.cycles(use, n)) else never
+  choices.filter(sides => sides.suit(use, n)).min_by(sides => sides.cycles(use, n))
+    else Sides { rows: length, columns: 1 }
 }
+
+// Real columns have to be long enough for a block of their outputs to have mirror images.
+pub fn Sides.suit(self, use: Use, n: Size) -> Bool { use is not :from_real or @rows >= n - 1 }
 
 // Roughly how long a transform takes.
 fn Sides.cycles(self, use: Use, n: Size) -> F64 {
@@ -37,6 +41,7 @@ fn Sides.cycles(self, use: Use, n: Size) -> F64 {
   F64(downs) * tile_cycles(@rows)
     + F64(row_tiles * column_tiles * n) * 10.0
     + F64(acrosses) * tile_cycles(@columns)
+    + 6.0 * F64(@columns)  // For clearing the tile that the rows are done in.
 }
 
 // A longer tile has to work in a slower cache.

@@ -11,8 +11,8 @@ import ./factors { is_smooth }
 import ./folding { Sides, Use, fold }
 import ./kernel { Kernel }
 import ./lanes { Lanes, Runs, is_narrow, lane_count, store_runs, transpose }
-import ./scalar { Scalar }
-import ./sheet { Sheet, TileMap, Tiling }
+import ./scalar { Scalar, ratio }
+import ./sheet { Sheet, TileMap, Tiling, cleared, large_list }
 import ./tables { Table, Twiddles, row_of }
 
 // A shorter line would leave most of the lanes idle.
@@ -29,6 +29,9 @@ const strip_tiles = 4
 
 // How many runs of a line one job writes.
 const runs_at_once = 8
+
+// A sheet of this many rows fits in a core's first cache.
+const cached_sheet_rows = 320
 
 pub type Grid<T: Scalar> {
   pub readonly down: Kernel<T>,    // Transforms columns.
@@ -47,8 +50,10 @@ pub fn Grid.for_lengths(lengths: [Int], use: Use, circle: Circle<T>) -> Grid<T>?
     [length] if length >= min_line_length =>
       Grid.new(fold(length, use, lane_count<T>()), true, use, circle)
     // A tile of a thin image would be mostly empty, or far larger than the cache.
-    [rows, columns] if min(rows, columns) >= max(4, max(rows, columns) / 1024) =>
-      Grid.new(Sides { rows, columns }, false, use, circle)
+    [rows, columns] if min(rows, columns) >= max(4, max(rows, columns) / 1024) => {
+      sides = Sides { rows, columns }
+      if sides.suit(use, lane_count<T>()) { Grid.new(sides, false, use, circle) } else { none }
+    }
     else => none
   }
 }
@@ -60,6 +65,8 @@ pub fn Grid.new(
   circle: Circle<T>,
   may_share: Bool = true,
 ) -> Grid<T> {
+  require sides.suit(use, lane_count<T>())
+
   n = lane_count<T>()
   kept = sides.kept(use, n)
   (row_tiles, whole_tiles) = (kept.rows.ceil_div(n), kept.columns.ceil_div(n))
@@ -78,23 +85,25 @@ pub fn Grid.new(
     ),
     column_tiling,
     tile_map: column_tiling.map(max(sides.rows, row_tiles * n)),
-    twiddles: if is_line { line_twiddles(sides, row_tiles, whole_tiles, circle) } else { [] },
+    twiddles: if is_line { line_twiddles(sides, use, row_tiles, whole_tiles, circle) } else { [] },
   }
 }
 
-// Output k of column j has the factor exp(-2πi jk/size).
+// Output k of column j has the factor exp(-2πi jk/size). Separating real columns doubles their
+// outputs, so theirs are halved.
 fn line_twiddles<T: Scalar>(
   sides: Sides,
+  use: Use,
   row_tiles: Size,
   column_tiles: Size,
   circle: Circle<T>,
 ) -> List<Twiddles<T>> {
   (n, size) = (lane_count<T>(), sides.rows * sides.columns)
   parallel.filled_by(row_tiles, s => Twiddles {
-    coarse: Table.filled_by(
-      column_tiles,
-      (t, lane) => circle.root(t * n * (s * n + lane) % size, size),
-    ),
+    coarse: Table.filled_by(column_tiles, (t, lane) => {
+      root = circle.root(t * n * (s * n + lane) % size, size)
+      if use is :from_real { root.scaled(ratio<T>(1, 2)) } else { root }
+    }),
     fine: Table.filled_by(n, (j, lane) => circle.root(j * (s * n + lane) % size, size)),
   })
 }
@@ -123,7 +132,7 @@ pub inline fn Grid.begin<T, n, Item: Copy + Owned>(
   claim result.1.size == size
 
   if not @is_shared() { return (first_pass(), List.filled(size, zero)) }
-  (items, sheet) = parallel.both_complete(() => List.filled(size, zero), () => first_pass())
+  (items, sheet) = parallel.both_complete(() => large_list(size, zero), () => first_pass())
   (sheet, items)
 }
 
@@ -165,12 +174,29 @@ pub inline fn Grid.transform_columns<T, n>(
   self,
   load: pure fn(Size, Size) -> Lanes<T, n>,
 ) -> Sheet<T, n> {
+  if @column_tiling.tiles * @tile_map.height <= cached_sheet_rows { return [@small_sheet(load)] }
   parallel.filled_by(@column_tiling.strips(), strip => {
     (first, end) = (@column_tiling.start(strip), @column_tiling.start(strip + 1))
-    var tiles = List.filled((end - first) * @tile_map.height, Lanes<T, n>.zero())
+    var tiles = cleared<T, n>((end - first) * @tile_map.height)
     @transform_tiles(edit tiles, first, load)
     tiles
   })
+}
+
+// A small matrix can be read in any order, so its sheet needn't be cleared first.
+simd fn Grid.small_sheet<T, n>(self, load: fn(Size, Size) -> Lanes<T, n>) -> List<Lanes<T, n>> {
+  simd512.enable()
+  hint.no_inline()
+  height = @tile_map.height
+  var tiles = List<Lanes<T, n>>()
+  tiles.reserve_exact(@column_tiling.tiles * height)
+  for t in 0..@column_tiling.tiles {
+    for j in @down.order { tiles.push(load(j, t)) }
+    tiles.grow_to((t + 1) * height, Lanes<T, n>.zero())
+    @down.run(edit tiles.chunk(t, height))
+  }
+
+  tiles
 }
 
 // Loads and transforms as many tiles of columns as there's room for, from `first` on.
@@ -302,7 +328,7 @@ pub inline fn Grid.write_line<T, n, Item: Owned>(
 
   // A thread can only edit one stretch of the line, so all of the tiles have to be ready first.
   tiles = parallel.filled_by(@row_tiling.tiles.ceil_div(step), number => {
-    var tile = new_tile<T, n>(@across)
+    var tile = cleared<T, n>(@columns().round_up(n))
     transform(edit tile, number * step)
     tile
   })

@@ -16,7 +16,8 @@ pub type Kernel<T: Scalar> {
   pub readonly passes: List<Pass<T>>,
   // Where each row goes in digit-reversed order. Rows that only fill out a block stay put.
   pub readonly places: List<u32>,
-  early_passes: Size,  // These are finished on one run of rows while it's in the cache.
+  pub readonly order: List<u32>,  // The row that goes in each place.
+  early_passes: Size,             // These are finished on one run of rows while it's in the cache.
   run_length: Size,
 }
 
@@ -73,8 +74,10 @@ pub fn Kernel.new(radices: [Int], circle: Circle<T>) -> Kernel<T> {
   }
 
   length = product_of(radices)
+  var order = copy places
+  for j, at in places { order[at] = u32(j) }
   for spare in length..length.round_up(16) { places.push(u32(spare)) }
-  Kernel { length, passes, places, early_passes, run_length }
+  Kernel { length, passes, places, order, early_passes, run_length }
 }
 
 fn Pass.new(radix: Radix, step: Step, circle: Circle<T>) -> Pass<T> {

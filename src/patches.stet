@@ -13,7 +13,7 @@ import ./folding { Sides }
 import ./grid { Grid }
 import ./lanes { Lanes, is_narrow, lane_count, loads_ahead }
 import ./patching { Patching }
-import ./reals { load_reals, store_reals }
+import ./reals { load_reals, nearest_lane, store_reals }
 import ./scalar { Scalar }
 
 // Each job has its own board, so there shouldn't be many more jobs than cores.
@@ -57,9 +57,9 @@ fn matrix(patching: Patching, sides: Sides) -> Matrix {
 
 // Loads n items of a row from a column on, with zeros for those that are outside the matrix.
 inline fn Matrix.load<T: Scalar, n>(self, items: [T], row: Int, column: Int) -> [T; n] {
-  start = row * @columns
-  items.prefetch(start + column + loads_ahead * @columns)
-  load_reals<T, n>(items, start + column, max(start, 0), min(start + @columns, items.size))
+  at = row * @columns + column
+  items.prefetch(at + loads_ahead * @columns)
+  load_reals<T, n>(items, at, nearest_lane<n>(-column), nearest_lane<n>(@columns - column))
 }
 
 // `size` is the output's.

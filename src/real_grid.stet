@@ -7,7 +7,7 @@ import ./circle { Circle }
 import ./complex { Complex }
 import ./grid { Grid, new_tile }
 import ./lanes { Lanes, Runs, is_narrow, loads_ahead, store_runs, transpose }
-import ./reals { load_reals, store_reals }
+import ./reals { load_reals, nearest_lane, store_reals }
 import ./scalar { Scalar, ratio }
 import ./shape { Shape }
 import ./sheet { Sheet }
@@ -44,15 +44,18 @@ fn RealGrid.forward_in<T, n>(self, signal: [T], size: Size) -> List<Complex<T>> 
   claim result.size == size
 
   grid = @from_real
-  (rows, columns) = (grid.rows(), grid.columns())
+  (rows, columns, is_shared) = (grid.rows(), grid.columns(), grid.is_shared())
   (sheet, empty) = grid.begin(size, Complex<T>.zero(), () => {
     grid.transform_columns((j, t) => {
-      (start, at) = (j * columns, j * columns + 2 * t * n)
-      signal.prefetch(at + loads_ahead * columns)
-      signal.prefetch(at + loads_ahead * columns + n)
+      (at, left) = (j * columns + 2 * t * n, columns - 2 * t * n)
+      if is_shared {
+        signal.prefetch(at + loads_ahead * columns)
+        signal.prefetch(at + loads_ahead * columns + n)
+      }
+
       Lanes {
-        re: load_reals<T, n>(signal, at, start, start + columns),
-        im: load_reals<T, n>(signal, at + n, start, start + columns),
+        re: load_reals<T, n>(signal, at, 0, nearest_lane<n>(left)),
+        im: load_reals<T, n>(signal, at + n, 0, nearest_lane<n>(left - n)),
       }
     })
   })
@@ -87,29 +90,27 @@ inline fn RealGrid.each_real_frequency(self, visit: fn(Int)) {
 }
 
 // Each tile of the sheet has the spectra of two tiles of real columns. This separates their outputs
-// for tile s of the rows, and transforms that.
+// for tile s of the rows, and transforms that. An image's results come out doubled.
 simd fn RealGrid.transform_rows<T, n>(self, edit tile: [Lanes<T, n>], sheet: Sheet<T, n>, s: Size) {
   simd512.enable()
   grid = @from_real
-  (rows, half, first) = (grid.rows(), @half, s * n)
+  (rows, first) = (grid.rows(), s * n)
   for pair in 0..grid.column_tiling.tiles {
     grid.look_ahead(sheet, grid.tile_map, pair, first)
     grid.look_ahead(sheet, grid.tile_map, pair, rows - first - (n - 1))
     spectra = grid.tile_map.tile(sheet, pair)
     outputs = spectra[first..first + n]
 
-    // Output k's mirror image is output `rows - k`, but output 0 is its own. Any after `rows` only
-    // fill out the block.
-    (own, mirrors) = (spectra[if s == 0 { 0 } else { rows - first }], spectra[..])
+    // Output k's mirror image is output `rows - k`, but output 0 is its own.
+    own = spectra[if s == 0 { 0 } else { rows - first }..][..1]
+    mirrors = spectra[rows - first - (n - 1)..][..n - 1]
     grid.place_block(edit tile, s, 2 * pair, i => {
-      outputs[i].first_real(if i == 0 { own } else { mirrors[max(rows - first - i, 0)] })
-        .scaled(half)
+      outputs[i].first_real(if i == 0 { own[0] } else { mirrors[n - 1 - i] })
     })
 
     if (2 * pair + 1) * n >= grid.columns() { break }
     grid.place_block(edit tile, s, 2 * pair + 1, i => {
-      outputs[i].second_real(if i == 0 { own } else { mirrors[max(rows - first - i, 0)] })
-        .scaled(half)
+      outputs[i].second_real(if i == 0 { own[0] } else { mirrors[n - 1 - i] })
     })
   }
 
@@ -181,7 +182,7 @@ simd fn RealGrid.write_strip<T, n>(
 ) {
   simd512.enable()
   grid = @from_real
-  (rows, columns) = (grid.rows(), grid.columns())
+  (rows, columns, half) = (grid.rows(), grid.columns(), @half)
   width = columns / 2 + 1
   top = grid.row_tiling.start(number) * n
   var tile = new_tile<T, n>(grid.across)
@@ -196,7 +197,7 @@ simd fn RealGrid.write_strip<T, n>(
       end: min(n, rows / 2 + 1 - k),
     }
 
-    store_runs(edit lower, runs, column => tile[column])
+    store_runs(edit lower, runs, column => tile[column].scaled(half))
 
     // Rows 0 and rows/2 are their own mirror images.
     mirrored_runs = Runs {
@@ -208,7 +209,7 @@ simd fn RealGrid.write_strip<T, n>(
     }
 
     store_runs(edit upper, mirrored_runs, column => {
-      tile[if column == 0 { 0 } else { columns - column }].conjugate()
+      tile[if column == 0 { 0 } else { columns - column }].conjugate().scaled(half)
     })
   }
 }

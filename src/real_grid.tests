@@ -38,8 +38,9 @@ test "a line or an image is transformed, however it falls into tiles" (
   columns: Side,
   is_line: Bool,
 ) {
-  sides = Sides { rows, columns }
-  expect is_accurate<F64>(sides, is_line) and is_accurate<F32>(sides, is_line)
+  // These are the fewest rows that each type's grid takes.
+  expect is_accurate<F64>(Sides { rows: rows + 6, columns }, is_line)
+  expect is_accurate<F32>(Sides { rows: rows + 14, columns }, is_line)
 }
 
 test "so is one that's shared among threads" {

@@ -2,23 +2,27 @@
 import hint
 import ./scalar { Scalar }
 
-// Loads n items from `at` on, with zeros in place of those that aren't from `start` up to `end`.
-pub inline fn load_reals<T: Scalar, n>(items: [T], at: Int, start: Int, end: Int) -> [T; n] {
-  if start <= at and at + n <= end { return whole_row<T, n>(items[at..at + n]) }
-  if at + n <= start or at >= end { return [T.from_int(0); n] }
-  if at < 0 or at + n > items.size {
+// Loads n items from `at` on. Only the lanes from `first` up to `end` are kept, and the others get
+// zeros, as do any that are outside the list.
+pub inline fn load_reals<T: Scalar, n>(items: [T], at: Int, first: i32, end: i32) -> [T; n] {
+  var row = if 0 <= at <= items.size - n {
+    whole_row<T, n>(items[at..at + n])
+  } else if at <= -n or at >= items.size {
+    [T.from_int(0); n]
+  } else {
     hint.cold_path()
-    return edge_row<T, n>(items, at, start, end)
+    edge_row<T, n>(items, at)
   }
 
-  (first, last) = (i32(max(start - at, 0)), i32(min(end - at, n)))
-  var row = whole_row<T, n>(items[at..at + n])
   for lane in 0..n {
-    row[lane] = if (first <= i32(lane)) & (i32(lane) < last) { row[lane] } else { T.from_int(0) }
+    row[lane] = if (first <= i32(lane)) & (i32(lane) < end) { row[lane] } else { T.from_int(0) }
   }
 
   row
 }
+
+// Returns the number of a lane, or of the nearest end of the row.
+pub inline fn nearest_lane<n>(lane: Int) -> i32 { i32(lane.clamp(0, n)) }
 
 inline fn whole_row<T: Scalar, n>(items: [T]) -> [T; n] {
   var row = [T.from_int(0); n]
@@ -26,10 +30,10 @@ inline fn whole_row<T: Scalar, n>(items: [T]) -> [T; n] {
   row
 }
 
-fn edge_row<T: Scalar, n>(items: [T], at: Int, start: Int, end: Int) -> [T; n] {
+fn edge_row<T: Scalar, n>(items: [T], at: Int) -> [T; n] {
   hint.no_inline()
   var row = [T.from_int(0); n]
-  for k in max(at, start)..min(at + n, end) { row[k - at] = items[k] }
+  for k in max(at, 0)..min(at + n, items.size) { row[k - at] = items[k] }
   row
 }
 

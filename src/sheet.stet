@@ -1,10 +1,13 @@
 // Working space for a matrix. With n lanes, a *tile* is n whole columns or n whole rows, and a
 // *block* is where two tiles cross. A *strip* is the neighboring tiles that one job does.
+import cpu/simd512
 import ./lanes { Lanes }
 import ./scalar { Scalar }
 
 // A list for each strip of columns, which has that strip's tiles one after another.
 pub type Sheet<T: Scalar, n> = List<List<Lanes<T, n>>>
+
+const rows_ahead = 16
 
 type Count = Int where 0 <= it <= 1 << 28
 type Shift = Int where 0 <= it <= 28
@@ -40,4 +43,42 @@ pub inline fn TileMap.tile<T: Scalar, n>(
 ) -> [Lanes<T, n>] {
   (strip, start) = @find(tile)
   sheet[strip][start..start + @height]
+}
+
+// Makes rows of zeros. Memory that isn't in the cache is cleared sooner if it's asked for ahead.
+pub simd fn cleared<T: Scalar, n>(rows: Size) -> List<Lanes<T, n>> {
+  simd512.enable()
+  var list = List<Lanes<T, n>>()
+  list.reserve_exact(rows)
+  for at in 0..rows {
+    list.prefetch(at + rows_ahead)
+    list.push(Lanes<T, n>.zero())
+  }
+
+  list
+}
+
+// Appends rows to a list that has room for them, in the same way.
+pub simd fn add_rows<T: Scalar, n>(edit list: List<Lanes<T, n>>, rows: [Lanes<T, n>]) {
+  simd512.enable()
+  for row in rows {
+    list.prefetch(list.size + rows_ahead)
+    list.push(row)
+  }
+}
+
+// Makes a list of zeros of any type, in the same way.
+pub fn large_list<Item: Copy + Owned>(size: Size, zero: Item) -> List<Item> {
+  claim result.size == size
+
+  var list = List<Item>()
+  list.reserve_exact(size)
+  for start in 0..size by 128 {
+    invariant list.size == min(start, size)
+
+    for k in 0..16 { list.prefetch(start + 512 + 8 * k) }
+    list.grow_to(min(start + 128, size), zero)
+  }
+
+  list
 }

@@ -10,7 +10,7 @@ import ./factors { fast_length }
 import ./filter { Gains }
 import ./folding { fold }
 import ./grid { Grid }
-import ./lanes { Lanes, is_narrow, lane_count }
+import ./lanes { Lanes, is_narrow, lane_count, loads_ahead }
 import ./scalar { Scalar }
 import ./tables { Table }
 
@@ -33,7 +33,7 @@ type Chirp<T: Scalar> {
 // For an axis whose neighbors are `width` items apart.
 pub fn Bluestein.new(length: Size, width: Size, circle: Circle<T>) -> Bluestein<T> {
   n = lane_count<T>()
-  grid = Grid.new(fold(fast_length(2 * length - 1), :complex, n), true, :complex, circle)
+  grid = Grid.new(fold(fast_length(2 * length - 1), :filter, n), true, :filter, circle)
   Bluestein {
     length,
     width,
@@ -137,12 +137,13 @@ fn Bluestein.run_line<T, n>(
     (row, t) => {
       at = row * columns + t * n
       if at >= line.size { return Lanes<T, n>.zero() }
+      @chirp.starts.prefetch((row + loads_ahead) * @chirp.tile_count + t)
       @chirp.applied(row, t, direction.entering(Lanes<T, n>.load(line, at, columns)))
     },
   )
 
   // A short line isn't worth sharing.
-  part_size = if @grid.is_shared() { n * columns } else { line.size }
+  part_size = if @grid.is_shared { n * columns } else { line.size }
   line.parallel_chunks(part_size, (start, edit part) => {
     @write_rows(board, start / columns, edit part, direction)
   })

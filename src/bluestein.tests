@@ -34,7 +34,7 @@ test "a long line is shared among threads, in both directions" {
   set_time_limit(120s)
   length = each(4125, 4374)
   bluestein = Bluestein.new(length, 1, Circle<F64>.new())
-  expect bluestein.grid.is_shared()
+  expect bluestein.grid.is_shared
 
   signal = noise<F64>(length, 3)
   var spectrum = copy signal, inverse = copy signal

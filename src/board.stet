@@ -6,9 +6,6 @@ import ./lanes { Lanes }
 import ./scalar { Scalar }
 import ./sheet { TileMap, Tiling }
 
-// About how many strips of columns a shared board has.
-const column_strips = 16
-
 pub type Cell<T: Scalar, n> = List<Lanes<T, n>>
 
 // The cells are kept one strip of rows after another. A board that isn't shared has only one.
@@ -16,12 +13,12 @@ pub type Board<T: Scalar, n> { cells: List<Cell<T, n>>, pub readonly columns: Ti
 
 pub fn Board.new(grid: Grid<T>) -> Board<T, n> {
   tiles = grid.column_tiling.tiles
-  if not grid.is_shared() {
+  if not grid.is_shared {
     cell = List.filled(tiles * grid.tile_map.height, Lanes<T, n>.zero())
     return Board { cells: [cell], columns: grid.column_tiling }
   }
 
-  columns = Tiling(tiles, max(tiles.ceil_div(column_strips), grid.column_tiling.start(1)))
+  columns = Tiling.shared(tiles, 2)
   Board { cells: List.filled(grid.row_tiling.strips() * columns.strips(), Cell<T, n>()), columns }
 }
 
@@ -76,11 +73,10 @@ pub inline fn Board.each_result(
   tiles: Span,
   visit: fn(Size, Size, Lanes<T, n>),
 ) {
-  if not grid.is_shared() {
+  if not grid.is_shared {
     (cell, height) = (@cells[0][..], grid.tile_map.height)
     for row in rows.first..rows.end {
-      at = grid.down.places[row]
-      for t in tiles.first..tiles.end { visit(row, t, cell[t * height + at].conjugate()) }
+      for t in tiles.first..tiles.end { visit(row, t, cell[t * height + row].conjugate()) }
     }
 
     return

@@ -10,7 +10,7 @@ import ./board { Board, Cell, Span }
 import ./grid { Grid, new_tile }
 import ./lanes { Lanes }
 import ./scalar { Scalar, ratio }
-import ./sheet { TileMap, add_rows }
+import ./sheet { TileMap, add_rows, cleared }
 import ./tables { Table }
 
 // A kernel's spectrum, over the grid's size. There's a table for each tile of rows, in which the
@@ -19,7 +19,13 @@ pub type Gains<T: Scalar> { tiles: List<Table<T>> }
 
 // `load` is as in `Grid.transform_columns`.
 pub inline fn Gains.new<T, n>(grid: Grid<T>, load: pure fn(Size, Size) -> Lanes<T, n>) -> Gains<T> {
-  sheet = grid.transform_columns(load)
+  sheet = parallel.filled_by(grid.column_tiling.strips(), strip => {
+    (first, end) = (grid.column_tiling.start(strip), grid.column_tiling.start(strip + 1))
+    var tiles = cleared<T, n>((end - first) * grid.tile_map.height)
+    transform_in_place(grid, edit tiles, first, load)
+    tiles
+  })
+
   Gains { tiles: parallel.filled_by(grid.row_tiling.tiles, s => gains_of_tile(grid, sheet, s)) }
 }
 
@@ -62,10 +68,10 @@ pub inline fn Gains.convolve<T, n>(
   load: pure fn(Size, Size) -> Lanes<T, n>,
 ) {
   board.each_column_strip((tiles, edit strip) => {
-    if grid.is_shared() {
+    if grid.is_shared {
       begin_columns(grid, edit strip, tiles, load)
     } else {
-      grid.transform_tiles(edit strip[0], 0, load)
+      transform_in_place(grid, edit strip[0], 0, load)
     }
   })
 
@@ -74,14 +80,33 @@ pub inline fn Gains.convolve<T, n>(
     (number, map, edit strip) => @filter_rows(grid, edit strip, map, number),
   )
   board.each_column_strip((tiles, edit strip) => {
-    if grid.is_shared() {
+    if grid.is_shared {
       finish_columns(grid, edit strip, tiles, wanted)
     } else {
-      for t in 0..tiles.end {
-        grid.down.run_reversed(edit strip[0].chunk(t, grid.tile_map.height))
-      }
+      for t in 0..tiles.end { grid.down.run(edit strip[0].chunk(t, grid.tile_map.height)) }
     }
   })
+}
+
+fn transform_in_place<T: Scalar, n>(
+  grid: Grid<T>,
+  edit tiles: [Lanes<T, n>],
+  first: Size,
+  load: pure fn(Size, Size) -> Lanes<T, n>,
+) {
+  grid.load_tiles(edit tiles, first, j => j, load)
+  height = grid.tile_map.height
+  for t in 0..tiles.size / height { grid.down.run_reversed(edit tiles.chunk(t, height)) }
+}
+
+// Cuts some rows of a tile of columns where they cross from one cell to the next. `visit` takes the
+// cell's number, all of its rows, and those of them that are wanted.
+inline fn each_piece<T: Scalar, n>(grid: Grid<T>, rows: Span, visit: fn(Size, Span, Span)) {
+  height = grid.row_tiling.per_strip * n
+  for number in rows.first / height..rows.end.ceil_div(height) {
+    all = rows_in_cell<T, n>(grid, number)
+    visit(number, all, Span { first: max(all.first, rows.first), end: min(all.end, rows.end) })
+  }
 }
 
 // The rows of a tile of columns that are in this cell.
@@ -106,12 +131,15 @@ fn begin_columns<T: Scalar, n>(
   var tiles = List.filled(at_once * height, Lanes<T, n>.zero())
   for first in span.first..span.end by at_once {
     count = min(at_once, span.end - first)
-    grid.transform_tiles(edit tiles[..count * height], first, load)
-    for number, edit cell in strip {
-      rows = rows_in_cell<T, n>(grid, number)
-      for t in 0..count {
-        add_rows(edit cell, tiles.chunk(t, height)[rows.first..rows.end])
-      }
+    grid.load_tiles(edit tiles[..count * height], first, j => j, load)
+    for t in 0..count {
+      grid.down.run_reversed_with(edit tiles.chunk(t, height), (start, run) => {
+        each_piece<T, n>(grid, Span { first: start, end: start + run.size }, (number, _, rows) => {
+          add_rows(edit strip[number], run[rows.first - start..rows.end - start])
+        })
+      })
+
+      strip[strip.size - 1].grow_by(height - grid.rows(), Lanes<T, n>.zero())
     }
   }
 }
@@ -152,20 +180,16 @@ simd fn finish_columns<T: Scalar, n>(
   simd512.enable()
   var tile = new_tile<T, n>(grid.down)
   for t in 0..span.end - span.first {
-    for number, cell in strip {
-      rows = rows_in_cell<T, n>(grid, number)
-      places = grid.down.places[rows.first..rows.end]
-      piece = cell.chunk(t, places.size)
-      for i, at in places { tile[at] = piece[i] }
-    }
+    grid.down.run_with(edit tile, (start, edit run) => {
+      each_piece<T, n>(grid, Span { first: start, end: start + run.size }, (number, all, rows) => {
+        piece = strip[number].chunk(t, all.end - all.first)
+        for row in rows.first..rows.end { run[row - start] = piece[row - all.first] }
+      })
+    })
 
-    grid.down.run(edit tile)
-    for number, edit cell in strip {
-      rows = rows_in_cell<T, n>(grid, number)
-      edit piece = cell.chunk(t, rows.end - rows.first)
-      for row in max(rows.first, wanted.first)..min(rows.end, wanted.end) {
-        piece[row - rows.first] = tile[row]
-      }
-    }
+    each_piece<T, n>(grid, wanted, (number, all, rows) => {
+      edit piece = strip[number].chunk(t, all.end - all.first)
+      for row in rows.first..rows.end { piece[row - all.first] = tile[row] }
+    })
   }
 }

@@ -2,14 +2,15 @@
 import ./kernel { cycles_per_row }
 
 // Real data needs only half of the columns' outputs, and making it needs only half of the columns.
-pub type Use = complex | from_real | to_real
+// A filter is complex, and leaves the columns' outputs in the places where the kernel puts them.
+pub type Use = complex | filter | from_real | to_real
 
 pub data Sides { rows: Size, columns: Size }
 
 // How much of the matrix is kept between the two passes.
 pub fn Sides.kept(self, use: Use, n: Size) -> Sides {
   match use {
-    :complex => self
+    :complex | :filter => self
     :from_real => Sides { rows: @rows / 2 + 1, columns: @columns }
     :to_real => Sides { rows: @rows.round_up(2 * n), columns: @columns / 2 + 1 }
   }

@@ -21,10 +21,8 @@ const min_line_length = 32
 // A matrix with fewer blocks than this is done on one thread.
 const min_shared_blocks = 128
 
-// About how many strips of rows a larger one has.
-const row_strips = 16
-
-// Its strips of columns are this many tiles wide, since memory is quicker to read in longer pieces.
+// A larger one's strips of columns are this many tiles wide, since memory is quicker to read in
+// longer pieces.
 const strip_tiles = 4
 
 // How many runs of a line one job writes.
@@ -37,6 +35,7 @@ pub type Grid<T: Scalar> {
   pub readonly down: Kernel<T>,    // Transforms columns.
   pub readonly across: Kernel<T>,  // Transforms rows.
   pub readonly is_line: Bool,
+  pub readonly is_shared: Bool,  // Whether its strips go to several threads.
   pub readonly row_tiling: Tiling,
   pub readonly column_tiling: Tiling,
   pub readonly tile_map: TileMap,  // For its sheet.
@@ -74,18 +73,25 @@ pub fn Grid.new(
 
   // Two tiles of real columns are transformed as one.
   column_tiles = if use is :from_real { whole_tiles.ceil_div(2) } else { whole_tiles }
-  column_tiling = Tiling(column_tiles, if is_shared { strip_tiles } else { column_tiles })
+  column_tiling = Tiling {
+    tiles: column_tiles,
+    per_strip: if is_shared { min(strip_tiles, column_tiles) } else { column_tiles },
+  }
+
+  down = Kernel.for_length(sides.rows, circle)
   Grid {
-    down: Kernel.for_length(sides.rows, circle),
     across: Kernel.for_length(sides.columns, circle),
     is_line,
-    row_tiling: Tiling(
-      row_tiles,
-      if is_shared { row_tiles.ceil_div(row_strips) } else { row_tiles },
-    ),
+    is_shared,
+    row_tiling: if is_shared {
+      Tiling.shared(row_tiles, if use is :to_real { 2 } else { 1 })
+    } else {
+      Tiling { tiles: row_tiles, per_strip: row_tiles }
+    },
     column_tiling,
     tile_map: column_tiling.map(max(sides.rows, row_tiles * n)),
-    twiddles: if is_line { line_twiddles(sides, use, row_tiles, whole_tiles, circle) } else { [] },
+    twiddles: if is_line { line_twiddles(sides, use, down, circle) } else { [] },
+    down,
   }
 }
 
@@ -94,22 +100,25 @@ pub fn Grid.new(
 fn line_twiddles<T: Scalar>(
   sides: Sides,
   use: Use,
-  row_tiles: Size,
-  column_tiles: Size,
+  down: Kernel<T>,
   circle: Circle<T>,
 ) -> List<Twiddles<T>> {
   (n, size) = (lane_count<T>(), sides.rows * sides.columns)
-  parallel.filled_by(row_tiles, s => Twiddles {
-    coarse: Table.filled_by(column_tiles, (t, lane) => {
-      root = circle.root(t * n * (s * n + lane) % size, size)
-      if use is :from_real { root.scaled(ratio<T>(1, 2)) } else { root }
-    }),
-    fine: Table.filled_by(n, (j, lane) => circle.root(j * (s * n + lane) % size, size)),
-  })
-}
+  kept = sides.kept(use, n)
+  parallel.filled_by(kept.rows.ceil_div(n), s => {
+    outputs = List.filled_by(n, lane => {
+      row = s * n + lane
+      if use is :filter and row < sides.rows { Int(down.order[row]) } else { row }
+    })
 
-pub inline fn Grid.is_shared(self) -> Bool {
-  @row_tiling.strips() > 1 or @column_tiling.strips() > 1
+    Twiddles {
+      coarse: Table.filled_by(kept.columns.ceil_div(n), (t, lane) => {
+        root = circle.root(t * n * outputs[lane] % size, size)
+        if use is :from_real { root.scaled(ratio<T>(1, 2)) } else { root }
+      }),
+      fine: Table.filled_by(n, (j, lane) => circle.root(j * outputs[lane] % size, size)),
+    }
+  })
 }
 
 pub inline fn Grid.rows(self) -> Size { @down.length }
@@ -131,7 +140,7 @@ pub inline fn Grid.begin<T, n, Item: Copy + Owned>(
 ) -> (Sheet<T, n>, List<Item>) {
   claim result.1.size == size
 
-  if not @is_shared() { return (first_pass(), List.filled(size, zero)) }
+  if not @is_shared { return (first_pass(), List.filled(size, zero)) }
   (items, sheet) = parallel.both_complete(() => large_list(size, zero), () => first_pass())
   (sheet, items)
 }
@@ -178,7 +187,9 @@ pub inline fn Grid.transform_columns<T, n>(
   parallel.filled_by(@column_tiling.strips(), strip => {
     (first, end) = (@column_tiling.start(strip), @column_tiling.start(strip + 1))
     var tiles = cleared<T, n>((end - first) * @tile_map.height)
-    @transform_tiles(edit tiles, first, load)
+    height = @tile_map.height
+    @load_tiles(edit tiles, first, j => @down.places[j], load)
+    for t in 0..end - first { @down.run(edit tiles.chunk(t, height)) }
     tiles
   })
 }
@@ -199,22 +210,22 @@ simd fn Grid.small_sheet<T, n>(self, load: fn(Size, Size) -> Lanes<T, n>) -> Lis
   tiles
 }
 
-// Loads and transforms as many tiles of columns as there's room for, from `first` on.
-pub simd fn Grid.transform_tiles<T, n>(
+// Loads as many tiles of columns as there's room for, from `first` on, and a whole row at a time.
+pub simd fn Grid.load_tiles<T, n>(
   self,
   edit tiles: [Lanes<T, n>],
   first: Size,
+  place: fn(Size) -> Size,
   load: fn(Size, Size) -> Lanes<T, n>,
 ) {
   simd512.enable()
   hint.no_inline()
   height = @tile_map.height
   count = tiles.size / height
-  for j, at in @down.places[..@rows()] {
+  for j in 0..@rows() {
+    at = place(j)
     for t in 0..count { tiles[t * height + at] = load(j, first + t) }
   }
-
-  for t in 0..count { @down.run(edit tiles.chunk(t, height)) }
 }
 
 // Asks for n rows of a tile that's a little after tile t. The processor can't guess where that is.
@@ -225,7 +236,7 @@ pub inline fn Grid.look_ahead<T, n>(
   t: Size,
   row: Int,
 ) {
-  if not @is_shared() or t + 16 / n >= @column_tiling.tiles { return }
+  if not @is_shared or t + 16 / n >= @column_tiling.tiles { return }
   tile = map.tile(sheet, t + 16 / n)
   for i in 0..n { tile.prefetch(row + i) }
 }
@@ -316,7 +327,7 @@ pub inline fn Grid.write_line<T, n, Item: Owned>(
   transform: pure fn(edit [Lanes<T, n>], Size),
   put: pure fn(edit [Item], Size, Size, Lanes<T, n>, Lanes<T, n>),
 ) {
-  if not @is_shared() {
+  if not @is_shared {
     var tile = new_tile<T, n>(@across)
     for s in 0..@row_tiling.tiles by step {
       transform(edit tile, s)

@@ -27,7 +27,7 @@ test "a grid transforms a line or an image, however it falls into tiles" (
 test "so does one that's shared among threads, with short strips at its ends" {
   set_time_limit(120s)
   sides = each(Sides { rows: 100, columns: 77 }, Sides { rows: 26, columns: 275 })
-  expect Grid.new(sides, true, :complex, Circle<F64>.new()).is_shared()
+  expect Grid.new(sides, true, :complex, Circle<F64>.new()).is_shared
   expect is_accurate<F64>(sides, each(true, false))
 }
 

@@ -112,16 +112,42 @@ fn is_unrolled(radix: Int) -> Bool { radix <= 16 and radix is not 9 | 11 }
 
 // Transforms a tile whose rows are in their `places`, and leaves the outputs in order.
 pub fn Kernel.run<T, n>(self, edit tile: [Lanes<T, n>]) {
-  for start in 0..@length by @run_length { @run_early(edit tile[start..start + @run_length]) }
+  @run_with(edit tile, (_, edit _run) => {})
+}
+
+// The same, but `fill` is first given each run of rows, with where it starts, and so brings it into
+// the cache.
+pub inline fn Kernel.run_with<T, n>(
+  self,
+  edit tile: [Lanes<T, n>],
+  fill: fn(Size, edit [Lanes<T, n>]),
+) {
+  for start in 0..@length by @run_length {
+    edit run = tile[start..start + @run_length]
+    fill(start, edit run)
+    for pass in @passes[..@early_passes] { pass.run(edit run, :twiddles_first) }
+  }
+
   for pass in @passes[@early_passes..] { pass.run(edit tile[..@length], :twiddles_first) }
 }
 
 // Transforms a tile whose rows are in order, and leaves the outputs in their `places`. A
 // transform's matrix is symmetric, so it can be made of the same steps in reverse.
 pub fn Kernel.run_reversed<T, n>(self, edit tile: [Lanes<T, n>]) {
-  for pass in reverse @passes[@early_passes..] { pass.run(edit tile[..@length], :twiddles_last) }
+  @run_reversed_with(edit tile, (_, _) => {})
+}
+
+// The same, but `drain` is given each run of outputs while that's in the cache.
+pub inline fn Kernel.run_reversed_with<T, n>(
+  self,
+  edit tile: [Lanes<T, n>],
+  drain: fn(Size, [Lanes<T, n>]),
+) {
+  @run_late_reversed(edit tile)
   for start in 0..@length by @run_length {
-    @run_early_reversed(edit tile[start..start + @run_length])
+    edit run = tile[start..start + @run_length]
+    @run_early_reversed(edit run)
+    drain(start, run)
   }
 }
 
@@ -132,19 +158,15 @@ pub inline fn Kernel.run_twice<T, n>(
   edit tile: [Lanes<T, n>],
   change: fn(Size, edit [Lanes<T, n>]),
 ) {
-  for pass in reverse @passes[@early_passes..] { pass.run(edit tile[..@length], :twiddles_last) }
-  for start in 0..@length by @run_length {
-    edit run = tile[start..start + @run_length]
+  @run_late_reversed(edit tile)
+  @run_with(edit tile, (start, edit run) => {
     @run_early_reversed(edit run)
     change(start, edit run)
-    @run_early(edit run)
-  }
-
-  for pass in @passes[@early_passes..] { pass.run(edit tile[..@length], :twiddles_first) }
+  })
 }
 
-fn Kernel.run_early<T, n>(self, edit run: [Lanes<T, n>]) {
-  for pass in @passes[..@early_passes] { pass.run(edit run, :twiddles_first) }
+fn Kernel.run_late_reversed<T, n>(self, edit tile: [Lanes<T, n>]) {
+  for pass in reverse @passes[@early_passes..] { pass.run(edit tile[..@length], :twiddles_last) }
 }
 
 fn Kernel.run_early_reversed<T, n>(self, edit run: [Lanes<T, n>]) {

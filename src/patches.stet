@@ -39,7 +39,7 @@ pub fn Patches.for_lengths(signal: [Int], kernel: [Int], circle: Circle<T>) -> P
 
 fn Patches.new(patching: Patching, circle: Circle<T>) -> Patches<T> {
   Patches {
-    grid: Grid.new(patching.patch, patching.is_line, :complex, circle, patching.is_shared),
+    grid: Grid.new(patching.patch, patching.is_line, :filter, circle, patching.is_shared),
     signal: matrix(patching, patching.signal),
     kernel: matrix(patching, patching.kernel),
     output: matrix(patching, patching.output()),
@@ -84,7 +84,7 @@ fn Patches.convolve_in<T, n>(self, signal: [T], kernel: [T], size: Size) -> List
   var output = List.filled(size, T.from_int(0))
   band_size = @band_size()
   bands = size.ceil_div(band_size)
-  per_job = if @grid.is_shared() { bands } else { bands.ceil_div(max_jobs) }
+  per_job = if @grid.is_shared { bands } else { bands.ceil_div(max_jobs) }
   output.parallel_chunks(per_job * band_size, (start, edit part) => {
     @fill_bands<n>(signal, gains, start / @output.columns, edit part)
   })
@@ -136,7 +136,7 @@ fn Patches.write_band<T, n>(
   edit upper: [T],
   edit lower: [T],
 ) {
-  if not @grid.is_shared() { return @write_rows(board, 0, column, edit upper, edit lower) }
+  if not @grid.is_shared { return @write_rows(board, 0, column, edit upper, edit lower) }
 
   size = n * @output.columns
   pairs = lower.size.ceil_div(size)
@@ -169,7 +169,7 @@ simd fn Patches.write_rows<T, n>(
   end = min(column + @step().columns, width)
   rows = Span { first: top, end: top + upper.size.ceil_div(width) }
   tiles = Span { first: margin, end: margin + (end - column).ceil_div(n) }
-  ahead = if @grid.is_shared() { 4 * n } else { 2 * width }
+  ahead = if @grid.is_shared { 4 * n } else { 2 * width }
   board.each_result(@grid, rows, tiles, (row, t, z) => {
     start = (row - top) * width
     at = start + column + (t - margin) * n

@@ -1,6 +1,7 @@
 // Chooses the patches that a linear convolution is cut into.
 import ./factors { fast_length }
 import ./folding { Sides, tile_cycles }
+import ./sheet { typical_cores }
 
 // A smaller output is quicker to make with one plain transform.
 const min_output_size = 128
@@ -10,9 +11,6 @@ const max_private_rows = 5000
 
 // A patch that all cores share has to be worth the sharing.
 const min_shared_rows = 4096
-
-// Answers mustn't depend on the machine, so the choice is made for this many cores on all of them.
-const typical_cores = 4
 
 // A line's signal and kernel have one row.
 pub data Patching {

@@ -44,7 +44,7 @@ fn RealGrid.forward_in<T, n>(self, signal: [T], size: Size) -> List<Complex<T>> 
   claim result.size == size
 
   grid = @from_real
-  (rows, columns, is_shared) = (grid.rows(), grid.columns(), grid.is_shared())
+  (rows, columns, is_shared) = (grid.rows(), grid.columns(), grid.is_shared)
   (sheet, empty) = grid.begin(size, Complex<T>.zero(), () => {
     grid.transform_columns((j, t) => {
       (at, left) = (j * columns + 2 * t * n, columns - 2 * t * n)

@@ -46,8 +46,8 @@ test "a line or an image is transformed, however it falls into tiles" (
 test "so is one that's shared among threads" {
   set_time_limit(120s)
   sides = each(Sides { rows: 128, columns: 135 }, Sides { rows: 105, columns: 160 })
-  expect Grid.new(sides, true, :from_real, Circle<F64>.new()).is_shared()
-  expect Grid.new(sides, true, :to_real, Circle<F64>.new()).is_shared()
+  expect Grid.new(sides, true, :from_real, Circle<F64>.new()).is_shared
+  expect Grid.new(sides, true, :to_real, Circle<F64>.new()).is_shared
   expect is_accurate<F64>(sides, each(true, false))
 }
 

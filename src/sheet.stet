@@ -10,30 +10,45 @@ pub type Sheet<T: Scalar, n> = List<List<Lanes<T, n>>>
 const rows_ahead = 16
 
 type Count = Int where 0 <= it <= 1 << 28
-type Shift = Int where 0 <= it <= 28
-
-// How one side's tiles are grouped. Each strip but the last has 2^shift of them.
-pub data Tiling { tiles: Count, shift: Shift }
-
-// A strip gets at least this many tiles. It's an even number, since real data is done in pairs.
-pub fn Tiling.new(tiles: Count, per_strip: Count) -> Tiling {
-  Tiling { tiles, shift: max(1, (per_strip - 1).bit_width()) }
-}
-
-pub inline fn Tiling.strips(self) -> Size { (@tiles + (1 << @shift) - 1) >> @shift }
-pub inline fn Tiling.start(self, strip: Count) -> Count { min(strip << @shift, @tiles) }
-pub inline fn Tiling.strip_of(self, tile: Count) -> Count { tile >> @shift }
-
-// Where the tiles are on a sheet, if each has `height` rows.
-pub data TileMap { shift: Shift, height: Height }
-
+type Width = Int where 1 <= it <= 1 << 28
 type Height = Int where 1 <= it <= 1 << 32
 
-pub inline fn Tiling.map(self, height: Height) -> TileMap { TileMap { shift: @shift, height } }
+// Answers mustn't depend on the machine, so plans are made for this many cores on all of them.
+pub const typical_cores = 4
+
+// How one side's tiles are grouped. The last strip may be short.
+pub data Tiling { tiles: Count, per_strip: Width }
+
+// Makes a dozen or more strips that keep the cores equally busy. Each has a multiple of `unit`
+// tiles.
+pub fn Tiling.shared(tiles: Width, unit: Width) -> Tiling {
+  choices = List.filled_by(9, extra => {
+    Tiling { tiles, per_strip: tiles.ceil_div(12 + extra).round_up(unit) }
+  })
+
+  choices.min_by(tiling => tiling.longest_share()) else never
+}
+
+// How many tiles the busiest core does, if the strips are dealt out in turn.
+fn Tiling.longest_share(self) -> Size {
+  round = typical_cores * @per_strip
+  @tiles / round * @per_strip + min(@tiles % round, @per_strip)
+}
+
+pub inline fn Tiling.strips(self) -> Size { @tiles.ceil_div(@per_strip) }
+pub inline fn Tiling.start(self, strip: Count) -> Count { min(strip * @per_strip, @tiles) }
+pub inline fn Tiling.strip_of(self, tile: Count) -> Count { tile / @per_strip }
+
+// Where the tiles are on a sheet, if each has `height` rows.
+pub data TileMap { per_strip: Width, height: Height }
+
+pub inline fn Tiling.map(self, height: Height) -> TileMap {
+  TileMap { per_strip: @per_strip, height }
+}
 
 // Returns the number of a tile's list, and where in that it starts.
 pub inline fn TileMap.find(self, tile: Count) -> (Size, Size) {
-  (tile >> @shift, (tile & ((1 << @shift) - 1)) * @height)
+  (tile / @per_strip, tile % @per_strip * @height)
 }
 
 pub inline fn TileMap.tile<T: Scalar, n>(

@@ -10,7 +10,7 @@ import ./factors { fast_length }
 import ./filter { Gains }
 import ./folding { fold }
 import ./grid { Grid }
-import ./lanes { Lanes, is_narrow, lane_count, loads_ahead }
+import ./lanes { Lanes, is_narrow, lane_count }
 import ./scalar { Scalar }
 import ./tables { Table }
 
@@ -19,14 +19,15 @@ pub type Bluestein<T: Scalar> {
   width: Size,
   pub readonly grid: Grid<T>,  // For the padded length.
   chirp: Chirp<T>,
-  gains: Gains<T>,  // The spectrum of the chirp's conjugate.
+  pub readonly gains: Gains<T>,  // The spectrum of the chirp's conjugate.
 }
 
 // exp(-πi k²/length) for each item k of a grid, as a product of three factors.
 type Chirp<T: Scalar> {
   rows: Table<T>,
   tiles: Table<T>,
-  starts: List<Complex<T>>,  // For the first lane of each row of each tile.
+  // For the first lane of each row of each tile, a block at a time.
+  starts: List<Complex<T>>,
   tile_count: Size,
 }
 
@@ -68,15 +69,20 @@ fn Chirp.new(length: Size, columns: Size, circle: Circle<T>) -> Chirp<T> {
     tiles: Table.filled_by(tile_count, (t, lane) => {
       half_turns((2 * t * n + lane) * lane, length, circle)
     }),
-    starts: parallel.filled_by(rows * tile_count, at => {
-      half_turns(square(at / tile_count * columns + at % tile_count * n), length, circle)
+    starts: parallel.filled_by(rows.round_up(n) * tile_count, at => {
+      (row, t) = (at / n / tile_count * n + at % n, at / n % tile_count)
+      half_turns(square(row * columns + t * n), length, circle)
     }),
     tile_count,
   }
 }
 
 inline fn Chirp.applied<T, n>(self, row: Size, t: Size, z: Lanes<T, n>) -> Lanes<T, n> {
-  z.times_each(@rows.row<n>(row)).times_each(@tiles.row<n>(t)).times(@starts[row * @tile_count + t])
+  z.times_each(@rows.row<n>(row)).times_each(@tiles.row<n>(t)).times(@starts[@start<n>(row, t)])
+}
+
+inline fn Chirp.start<T, n>(self, row: Size, t: Size) -> Size {
+  (row / n * @tile_count + t) * n + row % n
 }
 
 // The kernel has the chirp's conjugate at k and at -k. Each of these roots is worked out by itself,
@@ -85,7 +91,7 @@ fn chirp_gains<T: Scalar, n>(length: Size, grid: Grid<T>, circle: Circle<T>) -> 
   // The chirp at length - k is the one at k, negated if the length is odd.
   half = parallel.filled_by(length / 2 + 1, k => half_turns(square(k), length, circle).conjugate())
   (size, columns) = (grid.size(), grid.columns())
-  Gains.new(grid, (row, t) => {
+  Gains.new(grid, true, (row, t) => {
     Lanes<T, n>.filled_by(lane => {
       at = row * columns + t * n + lane
       k = min(at, size - at)
@@ -137,7 +143,7 @@ fn Bluestein.run_line<T, n>(
     (row, t) => {
       at = row * columns + t * n
       if at >= line.size { return Lanes<T, n>.zero() }
-      @chirp.starts.prefetch((row + loads_ahead) * @chirp.tile_count + t)
+      @chirp.starts.prefetch(@chirp.start<n>(row + n, t))
       @chirp.applied(row, t, direction.entering(Lanes<T, n>.load(line, at, columns)))
     },
   )
@@ -161,6 +167,7 @@ simd fn Bluestein.write_rows<T, n>(
   rows = Span { first, end: first + part.size.ceil_div(columns) }
   board.each_result(@grid, rows, Span { first: 0, end: @chirp.tile_count }, (row, t, z) => {
     start = (row - first) * columns
+    @chirp.starts.prefetch(@chirp.start<n>(row, t + 4))
     part.prefetch(start + (t + 2) * n)
     part.prefetch(start + (t + 2) * n + n / 2)
     direction.leaving(@chirp.applied(row, t, z))

@@ -24,7 +24,7 @@ test "the chirp's spectrum is nowhere above 7√n" {
   Bluestein { grid, gains, .. } = Bluestein.new(length, 1, Circle<F64>.new())
   for k in 0..grid.size() {
     (row, column) = (k % grid.rows(), k / grid.rows())
-    gain = gains.row<8>(row / 8, grid.across.places[column]).at(row % 8)
+    gain = gains.row<8>(row / 8, column, grid.columns()).at(row % 8)
     expect gain.scaled(F64(grid.size())).magnitude_squared() <= 49.0 * F64(length)
   }
 }
@@ -32,9 +32,10 @@ test "the chirp's spectrum is nowhere above 7√n" {
 // The plain transform is only fast on small factors, but the algorithm doesn't care about those.
 test "a long line is shared among threads, in both directions" {
   set_time_limit(120s)
-  length = each(4125, 4374)
+  length = each(4125, 4374, 6144)
   bluestein = Bluestein.new(length, 1, Circle<F64>.new())
   expect bluestein.grid.is_shared
+  expect bluestein.gains.mirror_sum is not none
 
   signal = noise<F64>(length, 3)
   var spectrum = copy signal, inverse = copy signal

@@ -4,7 +4,7 @@
 import ./grid { Grid }
 import ./lanes { Lanes }
 import ./scalar { Scalar }
-import ./sheet { TileMap, Tiling }
+import ./sheet { TileMap, Tiling, cleared }
 
 pub type Cell<T: Scalar, n> = List<Lanes<T, n>>
 
@@ -14,7 +14,7 @@ pub type Board<T: Scalar, n> { cells: List<Cell<T, n>>, pub readonly columns: Ti
 pub fn Board.new(grid: Grid<T>) -> Board<T, n> {
   tiles = grid.column_tiling.tiles
   if not grid.is_shared {
-    cell = List.filled(tiles * grid.tile_map.height, Lanes<T, n>.zero())
+    cell = cleared<T, n>(tiles * grid.tile_map.height)
     return Board { cells: [cell], columns: grid.column_tiling }
   }
 

@@ -78,7 +78,10 @@ pub fn real_grid_error<T: Scalar>(grid: RealGrid<T>) -> Roundings {
 pub fn bluestein_error<T: Scalar>(bluestein: Bluestein<T>) -> Roundings {
   transform = grid_error(bluestein.grid)
   running = 2.0 * chirp_peak * (2.0 * transform + product_error + scaling_error) + 2.0 * chirp_error
-  filter = transform + root_error
+
+  // Half of a spectrum may have all of its error, which counts twice if that half is mirrored.
+  filter = (transform + root_error)
+    * if bluestein.gains.mirror_sum is none { 1.0 } else { (2.0).sqrt() }
   Roundings {
     per_item: running + (2.0).sqrt() * chirp_peak * filter,
     overall: running + 2.0 * F64(bluestein.length).sqrt() * filter,

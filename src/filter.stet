@@ -8,6 +8,7 @@ import parallel
 import cpu/simd512
 import ./board { Board, Cell, Span }
 import ./grid { Grid, new_tile }
+import ./kernel { Kernel }
 import ./lanes { Lanes }
 import ./scalar { Scalar, ratio }
 import ./sheet { TileMap, add_rows, cleared }
@@ -15,10 +16,19 @@ import ./tables { Table }
 
 // A kernel's spectrum, over the grid's size. There's a table for each tile of rows, in which the
 // outputs are in the places where the kernel leaves them.
-pub type Gains<T: Scalar> { tiles: List<Table<T>> }
+pub type Gains<T: Scalar> {
+  tiles: List<Table<T>>,
+  // If this is set, a tile s that has no table is the mirror image of tile `mirror_sum - s`.
+  pub readonly mirror_sum: Size?,
+}
 
-// `load` is as in `Grid.transform_columns`.
-pub inline fn Gains.new<T, n>(grid: Grid<T>, load: pure fn(Size, Size) -> Lanes<T, n>) -> Gains<T> {
+// `load` is as in `Grid.transform_columns`. `is_even` says that it's a line that has the same items
+// at k and -k, and then so does its spectrum, and a large one is only half kept.
+pub inline fn Gains.new<T, n>(
+  grid: Grid<T>,
+  is_even: Bool,
+  load: pure fn(Size, Size) -> Lanes<T, n>,
+) -> Gains<T> {
   sheet = parallel.filled_by(grid.column_tiling.strips(), strip => {
     (first, end) = (grid.column_tiling.start(strip), grid.column_tiling.start(strip + 1))
     var tiles = cleared<T, n>((end - first) * grid.tile_map.height)
@@ -26,7 +36,16 @@ pub inline fn Gains.new<T, n>(grid: Grid<T>, load: pure fn(Size, Size) -> Lanes<
     tiles
   })
 
-  Gains { tiles: parallel.filled_by(grid.row_tiling.tiles, s => gains_of_tile(grid, sheet, s)) }
+  mirror_sum = if is_even and grid.is_shared { mirror_sum_of(grid.down, n) } else { none }
+  kept = mirror_sum.map(sum => sum / 2 + 1) else grid.row_tiling.tiles
+  Gains { tiles: parallel.filled_by(kept, s => gains_of_tile(grid, sheet, s)), mirror_sum }
+}
+
+// The kernel's last digit splits its places into groups. Group 0 has the outputs that are multiples
+// of that radix. In the rest, output -k is as far from the end as output k is from their start.
+fn mirror_sum_of<T: Scalar>(down: Kernel<T>, n: Size) -> Size? {
+  group = down.length / (try down.passes.last()).radix
+  if group % n == 0 { (down.length + group) / n - 1 } else { none }
 }
 
 simd fn gains_of_tile<T: Scalar, n>(grid: Grid<T>, sheet: [Cell<T, n>], s: Size) -> Table<T> {
@@ -56,8 +75,11 @@ simd fn load_rows<T: Scalar, n>(
   }
 }
 
-// The gains for tile s of the rows, at one place in it.
-pub inline fn Gains.row<T, n>(self, s: Size, at: Size) -> Lanes<T, n> { @tiles[s].row<n>(at) }
+// The gains for tile s of the rows, at one of its `columns` places.
+pub inline fn Gains.row<T, n>(self, s: Size, at: Size, columns: Size) -> Lanes<T, n> {
+  if s < @tiles.size { return @tiles[s].row<n>(at) }
+  @tiles[(@mirror_sum else never) - s].row<n>(columns - 1 - at).reversed()
+}
 
 // Convolves what `load` gives, and leaves the wanted rows for `Board.each_result`.
 pub inline fn Gains.convolve<T, n>(
@@ -128,7 +150,7 @@ fn begin_columns<T: Scalar, n>(
   }
 
   (height, at_once) = (grid.tile_map.height, grid.column_tiling.start(1))
-  var tiles = List.filled(at_once * height, Lanes<T, n>.zero())
+  var tiles = cleared<T, n>(at_once * height)
   for first in span.first..span.end by at_once {
     count = min(at_once, span.end - first)
     grid.load_tiles(edit tiles[..count * height], first, j => j, load)
@@ -158,7 +180,9 @@ simd fn Gains.filter_rows<T, n>(
     top = (s - first) * n
     load_rows(edit tile, grid, strip, map, s, top)
     grid.across.run_twice(edit tile, (start, edit run) => {
-      for at, edit z in run { z = z.times_each(@row<n>(s, start + at)).conjugate() }
+      for at, edit z in run {
+        z = z.times_each(@row<n>(s, start + at, grid.columns())).conjugate()
+      }
     })
 
     for t in 0..grid.column_tiling.tiles {

@@ -127,7 +127,7 @@ pub fn Grid.size(self) -> Size { @rows() * @columns() }
 
 // Room for a kernel's output, and rows after it to fill the last block.
 pub fn new_tile<T: Scalar, n>(kernel: Kernel<T>) -> List<Lanes<T, n>> {
-  List.filled(kernel.length.round_up(n), Lanes<T, n>.zero())
+  cleared<T, n>(kernel.length.round_up(n))
 }
 
 // Runs the first pass, and makes a list for the result. Only one thread can clear a list, so the
@@ -339,7 +339,7 @@ pub inline fn Grid.write_line<T, n, Item: Owned>(
 
   // A thread can only edit one stretch of the line, so all of the tiles have to be ready first.
   tiles = parallel.filled_by(@row_tiling.tiles.ceil_div(step), number => {
-    var tile = cleared<T, n>(@columns().round_up(n))
+    var tile = new_tile<T, n>(@across)
     transform(edit tile, number * step)
     tile
   })

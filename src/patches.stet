@@ -77,7 +77,7 @@ pub fn Patches.convolve(self, signal: [T], kernel: [T], size: Size) -> List<T> {
 fn Patches.convolve_in<T, n>(self, signal: [T], kernel: [T], size: Size) -> List<T> {
   claim result.size == size
 
-  gains = Gains.new(@grid, (row, t) => {
+  gains = Gains.new(@grid, false, (row, t) => {
     Lanes { re: @kernel.load<T, n>(kernel, row, t * n), im: [T.from_int(0); n] }
   })
 

@@ -165,12 +165,12 @@ simd fn Bluestein.write_rows<T, n>(
   simd512.enable()
   columns = @grid.columns()
   rows = Span { first, end: first + part.size.ceil_div(columns) }
-  board.each_result(@grid, rows, Span { first: 0, end: @chirp.tile_count }, (row, t, z) => {
+  board.each_row(@grid, rows, Span { first: 0, end: @chirp.tile_count }, (row, t, z) => {
     start = (row - first) * columns
     @chirp.starts.prefetch(@chirp.start<n>(row, t + 4))
     part.prefetch(start + (t + 2) * n)
     part.prefetch(start + (t + 2) * n + n / 2)
-    direction.leaving(@chirp.applied(row, t, z))
+    direction.leaving(@chirp.applied(row, t, z.conjugate()))
       .store_before(edit part, start + t * n, min(start + columns, part.size))
   })
 }

@@ -6,12 +6,12 @@
 // product, and the second as the result is read.
 import parallel
 import cpu/simd512
-import ./board { Board, Cell, Span }
+import ./board { Board, Cell, Span, each_piece }
 import ./grid { Grid, new_tile }
 import ./kernel { Kernel }
 import ./lanes { Lanes }
 import ./scalar { Scalar, ratio }
-import ./sheet { TileMap, add_rows, cleared }
+import ./sheet { TileMap }
 import ./tables { Table }
 
 // A kernel's spectrum, over the grid's size. There's a table for each tile of rows, in which the
@@ -29,13 +29,7 @@ pub inline fn Gains.new<T, n>(
   is_even: Bool,
   load: pure fn(Size, Size) -> Lanes<T, n>,
 ) -> Gains<T> {
-  sheet = parallel.filled_by(grid.column_tiling.strips(), strip => {
-    (first, end) = (grid.column_tiling.start(strip), grid.column_tiling.start(strip + 1))
-    var tiles = cleared<T, n>((end - first) * grid.tile_map.height)
-    transform_in_place(grid, edit tiles, first, load)
-    tiles
-  })
-
+  sheet = grid.transform_columns(load)
   mirror_sum = if is_even and grid.is_shared { mirror_sum_of(grid.down, n) } else { none }
   kept = mirror_sum.map(sum => sum / 2 + 1) else grid.row_tiling.tiles
   Gains { tiles: parallel.filled_by(kept, s => gains_of_tile(grid, sheet, s)), mirror_sum }
@@ -81,7 +75,8 @@ pub inline fn Gains.row<T, n>(self, s: Size, at: Size, columns: Size) -> Lanes<T
   @tiles[(@mirror_sum else never) - s].row<n>(columns - 1 - at).reversed()
 }
 
-// Convolves what `load` gives, and leaves the wanted rows for `Board.each_result`.
+// Convolves what `load` gives, and leaves the conjugates of the result's wanted rows for
+// `Board.each_row`.
 pub inline fn Gains.convolve<T, n>(
   self,
   grid: Grid<T>,
@@ -89,14 +84,7 @@ pub inline fn Gains.convolve<T, n>(
   wanted: Span,
   load: pure fn(Size, Size) -> Lanes<T, n>,
 ) {
-  board.each_column_strip((tiles, edit strip) => {
-    if grid.is_shared {
-      begin_columns(grid, edit strip, tiles, load)
-    } else {
-      transform_in_place(grid, edit strip[0], 0, load)
-    }
-  })
-
+  board.fill(grid, load)
   board.each_row_strip(
     grid,
     (number, map, edit strip) => @filter_rows(grid, edit strip, map, number),
@@ -108,62 +96,6 @@ pub inline fn Gains.convolve<T, n>(
       for t in 0..tiles.end { grid.down.run(edit strip[0].chunk(t, grid.tile_map.height)) }
     }
   })
-}
-
-fn transform_in_place<T: Scalar, n>(
-  grid: Grid<T>,
-  edit tiles: [Lanes<T, n>],
-  first: Size,
-  load: pure fn(Size, Size) -> Lanes<T, n>,
-) {
-  grid.load_tiles(edit tiles, first, j => j, load)
-  height = grid.tile_map.height
-  for t in 0..tiles.size / height { grid.down.run_reversed(edit tiles.chunk(t, height)) }
-}
-
-// Cuts some rows of a tile of columns where they cross from one cell to the next. `visit` takes the
-// cell's number, all of its rows, and those of them that are wanted.
-inline fn each_piece<T: Scalar, n>(grid: Grid<T>, rows: Span, visit: fn(Size, Span, Span)) {
-  height = grid.row_tiling.per_strip * n
-  for number in rows.first / height..rows.end.ceil_div(height) {
-    all = rows_in_cell<T, n>(grid, number)
-    visit(number, all, Span { first: max(all.first, rows.first), end: min(all.end, rows.end) })
-  }
-}
-
-// The rows of a tile of columns that are in this cell.
-inline fn rows_in_cell<T: Scalar, n>(grid: Grid<T>, cell: Size) -> Span {
-  Span { first: grid.row_tiling.start(cell) * n, end: grid.row_tiling.start(cell + 1) * n }
-}
-
-// A shared board's tiles are in pieces, so they're transformed elsewhere and then dealt out.
-fn begin_columns<T: Scalar, n>(
-  grid: Grid<T>,
-  edit strip: [Cell<T, n>],
-  span: Span,
-  load: pure fn(Size, Size) -> Lanes<T, n>,
-) {
-  for number, edit cell in strip {
-    rows = rows_in_cell<T, n>(grid, number)
-    cell.clear()
-    cell.reserve_exact((span.end - span.first) * (rows.end - rows.first))
-  }
-
-  (height, at_once) = (grid.tile_map.height, grid.column_tiling.start(1))
-  var tiles = cleared<T, n>(at_once * height)
-  for first in span.first..span.end by at_once {
-    count = min(at_once, span.end - first)
-    grid.load_tiles(edit tiles[..count * height], first, j => j, load)
-    for t in 0..count {
-      grid.down.run_reversed_with(edit tiles.chunk(t, height), (start, run) => {
-        each_piece<T, n>(grid, Span { first: start, end: start + run.size }, (number, _, rows) => {
-          add_rows(edit strip[number], run[rows.first - start..rows.end - start])
-        })
-      })
-
-      strip[strip.size - 1].grow_by(height - grid.rows(), Lanes<T, n>.zero())
-    }
-  }
 }
 
 simd fn Gains.filter_rows<T, n>(

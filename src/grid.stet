@@ -5,12 +5,10 @@ import hint
 import parallel
 import cpu/simd512
 import ./circle { Circle }
-import ./complex { Complex }
-import ./direction { Direction }
 import ./factors { is_smooth }
 import ./folding { Sides, Use, fold }
 import ./kernel { Kernel }
-import ./lanes { Lanes, Runs, is_narrow, lane_count, store_runs, transpose }
+import ./lanes { Lanes, lane_count, transpose }
 import ./scalar { Scalar, ratio }
 import ./sheet { Sheet, TileMap, Tiling, cleared, large_list }
 import ./tables { Table, Twiddles, row_of }
@@ -35,6 +33,7 @@ pub type Grid<T: Scalar> {
   pub readonly down: Kernel<T>,    // Transforms columns.
   pub readonly across: Kernel<T>,  // Transforms rows.
   pub readonly is_line: Bool,
+  use: Use,
   pub readonly is_shared: Bool,  // Whether its strips go to several threads.
   pub readonly row_tiling: Tiling,
   pub readonly column_tiling: Tiling,
@@ -82,6 +81,7 @@ pub fn Grid.new(
   Grid {
     across: Kernel.for_length(sides.columns, circle),
     is_line,
+    use,
     is_shared,
     row_tiling: if is_shared {
       Tiling.shared(row_tiles, if use is :to_real { 2 } else { 1 })
@@ -145,53 +145,43 @@ pub inline fn Grid.begin<T, n, Item: Copy + Owned>(
   (sheet, items)
 }
 
-pub fn Grid.transform(self, edit items: [Complex<T>], direction: Direction<T>) {
-  require items.size == @size()
-
-  if is_narrow<T>() {
-    @transform_in<16>(edit items, direction)
-  } else {
-    @transform_in<8>(edit items, direction)
-  }
-}
-
-fn Grid.transform_in<T, n>(self, edit items: [Complex<T>], direction: Direction<T>) {
-  (rows, columns) = (@rows(), @columns())
-  sheet = @transform_columns((j, t) => {
-    direction.entering(Lanes<T, n>.load(items, j * columns + t * n, columns))
-  })
-
-  if @is_line {
-    @write_line<n, Complex<T>>(
-      edit items,
-      1,
-      (edit tile, s) => @transform_rows(edit tile, sheet, s),
-      (edit part, at, s, z, _) => {
-        direction.leaving(z).store_before(edit part, at + s * n, at + rows)
-      },
-    )
-  } else {
-    strip_size = @row_tiling.start(1) * n * columns
-    items.parallel_chunks(strip_size, (start, edit part) => {
-      @write_rows(sheet, start / strip_size, edit part, direction)
-    })
-  }
-}
-
 // The first pass. `load` takes a row's number and a tile's.
 pub inline fn Grid.transform_columns<T, n>(
   self,
   load: pure fn(Size, Size) -> Lanes<T, n>,
 ) -> Sheet<T, n> {
-  if @column_tiling.tiles * @tile_map.height <= cached_sheet_rows { return [@small_sheet(load)] }
+  if @column_tiling.tiles * @tile_map.height <= cached_sheet_rows and @use is not :filter {
+    return [@small_sheet(load)]
+  }
+
   parallel.filled_by(@column_tiling.strips(), strip => {
     (first, end) = (@column_tiling.start(strip), @column_tiling.start(strip + 1))
     var tiles = cleared<T, n>((end - first) * @tile_map.height)
-    height = @tile_map.height
-    @load_tiles(edit tiles, first, j => @down.places[j], load)
-    for t in 0..end - first { @down.run(edit tiles.chunk(t, height)) }
+    @transform_tiles(edit tiles, first, load, (_, _) => {})
     tiles
   })
+}
+
+// Loads and transforms as many tiles of columns as there's room for, from `first` on. `drain` is
+// given all of their rows in order, a run at a time, with where that starts in its tile.
+pub inline fn Grid.transform_tiles<T, n>(
+  self,
+  edit tiles: [Lanes<T, n>],
+  first: Size,
+  load: fn(Size, Size) -> Lanes<T, n>,
+  drain: fn(Size, [Lanes<T, n>]),
+) {
+  @load_tiles(edit tiles, first, load)
+  for t in 0..tiles.size / @tile_map.height {
+    edit tile = tiles.chunk(t, @tile_map.height)
+    if @use is :filter {
+      @down.run_reversed_with(edit tile, drain)
+      drain(@rows(), tile[@rows()..])
+    } else {
+      @down.run(edit tile)
+      drain(0, tile)
+    }
+  }
 }
 
 // A small matrix can be read in any order, so its sheet needn't be cleared first.
@@ -210,12 +200,11 @@ simd fn Grid.small_sheet<T, n>(self, load: fn(Size, Size) -> Lanes<T, n>) -> Lis
   tiles
 }
 
-// Loads as many tiles of columns as there's room for, from `first` on, and a whole row at a time.
-pub simd fn Grid.load_tiles<T, n>(
+// This reads a whole row at a time.
+simd fn Grid.load_tiles<T, n>(
   self,
   edit tiles: [Lanes<T, n>],
   first: Size,
-  place: fn(Size) -> Size,
   load: fn(Size, Size) -> Lanes<T, n>,
 ) {
   simd512.enable()
@@ -223,7 +212,7 @@ pub simd fn Grid.load_tiles<T, n>(
   height = @tile_map.height
   count = tiles.size / height
   for j in 0..@rows() {
-    at = place(j)
+    at = if @use is :filter { j } else { Size(@down.places[j]) }
     for t in 0..count { tiles[t * height + at] = load(j, first + t) }
   }
 }
@@ -277,44 +266,6 @@ pub inline fn Grid.place_block<T, n>(
 ) {
   places = @across.places[t * n..t * n + n]
   @turn_block(s, t, row, (i, z) => { tile[places[i]] = z })
-}
-
-// The second pass, for tile s of the rows.
-simd fn Grid.transform_rows<T, n>(self, edit tile: [Lanes<T, n>], sheet: Sheet<T, n>, s: Size) {
-  simd512.enable()
-  for t in 0..@column_tiling.tiles {
-    @look_ahead(sheet, @tile_map, t, s * n)
-    rows = @tile_map.tile(sheet, t)[s * n..s * n + n]
-    @place_block(edit tile, s, t, i => rows[i])
-  }
-
-  @across.run(edit tile)
-}
-
-// Finishes a strip of an image's rows.
-simd fn Grid.write_rows<T, n>(
-  self,
-  sheet: Sheet<T, n>,
-  number: Size,
-  edit part: [Complex<T>],
-  direction: Direction<T>,
-) {
-  simd512.enable()
-  columns = @columns()
-  first = @row_tiling.start(number)
-  var tile = new_tile<T, n>(@across)
-  for s in first..@row_tiling.start(number + 1) {
-    @transform_rows(edit tile, sheet, s)
-    runs = Runs {
-      start: (s - first) * n * columns,
-      step: columns,
-      size: columns,
-      first: 0,
-      end: min(n, @rows() - s * n),
-    }
-
-    store_runs(edit part, runs, k => direction.leaving(tile[k]))
-  }
 }
 
 // Finishes a line. Output k of a tile of rows goes to run k of the line, where each run is as long

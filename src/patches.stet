@@ -170,12 +170,12 @@ simd fn Patches.write_rows<T, n>(
   rows = Span { first: top, end: top + upper.size.ceil_div(width) }
   tiles = Span { first: margin, end: margin + (end - column).ceil_div(n) }
   ahead = if @grid.is_shared { 4 * n } else { 2 * width }
-  board.each_result(@grid, rows, tiles, (row, t, z) => {
+  board.each_row(@grid, rows, tiles, (row, t, z) => {
     start = (row - top) * width
     at = start + column + (t - margin) * n
     upper.prefetch(at + ahead)
     lower.prefetch(at + ahead)
     store_reals(z.re, edit upper, at, min(start + end, upper.size))
-    store_reals(z.im, edit lower, at, min(start + end, lower.size))
+    store_reals(z.conjugate().im, edit lower, at, min(start + end, lower.size))
   })
 }

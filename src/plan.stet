@@ -3,6 +3,7 @@ import ./bluestein { Bluestein }
 import ./bounds { ErrorBound, Roundings, bluestein_error, grid_error, scaling_error, sweep_error }
 import ./circle { Circle }
 import ./complex { Complex }
+import ./complex_grid
 import ./direction { Direction }
 import ./factors { factor }
 import ./grid { Grid }
@@ -116,14 +117,14 @@ fn Plan.run(self, edit items: List<Complex<T>>, direction: Direction<T>) {
   require items.size == @size()
   claim items.size == old items.size
 
-  if @steps is [:grid(grid)] { return grid.transform(edit items, direction) }
+  if @steps is [:grid(grid)] { return complex_grid.transform(grid, edit items, direction) }
   if @steps is [:bluestein(bluestein)] { return bluestein.run(edit items, direction) }
 
   var spare = List<Complex<T>>()
   direction.enter_all(edit items)
   for step in @steps {
     match step {
-      :grid(grid) => grid.transform(edit items, Direction<T>.forward())
+      :grid(grid) => complex_grid.transform(grid, edit items, Direction<T>.forward())
       :sweep(sweep) => sweep.run(edit items, edit spare)
       :bluestein(bluestein) => bluestein.run(edit items, Direction<T>.forward())
     }

@@ -11,6 +11,7 @@ const max_private_rows = 5000
 
 // A patch that all cores share has to be worth the sharing.
 const min_shared_rows = 4096
+const max_cached_rows = 32_768
 
 // A line's signal and kernel have one row.
 pub data Patching {
@@ -106,8 +107,10 @@ fn Patching.transform_count(self, n: Size) -> F64? {
   if @is_shared {
     if board_rows < F64(min_shared_rows) { return none }
 
-    // Each pass waits for memory about as long as it computes.
-    return 2.0 * (2.0 * F64(bands) * F64(across) + 1.0) / F64(typical_cores)
+    // Each pass waits for memory about as long as it computes, or less if the cores' caches hold
+    // it.
+    slowness = if board_rows <= F64(max_cached_rows) { 1.6 } else { 2.0 }
+    return slowness * (2.0 * F64(bands) * F64(across) + 1.0) / F64(typical_cores)
   }
 
   if board_rows > F64(max_private_rows) { return none }

@@ -8,7 +8,6 @@ import ./complex { Complex }
 import ./direction { Direction }
 import ./factors { fast_length }
 import ./filter { Gains }
-import ./folding { fold }
 import ./grid { Grid }
 import ./lanes { Lanes, is_narrow, lane_count }
 import ./scalar { Scalar }
@@ -33,8 +32,22 @@ type Chirp<T: Scalar> {
 
 // For an axis whose neighbors are `width` items apart.
 pub fn Bluestein.new(length: Size, width: Size, circle: Circle<T>) -> Bluestein<T> {
-  n = lane_count<T>()
-  grid = Grid.new(fold(fast_length(2 * length - 1), :filter, n), true, :filter, circle)
+  Bluestein.on_grid(
+    length,
+    width,
+    Grid.for_line(fast_length(2 * length - 1), :filter, circle),
+    circle,
+  )
+}
+
+fn Bluestein.on_grid(
+  length: Size,
+  width: Size,
+  take grid: Grid<T>,
+  circle: Circle<T>,
+) -> Bluestein<T> {
+  require grid.size() >= 2 * length - 1
+
   Bluestein {
     length,
     width,
@@ -113,7 +126,7 @@ pub fn Bluestein.run(self, edit items: [Complex<T>], direction: Direction<T>) {
 
 fn Bluestein.run_in<T, n>(self, edit items: [Complex<T>], direction: Direction<T>) {
   var board = Board<T, n>.new(@grid)
-  var line = List.filled(if @width == 1 { 0 } else { @length }, Complex<T>.zero())
+  var lines = List.filled(if @width == 1 { 0 } else { min(n, @width) * @length }, Complex<T>.zero())
   for number in 0..items.size / (@length * @width) {
     edit block = items.chunk(number, @length * @width)
     if @width == 1 {
@@ -121,10 +134,20 @@ fn Bluestein.run_in<T, n>(self, edit items: [Complex<T>], direction: Direction<T
       continue
     }
 
-    for column in 0..@width {
-      for k in 0..@length { line[k] = block[k * @width + column] }
-      @run_line(edit line, edit board, direction)
-      for k, z in line { block[k * @width + column] = z }
+    // Neighboring lines are copied together, since their items share the cache's lines.
+    for first in 0..@width by n {
+      count = min(n, @width - first)
+      for k in 0..@length {
+        for i, z in block[k * @width + first..][..count] { lines[i * @length + k] = z }
+      }
+
+      for i in 0..count {
+        @run_line(edit lines.chunk(i, @length), edit board, direction)
+      }
+
+      for k in 0..@length {
+        for i in 0..count { block[k * @width + first + i] = lines[i * @length + k] }
+      }
     }
   }
 }

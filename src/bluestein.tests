@@ -1,5 +1,6 @@
 import /tests/direct { errors, largest_line_error, noise }
 import /tests/plain { plain_inverse, plain_transform }
+import ./folding { fold }
 
 fn largest_error(blocks: Size, length: Size, width: Size) -> F64 {
   signal = noise<F64>(blocks * length * width, 2)
@@ -33,8 +34,9 @@ test "the chirp's spectrum is nowhere above 7√n" {
 test "a long line is shared among threads, in both directions" {
   set_time_limit(120s)
   length = each(4125, 4374, 6144)
-  bluestein = Bluestein.new(length, 1, Circle<F64>.new())
-  expect bluestein.grid.is_shared
+  circle = Circle<F64>.new()
+  grid = Grid.new(fold(fast_length(2 * length - 1), :filter, 8), :line, :filter, true, circle)
+  bluestein = Bluestein.on_grid(length, 1, grid, circle)
   expect bluestein.gains.mirror_sum is not none
 
   signal = noise<F64>(length, 3)

@@ -3,10 +3,11 @@ import /tests/floats { Measured }
 import /tests/plain { plain_inverse, plain_transform }
 import ./circle { Circle }
 import ./folding { Sides }
+import ./grid { Form }
 
-fn is_accurate<T: Measured>(sides: Sides, is_line: Bool) -> Bool {
-  grid = Grid.new(sides, is_line, :complex, Circle<T>.new())
-  lengths: List<Int> = if is_line { [grid.size()] } else { [sides.rows, sides.columns] }
+fn is_accurate<T: Measured>(sides: Sides, form: Form, is_shared: Bool) -> Bool {
+  grid = Grid.new(sides, form, :complex, is_shared, Circle<T>.new())
+  lengths: List<Int> = if form is :line { [grid.size()] } else { [sides.rows, sides.columns] }
   signal = noise<T>(grid.size(), 1)
   var spectrum = copy signal, inverse = copy signal
   transform(grid, edit spectrum, Direction<T>.forward())
@@ -20,15 +21,19 @@ type Side = Int where 1 <= it <= 40
 test "a grid transforms a line or an image, however it falls into tiles" (
   rows: Side,
   columns: Side,
-  is_line: Bool,
+  form: Form,
+  is_shared: Bool,
 ) {
   sides = Sides { rows, columns }
-  expect is_accurate<F64>(sides, is_line) and is_accurate<F32>(sides, is_line)
+  expect is_accurate<F64>(sides, form, is_shared) and is_accurate<F32>(sides, form, is_shared)
 }
 
-test "so does one that's shared among threads, with short strips at its ends" {
+test "a grid can be shared though its sheet would fit in the cache" {
+  expect is_accurate<F64>(Sides { rows: 1, columns: 33 }, :image, true)
+}
+
+test "so can a larger one, with short strips at its ends" {
   set_time_limit(120s)
   sides = each(Sides { rows: 100, columns: 77 }, Sides { rows: 26, columns: 275 })
-  expect Grid.new(sides, true, :complex, Circle<F64>.new()).is_shared
-  expect is_accurate<F64>(sides, each(true, false))
+  expect is_accurate<F64>(sides, each(Form.all), true)
 }

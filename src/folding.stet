@@ -1,6 +1,9 @@
 // Chooses the matrix that a line is folded into.
 import ./kernel { cycles_per_row }
 
+// A matrix with fewer blocks of n by n than this is quicker on one thread.
+const min_shared_blocks = 600
+
 // Real data needs only half of the columns' outputs, and making it needs only half of the columns.
 // A filter is complex, and leaves the columns' outputs in the places where the kernel puts them.
 pub type Use = complex | filter | from_real | to_real
@@ -14,6 +17,11 @@ pub fn Sides.kept(self, use: Use, n: Size) -> Sides {
     :from_real => Sides { rows: @rows / 2 + 1, columns: @columns }
     :to_real => Sides { rows: @rows.round_up(2 * n), columns: @columns / 2 + 1 }
   }
+}
+
+pub fn Sides.are_worth_sharing(self, use: Use, n: Size) -> Bool {
+  kept = @kept(use, n)
+  kept.rows.ceil_div(n) * kept.columns.ceil_div(n) >= min_shared_blocks
 }
 
 // Chooses the quickest matrix to fold a line into, which is usually one that fills the lanes.

@@ -16,10 +16,7 @@ import ./tables { Table, Twiddles, row_of }
 // A shorter line would leave most of the lanes idle.
 const min_line_length = 32
 
-// A matrix with fewer blocks than this is done on one thread.
-const min_shared_blocks = 128
-
-// A larger one's strips of columns are this many tiles wide, since memory is quicker to read in
+// A shared grid's strips of columns are this many tiles wide, since memory is quicker to read in
 // longer pieces.
 const strip_tiles = 4
 
@@ -45,30 +42,34 @@ pub type Grid<T: Scalar> {
 pub fn Grid.for_lengths(lengths: [Int], use: Use, circle: Circle<T>) -> Grid<T>? {
   if not lengths.all(length => is_smooth(length)) { return none }
   match lengths.filter(length => length > 1)[..] {
-    [length] if length >= min_line_length =>
-      Grid.new(fold(length, use, lane_count<T>()), true, use, circle)
+    [length] if length >= min_line_length => Grid.for_line(length, use, circle)
     // A tile of a thin image would be mostly empty, or far larger than the cache.
     [rows, columns] if min(rows, columns) >= max(4, max(rows, columns) / 1024) => {
       sides = Sides { rows, columns }
-      if sides.suit(use, lane_count<T>()) { Grid.new(sides, false, use, circle) } else { none }
+      n = lane_count<T>()
+      if not sides.suit(use, n) { return none }
+      Grid.new(sides, :image, use, sides.are_worth_sharing(use, n), circle)
     }
     else => none
   }
 }
 
-pub fn Grid.new(
-  sides: Sides,
-  is_line: Bool,
-  use: Use,
-  circle: Circle<T>,
-  may_share: Bool = true,
-) -> Grid<T> {
+// The length has no prime factor over 61.
+pub fn Grid.for_line(length: Size, use: Use, circle: Circle<T>) -> Grid<T> {
+  n = lane_count<T>()
+  sides = fold(length, use, n)
+  Grid.new(sides, :line, use, sides.are_worth_sharing(use, n), circle)
+}
+
+pub type Form = line | image
+
+pub fn Grid.new(sides: Sides, form: Form, use: Use, is_shared: Bool, circle: Circle<T>) -> Grid<T> {
   require sides.suit(use, lane_count<T>())
 
   n = lane_count<T>()
   kept = sides.kept(use, n)
   (row_tiles, whole_tiles) = (kept.rows.ceil_div(n), kept.columns.ceil_div(n))
-  is_shared = may_share and row_tiles * whole_tiles >= min_shared_blocks
+  is_line = form is :line
 
   // Two tiles of real columns are transformed as one.
   column_tiles = if use is :from_real { whole_tiles.ceil_div(2) } else { whole_tiles }
@@ -150,9 +151,8 @@ pub inline fn Grid.transform_columns<T, n>(
   self,
   load: pure fn(Size, Size) -> Lanes<T, n>,
 ) -> Sheet<T, n> {
-  if @column_tiling.tiles * @tile_map.height <= cached_sheet_rows and @use is not :filter {
-    return [@small_sheet(load)]
-  }
+  is_small = not @is_shared and @column_tiling.tiles * @tile_map.height <= cached_sheet_rows
+  if is_small and @use is not :filter { return [@small_sheet(load)] }
 
   parallel.filled_by(@column_tiling.strips(), strip => {
     (first, end) = (@column_tiling.start(strip), @column_tiling.start(strip + 1))

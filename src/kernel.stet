@@ -25,7 +25,8 @@ pub type Kernel<T: Scalar> {
 pub type Pass<T: Scalar> {
   pub readonly radix: Radix,
   step: Step,
-  roots: List<Complex<T>>,  // For the radix. If it's over 16, root jk for each k and j up to half.
+  // For the radix. If that isn't unrolled, root jk for each k and j up to half.
+  roots: List<Complex<T>>,
   // For each position in a step, a factor for each input but the first.
   twiddles: List<Complex<T>>,
 }
@@ -81,17 +82,14 @@ pub fn Kernel.new(radices: [Int], circle: Circle<T>) -> Kernel<T> {
 }
 
 fn Pass.new(radix: Radix, step: Step, circle: Circle<T>) -> Pass<T> {
-  half = radix / 2
+  (half, roots) = (radix / 2, List.filled_by(radix, k => circle.root(k, radix)))
   Pass {
     radix,
     step,
     roots: if is_unrolled(radix) {
-      List.filled_by(radix, k => circle.root(k, radix))
+      roots
     } else {
-      List.filled_by(
-        half * half,
-        at => circle.root((at / half + 1) * (at % half + 1) % radix, radix),
-      )
+      List.filled_by(half * half, at => roots[(at / half + 1) * (at % half + 1) % radix])
     },
     twiddles: List.filled_by(
       if step == 1 { 0 } else { step * (radix - 1) },

@@ -39,7 +39,13 @@ pub fn Patches.for_lengths(signal: [Int], kernel: [Int], circle: Circle<T>) -> P
 
 fn Patches.new(patching: Patching, circle: Circle<T>) -> Patches<T> {
   Patches {
-    grid: Grid.new(patching.patch, patching.is_line, :filter, circle, patching.is_shared),
+    grid: Grid.new(
+      patching.patch,
+      if patching.is_line { :line } else { :image },
+      :filter,
+      patching.is_shared,
+      circle,
+    ),
     signal: matrix(patching, patching.signal),
     kernel: matrix(patching, patching.kernel),
     output: matrix(patching, patching.output()),

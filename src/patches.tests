@@ -28,17 +28,18 @@ type Taps = Int where 1 <= it <= 35
 type Pixels = Int where 1 <= it <= 45
 type Few = Int where 1 <= it <= 4
 
-test "the patches of a line join up" (signal: Samples, kernel: Taps) {
-  patching = line(signal, kernel, sides(16, 16))
+test "the patches of a line join up" (signal: Samples, kernel: Taps, is_shared: Bool) {
+  patching = Patching { ..line(signal, kernel, sides(16, 16)), is_shared }
   expect is_accurate<F64>(patching) and is_accurate<F32>(patching)
 }
 
-test "so do those of an image" (signal: (Pixels, Pixels), kernel: (Few, Few)) {
+test "so do those of an image" (signal: (Pixels, Pixels), kernel: (Few, Few), is_shared: Bool) {
   patching = Patching {
     signal: sides(signal.0, signal.1),
     kernel: sides(kernel.0, kernel.1),
     is_line: false,
     patch: sides(16, 32),
+    is_shared,
   }
 
   expect is_accurate<F64>(patching) and is_accurate<F32>(patching)

@@ -2,17 +2,18 @@ import /tests/direct { as_complex, errors, noise, real_noise }
 import /tests/floats { Exact, Measured, Precise, exact }
 import /tests/plain { plain_inverse, plain_transform }
 import ./folding { Sides }
+import ./grid { Form }
 
 // No real signal has the noise as its spectrum, so the inverse has to find the nearest.
-fn is_accurate<T: Measured>(sides: Sides, is_line: Bool) -> Bool {
+fn is_accurate<T: Measured>(sides: Sides, form: Form, is_shared: Bool) -> Bool {
   circle = Circle<T>.new()
   grid = RealGrid.new(
-    Grid.new(sides, is_line, :from_real, circle),
-    Grid.new(sides, is_line, :to_real, circle),
+    Grid.new(sides, form, :from_real, is_shared, circle),
+    Grid.new(sides, form, :to_real, is_shared, circle),
   )
 
   size = sides.rows * sides.columns
-  n = if is_line { size } else { sides.columns }
+  n = if form is :line { size } else { sides.columns }
   lengths = [size / n, n]
   (signal, spectrum) = (real_noise<T>(size, 1), noise<T>(size / n * (n / 2 + 1), 2))
   compact = plain_transform(lengths, as_complex(signal))
@@ -36,19 +37,18 @@ type Side = Int where 1 <= it <= 50
 test "a line or an image is transformed, however it falls into tiles" (
   rows: Side,
   columns: Side,
-  is_line: Bool,
+  form: Form,
+  is_shared: Bool,
 ) {
   // These are the fewest rows that each type's grid takes.
-  expect is_accurate<F64>(Sides { rows: rows + 6, columns }, is_line)
-  expect is_accurate<F32>(Sides { rows: rows + 14, columns }, is_line)
+  expect is_accurate<F64>(Sides { rows: rows + 6, columns }, form, is_shared)
+  expect is_accurate<F32>(Sides { rows: rows + 14, columns }, form, is_shared)
 }
 
 test "so is one that's shared among threads" {
   set_time_limit(120s)
   sides = each(Sides { rows: 128, columns: 135 }, Sides { rows: 105, columns: 160 })
-  expect Grid.new(sides, true, :from_real, Circle<F64>.new()).is_shared
-  expect Grid.new(sides, true, :to_real, Circle<F64>.new()).is_shared
-  expect is_accurate<F64>(sides, each(true, false))
+  expect is_accurate<F64>(sides, each(Form.all), true)
 }
 
 test "the frequencies that are their own mirror images are exactly real" {

@@ -50,11 +50,18 @@ pub fn Roundings.bound<T: Scalar>(self) -> ErrorBound {
 
 fn butterfly_error(radix: Size) -> F64 {
   match radix {
+    8 | 16 => simple_error(4) + twiddle_error + simple_error(radix / 4)
+    6 | 10 | 14 => simple_error(2) + simple_error(radix / 2)
+    12 | 15 => simple_error(3) + simple_error(radix / 3)
+    else => simple_error(radix)
+  }
+}
+
+// The radix is 2, 4 or odd.
+fn simple_error(radix: Size) -> F64 {
+  match radix {
     2 => 1.0
     4 => 2.0
-    8 | 16 => butterfly_error(4) + twiddle_error + butterfly_error(radix / 4)
-    6 | 10 | 14 => butterfly_error(2) + butterfly_error(radix / 2)
-    12 | 15 => butterfly_error(3) + butterfly_error(radix / 3)
     else => F64(radix).sqrt() * (root_error + F64(radix / 2 + 2)) + 1.0
   }
 }

@@ -3,7 +3,7 @@
 // back, and the third does the same for the columns. The spectrum is never put in order.
 //
 // An inverse transform is a forward one between two conjugations. The first is made with the
-// product, and the second as the result is read.
+// product, and the second is left to whoever reads the result.
 import parallel
 import cpu/simd512
 import ./board { Board, Cell, Span, each_piece }

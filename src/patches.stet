@@ -21,16 +21,13 @@ const max_jobs = 32
 
 pub type Patches<T: Scalar> {
   pub readonly grid: Grid<T>,
-  signal: Matrix,
-  kernel: Matrix,
-  output: Matrix,
+  signal_width: Size,
+  kernel_width: Size,
+  output_width: Size,
   overlap: Sides,  // The top and the left of each patch's result, where it wrapped around.
   // Whether the caller's kernel is the larger input, and so is the one that's cut.
   is_swapped: Bool,
 }
-
-// The last row may be short.
-data Matrix { columns: Size, size: Size }
 
 // Returns none for shapes that patches don't suit.
 pub fn Patches.for_lengths(signal: [Int], kernel: [Int], circle: Circle<T>) -> Patches<T>? {
@@ -46,26 +43,24 @@ fn Patches.new(patching: Patching, circle: Circle<T>) -> Patches<T> {
       patching.is_shared,
       circle,
     ),
-    signal: matrix(patching, patching.signal),
-    kernel: matrix(patching, patching.kernel),
-    output: matrix(patching, patching.output()),
+    signal_width: width_of(patching, patching.signal),
+    kernel_width: width_of(patching, patching.kernel),
+    output_width: width_of(patching, patching.output()),
     overlap: patching.overlap(lane_count<T>()),
     is_swapped: patching.is_swapped,
   }
 }
 
-fn matrix(patching: Patching, sides: Sides) -> Matrix {
-  Matrix {
-    columns: if patching.is_line { patching.patch.columns } else { sides.columns },
-    size: sides.rows * sides.columns,
-  }
+fn width_of(patching: Patching, sides: Sides) -> Size {
+  if patching.is_line { patching.patch.columns } else { sides.columns }
 }
 
-// Loads n items of a row from a column on, with zeros for those that are outside the matrix.
-inline fn Matrix.load<T: Scalar, n>(self, items: [T], row: Int, column: Int) -> [T; n] {
-  at = row * @columns + column
-  items.prefetch(at + loads_ahead * @columns)
-  load_reals<T, n>(items, at, nearest_lane<n>(-column), nearest_lane<n>(@columns - column))
+// Loads n items of a row from a column on, with zeros for those that are outside the image. Its
+// last row may be short.
+inline fn load_row<T: Scalar, n>(items: [T], width: Size, row: Int, column: Int) -> [T; n] {
+  at = row * width + column
+  items.prefetch(at + loads_ahead * width)
+  load_reals<T, n>(items, at, nearest_lane<n>(-column), nearest_lane<n>(width - column))
 }
 
 // `size` is the output's.
@@ -84,7 +79,7 @@ fn Patches.convolve_in<T, n>(self, signal: [T], kernel: [T], size: Size) -> List
   claim result.size == size
 
   gains = Gains.new(@grid, false, (row, t) => {
-    Lanes { re: @kernel.load<T, n>(kernel, row, t * n), im: [T.from_int(0); n] }
+    Lanes { re: load_row<T, n>(kernel, @kernel_width, row, t * n), im: [T.from_int(0); n] }
   })
 
   var output = List.filled(size, T.from_int(0))
@@ -92,7 +87,7 @@ fn Patches.convolve_in<T, n>(self, signal: [T], kernel: [T], size: Size) -> List
   bands = size.ceil_div(band_size)
   per_job = if @grid.is_shared { bands } else { bands.ceil_div(max_jobs) }
   output.parallel_chunks(per_job * band_size, (start, edit part) => {
-    @fill_bands<n>(signal, gains, start / @output.columns, edit part)
+    @fill_bands<n>(signal, gains, start / @output_width, edit part)
   })
 
   output
@@ -103,7 +98,7 @@ inline fn Patches.step(self) -> Sides {
   Sides { rows: @grid.rows() - @overlap.rows, columns: @grid.columns() - @overlap.columns }
 }
 
-fn Patches.band_size(self) -> Size { 2 * @step().rows * @output.columns }
+fn Patches.band_size(self) -> Size { 2 * @step().rows * @output_width }
 
 // Fills a part of the output that starts with a band, at this row.
 fn Patches.fill_bands<T, n>(self, signal: [T], gains: Gains<T>, first_row: Size, edit part: [T]) {
@@ -112,7 +107,7 @@ fn Patches.fill_bands<T, n>(self, signal: [T], gains: Gains<T>, first_row: Size,
   for number in 0..part.size.ceil_div(@band_size()) {
     edit band = part.chunk_up_to(number, @band_size())
     top = first_row + 2 * number * step.rows - @overlap.rows
-    for column in 0..@output.columns by step.columns {
+    for column in 0..@output_width by step.columns {
       left = column - @overlap.columns
       gains.convolve(
         @grid,
@@ -120,8 +115,8 @@ fn Patches.fill_bands<T, n>(self, signal: [T], gains: Gains<T>, first_row: Size,
         Span { first: @overlap.rows, end: @grid.rows() },
         (row, t) => {
           Lanes {
-            re: @signal.load<T, n>(signal, top + row, left + t * n),
-            im: @signal.load<T, n>(signal, top + step.rows + row, left + t * n),
+            re: load_row<T, n>(signal, @signal_width, top + row, left + t * n),
+            im: load_row<T, n>(signal, @signal_width, top + step.rows + row, left + t * n),
           }
         },
       )
@@ -144,7 +139,7 @@ fn Patches.write_band<T, n>(
 ) {
   if not @grid.is_shared { return @write_rows(board, 0, column, edit upper, edit lower) }
 
-  size = n * @output.columns
+  size = n * @output_width
   pairs = lower.size.ceil_div(size)
   parallel.each_index(pairs, k => {
     @write_rows(
@@ -158,7 +153,7 @@ fn Patches.write_band<T, n>(
 
   upper[min(pairs * size, upper.size)..].parallel_chunks(size, (start, edit rows) => {
     var nothing = List<T>()
-    @write_rows(board, pairs * n + start / @output.columns, column, edit rows, edit nothing)
+    @write_rows(board, pairs * n + start / @output_width, column, edit rows, edit nothing)
   })
 }
 
@@ -171,7 +166,7 @@ simd fn Patches.write_rows<T, n>(
   edit lower: [T],
 ) {
   simd512.enable()
-  (width, top, margin) = (@output.columns, @overlap.rows + first, @overlap.columns / n)
+  (width, top, margin) = (@output_width, @overlap.rows + first, @overlap.columns / n)
   end = min(column + @step().columns, width)
   rows = Span { first: top, end: top + upper.size.ceil_div(width) }
   tiles = Span { first: margin, end: margin + (end - column).ceil_div(n) }

@@ -5,7 +5,7 @@ import ./scalar { Scalar }
 // Loads n items from `at` on. Only the lanes from `first` up to `end` are kept, and the others get
 // zeros, as do any that are outside the list.
 pub inline fn load_reals<T: Scalar, n>(items: [T], at: Int, first: i32, end: i32) -> [T; n] {
-  var row = if 0 <= at <= items.size - n {
+  row = if 0 <= at <= items.size - n {
     whole_row<T, n>(items[at..at + n])
   } else if at <= -n or at >= items.size {
     [T.from_int(0); n]
@@ -14,11 +14,12 @@ pub inline fn load_reals<T: Scalar, n>(items: [T], at: Int, first: i32, end: i32
     edge_row<T, n>(items, at)
   }
 
+  var kept = [T.from_int(0); n]
   for lane in 0..n {
-    row[lane] = if (first <= i32(lane)) & (i32(lane) < end) { row[lane] } else { T.from_int(0) }
+    kept[lane] = if (first <= i32(lane)) & (i32(lane) < end) { row[lane] } else { T.from_int(0) }
   }
 
-  row
+  kept
 }
 
 // Returns the number of a lane, or of the nearest end of the row.

@@ -1,4 +1,5 @@
-// Checks accuracy and speed at sizes that a full direct sum can't reach.
+// Checks accuracy and speed at sizes that a full direct sum can't reach. These are the sizes that
+// run on several threads.
 import fourier { Complex, Plan, RealConvolution, RealPlan }
 import math { exact_dot, tau }
 import random
@@ -67,6 +68,71 @@ fn check_transforms(lengths: [Int]) {
   check("{lengths} real round trip", norm(real_misses) / norm(signal), 3e-15)
 }
 
+// F64's results are as good as exact beside those of F32, which has twice as many lanes.
+fn check_narrow_transforms(lengths: [Int]) {
+  (plan, real_plan) = (Plan<F32>.new(lengths), RealPlan<F32>.new(lengths))
+  signal = noise(plan.size(), 5).map(x => F32(x))
+  wide = signal.map(x => F64(x))
+  spectrum = plan.forward(signal.map(x => Complex.from_real(x)))
+  expected = Plan<F64>.new(lengths).forward(wide.map(x => Complex.from_real(x)))
+  check("{lengths} in F32", relative_error(spectrum, expected), 1e-6)
+
+  compact = real_plan.forward(signal)
+  check(
+    "{lengths} real in F32",
+    relative_error(compact, RealPlan<F64>.new(lengths).forward(wide)),
+    1e-6,
+  )
+
+  restored = real_plan.inverse(compact)
+  misses = List.filled_by(signal.size, at => F64(restored[at]) - wide[at])
+  check("{lengths} real round trip in F32", norm(misses) / norm(wide), 1e-6)
+}
+
+fn relative_error(found: [Complex<F32>], expected: [Complex<F64>]) -> F64 {
+  gaps = List.filled_by(found.size, at => {
+    distance(Complex(F64(found[at].re), F64(found[at].im)), expected[at])
+  })
+
+  norm(gaps) / expected.sum(z => z.magnitude_squared()).sqrt()
+}
+
+// Compares every item with a circular convolution that's too long to wrap, and so has no patches.
+// The shapes are [rows, columns].
+fn check_linear_convolution(signal_shape: [Int], kernel_shape: [Int]) {
+  convolution = RealConvolution<F64>.linear(signal_shape, kernel_shape)
+  shape = convolution.output_lengths()
+  signal = noise(signal_shape[0] * signal_shape[1], 6)
+  kernel = noise(kernel_shape[0] * kernel_shape[1], 7)
+  expected = RealConvolution<F64>.circular(shape)
+    .apply(padded(signal, signal_shape, shape), padded(kernel, kernel_shape, shape))
+  scale = norm(signal) * norm(kernel)
+  what = "{signal_shape} with {kernel_shape}"
+  check(what, largest_gap(convolution.apply(signal, kernel), expected) / scale, 1e-16)
+
+  narrow = RealConvolution<F32>.linear(signal_shape, kernel_shape)
+    .apply(signal.map(x => F32(x)), kernel.map(x => F32(x)))
+  check("{what} in F32", largest_gap(narrow.map(x => F64(x)), expected) / scale, 5e-8)
+}
+
+fn padded(items: [F64], shape: [Int], larger: [Int]) -> List<F64> {
+  List.filled_by(larger[0] * larger[1], at => {
+    (row, column) = (at / larger[1], at % larger[1])
+    if row < shape[0] and column < shape[1] { items[row * shape[1] + column] } else { 0.0 }
+  })
+}
+
+fn largest_gap(found: [F64], expected: [F64]) -> F64 {
+  var largest = 0.0
+  for at, x in expected {
+    gap = (found[at] - x).abs()
+    if gap.is_nan() { return gap }
+    largest = max(largest, gap)
+  }
+
+  largest
+}
+
 fn check_circular_convolution(size: Size) {
   (signal, kernel) = (noise(size, 2), noise(size, 3))
   output = RealConvolution<F64>.circular([size]).apply(signal, kernel)
@@ -93,12 +159,24 @@ fn best_seconds(size: Size) -> F64 {
 }
 
 fn main() {
-  check_transforms([3 << 19])  // This takes three sweeps.
+  check_transforms([3 << 19])
+  check_transforms([5 * 81 * 2401])  // This is odd, and fills no row of lanes exactly.
   check_transforms([250_007])
+  check_transforms([1_000_003])  // Only half of this one's chirp spectrum is kept.
   check_transforms([12 * 10_007])
+  check_transforms([1040, 1392])
   check_transforms([521, 514])
   check_transforms([30, 67, 64])
+  check_transforms([2, 3 << 19])  // This is too thin for a grid, and its rows take three sweeps.
+  check_narrow_transforms([1 << 20])
+  check_narrow_transforms([1_000_003])
+  check_narrow_transforms([1040, 1392])
+  check_narrow_transforms([945, 1001])
   check_circular_convolution(250_007)
+  check_linear_convolution([1, 1_000_000], [1, 101])
+  check_linear_convolution([1, 1_000_000], [1, 96_000])
+  check_linear_convolution([1040, 1392], [31, 31])
+  check_linear_convolution([700, 650], [300, 401])
 
   // It's usually about 5. A direct sum would take thousands of times as long.
   check(

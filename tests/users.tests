@@ -1,5 +1,7 @@
 // These see only what a user of the package would.
-import fourier { BadShape, Complex, Convolution, ErrorBound, Plan, RealPlan, Scalar, WrongSize }
+import fourier {
+  BadShape, Complex, Convolution, ErrorBound, Plan, RealConvolution, RealPlan, Scalar, WrongSize,
+}
 import tasks
 
 // A float that owns memory, as one of arbitrary precision would.
@@ -45,10 +47,18 @@ test "several tasks can use one plan at once" {
 }
 
 test "a NaN or an infinity spoils the result, and isn't hidden" {
-  var signal = wave(each(12, 67), 1)
+  var signal = wave(each(12, 67, 256, 441), 1)
   signal[5] = each(F64.nan(), F64.infinity())
   spectrum = RealPlan<F64>.new([signal.size]).forward(signal)
   expect spectrum.all(z => not z.magnitude_squared().is_finite())
+}
+
+test "in a linear convolution, it spoils at least what the direct sum would" {
+  var signal = wave(3000, 1)
+  at = each(0, 1234, 2999)
+  signal[at] = each(F64.nan(), F64.infinity())
+  output = RealConvolution<F64>.linear([3000], [20]).apply(signal, wave(20, 2))
+  expect output[at..at + 20].all(x => not x.is_finite())
 }
 
 test "a user can name each failure, and the bound" {

@@ -6,7 +6,7 @@ u is the float type's unit roundoff, ‖x‖ is the square root of the sum of x'
 ## Roots of unity: 8
 π is within 1.7u, relatively, and the angle takes four more roundings. It's at most π/4, so it's off by at most 4.5u. The sine and cosine add 2u each, which is 2.9u as a distance.
 
-A complex product is within 2√2 u, which we count as 3. So multiplying by a root costs 11.
+A complex product is within 2√2 u, which we count as 3. So multiplying by a root costs 11. Where a product and a sum are fused, we still count two roundings, since a type needn't fuse them.
 
 ## Passes
 A pass is a multiple of a unitary map. So it keeps the errors that came before it at the same size relative to the whole signal, and the passes' errors add up, over all the axes. Each pass costs 11 for its twiddle factors, and this for its butterflies:
@@ -16,6 +16,10 @@ A pass is a multiple of a unitary map. So it keeps the errors that came before i
 | 2 | 1 | One addition |
 | 4 | 2 | Two in a row |
 | An odd p = 2h + 1 | √p (h + 10) + 1 | Each term has a root's 8, a sum of two inputs, a product and h additions. By Cauchy-Schwarz, the terms' magnitudes add up to √p‖x‖ at most, which is the norm of all p outputs. One last addition joins the cosines and the sines |
+| 6, 10, 12, 14 or 15 | The sum for its two factors | They're coprime, so Good and Thomas's algorithm has no twiddle factors between them |
+| 8 or 16 | 14 or 15 | A radix of 4, a twiddle factor, and a radix of 2 or 4 |
+
+A kernel's first pass has no twiddle factors, which leaves 11 to spare. In a sweep, that pays for the factors that follow the kernel. A line on a grid goes through two kernels, and their 22 pays for the factor between them, which is applied as two roots.
 
 Call the total ε. Then the errors' norm is at most εu times the result's. Each input reaches each output by one path, so it's also true that no output is off by more than εu‖x‖₁. The inverse's scaling adds 4, which is counted in every plan.
 
@@ -24,19 +28,25 @@ Let r be its length, which is at least 67, and ε the cost of one padded transfo
 
 A sum of up to r terms of the chirp, at any frequency, is at most 3.5√r. The phase steps are 1/r of a turn apart, so at most 2δr + 1 of them are within δ of a whole turn. The others form two runs, each of which adds up to 2/πδ at most, by the Kusmin-Landau inequality. The best δ gives 3.2√r + 2. The filter is made of two such sums, so it's nowhere more than 7 times the transform's own gain of √r.
 
-**Running it** takes two transforms and a product with the scaled filter, whose errors can each be magnified by that 7, and two products with the chirp. That's 7(2ε + 7) + 22.
+**Running it** takes two transforms and a product with the scaled filter, whose errors can each be magnified by that 7, and two products with the chirp, which is applied as three roots each time. That's 7(2ε + 7) + 66.
 
 **The filter** has an error d of its own, since it's a transform of 2r rounded roots. If m is the padded length, ‖d‖ ≤ (ε + 8)u √(2rm), and no item of d is over (ε + 8)u 2r.
 - By the second of those, d adds 2√r (ε + 8) to `overall`. This is the one term that doesn't grow as a logarithm. It needs nearly all the roundings to line up at one frequency, and the signal's energy to be there too.
 - By the first and Cauchy-Schwarz, d adds only √2 (ε + 8) to any one item. An item of a round trip is the error's product with a row of the inverse, which is a chirp by the time that it meets d, so there it's 3.5 times that. `per_item` counts the larger figure.
 
+A large filter is only half kept, and the rest is read from its mirror image. All of d might be in the half that's kept, so both of those terms are then multiplied by √2.
+
 ## Real forms
 Packing or unpacking a spectrum is a multiple of a unitary map too. It costs 1 for a sum, 11 for a twiddle factor, 1 for another sum and 4 for halving, and the inverse's averaging of columns 0 and n/2 costs 5 more. That's 22.
+
+A grid transforms two real lines as one complex one, in place of that. Separating or joining them is also such a map, and costs 1 for a sum. With 4 for halving and 5 for averaging, that's within the same 22. The two directions may fold a line differently, so ε is the larger of theirs.
 
 The total is then doubled. The compact spectrum's norm can be √2 times smaller than the full one's, and on the way back, an error in it counts again for its mirror image.
 
 ## Convolution
 The padded shape never needs Bluestein's algorithm. Let it have N items, and let ε be its plan's total, real or complex. For inputs a and b, the product C of their spectra has ‖C‖₁ ≤ N‖a‖‖b‖, and by Cauchy-Schwarz the magnitudes of its errors add up to (2ε + 3)u times that. The inverse divides both by N, and adds εu‖C‖₁/N to each item. So no item is off by more than (3ε + 3)u ‖a‖‖b‖.
+
+A real linear convolution may be cut into patches. Each item is then one item of a complex convolution, between the whole kernel and a pair of patches. Two patches overlap, so the pair's norm can be √2‖a‖. We allow for that by doubling ε, which is the total for one patch.
 
 A circular convolution wraps each padded axis, which adds up t of those items, where t doubles for each such axis. That costs t(3ε + 3 + t).
 

@@ -15,7 +15,7 @@
 ## Other rules
 - Data is a flat list, so only its number of items is compared with the plan. A 3×2 array fits a plan for 2×3.
 - A real inverse accepts a spectrum that no real signal has, such as one with an imaginary part at frequency 0. It returns the real signal whose spectrum is nearest, since filtering leaves such parts through rounding alone.
-- A NaN or an infinity isn't refused. It spreads through the result.
+- A NaN or an infinity isn't refused. It spreads through the result. A real linear convolution is made in patches, so there it spoils every item that it would in the direct sum, and some others around them, but may leave the rest.
 - A bound is infinite if the float type is too coarse for the shape to promise anything.
 - A convolution's padded shape has to be within the limit of 2^48 items too. A circular one pads each axis that has a prime factor over 61 to between 2 and 2.5 times its length.
-- Nothing limits memory. A complex transform needs working space of about its data's size, and about five times that for a prime length.
+- Nothing limits memory. A complex transform needs working space of about its data's size, and 2 to 2.5 times that for a prime length, whose plan holds up to as much again.

@@ -17,7 +17,7 @@ fn main() {
 }
 ```
 
-demo/main.stet is a tuner and an image filter, and bench/main.stet times any shape. To try one, run `stet build demo/main.stet -o tmp/demo && tmp/demo`.
+demo/main.stet is a tuner and an image filter. bench/main.stet times any shape, and bench/day.stet times a day's work for a tuner and a microscope. To try one, run `stet build demo/main.stet -o tmp/demo && tmp/demo`.
 
 ## Plans
 A plan is a plain value that's never changed by use, so you can store it, copy it and share it between tasks.
@@ -32,9 +32,11 @@ A plan is a plain value that's never changed by use, so you can store it, copy i
 
 - **Layout.** An array is one flat list, row by row, so the last index changes fastest. Write `[rows, columns]` for an image. Frequency 0 comes first, and along an axis of length n, frequency -k is at n - k.
 - **Scaling.** `forward` gives X[k] = Σ x[j] exp(-2πi jk/n), unscaled, and `inverse` divides by the number of items, as in NumPy.
-- **Real data.** Only columns 0 to n/2 of the last axis are kept, since the rest are their conjugates. An even n takes about half the time of a complex transform, and an odd n takes as long as one.
+- **Real data.** Only columns 0 to n/2 of the last axis are kept, since the rest are their conjugates. That takes about half the time of a complex transform. An odd n saves nothing if the shape is tiny or very thin, has three or more axes, or has a prime factor over 61.
 - **Refusals.** A list with the wrong number of items fails with `WrongSize`. A shape fails with `BadShape` if it has no axes, a length under 1, or more than 2^48 items in all. So does a kernel with a different number of axes from its signal.
-- **Radices.** 4, 2 and the odd primes up to 61. Bluestein's algorithm does what's left of a length, and takes about five times as long.
+- **Radices.** The primes up to 61, with small ones merged into radices of up to 16. Bluestein's algorithm does what's left of a length, and takes three or four times as long.
+- **Threads.** A large line or image is shared among the machine's cores, and the environment variable `STET_CORES` limits how many. Answers don't depend on that number.
+- **Small kernels.** A real linear convolution of a line or an image is made in overlapping patches, so the smaller one input is, the less time and memory it takes.
 
 ## Error bounds
 A signal's *norm* is the square root of the sum of its squared magnitudes, and u is the float type's unit roundoff: 1.1e-16 for F64, and 6e-8 for F32. The bounds assume accurate trigonometry, and no overflow or underflow. ERRORS.md derives them.
@@ -49,22 +51,22 @@ A signal's *norm* is the square root of the sum of its squared magnitudes, and u
 
 For a `RealPlan`, add 22u and double it.
 
-**Convolutions.** No item is off by more than `error_bound()`, times the signal's norm, times the kernel's. That's about three times the bound of a transform of the padded shape, and it doubles for each circular axis that has a prime factor over 61.
+**Convolutions.** No item is off by more than `error_bound()`, times the signal's norm, times the kernel's. That's about three times the bound of a transform of the padded shape, or of one patch, and it doubles for each circular axis that has a prime factor over 61.
 
 These are worst cases. On noise in F64, the overall error that we measure is 1e-15 or less, primes included.
 
-| Length | `per_item` in F64 | `overall` | Time |
-|-|-|-|-|
-| 1,009 (prime) | 1.8e-13 | 7.3e-13 | 27 µs |
-| 1,024 | 7.7e-15 | 7.7e-15 | 6 µs |
-| 44,100 | 2.8e-14 | 2.8e-14 | 0.5 ms |
-| 1,000,003 (prime) | 3.2e-13 | 3.4e-11 | 160 ms |
-| 1,048,576 | 1.5e-14 | 1.5e-14 | 35 ms |
+| Length | `per_item` in F64 | `overall` | Time on one core | On four |
+|-|-|-|-|-|
+| 1,009 (prime) | 1.8e-13 | 7.3e-13 | 13 µs | The same |
+| 1,024 | 8.9e-15 | 8.9e-15 | 3.5 µs | The same |
+| 44,100 | 2.5e-14 | 2.5e-14 | 0.4 ms | 0.3 ms |
+| 1,000,003 (prime) | 3.8e-13 | 5.1e-11 | 40 ms | 17 ms |
+| 1,048,576 | 1.7e-14 | 1.7e-14 | 15 ms | 7 ms |
 
-The times are for a complex transform on one core of a 2 GHz Xeon.
+The times are from bench/main.stet, for a complex transform on a 2 GHz Xeon with AVX-512.
 
 ## Your own float type
-Give it a line for `Scalar`. It may own memory. src/scalar.stet says how accurate each function has to be, and tests/floats.tests has a double-double.
+Give it a line for `Scalar`. It may own memory. src/scalar.stet says how accurate each function has to be, and tests/floats.tests has a double-double. If your type has a fused multiply-add, you can give it as `fused_times_plus`.
 
 ```stet
 import local/fourier { RealPlan, Scalar }
@@ -93,8 +95,9 @@ fn main() {
 **Proved,** for calls that don't panic or run out of memory:
 - A transform or a convolution refuses its data exactly when that has the wrong number of items. Otherwise its result has the right number.
 - `Plan.new` and `RealPlan.new` refuse just the shapes that are listed above. Which shapes a convolution refuses is only tested.
-- A length's radices and what's left of it multiply back to that length, and rounding a length up to a fast one adds at most a quarter.
+- A length's small factors and what's left of it multiply back to that length. Merging them into radices is only tested.
+- Rounding a length up to a fast one adds at most a quarter.
 
-**Only tested:** all of the values, and the error bounds, whose derivation was made by hand. Transforms and convolutions are compared with direct sums in double-double precision, for F64, F32, a double-double and a float whose errors all lean one way. Arrays of up to 1.5 million items are checked at sample points and by round trips. The n log n time is tested by counting each plan's work, and by timing a large prime.
+**Only tested:** all of the values, and the error bounds, whose derivation was made by hand. Transforms and convolutions are compared with direct sums in double-double precision, for F64, F32, a double-double and a float whose errors all lean one way. Longer transforms are compared with a plain recursive one. Arrays of up to 3 million items are checked at sample points and by round trips, and large linear convolutions are compared with circular ones. The n log n time is tested by counting each plan's work, and by timing a large prime.
 
 **Checked at run time:** the indexes in the inner loops.

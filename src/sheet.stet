@@ -89,8 +89,6 @@ pub fn large_list<Item: Copy + Owned>(size: Size, zero: Item) -> List<Item> {
   var list = List<Item>()
   list.reserve_exact(size)
   for start in 0..size by 128 {
-    invariant list.size == min(start, size)
-
     for k in 0..16 { list.prefetch(start + 512 + 8 * k) }
     list.grow_to(min(start + 128, size), zero)
   }

@@ -1,7 +1,6 @@
 // Transforms an image, or a line that's been folded into a matrix, in two passes through memory.
 // The first transforms the columns, n at a time, and leaves them on a sheet. The second transposes
 // blocks of that to get n rows side by side. A line has twiddle factors between the two.
-import hint
 import parallel
 import cpu/simd512
 import ./circle { Circle }
@@ -187,7 +186,6 @@ pub inline fn Grid.transform_tiles<T, n>(
 // A small matrix can be read in any order, so its sheet needn't be cleared first.
 simd fn Grid.small_sheet<T, n>(self, load: fn(Size, Size) -> Lanes<T, n>) -> List<Lanes<T, n>> {
   simd512.enable()
-  hint.no_inline()
   height = @tile_map.height
   var tiles = List<Lanes<T, n>>()
   tiles.reserve_exact(@column_tiling.tiles * height)
@@ -208,7 +206,6 @@ simd fn Grid.load_tiles<T, n>(
   load: fn(Size, Size) -> Lanes<T, n>,
 ) {
   simd512.enable()
-  hint.no_inline()
   height = @tile_map.height
   count = tiles.size / height
   for j in 0..@rows() {

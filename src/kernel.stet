@@ -1,6 +1,5 @@
 // The inner transform. It works on several short lines at once, one in each lane of a tile. Its
 // passes work in place, so either its inputs or its outputs are in digit-reversed order.
-import hint
 import ./butterflies { butterfly }
 import ./circle { Circle }
 import ./complex { Complex }
@@ -174,7 +173,6 @@ fn Kernel.run_early_reversed<T, n>(self, edit run: [Lanes<T, n>]) {
 type Order = twiddles_first | twiddles_last
 
 fn Pass.run<T, n>(self, edit tile: [Lanes<T, n>], order: Order) {
-  hint.no_inline()
   match @radix {
     2 => @run_unrolled<n, 2>(edit tile, order)
     3 => @run_unrolled<n, 3>(edit tile, order)

@@ -1,5 +1,4 @@
 // Several complex numbers side by side, laid out so that arithmetic on them is vector code.
-import hint
 import ./complex { Complex }
 import ./scalar { Scalar }
 
@@ -116,14 +115,12 @@ pub inline fn Lanes.load(items: [Complex<T>], at: Size, step: Int) -> Lanes<T, n
   items.prefetch(at + loads_ahead * step)
   items.prefetch(at + loads_ahead * step + n / 2)
   if at + n <= items.size { return Lanes<T, n>.of(items[at..at + n]) }
-  hint.cold_path()
   Lanes<T, n>.of(padded<T, n>(items[at..]))
 }
 
 inline fn Lanes.of(row: [Complex<T>]) -> Lanes<T, n> { Lanes<T, n>.filled_by(lane => row[lane]) }
 
 fn padded<T: Scalar, n>(items: [Complex<T>]) -> [Complex<T>; n] {
-  hint.no_inline()
   var row = [Complex<T>.zero(); n]
   for lane, z in items { row[lane] = z }
   row

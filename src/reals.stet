@@ -1,5 +1,4 @@
 // Moves real numbers in and out of lanes.
-import hint
 import ./scalar { Scalar }
 
 // Loads n items from `at` on. Only the lanes from `first` up to `end` are kept, and the others get
@@ -10,7 +9,6 @@ pub inline fn load_reals<T: Scalar, n>(items: [T], at: Int, first: i32, end: i32
   } else if at <= -n or at >= items.size {
     [T.from_int(0); n]
   } else {
-    hint.cold_path()
     edge_row<T, n>(items, at)
   }
 
@@ -32,7 +30,6 @@ inline fn whole_row<T: Scalar, n>(items: [T]) -> [T; n] {
 }
 
 fn edge_row<T: Scalar, n>(items: [T], at: Int) -> [T; n] {
-  hint.no_inline()
   var row = [T.from_int(0); n]
   for k in max(at, 0)..min(at + n, items.size) { row[k - at] = items[k] }
   row

@@ -1,0 +1,235 @@
+// Runs thousands of shapes through the methods that their plans really choose, since a panic or a
+// misplaced item may need one exact shape. Give it a number, to try that many times more of them.
+//
+// A direct sum would be too slow, so each result is added up with weights whose total is known from
+// the input. One wrong item would change that total by far more than rounding does.
+import fourier { Complex, Convolution, Plan, RealConvolution, RealPlan, Scalar }
+import math { exact_dot, pi }
+import random { Rng }
+
+data Failed { what: Text, error: F64 }
+
+trait Builtin: Scalar { widened(self) -> F64 uses nothing }
+
+F64 is Builtin {
+  fn widened(self) -> F64 { self }
+}
+
+F32 is Builtin {
+  fn widened(self) -> F64 { F64(self) }
+}
+
+type Wide = Complex<F64>
+
+fn widened<T: Builtin>(items: [Complex<T>]) -> List<Wide> {
+  items.map(z => Complex(z.re.widened(), z.im.widened()))
+}
+
+fn as_complex<T: Scalar>(samples: [T]) -> List<Complex<T>> {
+  samples.map(x => Complex.from_real(x))
+}
+
+fn size_of(lengths: [Int]) -> Int {
+  var size = 1
+  for length in lengths { size *= length }
+  size
+}
+
+fn real_noise<T: Scalar>(size: Size, edit rng: Rng) -> List<T> {
+  List.filled_by(size, _ => T.from_int(2 * rng.between(-500, 499) + 1))
+}
+
+fn noise<T: Scalar>(size: Size, edit rng: Rng) -> List<Complex<T>> {
+  parts = real_noise<T>(2 * size, edit rng)
+  List.filled_by(size, at => Complex(parts[2 * at], parts[2 * at + 1]))
+}
+
+fn norm(items: [Wide]) -> F64 { items.sum(z => z.magnitude_squared()).sqrt() }
+
+fn distance(found: [Wide], expected: [Wide]) -> F64 {
+  if found.size != expected.size { return F64.infinity() }
+  norm(List.filled_by(found.size, at => found[at].minus(expected[at])))
+}
+
+// An item's weight is the product of `weight(index, axis)` over the axes.
+fn weighted_sum(lengths: [Int], items: [Wide], weight: fn(Int, Int) -> Wide) -> Wide {
+  var sums = copy items
+  for axis, length in reverse lengths {
+    weights = List.filled_by(length, index => weight(index, axis))
+    for_re = weights.flat_map(w => [w.re, -w.im].list())
+    for_im = weights.flat_map(w => [w.im, w.re].list())
+    parts = List.filled_by(2 * sums.size, at => if at % 2 == 0 {
+      sums[at / 2].re
+    } else {
+      sums[at / 2].im
+    })
+
+    sums = parts.chunks(2 * length)
+      .map(line => Complex(exact_dot(line, for_re), exact_dot(line, for_im)))
+  }
+
+  sums[0]
+}
+
+// Returns exp(πi k/n).
+fn half_turns(k: Int, n: Int) -> Wide {
+  angle = pi * F64(k % (2 * n)) / F64(n)
+  Complex(angle.cos(), angle.sin())
+}
+
+// Steps of this size go through all n places, and scatter neighbors far apart.
+fn stride(n: Int) -> Int {
+  var step = n * 5 / 8
+  while step.gcd(n) != 1 { step += 1 }
+  step
+}
+
+// Of 30,000 shapes, the worst is off by about 30 roundoffs. One wrong item in a million would be
+// over 10,000 of an F32's.
+fn check<T: Scalar>(what: Str, error: F64) {
+  if not (error <= 100.0 * T.unit_roundoff()) { fail Failed { what, error } }
+}
+
+// If v = exp(πi m/n) for an odd m, then Σ X[k] v^k = Σ x[j] (1 + i cot(π (m - 2j)/2n)).
+fn spectrum_error(lengths: [Int], signal: [Wide], spectrum: [Wide]) -> F64 {
+  odd = lengths.map(n => 2 * stride(n) + 1)
+  found = weighted_sum(lengths, spectrum, (k, axis) => half_turns(odd[axis] * k, lengths[axis]))
+  expected = weighted_sum(lengths, signal, (j, axis) => {
+    point = half_turns(odd[axis] - 2 * j, 2 * lengths[axis])
+    Complex(1.0, point.re / point.im)
+  })
+
+  distance([found], [expected]) / norm(spectrum)
+}
+
+fn check_transforms<T: Builtin>(lengths: [Int], edit rng: Rng) {
+  (plan, real_plan) = (Plan<T>.new(lengths), RealPlan<T>.new(lengths))
+  signal = noise<T>(plan.size(), edit rng)
+  (spectrum, wide) = (plan.forward(signal), widened(signal))
+  check<T>("{lengths} forward", spectrum_error(lengths, wide, widened(spectrum)))
+  check<T>("{lengths} inverse", distance(widened(plan.inverse(spectrum)), wide) / norm(wide))
+
+  samples = real_noise<T>(plan.size(), edit rng)
+  (compact, full) = (real_plan.forward(samples), widened(plan.forward(as_complex(samples))))
+  n = lengths[lengths.size - 1]
+  expected = full.chunks(n).list().flat_map(row => copy row[..=n / 2])
+  check<T>("{lengths} real forward", distance(widened(compact), expected) / norm(expected))
+
+  (restored, original) = (as_complex(real_plan.inverse(compact)), widened(as_complex(samples)))
+  check<T>("{lengths} real inverse", distance(widened(restored), original) / norm(original))
+}
+
+data Problem { signal: List<Int>, kernel: List<Int>, is_circular: Bool = false }
+
+// A convolution multiplies polynomials. If v^n = 1, wrapping around doesn't change their values.
+fn Problem.error(self, signal: [Wide], kernel: [Wide], output: [Wide]) -> F64 {
+  lengths = List.filled_by(@signal.size, axis => {
+    if @is_circular { @signal[axis] } else { @signal[axis] + @kernel[axis] - 1 }
+  })
+
+  if output.size != size_of(lengths) { return F64.infinity() }
+  expected = value_of(@signal, signal, lengths).times(value_of(@kernel, kernel, lengths))
+  distance([value_of(lengths, output, lengths)], [expected]) / norm(signal) / norm(kernel)
+}
+
+fn value_of(lengths: [Int], items: [Wide], periods: [Int]) -> Wide {
+  steps = periods.map(n => 2 * stride(n))
+  weighted_sum(lengths, items, (k, axis) => half_turns(steps[axis] * k, periods[axis]))
+}
+
+fn Problem.check<T: Builtin>(self, edit rng: Rng) {
+  (plan, real_plan) = if @is_circular {
+    (Convolution<T>.circular(@signal), RealConvolution<T>.circular(@signal))
+  } else {
+    (Convolution<T>.linear(@signal, @kernel), RealConvolution<T>.linear(@signal, @kernel))
+  }
+
+  signal = noise<T>(size_of(@signal), edit rng)
+  kernel = noise<T>(size_of(@kernel), edit rng)
+  check<T>("{self}", @error(widened(signal), widened(kernel), widened(plan.apply(signal, kernel))))
+
+  (a, b) = (signal.map(z => z.re), kernel.map(z => z.re))
+  output = widened(as_complex(real_plan.apply(a, b)))
+  check<T>("real {self}", @error(widened(as_complex(a)), widened(as_complex(b)), output))
+}
+
+fn try_transforms(lengths: [Int], edit rng: Rng) {
+  check_transforms<F64>(lengths, edit rng)
+  check_transforms<F32>(lengths, edit rng)
+}
+
+fn try_convolutions(problem: Problem, edit rng: Rng) {
+  problem.check<F64>(edit rng)
+  problem.check<F32>(edit rng)
+}
+
+const factors = [2, 2, 2, 2, 2, 2, 3, 3, 3, 5, 5, 7, 11, 13, 17, 31, 61]
+
+// Each number of digits is about as likely. Most lengths are made of small factors, which few large
+// numbers are by chance.
+fn any_length(most: Int, edit rng: Rng) -> Int {
+  limit = F64(most).pow(rng.float().sqrt()).to_int_clamped(1, most)
+  if rng.below(4) == 0 { return limit }
+
+  var length = 1
+  for _ in 0..40 {
+    factor = factors[rng.below(factors.size)]
+    if length * factor <= limit { length *= factor }
+  }
+
+  length
+}
+
+// It has up to four axes, and most often two.
+fn any_shape(most: Int, edit rng: Rng) -> List<Int> {
+  axes = [1, 1, 2, 2, 2, 3, 4][rng.below(7)]
+  var lengths = List<Int>()
+  for _ in 0..axes {
+    is_even_share = rng.below(3) > 0
+    room = most / size_of(lengths)
+    share = F64(room).pow(1.0 / F64(axes - lengths.size)).to_int_clamped(1, room)
+    lengths.push(
+      if rng.below(12) == 0 {
+        1
+      } else if is_even_share {
+        any_length(share, edit rng)
+      } else {
+        any_length(room, edit rng)
+      }
+    )
+  }
+
+  rng.shuffle(edit lengths)
+  lengths
+}
+
+// Either input may be the larger, along each axis.
+fn any_problem(most: Int, edit rng: Rng) -> Problem {
+  lengths = any_shape(most, edit rng)
+  if rng.below(4) == 0 {
+    return Problem { signal: lengths, kernel: lengths, is_circular: true }
+  }
+
+  kernel = lengths.map(length => any_length(length, edit rng))
+  signal = List.filled_by(lengths.size, axis => lengths[axis] - kernel[axis] + 1)
+  Problem { signal, kernel }
+}
+
+fn main() {
+  var rng = random.new(1)
+  for length in 1..=1300 { try_transforms([length], edit rng) }
+  for rows in 1..=36 {
+    for columns in 1..=36 {
+      try_transforms([rows, columns], edit rng)
+      try_convolutions(Problem { signal: [rows, columns], kernel: [3, 10] }, edit rng)
+    }
+  }
+
+  rounds = Env.args().first()?.to_int() else 1
+  for _ in 0..60 * rounds {
+    for most in [3000, 3000, 3000, 3000, 30_000, 30_000, 400_000] {
+      try_transforms(any_shape(most, edit rng), edit rng)
+      try_convolutions(any_problem(most, edit rng), edit rng)
+    }
+  }
+}

@@ -95,7 +95,7 @@ fn main() {
 **Proved,** for calls that don't panic or run out of memory:
 - A transform or a convolution refuses its data exactly when that has the wrong number of items. Otherwise its result has the right number.
 - `Plan.new` and `RealPlan.new` refuse just the shapes that are listed above. Which shapes a convolution refuses is only tested.
-- A length's small factors and what's left of it multiply back to that length. Merging them into radices is only tested.
+- A length's small factors and what's left of it multiply back to that length, and so do the radices that they're merged into.
 - Rounding a length up to a fast one adds at most a quarter.
 
 **Only tested:** all of the values, and the error bounds, whose derivation was made by hand. Transforms and convolutions are compared with direct sums in double-double precision, for F64, F32, a double-double and a float whose errors all lean one way. Longer transforms are compared with a plain recursive one. Arrays of up to 3 million items are checked at sample points and by round trips, and large linear convolutions are compared with circular ones. The n log n time is tested by counting each plan's work, and by timing a large prime.

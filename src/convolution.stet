@@ -7,7 +7,8 @@ import ./patches { Patches }
 import ./plan { Plan }
 import ./real_plan { RealPlan }
 import ./scalar { Scalar }
-import ./shape { BadShape, WrongSize, product }
+import ./products { product }
+import ./shape { BadShape, WrongSize }
 
 // Convolves complex data: output[k] = Σ signal[j] kernel[k - j].
 pub type Convolution<T: Scalar> { padding: Padding, plan: Plan<T> }

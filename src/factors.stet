@@ -1,19 +1,29 @@
 // Decides how a length is split into radices, and which lengths to pad to.
-import ./shape { Length, max_size, product }
-
-// A radix costs time in proportion to itself, so a larger prime is left to Bluestein's algorithm.
-pub const max_radix = 61
+import ./divisors {
+  divides_multiple, factor_stays_rough, has_small_factors, is_rough, max_radix,
+  multiple_keeps_small_factors, radices_have_small_factors,
+}
+import ./products { product, product_only_grows }
+import ./shape { Length, max_size }
 
 pub data Factors { radices: List<Int>, rest: Length }
 
 // Takes out 4s, and then every prime up to max_radix.
 pub fn factor(length: Length) -> Factors {
+  claim never panics
   claim product(result.radices) * result.rest == length
   claim every radix in result.radices { 2 <= radix <= max_radix }
+  claim every radix in result.radices { radix is 2 | 4 or radix % 2 == 1 }
+  claim is_rough(result.rest)
 
   var factors = Factors { radices: [], rest: length }
   factors.take_out(4)
-  for radix in 2..=max_radix { factors.take_out(radix) }
+  for radix in 2..=max_radix {
+    invariant every small in 2..radix { factors.rest % small != 0 }
+    invariant every taken in factors.radices { taken is 2 | 4 or taken % 2 == 1 }
+
+    factors.take_out(radix)
+  }
 
   factors
 }
@@ -21,12 +31,23 @@ pub fn factor(length: Length) -> Factors {
 fn Factors.take_out(edit self, radix: Int) {
   require 2 <= radix <= max_radix
   claim product(@radices) * @rest == product(old @radices) * old @rest
-  claim if every taken in old @radices { 2 <= taken <= max_radix } {
-    every taken in @radices { 2 <= taken <= max_radix }
+  claim every taken in @radices {
+    (old @radices).has(taken) or taken == radix and (old @rest) % radix == 0
+  }
+
+  claim @rest % radix != 0
+  claim every small in 2..=max_radix {
+    if (old @rest) % small != 0 { @rest % small != 0 }
   }
 
   while @rest % radix == 0 {
     decreases @rest
+
+    prove every small in 2..=max_radix {
+      if @rest % small != 0 { @rest / radix % small != 0 }
+    } by {
+      factor_stays_rough(@rest / radix, radix, small)
+    }
 
     @radices.push(radix)
     @rest /= radix
@@ -34,11 +55,25 @@ fn Factors.take_out(edit self, radix: Int) {
 }
 
 // Whether radices can do all of a length.
-pub fn is_smooth(length: Length) -> Bool { factor(length).rest == 1 }
+pub fn is_smooth(length: Length) -> Bool {
+  claim result == has_small_factors(length)
+
+  factors = factor(length)
+  proof radices_have_small_factors(factors.radices)
+  proof divides_multiple(factors.rest, product(factors.radices), factors.rest)
+  factors.rest == 1
+}
 
 pub fn product_of(radices: [Int]) -> Size {
+  claim result == product(radices)
+
   var length = 1
-  for radix in radices { length *= radix }
+  for at, radix in radices {
+    invariant length == product(radices[..at])
+
+    length *= radix
+  }
+
   length
 }
 
@@ -59,10 +94,18 @@ pub fn balanced_groups(radices: [Int], count: Size) -> List<List<Int>> {
 // The least length from `length` up that's a power of two times 1, 3, 5, 9 or 15. These are the
 // quickest to transform, and the most accurate.
 pub fn fast_length(length: Length) -> Length {
+  claim never panics
   claim length <= result and 4 * result < 5 * length + 4
+  claim has_small_factors(result)
 
   var step = 1
-  while 16 * step < length { step *= 2 }
+  while 16 * step < length {
+    invariant has_small_factors(step)
+
+    proof multiple_keeps_small_factors(step, 2)
+    step *= 2
+  }
+
   count = match length.ceil_div(step) {
     7 => 8
     11 => 12
@@ -70,5 +113,6 @@ pub fn fast_length(length: Length) -> Length {
     else => length.ceil_div(step)
   }
 
+  proof multiple_keeps_small_factors(step, count)
   count * step
 }

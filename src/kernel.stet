@@ -3,8 +3,9 @@
 import ./butterflies { butterfly }
 import ./circle { Circle }
 import ./complex { Complex }
-import ./factors { factor, product_of }
+import ./factors { product_of }
 import ./lanes { Lanes }
+import ./radices { radices_for }
 import ./scalar { Scalar }
 
 // This many rows of 128 bytes leave room in a core's first cache for what they're read from.
@@ -36,29 +37,6 @@ type Step = Int where 1 <= it <= 1 << 32
 // The length has no prime factor over 61.
 pub fn Kernel.for_length(length: Size, circle: Circle<T>) -> Kernel<T> {
   Kernel.new(radices_for(length), circle)
-}
-
-// Merges small radices, since each pass goes through the tile and has twiddle factors. The first
-// pass has none, so the largest radix goes there.
-pub fn radices_for(length: Size) -> List<Int> {
-  var radices = factor(length).radices.filter(radix => radix % 2 == 1)
-  var twos = u64(length).trailing_zeros()
-  if radices.has(3) and radices.has(5) {
-    radices.remove(radices.find(3) else never)
-    radices[radices.find(5) else never] = 15
-  }
-
-  if twos % 3 == 1 and twos != 4 and radices.find_last_where(radix => radix <= 7) is some(at) {
-    radices[at] *= 2
-    twos -= 1
-  } else if twos == 2 and radices.find(3) is some(at) {
-    radices[at] = 12
-    twos = 0
-  }
-
-  count = twos.ceil_div(4)
-  for k in 0..count { radices.push(1 << ((twos + k) / count)) }
-  radices.sorted().reversed()
 }
 
 // The length is the product of the radices, each of which is at most 16 or else odd.

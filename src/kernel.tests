@@ -34,9 +34,3 @@ test "a pass works between two others" { expect largest_error([3, each(2, 3, 4, 
 test "a tile that's too long for the cache is done in runs" {
   expect largest_error([16, 9, 2]) < 5e-16
 }
-
-test "the radices multiply back to the length" {
-  for length in 1..=2000 {
-    if factor(length).rest == 1 { expect size_of(radices_for(length)) == length }
-  }
-}

@@ -8,7 +8,8 @@ import ./direction { Direction }
 import ./factors { factor }
 import ./grid { Grid }
 import ./scalar { Scalar }
-import ./shape { BadShape, Shape, WrongSize, is_shape, product }
+import ./products { product }
+import ./shape { BadShape, Shape, WrongSize, is_shape }
 import ./sweep { Axis, Sweep, sweeps_for }
 
 // All that can be worked out ahead for one shape. Using a plan never changes it.

@@ -6,7 +6,8 @@ import ./complex { Complex }
 import ./packing { Packing }
 import ./real_grid { RealGrid }
 import ./scalar { Scalar }
-import ./shape { BadShape, Shape, WrongSize, is_shape, product }
+import ./products { product }
+import ./shape { BadShape, Shape, WrongSize, is_shape }
 
 pub type RealPlan<T: Scalar> { shape: Shape, spectrum_shape: Shape, method: Method<T> }
   claim if @method is :packing(packing) {

@@ -1,4 +1,5 @@
 // The shapes of arrays, and the test that data fits one.
+import ./products { product, product_only_grows }
 
 // No list can hold more items than this.
 pub const max_size = 1 << 48
@@ -69,20 +70,6 @@ pub fn Shape.narrowed(self, columns: Length) -> Shape {
   Shape { lengths, size: @size / @columns() * columns }
 }
 
-pub spec fn product(lengths: [Int]) -> Int {
-  last = lengths.last() else return 1
-  product(lengths[..lengths.size - 1]) * last
-}
-
 pub spec fn is_shape(lengths: [Int]) -> Bool {
   lengths.size > 0 and (every length in lengths { length >= 1 }) and product(lengths) <= max_size
-}
-
-proof fn product_only_grows(lengths: [Int], count: Int) {
-  require 0 <= count <= lengths.size, every length in lengths { length >= 1 }
-  claim 1 <= product(lengths[..count]) <= product(lengths)
-
-  if lengths.size > 0 {
-    product_only_grows(lengths[..lengths.size - 1], min(count, lengths.size - 1))
-  }
 }

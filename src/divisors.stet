@@ -1,0 +1,72 @@
+// Which lengths are made of small factors alone, and so can be done by radices.
+import ./products { product }
+
+// A radix costs time in proportion to itself, so a larger prime is left to Bluestein's algorithm.
+pub const max_radix = 61
+
+pub spec fn is_rough(n: Int) -> Bool {
+  n >= 1 and every small in 2..=max_radix { n % small != 0 }
+}
+
+// Whether it has no prime factor over max_radix.
+pub spec fn has_small_factors(n: Int) -> Bool {
+  n >= 1 and every divisor in 2..=n { n % divisor != 0 or not is_rough(divisor) }
+}
+
+pub proof fn divides_multiple(a: Int, b: Int, divisor: Int) {
+  require a >= 0, b >= 0, divisor >= 1, a % divisor == 0
+  claim a * b % divisor == 0
+
+  division_is_unique(a * b, divisor, a / divisor * b, 0)
+}
+
+pub proof fn factor_keeps_small_factors(a: Int, b: Int) {
+  require a >= 1, b >= 1, has_small_factors(a * b)
+  claim has_small_factors(a)
+
+  prove every divisor in 2..=a {
+    if a % divisor == 0 { not is_rough(divisor) }
+  } by {
+    divides_multiple(a, b, divisor)
+  }
+}
+
+pub proof fn factor_stays_rough(a: Int, b: Int, small: Int) {
+  require a >= 1, b >= 1, small >= 1, a * b % small != 0
+  claim a % small != 0
+
+  if a % small == 0 { divides_multiple(a, b, small) }
+}
+
+// This follows Euclid's algorithm.
+proof fn rough_divisor_skips_radix(a: Int, radix: Int, divisor: Int) {
+  require a >= 1, 1 <= radix <= max_radix, is_rough(divisor), a * radix % divisor == 0
+  claim a % divisor == 0
+  decreases radix
+
+  if radix > 1 {
+    left = divisor % radix
+    division_is_unique(a * left, divisor, a - divisor / radix * (a * radix / divisor), 0)
+    rough_divisor_skips_radix(a, left, divisor)
+  }
+}
+
+pub proof fn multiple_keeps_small_factors(a: Int, radix: Int) {
+  require has_small_factors(a), 1 <= radix <= max_radix
+  claim has_small_factors(a * radix)
+
+  prove every divisor in 2..=a * radix {
+    if a * radix % divisor == 0 { not is_rough(divisor) }
+  } by {
+    if is_rough(divisor) { rough_divisor_skips_radix(a, radix, divisor) }
+  }
+}
+
+pub proof fn radices_have_small_factors(radices: [Int]) {
+  require every radix in radices { 1 <= radix <= max_radix }
+  claim has_small_factors(product(radices))
+
+  last = radices.last() else return
+  radices_have_small_factors(radices[..radices.size - 1])
+  multiple_keeps_small_factors(product(radices[..radices.size - 1]), last)
+}

@@ -1,0 +1,48 @@
+// The product of a list of lengths, and how it changes when the list is edited.
+
+pub spec fn product(lengths: [Int]) -> Int {
+  last = lengths.last() else return 1
+  product(lengths[..lengths.size - 1]) * last
+}
+
+pub proof fn product_only_grows(lengths: [Int], count: Int) {
+  require 0 <= count <= lengths.size, every length in lengths { length >= 1 }
+  claim 1 <= product(lengths[..count]) <= product(lengths)
+
+  if lengths.size > 0 {
+    product_only_grows(lengths[..lengths.size - 1], min(count, lengths.size - 1))
+  }
+}
+
+pub proof fn product_of_join(a: [Int], b: [Int]) {
+  claim product(a + b) == product(a) * product(b)
+
+  if b.size > 0 { product_of_join(a, b[..b.size - 1]) }
+}
+
+pub proof fn product_without(xs: [Int], at: Int) {
+  require 0 <= at < xs.size
+  claim product(xs) == product(xs.without(at)) * xs[at]
+
+  product_of_join(xs[..at], xs[at + 1..])
+  product_of_join(xs[..at + 1], xs[at + 1..])
+}
+
+pub proof fn product_in_any_order(a: [Int], b: [Int]) {
+  require is_permutation(a, b)
+  claim product(a) == product(b)
+
+  permutation_size(a, b)
+  last = a.last() else return
+  if b.find(last) is some(at) {
+    product_without(b, at)
+    product_in_any_order(a[..a.size - 1], b.without(at))
+  }
+}
+
+pub proof fn product_with_item(xs: [Int], at: Int, item: Int) {
+  require 0 <= at < xs.size
+  claim product(xs.with_item_at(at, item)) == product(xs.without(at)) * item
+
+  product_without(xs.with_item_at(at, item), at)
+}

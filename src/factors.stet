@@ -3,7 +3,9 @@ import ./divisors {
   divides_multiple, factor_stays_rough, has_small_factors, is_rough, max_radix,
   multiple_keeps_small_factors, radices_have_small_factors,
 }
-import ./products { product, product_only_grows }
+import ./products {
+  multiply_item, product, product_in_any_order, product_skips_empty_groups, product_skips_ones,
+}
 import ./shape { Length, max_size }
 
 pub data Factors { radices: List<Int>, rest: Length }
@@ -80,14 +82,28 @@ pub fn product_of(radices: [Int]) -> Size {
 // Deals the radices out into groups whose products are about equal.
 pub fn balanced_groups(radices: [Int], count: Size) -> List<List<Int>> {
   require count > 0
-
-  var groups = List.filled(count, List<Int>()), products = List.filled(count, 1)
-  for radix in reverse radices.sorted() {
-    smallest = products.find_min_by(size => size) else never
-    groups[smallest].push(radix)
-    products[smallest] *= radix
+  claim product(result.map(group => product(group))) == product(radices)
+  claim every group in result {
+    every radix in group { radices.has(radix) }
   }
 
+  var groups = List.filled(count, List<Int>()), products = List.filled(count, 1)
+  largest_first = radices.sorted().reversed()
+  proof product_in_any_order(largest_first, radices)
+  proof product_skips_ones(products)
+  for at, radix in largest_first {
+    invariant products == groups.map(group => product(group))
+    invariant product(products) == product(largest_first[..at])
+    invariant every group in groups {
+      every dealt in group { radices.has(dealt) }
+    }
+
+    smallest = products.find_min_by(size => size) else never
+    groups[smallest].push(radix)
+    multiply_item(edit products, smallest, radix)
+  }
+
+  proof product_skips_empty_groups(groups)
   groups.filter(group => not group.is_empty())
 }
 

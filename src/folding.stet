@@ -26,8 +26,13 @@ pub fn Sides.are_worth_sharing(self, use: Use, n: Size) -> Bool {
 
 // Chooses the quickest matrix to fold a line into, which is usually one that fills the lanes.
 pub fn fold(length: Size, use: Use, n: Size) -> Sides {
+  claim result.rows * result.columns == length
+  claim if length >= n - 1 { result.suit(use, n) }
+
   var choices = List<Sides>()
   for short in reverse 1..=length.isqrt() {
+    invariant every sides in choices { sides.rows * sides.columns == length }
+
     if short * short * 64 < length and not choices.is_empty() { break }
     if length % short != 0 { continue }
     choices.push(Sides { rows: short, columns: length / short })

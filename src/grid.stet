@@ -4,10 +4,12 @@
 import parallel
 import cpu/simd512
 import ./circle { Circle }
+import ./divisors { factor_keeps_small_factors, has_small_factors }
 import ./factors { is_smooth }
 import ./folding { Sides, Use, fold }
 import ./kernel { Kernel }
 import ./lanes { Lanes, lane_count, transpose }
+import ./products { product, product_skips_ones }
 import ./scalar { Scalar, ratio }
 import ./sheet { Sheet, TileMap, Tiling, cleared, large_list }
 import ./tables { Table, Twiddles, row_of }
@@ -39,7 +41,12 @@ pub type Grid<T: Scalar> {
 
 // Returns none for a shape that a grid doesn't suit.
 pub fn Grid.for_lengths(lengths: [Int], use: Use, circle: Circle<T>) -> Grid<T>? {
+  // It transforms along each axis that has more than one item, and no others.
+  claim if result is some(grid) { grid.lengths() == lengths.filter(length => length > 1) }
+  claim if result is some(grid) { grid.rows() * grid.columns() == product(lengths) }
+
   if not lengths.all(length => is_smooth(length)) { return none }
+  proof product_skips_ones(lengths)
   match lengths.filter(length => length > 1)[..] {
     [length] if length >= min_line_length => Grid.for_line(length, use, circle)
     // A tile of a thin image would be mostly empty, or far larger than the cache.
@@ -53,10 +60,14 @@ pub fn Grid.for_lengths(lengths: [Int], use: Use, circle: Circle<T>) -> Grid<T>?
   }
 }
 
-// The length has no prime factor over 61.
 pub fn Grid.for_line(length: Size, use: Use, circle: Circle<T>) -> Grid<T> {
+  proved require has_small_factors(length)
+  claim result.is_line and result.rows() * result.columns() == length
+
   n = lane_count<T>()
   sides = fold(length, use, n)
+  proof factor_keeps_small_factors(sides.rows, sides.columns)
+  proof factor_keeps_small_factors(sides.columns, sides.rows)
   Grid.new(sides, :line, use, sides.are_worth_sharing(use, n), circle)
 }
 
@@ -64,6 +75,9 @@ pub type Form = line | image
 
 pub fn Grid.new(sides: Sides, form: Form, use: Use, is_shared: Bool, circle: Circle<T>) -> Grid<T> {
   require sides.suit(use, lane_count<T>())
+  proved require has_small_factors(sides.rows) and has_small_factors(sides.columns)
+  claim result.rows() == sides.rows and result.columns() == sides.columns
+  claim result.is_line == (form is :line)
 
   n = lane_count<T>()
   kept = sides.kept(use, n)
@@ -124,6 +138,11 @@ fn line_twiddles<T: Scalar>(
 pub inline fn Grid.rows(self) -> Size { @down.length }
 pub inline fn Grid.columns(self) -> Size { @across.length }
 pub fn Grid.size(self) -> Size { @rows() * @columns() }
+
+// The shape of the data that it transforms.
+pub spec fn Grid.lengths(self) -> [Int] {
+  if @is_line { [@rows() * @columns()] } else { [@rows(), @columns()] }
+}
 
 // Room for a kernel's output, and rows after it to fill the last block.
 pub fn new_tile<T: Scalar, n>(kernel: Kernel<T>) -> List<Lanes<T, n>> {

@@ -3,9 +3,11 @@
 import ./butterflies { butterfly }
 import ./circle { Circle }
 import ./complex { Complex }
+import ./divisors { has_small_factors }
 import ./factors { product_of }
 import ./lanes { Lanes }
-import ./radices { radices_for }
+import ./products { product }
+import ./radices { is_radix, radices_for }
 import ./scalar { Scalar }
 
 // This many rows of 128 bytes leave room in a core's first cache for what they're read from.
@@ -20,6 +22,7 @@ pub type Kernel<T: Scalar> {
   early_passes: Size,             // These are finished on one run of rows while it's in the cache.
   run_length: Size,
 }
+  claim @length == product(@passes.map(pass => pass.radix))
 
 // Joins each `radix` neighboring transforms of length `step` into one.
 pub type Pass<T: Scalar> {
@@ -34,17 +37,22 @@ pub type Pass<T: Scalar> {
 type Radix = Int where 2 <= it <= 61
 type Step = Int where 1 <= it <= 1 << 32
 
-// The length has no prime factor over 61.
 pub fn Kernel.for_length(length: Size, circle: Circle<T>) -> Kernel<T> {
+  proved require has_small_factors(length)
+  claim result.length == length
+
   Kernel.new(radices_for(length), circle)
 }
 
-// The length is the product of the radices, each of which is at most 16 or else odd.
 pub fn Kernel.new(radices: [Int], circle: Circle<T>) -> Kernel<T> {
-  require radices.all(radix => radix <= 16 or radix % 2 == 1)
+  require radices.all(radix => is_radix(radix))
+  claim result.length == product(radices)
+  claim result.passes.map(pass => pass.radix) == radices
 
   var passes = List<Pass<T>>(), places: List<u32> = [0], early_passes = 0, run_length = 1
-  for radix in radices {
+  for at, radix in radices {
+    invariant passes.map(pass => pass.radix) == radices[..at]
+
     step = places.size
     passes.push(Pass.new(radix, step, circle))
     places = List.filled_by(radix * step, j => u32(j % radix * step + places[j / radix]))

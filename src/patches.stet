@@ -35,6 +35,8 @@ pub fn Patches.for_lengths(signal: [Int], kernel: [Int], circle: Circle<T>) -> P
 }
 
 fn Patches.new(patching: Patching, circle: Circle<T>) -> Patches<T> {
+  proved require patching.is_usable(lane_count<T>())
+
   Patches {
     grid: Grid.new(
       patching.patch,

@@ -1,4 +1,5 @@
 // Chooses the patches that a linear convolution is cut into.
+import ./divisors { has_small_factors, multiple_keeps_small_factors, radices_have_small_factors }
 import ./factors { fast_length }
 import ./folding { Sides, tile_cycles }
 import ./sheet { typical_cores }
@@ -25,6 +26,9 @@ pub data Patching {
 
 // Returns none unless the output is a line or an image that can fill n lanes.
 pub fn Patching.choose(signal: [Int], kernel: [Int], n: Size) -> Patching? {
+  require n is 8 | 16
+  claim if result is some(chosen) { chosen.is_usable(n) }
+
   axes = List.filled_by(signal.size, axis => axis).filter(axis => signal[axis] + kernel[axis] > 2)
   if not (1 <= axes.size <= 2) { return none }
   (a, b) = (sides_of(signal, axes), sides_of(kernel, axes))
@@ -61,7 +65,22 @@ pub fn Patching.overlap(self, n: Size) -> Sides {
   Sides { rows: @kernel.rows - 1, columns: (@kernel.columns - 1).round_up(n) }
 }
 
+// Radices can do a patch's sides, its rows fill the lanes, and some of its result isn't spoiled.
+pub spec fn Patching.is_usable(self, n: Size) -> Bool {
+  is_side(@patch.rows, n)
+    and is_side(@patch.columns, n)
+    and @overlap(n).rows < @patch.rows
+    and @overlap(n).columns < @patch.columns
+}
+
+spec fn is_side(length: Int, n: Size) -> Bool {
+  n > 0 and length % n == 0 and has_small_factors(length)
+}
+
 fn Patching.with_best_patch(self, n: Size) -> Patching? {
+  require n is 8 | 16
+  claim if result is some(chosen) { chosen.is_usable(n) }
+
   output = @output()
   longest = 4 * (output.columns + @kernel.columns).isqrt()
   heights = side_choices(if @is_line { longest } else { output.rows + @kernel.rows }, n)
@@ -85,9 +104,16 @@ fn Patching.with_best_patch(self, n: Size) -> Patching? {
 // The fast lengths that are multiples of n, up to the first that reaches `longest`, with their
 // costs.
 fn side_choices(longest: Size, n: Size) -> List<(Size, F64)> {
+  require n is 8 | 16
+  claim every choice in result { is_side(choice.0, n) }
+
+  proof radices_have_small_factors([n])
   var choices = [(n, tile_cycles(n))].list(), tiles = 1
   while tiles * n < longest {
+    decreases longest - tiles
+
     tiles = fast_length(tiles + 1)
+    proof multiple_keeps_small_factors(tiles, n)
     choices.push((tiles * n, tile_cycles(tiles * n)))
   }
 

@@ -5,17 +5,30 @@ import ./circle { Circle }
 import ./complex { Complex }
 import ./complex_grid
 import ./direction { Direction }
-import ./factors { factor }
+import ./factors { Factors, factor }
 import ./grid { Grid }
 import ./scalar { Scalar }
-import ./products { product }
+import ./products { product, product_of_join }
 import ./shape { BadShape, Shape, WrongSize, is_shape }
 import ./sweep { Axis, Sweep, sweeps_for }
 
 // All that can be worked out ahead for one shape. Using a plan never changes it.
-pub type Plan<T: Scalar> { internal shape: Shape, steps: List<Step<T>> }
+pub type Plan<T: Scalar> { internal readonly shape: Shape, steps: List<Step<T>> }
+  // No factor of a length is left out, or transformed twice.
+  claim covered(@steps) == @shape.size
 
 type Step<T: Scalar> = grid(Grid<T>) | sweep(Sweep<T>) | bluestein(Bluestein<T>)
+
+// How many items each of its transforms has.
+spec fn Step.length(self) -> Int {
+  match self {
+    :grid(grid) => grid.rows() * grid.columns()
+    :sweep(sweep) => sweep.kernel.length
+    :bluestein(bluestein) => bluestein.length
+  }
+}
+
+spec fn covered<T: Scalar>(steps: [Step<T>]) -> Int { product(steps.map(step => step.length())) }
 
 // Takes the length of each axis, such as `[samples]` or `[rows, columns]`.
 pub fn Plan.new(lengths: [Int]) -> Plan<T> fails BadShape {
@@ -31,26 +44,41 @@ internal fn Plan.for_shape(take shape: Shape) -> Plan<T> {
   Plan { steps: steps_for(shape, Circle<T>.new()), shape }
 }
 
-// A grid does a line or an image with no large factors. Otherwise each axis has its small factors
-// swept out, and Bluestein's algorithm does what's left of it.
+// A grid does a line or an image with no large factors. Other shapes are done an axis at a time.
 fn steps_for<T: Scalar>(shape: Shape, circle: Circle<T>) -> List<Step<T>> {
+  claim covered(result) == shape.size
+
   if Grid.for_lengths(shape.lengths, :complex, circle) is some(grid) { return [:grid(grid)] }
 
   var steps = List<Step<T>>(), width: Size = shape.size
-  for length in shape.lengths {
-    width /= length
-    factors = factor(length)
-    for sweep in take sweeps_for(
-      Axis { length, width, size: shape.size },
-      factors.radices,
-      circle,
-    ) {
-      steps.push(:sweep(sweep))
-    }
+  for axis, length in shape.lengths {
+    invariant covered(steps) == product(shape.lengths[..axis])
 
-    if factors.rest > 1 {
-      steps.push(:bluestein(Bluestein.new(factors.rest, width * (length / factors.rest), circle)))
-    }
+    width /= length
+    added = axis_steps(Axis { length, width, size: shape.size }, circle)
+    proof product_of_join(steps.map(step => step.length()), added.map(step => step.length()))
+    steps.append(added)
+  }
+
+  steps
+}
+
+// The small factors are swept out, and Bluestein's algorithm does what's left.
+fn axis_steps<T: Scalar>(axis: Axis, circle: Circle<T>) -> List<Step<T>> {
+  claim covered(result) == axis.length
+
+  Factors { radices, rest } = factor(axis.length)
+  sweeps = sweeps_for(axis, radices, circle)
+  var steps = List<Step<T>>()
+  spec lengths = sweeps.map(sweep => sweep.kernel.length)
+  for at, sweep in take sweeps {
+    invariant steps.map(step => step.length()) == lengths[..at]
+
+    steps.push(:sweep(sweep))
+  }
+
+  if rest > 1 {
+    steps.push(:bluestein(Bluestein.new(rest, axis.width * (axis.length / rest), circle)))
   }
 
   steps

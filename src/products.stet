@@ -46,3 +46,27 @@ pub proof fn product_with_item(xs: [Int], at: Int, item: Int) {
 
   product_without(xs.with_item_at(at, item), at)
 }
+
+pub proof fn product_skips_ones(lengths: [Int]) {
+  require every length in lengths { length >= 1 }
+  claim product(lengths.filter(length => length > 1)) == product(lengths)
+
+  if lengths.size > 0 { product_skips_ones(lengths[..lengths.size - 1]) }
+}
+
+pub fn multiply_item(edit radices: List<Int>, at: Size, factor: Int) {
+  require at < radices.size
+  claim radices == (old radices).with_item_at(at, (old radices)[at] * factor)
+  claim product(radices) == product(old radices) * factor
+
+  proof product_without(radices, at)
+  proof product_with_item(radices, at, radices[at] * factor)
+  radices[at] *= factor
+}
+
+pub proof fn product_skips_empty_groups(groups: [List<Int>]) {
+  claim product(groups.filter(group => not group.is_empty()).map(group => product(group)))
+    == product(groups.map(group => product(group)))
+
+  if groups.size > 0 { product_skips_empty_groups(groups[..groups.size - 1]) }
+}

@@ -1,7 +1,7 @@
 // Chooses the radices of a kernel's passes.
 import ./divisors { has_small_factors, max_radix }
 import ./factors { factor, is_smooth }
-import ./products { product, product_in_any_order, product_with_item, product_without }
+import ./products { multiply_item, product, product_in_any_order, product_without }
 import ./shape { Length }
 
 // Whether the kernel has a butterfly of this size.
@@ -59,16 +59,6 @@ fn merge_three_and_five(edit radices: List<Int>) {
   multiply_item(edit radices, five, 3)
   proof product_without(radices, three)
   radices.remove(three)
-}
-
-fn multiply_item(edit radices: List<Int>, at: Size, factor: Int) {
-  require at < radices.size
-  claim radices == (old radices).with_item_at(at, (old radices)[at] * factor)
-  claim product(radices) == product(old radices) * factor
-
-  proof product_without(radices, at)
-  proof product_with_item(radices, at, radices[at] * factor)
-  radices[at] *= factor
 }
 
 // Spreads the 2s evenly over as few radices of up to 16 as there can be.

@@ -3,9 +3,11 @@
 // kernel transform them, and copies them out. So a million points only go through memory twice.
 import ./circle { Circle }
 import ./complex { Complex }
+import ./divisors { max_radix, radices_have_small_factors }
 import ./factors { balanced_groups, product_of }
 import ./kernel { Kernel }
 import ./lanes { Lanes }
+import ./products { product }
 import ./scalar { Scalar }
 
 // Lines that aren't side by side are copied one item at a time, so more lanes wouldn't help.
@@ -31,8 +33,15 @@ pub type Sweep<T: Scalar> {
 // Returns sweeps that take these radices out of the axis. If they're all of its factors, that
 // transforms it.
 pub fn sweeps_for<T: Scalar>(axis: Axis, radices: [Int], circle: Circle<T>) -> List<Sweep<T>> {
+  proved require every radix in radices { 2 <= radix <= max_radix }
+  claim product(result.map(sweep => sweep.kernel.length)) == product(radices)
+
   var sweeps = List<Sweep<T>>(), span = axis.length, width = axis.width
-  for group in balanced_groups(radices, sweep_count(radices, axis.size)) {
+  groups = balanced_groups(radices, sweep_count(radices, axis.size))
+  for at, group in groups {
+    invariant sweeps.map(sweep => sweep.kernel.length) == groups[..at].map(done => product(done))
+
+    proof radices_have_small_factors(group)
     kernel = Kernel.for_length(product_of(group), circle)
     rest = span / kernel.length
     twiddles = List.filled_by(

@@ -3,10 +3,9 @@
 import ./butterflies { butterfly }
 import ./circle { Circle }
 import ./complex { Complex }
-import ./divisors { has_small_factors }
-import ./factors { product_of }
+import ./divisors { divides_multiple, has_small_factors }
 import ./lanes { Lanes }
-import ./products { product }
+import ./products { product, product_only_grows }
 import ./radices { is_radix, radices_for }
 import ./scalar { Scalar }
 
@@ -22,7 +21,17 @@ pub type Kernel<T: Scalar> {
   early_passes: Size,             // These are finished on one run of rows while it's in the cache.
   run_length: Size,
 }
-  claim @length == product(@passes.map(pass => pass.radix))
+  claim @length == product(@passes.map(pass => pass.radix)) and 1 <= @length <= max_length
+  // Reordering keeps each row once, and `order` undoes it.
+  claim @places.size == @length.round_up(16) and @order.size == @length
+  claim every j in 0..@length { @places[j] < @length and @order[@places[j]] == j }
+  claim every at in 0..@length { @order[at] < @length and @places[@order[at]] == at }
+  claim every spare in @length..@places.size { @places[spare] == spare }
+  // Each pass has whole groups of rows to work on.
+  claim @early_passes <= @passes.size and @run_length >= 1 and @length % @run_length == 0
+  claim every k, pass in @passes {
+    pass.fits(if k < @early_passes { @run_length } else { @length })
+  }
 
 // Joins each `radix` neighboring transforms of length `step` into one.
 pub type Pass<T: Scalar> {
@@ -33,12 +42,22 @@ pub type Pass<T: Scalar> {
   // For each position in a step, a factor for each input but the first.
   twiddles: List<Complex<T>>,
 }
+  claim is_radix(@radix)
+  claim @roots.size == if is_unrolled(@radix) { @radix } else { (@radix / 2) * (@radix / 2) }
+  claim @twiddles.size == if @step == 1 { 0 } else { @step * (@radix - 1) }
+
+spec fn Pass.fits(self, rows: Int) -> Bool { rows % (@radix * @step) == 0 }
+
+// Places are kept in 32 bits.
+pub const max_length = 1 << 32
 
 type Radix = Int where 2 <= it <= 61
-type Step = Int where 1 <= it <= 1 << 32
+type Step = Int where 1 <= it <= max_length
 
 pub fn Kernel.for_length(length: Size, circle: Circle<T>) -> Kernel<T> {
+  require length <= max_length
   proved require has_small_factors(length)
+  claim never panics
   claim result.length == length
 
   Kernel.new(radices_for(length), circle)
@@ -46,27 +65,69 @@ pub fn Kernel.for_length(length: Size, circle: Circle<T>) -> Kernel<T> {
 
 pub fn Kernel.new(radices: [Int], circle: Circle<T>) -> Kernel<T> {
   require radices.all(radix => is_radix(radix))
+  proved require product(radices) <= max_length
+  claim never panics
   claim result.length == product(radices)
   claim result.passes.map(pass => pass.radix) == radices
 
-  var passes = List<Pass<T>>(), places: List<u32> = [0], early_passes = 0, run_length = 1
+  var passes = List<Pass<T>>(), reversal = Reversal { places: [0], order: [0] }
+  var early_passes = 0, run_length = 1
   for at, radix in radices {
     invariant passes.map(pass => pass.radix) == radices[..at]
+    invariant reversal.places.size == product(radices[..at])
+    invariant 0 <= early_passes <= at and run_length >= 1 and reversal.places.size % run_length == 0
+    invariant every pass in passes { pass.fits(reversal.places.size) }
+    invariant every k in 0..early_passes { passes[k].fits(run_length) }
 
-    step = places.size
+    step = reversal.places.size
+    proof product_only_grows(radices, at + 1)
+    proof divides_multiple(step, radix, run_length)
+    prove every pass in passes { pass.fits(step * radix) } by {
+      divides_multiple(step, radix, pass.radix * pass.step)
+    }
+
     passes.push(Pass.new(radix, step, circle))
-    places = List.filled_by(radix * step, j => u32(j % radix * step + places[j / radix]))
-    if places.size <= cached_rows { (early_passes, run_length) = (passes.size, places.size) }
+    reversal = reversal.with_digit(radix)
+    if step * radix <= cached_rows { (early_passes, run_length) = (passes.size, step * radix) }
   }
 
-  length = product_of(radices)
-  var order = copy places
-  for j, at in places { order[at] = u32(j) }
+  Reversal { places: reversed, order } = take reversal
+  length = order.size
+  var places = reversed
   for spare in length..length.round_up(16) { places.push(u32(spare)) }
   Kernel { length, passes, places, order, early_passes, run_length }
 }
 
+// Digit-reversed order, and its inverse.
+type Reversal { places: List<u32>, order: List<u32> }
+  claim @places.size == @order.size and @order.size >= 1
+  claim every j, at in @places { at < @order.size and @order[at] == j }
+  claim every at, j in @order { j < @places.size and @places[j] == at }
+
+// Each row's number gets a new last digit, which is the first digit of its place.
+fn Reversal.with_digit(self, radix: Radix) -> Reversal {
+  require @places.size * radix <= max_length
+  claim never panics
+  claim result.places.size == @places.size * radix
+
+  step = @places.size
+  places = List.filled_by(radix * step, j => u32(j % radix * step + @places[j / radix]))
+  order = List.filled_by(radix * step, at => u32(@order[at % step] * radix + at / step))
+  prove every j in 0..radix * step { places[j] < radix * step and order[places[j]] == j } by {
+    index_splits(j % radix, @places[j / radix], step)
+  }
+
+  prove every at in 0..radix * step { order[at] < radix * step and places[order[at]] == at } by {
+    index_splits(@order[at % step], at / step, radix)
+  }
+
+  Reversal { places, order }
+}
+
 fn Pass.new(radix: Radix, step: Step, circle: Circle<T>) -> Pass<T> {
+  proved require is_radix(radix)
+  claim result.radix == radix and result.step == step
+
   (half, roots) = (radix / 2, List.filled_by(radix, k => circle.root(k, radix)))
   Pass {
     radix,

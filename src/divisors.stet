@@ -70,3 +70,13 @@ pub proof fn radices_have_small_factors(radices: [Int]) {
   radices_have_small_factors(radices[..radices.size - 1])
   multiple_keeps_small_factors(product(radices[..radices.size - 1]), last)
 }
+
+pub proof fn group_fits(start: Int, size: Int, total: Int) {
+  claim if size >= 1 and 0 <= start < total and start % size == 0 and total % size == 0 {
+    start + size <= total
+  }
+
+  if size >= 1 and 0 <= start < total {
+    mul_monotonic(min(start / size + 1, total / size), total / size, size)
+  }
+}

@@ -3,7 +3,7 @@
 import ./butterflies { butterfly }
 import ./circle { Circle }
 import ./complex { Complex }
-import ./divisors { divides_multiple, has_small_factors }
+import ./divisors { divides_multiple, group_fits, has_small_factors }
 import ./lanes { Lanes }
 import ./products { product, product_only_grows }
 import ./radices { is_radix, radices_for }
@@ -156,6 +156,9 @@ fn is_unrolled(radix: Int) -> Bool { radix <= 16 and radix is not 9 | 11 }
 
 // Transforms a tile whose rows are in their `places`, and leaves the outputs in order.
 pub fn Kernel.run<T, n>(self, edit tile: [Lanes<T, n>]) {
+  require tile.size >= @length
+  claim never panics
+
   @run_with(edit tile, (_, edit _run) => {})
 }
 
@@ -167,6 +170,7 @@ pub inline fn Kernel.run_with<T, n>(
   fill: fn(Size, edit [Lanes<T, n>]),
 ) {
   for start in 0..@length by @run_length {
+    proof group_fits(start, @run_length, @length)
     edit run = tile[start..start + @run_length]
     fill(start, edit run)
     for pass in @passes[..@early_passes] { pass.run(edit run, :twiddles_first) }
@@ -178,6 +182,9 @@ pub inline fn Kernel.run_with<T, n>(
 // Transforms a tile whose rows are in order, and leaves the outputs in their `places`. A
 // transform's matrix is symmetric, so it can be made of the same steps in reverse.
 pub fn Kernel.run_reversed<T, n>(self, edit tile: [Lanes<T, n>]) {
+  require tile.size >= @length
+  claim never panics
+
   @run_reversed_with(edit tile, (_, _) => {})
 }
 
@@ -189,6 +196,7 @@ pub inline fn Kernel.run_reversed_with<T, n>(
 ) {
   @run_late_reversed(edit tile)
   for start in 0..@length by @run_length {
+    proof group_fits(start, @run_length, @length)
     edit run = tile[start..start + @run_length]
     @run_early_reversed(edit run)
     drain(start, run)
@@ -210,16 +218,25 @@ pub inline fn Kernel.run_twice<T, n>(
 }
 
 fn Kernel.run_late_reversed<T, n>(self, edit tile: [Lanes<T, n>]) {
+  require tile.size >= @length
+  claim never panics
+
   for pass in reverse @passes[@early_passes..] { pass.run(edit tile[..@length], :twiddles_last) }
 }
 
 fn Kernel.run_early_reversed<T, n>(self, edit run: [Lanes<T, n>]) {
+  require run.size == @run_length
+  claim never panics
+
   for pass in reverse @passes[..@early_passes] { pass.run(edit run, :twiddles_last) }
 }
 
 type Order = twiddles_first | twiddles_last
 
 fn Pass.run<T, n>(self, edit tile: [Lanes<T, n>], order: Order) {
+  proved require @fits(tile.size)
+  claim never panics
+
   match @radix {
     2 => @run_unrolled<n, 2>(edit tile, order)
     3 => @run_unrolled<n, 3>(edit tile, order)
@@ -239,6 +256,9 @@ fn Pass.run<T, n>(self, edit tile: [Lanes<T, n>], order: Order) {
 }
 
 simd fn Pass.run_unrolled<T, n, r>(self, edit tile: [Lanes<T, n>], order: Order) {
+  proved require @fits(tile.size) and @radix == r and is_unrolled(r)
+  claim never panics
+
   var roots = [Complex<T>.zero(); r], rows = [Lanes<T, n>.zero(); r]
   for k in 0..r { roots[k] = @roots[k] }
   if @step == 1 {
@@ -254,6 +274,7 @@ simd fn Pass.run_unrolled<T, n, r>(self, edit tile: [Lanes<T, n>], order: Order)
 
   step = @step
   for start in 0..tile.size by r * step {
+    proof group_fits(start, r * step, tile.size)
     edit group = tile[start..start + r * step]
     if order is :twiddles_first {
       for position in 0..step {
@@ -277,9 +298,13 @@ simd fn Pass.run_unrolled<T, n, r>(self, edit tile: [Lanes<T, n>], order: Order)
 
 // The same sum as in `odd_butterfly`, for a radix that's only known at run time.
 simd fn Pass.run_odd<T, n>(self, edit tile: [Lanes<T, n>], order: Order) {
+  proved require @fits(tile.size) and not is_unrolled(@radix)
+  claim never panics
+
   (r, step) = (@radix, @step)
   var pairs = List.filled(r, Lanes<T, n>.zero())
   for start in 0..tile.size by r * step {
+    proof group_fits(start, r * step, tile.size)
     edit group = tile[start..start + r * step]
     for position in 0..step {
       if position > 0 and order is :twiddles_first { @twiddle(edit group, position) }

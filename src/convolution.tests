@@ -140,6 +140,17 @@ test "the bound is the one in ERRORS.md" {
   )
 }
 
+test "so is the bound for patches" {
+  plan = RealConvolution<F64>.linear([14, 14], [3, 3])
+  expect plan.method is :patches(patches)
+    and patches.grid.rows() == 8
+    and patches.grid.columns() == 24
+
+  // The radices are 8, and then 8 and 3.
+  patch = 25.0 + 25.0 + 31.0526 + 4.0
+  expect (plan.error_bound() / F64.unit_roundoff()).is_near(3.0 * 2.0 * patch + 4.0, 1e-3)
+}
+
 test "data that doesn't fit is refused, even if the padding has room for it" {
   plan = Convolution<F64>.linear([9], [5])
   real_plan = RealConvolution<F64>.linear([9], [5])

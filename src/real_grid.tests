@@ -1,6 +1,7 @@
 import /tests/direct { as_complex, errors, noise, real_noise }
 import /tests/floats { Exact, Measured, Precise, exact }
 import /tests/plain { plain_inverse, plain_transform }
+import ./bounds { Roundings, real_grid_error }
 import ./folding { Sides }
 import ./grid { Form }
 
@@ -58,3 +59,16 @@ test "the frequencies that are their own mirror images are exactly real" {
 }
 
 expect RealGrid.for_shape(Shape([64, 1]), Circle<F64>.new()) is none
+
+test "the bound is that of whichever direction has the larger one" {
+  circle = Circle<F64>.new()
+  (cheap, costly) = (Sides { rows: 16, columns: 16 }, Sides { rows: 64, columns: 4 })
+  (forward, inverse) = each((cheap, costly), (costly, cheap))
+  grid = RealGrid.new(
+    Grid.new(forward, :line, :from_real, false, circle),
+    Grid.new(inverse, :line, :to_real, false, circle),
+  )
+
+  // The radices are 8, 8 and 4, and the scaling costs 4.
+  expect real_grid_error(grid) == Roundings(25.0 + 25.0 + 13.0 + 4.0)
+}

@@ -3,6 +3,7 @@ import /tests/direct {
 }
 import /tests/floats { Coarse, Exact, Measured, Precise, exact }
 import /tests/signals { Signal, SmallShape }
+import ./factors { is_smooth }
 
 test "only the columns up to n/2 are kept" {
   plan = RealPlan<F64>.new([4])
@@ -81,6 +82,19 @@ test "a user's floats keep the stated bound" (shape: SmallShape, kind: Signal, s
 }
 
 expect RealPlan<F64>.new([8]).roundings() == Roundings(2.0 * (17.0 + 22.0))
+
+test "a grid's bound has the same 22 added, and is doubled too" {
+  plan = RealPlan<F64>.new([16, 8])
+  expect plan.method is :grid(_) and plan.roundings() == Roundings(2.0 * (26.0 + 25.0 + 4.0 + 22.0))
+}
+
+test "the bound grows as log n, by the factors in README.md" {
+  for size in List.filled_by(300, k => k + 1) + [2018, 2205, 4096, 4410, 61 * 61, 32_749] {
+    per_bit = if not is_smooth(size) { 330.0 } else if size.count_ones() == 1 { 12.0 } else { 55.0 }
+    expect RealPlan<F32>.new([size]).roundings().per_item
+      <= 2.0 * (per_bit * F64(size).log2() + 4.0 + 22.0)
+  }
+}
 
 test "data that doesn't fit is refused" {
   plan = RealPlan<F64>.new([2, 6])

@@ -146,6 +146,13 @@ fn check_circular_convolution(size: Size) {
   }
 }
 
+// README.md rounds these to two digits.
+fn check_stated_bound(size: Size, per_item: F64, overall: F64) {
+  bound = Plan<F64>.new([size]).error_bound()
+  check("README.md's per_item for {size}", (bound.per_item / per_item - 1.0).abs(), 0.03)
+  check("README.md's overall for {size}", (bound.overall / overall - 1.0).abs(), 0.03)
+}
+
 fn best_seconds(size: Size) -> F64 {
   plan = Plan<F64>.new([size])
   var items = noise(size, 4).map(x => Complex.from_real(x)), best = F64.infinity()
@@ -177,6 +184,11 @@ fn main() {
   check_linear_convolution([1, 1_000_000], [1, 96_000])
   check_linear_convolution([1040, 1392], [31, 31])
   check_linear_convolution([700, 650], [300, 401])
+  check_stated_bound(1009, 1.8e-13, 7.3e-13)
+  check_stated_bound(1024, 8.9e-15, 8.9e-15)
+  check_stated_bound(44_100, 2.5e-14, 2.5e-14)
+  check_stated_bound(1_000_003, 3.8e-13, 5.1e-11)
+  check_stated_bound(1 << 20, 1.7e-14, 1.7e-14)
 
   // It's usually about 5. A direct sum would take thousands of times as long.
   check(

@@ -1,5 +1,5 @@
 # Where the error bounds come from
-This is the argument behind src/bounds.stet. It was made by hand, and no machine has checked it.
+This is the argument behind src/bounds.stet. It was made by hand, and checked by a second reader, but it isn't proved. src/bounds.tests pins each of its terms. That file and tests/worst_case.tests also compare it, on small shapes, with the worst that any float type could do.
 
 u is the float type's unit roundoff, ‖x‖ is the square root of the sum of x's squared magnitudes, and ‖x‖₁ is the sum of its magnitudes. We assume what `Scalar` asks of the type, and that nothing overflows or underflows. Errors are counted to first order, in units of u, until "Errors of errors".
 
@@ -19,7 +19,7 @@ A pass is a multiple of a unitary map. So it keeps the errors that came before i
 | 6, 10, 12, 14 or 15 | The sum for its two factors | They're coprime, so Good and Thomas's algorithm has no twiddle factors between them |
 | 8 or 16 | 14 or 15 | A radix of 4, a twiddle factor, and a radix of 2 or 4 |
 
-A kernel's first pass has no twiddle factors, which leaves 11 to spare. In a sweep, that pays for the factors that follow the kernel. A line on a grid goes through two kernels, and their 22 pays for the factor between them, which is applied as two roots.
+A kernel's first pass has no twiddle factors, which leaves 11 to spare. In a sweep, that pays for the factors that follow the kernel. A line on a grid goes through two kernels, and their 22 pays for the factor between them, which is applied as two roots. If one side is 1, there's only one kernel's 11, but then both roots are at an angle of 0. Each is off by 2.9 at most, and its product by 2.
 
 Call the total ε. Then the errors' norm is at most εu times the result's. Each input reaches each output by one path, so it's also true that no output is off by more than εu‖x‖₁. The inverse's scaling adds 4, which is counted in every plan.
 
@@ -44,7 +44,7 @@ A grid transforms two real lines as one complex one, in place of that. Separatin
 The total is then doubled. The compact spectrum's norm can be √2 times smaller than the full one's, and on the way back, an error in it counts again for its mirror image.
 
 ## Convolution
-The padded shape never needs Bluestein's algorithm. Let it have N items, and let ε be its plan's total, real or complex. For inputs a and b, the product C of their spectra has ‖C‖₁ ≤ N‖a‖‖b‖, and by Cauchy-Schwarz the magnitudes of its errors add up to (2ε + 3)u times that. The inverse divides both by N, and adds εu‖C‖₁/N to each item. So no item is off by more than (3ε + 3)u ‖a‖‖b‖.
+The padded shape never needs Bluestein's algorithm. Let it have N items, and let ε be its plan's total, real or complex. For inputs a and b, the product C of their spectra has ‖C‖₁ ≤ N‖a‖‖b‖, and by Cauchy-Schwarz the magnitudes of its errors add up to (2ε + 3)u times that. The inverse divides both by N, and adds εu‖C‖₁/N to each item. So no item is off by more than (3ε + 3)u ‖a‖‖b‖. A real inverse joins items in pairs before it transforms them, which can double ‖C‖₁/N, but its ε has been doubled already.
 
 A real linear convolution may be cut into patches. Each item is then one item of a complex convolution, between the whole kernel and a pair of patches. Two patches overlap, so the pair's norm can be √2‖a‖. We allow for that by doubling ε, which is the total for one patch.
 

@@ -1,6 +1,9 @@
 import /tests/floats { Coarse }
+import /tests/traced { Traced, traced, worst_error }
 import ./circle { Circle }
+import ./complex { Complex }
 import ./folding { Sides, Use }
+import ./lanes { Lanes }
 
 test "a bound leaves room for the errors of errors" {
   roundings = Roundings { per_item: 1024.0, overall: 262_144.0 }
@@ -69,4 +72,51 @@ test "a filter that's half kept costs √2 times as much" {
   Roundings { per_item, overall } = bluestein_error(bluestein)
   expect agrees(per_item, 1571.0 + 784.0)     // 3.5 × 2 × 112
   expect agrees(overall, 1571.0 + 57_327.37)  // 2 × √32,749 × √2 × 112
+}
+
+// The rest try each step of the argument against the worst that any float type could do.
+test "a root can be off by nearly all that's allowed for it" {
+  (n, circle) = (each(8, 360, 1001), Circle<Traced>.new())
+  expect 7.0 < worst_error(List.filled_by(n, k => circle.root(k, n))) <= root_error
+}
+
+// Numbers of size 1, at angles from 0 to nearly a right angle.
+fn turned_units(seed: u64) -> Lanes<Traced, 8> {
+  units = traced(List.filled_by(8, k => Complex((0.2 * F64(k)).cos(), (0.2 * F64(k)).sin())), seed)
+  Lanes<Traced, 8>.filled_by(lane => units[lane])
+}
+
+fn worst_lane(row: Lanes<Traced, 8>) -> F64 { worst_error(List.filled_by(8, lane => row.at(lane))) }
+
+test "a product keeps to what's allowed for it" {
+  (row, factor) = (turned_units(0), turned_units(1).at(each(0..8)))
+  expect worst_lane(row.times(factor)) <= product_error
+  expect worst_error(List.filled_by(8, lane => row.at(lane).times(factor))) <= product_error
+}
+
+// The worst error of a sum of signals is at most the sum of theirs, so impulses are the hardest
+// signals for the bound of εu‖x‖₁ on each output.
+test "each butterfly keeps to its cost, whichever input has the signal" {
+  set_time_limit(120s)
+  radix = each(2..=17)
+  kernel = Kernel.new([radix], Circle<Traced>.new())
+  for input in 0..radix {
+    var tile = List.filled(radix, Lanes<Traced, 8>.zero())
+    tile[input] = turned_units(0)
+    kernel.run(edit tile)
+    expect tile.all(row => worst_lane(row) <= butterfly_error(radix) + 1e-9)
+  }
+}
+
+test "no item of a chirp's spectrum can be off by more than 2r (ε + 8), and its scaling" {
+  set_time_limit(120s)
+  bluestein = Bluestein.new(127, 1, Circle<Traced>.new())
+  (length, grid, gains) = (bluestein.length, bluestein.grid, bluestein.gains)
+  allowed = 2.0 * F64(length) * (grid_error(grid) + root_error)
+    + 2.0 * chirp_peak * F64(length).sqrt() * scaling_error
+  for s in 0..grid.row_tiling.tiles {
+    for at in 0..grid.columns() {
+      expect worst_lane(gains.row<8>(s, at, grid.columns())) * F64(grid.size()) <= allowed
+    }
+  }
 }

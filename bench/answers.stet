@@ -1,0 +1,64 @@
+// Prints a checksum of every bit of some answers, for each method that uses several threads.
+// test/cores.sh runs this, and it also shows whether a change has altered any answer.
+import fourier { Complex, Plan, RealConvolution, RealPlan, Scalar }
+import random
+
+trait Builtin: Scalar { all_bits(self) -> u64 uses nothing }
+
+F64 is Builtin {
+  fn all_bits(self) -> u64 { @bits() }
+}
+
+F32 is Builtin {
+  fn all_bits(self) -> u64 { @bits() }
+}
+
+fn noise<T: Scalar>(lengths: [Int], seed: Int) -> List<T> {
+  var rng = random.new(seed), size = 1
+  for length in lengths { size *= length }
+  List.filled_by(size, _ => T.from_int(rng.between(-1000, 1000)).over(T.from_int(997)))
+}
+
+fn checksum<T: Builtin>(values: [T]) -> u64 {
+  var sum = u64(0)
+  for x in values {
+    sum = (sum ^ (sum >> 29) ^ x.all_bits()) *% 0xbf58_476d_1ce4_e5b9
+  }
+
+  sum
+}
+
+fn complex_checksum<T: Builtin>(items: [Complex<T>]) -> (u64, u64) {
+  (checksum(items.map(z => z.re)), checksum(items.map(z => z.im)))
+}
+
+fn print_transforms<T: Builtin>(lengths: [Int]) {
+  (plan, real_plan, samples) =
+    (Plan<T>.new(lengths), RealPlan<T>.new(lengths), noise<T>(lengths, 1))
+  spectrum = plan.forward(samples.map(x => Complex.from_real(x)))
+  compact = real_plan.forward(samples)
+  Console.print("{lengths} {complex_checksum(spectrum)} {complex_checksum(plan.inverse(spectrum))}")
+  Console.print("{lengths} real {complex_checksum(compact)} {checksum(real_plan.inverse(compact))}")
+}
+
+fn print_convolution<T: Builtin>(signal: [Int], kernel: [Int]) {
+  output = RealConvolution<T>.linear(signal, kernel).apply(noise<T>(signal, 1), noise<T>(kernel, 2))
+  Console.print("{signal} with {kernel} {checksum(output)}")
+}
+
+fn print_all<T: Builtin>() {
+  print_transforms<T>([1 << 19])
+  print_transforms<T>([5 * 81 * 2401])
+  print_transforms<T>([131_071])
+  print_transforms<T>([2 * 100_003])
+  print_transforms<T>([630, 715])
+  print_convolution<T>([500_000], [101])
+  print_convolution<T>([500_000], [96_000])
+  print_convolution<T>([600, 700], [31, 31])
+  print_convolution<T>([500, 450], [300, 401])
+}
+
+fn main() {
+  print_all<F64>()
+  print_all<F32>()
+}

@@ -11,7 +11,7 @@ import ./products { product }
 import ./shape { BadShape, WrongSize }
 
 // Convolves complex data: output[k] = Σ signal[j] kernel[k - j].
-pub type Convolution<T: Scalar> { padding: Padding, plan: Plan<T> }
+pub type Convolution<T: Scalar> { padding: Padding, internal readonly plan: Plan<T> }
   claim @plan.size() == @padding.padded.size
 
 // The output has every overlap, so along each axis its length is the inputs' sum, less 1.
@@ -63,10 +63,10 @@ pub fn Convolution.error_bound(self) -> F64 {
 }
 
 // The same for real data, in about half the time and memory.
-pub type RealConvolution<T: Scalar> { padding: Padding, method: RealMethod<T> }
+pub type RealConvolution<T: Scalar> { padding: Padding, internal readonly method: RealMethod<T> }
   claim if @method is :padded(plan) { plan.size() == @padding.padded.size }
 
-type RealMethod<T: Scalar> = patches(Patches<T>) | padded(RealPlan<T>)
+internal type RealMethod<T: Scalar> = patches(Patches<T>) | padded(RealPlan<T>)
 
 pub fn RealConvolution.linear(signal_lengths: [Int], kernel_lengths: [Int]) -> RealConvolution<T>
     fails BadShape {

@@ -23,7 +23,7 @@ pub type Patches<T: Scalar> {
   pub readonly grid: Grid<T>,
   signal_width: Size,
   kernel_width: Size,
-  output_width: Size,
+  pub readonly output_width: Size,
   overlap: Sides,  // The top and the left of each patch's result, where it wrapped around.
   // Whether the caller's kernel is the larger input, and so is the one that's cut.
   is_swapped: Bool,
@@ -96,7 +96,7 @@ fn Patches.convolve_in<T, n>(self, signal: [T], kernel: [T], size: Size) -> List
 }
 
 // How far apart the patches are.
-inline fn Patches.step(self) -> Sides {
+pub inline fn Patches.step(self) -> Sides {
   Sides { rows: @grid.rows() - @overlap.rows, columns: @grid.columns() - @overlap.columns }
 }
 

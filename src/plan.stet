@@ -13,11 +13,11 @@ import ./shape { BadShape, Shape, WrongSize, is_shape }
 import ./sweep { Axis, Sweep, sweeps_for }
 
 // All that can be worked out ahead for one shape. Using a plan never changes it.
-pub type Plan<T: Scalar> { internal readonly shape: Shape, steps: List<Step<T>> }
+pub type Plan<T: Scalar> { internal readonly shape: Shape, internal readonly steps: List<Step<T>> }
   // No factor of a length is left out, or transformed twice.
   claim covered(@steps) == @shape.size
 
-type Step<T: Scalar> = grid(Grid<T>) | sweep(Sweep<T>) | bluestein(Bluestein<T>)
+internal type Step<T: Scalar> = grid(Grid<T>) | sweep(Sweep<T>) | bluestein(Bluestein<T>)
 
 // How many items each of its transforms has.
 spec fn Step.length(self) -> Int {

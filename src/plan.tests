@@ -1,7 +1,6 @@
-import /tests/direct { direct_inverse, direct_sum, errors, noise, size_of }
+import /tests/direct { direct_inverse, direct_sum, errors, noise }
 import /tests/floats { Coarse, Measured, Precise, exact }
-import /tests/signals { Signal, SmallShape, Tiny }
-import ./kernel { Kernel }
+import /tests/signals { Signal, SmallShape }
 
 test "the sign, the scaling and the layout" {
   ramp = [1.0, 2.0, 3.0, 4.0].map(x => Complex.from_real(x))
@@ -109,38 +108,4 @@ test "the bound grows as log n, by the factors in README.md" {
 test "the axes' bounds add up" {
   expect roundings([4]) == Roundings(17.0)
   expect roundings([4, 2, 16]) == Roundings(17.0 + 12.0 + 26.0)
-}
-
-// For each item, a butterfly takes time in proportion to the radices that it's made of.
-fn work_per_item(kernel: Kernel<F32>) -> Int {
-  kernel.passes.sum(pass => factor(pass.radix).radices.sum())
-}
-
-fn grid_work(grid: Grid<F32>) -> Int {
-  grid.size() * (work_per_item(grid.down) + work_per_item(grid.across))
-}
-
-fn work(plan: Plan<F32>) -> Int {
-  plan.steps.sum(step => match step {
-    :grid(grid) => grid_work(grid)
-    :sweep(sweep) => plan.size() * work_per_item(sweep.kernel)
-    :bluestein(bluestein) => 2 * (plan.size() / bluestein.length) * grid_work(bluestein.grid)
-  })
-}
-
-type TimedLength = Int where 1 <= it <= 20_000
-
-// A power of two takes 2 n log n, and radix 61 takes 10.3. Bluestein's algorithm takes the most:
-// two transforms of under 2.5n items, at 2 log(2.5n) + 0.2 each, where n is at least 67.
-test "no length plans more than 12.5 n log n of work" (a: TimedLength, b: Tiny) {
-  shapes: List<List<Int>> = [[a], [a, b], [b, a]]
-  for lengths in shapes {
-    size = F64(size_of(lengths))
-    expect F64(work(Plan<F32>.new(lengths))) <= 12.5 * size * size.log2()
-  }
-}
-
-test "nor do the most awkward lengths" {
-  size = each(61, 67, 97, 257, 61 * 61, 61 * 67, 67 * 67, 2 * 4099, 65_537)
-  expect F64(work(Plan<F32>.new([size]))) <= 12.5 * F64(size) * F64(size).log2()
 }

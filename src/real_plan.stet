@@ -9,12 +9,16 @@ import ./scalar { Scalar }
 import ./products { product }
 import ./shape { BadShape, Shape, WrongSize, is_shape }
 
-pub type RealPlan<T: Scalar> { shape: Shape, spectrum_shape: Shape, method: Method<T> }
+pub type RealPlan<T: Scalar> {
+  shape: Shape,
+  spectrum_shape: Shape,
+  internal readonly method: Method<T>,
+}
   claim if @method is :packing(packing) {
     packing.size() == @shape.size and packing.spectrum_size() == @spectrum_shape.size
   }
 
-type Method<T: Scalar> = grid(RealGrid<T>) | packing(Packing<T>)
+internal type Method<T: Scalar> = grid(RealGrid<T>) | packing(Packing<T>)
 
 // Takes the length of each axis of the signal, such as `[samples]` or `[rows, columns]`.
 pub fn RealPlan.new(lengths: [Int]) -> RealPlan<T> fails BadShape {

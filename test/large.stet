@@ -165,6 +165,19 @@ fn best_seconds(size: Size) -> F64 {
   best
 }
 
+// The signal and the kernel both have this size. Patches gain the least there.
+fn best_convolution_seconds(plan: RealConvolution<F64>, size: Size) -> F64 {
+  samples = noise(size, 4)
+  var best = F64.infinity()
+  for _ in 0..3 {
+    start = Clock.monotonic()
+    _ = plan.apply(samples, samples)
+    best = min(best, (Clock.monotonic() - start).float_seconds())
+  }
+
+  best
+}
+
 fn main() {
   check_transforms([3 << 19])
   check_transforms([5 * 81 * 2401])  // This is odd, and fills no row of lanes exactly.
@@ -190,10 +203,13 @@ fn main() {
   check_stated_bound(1_000_003, 3.8e-13, 5.1e-11)
   check_stated_bound(1 << 20, 1.7e-14, 1.7e-14)
 
-  // It's usually about 5. A direct sum would take thousands of times as long.
-  check(
-    "a prime's time over a power of two's",
-    best_seconds(262_139) / best_seconds(1 << 18),
-    100.0,
-  )
+  // These are usually under 10. A direct sum would take thousands of times as long.
+  (prime, usual) = (262_139, best_seconds(1 << 18))
+  check("a prime's time over a power of two's", best_seconds(prime) / usual, 100.0)
+  for plan in [
+    RealConvolution<F64>.linear([prime], [prime]),
+    RealConvolution<F64>.circular([prime]),
+  ] {
+    check("a convolution's time over that", best_convolution_seconds(plan, prime) / usual, 100.0)
+  }
 }

@@ -1,0 +1,137 @@
+// Counts the work that each kind of plan has chosen to do, which has to grow as n log n.
+import /tests/direct { size_of }
+import /tests/signals { Tiny }
+import ./convolution { Convolution, RealConvolution }
+import ./factors { factor }
+import ./grid { Grid }
+import ./kernel { Kernel }
+import ./patches { Patches }
+import ./plan { Plan }
+import ./real_plan { RealPlan }
+
+// For each item, a butterfly takes time in proportion to the radices that it's made of.
+fn work_per_item(kernel: Kernel<F32>) -> Int {
+  kernel.passes.sum(pass => factor(pass.radix).radices.sum())
+}
+
+fn grid_work(grid: Grid<F32>) -> Int {
+  grid.size() * (work_per_item(grid.down) + work_per_item(grid.across))
+}
+
+fn work(plan: Plan<F32>) -> Int {
+  plan.steps.sum(step => match step {
+    :grid(grid) => grid_work(grid)
+    :sweep(sweep) => plan.size() * work_per_item(sweep.kernel)
+    :bluestein(bluestein) => 2 * (plan.size() / bluestein.length) * grid_work(bluestein.grid)
+  })
+}
+
+type TimedLength = Int where 1 <= it <= 20_000
+type TimedSide = Int where 1 <= it <= 1100
+
+// A power of two takes 2 n log n, and radix 61 takes 10.3. Bluestein's algorithm takes the most:
+// two transforms of under 2.5n items, at 2 log(2.5n) + 0.2 each, where n is at least 67.
+test "no length plans more than 12.5 n log n of work" (a: TimedLength, b: Tiny) {
+  shapes: List<List<Int>> = [[a], [a, b], [b, a]]
+  for lengths in shapes {
+    size = F64(size_of(lengths))
+    expect F64(work(Plan<F32>.new(lengths))) <= 12.5 * size * size.log2()
+  }
+}
+
+test "nor do the most awkward lengths" {
+  size = each(61, 67, 97, 257, 61 * 61, 61 * 67, 67 * 67, 2 * 4099, 65_537)
+  expect F64(work(Plan<F32>.new([size]))) <= 12.5 * F64(size) * F64(size).log2()
+}
+
+fn n_log_n(lengths: [Int]) -> F64 { F64(size_of(lengths)) * F64(size_of(lengths)).log2() }
+
+// This is for the slower direction, and takes no credit for a grid's pairing of real lines.
+fn real_work(plan: RealPlan<F32>) -> Int {
+  match plan.method {
+    :grid(grid) => max(grid_work(grid.from_real), grid_work(grid.to_real))
+    :packing(packing) => work(packing.inner)
+  }
+}
+
+test "a real plan keeps to the same limit" (a: TimedLength, b: Tiny, c: TimedSide, d: TimedSide) {
+  shapes: List<List<Int>> = [[a], [a, b], [b, a], [c, d]]
+  for lengths in shapes {
+    expect F64(real_work(RealPlan<F32>.new(lengths))) <= 12.5 * n_log_n(lengths)
+  }
+}
+
+test "so does one of an awkward length" {
+  size = each(61, 67, 2 * 67, 61 * 61, 61 * 67, 4099, 2 * 4099, 65_537)
+  expect F64(real_work(RealPlan<F32>.new([size]))) <= 12.5 * n_log_n([size])
+}
+
+// The kernel is transformed once, and each pair of patches twice.
+fn patch_work(patches: Patches<F32>, size: Size) -> Int {
+  (step, width) = (patches.step(), patches.output_width)
+  pairs = size.ceil_div(2 * step.rows * width) * width.ceil_div(step.columns)
+  (1 + 2 * pairs) * grid_work(patches.grid)
+}
+
+fn real_convolution_work(plan: RealConvolution<F32>) -> Int {
+  match plan.method {
+    :patches(patches) => patch_work(patches, size_of(plan.output_lengths()))
+    :padded(padded) => 3 * real_work(padded)
+  }
+}
+
+// A patch has to fill the lanes, so a small output counts as 1,024 items.
+fn is_quick(plan: Convolution<F32>, real_plan: RealConvolution<F32>, limit: F64) -> Bool {
+  allowed = limit * n_log_n([max(size_of(plan.output_lengths()), 1024)])
+  F64(3 * work(plan.plan)) <= allowed and F64(real_convolution_work(real_plan)) <= allowed
+}
+
+// A search found up to 12 for lines. It found 61 for small, narrow images, whose patches are three
+// times as wide as they are, once the overlap is rounded up to whole rows of lanes.
+fn is_linear_quick(signal: [Int], kernel: [Int]) -> Bool {
+  limit = if signal.size == 1 { 20.0 } else { 75.0 }
+  is_quick(
+    Convolution<F32>.linear(signal, kernel),
+    RealConvolution<F32>.linear(signal, kernel),
+    limit,
+  )
+}
+
+// The most is for three transforms with one axis of radix 61, and the other padded 2.5 times.
+fn is_circular_quick(lengths: [Int]) -> Bool {
+  is_quick(
+    Convolution<F32>.circular(lengths),
+    RealConvolution<F32>.circular(lengths),
+    3.0 * 10.3 * 2.5,
+  )
+}
+
+test "no convolution of lines plans more than n log n of work, times a constant" (
+  a: TimedLength,
+  b: TimedLength,
+) {
+  expect is_linear_quick([a], [b]) and is_circular_quick([a])
+}
+
+test "nor does one of images" (a: TimedSide, b: TimedSide, c: TimedSide, d: TimedSide) {
+  expect is_linear_quick([a, b], [c, d]) and is_circular_quick([a, b])
+}
+
+test "nor do the most awkward convolutions" {
+  expect is_circular_quick([each(1, 61, 67, 97), each(61, 67, 97, 61 * 61)])
+  expect is_linear_quick([54, 3], [14, 15]) and is_linear_quick([55, 2], [7, 16])
+  for kernel in [1, 2, 18, 34, 65] {
+    expect is_linear_quick([16, 2], [kernel, 34]) and is_linear_quick([kernel, 1030], [130, 1])
+  }
+}
+
+fn work_for_each_output(signal: [Int], kernel: [Int]) -> Int {
+  plan = RealConvolution<F32>.linear(signal, kernel)
+  real_convolution_work(plan) / size_of(plan.output_lengths())
+}
+
+// Three real transforms of the whole would take over 90 for each item of the larger ones.
+test "a small kernel takes the same work for each item, however large the signal is" {
+  expect work_for_each_output([each(100_000, 1 << 32)], [each(2, 101)]) <= 30
+  expect work_for_each_output([each(1000, 1 << 20), 4000], [31, 31]) <= 45
+}

@@ -51,3 +51,16 @@ pub fn Signal.samples<T: Scalar>(self, size: Size, seed: u16) -> List<Complex<T>
 pub fn Signal.real_samples<T: Scalar>(self, size: Size, seed: u16) -> List<T> {
   @samples<T>(size, seed).map(z => z.re)
 }
+
+// These are large enough for the methods that use several threads, with 8 lanes or with 16.
+// src/threaded.tests checks that they still get them.
+pub data Threaded { line: Int, image: List<Int>, prime: Int, taps: Int }
+
+pub const threaded_in_8 = Threaded { line: 81_920, image: [270, 300], prime: 20_011, taps: 20_000 }
+
+pub const threaded_in_16 = Threaded {
+  line: 327_680,
+  image: [540, 600],
+  prime: 81_919,
+  taps: 30_000,
+}

@@ -3,6 +3,7 @@ import fourier {
   BadShape, Complex, Convolution, ErrorBound, Plan, RealConvolution, RealPlan, Scalar, WrongSize,
 }
 import tasks
+import ./signals { threaded_in_8 }
 
 // A float that owns memory, as one of arbitrary precision would.
 data Boxed { value: Box<F64> }
@@ -35,6 +36,40 @@ test "a float that owns memory gets the same answers as the one inside it" {
   spectrum = RealPlan<Boxed>.new(lengths).forward(signal.map(x => boxed(x)))
   expect spectrum.map(z => Complex(z.re.number(), z.im.number()))
     == RealPlan<F64>.new(lengths).forward(signal)
+}
+
+fn unboxed(items: [Complex<Boxed>]) -> List<Complex<F64>> {
+  items.map(z => Complex(z.re.number(), z.im.number()))
+}
+
+test "so it does on several threads, and with half of a filter kept" {
+  set_time_limit(120s)
+  lengths =
+    each([threaded_in_8.line].list(), copy threaded_in_8.image, [threaded_in_8.prime].list())
+  plan = Plan<F64>.new(lengths)
+  signal = wave(plan.size(), 1).map(x => Complex(x, x * x))
+  spectrum = Plan<Boxed>.new(lengths).forward(signal.map(z => Complex(boxed(z.re), boxed(z.im))))
+  expect unboxed(spectrum) == plan.forward(signal)
+}
+
+test "so it does in large real transforms" {
+  set_time_limit(120s)
+  lengths = each([threaded_in_8.line].list(), copy threaded_in_8.image)
+  (plan, boxed_plan) = (RealPlan<F64>.new(lengths), RealPlan<Boxed>.new(lengths))
+  signal = wave(plan.size(), 1)
+  spectrum = boxed_plan.forward(signal.map(x => boxed(x)))
+  expect unboxed(spectrum) == plan.forward(signal)
+  expect boxed_plan.inverse(spectrum).map(x => x.number()) == plan.inverse(unboxed(spectrum))
+}
+
+test "so it does in patches, shared or not" {
+  set_time_limit(120s)
+  (size, taps) = (threaded_in_8.taps, each(20, threaded_in_8.taps))
+  (signal, kernel) = (wave(size, 1), wave(taps, 2))
+  output = RealConvolution<Boxed>.linear([size], [taps])
+    .apply(signal.map(x => boxed(x)), kernel.map(x => boxed(x)))
+  expect output.map(x => x.number())
+    == RealConvolution<F64>.linear([size], [taps]).apply(signal, kernel)
 }
 
 test "several tasks can use one plan at once" {

@@ -94,7 +94,7 @@ fn main() {
 ## What's proved, and what's tested
 **Proved,** for calls that don't panic or run out of memory:
 - A transform or a convolution refuses its data exactly when that has the wrong number of items. Otherwise its result has the right number.
-- `Plan.new` and `RealPlan.new` refuse just the shapes that are listed above. Which shapes a convolution refuses is only tested.
+- `Plan.new` and `RealPlan.new` refuse just the shapes that are listed above. A convolution refuses those too, and it accepts all others that would be within the limit if padded by the most that it ever adds.
 - A length's small factors and what's left of it multiply back to that length, and so do the radices that they're merged into.
 - Rounding a length up to a fast one adds at most a quarter.
 

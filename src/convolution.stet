@@ -2,13 +2,13 @@
 import ./bounds { convolution_error, patch_error }
 import ./circle { Circle }
 import ./complex { Complex }
-import ./padding { Padding, is_full_size }
+import ./padding { Padding, are_convolvable, has_circular_room, has_linear_room, is_full_size }
 import ./patches { Patches }
 import ./plan { Plan }
 import ./real_plan { RealPlan }
 import ./scalar { Scalar }
 import ./products { product }
-import ./shape { BadShape, WrongSize }
+import ./shape { BadShape, WrongSize, is_shape }
 
 // Convolves complex data: output[k] = Σ signal[j] kernel[k - j].
 pub type Convolution<T: Scalar> { padding: Padding, internal readonly plan: Plan<T> }
@@ -17,6 +17,12 @@ pub type Convolution<T: Scalar> { padding: Padding, internal readonly plan: Plan
 // The output has every overlap, so along each axis its length is the inputs' sum, less 1.
 pub fn Convolution.linear(signal_lengths: [Int], kernel_lengths: [Int]) -> Convolution<T>
     fails BadShape {
+  claim if succeeds { are_convolvable(signal_lengths, kernel_lengths) }
+  claim if are_convolvable(signal_lengths, kernel_lengths)
+      and has_linear_room(signal_lengths, kernel_lengths) {
+    succeeds
+  }
+
   claim if succeeds {
     result.takes(product(signal_lengths), product(kernel_lengths))
   }
@@ -30,6 +36,8 @@ pub fn Convolution.linear(signal_lengths: [Int], kernel_lengths: [Int]) -> Convo
 
 // The inputs and the output all have one shape, and k - j wraps around.
 pub fn Convolution.circular(lengths: [Int]) -> Convolution<T> fails BadShape {
+  claim if succeeds { is_shape(lengths) }
+  claim if is_shape(lengths) and has_circular_room(lengths) { succeeds }
   claim if succeeds { result.takes(product(lengths), product(lengths)) }
   claim if succeeds { result.output_lengths() == lengths }
 
@@ -70,6 +78,12 @@ internal type RealMethod<T: Scalar> = patches(Patches<T>) | padded(RealPlan<T>)
 
 pub fn RealConvolution.linear(signal_lengths: [Int], kernel_lengths: [Int]) -> RealConvolution<T>
     fails BadShape {
+  claim if succeeds { are_convolvable(signal_lengths, kernel_lengths) }
+  claim if are_convolvable(signal_lengths, kernel_lengths)
+      and has_linear_room(signal_lengths, kernel_lengths) {
+    succeeds
+  }
+
   claim if succeeds {
     result.takes(product(signal_lengths), product(kernel_lengths))
   }
@@ -87,6 +101,8 @@ pub fn RealConvolution.linear(signal_lengths: [Int], kernel_lengths: [Int]) -> R
 }
 
 pub fn RealConvolution.circular(lengths: [Int]) -> RealConvolution<T> fails BadShape {
+  claim if succeeds { is_shape(lengths) }
+  claim if is_shape(lengths) and has_circular_room(lengths) { succeeds }
   claim if succeeds { result.takes(product(lengths), product(lengths)) }
   claim if succeeds { result.output_lengths() == lengths }
 

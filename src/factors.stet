@@ -111,7 +111,7 @@ pub fn balanced_groups(radices: [Int], count: Size) -> List<List<Int>> {
 // quickest to transform, and the most accurate.
 pub fn fast_length(length: Length) -> Length {
   claim never panics
-  claim length <= result and 4 * result < 5 * length + 4
+  claim length <= result and 4 * result <= 5 * length
   claim has_small_factors(result)
 
   var step = 1

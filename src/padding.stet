@@ -1,7 +1,9 @@
 // How a convolution's arrays are padded to a shape that's fast to transform, and how its result is
 // taken back out. A transform convolves circularly, so the padding has to keep the ends apart.
+import ./divisors { has_small_factors }
 import ./factors { fast_length, is_smooth }
-import ./shape { BadShape, Length, Shape, WrongSize }
+import ./products { is_within, product_of_larger }
+import ./shape { BadShape, Shape, WrongSize, is_shape }
 
 pub type Padding {
   pub readonly signal: Shape,
@@ -11,8 +13,48 @@ pub type Padding {
   // Along an axis where this is shorter than `used`, that wraps around.
   pub readonly output: Shape,
 }
+  claim is_within(@signal.lengths, @output.lengths) and is_within(@kernel.lengths, @output.lengths)
+  claim is_within(@output.lengths, @used.lengths) and is_within(@used.lengths, @padded.lengths)
+  // The ends never meet, unless that's just where the output wraps around.
+  claim every axis, length in @used.lengths {
+    length == @signal.lengths[axis] + @kernel.lengths[axis] - 1
+      or @padded.lengths[axis] == @output.lengths[axis]
+  }
+  claim every axis, length in @used.lengths { length < 2 * @output.lengths[axis] }
+  // The error bound doesn't allow for Bluestein's algorithm.
+  claim every length in @padded.lengths { has_small_factors(length) }
+
+// The output's lengths for a linear convolution.
+pub spec fn full_lengths(signal: [Int], kernel: [Int]) -> [Int] {
+  range_list(0, min(signal.size, kernel.size)).map(axis => signal[axis] + kernel[axis] - 1)
+}
+
+// No linear convolution can be made unless this holds.
+pub spec fn are_convolvable(signal: [Int], kernel: [Int]) -> Bool {
+  is_shape(signal)
+    and is_shape(kernel)
+    and signal.size == kernel.size
+    and is_shape(full_lengths(signal, kernel))
+}
+
+// Whether the output would still be a shape if it were a quarter longer along each axis.
+pub spec fn has_linear_room(signal: [Int], kernel: [Int]) -> Bool {
+  is_shape(full_lengths(signal, kernel).map(n => n + n / 4))
+}
+
+// The same if each axis that has a large prime factor were 2.5 times as long.
+pub spec fn has_circular_room(lengths: [Int]) -> Bool {
+  is_shape(lengths.map(n => if has_small_factors(n) { n } else { 5 * n / 2 }))
+}
 
 pub fn Padding.linear(signal_lengths: [Int], kernel_lengths: [Int]) -> Padding fails BadShape {
+  claim never panics
+  claim if succeeds { are_convolvable(signal_lengths, kernel_lengths) }
+  claim if are_convolvable(signal_lengths, kernel_lengths)
+      and has_linear_room(signal_lengths, kernel_lengths) {
+    succeeds
+  }
+
   claim if succeeds {
     result.signal.lengths == signal_lengths and result.kernel.lengths == kernel_lengths
   }
@@ -25,19 +67,20 @@ pub fn Padding.linear(signal_lengths: [Int], kernel_lengths: [Int]) -> Padding f
   kernel = Shape(kernel_lengths)
   axes = signal.lengths.size
   if kernel.lengths.size != axes { fail :different_axes }
-  used = Shape(List.filled_by(axes, axis => signal.lengths[axis] + kernel.lengths[axis] - 1))
-  Padding {
-    signal,
-    kernel,
-    padded: Shape(used.lengths.map(length => fast_length(length))),
-    used,
-    output: used,
-  }
+  full = List.filled_by(axes, axis => signal.lengths[axis] + kernel.lengths[axis] - 1)
+  prove full == full_lengths(signal_lengths, kernel_lengths)
+  used = Shape(full)
+  fast = used.lengths.map(length => fast_length(length))
+  proof product_of_larger(fast, full_lengths(signal_lengths, kernel_lengths).map(n => n + n / 4))
+  Padding { signal, kernel, padded: Shape(fast), used, output: used }
 }
 
 // An axis with a large prime factor is convolved linearly, and then wrapped. That avoids
 // Bluestein's algorithm, whose error would spoil the convolution's bound.
 pub fn Padding.circular(lengths: [Int]) -> Padding fails BadShape {
+  claim never panics
+  claim if succeeds { is_shape(lengths) }
+  claim if is_shape(lengths) and has_circular_room(lengths) { succeeds }
   claim if succeeds {
     result.signal.lengths == lengths and result.kernel.lengths == lengths
   }
@@ -45,8 +88,20 @@ pub fn Padding.circular(lengths: [Int]) -> Padding fails BadShape {
   claim if succeeds { result.output.lengths == lengths }
 
   shape = Shape(lengths)
-  used = Shape(shape.lengths.map(n => if is_smooth(n) { n } else { 2 * n - 1 }))
-  padded = Shape(shape.lengths.map(n => if is_smooth(n) { n } else { fast_length(2 * n - 1) }))
+  spec most = lengths.map(n => if has_small_factors(n) { n } else { 5 * n / 2 })
+  unwrapped = shape.lengths.map(n => if is_smooth(n) { n } else { 2 * n - 1 })
+  proof product_of_larger(unwrapped, most)
+  used = Shape(unwrapped)
+  fast = List.filled_by(lengths.size, axis => {
+    if is_smooth(shape.lengths[axis]) {
+      shape.lengths[axis]
+    } else {
+      fast_length(used.lengths[axis])
+    }
+  })
+
+  proof product_of_larger(fast, most)
+  padded = Shape(fast)
   Padding { signal: shape, kernel: shape, padded, used, output: shape }
 }
 

@@ -5,6 +5,11 @@ pub spec fn product(lengths: [Int]) -> Int {
   product(lengths[..lengths.size - 1]) * last
 }
 
+// Whether an array of one shape fits in a corner of the other.
+pub spec fn is_within(small: [Int], large: [Int]) -> Bool {
+  small.size == large.size and every axis in 0..small.size { 1 <= small[axis] <= large[axis] }
+}
+
 pub proof fn product_only_grows(lengths: [Int], count: Int) {
   require 0 <= count <= lengths.size, every length in lengths { length >= 1 }
   claim 1 <= product(lengths[..count]) <= product(lengths)
@@ -69,4 +74,25 @@ pub proof fn product_skips_empty_groups(groups: [List<Int>]) {
     == product(groups.map(group => product(group)))
 
   if groups.size > 0 { product_skips_empty_groups(groups[..groups.size - 1]) }
+}
+
+pub proof fn product_of_larger(small: [Int], large: [Int]) {
+  claim if is_within(small, large) { 1 <= product(small) <= product(large) }
+
+  if is_within(small, large) and small.size > 0 {
+    product_of_larger(small[..small.size - 1], large[..large.size - 1])
+    product_grows(
+      product(small[..small.size - 1]),
+      small[small.size - 1],
+      product(large[..large.size - 1]),
+      large[large.size - 1],
+    )
+  }
+}
+
+pub proof fn product_bounds_items(lengths: [Int]) {
+  require every length in lengths { length >= 1 }
+  claim product(lengths) >= 1 and every length in lengths { length <= product(lengths) }
+
+  if lengths.size > 0 { product_bounds_items(lengths[..lengths.size - 1]) }
 }

@@ -1,5 +1,5 @@
 // The shapes of arrays, and the test that data fits one.
-import ./products { product, product_only_grows }
+import ./products { product, product_bounds_items, product_only_grows }
 
 // No list can hold more items than this.
 pub const max_size = 1 << 48
@@ -34,6 +34,7 @@ WrongSize is Shown {
 }
 
 pub fn Shape.new(lengths: [Int]) -> Shape fails BadShape {
+  claim never panics
   claim succeeds == is_shape(lengths)
   claim if succeeds { result.lengths == lengths }
 
@@ -48,6 +49,7 @@ pub fn Shape.new(lengths: [Int]) -> Shape fails BadShape {
     size = Length.of(size.checked_mul(length) else fail :too_large) else fail :too_large
   }
 
+  proof product_bounds_items(lengths)
   Shape { lengths: lengths.map(length => Length(length)), size }
 }
 
@@ -60,9 +62,14 @@ pub fn Shape.check(self, size: Size) fails WrongSize {
 // The length of the last axis.
 pub fn Shape.columns(self) -> Length { @lengths[@lengths.size - 1] }
 
+// The product of the other lengths.
+pub spec fn Shape.rows(self) -> Int { product(@lengths[..@lengths.size - 1]) }
+
 // The same shape, with a shorter last axis.
 pub fn Shape.narrowed(self, columns: Length) -> Shape {
   require columns <= @columns()
+  claim never panics
+  claim result.size == @rows() * columns
   claim result.lengths == @lengths[..@lengths.size - 1] + [columns]
 
   var lengths = copy @lengths[..@lengths.size - 1]

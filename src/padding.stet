@@ -2,7 +2,7 @@
 // taken back out. A transform convolves circularly, so the padding has to keep the ends apart.
 import ./divisors { has_small_factors }
 import ./factors { fast_length, is_smooth }
-import ./products { is_within, product_of_larger }
+import ./products { is_within, product, product_of_larger, product_only_grows }
 import ./shape { BadShape, Shape, WrongSize, is_shape }
 
 pub type Padding {
@@ -114,13 +114,54 @@ pub spec fn is_full_size(output: [Int], signal: [Int], kernel: [Int]) -> Bool {
 // Copies an array of the signal's or the kernel's shape into the corner of a padded one.
 pub fn Padding.pad<Item: Copy + Owned>(self, shape: Shape, items: [Item], zero: Item) -> List<Item>
     fails WrongSize {
+  proved require is_within(shape.lengths, @padded.lengths)
+  claim never panics
   claim succeeds == (items.size == shape.size)
   claim if succeeds { result.size == @padded.size }
 
+  // Each item keeps its indexes, and none is overwritten.
+  claim if succeeds {
+    every row in 0..shape.rows() {
+      identical(
+        result[row_start(row, shape, @padded)..][..shape.columns()],
+        items.chunk(row, shape.columns()),
+      )
+    }
+  }
+
+  // The rest are zeros.
+  claim if succeeds {
+    every at, item in result {
+      identical(item, zero)
+        or any row in 0..shape.rows() { 0 <= at - row_start(row, shape, @padded) < shape.columns() }
+    }
+  }
+
   shape.check(items.size)
   var padded = List.filled(@padded.size, zero)
-  for row, start in row_starts(shape, @padded) {
-    for k, item in items.chunk(row, shape.columns()) { padded[start + k] = item }
+  (starts, columns) = (row_starts(shape, @padded), shape.columns())
+  for row, start in starts {
+    invariant every done in 0..row {
+      identical(padded[starts[done]..][..columns], items.chunk(done, columns))
+    }
+
+    invariant every at, item in padded {
+      identical(item, zero) or any done in 0..row { 0 <= at - starts[done] < columns }
+    }
+
+    prove every done in 0..row { starts[done] + columns <= start } by {
+      rows_stay_apart(done, row, shape, @padded)
+    }
+
+    spec before = padded
+    source = items.chunk(row, columns)
+    for k, item in source {
+      invariant identical(padded[..start], before[..start])
+        and identical(padded[start..start + k], source[..k])
+      invariant identical(padded[start + k..], before[start + k..])
+
+      padded[start + k] = item
+    }
   }
 
   padded
@@ -133,6 +174,7 @@ pub fn Padding.unpad<Item: Copy + Owned>(
   plus: fn(Item, Item) -> Item,
 ) -> List<Item> {
   require padded.size == @padded.size
+  claim never panics
   claim result.size == @output.size
 
   var output = List.filled(@output.size, zero)
@@ -155,13 +197,68 @@ pub fn Padding.max_terms(self) -> Int {
   terms
 }
 
-// Where each row of one shape starts in an array of another, if an index that's too large wraps
-// around.
+// The number, in an array of the `outer` lengths, of the item that has the same indexes. An index
+// that's too large wraps around.
+pub spec fn row_in(row: Int, lengths: [Int], outer: [Int]) -> Int {
+  length = lengths.last() else return 0
+  room = outer.last() else return 0
+  if length < 1 or room < 1 { return 0 }
+  row_in(row / length, lengths[..lengths.size - 1], outer[..outer.size - 1]) * room
+    + row % length % room
+}
+
+pub spec fn row_start(row: Int, shape: Shape, outer: Shape) -> Int {
+  row_in(row, shape.lengths[..shape.lengths.size - 1], outer.lengths[..outer.lengths.size - 1])
+    * outer.columns()
+}
+
+proof fn rows_keep_order(a: Int, b: Int, lengths: [Int], outer: [Int]) {
+  require is_within(lengths, outer), 0 <= a < b < product(lengths)
+  claim row_in(a, lengths, outer) < row_in(b, lengths, outer)
+
+  length = lengths.last() else return
+  (rest, outer_rest) = (lengths[..lengths.size - 1], outer[..outer.size - 1])
+  if a / length < b / length {
+    rows_keep_order(a / length, b / length, rest, outer_rest)
+    mul_monotonic(
+      row_in(a / length, rest, outer_rest) + 1,
+      row_in(b / length, rest, outer_rest),
+      outer[outer.size - 1],
+    )
+  }
+}
+
+proof fn rows_stay_apart(a: Int, b: Int, shape: Shape, outer: Shape) {
+  require is_within(shape.lengths, outer.lengths), 0 <= a < b < shape.rows()
+  claim row_start(a, shape, outer) + shape.columns() <= row_start(b, shape, outer)
+
+  (lengths, rooms) =
+    (shape.lengths[..shape.lengths.size - 1], outer.lengths[..outer.lengths.size - 1])
+  rows_keep_order(a, b, lengths, rooms)
+  mul_monotonic(row_in(a, lengths, rooms) + 1, row_in(b, lengths, rooms), outer.columns())
+}
+
+// Where each row of one shape starts in an array of another.
 fn row_starts(shape: Shape, outer: Shape) -> List<Int> {
+  proved require shape.lengths.size == outer.lengths.size
+  claim never panics
+  claim result.size == shape.rows()
+  claim every row, start in result { start == row_start(row, shape, outer) }
+  claim every start in result { 0 <= start <= outer.size - outer.columns() }
+
   var rows: List<Int> = [0]
   for axis, length in shape.lengths[..shape.lengths.size - 1] {
+    invariant rows.size == product(shape.lengths[..axis])
+    invariant every row, found in rows {
+      found == row_in(row, shape.lengths[..axis], outer.lengths[..axis])
+        and 0 <= found < product(outer.lengths[..axis])
+    }
+
+    proof product_only_grows(shape.lengths, axis + 1)
+    proof product_only_grows(outer.lengths, axis + 1)
     room = outer.lengths[axis]
-    rows = rows.flat_map(row => List.filled_by(length, k => row * room + k % room))
+    rows =
+      List.filled_by(rows.size * length, row => rows[row / length] * room + row % length % room)
   }
 
   rows.map(row => row * outer.columns())

@@ -21,6 +21,9 @@ pub type Bluestein<T: Scalar> {
   pub readonly gains: Gains<T>,  // The spectrum of the chirp's conjugate.
 }
 
+// The data is made of blocks of this size, which have whole lines.
+pub spec fn Bluestein.block_size(self) -> Int { @length * @width }
+
 // exp(-πi k²/length) for each item k of a grid, as a product of three factors.
 type Chirp<T: Scalar> {
   rows: Table<T>,
@@ -32,6 +35,8 @@ type Chirp<T: Scalar> {
 
 // For an axis whose neighbors are `width` items apart.
 pub fn Bluestein.new(length: Size, width: Size, circle: Circle<T>) -> Bluestein<T> {
+  claim result.length == length and result.block_size() == length * width
+
   Bluestein.on_grid(
     length,
     width,

@@ -4,6 +4,9 @@ import ./products { product }
 // A radix costs time in proportion to itself, so a larger prime is left to Bluestein's algorithm.
 pub const max_radix = 61
 
+pub spec fn divides(divisor: Int, n: Int) -> Bool { divisor >= 1 and n % divisor == 0 }
+
+// Whether it has no prime factor up to max_radix.
 pub spec fn is_rough(n: Int) -> Bool {
   n >= 1 and every small in 2..=max_radix { n % small != 0 }
 }

@@ -5,17 +5,19 @@ import ./circle { Circle }
 import ./complex { Complex }
 import ./complex_grid
 import ./direction { Direction }
+import ./divisors { divides }
 import ./factors { Factors, factor }
 import ./grid { Grid }
 import ./scalar { Scalar }
 import ./products { product, product_of_join }
-import ./shape { BadShape, Shape, WrongSize, is_shape }
+import ./shape { BadShape, Shape, WrongSize, is_shape, max_size }
 import ./sweep { Axis, Sweep, sweeps_for }
 
 // All that can be worked out ahead for one shape. Using a plan never changes it.
 pub type Plan<T: Scalar> { internal readonly shape: Shape, internal readonly steps: List<Step<T>> }
   // No factor of a length is left out, or transformed twice.
   claim covered(@steps) == @shape.size
+  claim every step in @steps { step.fits(@shape.size) }
 
 internal type Step<T: Scalar> = grid(Grid<T>) | sweep(Sweep<T>) | bluestein(Bluestein<T>)
 
@@ -25,6 +27,15 @@ spec fn Step.length(self) -> Int {
     :grid(grid) => grid.rows() * grid.columns()
     :sweep(sweep) => sweep.kernel.length
     :bluestein(bluestein) => bluestein.length
+  }
+}
+
+// Whether data of this size has whole lines for it.
+spec fn Step.fits(self, size: Int) -> Bool {
+  match self {
+    :grid(grid) => grid.rows() * grid.columns() == size
+    :sweep(sweep) => divides(sweep.block_size(), size)
+    :bluestein(bluestein) => divides(bluestein.block_size(), size)
   }
 }
 
@@ -47,13 +58,20 @@ internal fn Plan.for_shape(take shape: Shape) -> Plan<T> {
 // A grid does a line or an image with no large factors. Other shapes are done an axis at a time.
 fn steps_for<T: Scalar>(shape: Shape, circle: Circle<T>) -> List<Step<T>> {
   claim covered(result) == shape.size
+  claim every step in result { step.fits(shape.size) }
 
   if Grid.for_lengths(shape.lengths, :complex, circle) is some(grid) { return [:grid(grid)] }
 
   var steps = List<Step<T>>(), width: Size = shape.size
   for axis, length in shape.lengths {
     invariant covered(steps) == product(shape.lengths[..axis])
+    invariant width >= 1 and width == product(shape.lengths[axis..])
+    invariant every step in steps { step.fits(shape.size) }
 
+    proof product_of_join([length], shape.lengths[axis + 1..])
+    proof product_of_join(shape.lengths[..axis], shape.lengths[axis..])
+    proof division_is_unique(width, length, product(shape.lengths[axis + 1..]), 0)
+    proof division_is_unique(shape.size, width, product(shape.lengths[..axis]), 0)
     width /= length
     added = axis_steps(Axis { length, width, size: shape.size }, circle)
     proof product_of_join(steps.map(step => step.length()), added.map(step => step.length()))
@@ -65,7 +83,10 @@ fn steps_for<T: Scalar>(shape: Shape, circle: Circle<T>) -> List<Step<T>> {
 
 // The small factors are swept out, and Bluestein's algorithm does what's left.
 fn axis_steps<T: Scalar>(axis: Axis, circle: Circle<T>) -> List<Step<T>> {
+  proved require axis.length >= 1 and axis.width >= 1 and 1 <= axis.size <= max_size
+  proved require axis.size % (axis.length * axis.width) == 0
   claim covered(result) == axis.length
+  claim every step in result { step.fits(axis.size) }
 
   Factors { radices, rest } = factor(axis.length)
   sweeps = sweeps_for(axis, radices, circle)
@@ -73,6 +94,7 @@ fn axis_steps<T: Scalar>(axis: Axis, circle: Circle<T>) -> List<Step<T>> {
   spec lengths = sweeps.map(sweep => sweep.kernel.length)
   for at, sweep in take sweeps {
     invariant steps.map(step => step.length()) == lengths[..at]
+    invariant every step in steps { step.fits(axis.size) }
 
     steps.push(:sweep(sweep))
   }
@@ -152,6 +174,8 @@ fn Plan.run(self, edit items: List<Complex<T>>, direction: Direction<T>) {
   var spare = List<Complex<T>>()
   direction.enter_all(edit items)
   for step in @steps {
+    invariant items.size == old items.size and (spare.is_empty() or spare.size == items.size)
+
     match step {
       :grid(grid) => complex_grid.transform(grid, edit items, Direction<T>.forward())
       :sweep(sweep) => sweep.run(edit items, edit spare)

@@ -7,8 +7,9 @@ import ./divisors { max_radix, radices_have_small_factors }
 import ./factors { balanced_groups, product_of }
 import ./kernel { Kernel }
 import ./lanes { Lanes }
-import ./products { product }
+import ./products { product, product_of_join }
 import ./scalar { Scalar }
+import ./shape { max_size }
 
 // Lines that aren't side by side are copied one item at a time, so more lanes wouldn't help.
 const lane_count = 8
@@ -29,21 +30,36 @@ pub type Sweep<T: Scalar> {
   width: Size,
   twiddles: List<Complex<T>>,  // For each of the kernel's outputs, a factor for each position.
 }
+  claim @rest >= 1 and @width >= 1 and @block_size() <= max_size
+  claim @twiddles.size == if @rest == 1 { 0 } else { @kernel.length * @rest }
+
+// The data is made of blocks of this size, which have whole lines.
+pub spec fn Sweep.block_size(self) -> Int { @kernel.length * @rest * @width }
 
 // Returns sweeps that take these radices out of the axis. If they're all of its factors, that
 // transforms it.
 pub fn sweeps_for<T: Scalar>(axis: Axis, radices: [Int], circle: Circle<T>) -> List<Sweep<T>> {
   proved require every radix in radices { 2 <= radix <= max_radix }
+  proved require axis.length >= 1 and axis.width >= 1 and axis.length * axis.width <= max_size
+  proved require product(radices) >= 1 and axis.length % product(radices) == 0
   claim product(result.map(sweep => sweep.kernel.length)) == product(radices)
+  claim every sweep in result { sweep.block_size() == axis.length * axis.width }
 
   var sweeps = List<Sweep<T>>(), span = axis.length, width = axis.width
   groups = balanced_groups(radices, sweep_count(radices, axis.size))
+  spec lengths = groups.map(group => product(group))
+  spec unswept = axis.length / product(radices)
   for at, group in groups {
-    invariant sweeps.map(sweep => sweep.kernel.length) == groups[..at].map(done => product(done))
+    invariant sweeps.map(sweep => sweep.kernel.length) == lengths[..at]
+    invariant span == product(lengths[at..]) * unswept
+    invariant span >= 1 and span * width == axis.length * axis.width
+    invariant every sweep in sweeps { sweep.block_size() == axis.length * axis.width }
 
+    proof product_of_join([lengths[at]], lengths[at + 1..])
     proof radices_have_small_factors(group)
     kernel = Kernel.for_length(product_of(group), circle)
     rest = span / kernel.length
+    proof division_is_unique(span, kernel.length, product(lengths[at + 1..]) * unswept, 0)
     twiddles = List.filled_by(
       if rest == 1 { 0 } else { span },
       k => circle.root((k / rest) * (k % rest), span),
@@ -69,17 +85,32 @@ fn sweep_count(radices: [Int], size: Size) -> Size {
 // `spare` is working space, which starts empty and can be passed on to the next sweep.
 pub fn Sweep.run(self, edit items: List<Complex<T>>, edit spare: List<Complex<T>>) {
   require spare.is_empty() or spare.size == items.size
+  proved require items.size % @block_size() == 0
+  claim never panics
   claim items.size == old items.size
+  claim spare.is_empty() or spare.size == items.size
 
   length = @kernel.length
   line_count = items.size / length
+  spec blocks = items.size / @block_size()
+  proof division_is_unique(items.size, length, blocks * @rest * @width, 0)
   if @rest > 1 { spare.grow_to(items.size, Complex.zero()) }
 
   var tile = List.filled(length, Lanes<T, lane_count>.zero())
   var factors = List.filled(if @rest == 1 { 0 } else { length }, Lanes<T, lane_count>.zero())
   var cursor = Cursor {}
   for first in 0..line_count by lane_count {
-    lines = @next_lines(edit cursor, min(lane_count, line_count - first))
+    invariant items.size == old items.size
+      and (spare.size == items.size or @rest == 1 and spare.is_empty())
+    invariant tile.size == length and factors.size == if @rest == 1 { 0 } else { length }
+    invariant @is_at(cursor, first)
+
+    lines = @next_lines(
+      edit cursor,
+      min(lane_count, line_count - first),
+      proof_only(first),
+      proof_only(blocks),
+    )
     gather(items, lines.from, @rest * @width, @kernel.places, edit tile)
     @kernel.run(edit tile)
     if @rest == 1 {
@@ -101,13 +132,50 @@ type Offsets = [Size; lane_count]
 data Lines { from: Offsets, to: Offsets, position: Offsets }
 
 // The next line. Counting up saves the divisions that would find these from the line's number.
-data Cursor { block_start: Size = 0, position: Size = 0, column: Size = 0 }
+data Cursor { block: Size = 0, position: Size = 0, column: Size = 0 }
+
+spec fn Sweep.is_at(self, cursor: Cursor, line: Int) -> Bool {
+  cursor.position < @rest
+    and cursor.column < @width
+    and (cursor.block * @rest + cursor.position) * @width + cursor.column == line
+}
+
+// Whether this many rows, `step` apart, are all in a list from each of the starts.
+spec fn are_inside(starts: Offsets, rows: Int, step: Int, size: Int) -> Bool {
+  every lane in 0..lane_count { starts[lane] + (rows - 1) * step < size }
+}
 
 // If there are fewer lines than lanes, the last line is repeated, and so is written more than once.
-fn Sweep.next_lines(self, edit cursor: Cursor, count: Int) -> Lines {
+fn Sweep.next_lines(
+  self,
+  edit cursor: Cursor,
+  count: Int,
+  first: ProofOnly<Int>,
+  blocks: ProofOnly<Int>,
+) -> Lines {
+  spec size = blocks * @block_size()
+  proved require @is_at(cursor, first) and 1 <= count <= lane_count
+  proved require first + count <= blocks * @rest * @width and size <= max_size
+  claim never panics
+  claim if count == lane_count { @is_at(cursor, first + lane_count) }
+  claim are_inside(result.from, @kernel.length, @rest * @width, size)
+  claim are_inside(result.to, @kernel.length, @width, size)
+  claim are_inside(result.position, @kernel.length, @rest, @kernel.length * @rest)
+
   var lines = Lines { from: [0; lane_count], to: [0; lane_count], position: [0; lane_count] }
   for lane in 0..lane_count {
-    start = cursor.block_start + cursor.column
+    invariant @is_at(cursor, first + if count == lane_count { lane } else { min(lane, count - 1) })
+    invariant every done in 0..lane {
+      lines.from[done] + (@kernel.length - 1) * @rest * @width < size
+        and lines.to[done] + (@kernel.length - 1) * @width < size
+        and lines.position[done] < @rest
+    }
+
+    prove cursor.block < blocks
+    proof mul_monotonic(cursor.block + 1, blocks, @block_size())
+    proof mul_monotonic(cursor.position + 1, @rest, @width)
+    proof mul_monotonic(cursor.position + 1, @rest, @width * @kernel.length)
+    start = cursor.block * (@kernel.length * @rest * @width) + cursor.column
     lines.from[lane] = start + cursor.position * @width
     lines.to[lane] = start + cursor.position * @width * @kernel.length
     lines.position[lane] = cursor.position
@@ -124,7 +192,7 @@ inline fn Sweep.advance(self, edit cursor: Cursor) {
   cursor.position += 1
   if cursor.position < @rest { return }
   cursor.position = 0
-  cursor.block_start += @kernel.length * @rest * @width
+  cursor.block += 1
 }
 
 inline fn are_adjacent(starts: Offsets) -> Bool {
@@ -142,6 +210,10 @@ simd fn gather<T: Scalar>(
   places: [u32],
   edit tile: [Lanes<T, lane_count>],
 ) {
+  proved require are_inside(starts, tile.size, step, items.size)
+  proved require tile.size <= places.size and every k in 0..tile.size { places[k] < tile.size }
+  claim never panics
+
   if are_adjacent(starts) {
     for k in 0..tile.size {
       start = starts[0] + k * step
@@ -162,6 +234,9 @@ simd fn scatter<T: Scalar>(
   step: Size,
   edit items: [Complex<T>],
 ) {
+  proved require are_inside(starts, tile.size, step, items.size)
+  claim never panics
+
   if are_adjacent(starts) {
     for k, lanes in tile {
       start = starts[0] + k * step

@@ -9,7 +9,7 @@ import ./scalar { Scalar }
 import ./sheet { Sheet, TileMap }
 
 pub fn transform<T: Scalar>(grid: Grid<T>, edit items: [Complex<T>], direction: Direction<T>) {
-  require items.size == grid.size()
+  require grid.use is :complex and items.size == grid.size()
 
   if is_narrow<T>() {
     transform_in<T, 16>(grid, edit items, direction)
@@ -19,30 +19,71 @@ pub fn transform<T: Scalar>(grid: Grid<T>, edit items: [Complex<T>], direction: 
 }
 
 fn transform_in<T: Scalar, n>(grid: Grid<T>, edit items: [Complex<T>], direction: Direction<T>) {
+  proved require grid.is_for(:complex, n) and items.size == grid.rows() * grid.columns()
+
   if grid.is_line and grid.is_shared {
     return transform_long_line<T, n>(grid, edit items, direction)
   }
 
-  (rows, columns) = (grid.rows(), grid.columns())
-  sheet = grid.transform_columns((j, t) => {
+  sheet = first_pass<T, n>(grid, items, direction)
+  if grid.is_line {
+    finish_line(grid, sheet, edit items, direction)
+  } else {
+    finish_image(grid, sheet, edit items, direction)
+  }
+}
+
+fn first_pass<T: Scalar, n>(
+  grid: Grid<T>,
+  items: [Complex<T>],
+  direction: Direction<T>,
+) -> Sheet<T, n> {
+  proved require grid.is_for(:complex, n) and items.size == grid.rows() * grid.columns()
+  claim never panics
+  claim grid.tile_map.fits(result, grid.column_tiling.tiles)
+
+  columns = grid.columns()
+  grid.transform_columns((j, t) => {
     direction.entering(Lanes<T, n>.load(items, j * columns + t * n, columns))
   })
+}
 
-  if grid.is_line {
-    grid.write_line<n, Complex<T>>(
-      edit items,
-      1,
-      (edit tile, s) => transform_rows(grid, edit tile, sheet, grid.tile_map, s, s * n),
-      (edit part, at, s, z, _) => {
-        direction.leaving(z).store_before(edit part, at + s * n, at + rows)
-      },
-    )
-  } else {
-    strip_size = grid.row_tiling.start(1) * n * columns
-    items.parallel_chunks(strip_size, (start, edit part) => {
-      write_rows(grid, sheet, start / strip_size, edit part, direction)
-    })
-  }
+fn finish_line<T: Scalar, n>(
+  grid: Grid<T>,
+  sheet: Sheet<T, n>,
+  edit items: [Complex<T>],
+  direction: Direction<T>,
+) {
+  proved require grid.is_for(:complex, n) and items.size == grid.rows() * grid.columns()
+  proved require not grid.is_shared and grid.tile_map.fits(sheet, grid.column_tiling.tiles)
+  claim never panics
+
+  rows = grid.rows()
+  grid.write_line<n, Complex<T>>(
+    edit items,
+    1,
+    (edit tile, s) => transform_rows(grid, edit tile, sheet, grid.tile_map, s, s * n),
+    (edit part, at, s, z, _) => {
+      direction.leaving(z).store_before(edit part, at + s * n, at + rows)
+    },
+  )
+}
+
+fn finish_image<T: Scalar, n>(
+  grid: Grid<T>,
+  sheet: Sheet<T, n>,
+  edit items: [Complex<T>],
+  direction: Direction<T>,
+) {
+  proved require grid.is_for(:complex, n) and items.size == grid.rows() * grid.columns()
+  proved require grid.tile_map.fits(sheet, grid.column_tiling.tiles)
+  claim never panics
+
+  strip_size = grid.strip_height() * grid.columns()
+  items.parallel_chunks(strip_size, (start, edit part) => {
+    proof grid.chunk_is_strip(start, part.size)
+    write_rows(grid, sheet, start / strip_size, edit part, direction)
+  })
 }
 
 // The second pass, for tile s of the rows, which starts at row `top` of the sheet.
@@ -54,6 +95,12 @@ simd fn transform_rows<T: Scalar, n>(
   s: Size,
   top: Size,
 ) {
+  require grid.is_for(:complex, n) and tile.size == grid.columns().round_up(n)
+  require map.fits(sheet, grid.column_tiling.tiles)
+    and s < grid.row_tiling.tiles
+    and top + n <= map.height
+  claim never panics
+
   simd512.enable()
   for t in 0..grid.column_tiling.tiles {
     grid.look_ahead(sheet, map, t, top)
@@ -72,6 +119,10 @@ simd fn write_rows<T: Scalar, n>(
   edit part: [Complex<T>],
   direction: Direction<T>,
 ) {
+  require grid.is_for(:complex, n) and grid.tile_map.fits(sheet, grid.column_tiling.tiles)
+  require grid.is_strip(number, part.size)
+  claim never panics
+
   simd512.enable()
   columns = grid.columns()
   first = grid.row_tiling.start(number)

@@ -83,3 +83,17 @@ pub proof fn group_fits(start: Int, size: Int, total: Int) {
     mul_monotonic(min(start / size + 1, total / size), total / size, size)
   }
 }
+
+// Whether `parallel_chunks` would give this chunk, when it cuts a list into those of size `whole`.
+pub spec fn is_chunk(start: Int, size: Int, whole: Int, total: Int) -> Bool {
+  0 <= start < total and divides(whole, start) and size == min(whole, total - start)
+}
+
+pub proof fn chunk_has_rows(start: Int, size: Int, height: Int, rows: Int, columns: Int) {
+  claim if height >= 1
+      and columns >= 1
+      and is_chunk(start, size, height * columns, rows * columns) {
+    top = start / (height * columns) * height
+    0 <= top < rows and start == top * columns and size == min(height, rows - top) * columns
+  }
+}

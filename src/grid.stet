@@ -4,15 +4,19 @@
 import parallel
 import cpu/simd512
 import ./circle { Circle }
-import ./divisors { factor_keeps_small_factors, has_small_factors }
+import ./divisors { chunk_has_rows, factor_keeps_small_factors, has_small_factors, is_chunk }
 import ./factors { is_smooth }
 import ./folding { Sides, Use, fold }
 import ./kernel { Kernel }
 import ./lanes { Lanes, lane_count, transpose }
 import ./products { product, product_skips_ones }
 import ./scalar { Scalar, ratio }
-import ./sheet { Sheet, TileMap, Tiling, cleared, large_list }
+import ./shape { max_size }
+import ./sheet { Count, Sheet, TileMap, Tiling, cleared, large_list }
 import ./tables { Table, Twiddles, row_of }
+
+// The largest patch of the largest convolution is smaller than this.
+const max_items = 16 * max_size
 
 // A shorter line would leave most of the lanes idle.
 const min_line_length = 32
@@ -31,19 +35,55 @@ pub type Grid<T: Scalar> {
   pub readonly down: Kernel<T>,    // Transforms columns.
   pub readonly across: Kernel<T>,  // Transforms rows.
   pub readonly is_line: Bool,
-  use: Use,
+  pub readonly use: Use,
   pub readonly is_shared: Bool,  // Whether its strips go to several threads.
   pub readonly row_tiling: Tiling,
   pub readonly column_tiling: Tiling,
   pub readonly tile_map: TileMap,  // For its sheet.
   twiddles: List<Twiddles<T>>,     // For each tile of rows, if it's a line.
 }
+  claim @rows() * @columns() <= max_items
+    and (@use is not :from_real or @rows() >= lane_count<T>() - 1)
+  // The tiles cover all that's kept, and none of them is empty.
+  claim @row_tiling.tiles == @kept_rows().ceil_div(lane_count<T>())
+  claim @column_tiling.tiles
+    == if @use is :from_real { @whole_tiles().ceil_div(2) } else { @whole_tiles() }
+  claim @tile_map.per_strip == @column_tiling.per_strip
+  claim @tile_map.height == max(@rows(), @row_tiling.tiles * lane_count<T>())
+  claim if @is_shared {
+    @column_tiling.per_strip <= strip_tiles
+  } else {
+    @row_tiling.per_strip == @row_tiling.tiles and @column_tiling.per_strip == @column_tiling.tiles
+  }
+  claim @use is not :to_real or @row_tiling.per_strip % 2 == 0
+  claim not @is_line or @twiddles.size == @row_tiling.tiles
+  claim every twiddles in @twiddles {
+    twiddles.coarse.has_rows(@whole_tiles()) and twiddles.fine.has_rows(lane_count<T>())
+  }
+
+spec fn Grid.kept_rows(self) -> Int {
+  match @use {
+    :complex | :filter => @rows()
+    :from_real => @rows() / 2 + 1
+    :to_real => @rows().round_up(2 * lane_count<T>())
+  }
+}
+
+// How many tiles of columns there are, before any are paired.
+spec fn Grid.whole_tiles(self) -> Int {
+  (if @use is :to_real { @columns() / 2 + 1 } else { @columns() }).ceil_div(lane_count<T>())
+}
+
+// Whether it was made for this use, and has n lanes.
+pub inline fn Grid.is_for(self, use: Use, n: Size) -> Bool { @use == use and n == lane_count<T>() }
 
 // Returns none for a shape that a grid doesn't suit.
 pub fn Grid.for_lengths(lengths: [Int], use: Use, circle: Circle<T>) -> Grid<T>? {
   // It transforms along each axis that has more than one item, and no others.
   claim if result is some(grid) { grid.lengths() == lengths.filter(length => length > 1) }
-  claim if result is some(grid) { grid.rows() * grid.columns() == product(lengths) }
+  claim if result is some(grid) {
+    grid.use == use and grid.rows() * grid.columns() == product(lengths)
+  }
 
   if not lengths.all(length => is_smooth(length)) { return none }
   proof product_skips_ones(lengths)
@@ -62,7 +102,7 @@ pub fn Grid.for_lengths(lengths: [Int], use: Use, circle: Circle<T>) -> Grid<T>?
 
 pub fn Grid.for_line(length: Size, use: Use, circle: Circle<T>) -> Grid<T> {
   proved require has_small_factors(length)
-  claim result.is_line and result.rows() * result.columns() == length
+  claim result.is_line and result.use == use and result.rows() * result.columns() == length
 
   n = lane_count<T>()
   sides = fold(length, use, n)
@@ -74,10 +114,10 @@ pub fn Grid.for_line(length: Size, use: Use, circle: Circle<T>) -> Grid<T> {
 pub type Form = line | image
 
 pub fn Grid.new(sides: Sides, form: Form, use: Use, is_shared: Bool, circle: Circle<T>) -> Grid<T> {
-  require sides.suit(use, lane_count<T>())
+  require sides.suit(use, lane_count<T>()) and sides.rows * sides.columns <= max_items
   proved require has_small_factors(sides.rows) and has_small_factors(sides.columns)
   claim result.rows() == sides.rows and result.columns() == sides.columns
-  claim result.is_line == (form is :line)
+  claim result.is_line == (form is :line) and result.use == use and result.is_shared == is_shared
 
   n = lane_count<T>()
   kept = sides.kept(use, n)
@@ -117,6 +157,13 @@ fn line_twiddles<T: Scalar>(
   down: Kernel<T>,
   circle: Circle<T>,
 ) -> List<Twiddles<T>> {
+  spec lanes = lane_count<T>()
+  claim result.size == sides.kept(use, lanes).rows.ceil_div(lanes)
+  claim every twiddles in result {
+    twiddles.coarse.has_rows(sides.kept(use, lanes).columns.ceil_div(lanes))
+      and twiddles.fine.has_rows(lanes)
+  }
+
   (n, size) = (lane_count<T>(), sides.rows * sides.columns)
   kept = sides.kept(use, n)
   parallel.filled_by(kept.rows.ceil_div(n), s => {
@@ -144,8 +191,31 @@ pub spec fn Grid.lengths(self) -> [Int] {
   if @is_line { [@rows() * @columns()] } else { [@rows(), @columns()] }
 }
 
+// How many rows a whole strip has.
+pub inline fn Grid.strip_height(self) -> Size { @row_tiling.start(1) * lane_count<T>() }
+
+// Whether a strip's rows have this many items.
+pub fn Grid.is_strip(self, number: Count, size: Size) -> Bool {
+  top = number * @row_tiling.per_strip * lane_count<T>()
+  0 <= number * @row_tiling.per_strip < @row_tiling.tiles
+    and number >= 0
+    and size == min(@strip_height(), @rows() - top) * @columns()
+}
+
+// Cutting an image into chunks of a strip's size gives each strip its own rows.
+pub proof fn Grid.chunk_is_strip(self, start: Int, size: Int) {
+  spec whole = @strip_height() * @columns()
+  claim if @use is not :from_real and is_chunk(start, size, whole, @rows() * @columns()) {
+    start / whole <= @row_tiling.tiles and @is_strip(start / whole, size)
+  }
+
+  chunk_has_rows(start, size, @strip_height(), @rows(), @columns())
+}
+
 // Room for a kernel's output, and rows after it to fill the last block.
 pub fn new_tile<T: Scalar, n>(kernel: Kernel<T>) -> List<Lanes<T, n>> {
+  claim result.size == kernel.length.round_up(n)
+
   cleared<T, n>(kernel.length.round_up(n))
 }
 
@@ -169,6 +239,8 @@ pub inline fn Grid.transform_columns<T, n>(
   self,
   load: pure fn(Size, Size) -> Lanes<T, n>,
 ) -> Sheet<T, n> {
+  claim @tile_map.has_strips(result, @column_tiling.tiles)
+
   is_small = not @is_shared and @column_tiling.tiles * @tile_map.height <= cached_sheet_rows
   if is_small and @use is not :filter { return [@small_sheet(load)] }
 
@@ -204,11 +276,15 @@ pub inline fn Grid.transform_tiles<T, n>(
 
 // A small matrix can be read in any order, so its sheet needn't be cleared first.
 simd fn Grid.small_sheet<T, n>(self, load: fn(Size, Size) -> Lanes<T, n>) -> List<Lanes<T, n>> {
+  claim result.size == @column_tiling.tiles * @tile_map.height
+
   simd512.enable()
   height = @tile_map.height
   var tiles = List<Lanes<T, n>>()
   tiles.reserve_exact(@column_tiling.tiles * height)
   for t in 0..@column_tiling.tiles {
+    invariant tiles.size == t * height
+
     for j in @down.order { tiles.push(load(j, t)) }
     tiles.grow_to((t + 1) * height, Lanes<T, n>.zero())
     @down.run(edit tiles.chunk(t, height))

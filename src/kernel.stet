@@ -3,7 +3,7 @@
 import ./butterflies { butterfly }
 import ./circle { Circle }
 import ./complex { Complex }
-import ./divisors { divides_multiple, group_fits, has_small_factors }
+import ./divisors { divides, divides_multiple, group_fits, has_small_factors }
 import ./lanes { Lanes }
 import ./products { product, product_only_grows }
 import ./radices { is_radix, radices_for }
@@ -21,17 +21,41 @@ pub type Kernel<T: Scalar> {
   early_passes: Size,             // These are finished on one run of rows while it's in the cache.
   run_length: Size,
 }
-  claim @length == product(@passes.map(pass => pass.radix)) and 1 <= @length <= max_length
-  // Reordering keeps each row once, and `order` undoes it.
-  claim @places.size == @length.round_up(16) and @order.size == @length
-  claim every j in 0..@length { @places[j] < @length and @order[@places[j]] == j }
-  claim every at in 0..@length { @order[at] < @length and @places[@order[at]] == at }
-  claim every spare in @length..@places.size { @places[spare] == spare }
-  // Each pass has whole groups of rows to work on.
-  claim @early_passes <= @passes.size and @run_length >= 1 and @length % @run_length == 0
-  claim every k, pass in @passes {
-    pass.fits(if k < @early_passes { @run_length } else { @length })
+  claim 1 <= @length <= max_length
+    and @places.size == @length.round_up(16)
+    and @order.size == @length
+  claim every j, at in @places {
+    if j < @length { at < @length } else { at == j }
   }
+  claim every j in @order { j < @length }
+  // Reordering keeps each row once, and `order` undoes it.
+  claim are_inverses(@places[..@length], @order)
+  claim @early_passes <= @passes.size and @run_length >= 1
+  claim are_whole(@passes, @length, @early_passes, @run_length)
+
+spec fn are_inverses(places: [u32], order: [u32]) -> Bool {
+  opaque
+
+  places.size == order.size
+    and (every j, at in places { at < order.size and order[at] == j })
+    and every at, j in order { j < places.size and places[j] == at }
+}
+
+// The passes make up the length, and each has whole groups of rows to work on.
+spec fn are_whole<T: Scalar>(
+  passes: [Pass<T>],
+  length: Int,
+  early_passes: Int,
+  run_length: Int,
+) -> Bool {
+  opaque
+
+  length == product(passes.map(pass => pass.radix))
+    and divides(run_length, length)
+    and every k, pass in passes {
+      pass.fits(if k < early_passes { run_length } else { length })
+    }
+}
 
 // Joins each `radix` neighboring transforms of length `step` into one.
 pub type Pass<T: Scalar> {
@@ -100,9 +124,7 @@ pub fn Kernel.new(radices: [Int], circle: Circle<T>) -> Kernel<T> {
 
 // Digit-reversed order, and its inverse.
 type Reversal { places: List<u32>, order: List<u32> }
-  claim @places.size == @order.size and @order.size >= 1
-  claim every j, at in @places { at < @order.size and @order[at] == j }
-  claim every at, j in @order { j < @places.size and @places[j] == at }
+  claim @order.size >= 1 and are_inverses(@places, @order)
 
 // Each row's number gets a new last digit, which is the first digit of its place.
 fn Reversal.with_digit(self, radix: Radix) -> Reversal {

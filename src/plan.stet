@@ -33,7 +33,7 @@ spec fn Step.length(self) -> Int {
 // Whether data of this size has whole lines for it.
 spec fn Step.fits(self, size: Int) -> Bool {
   match self {
-    :grid(grid) => grid.rows() * grid.columns() == size
+    :grid(grid) => grid.use is :complex and grid.rows() * grid.columns() == size
     :sweep(sweep) => divides(sweep.block_size(), size)
     :bluestein(bluestein) => divides(bluestein.block_size(), size)
   }

@@ -9,7 +9,7 @@ pub type Sheet<T: Scalar, n> = List<List<Lanes<T, n>>>
 
 const rows_ahead = 16
 
-type Count = Int where 0 <= it <= 1 << 28
+pub type Count = Int where 0 <= it <= 1 << 28
 type Width = Int where 1 <= it <= 1 << 28
 type Height = Int where 1 <= it <= 1 << 32
 
@@ -22,6 +22,8 @@ pub data Tiling { tiles: Count, per_strip: Width }
 // Makes a dozen or more strips that keep the cores equally busy. Each has a multiple of `unit`
 // tiles.
 pub fn Tiling.shared(tiles: Width, unit: Width) -> Tiling {
+  claim result.tiles == tiles and result.per_strip % unit == 0
+
   choices = List.filled_by(9, extra => {
     Tiling { tiles, per_strip: tiles.ceil_div(12 + extra).round_up(unit) }
   })
@@ -46,6 +48,45 @@ pub inline fn Tiling.map(self, height: Height) -> TileMap {
   TileMap { per_strip: @per_strip, height }
 }
 
+// Whether a sheet has room for this many tiles.
+pub fn TileMap.fits<T: Scalar, n>(self, sheet: [List<Lanes<T, n>>], tiles: Count) -> Bool {
+  claim never panics
+  claim result == @has_strips(sheet, tiles)
+  claim if result {
+    every t in 0..tiles {
+      t / @per_strip < sheet.size
+        and t % @per_strip * @height + @height <= sheet[t / @per_strip].size
+    }
+  }
+
+  prove every t in 0..tiles {
+    t % @per_strip * @height + @height
+      <= min(@per_strip, tiles - t / @per_strip * @per_strip) * @height
+  } by {
+    mul_monotonic(t % @per_strip + 1, min(@per_strip, tiles - t / @per_strip * @per_strip), @height)
+  }
+
+  var left: Count = tiles
+  for strip, list in sheet {
+    invariant left == max(tiles - strip * @per_strip, 0)
+    invariant every done in 0..strip { @has_strip(sheet[done].size, done, tiles) }
+
+    if list.size < min(left, @per_strip) * @height { return false }
+    left = max(left - @per_strip, 0)
+  }
+
+  left == 0
+}
+
+pub spec fn TileMap.has_strips<T: Scalar, n>(self, sheet: [List<Lanes<T, n>>], tiles: Int) -> Bool {
+  tiles <= sheet.size * @per_strip
+    and every strip, list in sheet { @has_strip(list.size, strip, tiles) }
+}
+
+pub spec fn TileMap.has_strip(self, rows: Int, strip: Int, tiles: Int) -> Bool {
+  rows >= min(@per_strip, tiles - strip * @per_strip) * @height
+}
+
 // Returns the number of a tile's list, and where in that it starts.
 pub inline fn TileMap.find(self, tile: Count) -> (Size, Size) {
   (tile / @per_strip, tile % @per_strip * @height)
@@ -62,6 +103,9 @@ pub inline fn TileMap.tile<T: Scalar, n>(
 
 // Makes rows of zeros. Memory that isn't in the cache is cleared sooner if it's asked for ahead.
 pub simd fn cleared<T: Scalar, n>(rows: Size) -> List<Lanes<T, n>> {
+  claim never panics
+  claim result.size == rows
+
   simd512.enable()
   var list = List<Lanes<T, n>>()
   list.reserve_exact(rows)
@@ -75,6 +119,9 @@ pub simd fn cleared<T: Scalar, n>(rows: Size) -> List<Lanes<T, n>> {
 
 // Appends rows to a list that has room for them, in the same way.
 pub simd fn add_rows<T: Scalar, n>(edit list: List<Lanes<T, n>>, rows: [Lanes<T, n>]) {
+  claim never panics
+  claim list.size == old list.size + rows.size
+
   simd512.enable()
   for row in rows {
     list.prefetch(list.size + rows_ahead)
@@ -84,6 +131,7 @@ pub simd fn add_rows<T: Scalar, n>(edit list: List<Lanes<T, n>>, rows: [Lanes<T,
 
 // Makes a list of zeros of any type, in the same way.
 pub fn large_list<Item: Copy + Owned>(size: Size, zero: Item) -> List<Item> {
+  claim never panics
   claim result.size == size
 
   var list = List<Item>()

@@ -5,7 +5,11 @@ import ./scalar { Scalar }
 
 pub type Table<T: Scalar> { parts: List<T> }
 
+pub spec fn Table.has_rows(self, rows: Int) -> Bool { @parts.size == 2 * lane_count<T>() * rows }
+
 pub fn Table.filled_by(rows: Size, item: fn(Int, Int) -> Complex<T>) -> Table<T> {
+  claim result.has_rows(rows)
+
   n = lane_count<T>()
   var parts = List.filled(2 * n * rows, T.from_int(0))
   for row in 0..rows {
@@ -20,6 +24,8 @@ pub fn Table.filled_by(rows: Size, item: fn(Int, Int) -> Complex<T>) -> Table<T>
 }
 
 pub inline fn Table.of_rows<T, n>(rows: Size, row: fn(Size) -> Lanes<T, n>) -> Table<T> {
+  claim if n == lane_count<T>() { result.has_rows(rows) }
+
   var parts = List.filled(2 * n * rows, T.from_int(0))
   for at in 0..rows {
     lanes = row(at)

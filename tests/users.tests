@@ -72,6 +72,20 @@ test "so it does in patches, shared or not" {
     == RealConvolution<F64>.linear([size], [taps]).apply(signal, kernel)
 }
 
+// A pass over the rows for each axis would take a billion steps, and run out of time.
+fn column_of_many_axes() -> List<Int> { [16_384].list() + List.filled(65_536, 1) }
+
+test "a real plan isn't slowed by axes of length 1" {
+  plan = RealPlan<F64>.new(column_of_many_axes())
+  expect plan.forward(List.filled(plan.size(), 1.0))[0] == Complex(16_384.0, 0.0)
+}
+
+test "nor is a convolution" {
+  ones = List.filled(16_384, Complex(1.0, 0.0))
+  output = Convolution<F64>.circular(column_of_many_axes()).apply(ones, ones)
+  expect output == ones.map(z => z.scaled(16_384.0))
+}
+
 test "several tasks can use one plan at once" {
   plan = RealPlan<F64>.new([134])
   steps = [1, 2, 3]

@@ -1,6 +1,6 @@
 // Checks accuracy and speed at sizes that a full direct sum can't reach. These are the sizes that
 // run on several threads.
-import fourier { Complex, Plan, RealConvolution, RealPlan }
+import fourier { Complex, Convolution, Plan, RealConvolution, RealPlan }
 import math { exact_dot, tau }
 import random
 
@@ -153,29 +153,59 @@ fn check_stated_bound(size: Size, per_item: F64, overall: F64) {
   check("README.md's overall for {size}", (bound.overall / overall - 1.0).abs(), 0.03)
 }
 
-fn best_seconds(size: Size) -> F64 {
-  plan = Plan<F64>.new([size])
-  var items = noise(size, 4).map(x => Complex.from_real(x)), best = F64.infinity()
+// The best of three tries.
+fn seconds_for<E>(work: fn() fails E) -> F64 fails E {
+  var best = F64.infinity()
   for _ in 0..3 {
     start = Clock.monotonic()
-    items = plan.forward(items)
+    work()
     best = min(best, (Clock.monotonic() - start).float_seconds())
   }
 
   best
 }
 
+fn best_seconds(size: Size) -> F64 {
+  plan = Plan<F64>.new([size])
+  var items = noise(size, 4).map(x => Complex.from_real(x))
+  seconds_for(() => { items = plan.forward(items.take()) })
+}
+
 // The signal and the kernel both have this size. Patches gain the least there.
 fn best_convolution_seconds(plan: RealConvolution<F64>, size: Size) -> F64 {
   samples = noise(size, 4)
-  var best = F64.infinity()
-  for _ in 0..3 {
-    start = Clock.monotonic()
-    _ = plan.apply(samples, samples)
-    best = min(best, (Clock.monotonic() - start).float_seconds())
-  }
+  seconds_for(() => { _ = plan.apply(samples, samples) })
+}
 
-  best
+// Makes each kind of plan for a shape, and returns all that they give for these samples.
+fn all_results(lengths: [Int], samples: [F64]) -> List<Complex<F64>> {
+  signal = samples.map(x => Complex.from_real(x))
+  (plan, real_plan) = (Plan<F64>.new(lengths), RealPlan<F64>.new(lengths))
+  point = lengths.map(_ => 1)
+  reals = real_plan.inverse(real_plan.forward(samples))
+    + RealConvolution<F64>.linear(lengths, point).apply(samples, samples[..1])
+    + RealConvolution<F64>.circular(lengths).apply(samples, samples)
+  plan.inverse(plan.forward(signal))
+    + Convolution<F64>.linear(lengths, point).apply(signal, signal[..1])
+    + Convolution<F64>.circular(lengths).apply(signal, signal)
+    + reals.map(x => Complex.from_real(x))
+}
+
+// An axis of length 1 adds no data. So wherever they are, thousands of them give the same results
+// as one does, in about the same time.
+fn check_axes_of_one(lengths: [Int]) {
+  samples = noise(Plan<F64>.new(lengths).size(), 8)
+  for at in 0..=lengths.size {
+    few = lengths[..at] + [1] + lengths[at..]
+    many = lengths[..at] + List.filled(3001, 1) + lengths[at..]
+    if all_results(many, samples) != all_results(few, samples) {
+      fail Failed { what: "more axes of length 1 changed a result for {few}" }
+    }
+
+    usual = seconds_for(() => { _ = all_results(few, samples) })
+    time = seconds_for(() => { _ = all_results(many, samples) })
+    check("{few} slowed by 3,000 more axes", time / usual, 50.0)  // This is usually under 5.
+  }
 }
 
 fn main() {
@@ -197,6 +227,10 @@ fn main() {
   check_linear_convolution([1, 1_000_000], [1, 96_000])
   check_linear_convolution([1040, 1392], [31, 31])
   check_linear_convolution([700, 650], [300, 401])
+  check_axes_of_one([1 << 16])
+  check_axes_of_one([20_011, 2])
+  check_axes_of_one([256, 256])
+  check_axes_of_one([64, 67, 9])
   check_stated_bound(1009, 1.8e-13, 7.3e-13)
   check_stated_bound(1024, 8.9e-15, 8.9e-15)
   check_stated_bound(44_100, 2.5e-14, 2.5e-14)

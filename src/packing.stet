@@ -33,6 +33,7 @@ pub fn Packing.new(shape: Shape, spectrum_shape: Shape, circle: Circle<T>) -> Pa
 fn mirror_rows(lengths: [Int]) -> List<Size> {
   var mirrors: List<Size> = [0]
   for length in lengths {
+    if length == 1 { continue }  // It would change nothing, and there can be any number of these.
     mirrors = mirrors.flat_map(
       outer => List.filled_by(length, k => Size(outer * length + (length - k) % length))
     )

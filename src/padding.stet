@@ -257,6 +257,9 @@ fn row_starts(shape: Shape, outer: Shape) -> List<Int> {
     proof product_only_grows(shape.lengths, axis + 1)
     proof product_only_grows(outer.lengths, axis + 1)
     room = outer.lengths[axis]
+
+    // This axis would change nothing, and there can be any number like it.
+    if length == 1 and room == 1 { continue }
     rows =
       List.filled_by(rows.size * length, row => rows[row / length] * room + row % length % room)
   }

@@ -77,6 +77,7 @@ pub fn Shape.narrowed(self, columns: Length) -> Shape {
   Shape { lengths, size: @size / @columns() * columns }
 }
 
+// The limit is README.md's. It's written out, so that a slip in `max_size` can't change it too.
 pub spec fn is_shape(lengths: [Int]) -> Bool {
-  lengths.size > 0 and (every length in lengths { length >= 1 }) and product(lengths) <= max_size
+  lengths.size > 0 and (every length in lengths { length >= 1 }) and product(lengths) <= 1 << 48
 }

@@ -3,6 +3,7 @@
 ## Open questions
 - **In what sense does the error grow slowly?** SPEC.md doesn't say how an error is measured. We bound each item's error relative to the size of the whole result, and that bound grows as log n at every length. We also bound the size of all the errors together. That grows as log n too, except where Bluestein's algorithm is used: there the worst case has a factor of √n, which we know no way to remove without a second, more precise float type.
 - **Is 0 a length?** We refuse it, and a shape with no axes too, since the inverse would divide by 0 and the real forms need a last axis.
+- **Should a plan that's too large for its float type's range be refused?** SPEC.md assumes no overflow, but a plan's own constants can overflow where the data wouldn't. In IEEE half precision, the inverse of a 256×256 spectrum comes out as all zeros. We can't detect that through `Scalar`, so README.md gives the range that a type needs. Refusing would take a new member of `Scalar` for the type's largest number, and a new case of `BadShape`.
 
 ## Rules that must always hold
 1. A transform gives me what the direct sum would, within the stated error, for any shape and any float type.

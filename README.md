@@ -68,6 +68,8 @@ The times are from bench/main.stet, for a complex transform on a 2 GHz Xeon with
 ## Your own float type
 Give it a line for `Scalar`. It may own memory. src/scalar.stet says how accurate each function has to be, and tests/floats.tests has a double-double. If your type has a fused multiply-add, you can give it as `fused_times_plus`.
 
+**The type has to hold whole numbers of up to 10 times a transform's number of items,** however small your data is. A convolution counts as a transform of its padded shape, or of one patch. If such a number overflows, the results are wrong with no warning, and `error_bound()` doesn't show it. IEEE half precision stops at 65,504, so use it for at most 6,500 items.
+
 ```stet
 import local/fourier { RealPlan, Scalar }
 

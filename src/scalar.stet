@@ -7,7 +7,8 @@ pub trait Scalar: Copy + Owned {
   // bits. If that's too small for an F64, give `F64.smallest_normal()`.
   unit_roundoff() -> F64 uses nothing
 
-  // These have a relative error of at most u.
+  // These have a relative error of at most u. `from_int` is given numbers of up to 10 times a
+  // transform's number of items, and if one of them overflows, results are wrong with no warning.
   from_int(n: Int) -> Self uses nothing
   plus(self, other: Self) -> Self uses nothing
   minus(self, other: Self) -> Self uses nothing

@@ -3,7 +3,8 @@ import fourier {
   BadShape, Complex, Convolution, ErrorBound, Plan, RealConvolution, RealPlan, Scalar, WrongSize,
 }
 import tasks
-import ./signals { threaded_in_8 }
+import ./direct { size_of }
+import ./signals { SmallShape, threaded_in_8 }
 
 // A float that owns memory, as one of arbitrary precision would.
 data Boxed { value: Box<F64> }
@@ -70,6 +71,36 @@ test "so it does in patches, shared or not" {
     .apply(signal.map(x => boxed(x)), kernel.map(x => boxed(x)))
   expect output.map(x => x.number())
     == RealConvolution<F64>.linear([size], [taps]).apply(signal, kernel)
+}
+
+// This keeps only the largest whole number that a value was made from.
+data Largest { n: Int }
+
+Largest is Scalar {
+  fn unit_roundoff() -> F64 { 1.0 / 2048.0 }
+  fn from_int(n: Int) -> Largest { Largest { n: n.abs() } }
+  fn plus(self, other: Largest) -> Largest { Largest { n: max(@n, other.n) } }
+  fn minus(self, other: Largest) -> Largest { @plus(other) }
+  fn times(self, other: Largest) -> Largest { @plus(other) }
+  fn over(self, other: Largest) -> Largest { @plus(other) }
+  fn negated(self) -> Largest { self }
+  fn sin(self) -> Largest { self }
+  fn cos(self) -> Largest { self }
+}
+
+fn largest_whole_number(lengths: [Int]) -> Int {
+  (plan, real_plan) = (Plan<Largest>.new(lengths), RealPlan<Largest>.new(lengths))
+  samples = List.filled(plan.size(), Largest { n: 0 })
+  restored = plan.inverse(plan.forward(samples.map(x => Complex(x, x)))).map(z => z.re.plus(z.im))
+  (restored + real_plan.inverse(real_plan.forward(samples))).map(x => x.n).max() else never
+}
+
+test "a type needs no whole number over 10 times the number of items" (shape: SmallShape) {
+  expect largest_whole_number(shape.lengths()) <= 10 * size_of(shape.lengths())
+}
+
+test "a large prime can need nearly that, and a power of two needs 4 times" {
+  expect largest_whole_number([769]) == 7680 and largest_whole_number([4096]) == 4 * 4096
 }
 
 // A pass over the rows for each axis would take a billion steps, and run out of time.

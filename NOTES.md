@@ -4,6 +4,8 @@
 - **In what sense does the error grow slowly?** SPEC.md doesn't say how an error is measured. We bound each item's error relative to the size of the whole result, and that bound grows as log n at every length. We also bound the size of all the errors together. That grows as log n too, except where Bluestein's algorithm is used: there the worst case has a factor of √n, which we know no way to remove without a second, more precise float type.
 - **Is 0 a length?** We refuse it, and a shape with no axes too, since the inverse would divide by 0 and the real forms need a last axis.
 - **Should a plan that's too large for its float type's range be refused?** SPEC.md assumes no overflow, but a plan's own constants can overflow where the data wouldn't. In IEEE half precision, the inverse of a 256×256 spectrum comes out as all zeros. We can't detect that through `Scalar`, so README.md gives the range that a type needs. Refusing would take a new member of `Scalar` for the type's largest number, and a new case of `BadShape`.
+- **May a circular convolution of several prime lengths cost this much?** We pad each such axis, which keeps its error bound growing as log n, but multiplies the work by 2 to 2.5 for each. For 257×257×257 reals it takes 14 s and 5.4 GB, where 256×256×256 takes 1.4 s and 0.8 GB. For four axes of 67 it takes 32 s and 11 GB. Bluestein's algorithm would take about 5 s for either, but would need a new, looser bound with a factor of √n.
+- **Should a shape that's too large for the machine be refused?** We refuse only over 2^48 items. Below that, making a plan can use up all the memory, as a prime length near 2^40 does. It panics for a large prime factor over 2^47, and for patches with a side over 2^32. A program that takes shapes from outside has to limit them itself. The alternative is a limit that the caller passes in.
 
 ## Rules that must always hold
 1. A transform gives me what the direct sum would, within the stated error, for any shape and any float type.
@@ -16,7 +18,7 @@
 ## Other rules
 - Data is a flat list, so only its number of items is compared with the plan. A 3×2 array fits a plan for 2×3.
 - A real inverse accepts a spectrum that no real signal has, such as one with an imaginary part at frequency 0. It returns the real signal whose spectrum is nearest, since filtering leaves such parts through rounding alone.
-- A NaN or an infinity isn't refused. It spreads through the result. A real linear convolution is made in patches, so there it spoils every item that it would in the direct sum, and some others around them, but may leave the rest.
+- A NaN or an infinity isn't refused. It spreads through the result. In a convolution that's made in patches, it spoils every item that it would in the direct sum, and some others around them, but may leave the rest. If it's only in a part of a spectrum that no real signal has, a real inverse may leave it out, depending on the shape.
 - A bound is infinite if the float type is too coarse for the shape to promise anything.
 - A convolution's padded shape has to be within the limit of 2^48 items too. A circular one pads each axis that has a prime factor over 61 to between 2 and 2.5 times its length.
-- Nothing limits memory. A complex transform needs working space of about its data's size, and 2 to 2.5 times that for a prime length, whose plan holds up to as much again.
+- Nothing limits memory. A complex transform and its plan need about as much again as the data, or up to about 5 times as much if a length has a large prime factor. A convolution of two large, thin images can need nearly 20 times its output's size.

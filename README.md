@@ -35,8 +35,9 @@ A plan is a plain value that's never changed by use, so you can store it, copy i
 - **Real data.** Only columns 0 to n/2 of the last axis are kept, since the rest are their conjugates. That takes about half the time of a complex transform. An odd n saves nothing if the shape is tiny or very thin, has three or more axes, or has a prime factor over 61.
 - **Refusals.** A list with the wrong number of items fails with `WrongSize`. A shape fails with `BadShape` if it has no axes, a length under 1, or more than 2^48 items in all. So does a kernel with a different number of axes from its signal.
 - **Radices.** The primes up to 61, with small ones merged into radices of up to 16. Bluestein's algorithm does what's left of a length, and takes three or four times as long.
-- **Threads.** A large line or image is shared among the machine's cores, and the environment variable `STET_CORES` limits how many. Answers don't depend on that number.
-- **Small kernels.** A real linear convolution of a line or an image is made in overlapping patches, so the smaller one input is, the less time and memory it takes.
+- **Threads.** A large line or image is shared among the machine's cores, and the environment variable `STET_CORES` limits how many. Answers don't depend on that number. A shape that's very thin, has three or more axes, or has a prime factor over 61 may get only one core.
+- **Small kernels.** A real linear convolution of a line or an image is made in overlapping patches, so the smaller one input is, the less time and memory it takes. That leaves out an image whose output has a side under 8, or 16 in F32. So filter stereo sound one channel at a time, and not as `[samples, 2]`.
+- **Circular convolutions.** Each axis that has a prime factor over 61 is padded to over twice its length, and that multiplies the time and memory. With three such axes they're about 10 times as much. Multiplying two spectra from a `RealPlan` or a `Plan` is then cheaper, but has no stated bound.
 
 ## Error bounds
 A signal's *norm* is the square root of the sum of its squared magnitudes, and u is the float type's unit roundoff: 1.1e-16 for F64, and 6e-8 for F32. The bounds assume accurate trigonometry, and no overflow or underflow. ERRORS.md derives them.

@@ -96,23 +96,24 @@ fn main() {
 
 ## What's proved, and what's tested
 **Proved,** for calls that don't panic or run out of memory:
-- A transform or a convolution refuses its data exactly when that has the wrong number of items. Otherwise its result has the right number. That all of them get written is only tested.
-- `Plan.new` and `RealPlan.new` refuse just the shapes that are listed above. A convolution refuses those too, and a linear one refuses an output of over 2^48 items. It accepts all others that would be within that limit if padded by the most that it ever adds. Between those two, only its padding decides.
-- The radices multiply back to their kernel's length, a folded line's sides to the line's, and a complex plan's steps to its size.
-- The kernel's reordering keeps each row once. That it's the right order is only tested.
-- Padding puts each item at its own indexes, among zeros, and leaves room for the ends not to meet. Taking the result back out is only tested, and so is where patches put their items.
+- A transform or a convolution refuses its data exactly when that has the wrong number of items. Otherwise its result has the right number.
+- `Plan.new` and `RealPlan.new` refuse just the shapes that are listed above. A convolution refuses those too, and a linear one refuses an output of over 2^48 items. It accepts any other shape, unless padding could take that over the same limit.
+- However a complex plan splits up its work, the lengths of the parts multiply back to its size. Reordering a part's items keeps each one once.
+- A convolution's padding puts each item at its own indexes, among zeros, and leaves room for the ends not to meet.
 - Rounding a length up to a fast one adds at most a quarter.
 
-**Proved not to panic,** if the float type's own functions don't:
-- The kernel, on a tile that's long enough.
-- The sweeps.
-- Both passes of a complex transform on a grid, unless it's a line that's shared among threads.
+None of that is about the numbers in a result. That every item gets written, in the right place and with the right value, is only tested. So is which reason a refusal gives.
+
+**No whole call is proved not to panic.** These parts are, if the float type's own functions don't panic:
+- The short transforms that all others are built from, if they're given enough working space.
+- The passes of a complex transform over its data, except for Bluestein's algorithm and for a line that's shared among threads.
 - Working out a convolution's padding, adding it and removing it.
 
-No claim covers a whole call. Making a plan, real transforms, long complex lines, Bluestein's algorithm and patches still have indexes and sizes that are only **checked at run time.** test/shapes.stet runs some 3,000 shapes through them, in F64 and F32.
+The rest have indexes and sizes that are only **checked at run time:** making a plan, real transforms, long complex lines, Bluestein's algorithm and patches. test/shapes.stet runs some 3,000 shapes through them, in F64 and F32. Making a plan for a shape that's far too large for the machine can panic or use up the memory.
 
 **Only tested:**
 - **The values.** Transforms and convolutions are compared with direct sums in double-double precision, for F64, F32, a double-double and a float whose errors all lean one way. Longer transforms are compared with a plain recursive one. Arrays of up to 3 million items are checked at sample points and by round trips, and large linear convolutions are compared with circular ones. Users' types, including one that owns memory, are also run at sizes that use several threads.
 - **The error bounds,** whose derivation was made by hand. Each term is pinned to a figure from ERRORS.md. On small shapes, roots, butterflies, `per_item` and the convolutions' bounds are compared with the worst that any float type could do on the same input. Bluestein's `overall` and the half-kept filter are only pinned and measured.
-- **The n log n time,** by counting the work that complex plans, real plans and convolutions of up to two axes have chosen, and by timing a large prime.
+- **The n log n time,** by counting the work that complex plans, real plans and convolutions of up to two axes have chosen, and by timing a large prime and shapes with thousands of axes of length 1.
+- **The whole numbers that a float type has to hold,** for transforms.
 - **That answers don't depend on the number of cores,** bit for bit, on 1 to 4 of them.

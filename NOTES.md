@@ -1,8 +1,6 @@
 # Notes
 
 ## Open questions
-- **In what sense does the error grow slowly?** SPEC.md doesn't say how an error is measured. We bound each item's error relative to the size of the whole result, and that bound grows as log n at every length. We also bound the size of all the errors together. That grows as log n too, except where Bluestein's algorithm is used: there the worst case has a factor of √n, which we know no way to remove without a second, more precise float type.
-- **Is 0 a length?** We refuse it, and a shape with no axes too, since the inverse would divide by 0 and the real forms need a last axis.
 - **Should a plan that's too large for its float type's range be refused?** SPEC.md assumes no overflow, but a plan's own constants can overflow where the data wouldn't. In IEEE half precision, the inverse of a 256×256 spectrum comes out as all zeros. We can't detect that through `Scalar`, so README.md gives the range that a type needs. Refusing would take a new member of `Scalar` for the type's largest number, and a new case of `BadShape`.
 - **May a circular convolution of several prime lengths cost this much?** We pad each such axis, which keeps its error bound growing as log n, but multiplies the work by 2 to 2.5 for each. For 257×257×257 reals it takes 14 s and 5.4 GB, where 256×256×256 takes 1.4 s and 0.8 GB. For four axes of 67 it takes 32 s and 11 GB. Bluestein's algorithm would take about 5 s for either, but would need a new, looser bound with a factor of √n.
 - **Should a shape that's too large for the machine be refused?** We refuse only over 2^48 items. Below that, making a plan can use up all the memory, as a prime length near 2^40 does. It panics for a large prime factor over 2^47, and for patches with a side over 2^32. A program that takes shapes from outside has to limit them itself. The alternative is a limit that the caller passes in.
@@ -14,6 +12,7 @@
 4. No length is slow: a prime takes n log n time too.
 5. Data that doesn't fit my plan is refused, and never padded or cut short. Data that fits is never refused.
 6. Using a plan doesn't change it, so the same data always gets the same answer.
+7. A transform's `per_item` bound grows as log n at every length. Its `overall` may have a term in √n.
 
 ## Other rules
 - Data is a flat list, so only its number of items is compared with the plan. A 3×2 array fits a plan for 2×3.

@@ -1,4 +1,5 @@
-// Two float types such as a user might bring, and a way to measure any float's error.
+// Float types such as a user might bring, and a way to measure any float's error.
+import half { F16 }
 import /src/complex { Complex }
 import /src/scalar { Scalar }
 
@@ -78,6 +79,23 @@ pub Coarse is Scalar {
   fn negated(self) -> Coarse { Coarse { value: -@value } }
   fn sin(self) -> Coarse { skewed(@value, @value.sin()) }
   fn cos(self) -> Coarse { skewed(@value, @value.cos()) }
+}
+
+// IEEE half precision.
+pub data Half { value: F64 }
+
+pub fn Half.new(x: F64) -> Half { Half { value: F16.from_f64(x).to_f32() } }
+
+pub Half is Scalar {
+  fn unit_roundoff() -> F64 { 1.0 / 2048.0 }
+  fn from_int(n: Int) -> Half { Half(F64(n)) }
+  fn plus(self, other: Half) -> Half { Half(@value + other.value) }
+  fn minus(self, other: Half) -> Half { Half(@value - other.value) }
+  fn times(self, other: Half) -> Half { Half(@value * other.value) }
+  fn over(self, other: Half) -> Half { Half(@value / other.value) }
+  fn negated(self) -> Half { Half { value: -@value } }
+  fn sin(self) -> Half { Half(@value.sin()) }
+  fn cos(self) -> Half { Half(@value.cos()) }
 }
 
 // A float type whose values a Precise can hold exactly.

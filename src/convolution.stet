@@ -2,13 +2,19 @@
 import ./bounds { convolution_error, patch_error }
 import ./circle { Circle }
 import ./complex { Complex }
-import ./padding { Padding, are_convolvable, has_circular_room, has_linear_room, is_full_size }
+import ./padding { Padding, are_convolvable, circular_room, is_full_size, linear_room }
 import ./patches { Patches }
 import ./plan { Plan }
 import ./real_plan { RealPlan }
 import ./scalar { Scalar }
 import ./products { product }
-import ./shape { BadShape, WrongSize, is_shape }
+import ./shape { BadShape, WrongSize, is_in_range, is_shape }
+
+// No patch has more items than this.
+const largest_patch = 1 << 52
+
+// Whether a padded shape may have this many items.
+spec fn has_room<T: Scalar>(size: Int) -> Bool { size <= 1 << 48 and is_in_range<T>(size) }
 
 // Convolves complex data: output[k] = Σ signal[j] kernel[k - j].
 pub type Convolution<T: Scalar> { padding: Padding, internal readonly plan: Plan<T> }
@@ -18,8 +24,9 @@ pub type Convolution<T: Scalar> { padding: Padding, internal readonly plan: Plan
 pub fn Convolution.linear(signal_lengths: [Int], kernel_lengths: [Int]) -> Convolution<T>
     fails BadShape {
   claim if succeeds { are_convolvable(signal_lengths, kernel_lengths) }
+  claim if succeeds { is_in_range<T>(result.transform_size()) }
   claim if are_convolvable(signal_lengths, kernel_lengths)
-      and has_linear_room(signal_lengths, kernel_lengths) {
+      and has_room<T>(linear_room(signal_lengths, kernel_lengths)) {
     succeeds
   }
 
@@ -37,7 +44,8 @@ pub fn Convolution.linear(signal_lengths: [Int], kernel_lengths: [Int]) -> Convo
 // The inputs and the output all have one shape, and k - j wraps around.
 pub fn Convolution.circular(lengths: [Int]) -> Convolution<T> fails BadShape {
   claim if succeeds { is_shape(lengths) }
-  claim if is_shape(lengths) and has_circular_room(lengths) { succeeds }
+  claim if succeeds { is_in_range<T>(result.transform_size()) }
+  claim if is_shape(lengths) and has_room<T>(circular_room(lengths)) { succeeds }
   claim if succeeds { result.takes(product(lengths), product(lengths)) }
   claim if succeeds { result.output_lengths() == lengths }
 
@@ -53,6 +61,8 @@ pub spec fn Convolution.takes(self, signal_size: Int, kernel_size: Int) -> Bool 
 }
 
 pub fn Convolution.output_lengths(self) -> [Int] { @padding.output.lengths }
+
+internal fn Convolution.transform_size(self) -> Size { @plan.size() }
 
 pub fn Convolution.apply(self, signal: [Complex<T>], kernel: [Complex<T>]) -> List<Complex<T>>
     fails WrongSize {
@@ -79,8 +89,10 @@ internal type RealMethod<T: Scalar> = patches(Patches<T>) | padded(RealPlan<T>)
 pub fn RealConvolution.linear(signal_lengths: [Int], kernel_lengths: [Int]) -> RealConvolution<T>
     fails BadShape {
   claim if succeeds { are_convolvable(signal_lengths, kernel_lengths) }
+  claim if succeeds { is_in_range<T>(result.transform_size()) }
   claim if are_convolvable(signal_lengths, kernel_lengths)
-      and has_linear_room(signal_lengths, kernel_lengths) {
+      and has_room<T>(linear_room(signal_lengths, kernel_lengths))
+      and is_in_range<T>(largest_patch) {
     succeeds
   }
 
@@ -102,7 +114,8 @@ pub fn RealConvolution.linear(signal_lengths: [Int], kernel_lengths: [Int]) -> R
 
 pub fn RealConvolution.circular(lengths: [Int]) -> RealConvolution<T> fails BadShape {
   claim if succeeds { is_shape(lengths) }
-  claim if is_shape(lengths) and has_circular_room(lengths) { succeeds }
+  claim if succeeds { is_in_range<T>(result.transform_size()) }
+  claim if is_shape(lengths) and has_room<T>(circular_room(lengths)) { succeeds }
   claim if succeeds { result.takes(product(lengths), product(lengths)) }
   claim if succeeds { result.output_lengths() == lengths }
 
@@ -118,6 +131,13 @@ pub spec fn RealConvolution.takes(self, signal_size: Int, kernel_size: Int) -> B
 }
 
 pub fn RealConvolution.output_lengths(self) -> [Int] { @padding.output.lengths }
+
+internal fn RealConvolution.transform_size(self) -> Size {
+  match @method {
+    :patches(patches) => patches.grid.size()
+    :padded(plan) => plan.size()
+  }
+}
 
 pub fn RealConvolution.apply(self, signal: [T], kernel: [T]) -> List<T> fails WrongSize {
   claim succeeds == @takes(signal.size, kernel.size)

@@ -37,24 +37,25 @@ pub spec fn are_convolvable(signal: [Int], kernel: [Int]) -> Bool {
     and is_shape(full_lengths(signal, kernel))
 }
 
-// Whether the output would still be a shape if it were a quarter longer along each axis.
-pub spec fn has_linear_room(signal: [Int], kernel: [Int]) -> Bool {
-  is_shape(full_lengths(signal, kernel).map(n => n + n / 4))
+// The most items that padding may give: the output's, if it were a quarter longer along each axis.
+pub spec fn linear_room(signal: [Int], kernel: [Int]) -> Int {
+  product(full_lengths(signal, kernel).map(n => n + n / 4))
 }
 
 // The same if each axis that has a large prime factor were 2.5 times as long.
-pub spec fn has_circular_room(lengths: [Int]) -> Bool {
-  is_shape(lengths.map(n => if has_small_factors(n) { n } else { 5 * n / 2 }))
+pub spec fn circular_room(lengths: [Int]) -> Int {
+  product(lengths.map(n => if has_small_factors(n) { n } else { 5 * n / 2 }))
 }
 
 pub fn Padding.linear(signal_lengths: [Int], kernel_lengths: [Int]) -> Padding fails BadShape {
   claim never panics
   claim if succeeds { are_convolvable(signal_lengths, kernel_lengths) }
   claim if are_convolvable(signal_lengths, kernel_lengths)
-      and has_linear_room(signal_lengths, kernel_lengths) {
+      and linear_room(signal_lengths, kernel_lengths) <= 1 << 48 {
     succeeds
   }
 
+  claim if succeeds { result.padded.size <= linear_room(signal_lengths, kernel_lengths) }
   claim if succeeds {
     result.signal.lengths == signal_lengths and result.kernel.lengths == kernel_lengths
   }
@@ -80,7 +81,8 @@ pub fn Padding.linear(signal_lengths: [Int], kernel_lengths: [Int]) -> Padding f
 pub fn Padding.circular(lengths: [Int]) -> Padding fails BadShape {
   claim never panics
   claim if succeeds { is_shape(lengths) }
-  claim if is_shape(lengths) and has_circular_room(lengths) { succeeds }
+  claim if is_shape(lengths) and circular_room(lengths) <= 1 << 48 { succeeds }
+  claim if succeeds { result.padded.size <= circular_room(lengths) }
   claim if succeeds {
     result.signal.lengths == lengths and result.kernel.lengths == lengths
   }

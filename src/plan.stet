@@ -10,7 +10,7 @@ import ./factors { Factors, factor }
 import ./grid { Grid }
 import ./scalar { Scalar }
 import ./products { product, product_of_join }
-import ./shape { BadShape, Shape, WrongSize, is_shape, max_size }
+import ./shape { BadShape, Shape, WrongSize, is_in_range, is_shape, max_size }
 import ./sweep { Axis, Sweep, sweeps_for }
 
 // All that can be worked out ahead for one shape. Using a plan never changes it.
@@ -43,7 +43,8 @@ spec fn covered<T: Scalar>(steps: [Step<T>]) -> Int { product(steps.map(step => 
 
 // Takes the length of each axis, such as `[samples]` or `[rows, columns]`.
 pub fn Plan.new(lengths: [Int]) -> Plan<T> fails BadShape {
-  claim succeeds == is_shape(lengths)
+  claim succeeds == (is_shape(lengths) and is_in_range<T>(product(lengths)))
+  claim if fails :beyond_range { is_shape(lengths) }
   claim if succeeds {
     result.lengths() == lengths and result.size() == product(lengths)
   }

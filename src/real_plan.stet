@@ -7,7 +7,7 @@ import ./packing { Packing }
 import ./real_grid { RealGrid }
 import ./scalar { Scalar }
 import ./products { product }
-import ./shape { BadShape, Shape, WrongSize, is_shape }
+import ./shape { BadShape, Shape, WrongSize, is_in_range, is_shape }
 
 pub type RealPlan<T: Scalar> {
   shape: Shape,
@@ -22,7 +22,8 @@ internal type Method<T: Scalar> = grid(RealGrid<T>) | packing(Packing<T>)
 
 // Takes the length of each axis of the signal, such as `[samples]` or `[rows, columns]`.
 pub fn RealPlan.new(lengths: [Int]) -> RealPlan<T> fails BadShape {
-  claim succeeds == is_shape(lengths)
+  claim succeeds == (is_shape(lengths) and is_in_range<T>(product(lengths)))
+  claim if fails :beyond_range { is_shape(lengths) }
   claim if succeeds {
     result.lengths() == lengths and result.size() == product(lengths)
   }

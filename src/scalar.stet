@@ -7,8 +7,12 @@ pub trait Scalar: Copy + Owned {
   // bits. If that's too small for an F64, give `F64.smallest_normal()`.
   unit_roundoff() -> F64 uses nothing
 
-  // These have a relative error of at most u. `from_int` is given numbers of up to 10 times a
-  // transform's number of items, and if one of them overflows, results are wrong with no warning.
+  // `from_int` is given numbers of up to 10 times a transform's number of items, and a plan is
+  // refused if that's more than this. Any type that overflows below 1e17 should state it, or its
+  // results may be wrong with no warning.
+  largest_finite_number() -> F64 uses nothing { F64.infinity() }
+
+  // These have a relative error of at most u.
   from_int(n: Int) -> Self uses nothing
   plus(self, other: Self) -> Self uses nothing
   minus(self, other: Self) -> Self uses nothing
@@ -31,6 +35,7 @@ pub trait Scalar: Copy + Owned {
 
 pub F64 is Scalar {
   fn unit_roundoff() -> F64 { F64.epsilon() / 2.0 }
+  fn largest_finite_number() -> F64 { F64.max_value() }
   fn from_int(n: Int) -> F64 { F64(n) }
   fn plus(self, other: F64) -> F64 { self + other }
   fn minus(self, other: F64) -> F64 { self - other }
@@ -44,6 +49,7 @@ pub F64 is Scalar {
 
 pub F32 is Scalar {
   fn unit_roundoff() -> F64 { F64(F32.epsilon()) / 2.0 }
+  fn largest_finite_number() -> F64 { F32.max_value() }
   fn from_int(n: Int) -> F32 { F32(n) }
   fn plus(self, other: F32) -> F32 { self + other }
   fn minus(self, other: F32) -> F32 { self - other }

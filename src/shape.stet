@@ -1,5 +1,6 @@
 // The shapes of arrays, and the test that data fits one.
 import ./products { product, product_bounds_items, product_only_grows }
+import ./scalar { Scalar }
 
 // No list can hold more items than this.
 pub const max_size = 1 << 48
@@ -11,7 +12,7 @@ pub type Shape { pub readonly lengths: List<Length>, pub readonly size: Length }
   where lengths.size > 0
   claim @size == product(@lengths)
 
-pub type BadShape = no_axes | empty_axis(Int) | too_large | different_axes
+pub type BadShape = no_axes | empty_axis(Int) | too_large | different_axes | beyond_range
 
 BadShape is Shown {
   fn text(self) -> Text {
@@ -20,6 +21,7 @@ BadShape is Shown {
       :empty_axis(axis) => "the length of axis {axis} is less than 1"
       :too_large => "the shape has more items than a list can hold"
       :different_axes => "the signal and the kernel have different numbers of axes"
+      :beyond_range => "the float type's range is too narrow for a transform of this size"
     }
   }
 }
@@ -80,4 +82,9 @@ pub fn Shape.narrowed(self, columns: Length) -> Shape {
 // The limit is README.md's. It's written out, so that a slip in `max_size` can't change it too.
 pub spec fn is_shape(lengths: [Int]) -> Bool {
   lengths.size > 0 and (every length in lengths { length >= 1 }) and product(lengths) <= 1 << 48
+}
+
+// Whether a float type holds the whole numbers that a transform of this many items needs.
+pub spec fn is_in_range<T: Scalar>(size: Int) -> Bool {
+  10 * size <= T.largest_finite_number().to_int_clamped(0, Int.max_value())
 }

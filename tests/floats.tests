@@ -88,6 +88,7 @@ pub fn Half.new(x: F64) -> Half { Half { value: F16.from_f64(x).to_f32() } }
 
 pub Half is Scalar {
   fn unit_roundoff() -> F64 { 1.0 / 2048.0 }
+  fn largest_finite_number() -> F64 { 65_504.0 }
   fn from_int(n: Int) -> Half { Half(F64(n)) }
   fn plus(self, other: Half) -> Half { Half(@value + other.value) }
   fn minus(self, other: Half) -> Half { Half(@value - other.value) }

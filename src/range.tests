@@ -1,0 +1,97 @@
+// Float types with a narrow range, in which a plan's own constants could overflow.
+import /tests/direct { size_of }
+import /tests/floats { Half }
+import /tests/signals { Short, SmallShape, Tiny }
+import ./complex { Complex }
+import ./convolution { Convolution, RealConvolution }
+import ./plan { Plan }
+import ./real_plan { RealPlan }
+import ./scalar { Scalar }
+
+// Whether it inverts a spectrum that has only 1024 at frequency 0, within its bound.
+fn inverts_steady(plan: Plan<Half>, expected: F64) -> Bool {
+  var spectrum = List.filled(plan.size(), Complex<Half>.zero())
+  spectrum[0].re = Half(1024.0)
+  allowed = plan.error_bound().overall * expected
+  allowed < expected / 10.0
+    and plan.inverse(spectrum).all(z => (z.re.value - expected).hypot(z.im.value) <= allowed)
+}
+
+test "half precision inverts a spectrum that's within its range" {
+  expect inverts_steady(Plan<Half>.new([64, 64]), 0.25)
+}
+
+test "it gives no wrong answer for a larger one" {
+  expect inverts_steady(Plan<Half>.new([256, 256]), 0.015625) catch _ { true }
+}
+
+// This has no value. It only panics if it's given a whole number that's beyond its stated range.
+data Strict {}
+
+const strict_limit = 2560
+
+Strict is Scalar {
+  fn unit_roundoff() -> F64 { F32.unit_roundoff() }  // So it gets the same methods as an F32.
+  fn largest_finite_number() -> F64 { F64(strict_limit) }
+
+  fn from_int(n: Int) -> Strict {
+    if n.abs() > strict_limit { panic("{n} overflows") }
+    Strict {}
+  }
+
+  fn plus(self, _other: Strict) -> Strict { self }
+  fn minus(self, _other: Strict) -> Strict { self }
+  fn times(self, _other: Strict) -> Strict { self }
+  fn over(self, _other: Strict) -> Strict { self }
+  fn negated(self) -> Strict { self }
+  fn sin(self) -> Strict { self }
+  fn cos(self) -> Strict { self }
+}
+
+fn reals(lengths: [Int]) -> List<Strict> { List.filled(size_of(lengths), Strict {}) }
+fn items(lengths: [Int]) -> List<Complex<Strict>> { reals(lengths).map(x => Complex(x, x)) }
+
+test "a transform is refused just if it's beyond the range, and otherwise never overflows" (
+  shape: SmallShape,
+  stretch: Short,
+) {
+  var lengths = shape.lengths()
+  lengths[0] *= stretch
+  if 10 * size_of(lengths) > strict_limit {
+    expect Plan<Strict>.new(lengths) fails :beyond_range
+    expect RealPlan<Strict>.new(lengths) fails :beyond_range
+  } else {
+    (plan, real_plan) = (Plan<Strict>.new(lengths), RealPlan<Strict>.new(lengths))
+    expect plan.inverse(plan.forward(items(lengths))) succeeds
+    expect real_plan.inverse(real_plan.forward(reals(lengths))) succeeds
+  }
+}
+
+test "so is a circular convolution" (shape: SmallShape) {
+  lengths = shape.lengths()
+  if 10 * Convolution<F32>.circular(lengths).transform_size() > strict_limit {
+    expect Convolution<Strict>.circular(lengths) fails :beyond_range
+    expect RealConvolution<Strict>.circular(lengths) fails :beyond_range
+  } else {
+    expect Convolution<Strict>.circular(lengths).apply(items(lengths), items(lengths)) succeeds
+    expect RealConvolution<Strict>.circular(lengths).apply(reals(lengths), reals(lengths)) succeeds
+  }
+}
+
+test "so is a linear one" (shape: SmallShape, stretch: Short, taps: [Tiny; 3]) {
+  var signal = shape.lengths()
+  signal[0] *= stretch
+  kernel = List.filled_by(signal.size, axis => Int(taps[axis]))
+  if 10 * Convolution<F32>.linear(signal, kernel).transform_size() > strict_limit {
+    expect Convolution<Strict>.linear(signal, kernel) fails :beyond_range
+  } else {
+    expect Convolution<Strict>.linear(signal, kernel).apply(items(signal), items(kernel)) succeeds
+  }
+
+  if 10 * RealConvolution<F32>.linear(signal, kernel).transform_size() > strict_limit {
+    expect RealConvolution<Strict>.linear(signal, kernel) fails :beyond_range
+  } else {
+    plan = RealConvolution<Strict>.linear(signal, kernel)
+    expect plan.apply(reals(signal), reals(kernel)) succeeds
+  }
+}

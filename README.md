@@ -33,7 +33,7 @@ A plan is a plain value that's never changed by use, so you can store it, copy i
 - **Layout.** An array is one flat list, row by row, so the last index changes fastest. Write `[rows, columns]` for an image. Frequency 0 comes first, and along an axis of length n, frequency -k is at n - k.
 - **Scaling.** `forward` gives X[k] = Σ x[j] exp(-2πi jk/n), unscaled, and `inverse` divides by the number of items, as in NumPy.
 - **Real data.** Only columns 0 to n/2 of the last axis are kept, since the rest are their conjugates. That takes about half the time of a complex transform. An odd n saves nothing if the shape is tiny or very thin, has three or more axes, or has a prime factor over 61.
-- **Refusals.** A list with the wrong number of items fails with `WrongSize`. A shape fails with `BadShape` if it has no axes, a length under 1, or more than 2^48 items in all. So does a kernel with a different number of axes from its signal.
+- **Refusals.** A list with the wrong number of items fails with `WrongSize`. A shape fails with `BadShape` if it has no axes, a length under 1, or more than 2^48 items in all. So does a kernel with a different number of axes from its signal, and a transform that's beyond your own float type's range.
 - **Radices.** The primes up to 61, with small ones merged into radices of up to 16. Bluestein's algorithm does what's left of a length, and takes three or four times as long.
 - **Threads.** A large line or image is shared among the machine's cores, and the environment variable `STET_CORES` limits how many. Answers don't depend on that number. A shape that's very thin, has three or more axes, or has a prime factor over 61 may get only one core.
 - **Small kernels.** A real linear convolution of a line or an image is made in overlapping patches, so the smaller one input is, the less time and memory it takes. That leaves out an image whose output has a side under 8, or 16 in F32. So filter stereo sound one channel at a time, and not as `[samples, 2]`.
@@ -69,7 +69,9 @@ The times are from bench/main.stet, for a complex transform on a 2 GHz Xeon with
 ## Your own float type
 Give it a line for `Scalar`. It may own memory. src/scalar.stet says how accurate each function has to be, and tests/floats.tests has a double-double. If your type has a fused multiply-add, you can give it as `fused_times_plus`.
 
-**The type has to hold whole numbers of up to 10 times a transform's number of items,** however small your data is. A convolution counts as a transform of its padded shape, or of one patch. If such a number overflows, the results are wrong with no warning, and `error_bound()` doesn't show it. IEEE half precision stops at 65,504, so use it for at most 6,500 items.
+**If your type overflows below 1e17, state its range,** as in `fn largest_finite_number() -> F64 { 65_504.0 }` for IEEE half precision. A plan needs whole numbers of up to 10 times its transform's number of items, however small your data is. It's refused with `BadShape.beyond_range` exactly when that's more than the stated number, and no other reason applies. So half precision can do 6,550 items. A convolution counts the transform that it runs: its padded shape, or one patch. A type that states nothing is never refused for its range, and if such a number overflows, its results are wrong with no warning.
+
+Keeping your data from overflowing is up to you. A transform adds up all of its items, and `inverse` does so before it divides.
 
 ```stet
 import local/fourier { RealPlan, Scalar }

@@ -2,13 +2,15 @@
 import ./bounds { convolution_error, patch_error }
 import ./circle { Circle }
 import ./complex { Complex }
+import ./lanes { lane_count }
 import ./padding { Padding, are_convolvable, circular_room, is_full_size, linear_room }
 import ./patches { Patches }
+import ./patching { Patching }
 import ./plan { Plan }
 import ./real_plan { RealPlan }
 import ./scalar { Scalar }
 import ./products { product }
-import ./shape { BadShape, WrongSize, is_in_range, is_shape }
+import ./shape { BadShape, WrongSize, check_range, is_in_range, is_shape }
 
 // No patch has more items than this.
 const largest_patch = 1 << 52
@@ -52,7 +54,8 @@ pub fn Convolution.circular(lengths: [Int]) -> Convolution<T> fails BadShape {
   Convolution.for_padding(Padding.circular(lengths))
 }
 
-fn Convolution.for_padding(take padding: Padding) -> Convolution<T> {
+fn Convolution.for_padding(take padding: Padding) -> Convolution<T> fails BadShape {
+  check_range<T>(padding.padded.size)
   Convolution { plan: Plan<T>.for_shape(padding.padded), padding }
 }
 
@@ -105,11 +108,10 @@ pub fn RealConvolution.linear(signal_lengths: [Int], kernel_lengths: [Int]) -> R
   }
 
   padding = Padding.linear(signal_lengths, kernel_lengths)
-  if Patches.for_lengths(signal_lengths, kernel_lengths, Circle<T>.new()) is some(patches) {
-    return RealConvolution { padding, method: :patches(patches) }
-  }
-
-  RealConvolution.for_padding(padding)
+  patching = Patching.choose(signal_lengths, kernel_lengths, lane_count<T>())
+    else return RealConvolution.for_padding(padding)
+  check_range<T>(patching.patch.rows * patching.patch.columns)
+  RealConvolution { padding, method: :patches(Patches.new(patching, Circle<T>.new())) }
 }
 
 pub fn RealConvolution.circular(lengths: [Int]) -> RealConvolution<T> fails BadShape {
@@ -123,7 +125,8 @@ pub fn RealConvolution.circular(lengths: [Int]) -> RealConvolution<T> fails BadS
 }
 
 fn RealConvolution.for_padding(take padding: Padding) -> RealConvolution<T> fails BadShape {
-  RealConvolution { method: :padded(RealPlan<T>.new(padding.padded.lengths)), padding }
+  check_range<T>(padding.padded.size)
+  RealConvolution { method: :padded(RealPlan<T>.for_shape(padding.padded)), padding }
 }
 
 pub spec fn RealConvolution.takes(self, signal_size: Int, kernel_size: Int) -> Bool {

@@ -55,7 +55,10 @@ pub fn Padding.linear(signal_lengths: [Int], kernel_lengths: [Int]) -> Padding f
     succeeds
   }
 
-  claim if succeeds { result.padded.size <= linear_room(signal_lengths, kernel_lengths) }
+  claim if succeeds {
+    result.padded.size <= linear_room(signal_lengths, kernel_lengths)
+  }
+
   claim if succeeds {
     result.signal.lengths == signal_lengths and result.kernel.lengths == kernel_lengths
   }

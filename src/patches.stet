@@ -29,12 +29,7 @@ pub type Patches<T: Scalar> {
   is_swapped: Bool,
 }
 
-// Returns none for shapes that patches don't suit.
-pub fn Patches.for_lengths(signal: [Int], kernel: [Int], circle: Circle<T>) -> Patches<T>? {
-  Patches.new(try Patching.choose(signal, kernel, lane_count<T>()), circle)
-}
-
-fn Patches.new(patching: Patching, circle: Circle<T>) -> Patches<T> {
+pub fn Patches.new(patching: Patching, circle: Circle<T>) -> Patches<T> {
   proved require patching.is_usable(lane_count<T>())
 
   Patches {

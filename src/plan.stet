@@ -10,7 +10,7 @@ import ./factors { Factors, factor }
 import ./grid { Grid }
 import ./scalar { Scalar }
 import ./products { product, product_of_join }
-import ./shape { BadShape, Shape, WrongSize, is_in_range, is_shape, max_size }
+import ./shape { BadShape, Shape, WrongSize, check_range, is_in_range, is_shape, max_size }
 import ./sweep { Axis, Sweep, sweeps_for }
 
 // All that can be worked out ahead for one shape. Using a plan never changes it.
@@ -49,7 +49,9 @@ pub fn Plan.new(lengths: [Int]) -> Plan<T> fails BadShape {
     result.lengths() == lengths and result.size() == product(lengths)
   }
 
-  Plan.for_shape(Shape(lengths))
+  shape = Shape(lengths)
+  check_range<T>(shape.size)
+  Plan.for_shape(shape)
 }
 
 internal fn Plan.for_shape(take shape: Shape) -> Plan<T> {

@@ -21,8 +21,32 @@ test "half precision inverts a spectrum that's within its range" {
   expect inverts_steady(Plan<Half>.new([64, 64]), 0.25)
 }
 
-test "it gives no wrong answer for a larger one" {
-  expect inverts_steady(Plan<Half>.new([256, 256]), 0.015625) catch _ { true }
+test "it's refused a plan for over 6,550 items, before any of that is made" {
+  expect Plan<Half>.new([6550]) succeeds
+  expect RealPlan<Half>.new([6550]) succeeds
+  lengths: List<Int> = each([6551], [6552], [256, 256], [2_147_483_647])
+  expect Plan<Half>.new(lengths) fails :beyond_range
+  expect RealPlan<Half>.new(lengths) fails :beyond_range
+  expect Convolution<Half>.circular(lengths) fails :beyond_range
+  expect RealConvolution<Half>.circular(lengths) fails :beyond_range
+}
+
+test "the other reasons for a refusal come first" {
+  expect Plan<Half>.new([256, 256, 0]) fails :empty_axis(2)
+  expect RealPlan<Half>.new([1 << 25, 1 << 25]) fails :too_large
+  expect RealConvolution<Half>.linear([256, 256], [256]) fails :different_axes
+}
+
+test "a convolution counts its padded shape, or one patch" {
+  expect Convolution<Half>.linear([6140], [5]) succeeds
+  expect Convolution<Half>.linear([6141], [5]) fails :beyond_range  // It's padded to 7,680.
+  expect RealConvolution<Half>.circular([3079]) fails :beyond_range
+  expect RealConvolution<Half>.linear([7000], [7000]) fails :beyond_range
+
+  ones = List.filled(20_000, Half(1.0))
+  for k, x in RealConvolution<Half>.linear([20_000], [5]).apply(ones, ones[..5]) {
+    expect x.value.is_near(F64(min(min(k + 1, 5), 20_004 - k)), 0.05)
+  }
 }
 
 // This has no value. It only panics if it's given a whole number that's beyond its stated range.

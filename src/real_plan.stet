@@ -7,7 +7,7 @@ import ./packing { Packing }
 import ./real_grid { RealGrid }
 import ./scalar { Scalar }
 import ./products { product }
-import ./shape { BadShape, Shape, WrongSize, is_in_range, is_shape }
+import ./shape { BadShape, Shape, WrongSize, check_range, is_in_range, is_shape }
 
 pub type RealPlan<T: Scalar> {
   shape: Shape,
@@ -33,6 +33,11 @@ pub fn RealPlan.new(lengths: [Int]) -> RealPlan<T> fails BadShape {
   }
 
   shape = Shape(lengths)
+  check_range<T>(shape.size)
+  RealPlan.for_shape(shape)
+}
+
+internal fn RealPlan.for_shape(take shape: Shape) -> RealPlan<T> {
   spectrum_shape = shape.narrowed(shape.columns() / 2 + 1)
   circle = Circle<T>.new()
   if RealGrid.for_shape(shape, circle) is some(grid) {

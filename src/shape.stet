@@ -61,6 +61,12 @@ pub fn Shape.check(self, size: Size) fails WrongSize {
   if size != @size { fail WrongSize { expected: @size, found: size } }
 }
 
+// A root of unity is worked out from 4 times its length, and Bluestein's algorithm pads a length by
+// up to 2.5 times.
+pub fn check_range<T: Scalar>(size: Size) fails BadShape {
+  if 10 * size > T.largest_finite_number().to_int_clamped() { fail :beyond_range }
+}
+
 // The length of the last axis.
 pub fn Shape.columns(self) -> Length { @lengths[@lengths.size - 1] }
 
@@ -86,5 +92,5 @@ pub spec fn is_shape(lengths: [Int]) -> Bool {
 
 // Whether a float type holds the whole numbers that a transform of this many items needs.
 pub spec fn is_in_range<T: Scalar>(size: Int) -> Bool {
-  10 * size <= T.largest_finite_number().to_int_clamped(0, Int.max_value())
+  10 * size <= T.largest_finite_number().to_int_clamped()
 }

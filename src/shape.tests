@@ -24,4 +24,6 @@ test "a refusal says what's wrong" {
   expect "{BadShape.empty_axis(1)}" == "the length of axis 1 is less than 1"
   expect "{BadShape.too_large}" == "the shape has more items than a list can hold"
   expect "{BadShape.different_axes}" == "the signal and the kernel have different numbers of axes"
+  expect "{BadShape.beyond_range}"
+    == "the float type's range is too narrow for a transform of this size"
 }

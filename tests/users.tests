@@ -73,6 +73,13 @@ test "so it does in patches, shared or not" {
     == RealConvolution<F64>.linear([size], [taps]).apply(signal, kernel)
 }
 
+test "a type that states no range is never refused for it" {
+  spectrum = RealPlan<Boxed>.new([2]).forward([boxed(3.0), boxed(1.0)])
+  expect spectrum.map(z => z.re.number()) == [4.0, 2.0]
+  expect Plan<Boxed>.new([256, 256]) succeeds
+  expect Plan<Boxed>.new(List.filled(48, 2)) succeeds
+}
+
 // This keeps only the largest whole number that a value was made from.
 data Largest { n: Int }
 

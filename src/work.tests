@@ -135,3 +135,30 @@ test "a small kernel takes the same work for each item, however large the signal
   expect work_for_each_output([each(100_000, 1 << 32)], [each(2, 101)]) <= 30
   expect work_for_each_output([each(1000, 1 << 20), 4000], [31, 31]) <= 45
 }
+
+type ChannelCount = Int where 1 <= it <= 20
+
+// The channels lie before the filtered axes, between them and after them. An image's patches may be
+// larger than a line's, and do more work, since they save copying each line. But they have to fit
+// in one core's cache.
+test "channels plan little more work or working space than filtering each one does" (
+  counts: [ChannelCount; 3],
+  sides: (TimedSide, TimedSide),
+  taps: (TimedSide, Tiny),
+) {
+  (rows, height, width) = (sides.0 + 512, taps.0 + 1, taps.1)
+  columns = if width == 1 { 1 } else { sides.1 }
+  one = RealConvolution<F32>.linear([rows, columns], [height, width])
+  for used in 1..8 {
+    count = List.filled_by(3, at => if (used >> at) % 2 == 1 { Int(counts[at]) } else { 1 })
+    signal: List<Int> = [count[0], rows, count[1], columns, count[2]]
+    plan = RealConvolution<F32>.linear(signal, [1, height, 1, width, 1])
+    by_hand = size_of(count) * real_convolution_work(one)
+    if width == 1 and plan.method is :patches(patches) and not patches.grid.is_line {
+      expect real_convolution_work(plan) <= 4 * by_hand and not patches.grid.is_shared
+    } else {
+      expect real_convolution_work(plan) <= by_hand
+      expect plan.transform_size() <= one.transform_size()
+    }
+  }
+}

@@ -28,4 +28,16 @@ check 200 linear 2880000x2 101x1
 check 200 linear 2x2880000 1x101
 check 200 linear 2048x2048x3 31x31x1
 
+# Few channels or many, before the filtered axes, between them or after them.
+for count in 2 8 50 4000; do
+  length=$((2000000 / count))
+  check 200 linear "${count}x$length" 1x101
+  check 200 linear "${length}x$count" "$((length / 10))x1"
+  rows=$((length / 100))
+  check 200 linear "${count}x${rows}x100" 1x5x5
+  check 200 linear "${rows}x${count}x100" 5x1x5
+  check 200 linear "${rows}x100x$count" 5x5x1
+  check 200 linear "100x${rows}x$count" 1x5x1
+done
+
 exit $status

@@ -1,6 +1,7 @@
 # Notes
 
 ## Open questions
+- **Should channels be split in other convolutions too?** We split only a real linear convolution's signal, since the request was about those, and said that everything else keeps its answers and bounds. A complex one still transforms the whole padded shape. So does a real one whose channels are in its kernel, or whose kernel is a single item, unless it's a line or an image that gets patches. Splitting would make those quicker, but would change their last bits and their bounds.
 - **May a circular convolution of several prime lengths cost this much?** We pad each such axis, which keeps its error bound growing as log n, but multiplies the work by 2 to 2.5 for each. For 257×257×257 reals it takes 14 s and 5.4 GB, where 256×256×256 takes 1.4 s and 0.8 GB. For four axes of 67 it takes 32 s and 11 GB. Bluestein's algorithm would take about 5 s for either, but would need a new, looser bound with a factor of √n.
 - **Should a shape that's too large for the machine be refused?** We refuse only over 2^48 items. Below that, making a plan can use up all the memory, as a prime length near 2^40 does. It panics for a large prime factor over 2^47, and for patches with a side over 2^32. A program that takes shapes from outside has to limit them itself. The alternative is a limit that the caller passes in.
 
@@ -18,7 +19,8 @@
 - Data is a flat list, so only its number of items is compared with the plan. A 3×2 array fits a plan for 2×3.
 - A real inverse accepts a spectrum that no real signal has, such as one with an imaginary part at frequency 0. It returns the real signal whose spectrum is nearest, since filtering leaves such parts through rounding alone.
 - A NaN or an infinity isn't refused. It spreads through the result. In a convolution that's made in patches, it spoils every item that it would in the direct sum, and some others around them, but may leave the rest. If it's only in a part of a spectrum that no real signal has, a real inverse may leave it out, depending on the shape.
+- Channels aren't always kept apart. The bound is relative to the whole signal's norm, and a NaN in one channel may spoil its neighbors.
 - A bound is infinite if the float type is too coarse for the shape to promise anything.
 - Patches are chosen for speed, whatever the float type's range. A convolution whose patch is beyond the range is refused, even if a smaller patch would fit.
-- A convolution's padded shape has to be within the limit of 2^48 items too. A circular one pads each axis that has a prime factor over 61 to between 2 and 2.5 times its length.
+- A convolution's padded shape has to be within the limit of 2^48 items too, even if it's made in patches or by channels. A circular one pads each axis that has a prime factor over 61 to between 2 and 2.5 times its length.
 - Nothing limits memory. A complex transform and its plan need about as much again as the data, or up to about 5 times as much if a length has a large prime factor. A convolution of two large, thin images can need nearly 20 times its output's size.

@@ -36,7 +36,8 @@ A plan is a plain value that's never changed by use, so you can store it, copy i
 - **Refusals.** A list with the wrong number of items fails with `WrongSize`. A shape fails with `BadShape` if it has no axes, a length under 1, or more than 2^48 items in all. So does a kernel with a different number of axes from its signal, and a transform that's beyond your own float type's range.
 - **Radices.** The primes up to 61, with small ones merged into radices of up to 16. Bluestein's algorithm does what's left of a length, and takes three or four times as long.
 - **Threads.** A large line or image is shared among the machine's cores, and the environment variable `STET_CORES` limits how many. Answers don't depend on that number. A shape that's very thin, has three or more axes, or has a prime factor over 61 may get only one core.
-- **Small kernels.** A real linear convolution of a line or an image is made in overlapping patches, so the smaller one input is, the less time and memory it takes. That leaves out an image whose output has a side under 8, or 16 in F32. So filter stereo sound one channel at a time, and not as `[samples, 2]`.
+- **Small kernels.** A real linear convolution of a line or an image is made in overlapping patches, so the smaller one input is, the less time and memory it takes. That leaves out an image whose output has a side under 8, or 16 in F32.
+- **Channels.** If a real linear convolution's kernel is longer than 1 along just one or two axes, its signal is a set of separate lines or images, such as `[samples, 2]` by `[taps, 1]`, or `[rows, columns, 3]` by `[31, 31, 1]`. One call filters them all, on whichever axes they lie. It takes at most about twice the time and memory of splitting, filtering and joining them yourself, and usually less time than that does.
 - **Circular convolutions.** Each axis that has a prime factor over 61 is padded to over twice its length, and that multiplies the time and memory. With three such axes they're about 10 times as much. Multiplying two spectra from a `RealPlan` or a `Plan` is then cheaper, but has no stated bound.
 
 ## Error bounds
@@ -69,7 +70,7 @@ The times are from bench/main.stet, for a complex transform on a 2 GHz Xeon with
 ## Your own float type
 Give it a line for `Scalar`. It may own memory. src/scalar.stet says how accurate each function has to be, and tests/floats.tests has a double-double. If your type has a fused multiply-add, you can give it as `fused_times_plus`.
 
-**If your type overflows below 1e17, state its range,** as in `fn largest_finite_number() -> F64 { 65_504.0 }` for IEEE half precision. A plan needs whole numbers of up to 10 times its transform's number of items, however small your data is. It's refused with `BadShape.beyond_range` exactly when that's more than the stated number, and no other reason applies. So half precision can do 6,550 items. A convolution counts the transform that it runs: its padded shape, or one patch. A type that states nothing is never refused for its range, and if such a number overflows, its results are wrong with no warning.
+**If your type overflows below 1e17, state its range,** as in `fn largest_finite_number() -> F64 { 65_504.0 }` for IEEE half precision. A plan needs whole numbers of up to 10 times its transform's number of items, however small your data is. It's refused with `BadShape.beyond_range` exactly when that's more than the stated number, and no other reason applies. So half precision can do 6,550 items. A convolution counts the transform that it runs: its padded shape, or one patch. If it filters channels one by one, that's one channel's. A type that states nothing is never refused for its range, and if such a number overflows, its results are wrong with no warning.
 
 Keeping your data from overflowing is up to you. A transform adds up all of its items, and `inverse` does so before it divides.
 

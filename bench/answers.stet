@@ -56,6 +56,9 @@ fn print_all<T: Builtin>() {
   print_convolution<T>([500_000], [96_000])
   print_convolution<T>([600, 700], [31, 31])
   print_convolution<T>([500, 450], [300, 401])
+  print_convolution<T>([200_000, 2], [101, 1])
+  print_convolution<T>([40, 100, 90], [1, 5, 5])
+  print_convolution<T>([30, 7, 9000], [4, 1, 1])
 }
 
 fn main() {

@@ -1,5 +1,6 @@
 // Plans for convolutions, which multiply two spectra.
 import ./bounds { convolution_error, patch_error }
+import ./channels { Channels }
 import ./circle { Circle }
 import ./complex { Complex }
 import ./lanes { lane_count }
@@ -84,7 +85,13 @@ pub fn Convolution.error_bound(self) -> F64 {
 }
 
 // The same for real data, in about half the time and memory.
-pub type RealConvolution<T: Scalar> { padding: Padding, internal readonly method: RealMethod<T> }
+pub type RealConvolution<T: Scalar> {
+  whole: Padding,
+  // If this is set, the padding and the method are for one channel, and otherwise for the whole.
+  internal readonly channels: Channels?,
+  padding: Padding,
+  internal readonly method: RealMethod<T>,
+}
   claim if @method is :padded(plan) { plan.size() == @padding.padded.size }
 
 internal type RealMethod<T: Scalar> = patches(Patches<T>) | padded(RealPlan<T>)
@@ -107,11 +114,21 @@ pub fn RealConvolution.linear(signal_lengths: [Int], kernel_lengths: [Int]) -> R
     is_full_size(result.output_lengths(), signal_lengths, kernel_lengths)
   }
 
-  padding = Padding.linear(signal_lengths, kernel_lengths)
-  patching = Patching.choose(signal_lengths, kernel_lengths, lane_count<T>())
-    else return RealConvolution.for_padding(padding)
-  check_range<T>(patching.patch.rows * patching.patch.columns)
-  RealConvolution { padding, method: :patches(Patches.new(patching, Circle<T>.new())) }
+  whole = Padding.linear(signal_lengths, kernel_lengths)
+  (axes, patching) = (whole.kernel.long_axes(), patching_for<T>(whole))
+  channels =
+    Channels.choose(whole, axes, patching) else return RealConvolution.undivided(whole, patching)
+  padding = whole.along(axes)
+  RealConvolution {
+    method: RealMethod<T>.new(padding, patching_for<T>(padding)),
+    whole,
+    channels,
+    padding,
+  }
+}
+
+fn patching_for<T: Scalar>(padding: Padding) -> Patching? {
+  Patching.choose(padding.signal.lengths, padding.kernel.lengths, lane_count<T>())
 }
 
 pub fn RealConvolution.circular(lengths: [Int]) -> RealConvolution<T> fails BadShape {
@@ -121,19 +138,34 @@ pub fn RealConvolution.circular(lengths: [Int]) -> RealConvolution<T> fails BadS
   claim if succeeds { result.takes(product(lengths), product(lengths)) }
   claim if succeeds { result.output_lengths() == lengths }
 
-  RealConvolution.for_padding(Padding.circular(lengths))
+  RealConvolution.undivided(Padding.circular(lengths), none)
 }
 
-fn RealConvolution.for_padding(take padding: Padding) -> RealConvolution<T> fails BadShape {
+fn RealConvolution.undivided(take whole: Padding, patching: Patching?) -> RealConvolution<T>
+    fails BadShape {
+  RealConvolution {
+    method: RealMethod<T>.new(whole, patching),
+    padding: whole,
+    whole,
+    channels: none,
+  }
+}
+
+fn RealMethod.new(padding: Padding, patching: Patching?) -> RealMethod<T> fails BadShape {
+  if patching is some(chosen) {
+    check_range<T>(chosen.patch.rows * chosen.patch.columns)
+    return :patches(Patches.new(chosen, Circle<T>.new()))
+  }
+
   check_range<T>(padding.padded.size)
-  RealConvolution { method: :padded(RealPlan<T>.for_shape(padding.padded)), padding }
+  :padded(RealPlan<T>.for_shape(padding.padded))
 }
 
 pub spec fn RealConvolution.takes(self, signal_size: Int, kernel_size: Int) -> Bool {
-  signal_size == @padding.signal.size and kernel_size == @padding.kernel.size
+  signal_size == @whole.signal.size and kernel_size == @whole.kernel.size
 }
 
-pub fn RealConvolution.output_lengths(self) -> [Int] { @padding.output.lengths }
+pub fn RealConvolution.output_lengths(self) -> [Int] { @whole.output.lengths }
 
 internal fn RealConvolution.transform_size(self) -> Size {
   match @method {
@@ -146,19 +178,44 @@ pub fn RealConvolution.apply(self, signal: [T], kernel: [T]) -> List<T> fails Wr
   claim succeeds == @takes(signal.size, kernel.size)
   claim if succeeds { result.size == product(@output_lengths()) }
 
-  match @method {
-    :patches(patches) => {
-      @padding.signal.check(signal.size)
-      @padding.kernel.check(kernel.size)
-      patches.convolve(signal, kernel, @padding.output.size)
-    }
-    :padded(plan) => {
-      zero = T.from_int(0)
-      var spectrum = plan.forward(@padding.pad(@padding.signal, signal, zero))
-      multiply(edit spectrum, plan.forward(@padding.pad(@padding.kernel, kernel, zero)))
-      @padding.unpad(plan.inverse(spectrum), zero, (a, b) => a.plus(b))
-    }
+  @whole.signal.check(signal.size)
+  @whole.kernel.check(kernel.size)
+  if @channels is none and @method is :padded(plan) {
+    return convolve_padded(plan, @padding, signal, kernel)
   }
+
+  zero = T.from_int(0)
+  var output = List.filled(@whole.output.size, zero)
+  if @channels is some(channels) {
+    channels.filter(signal, edit output, zero, (channel, edit filtered) => {
+      @convolve(channel, kernel, edit filtered)
+    })
+  } else {
+    @convolve(signal, kernel, edit output)
+  }
+
+  output
+}
+
+fn RealConvolution.convolve(self, signal: [T], kernel: [T], edit output: [T]) fails WrongSize {
+  claim if signal.size == @padding.signal.size and kernel.size == @padding.kernel.size { succeeds }
+
+  match @method {
+    :patches(patches) => patches.convolve(signal, kernel, edit output)
+    :padded(plan) => for at, x in convolve_padded(plan, @padding, signal, kernel) { output[at] = x }
+  }
+}
+
+fn convolve_padded<T: Scalar>(
+  plan: RealPlan<T>,
+  padding: Padding,
+  signal: [T],
+  kernel: [T],
+) -> List<T> fails WrongSize {
+  zero = T.from_int(0)
+  var spectrum = plan.forward(padding.pad(padding.signal, signal, zero))
+  multiply(edit spectrum, plan.forward(padding.pad(padding.kernel, kernel, zero)))
+  padding.unpad(plan.inverse(spectrum), zero, (a, b) => a.plus(b))
 }
 
 // No item of the output is off by more than this, times the signal's norm, times the kernel's.

@@ -115,6 +115,23 @@ test "so does one of three axes" (a: (Tiny, Short, Tiny), b: (Tiny, Tiny, Short)
   expect problem.is_solved<F64>(:noise, :noise, seed)
 }
 
+test "so does one of several channels, in patches or padded, whichever input is larger" {
+  set_time_limit(120s)
+  problem = each(
+    Problem { signal: [150, 2], kernel: [4, 1] },
+    Problem { signal: [3, 4], kernel: [1, 150] },
+    Problem { signal: [2, 1, 3], kernel: [1, 40, 1] },
+    Problem { signal: [15, 2, 16], kernel: [2, 1, 3] },
+  )
+
+  expect problem.is_always_solved(:noise, :noise, 1)
+}
+
+test "channels have the bound of one of them" {
+  expect RealConvolution<F64>.linear([2, 300, 200, 3], [1, 9, 9, 1]).error_bound()
+    == RealConvolution<F64>.linear([300, 200], [9, 9]).error_bound()
+}
+
 test "a circular convolution keeps its bound" (
   shape: SmallShape,
   kinds: (Signal, Signal),
@@ -166,6 +183,15 @@ test "it's refused by a plan that cuts its signal into patches too" {
   plan = RealConvolution<F64>.linear([900], [5])
   expect plan.method is :patches(_)
   (a, b, expected, found) = each((901, 5, 900, 901), (900, 4, 5, 4), (5, 900, 900, 5))
+  expect plan.apply(real_noise<F64>(a, 1), real_noise<F64>(b, 2)) fails WrongSize {
+    expected,
+    found,
+  }
+}
+
+test "a plan for several channels refuses just one" {
+  plan = RealConvolution<F64>.linear([900, 2], [5, 1])
+  (a, b, expected, found) = each((900, 5, 1800, 900), (1800, 10, 5, 10))
   expect plan.apply(real_noise<F64>(a, 1), real_noise<F64>(b, 2)) fails WrongSize {
     expected,
     found,

@@ -2,7 +2,7 @@
 // taken back out. A transform convolves circularly, so the padding has to keep the ends apart.
 import ./divisors { has_small_factors }
 import ./factors { fast_length, is_smooth }
-import ./products { is_within, product, product_of_larger, product_only_grows }
+import ./products { are_axes, is_within, product, product_of_larger, product_only_grows }
 import ./shape { BadShape, Shape, WrongSize, is_shape }
 
 pub type Padding {
@@ -108,6 +108,21 @@ pub fn Padding.circular(lengths: [Int]) -> Padding fails BadShape {
   proof product_of_larger(fast, most)
   padded = Shape(fast)
   Padding { signal: shape, kernel: shape, padded, used, output: shape }
+}
+
+// The padding along only these axes.
+pub fn Padding.along(self, axes: [Int]) -> Padding {
+  proved require axes.size > 0 and are_axes(axes, @output.lengths.size)
+  claim never panics
+  claim result.padded.size <= @padded.size
+
+  Padding {
+    signal: @signal.along(axes),
+    kernel: @kernel.along(axes),
+    padded: @padded.along(axes),
+    used: @used.along(axes),
+    output: @output.along(axes),
+  }
 }
 
 pub spec fn is_full_size(output: [Int], signal: [Int], kernel: [Int]) -> Bool {

@@ -60,34 +60,26 @@ inline fn load_row<T: Scalar, n>(items: [T], width: Size, row: Int, column: Int)
   load_reals<T, n>(items, at, nearest_lane<n>(-column), nearest_lane<n>(width - column))
 }
 
-// `size` is the output's.
-pub fn Patches.convolve(self, signal: [T], kernel: [T], size: Size) -> List<T> {
-  claim result.size == size
-
+pub fn Patches.convolve(self, signal: [T], kernel: [T], edit output: [T]) {
   (cut, whole) = if @is_swapped { (kernel, signal) } else { (signal, kernel) }
   if is_narrow<T>() {
-    @convolve_in<16>(cut, whole, size)
+    @convolve_in<16>(cut, whole, edit output)
   } else {
-    @convolve_in<8>(cut, whole, size)
+    @convolve_in<8>(cut, whole, edit output)
   }
 }
 
-fn Patches.convolve_in<T, n>(self, signal: [T], kernel: [T], size: Size) -> List<T> {
-  claim result.size == size
-
+fn Patches.convolve_in<T, n>(self, signal: [T], kernel: [T], edit output: [T]) {
   gains = Gains.new(@grid, false, (row, t) => {
     Lanes { re: load_row<T, n>(kernel, @kernel_width, row, t * n), im: [T.from_int(0); n] }
   })
 
-  var output = List.filled(size, T.from_int(0))
   band_size = @band_size()
-  bands = size.ceil_div(band_size)
+  bands = output.size.ceil_div(band_size)
   per_job = if @grid.is_shared { bands } else { bands.ceil_div(max_jobs) }
   output.parallel_chunks(per_job * band_size, (start, edit part) => {
     @fill_bands<n>(signal, gains, start / @output_width, edit part)
   })
-
-  output
 }
 
 // How far apart the patches are.

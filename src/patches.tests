@@ -5,8 +5,8 @@ import ./complex { Complex }
 fn is_accurate<T: Measured>(patching: Patching) -> Bool {
   (a, b, output) = (patching.signal, patching.kernel, patching.output())
   (signal, kernel) = (real_noise<T>(a.rows * a.columns, 1), real_noise<T>(b.rows * b.columns, 2))
-  found =
-    Patches.new(patching, Circle<T>.new()).convolve(signal, kernel, output.rows * output.columns)
+  var found = List.filled(output.rows * output.columns, T.from_int(1000))
+  Patches.new(patching, Circle<T>.new()).convolve(signal, kernel, edit found)
   (x, y) = (as_complex(signal).map(z => exact(z)), as_complex(kernel).map(z => exact(z)))
   expected = direct_convolution([a.rows, a.columns], x, [b.rows, b.columns], y, [
     output.rows,

@@ -96,3 +96,30 @@ pub proof fn product_bounds_items(lengths: [Int]) {
 
   if lengths.size > 0 { product_bounds_items(lengths[..lengths.size - 1]) }
 }
+
+// Whether these are some of the first `count` axes, in order.
+pub spec fn are_axes(axes: [Int], count: Int) -> Bool {
+  every k, axis in axes {
+    0 <= axis < count and every earlier in 0..k { axes[earlier] < axis }
+  }
+}
+
+pub spec fn picked(lengths: [Int], axes: [Int]) -> [Int] {
+  axes.map(axis => lengths.get(axis) else 1)
+}
+
+pub proof fn product_of_some(lengths: [Int], axes: [Int], count: Int) {
+  require 0 <= count <= lengths.size, are_axes(axes, count), every length in lengths { length >= 1 }
+  claim 1 <= product(picked(lengths, axes)) <= product(lengths[..count])
+  decreases count
+
+  product_only_grows(lengths, count)
+  last = axes.last() else return
+  product_of_some(lengths, axes[..axes.size - 1], last)
+  mul_monotonic(
+    product(picked(lengths, axes[..axes.size - 1])),
+    product(lengths[..last]),
+    lengths[last],
+  )
+  product_only_grows(lengths[..count], last + 1)
+}

@@ -1,5 +1,7 @@
 // The shapes of arrays, and the test that data fits one.
-import ./products { product, product_bounds_items, product_only_grows }
+import ./products {
+  are_axes, picked, product, product_bounds_items, product_of_some, product_only_grows,
+}
 import ./scalar { Scalar }
 
 // No list can hold more items than this.
@@ -72,6 +74,38 @@ pub fn Shape.columns(self) -> Length { @lengths[@lengths.size - 1] }
 
 // The product of the other lengths.
 pub spec fn Shape.rows(self) -> Int { product(@lengths[..@lengths.size - 1]) }
+
+// The axes that are longer than 1.
+pub fn Shape.long_axes(self) -> List<Int> {
+  claim never panics
+  claim are_axes(result, @lengths.size)
+
+  var axes = List<Int>()
+  for axis, length in @lengths {
+    invariant are_axes(axes, axis)
+
+    if length > 1 { axes.push(axis) }
+  }
+
+  axes
+}
+
+// The same shape, with only these axes.
+pub fn Shape.along(self, axes: [Int]) -> Shape {
+  proved require axes.size > 0 and are_axes(axes, @lengths.size)
+  claim never panics
+  claim result.lengths == picked(@lengths, axes) and result.size <= @size
+
+  var size: Length = 1
+  for at, axis in axes {
+    invariant size == product(picked(@lengths, axes[..at]))
+
+    proof product_of_some(@lengths, axes[..at + 1], @lengths.size)
+    size *= @lengths[axis]
+  }
+
+  Shape { lengths: axes.map(axis => @lengths[axis]), size }
+}
 
 // The same shape, with a shorter last axis.
 pub fn Shape.narrowed(self, columns: Length) -> Shape {

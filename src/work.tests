@@ -74,8 +74,9 @@ fn patch_work(patches: Patches<F32>, size: Size) -> Int {
 }
 
 fn real_convolution_work(plan: RealConvolution<F32>) -> Int {
-  match plan.method {
-    :patches(patches) => patch_work(patches, size_of(plan.output_lengths()))
+  count = plan.channels?.count else 1
+  count * match plan.method {
+    :patches(patches) => patch_work(patches, size_of(plan.output_lengths()) / count)
     :padded(padded) => 3 * real_work(padded)
   }
 }

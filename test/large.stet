@@ -146,6 +146,49 @@ fn check_circular_convolution(size: Size) {
   }
 }
 
+fn check_within_bound(
+  what: Str,
+  plan: RealConvolution<F64>,
+  signal: [F64],
+  kernel: [F64],
+  expected: [F64],
+) {
+  output = plan.apply(signal, kernel)
+  if output.size != expected.size { fail Failed { what: "the size of {what}" } }
+  check(what, largest_gap(output, expected) / norm(signal) / norm(kernel), plan.error_bound())
+}
+
+// The left channel is all ones and the right all twos, so each output counts the taps that overlap.
+fn check_stereo() {
+  (size, full, kernel) = (2_880_000, 2_880_100, List.filled(101, 1.0))
+  overlaps = List.filled_by(full, k => F64(min(min(k + 1, 101), full - k)))
+  check_within_bound(
+    "interleaved stereo",
+    RealConvolution<F64>.linear([size, 2], [101, 1]),
+    List.filled_by(2 * size, at => F64(1 + at % 2)),
+    kernel,
+    List.filled_by(2 * full, at => F64(1 + at % 2) * overlaps[at / 2]),
+  )
+
+  check_within_bound(
+    "stereo, channel by channel",
+    RealConvolution<F64>.linear([2, size], [1, 101]),
+    List.filled(size, 1.0) + List.filled(size, 2.0),
+    kernel,
+    overlaps + overlaps.map(count => 2.0 * count),
+  )
+}
+
+// One green pixel gives a copy of the kernel, in green alone.
+fn check_colours() {
+  var image = List.filled(2048 * 2048 * 3, 0.0), expected = List.filled(2078 * 2078 * 3, 0.0)
+  image[(5 * 2048 + 7) * 3 + 1] = 1.0
+  kernel = List.filled_by(31 * 31, at => F64(at + 1))
+  for at, x in kernel { expected[((5 + at / 31) * 2078 + 7 + at % 31) * 3 + 1] = x }
+  plan = RealConvolution<F64>.linear([2048, 2048, 3], [31, 31, 1])
+  check_within_bound("a colour image", plan, image, kernel, expected)
+}
+
 // README.md rounds these to two digits.
 fn check_stated_bound(size: Size, per_item: F64, overall: F64) {
   bound = Plan<F64>.new([size]).error_bound()
@@ -182,8 +225,11 @@ fn all_results(lengths: [Int], samples: [F64]) -> List<Complex<F64>> {
   signal = samples.map(x => Complex.from_real(x))
   (plan, real_plan) = (Plan<F64>.new(lengths), RealPlan<F64>.new(lengths))
   point = lengths.map(_ => 1)
+  var taps = copy point
+  taps[lengths.find_where(length => length > 1) else never] = 3
   reals = real_plan.inverse(real_plan.forward(samples))
     + RealConvolution<F64>.linear(lengths, point).apply(samples, samples[..1])
+    + RealConvolution<F64>.linear(lengths, taps).apply(samples, samples[..3])
     + RealConvolution<F64>.circular(lengths).apply(samples, samples)
   plan.inverse(plan.forward(signal))
     + Convolution<F64>.linear(lengths, point).apply(signal, signal[..1])
@@ -227,6 +273,8 @@ fn main() {
   check_linear_convolution([1, 1_000_000], [1, 96_000])
   check_linear_convolution([1040, 1392], [31, 31])
   check_linear_convolution([700, 650], [300, 401])
+  check_stereo()
+  check_colours()
   check_axes_of_one([1 << 16])
   check_axes_of_one([20_011, 2])
   check_axes_of_one([256, 256])

@@ -215,6 +215,22 @@ fn any_problem(most: Int, edit rng: Rng) -> Problem {
   Problem { signal, kernel }
 }
 
+// The kernel is longer than 1 along two axes at most, and there's an extra axis for channels.
+fn any_channels(most: Int, edit rng: Rng) -> Problem {
+  count = any_length(most.isqrt(), edit rng)
+  var signal = any_shape(most / count, edit rng)
+  signal.insert(rng.below(signal.size + 1), count)
+  var kernel = List.filled(signal.size, 1)
+  for _ in 0..2 {
+    axis = rng.below(signal.size)
+    extra = any_length(signal[axis], edit rng) - 1
+    signal[axis] -= extra
+    kernel[axis] += extra
+  }
+
+  Problem { signal, kernel }
+}
+
 fn main() {
   var rng = random.new(1)
   for length in 1..=1300 { try_transforms([length], edit rng) }
@@ -231,5 +247,11 @@ fn main() {
       try_transforms(any_shape(most, edit rng), edit rng)
       try_convolutions(any_problem(most, edit rng), edit rng)
     }
+  }
+
+  // This has more channels than two batches hold.
+  try_convolutions(Problem { signal: [30, 7, 10_001], kernel: [3, 1, 1] }, edit rng)
+  for _ in 0..60 * rounds {
+    for most in [3000, 30_000, 400_000] { try_convolutions(any_channels(most, edit rng), edit rng) }
   }
 }

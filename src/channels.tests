@@ -1,0 +1,65 @@
+import /tests/direct { all_indexes, size_of }
+import /tests/signals { Tiny }
+
+// Stands in for a convolution. Each output shows its place, and that its whole channel was in
+// order.
+fn stamp(channel: [Int], at: Int) -> Int { 1000 * channel[at % channel.size] + at }
+
+fn goes_to_its_place(lengths: [Int], kernel: [Int]) -> Bool {
+  padding = Padding.linear(lengths, kernel)
+  channels = Channels.choose(padding, padding.kernel.long_axes(), none)
+    else return padding.output.long_axes().all(axis => kernel[axis] > 1)
+  var output = List.filled(padding.output.size, -1)
+  channels.filter(
+    List.filled_by(size_of(lengths), at => at),
+    edit output,
+    0,
+    (channel, edit filtered) => {
+      for at, edit item in filtered { item = stamp(channel, at) }
+    },
+  )
+
+  sources = places_by_channel(lengths, kernel)
+  places_by_channel(padding.output.lengths, kernel).all((name, places) => {
+    places.map(at => output[at]) == List.filled_by(places.size, at => stamp(sources[name], at))
+  })
+}
+
+// A channel is named by its indexes along the axes where the kernel has length 1.
+fn places_by_channel(lengths: [Int], kernel: [Int]) -> Map<List<Int>, List<Int>> {
+  var places = Map<List<Int>, List<Int>>()
+  for at, indexes in all_indexes(lengths) {
+    name = List.filled_by(kernel.size, axis => if kernel[axis] == 1 { indexes[axis] } else { 0 })
+    places.get_or_insert(name, []).push(at)
+  }
+
+  places
+}
+
+type AnyAxis = Int where 0 <= it < 5
+
+test "each channel is split off and joined again, whichever axes it's on" (
+  lengths: [Tiny; 5],
+  axes: (AnyAxis, AnyAxis),
+) {
+  kernel = List.filled_by(5, axis => 1 + Int(axis == axes.0) + 2 * Int(axis == axes.1))
+  expect goes_to_its_place(lengths.map(length => Int(length)), kernel)
+}
+
+test "so it is if there are several jobs in each batch" {
+  expect goes_to_its_place([901, 79], [2, 1]) and goes_to_its_place([79, 901], [1, 2])
+}
+
+fn count(signal: [Int], kernel: [Int]) -> Size? {
+  padding = Padding.linear(signal, kernel)
+  Channels.choose(padding, padding.kernel.long_axes(), Patching.choose(signal, kernel, 8))?.count
+}
+
+test "a signal is split if it has channels, unless an image's patches are quicker" {
+  expect count([2_880_000, 2], [101, 1]) == 2 and count([5, 64, 3, 64], [1, 3, 1, 3]) == 15
+  expect count([8, 500_000], [1, 101]) == 8
+  expect count([500_000, 8], [101, 1]) is none and count([20, 200_000], [5, 1]) is none
+  expect count([1, 900, 1], [1, 3, 1]) is none and count([90, 2], [3, 2]) is none
+  expect count([1, 513, 1, 1, 1], [1, 2, 1, 2, 1]) == 1
+  expect count([90, 2], [1, 1]) is none and count([9, 9, 9, 2], [3, 3, 3, 1]) is none
+}

@@ -1,8 +1,8 @@
 // Measures a convolution that's made in one call, or the same one made by hand from simpler plans.
-// Its arguments are like `call linear 2880000x2 101x1`, or the same with `hand`.
-// It prints the microseconds that passed, those of processor time, and the peak memory in
-// kilobytes. test/costs.sh runs this.
-import fourier { RealConvolution }
+// Its arguments are like `call linear 2880000x2 101x1`, or for a circular one, `hand real 71x67x67`
+// or `call complex 71x67x67`. It prints the microseconds that passed, those of processor time, and
+// the peak memory in kilobytes. test/costs.sh runs this.
+import fourier { Complex, Convolution, Plan, RealConvolution, RealPlan }
 import unix { Process }
 
 data BadArguments {}
@@ -90,12 +90,46 @@ fn report_linear(is_by_hand: Bool, lengths: [Int], kernel_lengths: [Int]) {
   })
 }
 
+fn product(take spectrum: List<Complex<F64>>, gains: [Complex<F64>]) -> List<Complex<F64>> {
+  for k, gain in gains { spectrum[k] = spectrum[k].times(gain) }
+  spectrum
+}
+
+fn report_real(is_by_hand: Bool, lengths: [Int]) {
+  (signal, kernel) = (samples(lengths), samples(lengths))
+  report(() => {
+    if not is_by_hand {
+      return RealConvolution<F64>.circular(lengths).apply(signal, kernel).size
+    }
+
+    plan = RealPlan<F64>.new(lengths)
+    spectrum = product(plan.forward(signal), plan.forward(kernel))
+    plan.inverse(spectrum).size
+  })
+}
+
+fn report_complex(is_by_hand: Bool, lengths: [Int]) {
+  signal = samples(lengths).map(x => Complex(x, 1.0))
+  kernel = signal.map(z => z.conjugate())
+  report(() => {
+    if not is_by_hand {
+      return Convolution<F64>.circular(lengths).apply(signal, kernel).size
+    }
+
+    plan = Plan<F64>.new(lengths)
+    spectrum = product(plan.forward(signal), plan.forward(kernel))
+    plan.inverse(spectrum).size
+  })
+}
+
 fn main() {
   words = Env.args().map(word => "{word}")
   match words[..] {
     [way, "linear", signal, kernel] => {
       report_linear(way == "hand", parse_shape(signal), parse_shape(kernel))
     }
+    [way, "real", shape] => report_real(way == "hand", parse_shape(shape))
+    [way, "complex", shape] => report_complex(way == "hand", parse_shape(shape))
     else => fail BadArguments {}
   }
 }

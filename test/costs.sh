@@ -40,4 +40,6 @@ for count in 2 8 50 4000; do
   check 200 linear "100x${rows}x$count" 1x5x1
 done
 
+check 250 real 71x302x302
+
 exit $status

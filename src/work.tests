@@ -126,6 +126,25 @@ test "nor do the most awkward convolutions" {
   }
 }
 
+type StackSide = Int where 2 <= it <= 150
+
+test "a circular one of more axes plans just three transforms of its own shape" (
+  sides: [StackSide; 6],
+) {
+  lengths = sides.map(side => Int(side))
+  for axes in 3..=6 {
+    stack = lengths[..axes]
+    expect work(Convolution<F32>.circular(stack).plan) == work(Plan<F32>.new(stack))
+    expect F64(work(Plan<F32>.new(stack))) <= 12.5 * n_log_n(stack)
+  }
+
+  // A real plan has a number for each row, so it can't be as large.
+  for stack in [copy lengths[..3], [2, 1].list() + lengths[3..]] {
+    expect real_convolution_work(RealConvolution<F32>.circular(stack))
+      == 3 * real_work(RealPlan<F32>.new(stack))
+  }
+}
+
 fn work_for_each_output(signal: [Int], kernel: [Int]) -> Int {
   plan = RealConvolution<F32>.linear(signal, kernel)
   real_convolution_work(plan) / size_of(plan.output_lengths())

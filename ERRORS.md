@@ -1,5 +1,5 @@
 # Where the error bounds come from
-This is the argument behind src/bounds.stet. It was made by hand, and checked by a second reader, but it isn't proved. src/bounds.tests pins each of its terms. That file and tests/worst_case.tests also compare it, on small shapes, with the worst that any float type could do.
+This is the argument behind src/bounds.stet. It was made by hand, and isn't proved. A second reader has checked all but the parts on channels and on three or more axes. src/bounds.tests pins each of its terms. That file and tests/worst_case.tests also compare it, on small shapes, with the worst that any float type could do.
 
 u is the float type's unit roundoff, ‖x‖ is the square root of the sum of x's squared magnitudes, and ‖x‖₁ is the sum of its magnitudes. We assume what `Scalar` asks of the type, and that nothing overflows or underflows. Errors are counted to first order, in units of u, until "Errors of errors".
 
@@ -44,11 +44,30 @@ A grid transforms two real lines as one complex one, in place of that. Separatin
 The total is then doubled. The compact spectrum's norm can be √2 times smaller than the full one's, and on the way back, an error in it counts again for its mirror image.
 
 ## Convolution
-The padded shape never needs Bluestein's algorithm. Let it have N items, and let ε be its plan's total, real or complex. For inputs a and b, the product C of their spectra has ‖C‖₁ ≤ N‖a‖‖b‖, and by Cauchy-Schwarz the magnitudes of its errors add up to (2ε + 3)u times that. The inverse divides both by N, and adds εu‖C‖₁/N to each item. So no item is off by more than (3ε + 3)u ‖a‖‖b‖. A real inverse joins items in pairs before it transforms them, which can double ‖C‖₁/N, but its ε has been doubled already.
+A padded shape never needs Bluestein's algorithm. Let it have N items, and let ε be its plan's total, real or complex. For inputs a and b, the product C of their spectra has ‖C‖₁ ≤ N‖a‖‖b‖, and by Cauchy-Schwarz the magnitudes of its errors add up to (2ε + 3)u times that. The inverse divides both by N, and adds εu‖C‖₁/N to each item. So no item is off by more than (3ε + 3)u ‖a‖‖b‖. A real inverse joins items in pairs before it transforms them, which can double ‖C‖₁/N, but its ε has been doubled already.
 
 A real linear convolution may be cut into patches. Each item is then one item of a complex convolution, between the whole kernel and a pair of patches. Two patches overlap, so the pair's norm can be √2‖a‖. We allow for that by doubling ε, which is the total for one patch.
 
-A circular convolution wraps each padded axis, which adds up t of those items, where t doubles for each such axis. That costs t(3ε + 3 + t).
+Channels that are filtered one by one have the bound of one, since no channel's norm is more than the whole signal's.
+
+A circular convolution of a line or an image wraps each padded axis, which adds up t of those items, where t doubles for each such axis. That costs t(3ε + 3 + t).
+
+## Circular convolution of three or more axes
+This isn't padded, so its transforms may use Bluestein's algorithm. The argument for the two spectra only needs the norms of their errors, so it holds with the plan's `overall`, w, in place of ε. The inverse needs a number λ such that no item of an unscaled transform of x is off by more than λu‖x‖₁. The code calls that `per_input`. For passes, λ = ε.
+
+For Bluestein's algorithm on one line x, take r, m, ε and d as above. The filter G is the transform of under 2r roots, so ‖G‖ ≤ √(2rm), and by Cauchy-Schwarz ‖G‖₁/m ≤ √(2r). In the same way, ‖d‖₁/m ≤ (ε + 8)u √(2r). The second transform passes each of its inputs' errors to an output with a factor of size 1. So in units of u‖x‖₁, an item is off by at most the sum of these:
+
+| Source | Cost | Why |
+|-|-|-|
+| The first transform | √(2r) ε | Each of its outputs is off by εu‖x‖₁ at most, and is multiplied by an item of G/m |
+| Scaling the filter, and the product | √(2r) 7 | No output of the first transform is over ‖x‖₁, so the products' magnitudes add up to √(2r)‖x‖₁ at most |
+| The filter's own error | √(2r) (ε + 8) | The same, with d for G. It's √2 times that if the filter is half kept |
+| The second transform | √(2r) ε | Its inputs are those products |
+| The two products with the chirp | 66 | Each input reaches each output with a factor of size 1 |
+
+That's λ = √(2r) (3ε + 15) + 66 for a filter that's kept whole. The steps' λs add up, since one output of the whole transform takes one item from each of some lines of a step, and no input feeds two of those lines. The scaling's 4 is added, and a real plan adds 22 and doubles the total, as it does for w.
+
+So no item of the convolution is off by more than (2w + λ + 3)u ‖a‖‖b‖. We report it with t = 1, which adds 1. With no large factors, w = λ = ε, and it's the bound above. Otherwise each axis that has them adds a term in √r log r.
 
 ## Errors of errors
 Let s be either first-order bound, times u, and w the overall one. An error that passes through a further inexact step is magnified by at most 1 plus that step's overall bound, so all orders together stay under s / (1 - w). We report s / (1 - 2w), so that a round trip, whose s and w are doubled, is within twice what's reported. If 2w reaches 1, the bound is infinite.

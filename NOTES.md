@@ -2,14 +2,13 @@
 
 ## Open questions
 - **Should channels be split in other convolutions too?** We split only a real linear convolution's signal, since the request was about those, and said that everything else keeps its answers and bounds. A complex one still transforms the whole padded shape. So does a real one whose channels are in its kernel, or whose kernel is a single item, unless it's a line or an image that gets patches. Splitting would make those quicker, but would change their last bits and their bounds.
-- **May a circular convolution of several prime lengths cost this much?** We pad each such axis, which keeps its error bound growing as log n, but multiplies the work by 2 to 2.5 for each. For 257×257×257 reals it takes 14 s and 5.4 GB, where 256×256×256 takes 1.4 s and 0.8 GB. For four axes of 67 it takes 32 s and 11 GB. Bluestein's algorithm would take about 5 s for either, but would need a new, looser bound with a factor of √n.
 - **Should a shape that's too large for the machine be refused?** We refuse only over 2^48 items. Below that, making a plan can use up all the memory, as a prime length near 2^40 does. It panics for a large prime factor over 2^47, and for patches with a side over 2^32. A program that takes shapes from outside has to limit them itself. The alternative is a limit that the caller passes in.
 
 ## Rules that must always hold
 1. A transform gives me what the direct sum would, within the stated error, for any shape and any float type.
 2. The inverse gives me my input back, within the stated error.
 3. The real forms and the convolutions give me what their direct sums would, within their stated errors.
-4. No length is slow: a prime takes n log n time too.
+4. Every shape takes n log n time, however many of its axes are prime.
 5. Data that doesn't fit my plan is refused, and never padded or cut short. Data that fits is never refused.
 6. Using a plan doesn't change it, so the same data always gets the same answer.
 7. A transform's `per_item` bound grows as log n at every length. Its `overall` may have a term in √n.
@@ -22,5 +21,5 @@
 - Channels aren't always kept apart. The bound is relative to the whole signal's norm, and a NaN in one channel may spoil its neighbors.
 - A bound is infinite if the float type is too coarse for the shape to promise anything.
 - Patches are chosen for speed, whatever the float type's range. A convolution whose patch is beyond the range is refused, even if a smaller patch would fit.
-- A convolution's padded shape has to be within the limit of 2^48 items too, even if it's made in patches or by channels. A circular one pads each axis that has a prime factor over 61 to between 2 and 2.5 times its length.
+- A convolution's padded shape has to be within the limit of 2^48 items too, even if it's made in patches or by channels. A circular one of a line or an image pads each axis that has a prime factor over 61 to between 2 and 2.5 times its length.
 - Nothing limits memory. A complex transform and its plan need about as much again as the data, or up to about 5 times as much if a length has a large prime factor. A convolution of two large, thin images can need nearly 20 times its output's size.

@@ -38,7 +38,7 @@ A plan is a plain value that's never changed by use, so you can store it, copy i
 - **Threads.** A large line or image is shared among the machine's cores, and the environment variable `STET_CORES` limits how many. Answers don't depend on that number. A shape that's very thin, has three or more axes, or has a prime factor over 61 may get only one core.
 - **Small kernels.** A real linear convolution of a line or an image is made in overlapping patches, so the smaller one input is, the less time and memory it takes. That leaves out an image whose output has a side under 8, or 16 in F32.
 - **Channels.** If a real linear convolution's kernel is longer than 1 along just one or two axes, its signal is a set of separate lines or images, such as `[samples, 2]` by `[taps, 1]`, or `[rows, columns, 3]` by `[31, 31, 1]`. One call filters them all, on whichever axes they lie. It takes at most about twice the time and memory of splitting, filtering and joining them yourself, and usually less time than that does.
-- **Circular convolutions.** Each axis that has a prime factor over 61 is padded to over twice its length, and that multiplies the time and memory. With three such axes they're about 10 times as much. Multiplying two spectra from a `RealPlan` or a `Plan` is then cheaper, but has no stated bound.
+- **Circular convolutions.** In a line or an image, each axis that has a prime factor over 61 is padded to over twice its length, which multiplies the time and memory, but keeps the bound tight. With three or more axes longer than 1, nothing is padded. That takes at most about 2.5 times the time and memory of multiplying two spectra yourself and inverting.
 
 ## Error bounds
 A signal's *norm* is the square root of the sum of its squared magnitudes, and u is the float type's unit roundoff: 1.1e-16 for F64, and 6e-8 for F32. The bounds assume accurate trigonometry, and no overflow or underflow. ERRORS.md derives them.
@@ -53,7 +53,7 @@ A signal's *norm* is the square root of the sum of its squared magnitudes, and u
 
 For a `RealPlan`, add 22u and double it.
 
-**Convolutions.** No item is off by more than `error_bound()`, times the signal's norm, times the kernel's. That's about three times the bound of a transform of the padded shape, or of one patch, and it doubles for each circular axis that has a prime factor over 61.
+**Convolutions.** No item is off by more than `error_bound()`, times the signal's norm, times the kernel's. That's about three times the bound of a transform of the padded shape, or of one patch, and in a line or an image it doubles for each circular axis that has a prime factor over 61. With three or more axes longer than 1, a circular convolution's bound is three to five times its transform's `overall`, so it has the same terms in √r log r.
 
 These are worst cases. On noise in F64, the overall error that we measure is 1e-15 or less, primes included.
 
@@ -117,6 +117,7 @@ The rest have indexes and sizes that are only **checked at run time:** making a 
 **Only tested:**
 - **The values.** Transforms and convolutions are compared with direct sums in double-double precision, for F64, F32, a double-double and a float whose errors all lean one way. Longer transforms are compared with a plain recursive one. Arrays of up to 3 million items are checked at sample points and by round trips, and large linear convolutions are compared with circular ones. Users' types, including one that owns memory, are also run at sizes that use several threads.
 - **The error bounds,** whose derivation was made by hand. Each term is pinned to a figure from ERRORS.md. On small shapes, roots, butterflies, `per_item` and the convolutions' bounds are compared with the worst that any float type could do on the same input. Bluestein's `overall` and the half-kept filter are only pinned and measured.
-- **The n log n time,** by counting the work that complex plans, real plans and convolutions of up to two axes have chosen, and by timing a large prime and shapes with thousands of axes of length 1.
+- **The n log n time,** by counting the work that complex plans, real plans and convolutions have chosen (linear ones with kernels of up to two axes), and by timing a large prime and shapes with thousands of axes of length 1.
+- **What channels and circular convolutions of three or more axes cost,** beside doing the same by hand.
 - **The whole numbers that a float type has to hold,** for transforms.
 - **That answers don't depend on the number of cores,** bit for bit, on 1 to 4 of them.

@@ -14,7 +14,12 @@ pub data ErrorBound {
 }
 
 // The same two bounds to first order, as multiples of the unit roundoff.
-pub data Roundings { per_item: F64, overall: F64 }
+pub data Roundings {
+  per_item: F64,
+  overall: F64,
+  // For any one item's error, over the sum of the inputs' magnitudes, scaled as the result is.
+  per_input: F64,
+}
 
 pub const root_error = 8.0
 pub const product_error = 3.0
@@ -34,10 +39,16 @@ const chirp_error = 3.0 * twiddle_error
 // No sum of n terms of a chirp of length n, at any frequency, is more than this times √n.
 const chirp_peak = 3.5
 
-pub fn Roundings.new(count: F64) -> Roundings { Roundings { per_item: count, overall: count } }
+pub fn Roundings.new(count: F64) -> Roundings {
+  Roundings { per_item: count, overall: count, per_input: count }
+}
 
 pub fn Roundings.plus(self, other: Roundings) -> Roundings {
-  Roundings { per_item: @per_item + other.per_item, overall: @overall + other.overall }
+  Roundings {
+    per_item: @per_item + other.per_item,
+    overall: @overall + other.overall,
+    per_input: @per_input + other.per_input,
+  }
 }
 
 // Allows for the errors of errors, by enough that a round trip is within twice the result. If the
@@ -84,7 +95,8 @@ pub fn real_grid_error<T: Scalar>(grid: RealGrid<T>) -> Roundings {
 
 pub fn bluestein_error<T: Scalar>(bluestein: Bluestein<T>) -> Roundings {
   transform = grid_error(bluestein.grid)
-  running = 2.0 * chirp_peak * (2.0 * transform + product_error + scaling_error) + 2.0 * chirp_error
+  convolving = 2.0 * transform + product_error + scaling_error
+  running = 2.0 * chirp_peak * convolving + 2.0 * chirp_error
 
   // Half of a spectrum may have all of its error, which counts twice if that half is mirrored.
   filter = (transform + root_error)
@@ -92,6 +104,7 @@ pub fn bluestein_error<T: Scalar>(bluestein: Bluestein<T>) -> Roundings {
   Roundings {
     per_item: running + (2.0).sqrt() * chirp_peak * filter,
     overall: running + 2.0 * F64(bluestein.length).sqrt() * filter,
+    per_input: (2.0 * F64(bluestein.length)).sqrt() * (convolving + filter) + 2.0 * chirp_error,
   }
 }
 
@@ -108,5 +121,6 @@ pub fn patch_error<T: Scalar>(grid: Grid<T>) -> Roundings {
 
 // For three transforms and a product, with `terms` of the results added up for each output.
 pub fn convolution_error<T: Scalar>(transform: Roundings, terms: Int) -> F64 {
-  Roundings(F64(terms) * (3.0 * transform.overall + product_error + F64(terms))).bound<T>().per_item
+  transforms = 2.0 * transform.overall + transform.per_input
+  Roundings(F64(terms) * (transforms + product_error + F64(terms))).bound<T>().per_item
 }

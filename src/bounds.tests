@@ -4,14 +4,16 @@ import ./circle { Circle }
 import ./complex { Complex }
 import ./folding { Sides, Use }
 import ./lanes { Lanes }
+import ./plan { Plan }
 
 test "a bound leaves room for the errors of errors" {
-  roundings = Roundings { per_item: 1024.0, overall: 262_144.0 }
+  roundings = Roundings { per_item: 1024.0, overall: 262_144.0, per_input: 0.0 }
   expect roundings.bound<Coarse>() == ErrorBound { per_item: 1.0 / 512.0, overall: 0.5 }
 }
 
 test "a type that's too coarse is promised nothing" {
-  bound = Roundings { per_item: 10.0, overall: each(524_288.0, 1e9) }.bound<Coarse>()
+  bound =
+    Roundings { per_item: 10.0, overall: each(524_288.0, 1e9), per_input: 0.0 }.bound<Coarse>()
   expect bound == ErrorBound { per_item: F64.infinity(), overall: F64.infinity() }
 }
 
@@ -59,9 +61,10 @@ test "Bluestein's algorithm pays for three roots in each chirp, and for its filt
   expect grid_error(bluestein.grid) == 52.0 and bluestein.gains.mirror_sum is none
 
   // Running it costs 7 (2 × 52 + 7) + 66, and the filter's error is 52 + 8.
-  Roundings { per_item, overall } = bluestein_error(bluestein)
-  expect agrees(per_item, 843.0 + 296.98)  // 3.5 × √2 × 60
-  expect agrees(overall, 843.0 + 1352.33)  // 2 × √127 × 60
+  Roundings { per_item, overall, per_input } = bluestein_error(bluestein)
+  expect agrees(per_item, 843.0 + 296.98)   // 3.5 × √2 × 60
+  expect agrees(overall, 843.0 + 1352.33)   // 2 × √127 × 60
+  expect agrees(per_input, 66.0 + 2725.29)  // √254 × (111 + 60)
 }
 
 test "a filter that's half kept costs √2 times as much" {
@@ -69,9 +72,10 @@ test "a filter that's half kept costs √2 times as much" {
   expect grid_error(bluestein.grid) == 104.0 and bluestein.gains.mirror_sum is not none
 
   // Running it costs 7 (2 × 104 + 7) + 66, and the filter's error is √2 (104 + 8).
-  Roundings { per_item, overall } = bluestein_error(bluestein)
+  Roundings { per_item, overall, per_input } = bluestein_error(bluestein)
   expect agrees(per_item, 1571.0 + 784.0)     // 3.5 × 2 × 112
   expect agrees(overall, 1571.0 + 57_327.37)  // 2 × √32,749 × √2 × 112
+  expect agrees(per_input, 66.0 + 95_560.61)  // √65,498 × (215 + √2 × 112)
 }
 
 // The rest try each step of the argument against the worst that any float type could do.
@@ -119,4 +123,12 @@ test "no item of a chirp's spectrum can be off by more than 2r (ε + 8), and its
       expect worst_lane(gains.row<8>(s, at, grid.columns())) * F64(grid.size()) <= allowed
     }
   }
+}
+
+test "a plan with Bluestein's algorithm keeps to `per_input`" {
+  set_time_limit(120s)
+  plan = Plan<Traced>.new([each(1, 2), 67])
+  var impulse = List.filled(plan.size(), Complex<F64>.zero())
+  impulse[5] = Complex(0.6, 0.8)
+  expect worst_error(plan.inverse(traced(impulse))) * F64(plan.size()) <= plan.roundings().per_input
 }

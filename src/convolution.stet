@@ -74,8 +74,11 @@ pub fn Convolution.apply(self, signal: [Complex<T>], kernel: [Complex<T>]) -> Li
   claim if succeeds { result.size == product(@output_lengths()) }
 
   zero = Complex<T>.zero()
-  var spectrum = @plan.forward(@padding.pad(@padding.signal, signal, zero))
-  multiply(edit spectrum, @plan.forward(@padding.pad(@padding.kernel, kernel, zero)))
+  var spectrum = @padding.with_padded(@padding.signal, signal, zero, x => @plan.forward(x))
+  multiply(
+    edit spectrum,
+    @padding.with_padded(@padding.kernel, kernel, zero, x => @plan.forward(x)),
+  )
   @padding.unpad(@plan.inverse(spectrum), zero, (a, b) => a.plus(b))
 }
 
@@ -213,8 +216,8 @@ fn convolve_padded<T: Scalar>(
   kernel: [T],
 ) -> List<T> fails WrongSize {
   zero = T.from_int(0)
-  var spectrum = plan.forward(padding.pad(padding.signal, signal, zero))
-  multiply(edit spectrum, plan.forward(padding.pad(padding.kernel, kernel, zero)))
+  var spectrum = padding.with_padded(padding.signal, signal, zero, x => plan.forward(x))
+  multiply(edit spectrum, padding.with_padded(padding.kernel, kernel, zero, x => plan.forward(x)))
   padding.unpad(plan.inverse(spectrum), zero, (a, b) => a.plus(b))
 }
 

@@ -146,6 +146,13 @@ test "a circular convolution wraps a prime length on any axis" {
   expect circular([2, 71]).is_solved<F64>(:noise, :noise, 1)
 }
 
+test "so does one of three axes, by Bluestein's algorithm" {
+  set_time_limit(120s)
+  lengths: List<Int> = each([67, 2, 2], [2, 71, 3], [2, 2, 67])
+  kind = each(Signal.noise, :impulse, :chirp)
+  expect circular(lengths).is_always_solved(kind, kind, 1)
+}
+
 test "the bound is the one in ERRORS.md" {
   u = F64.unit_roundoff()
   expect (Convolution<F64>.circular([4]).error_bound() / u).is_near(3.0 * 17.0 + 4.0, 1e-6)
@@ -154,6 +161,16 @@ test "the bound is the one in ERRORS.md" {
   expect (Convolution<F64>.circular([67]).error_bound() / u).is_near(
     2.0 * (3.0 * padded + 5.0),
     1e-6,
+  )
+}
+
+test "so is the bound for a stack with a prime axis" {
+  // src/bounds.tests has the figures for 127. The other two axes and the scaling add 28.
+  (u, transforms) = (F64.unit_roundoff(), 2.0 * (2195.33 + 28.0) + 2791.29 + 28.0)
+  expect (Convolution<F64>.circular([127, 2, 2]).error_bound() / u).is_near(transforms + 4.0, 0.1)
+  expect (RealConvolution<F64>.circular([127, 2, 4]).error_bound() / u).is_near(
+    2.0 * (transforms + 3.0 * 22.0) + 4.0,
+    0.1,
   )
 }
 

@@ -21,8 +21,6 @@ pub type Padding {
       or @padded.lengths[axis] == @output.lengths[axis]
   }
   claim every axis, length in @used.lengths { length < 2 * @output.lengths[axis] }
-  // The error bound doesn't allow for Bluestein's algorithm.
-  claim every length in @padded.lengths { has_small_factors(length) }
 
 // The output's lengths for a linear convolution.
 pub spec fn full_lengths(signal: [Int], kernel: [Int]) -> [Int] {
@@ -42,8 +40,12 @@ pub spec fn linear_room(signal: [Int], kernel: [Int]) -> Int {
   product(full_lengths(signal, kernel).map(n => n + n / 4))
 }
 
-// The same if each axis that has a large prime factor were 2.5 times as long.
+// Whether it has more axes than a line or an image.
+spec fn is_stack(lengths: [Int]) -> Bool { lengths.count(n => n > 1) >= 3 }
+
+// A stack isn't padded. Otherwise, an axis with a large prime factor may get 2.5 times as long.
 pub spec fn circular_room(lengths: [Int]) -> Int {
+  if is_stack(lengths) { return product(lengths) }
   product(lengths.map(n => if has_small_factors(n) { n } else { 5 * n / 2 }))
 }
 
@@ -67,6 +69,10 @@ pub fn Padding.linear(signal_lengths: [Int], kernel_lengths: [Int]) -> Padding f
     is_full_size(result.output.lengths, signal_lengths, kernel_lengths)
   }
 
+  claim if succeeds {
+    every length in result.padded.lengths { has_small_factors(length) }
+  }
+
   signal = Shape(signal_lengths)
   kernel = Shape(kernel_lengths)
   axes = signal.lengths.size
@@ -79,8 +85,9 @@ pub fn Padding.linear(signal_lengths: [Int], kernel_lengths: [Int]) -> Padding f
   Padding { signal, kernel, padded: Shape(fast), used, output: used }
 }
 
-// An axis with a large prime factor is convolved linearly, and then wrapped. That avoids
-// Bluestein's algorithm, whose error would spoil the convolution's bound.
+// In a line or an image, an axis with a large prime factor is convolved linearly, and then wrapped.
+// That avoids Bluestein's algorithm, which has a looser bound. But it more than doubles the size
+// for each such axis, which is too much for a stack.
 pub fn Padding.circular(lengths: [Int]) -> Padding fails BadShape {
   claim never panics
   claim if succeeds { is_shape(lengths) }
@@ -91,8 +98,15 @@ pub fn Padding.circular(lengths: [Int]) -> Padding fails BadShape {
   }
 
   claim if succeeds { result.output.lengths == lengths }
+  claim if succeeds and not is_stack(lengths) {
+    every length in result.padded.lengths { has_small_factors(length) }
+  }
 
   shape = Shape(lengths)
+  if lengths.count(n => n > 1) > 2 {
+    return Padding { signal: shape, kernel: shape, padded: shape, used: shape, output: shape }
+  }
+
   spec most = lengths.map(n => if has_small_factors(n) { n } else { 5 * n / 2 })
   unwrapped = shape.lengths.map(n => if is_smooth(n) { n } else { 2 * n - 1 })
   proof product_of_larger(unwrapped, most)
@@ -187,6 +201,20 @@ pub fn Padding.pad<Item: Copy + Owned>(self, shape: Shape, items: [Item], zero: 
   padded
 }
 
+// Passes such an array to `transform` once it's padded. One that needs no padding isn't copied.
+pub fn Padding.with_padded<Item: Copy + Owned, Result: Owned>(
+  self,
+  shape: Shape,
+  items: [Item],
+  zero: Item,
+  transform: fn([Item]) -> Result fails WrongSize,
+) -> Result fails WrongSize {
+  proved require is_within(shape.lengths, @padded.lengths)
+
+  shape.check(items.size)
+  if shape.size == @padded.size { transform(items) } else { transform(@pad(shape, items, zero)) }
+}
+
 pub fn Padding.unpad<Item: Copy + Owned>(
   self,
   padded: [Item],
@@ -196,6 +224,8 @@ pub fn Padding.unpad<Item: Copy + Owned>(
   require padded.size == @padded.size
   claim never panics
   claim result.size == @output.size
+
+  if @padded.size == @output.size { return padded.map(item => plus(zero, item)) }
 
   var output = List.filled(@output.size, zero)
   columns = @output.columns()

@@ -97,7 +97,7 @@ fn roundings(lengths: [Int]) -> Roundings { Plan<F32>.new(lengths).roundings() }
 
 test "the bound grows as log n, by the factors in README.md" {
   for size in List.filled_by(300, k => k + 1) + [1009, 4096, 67 * 67, 61 * 61, 10_007, 32_771] {
-    Roundings { per_item, overall } = roundings([size])
+    Roundings { per_item, overall, .. } = roundings([size])
     factors = factor(size)
     per_bit = if factors.rest > 1 { 330.0 } else if size.count_ones() == 1 { 12.0 } else { 55.0 }
     expect per_item <= per_bit * F64(size).log2() + 4.0

@@ -49,6 +49,11 @@ test "a convolution counts its padded shape, or one patch" {
   }
 }
 
+test "a stack isn't padded, so it counts its own items" {
+  expect RealConvolution<Half>.circular([2, 2, 1637]) succeeds
+  expect RealConvolution<Half>.circular([2, 2, 1638]) fails :beyond_range
+}
+
 // This has no value. It only panics if it's given a whole number that's beyond its stated range.
 data Strict {}
 

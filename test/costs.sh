@@ -42,8 +42,8 @@ done
 
 check 250 real 71x302x302
 
-# From no large prime factors to one on every axis.
-for shape in 96x100x128 97x100x128 3x1009x509 101x97x134 67x2x71x73; do
+# From no large prime factors to one on every axis, and with rows of a single item.
+for shape in 96x100x128 97x100x128 3x1009x509 101x97x134 67x2x71x73 16x16x16x16x16x1; do
   check 250 real $shape
   check 250 complex $shape
 done

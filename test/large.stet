@@ -189,6 +189,31 @@ fn check_colours() {
   check_within_bound("a colour image", plan, image, kernel, expected)
 }
 
+// Each item is its own place, and the kernel moves them all round by (1, 2, 3).
+fn check_prime_stack() {
+  (lengths, size) = ([71, 302, 302], 71 * 302 * 302)
+  signal = List.filled_by(size, at => F64(at))
+  var kernel = List.filled(size, 0.0)
+  kernel[(1 * 302 + 2) * 302 + 3] = 1.0
+  expected = List.filled_by(size, at => {
+    (i, j, k) = (at / (302 * 302) - 1, at / 302 - 2, at - 3)
+    F64((i.floor_mod(71) * 302 + j.floor_mod(302)) * 302 + k.floor_mod(302))
+  })
+
+  check_within_bound(
+    "a real stack",
+    RealConvolution<F64>.circular(lengths),
+    signal,
+    kernel,
+    expected,
+  )
+
+  plan = Convolution<F64>.circular(lengths)
+  output = plan.apply(signal.map(x => Complex.from_real(x)), kernel.map(x => Complex.from_real(x)))
+  gap = largest_gap(output.map(z => z.re), expected).hypot(norm(output.map(z => z.im)))
+  check("a complex stack", gap / norm(signal), plan.error_bound())
+}
+
 // README.md rounds these to two digits.
 fn check_stated_bound(size: Size, per_item: F64, overall: F64) {
   bound = Plan<F64>.new([size]).error_bound()
@@ -275,6 +300,7 @@ fn main() {
   check_linear_convolution([700, 650], [300, 401])
   check_stereo()
   check_colours()
+  check_prime_stack()
   check_axes_of_one([1 << 16])
   check_axes_of_one([20_011, 2])
   check_axes_of_one([256, 256])

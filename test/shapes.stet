@@ -249,6 +249,11 @@ fn main() {
     }
   }
 
+  for columns in [3, 4, 73] {
+    stack = [67, 71, columns].list()
+    try_convolutions(Problem { signal: stack, kernel: stack, is_circular: true }, edit rng)
+  }
+
   // This has more channels than two batches hold.
   try_convolutions(Problem { signal: [30, 7, 10_001], kernel: [3, 1, 1] }, edit rng)
   for _ in 0..60 * rounds {

@@ -80,13 +80,13 @@ fn Layout.start(self, channel: Size) -> Size {
 }
 
 // Fills the output. `convolve` takes one channel of the signal, and fills that of the output.
-pub fn Channels.filter<Item: Copy + Owned, E>(
+pub fn Channels.filter<Item: Copy + Owned>(
   self,
   signal: [Item],
   edit output: [Item],
   zero: Item,
-  convolve: pure fn([Item], edit [Item]) fails E,
-) fails E {
+  convolve: pure fn([Item], edit [Item]),
+) {
   if @is_planar { return @filter_batch(signal, 0, edit output, zero, convolve) }
 
   // A thread can only edit one stretch of a list, so the results wait in a batch to be joined.
@@ -103,14 +103,14 @@ pub fn Channels.filter<Item: Copy + Owned, E>(
 fn Channels.per_job(self) -> Size { max(min_per_job, job_items / @output.size()) }
 
 // Fills a batch with the results of the channels from `first` on, one after another.
-fn Channels.filter_batch<Item: Copy + Owned, E>(
+fn Channels.filter_batch<Item: Copy + Owned>(
   self,
   signal: [Item],
   first: Size,
   edit batch: [Item],
   zero: Item,
-  convolve: pure fn([Item], edit [Item]) fails E,
-) fails E {
+  convolve: pure fn([Item], edit [Item]),
+) {
   size = @output.size()
   batch.parallel_chunks(@per_job() * size, (start, edit part) => {
     var items = List.filled(if @is_planar { 0 } else { @signal.size() }, zero)

@@ -96,6 +96,7 @@ pub type RealConvolution<T: Scalar> {
   internal readonly method: RealMethod<T>,
 }
   claim if @method is :padded(plan) { plan.size() == @padding.padded.size }
+  claim if @channels is none { identical(@padding, @whole) }
 
 internal type RealMethod<T: Scalar> = patches(Patches<T>) | padded(RealPlan<T>)
 
@@ -146,6 +147,8 @@ pub fn RealConvolution.circular(lengths: [Int]) -> RealConvolution<T> fails BadS
 
 fn RealConvolution.undivided(take whole: Padding, patching: Patching?) -> RealConvolution<T>
     fails BadShape {
+  proved require if patching is some(chosen) { chosen.is_usable(lane_count<T>()) }
+
   RealConvolution {
     method: RealMethod<T>.new(whole, patching),
     padding: whole,
@@ -155,6 +158,8 @@ fn RealConvolution.undivided(take whole: Padding, patching: Patching?) -> RealCo
 }
 
 fn RealMethod.new(padding: Padding, patching: Patching?) -> RealMethod<T> fails BadShape {
+  proved require if patching is some(chosen) { chosen.is_usable(lane_count<T>()) }
+
   if patching is some(chosen) {
     check_range<T>(chosen.patch.rows * chosen.patch.columns)
     return :patches(Patches.new(chosen, Circle<T>.new()))
@@ -200,12 +205,17 @@ pub fn RealConvolution.apply(self, signal: [T], kernel: [T]) -> List<T> fails Wr
   output
 }
 
-fn RealConvolution.convolve(self, signal: [T], kernel: [T], edit output: [T]) fails WrongSize {
-  claim if signal.size == @padding.signal.size and kernel.size == @padding.kernel.size { succeeds }
-
+// Filters one channel, or the whole signal if it isn't split.
+fn RealConvolution.convolve(self, signal: [T], kernel: [T], edit output: [T]) {
   match @method {
     :patches(patches) => patches.convolve(signal, kernel, edit output)
-    :padded(plan) => for at, x in convolve_padded(plan, @padding, signal, kernel) { output[at] = x }
+    :padded(plan) => {
+      filtered = convolve_padded(plan, @padding, signal, kernel) catch _ {
+        panic("a channel of data that fits doesn't fit its own plan")
+      }
+
+      for at, x in filtered { output[at] = x }
+    }
   }
 }
 

@@ -26,7 +26,8 @@ pub type Convolution<T: Scalar> { padding: Padding, internal readonly plan: Plan
 // The output has every overlap, so along each axis its length is the inputs' sum, less 1.
 pub fn Convolution.linear(signal_lengths: [Int], kernel_lengths: [Int]) -> Convolution<T>
     fails BadShape {
-  claim if succeeds { are_convolvable(signal_lengths, kernel_lengths) }
+  claim never panics
+  claim if succeeds or fails :beyond_range { are_convolvable(signal_lengths, kernel_lengths) }
   claim if succeeds { is_in_range<T>(result.transform_size()) }
   claim if are_convolvable(signal_lengths, kernel_lengths)
       and has_room<T>(linear_room(signal_lengths, kernel_lengths)) {
@@ -46,7 +47,8 @@ pub fn Convolution.linear(signal_lengths: [Int], kernel_lengths: [Int]) -> Convo
 
 // The inputs and the output all have one shape, and k - j wraps around.
 pub fn Convolution.circular(lengths: [Int]) -> Convolution<T> fails BadShape {
-  claim if succeeds { is_shape(lengths) }
+  claim never panics
+  claim if succeeds or fails :beyond_range { is_shape(lengths) }
   claim if succeeds { is_in_range<T>(result.transform_size()) }
   claim if is_shape(lengths) and has_room<T>(circular_room(lengths)) { succeeds }
   claim if succeeds { result.takes(product(lengths), product(lengths)) }
@@ -102,7 +104,8 @@ internal type RealMethod<T: Scalar> = patches(Patches<T>) | padded(RealPlan<T>)
 
 pub fn RealConvolution.linear(signal_lengths: [Int], kernel_lengths: [Int]) -> RealConvolution<T>
     fails BadShape {
-  claim if succeeds { are_convolvable(signal_lengths, kernel_lengths) }
+  claim never panics
+  claim if succeeds or fails :beyond_range { are_convolvable(signal_lengths, kernel_lengths) }
   claim if succeeds { is_in_range<T>(result.transform_size()) }
   claim if are_convolvable(signal_lengths, kernel_lengths)
       and has_room<T>(linear_room(signal_lengths, kernel_lengths))
@@ -136,7 +139,8 @@ fn patching_for<T: Scalar>(padding: Padding) -> Patching? {
 }
 
 pub fn RealConvolution.circular(lengths: [Int]) -> RealConvolution<T> fails BadShape {
-  claim if succeeds { is_shape(lengths) }
+  claim never panics
+  claim if succeeds or fails :beyond_range { is_shape(lengths) }
   claim if succeeds { is_in_range<T>(result.transform_size()) }
   claim if is_shape(lengths) and has_room<T>(circular_room(lengths)) { succeeds }
   claim if succeeds { result.takes(product(lengths), product(lengths)) }

@@ -43,6 +43,7 @@ spec fn covered<T: Scalar>(steps: [Step<T>]) -> Int { product(steps.map(step => 
 
 // Takes the length of each axis, such as `[samples]` or `[rows, columns]`.
 pub fn Plan.new(lengths: [Int]) -> Plan<T> fails BadShape {
+  claim never panics
   claim succeeds == (is_shape(lengths) and is_in_range<T>(product(lengths)))
   claim if fails :beyond_range { is_shape(lengths) }
   claim if succeeds {

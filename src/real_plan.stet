@@ -22,6 +22,7 @@ internal type Method<T: Scalar> = grid(RealGrid<T>) | packing(Packing<T>)
 
 // Takes the length of each axis of the signal, such as `[samples]` or `[rows, columns]`.
 pub fn RealPlan.new(lengths: [Int]) -> RealPlan<T> fails BadShape {
+  claim never panics
   claim succeeds == (is_shape(lengths) and is_in_range<T>(product(lengths)))
   claim if fails :beyond_range { is_shape(lengths) }
   claim if succeeds {

@@ -119,9 +119,11 @@ pub fn Shape.narrowed(self, columns: Length) -> Shape {
   Shape { lengths, size: @size / @columns() * columns }
 }
 
-// The limit is README.md's. It's written out, so that a slip in `max_size` can't change it too.
+// The limits are README.md's. They're written out, so that a slip in the code's can't change them.
 pub spec fn is_shape(lengths: [Int]) -> Bool {
-  lengths.size > 0 and (every length in lengths { length >= 1 }) and product(lengths) <= 1 << 48
+  lengths.size > 0
+    and (every length in lengths { 1 <= length <= 1 << 31 })
+    and product(lengths) <= 1 << 48
 }
 
 // Whether a float type holds the whole numbers that a transform of this many items needs.

@@ -1,5 +1,5 @@
 // Shapes at the limits and beyond them, such as a damaged file's header could give.
-import fourier { Convolution, Plan, RealConvolution, RealPlan }
+import fourier { BadShape, Convolution, Plan, RealConvolution, RealPlan }
 import /src/patching { Patching }
 import /src/sheet { Count }
 import ./floats { Half }
@@ -41,4 +41,46 @@ test "a grid can count the tiles of a patch that's wider than any axis" {
   chosen = Patching.choose([1 << 16, 1 << 16], [2, (1 << 31) - (1 << 16)], 8) else never
   expect chosen.patch.columns == 1 << 32
   expect Count.of(chosen.patch.columns / 8) is not none
+}
+
+// A length that's at or near a power of two, up to the largest Int.
+data Huge { bits: Bits, offset: Offset }
+
+type Bits = Int where 0 <= it <= 62
+type Offset = Int where -2 <= it <= 2
+
+fn Huge.length(self) -> Int { max((1 << @bits) + @offset, 1) }
+
+fn is_too_large(lengths: [Int]) -> Bool {
+  var size = 1.0
+  for length in lengths { size *= F64(length) }
+  lengths.any(length => length > 1 << 31) or size > F64(1 << 48)
+}
+
+fn refusal<Made: Owned>(make: fn() -> Made fails BadShape) -> BadShape? {
+  _ = make() catch reason { return reason }
+  none
+}
+
+// Half's range stops each of these before it needs any memory. Padding can only take a shape over
+// 2^48 items if it has over a sixteenth of that.
+test "any shape is refused as too large just if it's over a limit" (a: Huge, b: Huge, c: Huge) {
+  all = [a.length(), b.length(), c.length()]
+  for axes in 1..=3 {
+    lengths = all[..axes]
+    is_refused = is_too_large(lengths)
+    expect (refusal(() => Plan<Half>.new(lengths)) is some(:too_large)) == is_refused
+    expect (refusal(() => RealPlan<Half>.new(lengths)) is some(:too_large)) == is_refused
+
+    ones = List.filled(axes, 1)
+    for reason in [
+      refusal(() => Convolution<Half>.circular(lengths)),
+      refusal(() => RealConvolution<Half>.circular(lengths)),
+      refusal(() => Convolution<Half>.linear(lengths, ones)),
+      refusal(() => RealConvolution<Half>.linear(ones, lengths)),
+    ] {
+      if is_refused { expect reason is some(:too_large) }
+      if not is_too_large(lengths + [16]) { expect reason is not some(:too_large) }
+    }
+  }
 }

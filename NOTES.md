@@ -2,7 +2,6 @@
 
 ## Open questions
 - **Should channels be split in other convolutions too?** We split only a real linear convolution's signal, since the request was about those, and said that everything else keeps its answers and bounds. A complex one still transforms the whole padded shape. So does a real one whose channels are in its kernel, or whose kernel is a single item, unless it's a line or an image that gets patches. Splitting would make those quicker, but would change their last bits and their bounds.
-- **Should a shape that's too large for the machine be refused?** We refuse only over 2^48 items. Below that, making a plan can use up all the memory, as a prime length near 2^40 does. It panics for a large prime factor over 2^47, and for patches with a side over 2^32. A program that takes shapes from outside has to limit them itself. The alternative is a limit that the caller passes in.
 
 ## Rules that must always hold
 1. A transform gives me what the direct sum would, within the stated error, for any shape and any float type.
@@ -13,6 +12,7 @@
 6. Using a plan doesn't change it, so the same data always gets the same answer.
 7. A transform's `per_item` bound grows as log n at every length. Its `overall` may have a term in √n.
 8. If my float type states its range, any plan that I'm given is right within its stated bound, unless my data overflows or underflows.
+9. Asking for a plan gives me a plan or a refusal, memory permitting.
 
 ## Other rules
 - Data is a flat list, so only its number of items is compared with the plan. A 3×2 array fits a plan for 2×3.

@@ -33,7 +33,8 @@ A plan is a plain value that's never changed by use, so you can store it, copy i
 - **Layout.** An array is one flat list, row by row, so the last index changes fastest. Write `[rows, columns]` for an image. Frequency 0 comes first, and along an axis of length n, frequency -k is at n - k.
 - **Scaling.** `forward` gives X[k] = Σ x[j] exp(-2πi jk/n), unscaled, and `inverse` divides by the number of items, as in NumPy.
 - **Real data.** Only columns 0 to n/2 of the last axis are kept, since the rest are their conjugates. That takes about half the time of a complex transform. An odd n saves nothing if the shape is tiny or very thin, has three or more axes, or has a prime factor over 61.
-- **Refusals.** A list with the wrong number of items fails with `WrongSize`. A shape fails with `BadShape` if it has no axes, a length under 1, or more than 2^48 items in all. So does a kernel with a different number of axes from its signal, and a transform that's beyond your own float type's range.
+- **Refusals.** A list with the wrong number of items fails with `WrongSize`. A shape fails with `BadShape` if it has no axes, has a length under 1, or is too large. So does a kernel with a different number of axes from its signal, and a transform that's beyond your own float type's range.
+- **Limits.** A shape is too large if it has an axis longer than 2^31, or more than 2^48 items in all. That goes for a linear convolution's output too. A convolution's padding counts towards the items, but not towards an axis. Within the limits, making a plan can still run out of memory, so give a shape from outside a limit that suits your machine.
 - **Radices.** The primes up to 61, with small ones merged into radices of up to 16. Bluestein's algorithm does what's left of a length, and takes three or four times as long.
 - **Threads.** A large line or image is shared among the machine's cores, and the environment variable `STET_CORES` limits how many. Answers don't depend on that number. A shape that's very thin, has three or more axes, or has a prime factor over 61 may get only one core.
 - **Small kernels.** A real linear convolution of a line or an image is made in overlapping patches, so the smaller one input is, the less time and memory it takes. That leaves out an image whose output has a side under 8, or 16 in F32.

@@ -82,7 +82,7 @@ pub fn Padding.linear(signal_lengths: [Int], kernel_lengths: [Int]) -> Padding f
   used = Shape(full)
   fast = used.lengths.map(length => fast_length(length))
   proof product_of_larger(fast, full_lengths(signal_lengths, kernel_lengths).map(n => n + n / 4))
-  Padding { signal, kernel, padded: Shape(fast), used, output: used }
+  Padding { signal, kernel, padded: Shape.padded(fast), used, output: used }
 }
 
 // In a line or an image, an axis with a large prime factor is convolved linearly, and then wrapped.
@@ -110,7 +110,7 @@ pub fn Padding.circular(lengths: [Int]) -> Padding fails BadShape {
   spec most = lengths.map(n => if has_small_factors(n) { n } else { 5 * n / 2 })
   unwrapped = shape.lengths.map(n => if is_smooth(n) { n } else { 2 * n - 1 })
   proof product_of_larger(unwrapped, most)
-  used = Shape(unwrapped)
+  used = Shape.padded(unwrapped)
   fast = List.filled_by(lengths.size, axis => {
     if is_smooth(shape.lengths[axis]) {
       shape.lengths[axis]
@@ -120,7 +120,7 @@ pub fn Padding.circular(lengths: [Int]) -> Padding fails BadShape {
   })
 
   proof product_of_larger(fast, most)
-  padded = Shape(fast)
+  padded = Shape.padded(fast)
   Padding { signal: shape, kernel: shape, padded, used, output: shape }
 }
 

@@ -29,6 +29,11 @@ test "the ends wrap around along every padded axis" {
   expect output[0] == 4 and output[66] == 2 and output[66 * 67] == 2 and output[67 * 67 - 1] == 1
 }
 
+test "padding doesn't count towards the limit on an axis, but does towards the one on items" {
+  expect Padding.circular([2_147_483_647]).padded.lengths == [1 << 32]
+  expect Padding.circular([2_147_483_647, 1 << 17]) fails :too_large
+}
+
 test "shapes that can't be convolved are refused" {
   expect Padding.linear([4, 4], [3]) fails :different_axes
   expect Padding.linear([4], [0]) fails :empty_axis(0)

@@ -7,6 +7,9 @@ import ./scalar { Scalar }
 // No list can hold more items than this.
 pub const max_size = 1 << 48
 
+// No axis that a caller gives or gets is longer than this. Padding can double it.
+pub const max_axis = 1 << 31
+
 pub type Length = Int where 1 <= it <= max_size
 
 // The length of each axis of an array that's stored row by row, so the last index changes fastest.
@@ -21,7 +24,7 @@ BadShape is Shown {
     match self {
       :no_axes => "a shape needs at least one axis"
       :empty_axis(axis) => "the length of axis {axis} is less than 1"
-      :too_large => "the shape has more items than a list can hold"
+      :too_large => "the shape has an axis longer than 2^31, or more than 2^48 items"
       :different_axes => "the signal and the kernel have different numbers of axes"
       :beyond_range => "the float type's range is too narrow for a transform of this size"
     }
@@ -40,6 +43,17 @@ WrongSize is Shown {
 pub fn Shape.new(lengths: [Int]) -> Shape fails BadShape {
   claim never panics
   claim succeeds == is_shape(lengths)
+  claim if succeeds { result.lengths == lengths }
+
+  shape = Shape.padded(lengths)
+  if lengths.any(length => length > max_axis) { fail :too_large }
+  shape
+}
+
+// Padding doesn't count towards the limit on an axis, so this only limits the number of items.
+pub fn Shape.padded(lengths: [Int]) -> Shape fails BadShape {
+  claim never panics
+  claim succeeds == is_array(lengths)
   claim if succeeds { result.lengths == lengths }
 
   if lengths.is_empty() { fail :no_axes }
@@ -121,9 +135,11 @@ pub fn Shape.narrowed(self, columns: Length) -> Shape {
 
 // The limits are README.md's. They're written out, so that a slip in the code's can't change them.
 pub spec fn is_shape(lengths: [Int]) -> Bool {
-  lengths.size > 0
-    and (every length in lengths { 1 <= length <= 1 << 31 })
-    and product(lengths) <= 1 << 48
+  is_array(lengths) and every length in lengths { length <= 1 << 31 }
+}
+
+spec fn is_array(lengths: [Int]) -> Bool {
+  lengths.size > 0 and (every length in lengths { length >= 1 }) and product(lengths) <= 1 << 48
 }
 
 // Whether a float type holds the whole numbers that a transform of this many items needs.

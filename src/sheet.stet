@@ -9,8 +9,9 @@ pub type Sheet<T: Scalar, n> = List<List<Lanes<T, n>>>
 
 const rows_ahead = 16
 
-pub type Count = Int where 0 <= it <= 1 << 28
-type Width = Int where 1 <= it <= 1 << 28
+// The longest side has 2^32 items, and a tile takes at least 8 of them.
+pub type Count = Int where 0 <= it <= 1 << 29
+type Width = Int where 1 <= it <= 1 << 29
 type Height = Int where 1 <= it <= 1 << 32
 
 // Answers mustn't depend on the machine, so plans are made for this many cores on all of them.

@@ -152,7 +152,7 @@ fn work_for_each_output(signal: [Int], kernel: [Int]) -> Int {
 
 // Three real transforms of the whole would take over 90 for each item of the larger ones.
 test "a small kernel takes the same work for each item, however large the signal is" {
-  expect work_for_each_output([each(100_000, 1 << 32)], [each(2, 101)]) <= 30
+  expect work_for_each_output([each(100_000, (1 << 31) - 100)], [each(2, 101)]) <= 30
   expect work_for_each_output([each(1000, 1 << 20), 4000], [31, 31]) <= 45
 }
 

@@ -17,6 +17,7 @@ pub fn Circle.new() -> Circle<T> {
 // an angle of at most π/4 is ever rounded.
 pub fn Circle.root(self, k: Size, n: Size) -> Complex<T> {
   require k < n
+  claim never panics
 
   if 2 * k > n { @upper_half(8 * (n - k), n) } else { @upper_half(8 * k, n).conjugate() }
 }

@@ -4,7 +4,8 @@ import ./divisors {
   multiple_keeps_small_factors, radices_have_small_factors,
 }
 import ./products {
-  multiply_item, product, product_in_any_order, product_skips_empty_groups, product_skips_ones,
+  multiply_item, product, product_bounds_items, product_in_any_order, product_only_grows,
+  product_with_item, product_without, product_skips_empty_groups, product_skips_ones,
 }
 import ./shape { Length, max_size }
 
@@ -67,12 +68,15 @@ pub fn is_smooth(length: Length) -> Bool {
 }
 
 pub fn product_of(radices: [Int]) -> Size {
+  proved require product(radices) <= max_size and every radix in radices { radix >= 1 }
+  claim never panics
   claim result == product(radices)
 
   var length = 1
   for at, radix in radices {
     invariant length == product(radices[..at])
 
+    proof product_only_grows(radices, at + 1)
     length *= radix
   }
 
@@ -82,6 +86,10 @@ pub fn product_of(radices: [Int]) -> Size {
 // Deals the radices out into groups whose products are about equal.
 pub fn balanced_groups(radices: [Int], count: Size) -> List<List<Int>> {
   require count > 0
+  proved require count <= max_size
+    and product(radices) <= max_size
+    and every radix in radices { radix >= 1 }
+  claim never panics
   claim product(result.map(group => product(group))) == product(radices)
   claim every group in result {
     every radix in group { radices.has(radix) }
@@ -94,11 +102,15 @@ pub fn balanced_groups(radices: [Int], count: Size) -> List<List<Int>> {
   for at, radix in largest_first {
     invariant products == groups.map(group => product(group))
     invariant product(products) == product(largest_first[..at])
+    invariant every size in products { size >= 1 }
     invariant every group in groups {
       every dealt in group { radices.has(dealt) }
     }
 
     smallest = products.find_min_by(size => size) else never
+    proof product_bounds_items(products)
+    proof product_only_grows(largest_first, at + 1)
+    proof mul_monotonic(products[smallest], product(products), radix)
     groups[smallest].push(radix)
     multiply_item(edit products, smallest, radix)
   }
@@ -113,15 +125,20 @@ pub fn fast_length(length: Length) -> Length {
   claim never panics
   claim length <= result and 4 * result <= 5 * length
   claim has_small_factors(result)
+  claim if length <= 1 << 32 { result <= 1 << 32 }
 
   var step = 1
+  spec var bits = 0
   while 16 * step < length {
     invariant has_small_factors(step)
+    invariant 0 <= bits <= 48 and step == pow2(bits) and (step == 1 or 8 * step < length)
 
     proof multiple_keeps_small_factors(step, 2)
     step *= 2
+    spec bits += 1
   }
 
+  prove step <= 1 << 28 or step >= 1 << 29 by { cases bits }
   count = match length.ceil_div(step) {
     7 => 8
     11 => 12

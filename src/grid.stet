@@ -6,17 +6,14 @@ import cpu/simd512
 import ./circle { Circle }
 import ./divisors { chunk_has_rows, factor_keeps_small_factors, has_small_factors, is_chunk }
 import ./factors { is_smooth }
-import ./folding { Sides, Use, fold }
-import ./kernel { Kernel }
+import ./folding { Sides, Use, fold, max_items }
+import ./kernel { Kernel, max_length }
 import ./lanes { Lanes, lane_count, transpose }
 import ./products { product, product_skips_ones }
 import ./scalar { Scalar, ratio }
 import ./shape { max_size }
 import ./sheet { Count, Sheet, TileMap, Tiling, cleared, large_list }
 import ./tables { Table, Twiddles, row_of }
-
-// The largest patch of the largest convolution is smaller than this.
-const max_items = 16 * max_size
 
 // A shorter line would leave most of the lanes idle.
 const min_line_length = 32
@@ -79,6 +76,10 @@ pub inline fn Grid.is_for(self, use: Use, n: Size) -> Bool { @use == use and n =
 
 // Returns none for a shape that a grid doesn't suit.
 pub fn Grid.for_lengths(lengths: [Int], use: Use, circle: Circle<T>) -> Grid<T>? {
+  proved require product(lengths) <= max_size
+    and every length in lengths { 1 <= length <= max_length }
+  claim never panics
+
   // It transforms along each axis that has more than one item, and no others.
   claim if result is some(grid) { grid.lengths() == lengths.filter(length => length > 1) }
   claim if result is some(grid) {
@@ -101,7 +102,8 @@ pub fn Grid.for_lengths(lengths: [Int], use: Use, circle: Circle<T>) -> Grid<T>?
 }
 
 pub fn Grid.for_line(length: Size, use: Use, circle: Circle<T>) -> Grid<T> {
-  proved require has_small_factors(length)
+  proved require has_small_factors(length) and min_line_length <= length <= max_length
+  claim never panics
   claim result.is_line and result.use == use and result.rows() * result.columns() == length
 
   n = lane_count<T>()
@@ -114,8 +116,9 @@ pub fn Grid.for_line(length: Size, use: Use, circle: Circle<T>) -> Grid<T> {
 pub type Form = line | image
 
 pub fn Grid.new(sides: Sides, form: Form, use: Use, is_shared: Bool, circle: Circle<T>) -> Grid<T> {
-  require sides.suit(use, lane_count<T>()) and sides.rows * sides.columns <= max_items
+  require sides.suit(use, lane_count<T>()) and sides.are_within_limits()
   proved require has_small_factors(sides.rows) and has_small_factors(sides.columns)
+  claim never panics
   claim result.rows() == sides.rows and result.columns() == sides.columns
   claim result.is_line == (form is :line) and result.use == use and result.is_shared == is_shared
 
@@ -158,6 +161,8 @@ fn line_twiddles<T: Scalar>(
   circle: Circle<T>,
 ) -> List<Twiddles<T>> {
   spec lanes = lane_count<T>()
+  proved require sides.are_within_limits() and down.length == sides.rows
+  claim never panics
   claim result.size == sides.kept(use, lanes).rows.ceil_div(lanes)
   claim every twiddles in result {
     twiddles.coarse.has_rows(sides.kept(use, lanes).columns.ceil_div(lanes))
@@ -172,8 +177,10 @@ fn line_twiddles<T: Scalar>(
       if use is :filter and row < sides.rows { Int(down.order[row]) } else { row }
     })
 
+    prove every output in outputs { 0 <= output <= sides.rows + 2 * n }
     Twiddles {
       coarse: Table.filled_by(kept.columns.ceil_div(n), (t, lane) => {
+        proof product_grows(t * n, sides.columns, outputs[lane], sides.rows + 2 * n)
         root = circle.root(t * n * outputs[lane] % size, size)
         if use is :from_real { root.scaled(ratio<T>(1, 2)) } else { root }
       }),

@@ -5,7 +5,7 @@ import ./circle { Circle }
 import ./complex { Complex }
 import ./divisors { max_radix, radices_have_small_factors }
 import ./factors { balanced_groups, product_of }
-import ./kernel { Kernel }
+import ./kernel { Kernel, max_length }
 import ./lanes { Lanes }
 import ./products { product, product_of_join }
 import ./scalar { Scalar }
@@ -42,6 +42,8 @@ pub fn sweeps_for<T: Scalar>(axis: Axis, radices: [Int], circle: Circle<T>) -> L
   proved require every radix in radices { 2 <= radix <= max_radix }
   proved require axis.length >= 1 and axis.width >= 1 and axis.length * axis.width <= max_size
   proved require product(radices) >= 1 and axis.length % product(radices) == 0
+  proved require axis.length <= max_length
+  claim never panics
   claim product(result.map(sweep => sweep.kernel.length)) == product(radices)
   claim every sweep in result { sweep.block_size() == axis.length * axis.width }
 
@@ -52,18 +54,20 @@ pub fn sweeps_for<T: Scalar>(axis: Axis, radices: [Int], circle: Circle<T>) -> L
   for at, group in groups {
     invariant sweeps.map(sweep => sweep.kernel.length) == lengths[..at]
     invariant span == product(lengths[at..]) * unswept
-    invariant span >= 1 and span * width == axis.length * axis.width
+    invariant 1 <= span <= axis.length and span * width == axis.length * axis.width
     invariant every sweep in sweeps { sweep.block_size() == axis.length * axis.width }
 
     proof product_of_join([lengths[at]], lengths[at + 1..])
     proof radices_have_small_factors(group)
+    prove lengths[at] <= span <= axis.length
     kernel = Kernel.for_length(product_of(group), circle)
     rest = span / kernel.length
     proof division_is_unique(span, kernel.length, product(lengths[at + 1..]) * unswept, 0)
-    twiddles = List.filled_by(
-      if rest == 1 { 0 } else { span },
-      k => circle.root((k / rest) * (k % rest), span),
-    )
+    twiddles = List.filled_by(if rest == 1 { 0 } else { span }, k => {
+      prove (k / rest) * (k % rest) <= k by { mul_monotonic(k % rest, rest, k / rest) }
+      circle.root((k / rest) * (k % rest), span)
+    })
+
     sweeps.push(Sweep { kernel, rest, width, twiddles })
     span = rest
     width *= kernel.length
@@ -74,6 +78,10 @@ pub fn sweeps_for<T: Scalar>(axis: Axis, radices: [Int], circle: Circle<T>) -> L
 
 // Uses as few sweeps as the cache allows, but splits a lone line so that its parts fill the lanes.
 fn sweep_count(radices: [Int], size: Size) -> Size {
+  proved require 1 <= product(radices) <= max_length and every radix in radices { radix >= 1 }
+  claim never panics
+  claim 1 <= result <= 64
+
   length = product_of(radices)
   if length > cached_length {
     return (length - 1).bit_width().ceil_div((cached_length - 1).bit_width())

@@ -6,11 +6,14 @@ import ./board { Board, Span }
 import ./circle { Circle }
 import ./complex { Complex }
 import ./direction { Direction }
+import ./divisors { max_radix }
 import ./factors { fast_length }
 import ./filter { Gains }
 import ./grid { Grid }
+import ./kernel { max_length }
 import ./lanes { Lanes, is_narrow, lane_count }
 import ./scalar { Scalar }
+import ./shape { max_axis }
 import ./tables { Table }
 
 pub type Bluestein<T: Scalar> {
@@ -35,6 +38,8 @@ type Chirp<T: Scalar> {
 
 // For an axis whose neighbors are `width` items apart.
 pub fn Bluestein.new(length: Size, width: Size, circle: Circle<T>) -> Bluestein<T> {
+  proved require max_radix < length <= max_axis
+  claim never panics
   claim result.length == length and result.block_size() == length * width
 
   Bluestein.on_grid(
@@ -52,6 +57,8 @@ fn Bluestein.on_grid(
   circle: Circle<T>,
 ) -> Bluestein<T> {
   require grid.size() >= 2 * length - 1
+  proved require 1 <= length <= max_axis and grid.is_line and grid.use is :filter
+  claim never panics
 
   Bluestein {
     length,
@@ -69,14 +76,26 @@ fn Bluestein.on_grid(
 // Returns exp(-πi phase/length). The phase is reduced exactly, since as an angle it would lose most
 // of its digits.
 fn half_turns<T: Scalar>(phase: i128, length: Size, circle: Circle<T>) -> Complex<T> {
+  proved require phase >= 0 and 1 <= length <= max_axis
+  claim never panics
+
   circle.root(Size(phase % (2 * length)), 2 * length)
 }
 
-fn square(k: Size) -> i128 { i128(k) * k }
+fn square(k: Size) -> i128 {
+  claim never panics
+  claim result >= 0
+
+  proof product_grows(k, 1 << 56, k, 1 << 56)
+  i128(k) * k
+}
 
 // If item k is in a row that starts at a, and a lane of a tile that starts at b, then k² = (a + b)²
 // + 2a × lane + (2b + lane) × lane.
 fn Chirp.new(length: Size, columns: Size, circle: Circle<T>) -> Chirp<T> {
+  proved require 1 <= length <= max_axis and 1 <= columns <= max_length
+  claim never panics
+
   n = lane_count<T>()
   (rows, tile_count) = (length.ceil_div(columns), columns.ceil_div(n))
   Chirp {
@@ -106,6 +125,9 @@ inline fn Chirp.start<T, n>(self, row: Size, t: Size) -> Size {
 // The kernel has the chirp's conjugate at k and at -k. Each of these roots is worked out by itself,
 // since the kernel's error counts for more than the signal's.
 fn chirp_gains<T: Scalar, n>(length: Size, grid: Grid<T>, circle: Circle<T>) -> Gains<T> {
+  proved require 1 <= length <= max_axis and grid.is_for(:filter, n)
+  claim never panics
+
   // The chirp at length - k is the one at k, negated if the length is odd.
   half = parallel.filled_by(length / 2 + 1, k => half_turns(square(k), length, circle).conjugate())
   (size, columns) = (grid.size(), grid.columns())

@@ -18,6 +18,7 @@ pub fn factor(length: Length) -> Factors {
   claim every radix in result.radices { 2 <= radix <= max_radix }
   claim every radix in result.radices { radix is 2 | 4 or radix % 2 == 1 }
   claim is_rough(result.rest)
+  claim result.rest == 1 or max_radix < result.rest <= length and not has_small_factors(length)
 
   var factors = Factors { radices: [], rest: length }
   factors.take_out(4)
@@ -28,6 +29,8 @@ pub fn factor(length: Length) -> Factors {
     factors.take_out(radix)
   }
 
+  proof division_is_unique(length, factors.rest, product(factors.radices), 0)
+  prove factors.rest % factors.rest == 0
   factors
 }
 

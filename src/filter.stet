@@ -30,6 +30,7 @@ pub inline fn Gains.new<T, n>(
   load: pure fn(Size, Size) -> Lanes<T, n>,
 ) -> Gains<T> {
   sheet = grid.transform_columns(load)
+  prove grid.tile_map.has_strips(sheet, grid.column_tiling.tiles)
   mirror_sum = if is_even and grid.is_shared { mirror_sum_of(grid.down, n) } else { none }
   kept = mirror_sum.map(sum => sum / 2 + 1) else grid.row_tiling.tiles
   Gains { tiles: parallel.filled_by(kept, s => gains_of_tile(grid, sheet, s)), mirror_sum }
@@ -38,11 +39,19 @@ pub inline fn Gains.new<T, n>(
 // The kernel's last digit splits its places into groups. Group 0 has the outputs that are multiples
 // of that radix. In the rest, output -k is as far from the end as output k is from their start.
 fn mirror_sum_of<T: Scalar>(down: Kernel<T>, n: Size) -> Size? {
+  proved require n is 8 | 16
+  claim never panics
+  claim if result is some(sum) { sum / 2 < down.length.ceil_div(n) }
+
   group = down.length / (try down.passes.last()).radix
   if group % n == 0 { (down.length + group) / n - 1 } else { none }
 }
 
 simd fn gains_of_tile<T: Scalar, n>(grid: Grid<T>, sheet: [Cell<T, n>], s: Size) -> Table<T> {
+  require grid.is_for(:filter, n) and s < grid.row_tiling.tiles
+  require grid.tile_map.fits(sheet, grid.column_tiling.tiles)
+  claim never panics
+
   simd512.enable()
   var tile = new_tile<T, n>(grid.across)
   load_rows(edit tile, grid, sheet, grid.tile_map, s, s * n)
@@ -60,6 +69,12 @@ simd fn load_rows<T: Scalar, n>(
   s: Size,
   top: Size,
 ) {
+  proved require grid.is_for(:filter, n) and tile.size == grid.columns().round_up(n)
+  proved require map.fits(sheet, grid.column_tiling.tiles)
+    and s < grid.row_tiling.tiles
+    and top + n <= map.height
+  claim never panics
+
   simd512.enable()
   for t in 0..grid.column_tiling.tiles {
     grid.look_ahead(sheet, map, t, top)

@@ -253,10 +253,19 @@ pub inline fn Grid.transform_columns<T, n>(
 
   parallel.filled_by(@column_tiling.strips(), strip => {
     (first, end) = (@column_tiling.start(strip), @column_tiling.start(strip + 1))
+    proof @sheet_fits(end - first)
     var tiles = cleared<T, n>((end - first) * @tile_map.height)
     @transform_tiles(edit tiles, first, load, (_, _) => {})
     tiles
   })
+}
+
+proof fn Grid.sheet_fits(self, tiles: Int) {
+  claim if 0 <= tiles <= @column_tiling.tiles { 0 <= tiles * @tile_map.height <= 1 << 56 }
+
+  if 0 <= tiles <= @column_tiling.tiles {
+    product_grows(tiles, @columns(), @tile_map.height, @rows() + 48)
+  }
 }
 
 // Loads and transforms as many tiles of columns as there's room for, from `first` on. `drain` is

@@ -216,6 +216,7 @@ pub inline fn Kernel.run_reversed_with<T, n>(
   edit tile: [Lanes<T, n>],
   drain: fn(Size, [Lanes<T, n>]),
 ) {
+  prove divides(@run_length, @length)
   @run_late_reversed(edit tile)
   for start in 0..@length by @run_length {
     proof group_fits(start, @run_length, @length)

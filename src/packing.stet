@@ -4,8 +4,9 @@
 import ./circle { Circle }
 import ./complex { Complex }
 import ./plan { Plan }
+import ./products { product, product_only_grows }
 import ./scalar { Scalar, ratio }
-import ./shape { Shape }
+import ./shape { Shape, max_size }
 
 pub type Packing<T: Scalar> {
   shape: Shape,
@@ -17,9 +18,12 @@ pub type Packing<T: Scalar> {
 }
 
 pub fn Packing.new(shape: Shape, spectrum_shape: Shape, circle: Circle<T>) -> Packing<T> {
+  proved require shape.has_plan()
+  claim never panics
   claim result.size() == shape.size and result.spectrum_size() == spectrum_shape.size
 
   n = shape.columns()
+  proof product_only_grows(shape.lengths, shape.lengths.size - 1)
   Packing {
     shape,
     spectrum_shape,
@@ -31,8 +35,14 @@ pub fn Packing.new(shape: Shape, spectrum_shape: Shape, circle: Circle<T>) -> Pa
 }
 
 fn mirror_rows(lengths: [Int]) -> List<Size> {
+  proved require product(lengths) <= max_size and every length in lengths { length >= 1 }
+  claim never panics
+
   var mirrors: List<Size> = [0]
-  for length in lengths {
+  for axis, length in lengths {
+    invariant every row in mirrors { row < product(lengths[..axis]) }
+
+    proof product_only_grows(lengths, axis + 1)
     if length == 1 { continue }  // It would change nothing, and there can be any number of these.
     mirrors = mirrors.flat_map(
       outer => List.filled_by(length, k => Size(outer * length + (length - k) % length))

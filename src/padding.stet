@@ -21,6 +21,7 @@ pub type Padding {
       or @padded.lengths[axis] == @output.lengths[axis]
   }
   claim every axis, length in @used.lengths { length < 2 * @output.lengths[axis] }
+  claim @padded.has_plan()
 
 // The output's lengths for a linear convolution.
 pub spec fn full_lengths(signal: [Int], kernel: [Int]) -> [Int] {

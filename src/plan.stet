@@ -10,7 +10,9 @@ import ./factors { Factors, factor }
 import ./grid { Grid }
 import ./scalar { Scalar }
 import ./products { product, product_of_join }
-import ./shape { BadShape, Shape, WrongSize, check_range, is_in_range, is_shape, max_size }
+import ./shape {
+  BadShape, Shape, WrongSize, check_range, is_in_range, is_plannable, is_shape, max_size,
+}
 import ./sweep { Axis, Sweep, sweeps_for }
 
 // All that can be worked out ahead for one shape. Using a plan never changes it.
@@ -56,11 +58,16 @@ pub fn Plan.new(lengths: [Int]) -> Plan<T> fails BadShape {
 }
 
 internal fn Plan.for_shape(take shape: Shape) -> Plan<T> {
+  proved require shape.has_plan()
+  claim never panics
+
   Plan { steps: steps_for(shape, Circle<T>.new()), shape }
 }
 
 // A grid does a line or an image with no large factors. Other shapes are done an axis at a time.
 fn steps_for<T: Scalar>(shape: Shape, circle: Circle<T>) -> List<Step<T>> {
+  proved require shape.has_plan()
+  claim never panics
   claim covered(result) == shape.size
   claim every step in result { step.fits(shape.size) }
 
@@ -89,6 +96,8 @@ fn steps_for<T: Scalar>(shape: Shape, circle: Circle<T>) -> List<Step<T>> {
 fn axis_steps<T: Scalar>(axis: Axis, circle: Circle<T>) -> List<Step<T>> {
   proved require axis.length >= 1 and axis.width >= 1 and 1 <= axis.size <= max_size
   proved require axis.size % (axis.length * axis.width) == 0
+  proved require is_plannable(axis.length)
+  claim never panics
   claim covered(result) == axis.length
   claim every step in result { step.fits(axis.size) }
 

@@ -21,6 +21,9 @@ pub type RealGrid<T: Scalar> {
 
 // Returns none for a shape that a grid doesn't suit.
 pub fn RealGrid.for_shape(shape: Shape, circle: Circle<T>) -> RealGrid<T>? {
+  proved require shape.has_plan()
+  claim never panics
+
   // A grid ignores axes of length 1, so it would halve the wrong one.
   if shape.columns() == 1 { return none }
   RealGrid.new(

@@ -39,6 +39,9 @@ pub fn RealPlan.new(lengths: [Int]) -> RealPlan<T> fails BadShape {
 }
 
 internal fn RealPlan.for_shape(take shape: Shape) -> RealPlan<T> {
+  proved require shape.has_plan()
+  claim never panics
+
   spectrum_shape = shape.narrowed(shape.columns() / 2 + 1)
   circle = Circle<T>.new()
   if RealGrid.for_shape(shape, circle) is some(grid) {

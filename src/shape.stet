@@ -1,4 +1,5 @@
 // The shapes of arrays, and the test that data fits one.
+import ./divisors { has_small_factors }
 import ./products {
   are_axes, picked, product, product_bounds_items, product_of_some, product_only_grows,
 }
@@ -140,6 +141,16 @@ pub spec fn is_shape(lengths: [Int]) -> Bool {
 
 spec fn is_array(lengths: [Int]) -> Bool {
   lengths.size > 0 and (every length in lengths { length >= 1 }) and product(lengths) <= 1 << 48
+}
+
+// Whether a plan can have an axis of this length. Only padding goes over the limit on an axis, and
+// that leaves nothing for Bluestein's algorithm to pad again.
+pub spec fn is_plannable(length: Int) -> Bool {
+  length <= max_axis or length <= 2 * max_axis and has_small_factors(length)
+}
+
+pub spec fn Shape.has_plan(self) -> Bool {
+  every length in @lengths { is_plannable(length) }
 }
 
 // Whether a float type holds the whole numbers that a transform of this many items needs.

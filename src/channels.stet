@@ -2,7 +2,8 @@
 // or images, its *channels*. This splits them, has each one filtered, and joins the results.
 import ./padding { Padding }
 import ./patching { Patching }
-import ./shape { Shape }
+import ./products { are_axes }
+import ./shape { Length, Shape }
 
 // A job does its channels in turn, so only an eighth of them ever need working space at once.
 const min_per_job = 8
@@ -25,7 +26,12 @@ pub type Channels {
 }
 
 // Where the channels are in an array. A line has one row.
-data Layout { channel_axes: List<Stride>, rows: Stride, columns: Stride }
+data Layout {
+  size: Length,  // How many items a channel has.
+  channel_axes: List<Stride>,
+  rows: Stride,
+  columns: Stride,
+}
 
 // An axis whose neighbors are `step` items apart.
 data Stride { length: Size, step: Size }
@@ -33,6 +39,8 @@ data Stride { length: Size, step: Size }
 // Returns none if the signal is best filtered whole, in the `patching` that it would then have. The
 // kernel is longer than 1 along these axes.
 pub fn Channels.choose(padding: Padding, axes: [Int], patching: Patching?) -> Channels? {
+  proved require are_axes(axes, padding.output.lengths.size)
+  claim never panics
   claim if result is not none { axes.size > 0 }
 
   if not (1 <= axes.size <= 2) { return none }
@@ -43,9 +51,9 @@ pub fn Channels.choose(padding: Padding, axes: [Int], patching: Patching?) -> Ch
 
   // An image's patches do many lines at once, with no copying. But shared ones are slow.
   (signal, output) = (Layout(padding.signal, axes), Layout(padding.output, axes))
-  if patching is some(image) and (not image.is_shared or output.size() < short_line) { return none }
+  if patching is some(image) and (not image.is_shared or output.size < short_line) { return none }
   Channels {
-    count: padding.signal.size / signal.size(),
+    count: padding.signal.size / signal.size,
     signal,
     output,
     is_planar: padding.signal.long_axes().all(axis => axis < axes[0] or axes.has(axis)),
@@ -53,6 +61,9 @@ pub fn Channels.choose(padding: Padding, axes: [Int], patching: Patching?) -> Ch
 }
 
 fn Layout.new(shape: Shape, axes: [Int]) -> Layout {
+  proved require 1 <= axes.size <= 2 and are_axes(axes, shape.lengths.size)
+  claim never panics
+
   var strides = List.filled(shape.lengths.size, Stride { length: 1, step: 0 }), step = shape.size
   for axis, length in shape.lengths {
     step /= length
@@ -60,14 +71,12 @@ fn Layout.new(shape: Shape, axes: [Int]) -> Layout {
   }
 
   Layout {
+    size: shape.along(axes).size,
     channel_axes: shape.long_axes().filter(axis => not axes.has(axis)).map(axis => strides[axis]),
     rows: if axes.size == 2 { strides[axes[0]] } else { Stride { length: 1, step: 0 } },
     columns: strides[axes[axes.size - 1]],
   }
 }
-
-// How many items a channel has.
-fn Layout.size(self) -> Size { @rows.length * @columns.length }
 
 fn Layout.start(self, channel: Size) -> Size {
   var start = 0, rest = channel
@@ -90,7 +99,7 @@ pub fn Channels.filter<Item: Copy + Owned>(
   if @is_planar { return @filter_batch(signal, 0, edit output, zero, convolve) }
 
   // A thread can only edit one stretch of a list, so the results wait in a batch to be joined.
-  size = @output.size()
+  size = @output.size
   at_once = min(@count.ceil_div(2), max_jobs * @per_job())
   var results = List.filled(at_once * size, zero)
   for first in 0..@count by at_once {
@@ -100,7 +109,7 @@ pub fn Channels.filter<Item: Copy + Owned>(
   }
 }
 
-fn Channels.per_job(self) -> Size { max(min_per_job, job_items / @output.size()) }
+fn Channels.per_job(self) -> Size { max(min_per_job, job_items / @output.size) }
 
 // Fills a batch with the results of the channels from `first` on, one after another.
 fn Channels.filter_batch<Item: Copy + Owned>(
@@ -111,13 +120,13 @@ fn Channels.filter_batch<Item: Copy + Owned>(
   zero: Item,
   convolve: pure fn([Item], edit [Item]),
 ) {
-  size = @output.size()
+  size = @output.size
   batch.parallel_chunks(@per_job() * size, (start, edit part) => {
-    var items = List.filled(if @is_planar { 0 } else { @signal.size() }, zero)
+    var items = List.filled(if @is_planar { 0 } else { @signal.size }, zero)
     for k in 0..part.size / size {
       channel = first + start / size + k
       if not @is_planar { @signal.split(signal, channel, edit items) }
-      source = if @is_planar { signal.chunk(channel, @signal.size()) } else { items[..] }
+      source = if @is_planar { signal.chunk(channel, @signal.size) } else { items[..] }
       convolve(source, edit part.chunk(k, size))
     }
   })
@@ -134,7 +143,7 @@ fn Layout.split<Item: Copy + Owned>(self, array: [Item], channel: Size, edit ite
 
 // Copies a batch of channels, from `first` on, into an array.
 fn Layout.join<Item: Copy + Owned>(self, batch: [Item], first: Size, edit array: [Item]) {
-  starts = List.filled_by(batch.size / @size(), k => @start(first + k))
+  starts = List.filled_by(batch.size / @size, k => @start(first + k))
   Stride { length, step } = @columns
   for row in 0..@rows.length {
     for left in 0..length by joined_at_once {

@@ -162,7 +162,15 @@ fn RealConvolution.undivided(take whole: Padding, patching: Patching?) -> RealCo
 }
 
 fn RealMethod.new(padding: Padding, patching: Patching?) -> RealMethod<T> fails BadShape {
+  spec size = if patching is some(chosen) {
+    chosen.patch.rows * chosen.patch.columns
+  } else {
+    padding.padded.size
+  }
+
   proved require if patching is some(chosen) { chosen.is_usable(lane_count<T>()) }
+  claim never panics
+  claim succeeds == is_in_range<T>(size)
 
   if patching is some(chosen) {
     check_range<T>(chosen.patch.rows * chosen.patch.columns)

@@ -3,7 +3,7 @@
 import ./divisors { has_small_factors }
 import ./factors { fast_length, is_smooth }
 import ./products { are_axes, is_within, product, product_of_larger, product_only_grows }
-import ./shape { BadShape, Shape, WrongSize, is_shape }
+import ./shape { BadShape, Shape, WrongSize, is_shape, max_axis }
 
 pub type Padding {
   pub readonly signal: Shape,
@@ -21,7 +21,7 @@ pub type Padding {
       or @padded.lengths[axis] == @output.lengths[axis]
   }
   claim every axis, length in @used.lengths { length < 2 * @output.lengths[axis] }
-  claim @padded.has_plan()
+  claim @padded.has_plan() and every length in @output.lengths { length <= max_axis }
 
 // The output's lengths for a linear convolution.
 pub spec fn full_lengths(signal: [Int], kernel: [Int]) -> [Int] {

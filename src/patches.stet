@@ -31,6 +31,7 @@ pub type Patches<T: Scalar> {
 
 pub fn Patches.new(patching: Patching, circle: Circle<T>) -> Patches<T> {
   proved require patching.is_usable(lane_count<T>())
+  claim never panics
 
   Patches {
     grid: Grid.new(

@@ -2,6 +2,7 @@
 import ./divisors { has_small_factors, multiple_keeps_small_factors, radices_have_small_factors }
 import ./factors { fast_length }
 import ./folding { Sides, tile_cycles }
+import ./shape { max_axis }
 import ./sheet { typical_cores }
 
 // A smaller output is quicker to make with one plain transform.
@@ -27,6 +28,8 @@ pub data Patching {
 // Returns none unless the output is a line or an image that can fill n lanes.
 pub fn Patching.choose(signal: [Int], kernel: [Int], n: Size) -> Patching? {
   require n is 8 | 16
+  proved require signal.size == kernel.size and are_lengths(signal) and are_lengths(kernel)
+  claim never panics
   claim if result is some(chosen) { chosen.is_usable(n) }
 
   axes = List.filled_by(signal.size, axis => axis).filter(axis => signal[axis] + kernel[axis] > 2)
@@ -42,9 +45,17 @@ pub fn Patching.choose(signal: [Int], kernel: [Int], n: Size) -> Patching? {
   }
 
   output = problem.output()
-  if output.rows * output.columns < min_output_size { return none }
+  if i128(output.rows) * output.columns < min_output_size { return none }
   if not problem.is_line and min(output.rows, output.columns) < n { return none }
   problem.with_best_patch(n)
+}
+
+spec fn are_lengths(lengths: [Int]) -> Bool {
+  every length in lengths { 1 <= length <= max_axis }
+}
+
+spec fn Patching.has_inputs(self) -> Bool {
+  are_lengths([@signal.rows, @signal.columns, @kernel.rows, @kernel.columns])
 }
 
 fn sides_of(lengths: [Int], axes: [Int]) -> Sides {
@@ -65,9 +76,11 @@ pub fn Patching.overlap(self, n: Size) -> Sides {
   Sides { rows: @kernel.rows - 1, columns: (@kernel.columns - 1).round_up(n) }
 }
 
-// Radices can do a patch's sides, its rows fill the lanes, and some of its result isn't spoiled.
+// A grid can have a patch's sides, its rows fill the lanes, and some of its result isn't spoiled.
 pub spec fn Patching.is_usable(self, n: Size) -> Bool {
-  is_side(@patch.rows, n)
+  @has_inputs()
+    and @patch.are_within_limits()
+    and is_side(@patch.rows, n)
     and is_side(@patch.columns, n)
     and @overlap(n).rows < @patch.rows
     and @overlap(n).columns < @patch.columns
@@ -79,6 +92,8 @@ spec fn is_side(length: Int, n: Size) -> Bool {
 
 fn Patching.with_best_patch(self, n: Size) -> Patching? {
   require n is 8 | 16
+  proved require @has_inputs()
+  claim never panics
   claim if result is some(chosen) { chosen.is_usable(n) }
 
   output = @output()
@@ -105,6 +120,8 @@ fn Patching.with_best_patch(self, n: Size) -> Patching? {
 // costs.
 fn side_choices(longest: Size, n: Size) -> List<(Size, F64)> {
   require n is 8 | 16
+  proved require longest <= 8 * max_axis
+  claim never panics
   claim every choice in result { is_side(choice.0, n) }
 
   proof radices_have_small_factors([n])
@@ -122,6 +139,10 @@ fn side_choices(longest: Size, n: Size) -> List<(Size, F64)> {
 
 // How many of a patch's transforms the work takes as long as, or none if the patch can't be used.
 fn Patching.transform_count(self, n: Size) -> F64? {
+  proved require @has_inputs() and n is 8 | 16
+  claim never panics
+
+  if not @patch.are_within_limits() { return none }
   overlap = @overlap(n)
   if overlap.rows >= @patch.rows or overlap.columns >= @patch.columns { return none }
 

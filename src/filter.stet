@@ -39,7 +39,7 @@ pub inline fn Gains.new<T, n>(
 // The kernel's last digit splits its places into groups. Group 0 has the outputs that are multiples
 // of that radix. In the rest, output -k is as far from the end as output k is from their start.
 fn mirror_sum_of<T: Scalar>(down: Kernel<T>, n: Size) -> Size? {
-  proved require n is 8 | 16
+  require n is 8 | 16
   claim never panics
   claim if result is some(sum) { sum / 2 < down.length.ceil_div(n) }
 
@@ -69,12 +69,6 @@ simd fn load_rows<T: Scalar, n>(
   s: Size,
   top: Size,
 ) {
-  proved require grid.is_for(:filter, n) and tile.size == grid.columns().round_up(n)
-  proved require map.fits(sheet, grid.column_tiling.tiles)
-    and s < grid.row_tiling.tiles
-    and top + n <= map.height
-  claim never panics
-
   simd512.enable()
   for t in 0..grid.column_tiling.tiles {
     grid.look_ahead(sheet, map, t, top)

@@ -178,9 +178,11 @@ fn line_twiddles<T: Scalar>(
     })
 
     prove every output in outputs { 0 <= output <= sides.rows + 2 * n }
+    prove sides.columns * (sides.rows + 2 * n) <= 2 * max_items
     Twiddles {
       coarse: Table.filled_by(kept.columns.ceil_div(n), (t, lane) => {
         proof product_grows(t * n, sides.columns, outputs[lane], sides.rows + 2 * n)
+        prove t * n * outputs[lane] <= 2 * max_items
         root = circle.root(t * n * outputs[lane] % size, size)
         if use is :from_real { root.scaled(ratio<T>(1, 2)) } else { root }
       }),

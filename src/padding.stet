@@ -52,6 +52,7 @@ pub spec fn circular_room(lengths: [Int]) -> Int {
 
 pub fn Padding.linear(signal_lengths: [Int], kernel_lengths: [Int]) -> Padding fails BadShape {
   claim never panics
+  claim never fails :beyond_range
   claim if succeeds { are_convolvable(signal_lengths, kernel_lengths) }
   claim if are_convolvable(signal_lengths, kernel_lengths)
       and linear_room(signal_lengths, kernel_lengths) <= 1 << 48 {
@@ -91,6 +92,7 @@ pub fn Padding.linear(signal_lengths: [Int], kernel_lengths: [Int]) -> Padding f
 // for each such axis, which is too much for a stack.
 pub fn Padding.circular(lengths: [Int]) -> Padding fails BadShape {
   claim never panics
+  claim never fails :beyond_range
   claim if succeeds { is_shape(lengths) }
   claim if is_shape(lengths) and circular_room(lengths) <= 1 << 48 { succeeds }
   claim if succeeds { result.padded.size <= circular_room(lengths) }

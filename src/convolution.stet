@@ -4,17 +4,21 @@ import ./channels { Channels }
 import ./circle { Circle }
 import ./complex { Complex }
 import ./lanes { lane_count }
-import ./padding { Padding, are_convolvable, circular_room, is_full_size, linear_room }
+import ./padding {
+  Padding, are_convolvable, circular_room, full_lengths, is_full_size, linear_room,
+}
 import ./patches { Patches }
 import ./patching { Patching }
 import ./plan { Plan }
 import ./real_plan { RealPlan }
 import ./scalar { Scalar }
-import ./products { product }
+import ./products { product, product_of_larger }
 import ./shape { BadShape, WrongSize, check_range, is_in_range, is_shape }
 
-// No patch has more items than this.
-const largest_patch = 1 << 52
+// The most items that a patch may have. It's seldom as large as the output, unless that's tiny.
+spec fn patch_room(signal: [Int], kernel: [Int]) -> Int {
+  min(100 * linear_room(signal, kernel), 1 << 52)
+}
 
 // Whether a padded shape may have this many items.
 spec fn has_room<T: Scalar>(size: Int) -> Bool { size <= 1 << 48 and is_in_range<T>(size) }
@@ -109,7 +113,7 @@ pub fn RealConvolution.linear(signal_lengths: [Int], kernel_lengths: [Int]) -> R
   claim if succeeds { is_in_range<T>(result.transform_size()) }
   claim if are_convolvable(signal_lengths, kernel_lengths)
       and has_room<T>(linear_room(signal_lengths, kernel_lengths))
-      and is_in_range<T>(largest_patch) {
+      and is_in_range<T>(patch_room(signal_lengths, kernel_lengths)) {
     succeeds
   }
 
@@ -135,6 +139,17 @@ pub fn RealConvolution.linear(signal_lengths: [Int], kernel_lengths: [Int]) -> R
 }
 
 fn patching_for<T: Scalar>(padding: Padding) -> Patching? {
+  proved require is_full_size(
+    padding.output.lengths, padding.signal.lengths, padding.kernel.lengths,
+  )
+  claim never panics
+  claim if result is some(chosen) {
+    chosen.is_usable(lane_count<T>())
+      and chosen.patch.rows * chosen.patch.columns <= 100 * padding.padded.size
+  }
+
+  prove full_lengths(padding.signal.lengths, padding.kernel.lengths) == padding.output.lengths
+  proof product_of_larger(padding.output.lengths, padding.padded.lengths)
   Patching.choose(padding.signal.lengths, padding.kernel.lengths, lane_count<T>())
 }
 

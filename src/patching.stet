@@ -2,6 +2,8 @@
 import ./divisors { has_small_factors, multiple_keeps_small_factors, radices_have_small_factors }
 import ./factors { fast_length }
 import ./folding { Sides, tile_cycles }
+import ./padding { full_lengths }
+import ./products { picked, product, product_of_some }
 import ./shape { max_axis }
 import ./sheet { typical_cores }
 
@@ -31,6 +33,9 @@ pub fn Patching.choose(signal: [Int], kernel: [Int], n: Size) -> Patching? {
   proved require signal.size == kernel.size and are_lengths(signal) and are_lengths(kernel)
   claim never panics
   claim if result is some(chosen) { chosen.is_usable(n) }
+  claim if result is some(chosen) {
+    chosen.patch.rows * chosen.patch.columns <= 100 * product(full_lengths(signal, kernel))
+  }
 
   axes = List.filled_by(signal.size, axis => axis).filter(axis => signal[axis] + kernel[axis] > 2)
   if not (1 <= axes.size <= 2) { return none }
@@ -47,6 +52,10 @@ pub fn Patching.choose(signal: [Int], kernel: [Int], n: Size) -> Patching? {
   output = problem.output()
   if i128(output.rows) * output.columns < min_output_size { return none }
   if not problem.is_line and min(output.rows, output.columns) < n { return none }
+  proof product_of_some(full_lengths(signal, kernel), axes, signal.size)
+  spec sides = picked(full_lengths(signal, kernel), axes)
+  prove sides == if problem.is_line { [output.columns] } else { [output.rows, output.columns] }
+  prove output.rows * output.columns == product(sides) by { unfold product(sides) 3 }
   problem.with_best_patch(n)
 }
 
@@ -93,16 +102,43 @@ spec fn is_side(length: Int, n: Size) -> Bool {
 fn Patching.with_best_patch(self, n: Size) -> Patching? {
   require n is 8 | 16
   proved require @has_inputs()
+  proved require if @is_line {
+    @output().columns >= min_output_size
+  } else {
+    min(@output().rows, @output().columns) >= n
+  }
+
   claim never panics
   claim if result is some(chosen) { chosen.is_usable(n) }
+  claim if result is some(chosen) {
+    chosen.patch.rows * chosen.patch.columns <= 100 * @output().rows * @output().columns
+  }
 
   output = @output()
   longest = 4 * (output.columns + @kernel.columns).isqrt()
   heights = side_choices(if @is_line { longest } else { output.rows + @kernel.rows }, n)
   widths = side_choices(if @is_line { longest } else { output.columns + @kernel.columns + n }, n)
   var best: Patching? = none, least = F64.infinity()
+  spec root = (output.columns + @kernel.columns).isqrt()
+  spec (tallest, widest) = if @is_line {
+    (7 * root, 7 * root)
+  } else {
+    (4 * output.rows, 5 * output.columns)
+  }
+
+  prove if @is_line { root >= 11 }
+  prove tallest * widest <= 100 * output.rows * output.columns
+  prove every choice in heights { choice.0 <= tallest }
+  prove every choice in widths { choice.0 <= widest }
   for (rows, down) in heights {
+    invariant if best is some(found) { found.patch.rows * found.patch.columns <= tallest * widest }
+
     for (columns, across) in widths {
+      invariant if best is some(found) {
+        found.patch.rows * found.patch.columns <= tallest * widest
+      }
+
+      proof product_grows(rows, tallest, columns, widest)
       transform =
         (F64(columns) * down + F64(rows) * across + 10.0 * F64(rows) * F64(columns)) / F64(n)
       for is_shared in [false, true] {
@@ -122,7 +158,7 @@ fn side_choices(longest: Size, n: Size) -> List<(Size, F64)> {
   require n is 8 | 16
   proved require longest <= 8 * max_axis
   claim never panics
-  claim every choice in result { is_side(choice.0, n) }
+  claim every choice in result { is_side(choice.0, n) and 4 * choice.0 <= 5 * (longest + n) }
 
   proof radices_have_small_factors([n])
   var choices = [(n, tile_cycles(n))].list(), tiles = 1

@@ -101,24 +101,26 @@ fn main() {
 ## What's proved, and what's tested
 **Proved,** for calls that don't panic or run out of memory:
 - A transform or a convolution refuses its data exactly when that has the wrong number of items. Otherwise its result has the right number.
-- `Plan.new` and `RealPlan.new` refuse just the shapes that are listed above. A convolution refuses those too, and a linear one refuses an output of over 2^48 items. It accepts any other shape, unless padding could take that over the same limit.
+- `Plan.new` and `RealPlan.new` refuse just the shapes that are listed above, for either limit or for the float type's range.
+- A convolution refuses a shape that's empty or over a limit, and so does a linear one for its output. It never runs a transform that's beyond the range. It accepts any other shape, unless padding could take that over 2^48 items or beyond the range. For a real linear one, that allows for a patch of 100 times the padded size, so where the range is closer than that, acceptance is only tested.
+- No plan blames the range for a shape that's empty or over a limit.
 - However a complex plan splits up its work, the lengths of the parts multiply back to its size. Reordering a part's items keeps each one once.
 - A convolution's padding puts each item at its own indexes, among zeros, and leaves room for the ends not to meet.
 - Rounding a length up to a fast one adds at most a quarter.
 
-None of that is about the numbers in a result. That every item gets written, in the right place and with the right value, is only tested. So is which reason a refusal gives.
+None of that is about the numbers in a result. That every item gets written, in the right place and with the right value, is only tested. So is which of the other reasons a refusal gives.
 
-**No whole call is proved not to panic.** These parts are, if the float type's own functions don't panic:
+**Making a plan of any kind is proved not to panic,** for any shape, if there's enough memory and the float type's own functions don't panic. Using a plan isn't, apart from these parts:
 - The short transforms that all others are built from, if they're given enough working space.
 - The passes of a complex transform over its data, except for Bluestein's algorithm and for a line that's shared among threads.
-- Working out a convolution's padding, adding it and removing it.
+- Adding a convolution's padding, and removing it.
 
-The rest have indexes and sizes that are only **checked at run time:** making a plan, real transforms, long complex lines, Bluestein's algorithm and patches. test/shapes.stet runs some 3,000 shapes through them, in F64 and F32. Making a plan for a shape that's far too large for the machine can panic or use up the memory.
+The rest have indexes and sizes that are only **checked at run time:** real transforms, long complex lines, Bluestein's algorithm, patches and channels. test/shapes.stet runs some 3,000 shapes through them, in F64 and F32.
 
 **Only tested:**
 - **The values.** Transforms and convolutions are compared with direct sums in double-double precision, for F64, F32, a double-double and a float whose errors all lean one way. Longer transforms are compared with a plain recursive one. Arrays of up to 3 million items are checked at sample points and by round trips, and large linear convolutions are compared with circular ones. Users' types, including one that owns memory, are also run at sizes that use several threads.
 - **The error bounds,** whose derivation was made by hand. Each term is pinned to a figure from ERRORS.md. On small shapes, roots, butterflies, `per_item` and the convolutions' bounds are compared with the worst that any float type could do on the same input. Bluestein's `overall` and the half-kept filter are only pinned and measured.
 - **The n log n time,** by counting the work that complex plans, real plans and convolutions have chosen (linear ones with kernels of up to two axes), and by timing a large prime and shapes with thousands of axes of length 1.
 - **What channels and circular convolutions of three or more axes cost,** beside doing the same by hand.
-- **The whole numbers that a float type has to hold,** for transforms.
+- **That 10 times a transform's number of items is all the range that a plan needs,** for transforms and convolutions.
 - **That answers don't depend on the number of cores,** bit for bit, on 1 to 4 of them.

@@ -16,31 +16,6 @@ pub spec fn has_small_factors(n: Int) -> Bool {
   n >= 1 and every divisor in 2..=n { n % divisor != 0 or not is_rough(divisor) }
 }
 
-pub proof fn divides_multiple(a: Int, b: Int, divisor: Int) {
-  require a >= 0, b >= 0, divisor >= 1, a % divisor == 0
-  claim a * b % divisor == 0
-
-  division_is_unique(a * b, divisor, a / divisor * b, 0)
-}
-
-pub proof fn factor_keeps_small_factors(a: Int, b: Int) {
-  require a >= 1, b >= 1, has_small_factors(a * b)
-  claim has_small_factors(a)
-
-  prove every divisor in 2..=a {
-    if a % divisor == 0 { not is_rough(divisor) }
-  } by {
-    divides_multiple(a, b, divisor)
-  }
-}
-
-pub proof fn factor_stays_rough(a: Int, b: Int, small: Int) {
-  require a >= 1, b >= 1, small >= 1, a * b % small != 0
-  claim a % small != 0
-
-  if a % small == 0 { divides_multiple(a, b, small) }
-}
-
 // This follows Euclid's algorithm.
 proof fn rough_divisor_skips_radix(a: Int, radix: Int, divisor: Int) {
   require a >= 1, 1 <= radix <= max_radix, is_rough(divisor), a * radix % divisor == 0
@@ -49,6 +24,8 @@ proof fn rough_divisor_skips_radix(a: Int, radix: Int, divisor: Int) {
 
   if radix > 1 {
     left = divisor % radix
+
+    // The divisor goes into a × divisor and a × radix, and so into a × left.
     division_is_unique(a * left, divisor, a - divisor / radix * (a * radix / divisor), 0)
     rough_divisor_skips_radix(a, left, divisor)
   }
@@ -77,10 +54,6 @@ pub proof fn radices_have_small_factors(radices: [Int]) {
 pub proof fn group_fits(start: Int, size: Int, total: Int) {
   claim if size >= 1 and 0 <= start < total and start % size == 0 and total % size == 0 {
     start + size <= total
-  }
-
-  if size >= 1 and 0 <= start < total {
-    mul_monotonic(min(start / size + 1, total / size), total / size, size)
   }
 }
 

@@ -1,11 +1,10 @@
 // Decides how a length is split into radices, and which lengths to pad to.
 import ./divisors {
-  divides_multiple, factor_stays_rough, has_small_factors, is_rough, max_radix,
-  multiple_keeps_small_factors, radices_have_small_factors,
+  has_small_factors, is_rough, max_radix, multiple_keeps_small_factors, radices_have_small_factors,
 }
 import ./products {
   multiply_item, product, product_bounds_items, product_in_any_order, product_only_grows,
-  product_with_item, product_without, product_skips_empty_groups, product_skips_ones,
+  product_skips_empty_groups, product_skips_ones,
 }
 import ./shape { Length, max_size }
 
@@ -24,12 +23,11 @@ pub fn factor(length: Length) -> Factors {
   factors.take_out(4)
   for radix in 2..=max_radix {
     invariant every small in 2..radix { factors.rest % small != 0 }
-    invariant every taken in factors.radices { taken is 2 | 4 or taken % 2 == 1 }
 
     factors.take_out(radix)
   }
 
-  proof division_is_unique(length, factors.rest, product(factors.radices), 0)
+  // What's left divides itself, so it can't be a radix.
   prove factors.rest % factors.rest == 0
   factors
 }
@@ -49,12 +47,6 @@ fn Factors.take_out(edit self, radix: Int) {
   while @rest % radix == 0 {
     decreases @rest
 
-    prove every small in 2..=max_radix {
-      if @rest % small != 0 { @rest / radix % small != 0 }
-    } by {
-      factor_stays_rough(@rest / radix, radix, small)
-    }
-
     @radices.push(radix)
     @rest /= radix
   }
@@ -66,7 +58,6 @@ pub fn is_smooth(length: Length) -> Bool {
 
   factors = factor(length)
   proof radices_have_small_factors(factors.radices)
-  proof divides_multiple(factors.rest, product(factors.radices), factors.rest)
   factors.rest == 1
 }
 

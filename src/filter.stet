@@ -30,6 +30,8 @@ pub inline fn Gains.new<T, n>(
   load: pure fn(Size, Size) -> Lanes<T, n>,
 ) -> Gains<T> {
   sheet = grid.transform_columns(load)
+
+  // `gains_of_tile` needs this, and its proof is far slower without it.
   prove grid.tile_map.has_strips(sheet, grid.column_tiling.tiles)
   mirror_sum = if is_even and grid.is_shared { mirror_sum_of(grid.down, n) } else { none }
   kept = mirror_sum.map(sum => sum / 2 + 1) else grid.row_tiling.tiles

@@ -4,7 +4,7 @@
 import parallel
 import cpu/simd512
 import ./circle { Circle }
-import ./divisors { chunk_has_rows, factor_keeps_small_factors, has_small_factors, is_chunk }
+import ./divisors { chunk_has_rows, has_small_factors, is_chunk }
 import ./factors { is_smooth }
 import ./folding { Sides, Use, fold, max_items }
 import ./kernel { Kernel, max_length }
@@ -108,8 +108,6 @@ pub fn Grid.for_line(length: Size, use: Use, circle: Circle<T>) -> Grid<T> {
 
   n = lane_count<T>()
   sides = fold(length, use, n)
-  proof factor_keeps_small_factors(sides.rows, sides.columns)
-  proof factor_keeps_small_factors(sides.columns, sides.rows)
   Grid.new(sides, :line, use, sides.are_worth_sharing(use, n), circle)
 }
 

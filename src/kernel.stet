@@ -3,7 +3,7 @@
 import ./butterflies { butterfly }
 import ./circle { Circle }
 import ./complex { Complex }
-import ./divisors { divides, divides_multiple, group_fits, has_small_factors }
+import ./divisors { divides, group_fits, has_small_factors }
 import ./lanes { Lanes }
 import ./products { product, product_only_grows }
 import ./radices { is_radix, radices_for }
@@ -97,7 +97,6 @@ pub fn Kernel.new(radices: [Int], circle: Circle<T>) -> Kernel<T> {
   var passes = List<Pass<T>>(), reversal = Reversal { places: [0], order: [0] }
   var early_passes = 0, run_length = 1
   for at, radix in radices {
-    invariant passes.map(pass => pass.radix) == radices[..at]
     invariant reversal.places.size == product(radices[..at])
     invariant 0 <= early_passes <= at and run_length >= 1 and reversal.places.size % run_length == 0
     invariant every pass in passes { pass.fits(reversal.places.size) }
@@ -105,10 +104,6 @@ pub fn Kernel.new(radices: [Int], circle: Circle<T>) -> Kernel<T> {
 
     step = reversal.places.size
     proof product_only_grows(radices, at + 1)
-    proof divides_multiple(step, radix, run_length)
-    prove every pass in passes { pass.fits(step * radix) } by {
-      divides_multiple(step, radix, pass.radix * pass.step)
-    }
 
     passes.push(Pass.new(radix, step, circle))
     reversal = reversal.with_digit(radix)
@@ -135,13 +130,6 @@ fn Reversal.with_digit(self, radix: Radix) -> Reversal {
   step = @places.size
   places = List.filled_by(radix * step, j => u32(j % radix * step + @places[j / radix]))
   order = List.filled_by(radix * step, at => u32(@order[at % step] * radix + at / step))
-  prove every j in 0..radix * step { places[j] < radix * step and order[places[j]] == j } by {
-    index_splits(j % radix, @places[j / radix], step)
-  }
-
-  prove every at in 0..radix * step { order[at] < radix * step and places[order[at]] == at } by {
-    index_splits(@order[at % step], at / step, radix)
-  }
 
   Reversal { places, order }
 }

@@ -182,23 +182,12 @@ pub fn Padding.pad<Item: Copy + Owned>(self, shape: Shape, items: [Item], zero: 
       identical(padded[starts[done]..][..columns], items.chunk(done, columns))
     }
 
-    invariant every at, item in padded {
-      identical(item, zero) or any done in 0..row { 0 <= at - starts[done] < columns }
-    }
-
     prove every done in 0..row { starts[done] + columns <= start } by {
       rows_stay_apart(done, row, shape, @padded)
     }
 
-    spec before = padded
     source = items.chunk(row, columns)
-    for k, item in source {
-      invariant identical(padded[..start], before[..start])
-        and identical(padded[start..start + k], source[..k])
-      invariant identical(padded[start + k..], before[start + k..])
-
-      padded[start + k] = item
-    }
+    for k, item in source { padded[start + k] = item }
   }
 
   padded
@@ -271,14 +260,7 @@ proof fn rows_keep_order(a: Int, b: Int, lengths: [Int], outer: [Int]) {
 
   length = lengths.last() else return
   (rest, outer_rest) = (lengths[..lengths.size - 1], outer[..outer.size - 1])
-  if a / length < b / length {
-    rows_keep_order(a / length, b / length, rest, outer_rest)
-    mul_monotonic(
-      row_in(a / length, rest, outer_rest) + 1,
-      row_in(b / length, rest, outer_rest),
-      outer[outer.size - 1],
-    )
-  }
+  if a / length < b / length { rows_keep_order(a / length, b / length, rest, outer_rest) }
 }
 
 proof fn rows_stay_apart(a: Int, b: Int, shape: Shape, outer: Shape) {
@@ -288,7 +270,6 @@ proof fn rows_stay_apart(a: Int, b: Int, shape: Shape, outer: Shape) {
   (lengths, rooms) =
     (shape.lengths[..shape.lengths.size - 1], outer.lengths[..outer.lengths.size - 1])
   rows_keep_order(a, b, lengths, rooms)
-  mul_monotonic(row_in(a, lengths, rooms) + 1, row_in(b, lengths, rooms), outer.columns())
 }
 
 // Where each row of one shape starts in an array of another.

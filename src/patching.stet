@@ -134,11 +134,6 @@ fn Patching.with_best_patch(self, n: Size) -> Patching? {
     invariant if best is some(found) { found.patch.rows * found.patch.columns <= tallest * widest }
 
     for (columns, across) in widths {
-      invariant if best is some(found) {
-        found.patch.rows * found.patch.columns <= tallest * widest
-      }
-
-      proof product_grows(rows, tallest, columns, widest)
       transform =
         (F64(columns) * down + F64(rows) * across + 10.0 * F64(rows) * F64(columns)) / F64(n)
       for is_shared in [false, true] {

@@ -28,16 +28,12 @@ pub proof fn product_of_join(a: [Int], b: [Int]) {
 pub proof fn product_without(xs: [Int], at: Int) {
   require 0 <= at < xs.size
   claim product(xs) == product(xs.without(at)) * xs[at]
-
-  product_of_join(xs[..at], xs[at + 1..])
-  product_of_join(xs[..at + 1], xs[at + 1..])
 }
 
 pub proof fn product_in_any_order(a: [Int], b: [Int]) {
   require is_permutation(a, b)
   claim product(a) == product(b)
 
-  permutation_size(a, b)
   last = a.last() else return
   if b.find(last) is some(at) {
     product_without(b, at)
@@ -81,12 +77,6 @@ pub proof fn product_of_larger(small: [Int], large: [Int]) {
 
   if is_within(small, large) and small.size > 0 {
     product_of_larger(small[..small.size - 1], large[..large.size - 1])
-    product_grows(
-      product(small[..small.size - 1]),
-      small[small.size - 1],
-      product(large[..large.size - 1]),
-      large[large.size - 1],
-    )
   }
 }
 

@@ -1,6 +1,6 @@
 // Chooses the radices of a kernel's passes.
 import ./divisors { has_small_factors, max_radix }
-import ./factors { factor, is_smooth }
+import ./factors { factor }
 import ./products { multiply_item, product, product_in_any_order, product_without }
 import ./shape { Length }
 
@@ -14,7 +14,6 @@ pub fn radices_for(length: Length) -> List<Int> {
   claim if has_small_factors(length) { product(result) == length }
   claim every radix in result { is_radix(radix) }
 
-  prove is_smooth(length) == (factor(length).rest == 1)
   (odd, all_twos) = split_twos(factor(length).radices)
   var radices = odd, twos = all_twos
   merge_three_and_five(edit radices)

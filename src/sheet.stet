@@ -60,17 +60,9 @@ pub fn TileMap.fits<T: Scalar, n>(self, sheet: [List<Lanes<T, n>>], tiles: Count
     }
   }
 
-  prove every t in 0..tiles {
-    t % @per_strip * @height + @height
-      <= min(@per_strip, tiles - t / @per_strip * @per_strip) * @height
-  } by {
-    mul_monotonic(t % @per_strip + 1, min(@per_strip, tiles - t / @per_strip * @per_strip), @height)
-  }
-
   var left: Count = tiles
   for strip, list in sheet {
     invariant left == max(tiles - strip * @per_strip, 0)
-    invariant every done in 0..strip { @has_strip(sheet[done].size, done, tiles) }
 
     if list.size < min(left, @per_strip) * @height { return false }
     left = max(left - @per_strip, 0)

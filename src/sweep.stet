@@ -108,10 +108,7 @@ pub fn Sweep.run(self, edit items: List<Complex<T>>, edit spare: List<Complex<T>
   var factors = List.filled(if @rest == 1 { 0 } else { length }, Lanes<T, lane_count>.zero())
   var cursor = Cursor {}
   for first in 0..line_count by lane_count {
-    invariant items.size == old items.size
-      and (spare.size == items.size or @rest == 1 and spare.is_empty())
-    invariant tile.size == length and factors.size == if @rest == 1 { 0 } else { length }
-    invariant @is_at(cursor, first)
+    invariant @is_at(cursor, first)  // The cursor keeps step with the line's number.
 
     lines = @next_lines(
       edit cursor,

@@ -1,7 +1,7 @@
 # Notes
 
 ## Open questions
-- **Should channels be split in other convolutions too?** We split only a real linear convolution's signal, since the request was about those, and said that everything else keeps its answers and bounds. A complex one still transforms the whole padded shape. So does a real one whose channels are in its kernel, or whose kernel is a single item, unless it's a line or an image that gets patches. Splitting would make those quicker, but would change their last bits and their bounds.
+None.
 
 ## Rules that must always hold
 1. A transform gives me what the direct sum would, within the stated error, for any shape and any float type.
@@ -13,11 +13,17 @@
 7. A transform's `per_item` bound grows as log n at every length. Its `overall` may have a term in √n.
 8. If my float type states its range, any plan that I'm given is right within its stated bound, unless my data overflows or underflows.
 9. Asking for a plan gives me a plan or a refusal, memory permitting.
+10. A filter gives me what its direct sum would, within its stated bound, at the edges too.
+11. A filter's result has my signal's shape, and data that doesn't fit is refused.
+12. Asking for a filter gives me one or a refusal, memory permitting.
 
 ## Other rules
 - Data is a flat list, so only its number of items is compared with the plan. A 3×2 array fits a plan for 2×3.
 - A real inverse accepts a spectrum that no real signal has, such as one with an imaginary part at frequency 0. It returns the real signal whose spectrum is nearest, since filtering leaves such parts through rounding alone.
 - A NaN or an infinity isn't refused. It spreads through the result. In a convolution that's made in patches, it spoils every item that it would in the direct sum, and some others around them, but may leave the rest. If it's only in a part of a spectrum that no real signal has, a real inverse may leave it out, depending on the shape.
+- In a filter, a NaN spoils every item that it would in the direct sum, and may spoil more. One in the kernel spoils them all, even where it only meets the zeros beyond an edge.
+- If a filter could be refused for several reasons, it gives the first of these: its shapes, its number of edge rules, its anchor's number of axes, an anchor outside the kernel, the kernel's number of items, and the float type's range. An empty anchor has the wrong number of axes, and doesn't stand for the default.
+- Only a real linear convolution and a filter split their signal's channels.
 - Channels aren't always kept apart. The bound is relative to the whole signal's norm, and a NaN in one channel may spoil its neighbors.
 - A bound is infinite if the float type is too coarse for the shape to promise anything.
 - Patches are chosen for speed, whatever the float type's range. A convolution whose patch is beyond the range is refused, even if a smaller patch would fit.

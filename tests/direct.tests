@@ -2,6 +2,7 @@
 import random
 import /src/bounds { ErrorBound }
 import /src/complex { Complex }
+import /src/edges { Edge }
 import /src/scalar { Scalar, ratio }
 import ./floats { Exact, Measured, Precise, distance, exact, exact_root }
 
@@ -63,6 +64,21 @@ pub fn direct_convolution(
   }
 
   output
+}
+
+// The index of the item that an edge rule puts at a position, or none for a zero.
+pub fn item_at(edge: Edge, length: Int, position: Int) -> Int? {
+  var index = position
+  while not (0 <= index < length) {
+    index = match edge {
+      :zero => return none
+      :nearest => if index < 0 { 0 } else { length - 1 }
+      :mirror => if index < 0 { -1 - index } else { 2 * length - 1 - index }
+      :wrap => if index < 0 { index + length } else { index - length }
+    }
+  }
+
+  index
 }
 
 pub fn as_complex<T: Scalar>(samples: [T]) -> List<Complex<T>> {

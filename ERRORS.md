@@ -1,5 +1,5 @@
 # Where the error bounds come from
-This is the argument behind src/bounds.stet. It was made by hand, and isn't proved. A second reader has checked all but the parts on channels and on three or more axes. src/bounds.tests pins each of its terms. That file and tests/worst_case.tests also compare it, on small shapes, with the worst that any float type could do.
+This is the argument behind src/bounds.stet. It was made by hand, and isn't proved. A second reader has checked all but the parts on channels, on three or more axes and on filters. src/bounds.tests pins each of its terms. That file and tests/worst_case.tests also compare it, on small shapes, with the worst that any float type could do.
 
 u is the float type's unit roundoff, ‖x‖ is the square root of the sum of x's squared magnitudes, and ‖x‖₁ is the sum of its magnitudes. We assume what `Scalar` asks of the type, and that nothing overflows or underflows. Errors are counted to first order, in units of u, until "Errors of errors".
 
@@ -68,6 +68,18 @@ For Bluestein's algorithm on one line x, take r, m, ε and d as above. The filte
 That's λ = √(2r) (3ε + 15) + 66 for a filter that's kept whole. The steps' λs add up, since one output of the whole transform takes one item from each of some lines of a step, and no input feeds two of those lines. The scaling's 4 is added, and a real plan adds 22 and doubles the total, as it does for w.
 
 So no item of the convolution is off by more than (2w + λ + 3)u ‖a‖‖b‖. We report it with t = 1, which adds 1. With no large factors, w = λ = ε, and it's the bound above. Otherwise each axis that has them adds a term in √r log r.
+
+## Filters
+A filter's edge rules extend its signal a to e, which is n + k - 1 long where the signal is n and the kernel k. Each item of e is a zero or an exact copy of one of a's. If none is copied more than M times, ‖e‖ ≤ √M ‖a‖. Each index follows its own axis's rule, so M is the product of each axis's own M. With margins of p = k - 1 - anchor before the signal and q = anchor after it, those are:
+
+| Rule | M |
+|-|-|
+| zero | 1 |
+| nearest | 1 + max(p, q), or 1 + p + q if n is 1 |
+| wrap | 1 + (p + q)/n, rounded up |
+| mirror | 1, plus 1 for each whole reflection in either margin, plus 1 if a margin has part of one, and 1 more if the two parts share an item |
+
+Each output is one item of a circular convolution of e and the kernel b, with nothing but zeros around them. The kernel's spectrum has the same errors whenever it's made. So by "Convolution", no item is off by more than √M (3ε + 3)u ‖a‖‖b‖. We report it with t = 1, which adds 1. The padded shape is the matching linear convolution's, so that's √M times its bound.
 
 ## Errors of errors
 Let s be either first-order bound, times u, and w the overall one. An error that passes through a further inexact step is magnified by at most 1 plus that step's overall bound, so all orders together stay under s / (1 - w). We report s / (1 - 2w), so that a round trip, whose s and w are doubled, is within twice what's reported. If 2w reaches 1, the bound is infinite.

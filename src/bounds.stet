@@ -124,3 +124,8 @@ pub fn convolution_error<T: Scalar>(transform: Roundings, terms: Int) -> F64 {
   transforms = 2.0 * transform.overall + transform.per_input
   Roundings(F64(terms) * (transforms + product_error + F64(terms))).bound<T>().per_item
 }
+
+// For a filter whose transform may be given this many copies of one item of the signal.
+pub fn filter_error<T: Scalar>(transform: Roundings, copies: Int) -> F64 {
+  F64(copies).sqrt() * convolution_error<T>(transform, 1)
+}

@@ -268,7 +268,7 @@ pub fn RealConvolution.error_bound(self) -> F64 {
   convolution_error<T>(roundings, @padding.max_terms())
 }
 
-fn multiply<T: Scalar>(edit spectrum: [Complex<T>], gains: [Complex<T>]) {
+pub fn multiply<T: Scalar>(edit spectrum: [Complex<T>], gains: [Complex<T>]) {
   require gains.size == spectrum.size
 
   for k, gain in gains { spectrum[k] = spectrum[k].times(gain) }

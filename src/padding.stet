@@ -1,6 +1,7 @@
 // How a convolution's arrays are padded to a shape that's fast to transform, and how its result is
 // taken back out. A transform convolves circularly, so the padding has to keep the ends apart.
 import ./divisors { has_small_factors }
+import ./edges { Extension }
 import ./factors { fast_length, is_smooth }
 import ./products { are_axes, is_within, product, product_of_larger, product_only_grows }
 import ./shape { BadShape, Shape, WrongSize, is_shape, max_axis }
@@ -230,6 +231,51 @@ pub fn Padding.unpad<Item: Copy + Owned>(
   }
 
   output
+}
+
+// Copies a filter's signal into the corner of a padded array, with the margins of each axis.
+pub fn Padding.extend<Item: Copy + Owned>(
+  self,
+  signal: [Item],
+  extensions: [Extension],
+  zero: Item,
+) -> List<Item> {
+  var padded = List.filled(@padded.size, zero)
+  last = extensions[extensions.size - 1]
+  for row, source in source_rows(extensions[..extensions.size - 1], @padded.lengths) {
+    items = signal.chunk(source else continue, last.length)
+    for k, edit item in padded.chunk(row, @padded.columns()) {
+      item = items[last.source(k - last.before) else continue]
+    }
+  }
+
+  padded
+}
+
+// The row of the signal that each row of a padded array extends, or none if it's all zeros.
+fn source_rows(extensions: [Extension], rooms: [Int]) -> List<Size?> {
+  var rows: List<Size?> = [0]
+  for axis, extension in extensions {
+    room = rooms[axis]
+    if room == 1 { continue }  // It would change nothing, and there can be any number of these.
+    rows = List.filled_by(rows.size * room, row => {
+      index = try extension.source(row % room - extension.before)
+      Size((try rows[row / room]) * extension.length + index)
+    })
+  }
+
+  rows
+}
+
+// Takes a filter's result out of a padded array. It starts at the indexes of the kernel's last
+// item, since the sums before that wrap around.
+pub fn Padding.crop<Item: Copy + Owned>(self, padded: [Item], edit output: [Item]) {
+  corner = (row_starts(@kernel, @padded).last() else never) + @kernel.columns() - 1
+  columns = @signal.columns()
+  for row, start in row_starts(@signal, @padded) {
+    items = padded[corner + start..][..columns]
+    for k, edit item in output.chunk(row, columns) { item = items[k] }
+  }
 }
 
 // The most items that `unpad` adds up for one of the output's.

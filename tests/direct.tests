@@ -81,6 +81,34 @@ pub fn item_at(edge: Edge, length: Int, position: Int) -> Int? {
   index
 }
 
+// output[i] = the sum of kernel[j] signal[i + anchor - j], where each axis has its own edge rule.
+pub fn direct_filter(
+  lengths: [Int],
+  signal: [Precise],
+  kernel_lengths: [Int],
+  kernel: [Precise],
+  edges: [Edge],
+  anchor: [Int],
+) -> List<Precise> {
+  kernel_indexes = all_indexes(kernel_lengths)
+  all_indexes(lengths).map(i => {
+    var sum = Precise.from_int(0)
+    for kernel_at, j in kernel_indexes {
+      var at = 0, is_zero = false
+      for axis, length in lengths {
+        index = item_at(edges[axis], length, i[axis] + anchor[axis] - j[axis])
+        if index is some(found) { at = at * length + found } else { is_zero = true }
+      }
+
+      sum = sum.plus(
+        kernel[kernel_at].times(if is_zero { Precise.from_int(0) } else { signal[at] })
+      )
+    }
+
+    sum
+  })
+}
+
 pub fn as_complex<T: Scalar>(samples: [T]) -> List<Complex<T>> {
   samples.map(x => Complex.from_real(x))
 }

@@ -1,0 +1,86 @@
+// Filters, which convolve real signals with one kernel, and keep their size.
+import ./bounds { filter_error }
+import ./complex { Complex }
+import ./convolution { multiply }
+import ./edges { Edge, Extension }
+import ./padding { Padding }
+import ./real_plan { RealPlan }
+import ./scalar { Scalar }
+import ./shape { BadShape, WrongSize, check_range }
+
+// Edge rules or an anchor that don't suit a filter's shapes.
+pub type BadFilter = wrong_edge_count | wrong_anchor_size | anchor_outside(Int)
+
+BadFilter is Shown {
+  fn text(self) -> Text {
+    match self {
+      :wrong_edge_count => "the edge rules are for a different number of axes from the signal"
+      :wrong_anchor_size => "the anchor has a different number of axes from the kernel"
+      :anchor_outside(axis) => "the anchor is outside the kernel along axis {axis}"
+    }
+  }
+}
+
+// Gives output[i] = Σ kernel[j] signal[i + anchor - j], where edge rules extend the signal. Using a
+// filter never changes it.
+pub type RealFilter<T: Scalar> {
+  padding: Padding,  // Its output has the extended signal's shape.
+  extensions: List<Extension>,
+  plan: RealPlan<T>,
+  gains: List<Complex<T>>,  // The kernel's spectrum.
+}
+
+// Takes an edge rule for each axis. The anchor is an index into the kernel, and unless it's given,
+// it's half of each length, rounded down.
+pub fn RealFilter.new(
+  signal_lengths: [Int],
+  kernel_lengths: [Int],
+  kernel: [T],
+  edges: [Edge],
+  anchor: [Int]? = none,
+) -> RealFilter<T> fails BadShape | BadFilter | WrongSize {
+  padding = Padding.linear(signal_lengths, kernel_lengths)
+  extensions = extensions_for(padding, edges, anchor)
+  padding.kernel.check(kernel.size)
+  check_range<T>(padding.padded.size)
+  plan = RealPlan<T>.for_shape(padding.padded)
+  gains = padding.with_padded(padding.kernel, kernel, T.from_int(0), x => plan.forward(x))
+  RealFilter { padding, extensions, plan, gains }
+}
+
+fn extensions_for(padding: Padding, edges: [Edge], anchor: [Int]?) -> List<Extension>
+    fails BadFilter {
+  (signal, kernel) = (padding.signal.lengths[..], padding.kernel.lengths[..])
+  if edges.size != signal.size { fail :wrong_edge_count }
+  if anchor is some(given) and given.size != kernel.size { fail :wrong_anchor_size }
+  List.filled_by(signal.size, axis => {
+    index = if anchor is some(given) { given[axis] } else { kernel[axis] / 2 }
+    if not (0 <= index < kernel[axis]) { fail BadFilter.anchor_outside(axis) }
+    Extension(edges[axis], signal[axis], kernel[axis], index)
+  })
+}
+
+// The signal's lengths, which are the result's too.
+pub fn RealFilter.lengths(self) -> [Int] { @padding.signal.lengths }
+pub fn RealFilter.size(self) -> Size { @padding.signal.size }
+
+pub fn RealFilter.apply(self, signal: [T]) -> List<T> fails WrongSize {
+  @padding.signal.check(signal.size)
+  zero = T.from_int(0)
+  var output = List.filled(signal.size, zero)
+  var spectrum = @plan.forward(@padding.extend(signal, @extensions, zero))
+  multiply(edit spectrum, @gains)
+  @padding.crop(@plan.inverse(spectrum), edit output)
+  output
+}
+
+// No item of the output is off by more than this, times the signal's norm, times the kernel's. That
+// norm is of the signal that `apply` is given, before it's extended.
+pub fn RealFilter.error_bound(self) -> F64 { filter_error<T>(@plan.roundings(), @most_copies()) }
+
+// The most times that one item appears in the extended signal.
+fn RealFilter.most_copies(self) -> Size {
+  var copies = 1
+  for extension in @extensions { copies *= extension.most_copies() }
+  copies
+}

@@ -1,0 +1,183 @@
+import /tests/direct { direct_filter, size_of }
+import /tests/floats { Coarse, Half, Measured, Precise }
+import /tests/signals { Long, Short, Signal, Tiny }
+import ./convolution { RealConvolution }
+
+fn norm(items: [F64]) -> F64 { items.sum(x => x * x).sqrt() }
+
+// Whether a filter that was made from this kernel gives what's expected, within its bound.
+fn gives(filter: RealFilter<F64>, kernel: [F64], signal: [F64], expected: [F64]) -> Bool {
+  (found, allowed) = (filter.apply(signal), filter.error_bound() * norm(signal) * norm(kernel))
+  allowed < 1e-5
+    and found.size == expected.size
+    and List.filled_by(found.size, at => found[at] - expected[at]).all(gap => gap.abs() <= allowed)
+}
+
+// The kernel is the powers of ten, so each digit of an output shows one item of the signal.
+fn spells(edge: Edge, signal: [F64], taps: Size, expected: [F64]) -> Bool {
+  kernel = List.filled_by(taps, k => F64((10).pow(k)))
+  gives(RealFilter<F64>.new([signal.size], [taps], kernel, [edge]), kernel, signal, expected)
+}
+
+test "each rule says what lies beyond the ends" {
+  expect spells(:zero, [1, 2, 3, 4, 5], 5, [123, 1234, 12345, 23450, 34500])
+  expect spells(:nearest, [1, 2, 3, 4, 5], 5, [11123, 11234, 12345, 23455, 34555])
+  expect spells(:mirror, [1, 2, 3, 4, 5], 5, [21123, 11234, 12345, 23455, 34554])
+  expect spells(:wrap, [1, 2, 3, 4, 5], 5, [45123, 51234, 12345, 23451, 34512])
+}
+
+test "the anchor is half of the kernel's length, unless it's given" {
+  expect spells(:zero, [1, 2, 3, 4], 2, [12, 23, 34, 40])
+
+  kernel: [F64] = [1, 10]
+  causal = RealFilter<F64>.new([4], [2], kernel, [:zero], anchor: [0])
+  expect gives(causal, kernel, [1, 2, 3, 4], [1, 12, 23, 34])
+  expect gives(causal, kernel, [5, 6, 7, 8], [5, 56, 67, 78])
+
+  nearest = RealFilter<F64>.new([4], [2], kernel, [:nearest], anchor: [0])
+  expect gives(nearest, kernel, [1, 2, 3, 4], [11, 12, 23, 34])
+}
+
+test "the kernel may be longer than the signal" {
+  expect spells(:zero, [1, 2], 7, [1200, 12000])
+  expect spells(:nearest, [1, 2], 7, [1111222, 1112222])
+  expect spells(:mirror, [1, 2], 7, [2211221, 2112211])
+  expect spells(:wrap, [1, 2], 7, [2121212, 1212121])
+  expect spells(:zero, [3], 3, [30])
+  expect spells(each(Edge.nearest, :mirror, :wrap), [3], 3, [333])
+}
+
+test "each axis has its own rule, and zero wins beyond a corner" {
+  signal: [F64] = [1, 2, 3, 4, 5, 6]
+  kernel: [F64] = [1, 10, 100, 1000]
+  first = RealFilter<F64>.new([2, 3], [2, 2], kernel, [:nearest, :wrap])
+  second = RealFilter<F64>.new([2, 3], [2, 2], kernel, [:zero, :mirror])
+  expect first.lengths() == [2, 3] and first.size() == 6
+  expect gives(first, kernel, signal, [1245, 2356, 3164, 4545, 5656, 6464])
+  expect gives(second, kernel, signal, [1245, 2356, 3366, 4500, 5600, 6600])
+}
+
+// The choices for one axis. The anchor is taken modulo the kernel's length.
+data Choice { edge: Edge, anchor: u8 }
+
+data Problem { signal: List<Int>, kernel: List<Int>, choices: List<Choice> }
+
+// It has to keep its stated bound, and 100u too, which is tighter for all but tiny shapes.
+fn Problem.is_solved<T: Measured>(self, kinds: (Signal, Signal), seed: u16) -> Bool {
+  edges = @choices.map(choice => choice.edge)
+  anchor = List.filled_by(@kernel.size, axis => Int(@choices[axis].anchor) % @kernel[axis])
+  signal = kinds.0.real_samples<T>(size_of(@signal), seed)
+  kernel = kinds.1.real_samples<T>(size_of(@kernel), seed +% 1)
+  filter = RealFilter<T>.new(@signal, @kernel, kernel, edges, anchor[..])
+  (a, b) = (signal.map(x => x.precise()), kernel.map(x => x.precise()))
+  (found, expected) = (filter.apply(signal), direct_filter(@signal, a, @kernel, b, edges, anchor))
+  limit = min(filter.error_bound(), 100.0 * T.unit_roundoff() * F64(filter.most_copies()).sqrt())
+  allowed = limit * norm(a.map(x => x.high)) * norm(b.map(x => x.high))
+  gaps = List.filled_by(found.size, at => found[at].precise().minus(expected[at]).high.abs())
+  found.size == expected.size and gaps.all(gap => gap <= allowed)
+}
+
+fn Problem.is_always_solved(self, kinds: (Signal, Signal), seed: u16) -> Bool {
+  @is_solved<F64>(kinds, seed)
+    and @is_solved<F32>(kinds, seed)
+    and @is_solved<Precise>(kinds, seed)
+    and @is_solved<Coarse>(kinds, seed)
+}
+
+const noises = (Signal.noise, Signal.noise)
+
+test "every pair of short lengths gives the direct sum, with every rule and anchor" {
+  edge = each(Edge.all)
+  for a in 1..=6 {
+    for b in 1..=14 {
+      for anchor in 0..b {
+        problem = Problem {
+          signal: [a],
+          kernel: [b],
+          choices: [Choice { edge, anchor: u8(anchor) }],
+        }
+
+        expect problem.is_solved<F64>(noises, 1)
+      }
+    }
+  }
+}
+
+test "a line's filter keeps its bound" (
+  lengths: (Long, Long),
+  choice: Choice,
+  kinds: (Signal, Signal),
+  seed: u16,
+) {
+  problem = Problem { signal: [lengths.0], kernel: [lengths.1], choices: [choice] }
+  expect problem.is_always_solved(kinds, seed)
+}
+
+test "so does an image's" (a: (Short, Short), b: (Short, Short), choices: [Choice; 2]) {
+  problem = Problem { signal: [a.0, a.1], kernel: [b.0, b.1], choices: choices.list() }
+  expect problem.is_solved<F64>(noises, 1)
+}
+
+test "so does one of four axes" (a: [Tiny; 4], b: [Tiny; 4], choices: [Choice; 4]) {
+  problem = Problem {
+    signal: a.map(n => Int(n)),
+    kernel: b.map(n => Int(n)),
+    choices: choices.list(),
+  }
+
+  expect problem.is_solved<F64>(noises, 1)
+}
+
+test "the bound is the one in ERRORS.md" {
+  linear = RealConvolution<F64>.linear([6, 5, 4], [5, 5, 2]).error_bound()
+  edges: List<Edge> = [each(Edge.zero, :nearest), :mirror, :wrap]
+  filter = RealFilter<F64>.new([6, 5, 4], [5, 5, 2], List.filled(50, 1.0), edges)
+  copies = (if edges[0] is :zero { 1.0 } else { 3.0 }) * 2.0 * 2.0
+  expect (filter.error_bound() / linear).is_near(copies.sqrt(), 1e-12)
+}
+
+test "edge rules, an anchor or data that don't fit are refused" {
+  three: [F64] = [1, 2, 3]
+  expect RealFilter<F64>.new([4], [3], three, [:zero], [each(3, -1)]) fails :anchor_outside(0)
+  expect RealFilter<F64>.new([4, 4], [3, 1], three, [:zero, :wrap], [2, 1]) fails :anchor_outside(1)
+  expect RealFilter<F64>.new([4], [3], three, [:zero], [1, 1]) fails :wrong_anchor_size
+  expect RealFilter<F64>.new([4], [3], three, [:zero], []) fails :wrong_anchor_size
+  expect RealFilter<F64>.new([4], [3], three, [:zero, :zero]) fails :wrong_edge_count
+  expect RealFilter<F64>.new([4], [3], three, []) fails :wrong_edge_count
+
+  (taps, items) = each((2, 3), (4, 5))
+  expect RealFilter<F64>.new([4], [3], List.filled(taps, 1.0), [:zero]) fails WrongSize {
+    expected: 3,
+    found: taps,
+  }
+
+  expect RealFilter<F64>.new([4], [3], three, [:zero])
+    .apply(List.filled(items, 1.0)) fails WrongSize { expected: 4, found: items }
+}
+
+test "so are the shapes that a linear convolution refuses" {
+  expect RealFilter<F64>.new([4, 4], [3], [1, 2, 3], [:zero, :zero]) fails :different_axes
+  expect RealFilter<F64>.new([0], [3], [1, 2, 3], [:zero]) fails :empty_axis(0)
+  expect RealFilter<F64>.new([], [], [], []) fails :no_axes
+  expect RealFilter<F64>.new([2_147_483_549], [101], List.filled(101, 1.0), [
+    each(Edge.all),
+  ]) fails :too_large
+}
+
+test "the float type's range is the last reason" {
+  (ones, lengths) = (List.filled(10_000, Half(1.0)), [100, 100])
+  edges = List.filled(2, each(Edge.all))
+  expect RealFilter<Half>.new([5], [5], ones[..5], edges[..1]) succeeds
+  expect RealFilter<Half>.new(lengths, lengths, ones, edges) fails :beyond_range
+  expect RealFilter<Half>.new(lengths, lengths, ones, edges, [100, 0]) fails :anchor_outside(0)
+  expect RealFilter<Half>.new(lengths, lengths, ones, edges[..1]) fails :wrong_edge_count
+  expect RealFilter<Half>.new(lengths, lengths, ones[1..], edges) fails WrongSize { .. }
+}
+
+test "a refusal says what's wrong" {
+  expect "{BadFilter.wrong_edge_count}"
+    == "the edge rules are for a different number of axes from the signal"
+  expect "{BadFilter.wrong_anchor_size}"
+    == "the anchor has a different number of axes from the kernel"
+  expect "{BadFilter.anchor_outside(1)}" == "the anchor is outside the kernel along axis 1"
+}

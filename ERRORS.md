@@ -79,7 +79,9 @@ A filter's edge rules extend its signal a to e, which is n + k - 1 long where th
 | wrap | 1 + (p + q)/n, rounded up |
 | mirror | 1, plus 1 for each whole reflection in either margin, plus 1 if a margin has part of one, and 1 more if the two parts share an item |
 
-Each output is one item of a circular convolution of e and the kernel b, with nothing but zeros around them. The kernel's spectrum has the same errors whenever it's made. So by "Convolution", no item is off by more than √M (3ε + 3)u ‖a‖‖b‖. We report it with t = 1, which adds 1. The padded shape is the matching linear convolution's, so that's √M times its bound.
+Each output is one item of a circular convolution of e and the kernel b, with nothing but zeros around them. The kernel's spectrum has the same errors whenever it's made. So by "Convolution", no item is off by more than √M (3ε + 3)u ‖a‖‖b‖. We report it with t = 1, which adds 1. If it's padded, its shape is the matching linear convolution's, so that's √M times that one's bound.
+
+In patches, ε is one patch's total, and isn't doubled. Each patch of a pair is a part of e, with zeros where it reaches beyond the margins, so the pair has up to 2M copies of an item, and √(2M) stands for √M. If the upper patch gives every row of the output, the lower one is left empty, and it's √M again. That's usual where the kernel is much longer than the signal. It matters there, since a filter's patch has to hold the kernel, while the linear convolution's only holds the smaller input, and so has a smaller ε.
 
 ## Errors of errors
 Let s be either first-order bound, times u, and w the overall one. An error that passes through a further inexact step is magnified by at most 1 plus that step's overall bound, so all orders together stay under s / (1 - w). We report s / (1 - 2w), so that a round trip, whose s and w are doubled, is within twice what's reported. If 2w reaches 1, the bound is infinite.

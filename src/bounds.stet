@@ -114,6 +114,11 @@ pub fn real_error(inner: Roundings) -> Roundings {
   total.plus(total)
 }
 
+// For whatever is loaded into a patch's grid.
+pub fn loaded_patch_error<T: Scalar>(grid: Grid<T>) -> Roundings {
+  Roundings(grid_error(grid) + scaling_error)
+}
+
 // A pair of patches can hold an item of the signal twice, so its norm can be √2 times the signal's.
 pub fn patch_error<T: Scalar>(grid: Grid<T>) -> Roundings {
   Roundings(2.0 * (grid_error(grid) + scaling_error))

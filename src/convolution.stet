@@ -138,7 +138,7 @@ pub fn RealConvolution.linear(signal_lengths: [Int], kernel_lengths: [Int]) -> R
   }
 }
 
-fn patching_for<T: Scalar>(padding: Padding) -> Patching? {
+internal fn patching_for<T: Scalar>(padding: Padding, is_filter: Bool = false) -> Patching? {
   proved require is_full_size(
     padding.output.lengths, padding.signal.lengths, padding.kernel.lengths,
   )
@@ -150,7 +150,7 @@ fn patching_for<T: Scalar>(padding: Padding) -> Patching? {
 
   prove full_lengths(padding.signal.lengths, padding.kernel.lengths) == padding.output.lengths
   proof product_of_larger(padding.output.lengths, padding.padded.lengths)
-  Patching.choose(padding.signal.lengths, padding.kernel.lengths, lane_count<T>())
+  Patching.choose(padding.signal.lengths, padding.kernel.lengths, lane_count<T>(), is_filter)
 }
 
 pub fn RealConvolution.circular(lengths: [Int]) -> RealConvolution<T> fails BadShape {
@@ -176,7 +176,7 @@ fn RealConvolution.undivided(take whole: Padding, patching: Patching?) -> RealCo
   }
 }
 
-fn RealMethod.new(padding: Padding, patching: Patching?) -> RealMethod<T> fails BadShape {
+internal fn RealMethod.new(padding: Padding, patching: Patching?) -> RealMethod<T> fails BadShape {
   spec size = if patching is some(chosen) {
     chosen.patch.rows * chosen.patch.columns
   } else {
@@ -268,7 +268,7 @@ pub fn RealConvolution.error_bound(self) -> F64 {
   convolution_error<T>(roundings, @padding.max_terms())
 }
 
-pub fn multiply<T: Scalar>(edit spectrum: [Complex<T>], gains: [Complex<T>]) {
+internal fn multiply<T: Scalar>(edit spectrum: [Complex<T>], gains: [Complex<T>]) {
   require gains.size == spectrum.size
 
   for k, gain in gains { spectrum[k] = spectrum[k].times(gain) }

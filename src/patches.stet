@@ -3,17 +3,19 @@
 // transforms, which stay in the cache. Two patches, one above the other, go through each complex
 // transform, and a *band* is the rows of the output that such a pair gives.
 //
-// A line is treated as an image that's exactly as wide as a patch.
+// A line is treated as an image that's exactly as wide as a patch. A filter extends its signal as
+// it loads each patch, and so never copies it.
 import parallel
 import cpu/simd512
 import ./board { Board, Span }
 import ./circle { Circle }
+import ./edges { Extension }
 import ./filter { Gains }
 import ./folding { Sides }
 import ./grid { Grid }
 import ./lanes { Lanes, is_narrow, lane_count, loads_ahead }
 import ./patching { Patching }
-import ./reals { load_reals, nearest_lane, store_reals }
+import ./reals { load_extended, load_reals, nearest_lane, store_reals }
 import ./scalar { Scalar }
 
 // Each job has its own board, so there shouldn't be many more jobs than cores.
@@ -43,7 +45,7 @@ pub fn Patches.new(patching: Patching, circle: Circle<T>) -> Patches<T> {
     ),
     signal_width: width_of(patching, patching.signal),
     kernel_width: width_of(patching, patching.kernel),
-    output_width: width_of(patching, patching.output()),
+    output_width: width_of(patching, patching.filled()),
     overlap: patching.overlap(lane_count<T>()),
     is_swapped: patching.is_swapped,
   }
@@ -71,15 +73,98 @@ pub fn Patches.convolve(self, signal: [T], kernel: [T], edit output: [T]) {
 }
 
 fn Patches.convolve_in<T, n>(self, signal: [T], kernel: [T], edit output: [T]) {
-  gains = Gains.new(@grid, false, (row, t) => {
+  down = @step().rows
+  @fill<n>(@gains_in<n>(kernel), edit output, (row, column) => {
+    Lanes {
+      re: load_row<T, n>(signal, @signal_width, row, column),
+      im: load_row<T, n>(signal, @signal_width, row + down, column),
+    }
+  })
+}
+
+pub fn Patches.gains(self, kernel: [T]) -> Gains<T> {
+  if is_narrow<T>() { @gains_in<16>(kernel) } else { @gains_in<8>(kernel) }
+}
+
+fn Patches.gains_in<T, n>(self, kernel: [T]) -> Gains<T> {
+  Gains.new(@grid, false, (row, t) => {
     Lanes { re: load_row<T, n>(kernel, @kernel_width, row, t * n), im: [T.from_int(0); n] }
   })
+}
 
+// Fills a filter's output. A line has one extension, and an image has two.
+pub fn Patches.filter(
+  self,
+  gains: Gains<T>,
+  signal: [T],
+  extensions: [Extension],
+  edit output: [T],
+) {
+  if is_narrow<T>() {
+    @filter_in<16>(gains, signal, extensions, edit output)
+  } else {
+    @filter_in<8>(gains, signal, extensions, edit output)
+  }
+}
+
+fn Patches.filter_in<T, n>(
+  self,
+  gains: Gains<T>,
+  signal: [T],
+  extensions: [Extension],
+  edit output: [T],
+) {
+  (rows, columns) = (extensions[0], extensions[extensions.size - 1])
+  (down, is_paired) = (@step().rows, @is_paired(output.size))
+  @fill<n>(gains, edit output, (row, column) => {
+    Lanes {
+      re: @load_shifted<n>(signal, rows, columns, row, column),
+      im: if is_paired {
+        @load_shifted<n>(signal, rows, columns, row + down, column)
+      } else {
+        [T.from_int(0); n]
+      },
+    }
+  })
+}
+
+// Whether an output of this size needs the lower patch of a pair. If not, a filter leaves that
+// empty, which tightens its bound.
+pub fn Patches.is_paired(self, size: Size) -> Bool { size > @band_size() / 2 }
+
+// Loads n items of a row of an extended signal that's been moved back by the anchor, which is the
+// size of the margin after it.
+inline fn Patches.load_shifted<T, n>(
+  self,
+  signal: [T],
+  rows: Extension,
+  columns: Extension,
+  row: Int,
+  column: Int,
+) -> [T; n] {
+  (width, position) = (@signal_width, column + columns.after)
+  if @grid.is_line {
+    signal.prefetch((row + loads_ahead) * width + position)
+    return load_extended<T, n>(signal, columns, row * width + position)
+  }
+
+  source = rows.source(row + rows.after) else return [T.from_int(0); n]
+  signal.prefetch((source + loads_ahead) * width + position)
+  load_extended<T, n>(signal.chunk(source, width), columns, position)
+}
+
+// `load` gives n items of a row of each patch in a pair, from the upper one's row and column.
+fn Patches.fill<T, n>(
+  self,
+  gains: Gains<T>,
+  edit output: [T],
+  load: pure fn(Int, Int) -> Lanes<T, n>,
+) {
   band_size = @band_size()
   bands = output.size.ceil_div(band_size)
   per_job = if @grid.is_shared { bands } else { bands.ceil_div(max_jobs) }
   output.parallel_chunks(per_job * band_size, (start, edit part) => {
-    @fill_bands<n>(signal, gains, start / @output_width, edit part)
+    @fill_bands<n>(gains, start / @output_width, edit part, load)
   })
 }
 
@@ -91,7 +176,13 @@ pub inline fn Patches.step(self) -> Sides {
 fn Patches.band_size(self) -> Size { 2 * @step().rows * @output_width }
 
 // Fills a part of the output that starts with a band, at this row.
-fn Patches.fill_bands<T, n>(self, signal: [T], gains: Gains<T>, first_row: Size, edit part: [T]) {
+fn Patches.fill_bands<T, n>(
+  self,
+  gains: Gains<T>,
+  first_row: Size,
+  edit part: [T],
+  load: pure fn(Int, Int) -> Lanes<T, n>,
+) {
   step = @step()
   var board = Board<T, n>.new(@grid)
   for number in 0..part.size.ceil_div(@band_size()) {
@@ -103,12 +194,7 @@ fn Patches.fill_bands<T, n>(self, signal: [T], gains: Gains<T>, first_row: Size,
         @grid,
         edit board,
         Span { first: @overlap.rows, end: @grid.rows() },
-        (row, t) => {
-          Lanes {
-            re: load_row<T, n>(signal, @signal_width, top + row, left + t * n),
-            im: load_row<T, n>(signal, @signal_width, top + step.rows + row, left + t * n),
-          }
-        },
+        (row, t) => load(top + row, left + t * n),
       )
 
       band.edit_split(min(band.size, @band_size() / 2), (edit upper, edit lower) => {

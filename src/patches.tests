@@ -1,6 +1,7 @@
-import /tests/direct { as_complex, direct_convolution, norm, real_noise }
+import /tests/direct { as_complex, direct_convolution, direct_filter, norm, real_noise }
 import /tests/floats { Measured, distance, exact }
 import ./complex { Complex }
+import ./edges { Edge }
 
 fn is_accurate<T: Measured>(patching: Patching) -> Bool {
   (a, b, output) = (patching.signal, patching.kernel, patching.output())
@@ -43,6 +44,56 @@ test "so do those of an image" (signal: (Pixels, Pixels), kernel: (Few, Few), is
   }
 
   expect is_accurate<F64>(patching) and is_accurate<F32>(patching)
+}
+
+// Each axis has its own edge rule and anchor.
+fn filters_accurately<T: Measured>(patching: Patching, edges: [Edge], anchors: [u8]) -> Bool {
+  (a, b) = (patching.signal, patching.kernel)
+  (lengths, taps) = ([Int(a.rows), a.columns], [Int(b.rows), b.columns])
+  anchor = List.filled_by(2, axis => Int(anchors[axis]) % taps[axis])
+  extensions =
+    List.filled_by(2, axis => Extension(edges[axis], lengths[axis], taps[axis], anchor[axis]))
+  (signal, kernel) = (real_noise<T>(a.rows * a.columns, 1), real_noise<T>(b.rows * b.columns, 2))
+  patches = Patches.new(Patching { ..patching, is_filter: true }, Circle<T>.new())
+  var found = List.filled(signal.size, T.from_int(1000))
+  patches.filter(patches.gains(kernel), signal, extensions[Int(patching.is_line)..], edit found)
+  (x, y) = (signal.map(item => item.precise()), kernel.map(item => item.precise()))
+  expected = direct_filter(lengths, x, taps, y, edges, anchor)
+  copies = F64(extensions[0].most_copies() * extensions[1].most_copies())
+  allowed = 6.0 * T.unit_roundoff() * copies.sqrt() * norm(as_complex(x)) * norm(as_complex(y))
+  List
+    .filled_by(found.size, at => found[at].precise().minus(expected[at]).high.abs())
+    .all(gap => gap <= allowed)
+}
+
+test "a filter's patches extend a line" (
+  lengths: (Samples, Taps),
+  edges: [Edge; 2],
+  anchors: [u8; 2],
+  is_shared: Bool,
+) {
+  patching = Patching { ..line(lengths.0, lengths.1, sides(16, 16)), is_shared }
+  expect filters_accurately<F64>(patching, edges, anchors)
+  expect filters_accurately<F32>(patching, edges, anchors)
+}
+
+test "and an image" (
+  signal: (Pixels, Pixels),
+  kernel: (Few, Few),
+  edges: [Edge; 2],
+  anchors: [u8; 2],
+  is_shared: Bool,
+) {
+  patching = Patching {
+    signal: sides(signal.0, signal.1),
+    kernel: sides(kernel.0, 3 * kernel.1),
+    is_line: false,
+    patch: sides(16, 32),
+    is_shared,
+  }
+
+  expect filters_accurately<F64>(patching, edges, anchors)
+  expect filters_accurately<F32>(patching, edges, anchors)
 }
 
 test "a job can have several bands" { expect is_accurate<F64>(line(9000, 3, sides(8, 8))) }

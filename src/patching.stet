@@ -23,12 +23,18 @@ pub data Patching {
   kernel: Sides,
   is_line: Bool,
   is_swapped: Bool = false,
+  is_filter: Bool = false,  // Whether the result has the signal's size, and not the whole output's.
   patch: Sides,
   is_shared: Bool = false,
 }
 
 // Returns none unless the output is a line or an image that can fill n lanes.
-pub fn Patching.choose(signal: [Int], kernel: [Int], n: Size) -> Patching? {
+pub fn Patching.choose(
+  signal: [Int],
+  kernel: [Int],
+  n: Size,
+  is_filter: Bool = false,
+) -> Patching? {
   require n is 8 | 16
   proved require signal.size == kernel.size and are_lengths(signal) and are_lengths(kernel)
   claim never panics
@@ -40,12 +46,13 @@ pub fn Patching.choose(signal: [Int], kernel: [Int], n: Size) -> Patching? {
   axes = List.filled_by(signal.size, axis => axis).filter(axis => signal[axis] + kernel[axis] > 2)
   if not (1 <= axes.size <= 2) { return none }
   (a, b) = (sides_of(signal, axes), sides_of(kernel, axes))
-  is_swapped = a.rows * a.columns < b.rows * b.columns
+  is_swapped = not is_filter and a.rows * a.columns < b.rows * b.columns
   problem = Patching {
     signal: if is_swapped { b } else { a },
     kernel: if is_swapped { a } else { b },
     is_line: axes.size == 1,
     is_swapped,
+    is_filter,
     patch: Sides { rows: n, columns: n },
   }
 
@@ -74,6 +81,11 @@ fn sides_of(lengths: [Int], axes: [Int]) -> Sides {
 
 pub fn Patching.output(self) -> Sides {
   Sides { rows: @signal.rows + @kernel.rows - 1, columns: @signal.columns + @kernel.columns - 1 }
+}
+
+// The sides of what the patches have to fill.
+pub fn Patching.filled(self) -> Sides {
+  if @is_filter { @signal } else { @output() }
 }
 
 // How much of a patch's result is spoiled by wrapping around, rounded up to whole rows of lanes.
@@ -177,7 +189,7 @@ fn Patching.transform_count(self, n: Size) -> F64? {
   overlap = @overlap(n)
   if overlap.rows >= @patch.rows or overlap.columns >= @patch.columns { return none }
 
-  output = @output()
+  output = @filled()
   rows = if @is_line { output.columns.ceil_div(@patch.columns) } else { output.rows }
   bands = rows.ceil_div(2 * (@patch.rows - overlap.rows))
   across = if @is_line { 1 } else { output.columns.ceil_div(@patch.columns - overlap.columns) }

@@ -1,12 +1,14 @@
 // Filters, which convolve real signals with one kernel, and keep their size.
-import ./bounds { filter_error }
+import ./bounds { filter_error, loaded_patch_error }
 import ./complex { Complex }
-import ./convolution { multiply }
+import ./convolution { RealMethod, multiply, patching_for }
 import ./edges { Edge, Extension }
+import ./filter { Gains }
 import ./padding { Padding }
+import ./patches { Patches }
 import ./real_plan { RealPlan }
 import ./scalar { Scalar }
-import ./shape { BadShape, WrongSize, check_range }
+import ./shape { BadShape, WrongSize }
 
 // Edge rules or an anchor that don't suit a filter's shapes.
 pub type BadFilter = wrong_edge_count | wrong_anchor_size | anchor_outside(Int)
@@ -26,9 +28,13 @@ BadFilter is Shown {
 pub type RealFilter<T: Scalar> {
   padding: Padding,  // Its output has the extended signal's shape.
   extensions: List<Extension>,
-  plan: RealPlan<T>,
-  gains: List<Complex<T>>,  // The kernel's spectrum.
+  internal readonly method: FilterMethod<T>,
 }
+
+// A real convolution's methods, each with the kernel's spectrum.
+internal type FilterMethod<T: Scalar> =
+  | patches(Patches<T>, Gains<T>)
+  | padded(RealPlan<T>, List<Complex<T>>)
 
 // Takes an edge rule for each axis. The anchor is an index into the kernel, and unless it's given,
 // it's half of each length, rounded down.
@@ -42,10 +48,33 @@ pub fn RealFilter.new(
   padding = Padding.linear(signal_lengths, kernel_lengths)
   extensions = extensions_for(padding, edges, anchor)
   padding.kernel.check(kernel.size)
-  check_range<T>(padding.padded.size)
-  plan = RealPlan<T>.for_shape(padding.padded)
-  gains = padding.with_padded(padding.kernel, kernel, T.from_int(0), x => plan.forward(x))
-  RealFilter { padding, extensions, plan, gains }
+  method = RealMethod<T>.new(padding, patching_for<T>(padding, is_filter: true))
+  RealFilter { method: with_spectrum(method, padding, kernel), padding, extensions }
+}
+
+fn with_spectrum<T: Scalar>(
+  take method: RealMethod<T>,
+  padding: Padding,
+  kernel: [T],
+) -> FilterMethod<T> {
+  match take method {
+    :patches(patches) => {
+      gains = patches.gains(kernel)
+      :patches(patches, gains)
+    }
+    :padded(plan) => {
+      gains = padding.with_padded(
+        padding.kernel,
+        kernel,
+        T.from_int(0),
+        x => plan.forward(x),
+      ) catch _ {
+        panic("a kernel that fits doesn't fit its own plan")
+      }
+
+      :padded(plan, gains)
+    }
+  }
 }
 
 fn extensions_for(padding: Padding, edges: [Edge], anchor: [Int]?) -> List<Extension>
@@ -66,17 +95,40 @@ pub fn RealFilter.size(self) -> Size { @padding.signal.size }
 
 pub fn RealFilter.apply(self, signal: [T]) -> List<T> fails WrongSize {
   @padding.signal.check(signal.size)
-  zero = T.from_int(0)
-  var output = List.filled(signal.size, zero)
-  var spectrum = @plan.forward(@padding.extend(signal, @extensions, zero))
-  multiply(edit spectrum, @gains)
-  @padding.crop(@plan.inverse(spectrum), edit output)
+  var output = List.filled(signal.size, T.from_int(0))
+  @convolve(signal, edit output)
   output
+}
+
+fn RealFilter.convolve(self, signal: [T], edit output: [T]) {
+  match @method {
+    :patches(patches, gains) => {
+      extensions = @padding.output.long_axes().map(axis => @extensions[axis])
+      patches.filter(gains, signal, extensions, edit output)
+    }
+    :padded(plan, gains) => {
+      {
+        var spectrum = plan.forward(@padding.extend(signal, @extensions, T.from_int(0)))
+        multiply(edit spectrum, gains)
+        @padding.crop(plan.inverse(spectrum), edit output)
+      } catch _ {
+        panic("a signal that fits doesn't fit its own plan")
+      }
+    }
+  }
 }
 
 // No item of the output is off by more than this, times the signal's norm, times the kernel's. That
 // norm is of the signal that `apply` is given, before it's extended.
-pub fn RealFilter.error_bound(self) -> F64 { filter_error<T>(@plan.roundings(), @most_copies()) }
+pub fn RealFilter.error_bound(self) -> F64 {
+  match @method {
+    :patches(patches, _) => {
+      layers = if patches.is_paired(@padding.signal.size) { 2 } else { 1 }
+      filter_error<T>(loaded_patch_error(patches.grid), layers * @most_copies())
+    }
+    :padded(plan, _) => filter_error<T>(plan.roundings(), @most_copies())
+  }
+}
 
 // The most times that one item appears in the extended signal.
 fn RealFilter.most_copies(self) -> Size {

@@ -136,6 +136,42 @@ test "the bound is the one in ERRORS.md" {
   expect (filter.error_bound() / linear).is_near(copies.sqrt(), 1e-12)
 }
 
+// The radices are as in src/convolution.tests, and mirroring makes 4 copies of an item.
+test "so is the bound for patches, whether they're in pairs or not" {
+  (rows, layers) = each((14, 2.0), (6, 1.0))
+  filter = RealFilter<F64>.new([rows, 14], [3, 3], List.filled(9, 1.0), [:mirror, :mirror])
+  expect filter.method is :patches(patches, _)
+    and patches.grid.rows() == 8
+    and patches.grid.columns() == 24
+
+  patch = 25.0 + 25.0 + 31.0526 + 4.0
+  expected = (4.0 * layers).sqrt() * (3.0 * patch + 4.0)
+  expect (filter.error_bound() / F64.unit_roundoff()).is_near(expected, 1e-3)
+}
+
+test "a NaN or an infinity spoils at least what the direct sum would" {
+  (length, edge, at) = (each(30, 3000), each(Edge.all), each(0, 17, -1))
+  var signal = List.filled(length, 1.0)
+  signal[at.floor_mod(length)] = each(F64.nan(), F64.infinity())
+  kernel = List.filled(20, 1.0)
+  output = RealFilter<F64>.new([length], [20], kernel, [edge]).apply(signal)
+  (a, b) = (signal.map(x => x.precise()), kernel.map(x => x.precise()))
+  for i, sum in direct_filter([length], a, [20], b, [edge], [10]) {
+    expect sum.high.is_finite() or not output[i].is_finite()
+  }
+}
+
+test "so does one in a part of the kernel that only meets zeros" {
+  taps = each(9, 900)
+  kernel = [F64.nan()].list() + List.filled(taps - 1, 1.0)
+  expect RealFilter<F64>.new([2], [taps], kernel, [:zero]).apply([1, 2]).all(x => x.is_nan())
+}
+
+test "the longest signal gets a filter" {
+  filter = RealFilter<F64>.new([2_147_483_548], [101], List.filled(101, 1.0), [each(Edge.all)])
+  expect filter.lengths() == [2_147_483_548] and filter.error_bound() < 1e-12
+}
+
 test "edge rules, an anchor or data that don't fit are refused" {
   three: [F64] = [1, 2, 3]
   expect RealFilter<F64>.new([4], [3], three, [:zero], [each(3, -1)]) fails :anchor_outside(0)

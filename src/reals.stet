@@ -1,4 +1,5 @@
 // Moves real numbers in and out of lanes.
+import ./edges { Extension }
 import ./scalar { Scalar }
 
 // Loads n items from `at` on. Only the lanes from `first` up to `end` are kept, and the others get
@@ -32,6 +33,19 @@ inline fn whole_row<T: Scalar, n>(items: [T]) -> [T; n] {
 fn edge_row<T: Scalar, n>(items: [T], at: Int) -> [T; n] {
   var row = [T.from_int(0); n]
   for k in max(at, 0)..min(at + n, items.size) { row[k - at] = items[k] }
+  row
+}
+
+// Loads n items of an extended line, from a position on.
+pub inline fn load_extended<T: Scalar, n>(items: [T], extension: Extension, at: Int) -> [T; n] {
+  if 0 <= at <= items.size - n { return whole_row<T, n>(items[at..at + n]) }
+  if at + n <= -extension.before or at >= items.size + extension.after { return [T.from_int(0); n] }
+  margin_row<T, n>(items, extension, at)
+}
+
+fn margin_row<T: Scalar, n>(items: [T], extension: Extension, at: Int) -> [T; n] {
+  var row = [T.from_int(0); n]
+  for lane in 0..n { row[lane] = items[extension.source(at + lane) else continue] }
   row
 }
 

@@ -83,5 +83,7 @@ Each output is one item of a circular convolution of e and the kernel b, with no
 
 In patches, ε is one patch's total, and isn't doubled. Each patch of a pair is a part of e, with zeros where it reaches beyond the margins, so the pair has up to 2M copies of an item, and √(2M) stands for √M. If the upper patch gives every row of the output, the lower one is left empty, and it's √M again. That's usual where the kernel is much longer than the signal. It matters there, since a filter's patch has to hold the kernel, while the linear convolution's only holds the smaller input, and so has a smaller ε.
 
+Channels that are filtered one by one have the bound of one, as in a convolution. Their axes have no margins.
+
 ## Errors of errors
 Let s be either first-order bound, times u, and w the overall one. An error that passes through a further inexact step is magnified by at most 1 plus that step's overall bound, so all orders together stay under s / (1 - w). We report s / (1 - 2w), so that a round trip, whose s and w are doubled, is within twice what's reported. If 2w reaches 1, the bound is infinite.

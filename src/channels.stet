@@ -60,6 +60,9 @@ pub fn Channels.choose(padding: Padding, axes: [Int], patching: Patching?) -> Ch
   }
 }
 
+// The same channels for a filter, whose output has its signal's shape.
+pub fn Channels.keeping_size(self) -> Channels { Channels { ..self, output: @signal } }
+
 fn Layout.new(shape: Shape, axes: [Int]) -> Layout {
   proved require 1 <= axes.size <= 2 and are_axes(axes, shape.lengths.size)
   claim never panics

@@ -1,5 +1,6 @@
 // Filters, which convolve real signals with one kernel, and keep their size.
 import ./bounds { filter_error, loaded_patch_error }
+import ./channels { Channels }
 import ./complex { Complex }
 import ./convolution { RealMethod, multiply, patching_for }
 import ./edges { Edge, Extension }
@@ -8,7 +9,7 @@ import ./padding { Padding }
 import ./patches { Patches }
 import ./real_plan { RealPlan }
 import ./scalar { Scalar }
-import ./shape { BadShape, WrongSize }
+import ./shape { BadShape, Shape, WrongSize }
 
 // Edge rules or an anchor that don't suit a filter's shapes.
 pub type BadFilter = wrong_edge_count | wrong_anchor_size | anchor_outside(Int)
@@ -26,6 +27,9 @@ BadFilter is Shown {
 // Gives output[i] = Σ kernel[j] signal[i + anchor - j], where edge rules extend the signal. Using a
 // filter never changes it.
 pub type RealFilter<T: Scalar> {
+  shape: Shape,
+  // If this is set, the rest are for one channel, and otherwise for the whole.
+  internal readonly channels: Channels?,
   padding: Padding,  // Its output has the extended signal's shape.
   extensions: List<Extension>,
   internal readonly method: FilterMethod<T>,
@@ -45,11 +49,21 @@ pub fn RealFilter.new(
   edges: [Edge],
   anchor: [Int]? = none,
 ) -> RealFilter<T> fails BadShape | BadFilter | WrongSize {
-  padding = Padding.linear(signal_lengths, kernel_lengths)
-  extensions = extensions_for(padding, edges, anchor)
-  padding.kernel.check(kernel.size)
+  whole = Padding.linear(signal_lengths, kernel_lengths)
+  extensions = extensions_for(whole, edges, anchor)
+  whole.kernel.check(kernel.size)
+
+  axes = whole.kernel.long_axes()
+  channels = Channels.choose(whole, axes, patching_for<T>(whole, is_filter: true))
+  padding = if channels is none { whole } else { whole.along(axes) }
   method = RealMethod<T>.new(padding, patching_for<T>(padding, is_filter: true))
-  RealFilter { method: with_spectrum(method, padding, kernel), padding, extensions }
+  RealFilter {
+    shape: whole.signal,
+    extensions: if channels is none { extensions } else { axes.map(axis => extensions[axis]) },
+    channels: channels.map(found => found.keeping_size()),
+    method: with_spectrum(method, padding, kernel),
+    padding,
+  }
 }
 
 fn with_spectrum<T: Scalar>(
@@ -90,16 +104,25 @@ fn extensions_for(padding: Padding, edges: [Edge], anchor: [Int]?) -> List<Exten
 }
 
 // The signal's lengths, which are the result's too.
-pub fn RealFilter.lengths(self) -> [Int] { @padding.signal.lengths }
-pub fn RealFilter.size(self) -> Size { @padding.signal.size }
+pub fn RealFilter.lengths(self) -> [Int] { @shape.lengths }
+pub fn RealFilter.size(self) -> Size { @shape.size }
 
 pub fn RealFilter.apply(self, signal: [T]) -> List<T> fails WrongSize {
-  @padding.signal.check(signal.size)
-  var output = List.filled(signal.size, T.from_int(0))
-  @convolve(signal, edit output)
+  @shape.check(signal.size)
+  zero = T.from_int(0)
+  var output = List.filled(signal.size, zero)
+  if @channels is some(channels) {
+    channels.filter(signal, edit output, zero, (channel, edit filtered) => {
+      @convolve(channel, edit filtered)
+    })
+  } else {
+    @convolve(signal, edit output)
+  }
+
   output
 }
 
+// Filters one channel, or the whole signal if it isn't split.
 fn RealFilter.convolve(self, signal: [T], edit output: [T]) {
   match @method {
     :patches(patches, gains) => {

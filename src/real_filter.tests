@@ -128,6 +128,33 @@ test "so does one of four axes" (a: [Tiny; 4], b: [Tiny; 4], choices: [Choice; 4
   expect problem.is_solved<F64>(noises, 1)
 }
 
+test "so do channels, in patches or padded, whichever input is larger" (choices: [Choice; 3]) {
+  set_time_limit(120s)
+  shapes: List<(List<Int>, List<Int>)> = [
+    ([150, 2], [4, 1]),
+    ([2, 150], [1, 4]),
+    ([3, 4], [1, 150]),
+    ([2, 1, 3], [1, 40, 1]),
+    ([15, 2, 16], [2, 1, 3]),
+  ]
+
+  for (signal, kernel) in shapes {
+    ones = List.filled(size_of(kernel), 1.0)
+    expect RealFilter<F64>.new(signal, kernel, ones, kernel.map(_ => Edge.zero)).channels
+      is not none
+    problem = Problem { signal, kernel, choices: copy choices[..signal.size] }
+    expect problem.is_solved<F64>(noises, 1)
+  }
+}
+
+test "channels have the bound of one of them, and a filter for several refuses just one" {
+  (ones, edges) = (List.filled(81, 1.0), List.filled(4, each(Edge.all)))
+  filter = RealFilter<F64>.new([2, 30, 20, 3], [1, 9, 9, 1], ones, edges)
+  expect filter.error_bound()
+    == RealFilter<F64>.new([30, 20], [9, 9], ones, edges[..2]).error_bound()
+  expect filter.apply(List.filled(600, 1.0)) fails WrongSize { expected: 3600, found: 600 }
+}
+
 test "the bound is the one in ERRORS.md" {
   linear = RealConvolution<F64>.linear([6, 5, 4], [5, 5, 2]).error_bound()
   edges: List<Edge> = [each(Edge.zero, :nearest), :mirror, :wrap]

@@ -189,7 +189,9 @@ fn Patching.transform_count(self, n: Size) -> F64? {
   overlap = @overlap(n)
   if overlap.rows >= @patch.rows or overlap.columns >= @patch.columns { return none }
 
-  output = @filled()
+  // Unless its patch is shared, a filter chooses as its convolution does. For a smaller output, it
+  // might do four times that one's work just to keep four cores busy, and the user may have one.
+  output = if @is_shared { @filled() } else { @output() }
   rows = if @is_line { output.columns.ceil_div(@patch.columns) } else { output.rows }
   bands = rows.ceil_div(2 * (@patch.rows - overlap.rows))
   across = if @is_line { 1 } else { output.columns.ceil_div(@patch.columns - overlap.columns) }

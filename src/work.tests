@@ -2,11 +2,13 @@
 import /tests/direct { size_of }
 import /tests/signals { Tiny }
 import ./convolution { Convolution, RealConvolution }
+import ./edges { Edge }
 import ./factors { factor }
 import ./grid { Grid }
 import ./kernel { Kernel }
 import ./patches { Patches }
 import ./plan { Plan }
+import ./real_filter { RealFilter }
 import ./real_plan { RealPlan }
 
 // For each item, a butterfly takes time in proportion to the radices that it's made of.
@@ -66,11 +68,14 @@ test "so does one of an awkward length" {
   expect F64(real_work(RealPlan<F32>.new([size]))) <= 12.5 * n_log_n([size])
 }
 
+fn pair_count(patches: Patches<F32>, size: Size) -> Int {
+  (step, width) = (patches.step(), patches.output_width)
+  size.ceil_div(2 * step.rows * width) * width.ceil_div(step.columns)
+}
+
 // The kernel is transformed once, and each pair of patches twice.
 fn patch_work(patches: Patches<F32>, size: Size) -> Int {
-  (step, width) = (patches.step(), patches.output_width)
-  pairs = size.ceil_div(2 * step.rows * width) * width.ceil_div(step.columns)
-  (1 + 2 * pairs) * grid_work(patches.grid)
+  (1 + 2 * pair_count(patches, size)) * grid_work(patches.grid)
 }
 
 fn real_convolution_work(plan: RealConvolution<F32>) -> Int {
@@ -181,4 +186,59 @@ test "channels plan little more work or working space than filtering each one do
       expect plan.transform_size() <= one.transform_size()
     }
   }
+}
+
+fn filter_for(signal: [Int], kernel: [Int]) -> RealFilter<F32> {
+  RealFilter<F32>.new(
+    signal,
+    kernel,
+    List.filled(size_of(kernel), F32(1.0)),
+    kernel.map(_ => Edge.zero),
+  )
+}
+
+// This is for applying it, which leaves out the kernel's transform.
+fn filter_work(filter: RealFilter<F32>) -> Int {
+  count = filter.channels?.count else 1
+  count * match filter.method {
+    :patches(patches, _) => 2 * pair_count(patches, filter.size() / count) * grid_work(patches.grid)
+    :padded(padded, _) => 2 * real_work(padded)
+  }
+}
+
+// Under the zero rule no item is copied, so the bound has to be within twice the convolution's.
+fn filter_keeps_up(signal: [Int], kernel: [Int]) -> Bool {
+  (filter, plan) = (filter_for(signal, kernel), RealConvolution<F32>.linear(signal, kernel))
+  is_short = List.filled_by(signal.size, axis => kernel[axis] <= signal[axis]).all(fits => fits)
+  limit = if signal.size == 1 { 20.0 } else { 75.0 }
+  F64(filter_work(filter)) <= limit * n_log_n([max(size_of(plan.output_lengths()), 1024)])
+    and (not is_short or filter_work(filter) <= 2 * real_convolution_work(plan))
+    and filter.error_bound() <= 2.0 * plan.error_bound()
+}
+
+test "a line's filter plans n log n work, and keeps near its convolution's work and bound" (
+  a: TimedLength,
+  b: TimedLength,
+) {
+  expect filter_keeps_up([a], [b]) and filter_keeps_up([b], [a])
+}
+
+type FilterSide = Int where 1 <= it <= 200
+
+test "so does an image's, or a stack's" (sides: [FilterSide; 4], a: Tiny, b: Tiny) {
+  set_time_limit(120s)
+  (signal, kernel) = ([Int(sides[0]), sides[1]].list(), [Int(sides[2]), sides[3]].list())
+  expect filter_keeps_up(signal, kernel) and filter_keeps_up(kernel, signal)
+  expect filter_keeps_up(signal + [a], kernel + [1]) and filter_keeps_up(signal, [kernel[0], 1])
+  expect filter_keeps_up([a, signal[0], 3], [b, 2, kernel[0]])
+}
+
+test "so does one of a short image, which could be cut into many thin bands" {
+  expect filter_keeps_up([16, each(33, 50, 200)], [16, each(1, 2, 9)])
+}
+
+test "so does one whose kernel is far longer than its signal" {
+  set_time_limit(120s)
+  expect filter_keeps_up([each(1, 3, 150)], [each(2789, 13_592, 165_454)])
+  expect filter_keeps_up([9, 13], [28, 6760]) and filter_keeps_up([291, 1], [1, 668])
 }

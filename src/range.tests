@@ -4,7 +4,9 @@ import /tests/floats { Half }
 import /tests/signals { Short, SmallShape, Tiny }
 import ./complex { Complex }
 import ./convolution { Convolution, RealConvolution }
+import ./edges { Edge }
 import ./plan { Plan }
+import ./real_filter { RealFilter }
 import ./real_plan { RealPlan }
 import ./scalar { Scalar }
 
@@ -123,4 +125,24 @@ test "so is a linear one" (shape: SmallShape, stretch: Short, taps: [Tiny; 3]) {
     plan = RealConvolution<Strict>.linear(signal, kernel)
     expect plan.apply(reals(signal), reals(kernel)) succeeds
   }
+}
+
+test "so is a filter" (shape: SmallShape, stretch: Short, taps: [Short; 3], edge: Edge) {
+  var signal = shape.lengths()
+  signal[0] *= stretch
+  kernel = List.filled_by(signal.size, axis => Int(taps[axis]))
+  edges = kernel.map(_ => edge)
+  wide = RealFilter<F32>.new(signal, kernel, reals(kernel).map(_ => F32(1.0)), edges)
+  if 10 * wide.transform_size() > strict_limit {
+    expect RealFilter<Strict>.new(signal, kernel, reals(kernel), edges) fails :beyond_range
+  } else {
+    expect RealFilter<Strict>.new(signal, kernel, reals(kernel), edges)
+      .apply(reals(signal)) succeeds
+  }
+}
+
+test "a filter counts one patch, so half precision can filter a long line" {
+  ones = List.filled(20_000, Half(1.0))
+  output = RealFilter<Half>.new([20_000], [5], ones[..5], [:mirror]).apply(ones)
+  expect output.size == 20_000 and output.all(x => x.value.is_near(5.0, 0.05))
 }

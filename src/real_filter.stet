@@ -107,6 +107,13 @@ fn extensions_for(padding: Padding, edges: [Edge], anchor: [Int]?) -> List<Exten
 pub fn RealFilter.lengths(self) -> [Int] { @shape.lengths }
 pub fn RealFilter.size(self) -> Size { @shape.size }
 
+internal fn RealFilter.transform_size(self) -> Size {
+  match @method {
+    :patches(patches, _) => patches.grid.size()
+    :padded(plan, _) => plan.size()
+  }
+}
+
 pub fn RealFilter.apply(self, signal: [T]) -> List<T> fails WrongSize {
   @shape.check(signal.size)
   zero = T.from_int(0)

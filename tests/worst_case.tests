@@ -1,7 +1,9 @@
 // Checks the stated bounds against the worst that any float type could do on these inputs.
 import /src/complex { Complex }
 import /src/convolution { Convolution, RealConvolution }
+import /src/edges { Edge }
 import /src/plan { Plan }
+import /src/real_filter { RealFilter }
 import /src/real_plan { RealPlan }
 import ./direct { as_complex, size_of }
 import ./signals { Signal }
@@ -68,4 +70,17 @@ test "nor a real linear one's" {
   kernel = samples(:steady, size_of(shapes.1), 1).map(z => z.re)
   output = plan.apply(signal, kernel)
   expect keeps_bound(as_complex(signal), as_complex(kernel), as_complex(output), plan.error_bound())
+}
+
+// The first is padded, the second has a pair of patches, and the others have a lone one. An impulse
+// at an end is the item that's copied the most.
+test "nor a filter's" {
+  set_time_limit(120s)
+  shapes: (List<Int>, List<Int>) = each(([17], [16]), ([120], [9]), ([2], [130]), ([3, 8], [6, 9]))
+  (edge, size) = (each(Edge.nearest, :mirror), size_of(shapes.0))
+  signal = traced(each(Signal.steady, :impulse).samples<F64>(size, 0)).map(z => z.re)
+  kernel = samples(:steady, size_of(shapes.1), 1).map(z => z.re)
+  filter = RealFilter<Traced>.new(shapes.0, shapes.1, kernel, shapes.0.map(_ => edge))
+  output = as_complex(filter.apply(signal))
+  expect keeps_bound(as_complex(signal), as_complex(kernel), output, filter.error_bound())
 }

@@ -2,7 +2,10 @@
 // Its arguments are like `call linear 2880000x2 101x1`, or for a circular one, `hand real 71x67x67`
 // or `call complex 71x67x67`. It prints the microseconds that passed, those of processor time, and
 // the peak memory in kilobytes. test/costs.sh runs this.
-import fourier { Complex, Convolution, Plan, RealConvolution, RealPlan }
+//
+// `call mirror 2048x2048 31x31` applies a filter with that edge rule. With `hand`, it's just the
+// matching linear convolution, whose edges are left as they are. Neither counts making its plan.
+import fourier { Complex, Convolution, Edge, Plan, RealConvolution, RealFilter, RealPlan }
 import unix { Process }
 
 data BadArguments {}
@@ -90,6 +93,17 @@ fn report_linear(is_by_hand: Bool, lengths: [Int], kernel_lengths: [Int]) {
   })
 }
 
+fn report_filter(is_by_hand: Bool, edge: Edge, lengths: [Int], kernel_lengths: [Int]) {
+  (signal, kernel) = (samples(lengths), samples(kernel_lengths))
+  if is_by_hand {
+    plan = RealConvolution<F64>.linear(lengths, kernel_lengths)
+    report(() => plan.apply(signal, kernel).size)
+  } else {
+    filter = RealFilter<F64>.new(lengths, kernel_lengths, kernel, lengths.map(_ => edge))
+    report(() => filter.apply(signal).size)
+  }
+}
+
 fn product(take spectrum: List<Complex<F64>>, gains: [Complex<F64>]) -> List<Complex<F64>> {
   for k, gain in gains { spectrum[k] = spectrum[k].times(gain) }
   spectrum
@@ -127,6 +141,9 @@ fn main() {
   match words[..] {
     [way, "linear", signal, kernel] => {
       report_linear(way == "hand", parse_shape(signal), parse_shape(kernel))
+    }
+    [way, rule, signal, kernel] if Edge.from_name(rule) is some(edge) => {
+      report_filter(way == "hand", edge, parse_shape(signal), parse_shape(kernel))
     }
     [way, "real", shape] => report_real(way == "hand", parse_shape(shape))
     [way, "complex", shape] => report_complex(way == "hand", parse_shape(shape))

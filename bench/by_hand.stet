@@ -1,7 +1,7 @@
 // Measures a convolution that's made in one call, or the same one made by hand from simpler plans.
 // Its arguments are like `call linear 2880000x2 101x1`, or for a circular one, `hand real 71x67x67`
 // or `call complex 71x67x67`. It prints the microseconds that passed, those of processor time, and
-// the peak memory in kilobytes. test/costs.sh runs this.
+// the peak memory in kilobytes. test/costs.sh and test/filters.sh run this.
 //
 // `call mirror 2048x2048 31x31` applies a filter with that edge rule. With `hand`, it's just the
 // matching linear convolution, whose edges are left as they are. Neither counts making its plan.

@@ -1,7 +1,6 @@
 #!/bin/sh
-# Checks that a convolution costs little more than making it by hand does, and a filter little more
-# than its linear convolution. Other scripts run beside this one, so it compares processor time on
-# one core. Memory is compared on four.
+# Checks that a convolution costs little more than making it by hand does. Other scripts run beside
+# this one, so it compares processor time on one core. Memory is compared on four.
 set -eu
 
 folder=$(mktemp -d)
@@ -48,17 +47,5 @@ for shape in 96x100x128 97x100x128 3x1009x509 101x97x134 67x2x71x73 16x16x16x16x
   check 250 real $shape
   check 250 complex $shape
 done
-
-for rule in zero nearest mirror wrap; do
-  check 200 $rule 2048x2048 31x31
-  check 200 $rule 2048x2048x3 31x31x1
-  compare time 2 1 99 $rule 1024x1024 1023x1023
-done
-
-check 200 zero 2880000x2 101x1
-check 200 mirror 300000x9 3x9  # Most of what's loaded is in the margins.
-compare memory 3 4 200 mirror 1024x1024 1023x1023
-compare time 2 1 99 mirror 64x512x512 9x15x15
-compare memory 3 4 200 mirror 64x512x512 9x15x15
 
 exit $status

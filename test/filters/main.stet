@@ -1,0 +1,90 @@
+// Checks every item of some large filtered signals. test/filters.sh builds and runs this.
+import fourier { Edge, RealFilter }
+
+data Failed { what: Text }
+
+fn norm(samples: [F64]) -> F64 { samples.sum(x => x * x).sqrt() }
+
+fn check(what: Str, found: [F64], expected: [F64], allowed: F64) {
+  if found.size != expected.size { fail Failed { what: "the size of {what}" } }
+  for at, x in found {
+    if not ((x - expected[at]).abs() <= allowed) { fail Failed { what: "item {at} of {what}" } }
+  }
+
+  Console.print("{what}: within {allowed}")
+}
+
+// Under each rule, how many of 31 taps meet item 0 of 2,048, for each output.
+fn taps_on_first(edge: Edge) -> List<F64> {
+  List.filled_by(2048, i => {
+    own = Int(i <= 15)
+    F64(match edge {
+      :zero => own
+      :nearest => max(16 - i, 0)
+      :mirror => own + Int(i <= 14)
+      :wrap => own + Int(i >= 2048 - 15)
+    })
+  })
+}
+
+// One corner of one channel is lit, so each output counts the copies of it that the kernel covers.
+fn check_lit_corner(edge: Edge, channels: Size) {
+  (lengths, taps) = ([2048, 2048, channels], [31, 31, 1])
+  (axes, lit, counts) = (if channels == 1 { 2 } else { 3 }, channels / 2, taps_on_first(edge))
+  var image = List.filled(2048 * 2048 * channels, 0.0)
+  var expected = copy image
+  image[lit] = 1.0
+  for at in 0..2048 * 2048 {
+    expected[at * channels + lit] = counts[at / 2048] * counts[at % 2048]
+  }
+
+  (edges, ones) = (List.filled(axes, edge), List.filled(31 * 31, 1.0))
+  what = "a lit corner of {lengths} under {edge}"
+  filter = RealFilter<F64>.new(lengths[..axes], taps[..axes], ones, edges)
+  check_filter(what, filter, image, ones, expected)
+
+  narrow = RealFilter<F32>.new(lengths[..axes], taps[..axes], ones.map(x => F32(x)), edges)
+  output = narrow.apply(image.map(x => F32(x))).map(x => F64(x))
+  check("{what} in F32", output, expected, narrow.error_bound() * norm(image) * norm(ones))
+}
+
+fn check_filter(what: Str, filter: RealFilter<F64>, signal: [F64], kernel: [F64], expected: [F64]) {
+  check(what, filter.apply(signal), expected, filter.error_bound() * norm(signal) * norm(kernel))
+}
+
+fn main() {
+  table: List<(Edge, List<F64>)> = [
+    (:zero, [1, 1, 1, 0, 0]),
+    (:nearest, [256, 240, 1, 0, 0]),
+    (:mirror, [4, 4, 1, 0, 0]),
+    (:wrap, [1, 1, 1, 0, 1]),
+  ]
+
+  for (edge, values) in table {
+    counts = taps_on_first(edge)
+    places = [(0, 0), (0, 1), (15, 15), (16, 16), (2047, 2047)]
+    if places.map(((i, j)) => counts[i] * counts[j]) != values {
+      fail Failed { what: "the expected values under {edge}" }
+    }
+
+    check_lit_corner(edge, 1)
+    check_lit_corner(edge, 3)
+  }
+
+  ones = List.filled(64 * 512 * 512, 1.0)
+  check_filter(
+    "a causal filter of stereo sound",
+    RealFilter<F64>.new([2_880_000, 2], [101, 1], ones[..101], [:zero, :zero], anchor: [0, 0]),
+    List.filled_by(2 * 2_880_000, at => F64(1 + at % 2)),
+    ones[..101],
+    List.filled_by(2 * 2_880_000, at => F64((1 + at % 2) * min(at / 2 + 1, 101))),
+  )
+
+  check_filter(
+    "a mirrored stack",
+    RealFilter<F64>.new([64, 512, 512], [9, 15, 15], ones[..2025], [:mirror, :mirror, :mirror]),
+    ones,
+    ones[..2025],
+    List.filled(ones.size, 2025.0),
+  )
+}

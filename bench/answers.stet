@@ -1,6 +1,6 @@
 // Prints a checksum of every bit of some answers, for each method that uses several threads.
 // test/cores.sh runs this, and it also shows whether a change has altered any answer.
-import fourier { Complex, Plan, RealConvolution, RealPlan, Scalar }
+import fourier { Complex, Edge, Plan, RealConvolution, RealFilter, RealPlan, Scalar }
 import random
 
 trait Builtin: Scalar { all_bits(self) -> u64 uses nothing }
@@ -46,6 +46,11 @@ fn print_convolution<T: Builtin>(signal: [Int], kernel: [Int]) {
   Console.print("{signal} with {kernel} {checksum(output)}")
 }
 
+fn print_filter<T: Builtin>(signal: [Int], kernel: [Int], edge: Edge) {
+  filter = RealFilter<T>.new(signal, kernel, noise<T>(kernel, 2), kernel.map(_ => edge))
+  Console.print("{signal} with {kernel}, {edge} {checksum(filter.apply(noise<T>(signal, 1)))}")
+}
+
 fn print_all<T: Builtin>() {
   print_transforms<T>([1 << 19])
   print_transforms<T>([5 * 81 * 2401])
@@ -59,6 +64,9 @@ fn print_all<T: Builtin>() {
   print_convolution<T>([200_000, 2], [101, 1])
   print_convolution<T>([40, 100, 90], [1, 5, 5])
   print_convolution<T>([30, 7, 9000], [4, 1, 1])
+  print_filter<T>([500_000], [96_000], :wrap)
+  print_filter<T>([600, 700], [31, 31], :mirror)
+  print_filter<T>([40, 100, 90], [1, 5, 5], :nearest)
 }
 
 fn main() {

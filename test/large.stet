@@ -1,6 +1,6 @@
 // Checks accuracy and speed at sizes that a full direct sum can't reach. These are the sizes that
 // run on several threads.
-import fourier { Complex, Convolution, Plan, RealConvolution, RealPlan }
+import fourier { Complex, Convolution, Edge, Plan, RealConvolution, RealFilter, RealPlan }
 import math { exact_dot, tau }
 import random
 
@@ -256,6 +256,7 @@ fn all_results(lengths: [Int], samples: [F64]) -> List<Complex<F64>> {
     + RealConvolution<F64>.linear(lengths, point).apply(samples, samples[..1])
     + RealConvolution<F64>.linear(lengths, taps).apply(samples, samples[..3])
     + RealConvolution<F64>.circular(lengths).apply(samples, samples)
+    + RealFilter<F64>.new(lengths, taps, samples[..3], lengths.map(_ => Edge.mirror)).apply(samples)
   plan.inverse(plan.forward(signal))
     + Convolution<F64>.linear(lengths, point).apply(signal, signal[..1])
     + Convolution<F64>.circular(lengths).apply(signal, signal)

@@ -3,7 +3,7 @@
 //
 // A direct sum would be too slow, so each result is added up with weights whose total is known from
 // the input. One wrong item would change that total by far more than rounding does.
-import fourier { Complex, Convolution, Plan, RealConvolution, RealPlan, Scalar }
+import fourier { Complex, Convolution, Edge, Plan, RealConvolution, RealFilter, RealPlan, Scalar }
 import math { exact_dot, pi }
 import random { Rng }
 
@@ -153,6 +153,61 @@ fn Problem.check<T: Builtin>(self, edit rng: Rng) {
   check<T>("real {self}", @error(widened(as_complex(a)), widened(as_complex(b)), output))
 }
 
+// The index that an edge rule gives a position, or none for a zero.
+fn index_at(edge: Edge, length: Int, position: Int) -> Int? {
+  (turns, rest) = (position.floor_div(length), position.floor_mod(length))
+  match edge {
+    :zero => if turns == 0 { rest } else { none }
+    :nearest => position.clamp(0, length - 1)
+    :mirror => if turns % 2 == 0 { rest } else { length - 1 - rest }
+    :wrap => rest
+  }
+}
+
+// Makes an array of new lengths. `source` takes an axis and a new index, and gives the old one.
+fn resampled(
+  items: [F64],
+  lengths: [Int],
+  new_lengths: [Int],
+  source: fn(Int, Int) -> Int?,
+) -> List<F64> {
+  var places: List<Int?> = [0]
+  for axis, length in new_lengths {
+    indexes = List.filled_by(length, k => source(axis, k))
+    places = places.flat_map(outer => indexes.map(index => (try outer) * lengths[axis] + try index))
+  }
+
+  places.map(place => place.map(at => items[at]) else 0.0)
+}
+
+// A filter is compared with extending, convolving and cropping by hand.
+fn Problem.check_filter<T: Builtin>(self, edit rng: Rng) {
+  axes = List.filled_by(@signal.size, axis => axis)
+  edges = axes.map(_ => Edge.all[rng.below(4)])
+  anchor = @kernel.map(length => Int(rng.below(length)))
+  signal = real_noise<T>(size_of(@signal), edit rng)
+  kernel = real_noise<T>(size_of(@kernel), edit rng)
+  found = RealFilter<T>.new(@signal, @kernel, kernel, edges, anchor[..]).apply(signal)
+
+  lengths = axes.map(axis => @signal[axis] + @kernel[axis] - 1)
+  extended = resampled(signal.map(x => x.widened()), @signal, lengths, (axis, k) => {
+    index_at(edges[axis], @signal[axis], k + anchor[axis] - (@kernel[axis] - 1))
+  })
+
+  (plan, taps) = (RealConvolution<F64>.linear(lengths, @kernel), kernel.map(x => x.widened()))
+  full = plan.apply(extended, taps)
+  expected = resampled(full, plan.output_lengths(), @signal, (axis, k) => k + @kernel[axis] - 1)
+
+  scale = norm(as_complex(extended)) * norm(as_complex(taps))
+  error = distance(widened(as_complex(found)), as_complex(expected)) / scale
+  check<T>("a filter of {self}, with {edges} and {anchor}", error)
+}
+
+fn try_filters(problem: Problem, edit rng: Rng) {
+  problem.check_filter<F64>(edit rng)
+  problem.check_filter<F32>(edit rng)
+}
+
 fn try_transforms(lengths: [Int], edit rng: Rng) {
   check_transforms<F64>(lengths, edit rng)
   check_transforms<F32>(lengths, edit rng)
@@ -210,6 +265,11 @@ fn any_problem(most: Int, edit rng: Rng) -> Problem {
     return Problem { signal: lengths, kernel: lengths, is_circular: true }
   }
 
+  any_linear(lengths, edit rng)
+}
+
+// Its output has these lengths.
+fn any_linear(lengths: [Int], edit rng: Rng) -> Problem {
   kernel = lengths.map(length => any_length(length, edit rng))
   signal = List.filled_by(lengths.size, axis => lengths[axis] - kernel[axis] + 1)
   Problem { signal, kernel }
@@ -258,5 +318,17 @@ fn main() {
   try_convolutions(Problem { signal: [30, 7, 10_001], kernel: [3, 1, 1] }, edit rng)
   for _ in 0..60 * rounds {
     for most in [3000, 30_000, 400_000] { try_convolutions(any_channels(most, edit rng), edit rng) }
+  }
+
+  // The first three have patches that threads share, and the last has several batches of channels.
+  try_filters(Problem { signal: [500_000], kernel: [96_000] }, edit rng)
+  try_filters(Problem { signal: [500, 450], kernel: [300, 401] }, edit rng)
+  try_filters(Problem { signal: [3], kernel: [200_000] }, edit rng)
+  try_filters(Problem { signal: [30, 7, 10_001], kernel: [3, 1, 1] }, edit rng)
+  for _ in 0..60 * rounds {
+    for most in [300, 3000, 3000, 30_000, 200_000] {
+      try_filters(any_linear(any_shape(most, edit rng), edit rng), edit rng)
+      try_filters(any_channels(most, edit rng), edit rng)
+    }
   }
 }

@@ -1,8 +1,10 @@
 // Shapes at the limits and beyond them, such as a damaged file's header could give.
-import fourier { BadShape, Convolution, Plan, RealConvolution, RealPlan }
+import fourier { BadShape, Convolution, Edge, Plan, RealConvolution, RealFilter, RealPlan }
 import /src/patching { Patching }
 import /src/sheet { Count }
+import ./direct { size_of }
 import ./floats { Half }
+import ./signals { Tiny }
 
 // Half goes first, since it's refused for its range where an F64 could use up the memory.
 test "an axis over 2^31 is refused" {
@@ -82,5 +84,29 @@ test "any shape is refused as too large just if it's over a limit" (a: Huge, b: 
       if is_refused { expect reason is some(:too_large) }
       if not is_too_large(lengths + [16]) { expect reason is not some(:too_large) }
     }
+  }
+}
+
+// A huge kernel can't be given, so it's the signal that's huge. Half's range stops each of these
+// before it needs more memory than a patch does.
+test "a filter of any shape is made or refused, for its convolution's reasons" (
+  sides: [Huge; 3],
+  taps: [Tiny; 3],
+  edge: Edge,
+) {
+  for axes in 1..=3 {
+    (signal, kernel) = (sides[..axes].map(side => side.length()), taps[..axes].map(n => Int(n)))
+    ones = List.filled(size_of(kernel), Half(1.0))
+    reason = refusal(() => {
+      RealFilter<Half>.new(signal, kernel, ones, List.filled(axes, edge)) catch e {
+        BadShape(found) = e else panic("{e}")
+        fail found
+      }
+    })
+
+    // They may run different transforms, so the range can stop just one of them.
+    expected = refusal(() => RealConvolution<Half>.linear(signal, kernel))
+    expect (reason is some(:too_large)) == (expected is some(:too_large))
+    expect reason is none | some(:too_large) | some(:beyond_range)
   }
 }

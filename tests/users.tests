@@ -1,6 +1,7 @@
 // These see only what a user of the package would.
 import fourier {
-  BadShape, Complex, Convolution, ErrorBound, Plan, RealConvolution, RealPlan, Scalar, WrongSize,
+  BadFilter, BadShape, Complex, Convolution, Edge, ErrorBound, Plan, RealConvolution, RealFilter,
+  RealPlan, Scalar, WrongSize,
 }
 import tasks
 import ./direct { size_of }
@@ -73,6 +74,15 @@ test "so it does in patches, shared or not" {
     == RealConvolution<F64>.linear([size], [taps]).apply(signal, kernel)
 }
 
+test "so it does in a filter, in patches, by channels or padded" {
+  shapes: (List<Int>, List<Int>) = each(([300], [20]), ([150, 2], [9, 1]), ([4, 5, 6], [2, 3, 7]))
+  (signal, kernel) = (wave(size_of(shapes.0), 1), wave(size_of(shapes.1), 2))
+  edges = shapes.0.map(_ => Edge.mirror)
+  filter = RealFilter<Boxed>.new(shapes.0, shapes.1, kernel.map(x => boxed(x)), edges)
+  expect filter.apply(signal.map(x => boxed(x))).map(x => x.number())
+    == RealFilter<F64>.new(shapes.0, shapes.1, kernel, edges).apply(signal)
+}
+
 test "a type that states no range is never refused for it" {
   spectrum = RealPlan<Boxed>.new([2]).forward([boxed(3.0), boxed(1.0)])
   expect spectrum.map(z => z.re.number()) == [4.0, 2.0]
@@ -133,6 +143,15 @@ test "several tasks can use one plan at once" {
   })
 }
 
+test "or one filter, or a copy of it" {
+  filter = RealFilter<F64>.new([300], [9], wave(9, 2), [:wrap])
+  (steps, copies) = ([1, 2, 3], List.filled(2, filter))
+  expected = steps.map(step => filter.apply(wave(300, step)))
+  simulate(only: [], () => {
+    expect tasks.map(steps, step => copies[step % 2].apply(wave(300, step))) == expected
+  })
+}
+
 test "a NaN or an infinity spoils the result, and isn't hidden" {
   var signal = wave(each(12, 67, 256, 441), 1)
   signal[5] = each(F64.nan(), F64.infinity())
@@ -151,6 +170,7 @@ test "in a linear convolution, it spoils at least what the direct sum would" {
 test "a user can name each failure, and the bound" {
   expect Plan<F32>.new([0]) fails BadShape.empty_axis(0)
   expect Convolution<F32>.circular([2]).apply([], []) fails WrongSize { expected: 2, found: 0 }
+  expect RealFilter<F32>.new([2], [1], [1.0], []) fails BadFilter.wrong_edge_count
   bound: ErrorBound = Plan<F32>.new([1024]).error_bound()
   expect 0.0 < bound.per_item < 1e-5
 }

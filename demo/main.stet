@@ -1,6 +1,6 @@
 // Two uses of the package: a tuner finds a string's pitch, and a microscope cleans up a noisy
 // image.
-import fourier { RealConvolution, RealPlan }
+import fourier { RealFilter, RealPlan }
 import math { tau }
 import random
 
@@ -65,13 +65,14 @@ fn shades(pixels: [F32]) -> Text {
 fn clean_up() {
   image = photograph()
   weights: [F32] = [1, 2, 2, 2, 1, 2, 4, 4, 4, 2, 1, 2, 2, 2, 1]
-  blur = RealConvolution<F32>.linear([rows, columns], [3, 5])
-  blurred = blur.apply(image, weights.map(weight => weight / 32.0))
+  kernel = weights.map(weight => weight / 32.0)
 
-  // The output has a margin of half the kernel on each side.
+  // Mirroring keeps the edges as bright as the middle. One filter serves every image of this size.
+  blur = RealFilter<F32>.new([rows, columns], [3, 5], kernel, [:mirror, :mirror])
+  blurred = blur.apply(image)
   for row in 0..rows {
-    after = blurred.chunk(row + 1, blur.output_lengths()[1])[2..2 + columns]
-    Console.print("|{shades(image.chunk(row, columns))}|{shades(after)}|")
+    (before, after) = (image.chunk(row, columns), blurred.chunk(row, columns))
+    Console.print("|{shades(before)}|{shades(after)}|")
   }
 }
 

@@ -16,12 +16,12 @@ import ./products { product, product_of_larger }
 import ./shape { BadShape, WrongSize, check_range, is_in_range, is_shape }
 
 // The most items that a patch may have. It's seldom as large as the output, unless that's tiny.
-spec fn patch_room(signal: [Int], kernel: [Int]) -> Int {
+internal spec fn patch_room(signal: [Int], kernel: [Int]) -> Int {
   min(100 * linear_room(signal, kernel), 1 << 52)
 }
 
 // Whether a padded shape may have this many items.
-spec fn has_room<T: Scalar>(size: Int) -> Bool { size <= 1 << 48 and is_in_range<T>(size) }
+internal spec fn has_room<T: Scalar>(size: Int) -> Bool { size <= 1 << 48 and is_in_range<T>(size) }
 
 // Convolves complex data: output[k] = Σ signal[j] kernel[k - j].
 pub type Convolution<T: Scalar> { padding: Padding, internal readonly plan: Plan<T> }
@@ -202,8 +202,10 @@ pub spec fn RealConvolution.takes(self, signal_size: Int, kernel_size: Int) -> B
 
 pub fn RealConvolution.output_lengths(self) -> [Int] { @whole.output.lengths }
 
-internal fn RealConvolution.transform_size(self) -> Size {
-  match @method {
+internal fn RealConvolution.transform_size(self) -> Size { @method.transform_size() }
+
+internal fn RealMethod.transform_size(self) -> Size {
+  match self {
     :patches(patches) => patches.grid.size()
     :padded(plan) => plan.size()
   }

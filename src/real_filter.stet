@@ -2,14 +2,15 @@
 import ./bounds { filter_error, loaded_patch_error }
 import ./channels { Channels }
 import ./complex { Complex }
-import ./convolution { RealMethod, multiply, patching_for }
+import ./convolution { RealMethod, has_room, multiply, patch_room, patching_for }
 import ./edges { Edge, Extension }
 import ./filter { Gains }
-import ./padding { Padding }
+import ./padding { Padding, are_convolvable, linear_room }
 import ./patches { Patches }
+import ./products { product }
 import ./real_plan { RealPlan }
 import ./scalar { Scalar }
-import ./shape { BadShape, Shape, WrongSize }
+import ./shape { BadShape, Shape, WrongSize, is_in_range }
 
 // Edge rules or an anchor that don't suit a filter's shapes.
 pub type BadFilter = wrong_edge_count | wrong_anchor_size | anchor_outside(Int)
@@ -40,6 +41,19 @@ internal type FilterMethod<T: Scalar> =
   | patches(Patches<T>, Gains<T>)
   | padded(RealPlan<T>, List<Complex<T>>)
 
+// Whether there's an edge rule for each axis, and any anchor is an index into the kernel.
+spec fn are_suited(kernel: [Int], edges: [Edge], anchor: [Int]?) -> Bool {
+  edges.size == kernel.size
+    and if anchor is some(given) {
+      given.size == kernel.size and every axis, index in given { 0 <= index < kernel[axis] }
+    }
+}
+
+// No filter can be made unless this holds.
+spec fn is_valid(signal: [Int], kernel: [Int], items: Int, edges: [Edge], anchor: [Int]?) -> Bool {
+  are_convolvable(signal, kernel) and are_suited(kernel, edges, anchor) and items == product(kernel)
+}
+
 // Takes an edge rule for each axis. The anchor is an index into the kernel, and unless it's given,
 // it's half of each length, rounded down.
 pub fn RealFilter.new(
@@ -49,19 +63,65 @@ pub fn RealFilter.new(
   edges: [Edge],
   anchor: [Int]? = none,
 ) -> RealFilter<T> fails BadShape | BadFilter | WrongSize {
-  whole = Padding.linear(signal_lengths, kernel_lengths)
+  spec is_sound = is_valid(signal_lengths, kernel_lengths, kernel.size, edges, anchor)
+  claim if succeeds or fails BadShape.beyond_range { is_sound }
+  claim if succeeds { is_in_range<T>(result.transform_size()) }
+  claim if is_sound and has_patch_room<T>(signal_lengths, kernel_lengths) { succeeds }
+  claim if succeeds {
+    result.lengths() == signal_lengths and result.size() == product(signal_lengths)
+  }
+
+  Outline { shape, channels, padding, extensions, method } =
+    Outline<T>.new(signal_lengths, kernel_lengths, kernel.size, edges, anchor)
+  RealFilter {
+    method: with_spectrum(method, padding, kernel),
+    shape,
+    channels,
+    padding,
+    extensions,
+  }
+}
+
+spec fn has_patch_room<T: Scalar>(signal: [Int], kernel: [Int]) -> Bool {
+  has_room<T>(linear_room(signal, kernel)) and is_in_range<T>(patch_room(signal, kernel))
+}
+
+// All of a filter but its kernel's spectrum. Unlike a transform, making this is proved not to
+// panic.
+data Outline<T: Scalar> {
+  shape: Shape,
+  channels: Channels?,
+  padding: Padding,
+  extensions: List<Extension>,
+  method: RealMethod<T>,
+}
+
+fn Outline.new(
+  signal: [Int],
+  kernel: [Int],
+  items: Size,
+  edges: [Edge],
+  anchor: [Int]?,
+) -> Outline<T> fails BadShape | BadFilter | WrongSize {
+  spec is_sound = is_valid(signal, kernel, items, edges, anchor)
+  claim never panics
+  claim if succeeds or fails BadShape.beyond_range { is_sound }
+  claim if succeeds { is_in_range<T>(result.method.transform_size()) }
+  claim if is_sound and has_patch_room<T>(signal, kernel) { succeeds }
+  claim if succeeds { result.shape.lengths == signal }
+
+  whole = Padding.linear(signal, kernel)
   extensions = extensions_for(whole, edges, anchor)
-  whole.kernel.check(kernel.size)
+  whole.kernel.check(items)
 
   axes = whole.kernel.long_axes()
   channels = Channels.choose(whole, axes, patching_for<T>(whole, is_filter: true))
   padding = if channels is none { whole } else { whole.along(axes) }
-  method = RealMethod<T>.new(padding, patching_for<T>(padding, is_filter: true))
-  RealFilter {
+  Outline {
     shape: whole.signal,
-    extensions: if channels is none { extensions } else { axes.map(axis => extensions[axis]) },
     channels: channels.map(found => found.keeping_size()),
-    method: with_spectrum(method, padding, kernel),
+    extensions: if channels is none { extensions } else { axes.map(axis => extensions[axis]) },
+    method: RealMethod<T>.new(padding, patching_for<T>(padding, is_filter: true)),
     padding,
   }
 }
@@ -71,6 +131,8 @@ fn with_spectrum<T: Scalar>(
   padding: Padding,
   kernel: [T],
 ) -> FilterMethod<T> {
+  claim result.transform_size() == (old method).transform_size()
+
   match take method {
     :patches(patches) => {
       gains = patches.gains(kernel)
@@ -93,6 +155,21 @@ fn with_spectrum<T: Scalar>(
 
 fn extensions_for(padding: Padding, edges: [Edge], anchor: [Int]?) -> List<Extension>
     fails BadFilter {
+  claim never panics
+  claim succeeds == are_suited(padding.kernel.lengths, edges, anchor)
+
+  // Along each axis, the margins are just what signal[i + anchor - j] reaches.
+  claim if succeeds {
+    result.size == edges.size and every axis, extension in result {
+      taps = padding.kernel.lengths[axis]
+      index = if anchor is some(given) { given[axis] } else { taps / 2 }
+      extension.edge == edges[axis]
+        and extension.length == padding.signal.lengths[axis]
+        and -extension.before == index - (taps - 1)
+        and extension.after == index
+    }
+  }
+
   (signal, kernel) = (padding.signal.lengths[..], padding.kernel.lengths[..])
   if edges.size != signal.size { fail :wrong_edge_count }
   if anchor is some(given) and given.size != kernel.size { fail :wrong_anchor_size }
@@ -107,14 +184,19 @@ fn extensions_for(padding: Padding, edges: [Edge], anchor: [Int]?) -> List<Exten
 pub fn RealFilter.lengths(self) -> [Int] { @shape.lengths }
 pub fn RealFilter.size(self) -> Size { @shape.size }
 
-internal fn RealFilter.transform_size(self) -> Size {
-  match @method {
+internal fn RealFilter.transform_size(self) -> Size { @method.transform_size() }
+
+fn FilterMethod.transform_size(self) -> Size {
+  match self {
     :patches(patches, _) => patches.grid.size()
     :padded(plan, _) => plan.size()
   }
 }
 
 pub fn RealFilter.apply(self, signal: [T]) -> List<T> fails WrongSize {
+  claim succeeds == (signal.size == @size())
+  claim if succeeds { result.size == product(@lengths()) }
+
   @shape.check(signal.size)
   zero = T.from_int(0)
   var output = List.filled(signal.size, zero)

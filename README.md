@@ -1,5 +1,5 @@
 # fourier
-Fast Fourier transforms of any length and dimension, over F32, F64 or your own float type. It has compact forms for real data, linear and circular convolution, and an error bound for each. Every length takes n log n time, primes included.
+Fast Fourier transforms of any length and dimension, over F32, F64 or your own float type. It has compact forms for real data, linear and circular convolution, filters that keep a signal's size, and an error bound for each. Every length takes n log n time, primes included.
 
 Add it with `stet add PATH/TO/THIS/FOLDER local/fourier`.
 
@@ -29,6 +29,7 @@ A plan is a plain value that's never changed by use, so you can store it, copy i
 | `Convolution<T>.linear(signal_lengths, kernel_lengths)` | `apply(signal, kernel)`. `output_lengths()` has the inputs' sum, less 1, along each axis |
 | `Convolution<T>.circular(lengths)` | `apply(signal, kernel)`, which have the same shape as the output |
 | `RealConvolution<T>`, in the same two ways | The same, on lists of `T` |
+| `RealFilter<T>.new(signal_lengths, kernel_lengths, kernel, edges)` | `apply(signal)`, whose result has the signal's own shape. See [Filters](#filters) |
 
 - **Layout.** An array is one flat list, row by row, so the last index changes fastest. Write `[rows, columns]` for an image. Frequency 0 comes first, and along an axis of length n, frequency -k is at n - k.
 - **Scaling.** `forward` gives X[k] = Σ x[j] exp(-2πi jk/n), unscaled, and `inverse` divides by the number of items, as in NumPy.
@@ -40,6 +41,38 @@ A plan is a plain value that's never changed by use, so you can store it, copy i
 - **Small kernels.** A real linear convolution of a line or an image is made in overlapping patches, so the smaller one input is, the less time and memory it takes. That leaves out an image whose output has a side under 8, or 16 in F32.
 - **Channels.** If a real linear convolution's kernel is longer than 1 along just one or two axes, its signal is a set of separate lines or images, such as `[samples, 2]` by `[taps, 1]`, or `[rows, columns, 3]` by `[31, 31, 1]`. One call filters them all, on whichever axes they lie. It takes at most about twice the time and memory of splitting, filtering and joining them yourself, and usually less time than that does.
 - **Circular convolutions.** In a line or an image, each axis that has a prime factor over 61 is padded to over twice its length, which multiplies the time and memory, but keeps the bound tight. With three or more axes longer than 1, nothing is padded. That takes at most about 2.5 times the time and memory of multiplying two spectra yourself and inverting.
+
+## Filters
+A filter is a plan that holds its kernel, which is transformed just once. Its results have the signal's own lengths and layout, and no dark frame unless you ask for zeros beyond the edges.
+
+```stet
+import local/fourier { RealFilter }
+
+fn main() {
+  // A 3×3 average of a 2×3 image, with an edge rule for each axis.
+  blur = RealFilter<F64>.new([2, 3], [3, 3], List.filled(9, 1.0 / 9.0), [:mirror, :mirror])
+  flat = blur.apply(List.filled(6, 100.0))
+  Console.print("{flat.map(x => x.round())}")  // [100, 100, 100, 100, 100, 100]
+
+  // With an anchor of 0, no output comes before its cause.
+  echo = RealFilter<F64>.new([4], [2], [1.0, 10.0], [:zero], anchor: [0])
+  Console.print("{echo.apply([1.0, 2.0, 3.0, 4.0]).map(x => x.round())}")  // [1, 12, 23, 34]
+}
+```
+
+It gives output[i] = Σ kernel[j] × signal[i + anchor - j], over every index j of the kernel. The anchor is an index into the kernel. Unless you give it, it's half the kernel's length along each axis, rounded down. Each axis has an `Edge`, which says what lies beyond both of its ends:
+
+| Rule | The items a b c d, extended |
+|-|-|
+| `:zero` | 0 0 **a b c d** 0 0 |
+| `:nearest` | a a **a b c d** d d |
+| `:mirror` | b a **a b c d** d c |
+| `:wrap` | c d **a b c d** a b |
+
+- **Long kernels and corners.** The kernel may be longer than the signal. Each pattern then goes on, so mirror repeats every 2n items, and wrap every n. Beyond a corner, each index follows its own axis's rule, and zero wins.
+- **Refusals.** Shapes have a linear convolution's limits and reasons, with the extended signal, n + k - 1 long, counting as its output. Edge rules or an anchor for the wrong number of axes fail with `BadFilter`, and so does an anchor outside the kernel. A kernel or a signal with the wrong number of items fails with `WrongSize`. The float type's range is the last reason.
+- **Cost.** If the kernel is nowhere longer than the signal, `apply` takes at most about twice the time and memory of the matching linear convolution, under any rules, with or without channels. It's usually about the same, and less for a large kernel: a quarter of the time for [1024, 1024] by [1023, 1023], and three quarters for [64, 512, 512] by [9, 15, 15]. Every filter takes n log n time in the extended signal's size.
+- **Memory.** A filter keeps its kernel's spectrum, for one patch or one channel if it has those. Otherwise that's about as large as the extended signal.
 
 ## Error bounds
 A signal's *norm* is the square root of the sum of its squared magnitudes, and u is the float type's unit roundoff: 1.1e-16 for F64, and 6e-8 for F32. The bounds assume accurate trigonometry, and no overflow or underflow. ERRORS.md derives them.
@@ -56,6 +89,8 @@ For a `RealPlan`, add 22u and double it.
 
 **Convolutions.** No item is off by more than `error_bound()`, times the signal's norm, times the kernel's. That's about three times the bound of a transform of the padded shape, or of one patch, and in a line or an image it doubles for each circular axis that has a prime factor over 61. With three or more axes longer than 1, a circular convolution's bound is three to five times its transform's `overall`, so it has the same terms in √r log r.
 
+**Filters.** No item is off by more than `error_bound()`, times the norm of the signal that you pass, times the kernel's. That's at most about twice the matching linear convolution's bound, times the square root of the most times that one item appears in the extended signal.
+
 These are worst cases. On noise in F64, the overall error that we measure is 1e-15 or less, primes included.
 
 | Length | `per_item` in F64 | `overall` | Time on one core | On four |
@@ -71,7 +106,7 @@ The times are from bench/main.stet, for a complex transform on a 2 GHz Xeon with
 ## Your own float type
 Give it a line for `Scalar`. It may own memory. src/scalar.stet says how accurate each function has to be, and tests/floats.tests has a double-double. If your type has a fused multiply-add, you can give it as `fused_times_plus`.
 
-**If your type overflows below 1e17, state its range,** as in `fn largest_finite_number() -> F64 { 65_504.0 }` for IEEE half precision. A plan needs whole numbers of up to 10 times its transform's number of items, however small your data is. It's refused with `BadShape.beyond_range` exactly when that's more than the stated number, and no other reason applies. So half precision can do 6,550 items. A convolution counts the transform that it runs: its padded shape, or one patch. If it filters channels one by one, that's one channel's. A type that states nothing is never refused for its range, and if such a number overflows, its results are wrong with no warning.
+**If your type overflows below 1e17, state its range,** as in `fn largest_finite_number() -> F64 { 65_504.0 }` for IEEE half precision. A plan needs whole numbers of up to 10 times its transform's number of items, however small your data is. It's refused with `BadShape.beyond_range` exactly when that's more than the stated number, and no other reason applies. So half precision can do 6,550 items. A convolution or a filter counts the transform that it runs: its padded shape, or one patch. If it filters channels one by one, that's one channel's. A type that states nothing is never refused for its range, and if such a number overflows, its results are wrong with no warning.
 
 Keeping your data from overflowing is up to you. A transform adds up all of its items, and `inverse` does so before it divides.
 
@@ -100,9 +135,11 @@ fn main() {
 
 ## What's proved, and what's tested
 **Proved,** for calls that don't panic or run out of memory:
-- A transform or a convolution refuses its data exactly when that has the wrong number of items. Otherwise its result has the right number.
+- A transform, a convolution or a filter refuses its data exactly when that has the wrong number of items. Otherwise its result has the right number.
 - `Plan.new` and `RealPlan.new` refuse just the shapes that are listed above, for either limit or for the float type's range.
 - A convolution refuses a shape that's empty or over a limit, and so does a linear one for its output. It never runs a transform that's beyond the range. It accepts any other shape, unless padding could take that over 2^48 items or beyond the range. For a real linear one, that allows for a patch of 100 times the padded size, so where the range is closer than that, acceptance is only tested.
+- A filter is only made if its shapes are within a linear convolution's limits, and its edge rules, its anchor and its kernel's number of items suit them. It's accepted on the same terms as a real linear convolution, and has the lengths that you gave for the signal. It never runs a transform that's beyond the range, and never blames the range for one of those other faults.
+- Along each axis, a filter's edge rule picks the item that the table above shows, at every position that its sum reaches. That those items are then loaded into the right places is only tested.
 - No plan blames the range for a shape that's empty or over a limit.
 - However a complex plan splits up its work, the lengths of the parts multiply back to its size. Reordering a part's items keeps each one once.
 - A convolution's padding puts each item at its own indexes, among zeros, and leaves room for the ends not to meet.
@@ -110,17 +147,18 @@ fn main() {
 
 None of that is about the numbers in a result. That every item gets written, in the right place and with the right value, is only tested. So is which of the other reasons a refusal gives.
 
-**Making a plan of any kind is proved not to panic,** for any shape, if there's enough memory and the float type's own functions don't panic. Using a plan isn't, apart from these parts:
+**Making a transform's or a convolution's plan is proved not to panic,** for any shape, if there's enough memory and the float type's own functions don't panic. So is making a filter, except where it isn't made in patches: it then puts its kernel through a real transform, which is only checked at run time. Using a plan isn't proved not to panic, apart from these parts:
 - The short transforms that all others are built from, if they're given enough working space.
 - The passes of a complex transform over its data, except for Bluestein's algorithm and for a line that's shared among threads.
 - Adding a convolution's padding, and removing it.
 
-The rest have indexes and sizes that are only **checked at run time:** real transforms, long complex lines, Bluestein's algorithm, patches and channels. test/shapes.stet runs some 3,000 shapes through them, in F64 and F32.
+The rest have indexes and sizes that are only **checked at run time:** real transforms, long complex lines, Bluestein's algorithm, patches, channels and a filter's extending and cropping. test/shapes.stet runs some 3,000 shapes through them, in F64 and F32.
 
 **Only tested:**
-- **The values.** Transforms and convolutions are compared with direct sums in double-double precision, for F64, F32, a double-double and a float whose errors all lean one way. Longer transforms are compared with a plain recursive one. Arrays of up to 3 million items are checked at sample points and by round trips, and large linear convolutions are compared with circular ones. Users' types, including one that owns memory, are also run at sizes that use several threads.
-- **The error bounds,** whose derivation was made by hand. Each term is pinned to a figure from ERRORS.md. On small shapes, roots, butterflies, `per_item` and the convolutions' bounds are compared with the worst that any float type could do on the same input. Bluestein's `overall` and the half-kept filter are only pinned and measured.
-- **The n log n time,** by counting the work that complex plans, real plans and convolutions have chosen (linear ones with kernels of up to two axes), and by timing a large prime and shapes with thousands of axes of length 1.
+- **The values.** Transforms, convolutions and filters are compared with direct sums in double-double precision, for F64, F32, a double-double and a float whose errors all lean one way. Longer transforms are compared with a plain recursive one. Arrays of up to 3 million items are checked at sample points and by round trips, and large linear convolutions are compared with circular ones. Large filters are compared with extending, convolving and cropping by hand. Users' types, including one that owns memory, are also run at sizes that use several threads.
+- **The error bounds,** whose derivation was made by hand. Each term is pinned to a figure from ERRORS.md. On small shapes, roots, butterflies, `per_item` and the convolutions' and filters' bounds are compared with the worst that any float type could do on the same input. Bluestein's `overall` and the half-kept filter are only pinned and measured.
+- **The n log n time,** by counting the work that complex plans, real plans, filters and convolutions have chosen (linear ones with kernels of up to two axes), and by timing a large prime and shapes with thousands of axes of length 1.
 - **What channels and circular convolutions of three or more axes cost,** beside doing the same by hand.
-- **That 10 times a transform's number of items is all the range that a plan needs,** for transforms and convolutions.
+- **A filter's cost and bound,** beside its linear convolution's.
+- **That 10 times a transform's number of items is all the range that a plan needs,** for transforms, convolutions and filters.
 - **That answers don't depend on the number of cores,** bit for bit, on 1 to 4 of them.

@@ -186,6 +186,7 @@ internal fn RealMethod.new(padding: Padding, patching: Patching?) -> RealMethod<
   proved require if patching is some(chosen) { chosen.is_usable(lane_count<T>()) }
   claim never panics
   claim succeeds == is_in_range<T>(size)
+  claim if succeeds { result.transform_size() == size }
 
   if patching is some(chosen) {
     check_range<T>(chosen.patch.rows * chosen.patch.columns)

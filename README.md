@@ -147,7 +147,7 @@ fn main() {
 
 None of that is about the numbers in a result. That every item gets written, in the right place and with the right value, is only tested. So is which of the other reasons a refusal gives.
 
-**Making a transform's or a convolution's plan is proved not to panic,** for any shape, if there's enough memory and the float type's own functions don't panic. For a filter, that's proved of checking its arguments, choosing its method and transforming its kernel for patches. One that has no patches puts its kernel through a real transform, which is only checked at run time. Using a plan isn't proved not to panic, apart from these parts:
+**Making a transform's or a convolution's plan is proved not to panic,** for any shape, if there's enough memory and the float type's own functions don't panic. For a filter, that's proved of checking its arguments and planning its transform. Transforming its kernel is only checked at run time. Using a plan isn't proved not to panic, apart from these parts:
 - The short transforms that all others are built from, if they're given enough working space.
 - The passes of a complex transform over its data, except for Bluestein's algorithm and for a line that's shared among threads.
 - Adding a convolution's padding, and removing it.

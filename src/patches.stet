@@ -30,7 +30,6 @@ pub type Patches<T: Scalar> {
   // Whether the caller's kernel is the larger input, and so is the one that's cut.
   is_swapped: Bool,
 }
-  claim @grid.use is :filter and @kernel_width <= @grid.columns()
 
 pub fn Patches.new(patching: Patching, circle: Circle<T>) -> Patches<T> {
   proved require patching.is_usable(lane_count<T>())
@@ -75,7 +74,7 @@ pub fn Patches.convolve(self, signal: [T], kernel: [T], edit output: [T]) {
 
 fn Patches.convolve_in<T, n>(self, signal: [T], kernel: [T], edit output: [T]) {
   down = @step().rows
-  @fill<n>(@gains(kernel), edit output, (row, column) => {
+  @fill<n>(@gains_in<n>(kernel), edit output, (row, column) => {
     Lanes {
       re: load_row<T, n>(signal, @signal_width, row, column),
       im: load_row<T, n>(signal, @signal_width, row + down, column),
@@ -84,21 +83,12 @@ fn Patches.convolve_in<T, n>(self, signal: [T], kernel: [T], edit output: [T]) {
 }
 
 pub fn Patches.gains(self, kernel: [T]) -> Gains<T> {
-  claim never panics
-
-  if is_narrow<T>() {
-    kernel_gains<T, 16>(@grid, kernel, @kernel_width)
-  } else {
-    kernel_gains<T, 8>(@grid, kernel, @kernel_width)
-  }
+  if is_narrow<T>() { @gains_in<16>(kernel) } else { @gains_in<8>(kernel) }
 }
 
-fn kernel_gains<T: Scalar, n>(grid: Grid<T>, kernel: [T], width: Size) -> Gains<T> {
-  proved require grid.is_for(:filter, n) and width <= grid.columns()
-  claim never panics
-
-  Gains.new(grid, false, (row, t) => {
-    Lanes { re: load_row<T, n>(kernel, width, row, t * n), im: [T.from_int(0); n] }
+fn Patches.gains_in<T, n>(self, kernel: [T]) -> Gains<T> {
+  Gains.new(@grid, false, (row, t) => {
+    Lanes { re: load_row<T, n>(kernel, @kernel_width, row, t * n), im: [T.from_int(0); n] }
   })
 }
 

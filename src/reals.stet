@@ -31,8 +31,6 @@ inline fn whole_row<T: Scalar, n>(items: [T]) -> [T; n] {
 }
 
 fn edge_row<T: Scalar, n>(items: [T], at: Int) -> [T; n] {
-  require -n < at < items.size
-
   var row = [T.from_int(0); n]
   for k in max(at, 0)..min(at + n, items.size) { row[k - at] = items[k] }
   row

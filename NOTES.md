@@ -1,7 +1,7 @@
 # Notes
 
 ## Open questions
-None.
+- Is it right that a filter's level counts in its bound as part of the signal? The ticket for fill gives no bound, and one that's relative to the signal's norm alone can't hold: a signal of zeros would allow no error, but the level's sums are still rounded. So to keep rule 10, that norm counts the level once for each place that it fills, and `error_bound()` doesn't depend on the level.
 
 ## Rules that must always hold
 1. A transform gives me what the direct sum would, within the stated error, for any shape and any float type.
@@ -16,12 +16,14 @@ None.
 10. A filter gives me what its direct sum would, within its stated bound, at the edges too.
 11. A filter's result has my signal's shape, and data that doesn't fit is refused.
 12. Asking for a filter gives me one or a refusal, memory permitting.
+13. Under fill on every axis, a signal that's flat at the level gives me a flat result, out to its corners.
 
 ## Other rules
 - Data is a flat list, so only its number of items is compared with the plan. A 3×2 array fits a plan for 2×3.
 - A real inverse accepts a spectrum that no real signal has, such as one with an imaginary part at frequency 0. It returns the real signal whose spectrum is nearest, since filtering leaves such parts through rounding alone.
 - A NaN or an infinity isn't refused. It spreads through the result. In a convolution that's made in patches, it spoils every item that it would in the direct sum, and some others around them, but may leave the rest. If it's only in a part of a spectrum that no real signal has, a real inverse may leave it out, depending on the shape.
 - In a filter, a NaN spoils every item that it would in the direct sum, and may spoil more. One in the kernel spoils them all, even where it only meets the zeros beyond an edge.
+- A level that's NaN or infinite isn't refused. It spoils every item whose sum reaches it, and may spoil more. If no sum reaches it, as when fill is only on axes where the kernel's length is 1, it has no effect.
 - If a filter could be refused for several reasons, it gives the first of these: its shapes, its number of edge rules, its anchor's number of axes, an anchor outside the kernel, the kernel's number of items, and the float type's range. An empty anchor has the wrong number of axes, and doesn't stand for the default.
 - Only a real linear convolution and a filter split their signal's channels.
 - Channels aren't always kept apart. The bound is relative to the whole signal's norm, and a NaN in one channel may spoil its neighbors.

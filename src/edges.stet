@@ -7,6 +7,10 @@ pub type Edge =
   | nearest  // a a a b c d d d
   | mirror   // b a a b c d d c
   | wrap     // c d a b c d a b
+  | fill     // v v a b c d v v, where v is the filter's level
+
+// What's at a position of an extended signal. An item of the signal is given by its index.
+pub type Source = item(Size) | level | zero
 
 pub type AxisLength = Int where 1 <= it <= max_axis
 pub type Margin = Int where 0 <= it < max_axis
@@ -27,28 +31,67 @@ pub fn Extension.new(
   Extension { edge, length, before: taps - 1 - anchor, after: anchor }
 }
 
-// The index of the item that's at a position, or none if there's a zero. Beyond the margins there
-// are only zeros, since anything else would add to the errors.
-pub inline fn Extension.source(self, position: Int) -> Size? {
+// Beyond the margins there are only zeros, since anything else would add to the errors.
+pub inline fn Extension.source(self, position: Int) -> Source {
   claim never panics
-  claim if result is some(index) { index < @length }
+  claim if result is :item(index) { index < @length }
   claim result
     == if -@before <= position < @length + @after {
       by_rule(@edge, @length, position)
     } else {
-      none
+      :zero
     }
 
-  if 0 <= position < @length { return position }
-  if not (-@before <= position < @length + @after) { return none }
+  if 0 <= position < @length { return :item(position) }
+  if not (-@before <= position < @length + @after) { return :zero }
   match @edge {
-    :zero => none
-    :nearest => if position < 0 { 0 } else { @length - 1 }
+    :zero => :zero
+    :nearest => :item(if position < 0 { 0 } else { @length - 1 })
     :mirror => {
       phase = phase_of(position, 2 * @length)
-      min(phase, 2 * @length - 1 - phase)
+      :item(min(phase, 2 * @length - 1 - phase))
     }
-    :wrap => phase_of(position, @length)
+    :wrap => :item(phase_of(position, @length))
+    :fill => :level
+  }
+}
+
+// What's at a position along this axis, in a row that the earlier axes took from `row`. Beyond a
+// corner zero wins, and then the level.
+pub inline fn Extension.source_in(self, row: Source, position: Int) -> Source {
+  match (row, @source(position)) {
+    (:item(outer), :item(index)) => :item(outer * @length + index)
+    (:zero, _) | (_, :zero) => :zero
+    else => :level
+  }
+}
+
+// Copies an extended line, from a position on, into a target that starts as zeros.
+pub inline fn Extension.extend<Item: Copy + Owned>(
+  self,
+  line: [Item],
+  level: Item,
+  start: Int,
+  edit target: [Item],
+) {
+  for position in max(start, -@before)..min(start + target.size, @length + @after) {
+    match @source(position) {
+      :item(index) => target[position - start] = line[index]
+      :level => target[position - start] = level
+      :zero => {}
+    }
+  }
+}
+
+// The same for a line that's all at the level, as a row beyond an image's filled edge is.
+pub inline fn Extension.extend_level<Item: Copy + Owned>(
+  self,
+  level: Item,
+  start: Int,
+  edit target: [Item],
+) {
+  for k, edit item in target {
+    if @source_in(:level, start + k) is :level { item = level }
   }
 }
 
@@ -61,14 +104,15 @@ inline fn phase_of(position: Int, period: Size) -> Size {
 }
 
 // The table in README.md.
-spec fn by_rule(edge: Edge, n: Int, position: Int) -> Int? {
-  if n < 1 { return none }
+spec fn by_rule(edge: Edge, n: Int, position: Int) -> Source {
+  if n < 1 { return :zero }
   phase = position.floor_mod(2 * n)
   match edge {
-    :zero => if 0 <= position < n { position } else { none }
-    :nearest => max(0, min(position, n - 1))
-    :mirror => if phase < n { phase } else { 2 * n - 1 - phase }
-    :wrap => position.floor_mod(n)
+    :zero => if 0 <= position < n { :item(position) } else { :zero }
+    :nearest => :item(max(0, min(position, n - 1)))
+    :mirror => :item(if phase < n { phase } else { 2 * n - 1 - phase })
+    :wrap => :item(position.floor_mod(n))
+    :fill => if 0 <= position < n { :item(position) } else { :level }
   }
 }
 
@@ -76,7 +120,7 @@ spec fn by_rule(edge: Edge, n: Int, position: Int) -> Int? {
 pub fn Extension.most_copies(self) -> Size {
   Extension { edge, length, before, after } = self
   match edge {
-    :zero => 1
+    :zero | :fill => 1
     :nearest => 1 + if length == 1 { before + after } else { max(before, after) }
     :wrap => 1 + (before + after).ceil_div(length)
     :mirror => {

@@ -1,7 +1,7 @@
 // How a convolution's arrays are padded to a shape that's fast to transform, and how its result is
 // taken back out. A transform convolves circularly, so the padding has to keep the ends apart.
 import ./divisors { has_small_factors }
-import ./edges { Extension }
+import ./edges { Extension, Source }
 import ./factors { fast_length, is_smooth }
 import ./products { are_axes, is_within, product, product_of_larger, product_only_grows }
 import ./shape { BadShape, Shape, WrongSize, is_shape, max_axis }
@@ -238,29 +238,32 @@ pub fn Padding.extend<Item: Copy + Owned>(
   self,
   signal: [Item],
   extensions: [Extension],
+  level: Item,
   zero: Item,
 ) -> List<Item> {
   var padded = List.filled(@padded.size, zero)
   last = extensions[extensions.size - 1]
   for row, source in source_rows(extensions[..extensions.size - 1], @padded.lengths) {
-    items = signal.chunk(source else continue, last.length)
-    for k, edit item in padded.chunk(row, @padded.columns()) {
-      item = items[last.source(k - last.before) else continue]
+    edit target = padded.chunk(row, @padded.columns())
+    match source {
+      :item(index) =>
+        last.extend(signal.chunk(index, last.length), level, -last.before, edit target)
+      :level => last.extend_level(level, -last.before, edit target)
+      :zero => {}
     }
   }
 
   padded
 }
 
-// The row of the signal that each row of a padded array extends, or none if it's all zeros.
-fn source_rows(extensions: [Extension], rooms: [Int]) -> List<Size?> {
-  var rows: List<Size?> = [0]
+// What each row of a padded array extends: a row of the signal, or one of the level or of zeros.
+fn source_rows(extensions: [Extension], rooms: [Int]) -> List<Source> {
+  var rows: List<Source> = [:item(0)]
   for axis, extension in extensions {
     room = rooms[axis]
     if room == 1 { continue }  // It would change nothing, and there can be any number of these.
     rows = List.filled_by(rows.size * room, row => {
-      index = try extension.source(row % room - extension.before)
-      Size((try rows[row / room]) * extension.length + index)
+      extension.source_in(rows[row / room], row % room - extension.before)
     })
   }
 

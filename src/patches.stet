@@ -15,7 +15,7 @@ import ./folding { Sides }
 import ./grid { Grid }
 import ./lanes { Lanes, is_narrow, lane_count, loads_ahead }
 import ./patching { Patching }
-import ./reals { load_extended, load_reals, nearest_lane, store_reals }
+import ./reals { load_extended, load_level, load_reals, nearest_lane, store_reals }
 import ./scalar { Scalar }
 
 // Each job has its own board, so there shouldn't be many more jobs than cores.
@@ -98,12 +98,13 @@ pub fn Patches.filter(
   gains: Gains<T>,
   signal: [T],
   extensions: [Extension],
+  level: T,
   edit output: [T],
 ) {
   if is_narrow<T>() {
-    @filter_in<16>(gains, signal, extensions, edit output)
+    @filter_in<16>(gains, signal, extensions, level, edit output)
   } else {
-    @filter_in<8>(gains, signal, extensions, edit output)
+    @filter_in<8>(gains, signal, extensions, level, edit output)
   }
 }
 
@@ -112,15 +113,16 @@ fn Patches.filter_in<T, n>(
   gains: Gains<T>,
   signal: [T],
   extensions: [Extension],
+  level: T,
   edit output: [T],
 ) {
   (rows, columns) = (extensions[0], extensions[extensions.size - 1])
   (down, is_paired) = (@step().rows, @is_paired(output.size))
   @fill<n>(gains, edit output, (row, column) => {
     Lanes {
-      re: @load_shifted<n>(signal, rows, columns, row, column),
+      re: @load_shifted<n>(signal, level, rows, columns, row, column),
       im: if is_paired {
-        @load_shifted<n>(signal, rows, columns, row + down, column)
+        @load_shifted<n>(signal, level, rows, columns, row + down, column)
       } else {
         [T.from_int(0); n]
       },
@@ -137,6 +139,7 @@ pub fn Patches.is_paired(self, size: Size) -> Bool { size > @band_size() / 2 }
 inline fn Patches.load_shifted<T, n>(
   self,
   signal: [T],
+  level: T,
   rows: Extension,
   columns: Extension,
   row: Int,
@@ -145,12 +148,17 @@ inline fn Patches.load_shifted<T, n>(
   (width, position) = (@signal_width, column + columns.after)
   if @grid.is_line {
     signal.prefetch((row + loads_ahead) * width + position)
-    return load_extended<T, n>(signal, columns, row * width + position)
+    return load_extended<T, n>(signal, level, columns, row * width + position)
   }
 
-  source = rows.source(row + rows.after) else return [T.from_int(0); n]
-  signal.prefetch((source + loads_ahead) * width + position)
-  load_extended<T, n>(signal.chunk(source, width), columns, position)
+  match rows.source(row + rows.after) {
+    :item(source) => {
+      signal.prefetch((source + loads_ahead) * width + position)
+      load_extended<T, n>(signal.chunk(source, width), level, columns, position)
+    }
+    :level => load_level<T, n>(level, columns, position)
+    :zero => [T.from_int(0); n]
+  }
 }
 
 // `load` gives n items of a row of each patch in a pair, from the upper one's row and column.

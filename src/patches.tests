@@ -1,4 +1,6 @@
-import /tests/direct { as_complex, direct_convolution, direct_filter, norm, real_noise }
+import /tests/direct {
+  as_complex, direct_convolution, direct_filter, filled_norm, filled_places, norm, real_noise,
+}
 import /tests/floats { Measured, distance, exact }
 import ./complex { Complex }
 import ./edges { Edge }
@@ -55,12 +57,20 @@ fn filters_accurately<T: Measured>(patching: Patching, edges: [Edge], anchors: [
     List.filled_by(2, axis => Extension(edges[axis], lengths[axis], taps[axis], anchor[axis]))
   (signal, kernel) = (real_noise<T>(a.rows * a.columns, 1), real_noise<T>(b.rows * b.columns, 2))
   patches = Patches.new(Patching { ..patching, is_filter: true }, Circle<T>.new())
+  level = T.from_int(-2)
   var found = List.filled(signal.size, T.from_int(1000))
-  patches.filter(patches.gains(kernel), signal, extensions[Int(patching.is_line)..], edit found)
+  patches.filter(
+    patches.gains(kernel),
+    signal,
+    extensions[Int(patching.is_line)..],
+    level,
+    edit found,
+  )
   (x, y) = (signal.map(item => item.precise()), kernel.map(item => item.precise()))
-  expected = direct_filter(lengths, x, taps, y, edges, anchor)
+  expected = direct_filter(lengths, x, taps, y, edges, anchor, level.precise())
   copies = F64(extensions[0].most_copies() * extensions[1].most_copies())
-  allowed = 6.0 * T.unit_roundoff() * copies.sqrt() * norm(as_complex(x)) * norm(as_complex(y))
+  scale = filled_norm(x, level.precise(), filled_places(lengths, taps, edges)) * norm(as_complex(y))
+  allowed = 6.0 * T.unit_roundoff() * copies.sqrt() * scale
   List
     .filled_by(found.size, at => found[at].precise().minus(expected[at]).high.abs())
     .all(gap => gap <= allowed)

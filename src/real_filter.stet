@@ -33,6 +33,7 @@ pub type RealFilter<T: Scalar> {
   internal readonly channels: Channels?,
   padding: Padding,  // Its output has the extended signal's shape.
   extensions: List<Extension>,
+  level: T,
   internal readonly method: FilterMethod<T>,
 }
 
@@ -55,13 +56,15 @@ spec fn is_valid(signal: [Int], kernel: [Int], items: Int, edges: [Edge], anchor
 }
 
 // Takes an edge rule for each axis. The anchor is an index into the kernel, and unless it's given,
-// it's half of each length, rounded down.
+// it's half of each length, rounded down. The level is what lies beyond the ends of each axis whose
+// rule is `:fill`.
 pub fn RealFilter.new(
   signal_lengths: [Int],
   kernel_lengths: [Int],
   kernel: [T],
   edges: [Edge],
   anchor: [Int]? = none,
+  take level: T = T.from_int(0),
 ) -> RealFilter<T> fails BadShape | BadFilter | WrongSize {
   spec is_sound = is_valid(signal_lengths, kernel_lengths, kernel.size, edges, anchor)
   claim if succeeds or fails BadShape.beyond_range { is_sound }
@@ -79,6 +82,7 @@ pub fn RealFilter.new(
     channels,
     padding,
     extensions,
+    level,
   }
 }
 
@@ -216,11 +220,11 @@ fn RealFilter.convolve(self, signal: [T], edit output: [T]) {
   match @method {
     :patches(patches, gains) => {
       extensions = @padding.output.long_axes().map(axis => @extensions[axis])
-      patches.filter(gains, signal, extensions, edit output)
+      patches.filter(gains, signal, extensions, @level, edit output)
     }
     :padded(plan, gains) => {
       {
-        var spectrum = plan.forward(@padding.extend(signal, @extensions, T.from_int(0)))
+        var spectrum = plan.forward(@padding.extend(signal, @extensions, @level, T.from_int(0)))
         multiply(edit spectrum, gains)
         @padding.crop(plan.inverse(spectrum), edit output)
       } catch _ {
@@ -231,7 +235,8 @@ fn RealFilter.convolve(self, signal: [T], edit output: [T]) {
 }
 
 // No item of the output is off by more than this, times the signal's norm, times the kernel's. That
-// norm is of the signal that `apply` is given, before it's extended.
+// norm is of the signal that `apply` is given, before it's extended, but it counts the level
+// as one more item for each place that the level fills.
 pub fn RealFilter.error_bound(self) -> F64 {
   match @method {
     :patches(patches, _) => {

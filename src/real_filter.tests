@@ -1,16 +1,19 @@
-import /tests/direct { direct_filter, size_of }
+import /tests/direct { direct_filter, filled_norm, filled_places, size_of }
 import /tests/floats { Coarse, Half, Measured, Precise }
 import /tests/signals { Long, Short, Signal, Tiny }
 import ./convolution { RealConvolution }
 
 fn norm(items: [F64]) -> F64 { items.sum(x => x * x).sqrt() }
 
-// Whether a filter that was made from this kernel gives what's expected, within its bound.
-fn gives(filter: RealFilter<F64>, kernel: [F64], signal: [F64], expected: [F64]) -> Bool {
-  (found, allowed) = (filter.apply(signal), filter.error_bound() * norm(signal) * norm(kernel))
+fn are_near(found: [F64], expected: [F64], allowed: F64) -> Bool {
   allowed < 1e-5
     and found.size == expected.size
     and List.filled_by(found.size, at => found[at] - expected[at]).all(gap => gap.abs() <= allowed)
+}
+
+// Whether a filter that was made from this kernel gives what's expected, within its bound.
+fn gives(filter: RealFilter<F64>, kernel: [F64], signal: [F64], expected: [F64]) -> Bool {
+  are_near(filter.apply(signal), expected, filter.error_bound() * norm(signal) * norm(kernel))
 }
 
 // The kernel is the powers of ten, so each digit of an output shows one item of the signal.
@@ -57,10 +60,73 @@ test "each axis has its own rule, and zero wins beyond a corner" {
   expect gives(second, kernel, signal, [1245, 2356, 3366, 4500, 5600, 6600])
 }
 
+// The same for a filter with a level, which counts in the signal's norm for each place it fills.
+fn fills(filter: RealFilter<F64>, kernel: [F64], signal: [F64], expected: [F64]) -> Bool {
+  edges = filter.extensions.map(extension => extension.edge)
+  places = filled_places(filter.lengths(), filter.padding.kernel.lengths, edges)
+  scale = norm(signal.list() + List.filled(places, filter.level)) * norm(kernel)
+  are_near(filter.apply(signal), expected, filter.error_bound() * scale)
+}
+
+test "fill has the level beyond the ends, which is 0 unless it's given" {
+  signal: [F64] = [1, 2, 3, 4, 5]
+  kernel: [F64] = [1, 10, 100, 1000, 10_000]
+  filled = RealFilter<F64>.new([5], [5], kernel, [:fill], level: 6.0)
+  expect fills(filled, kernel, signal, [66123, 61234, 12345, 23456, 34566])
+  expect spells(:fill, signal, 5, [123, 1234, 12345, 23450, 34500])
+
+  zero = RealFilter<F64>.new([5], [5], kernel, [:zero], level: 6.0)
+  expect gives(zero, kernel, signal, [123, 1234, 12345, 23450, 34500])
+  mirror = RealFilter<F64>.new([5], [5], kernel, [:mirror], level: 6.0)
+  expect gives(mirror, kernel, signal, [21123, 11234, 12345, 23455, 34554])
+}
+
+test "a filter keeps its level for each signal, and it may be negative" {
+  kernel: [F64] = [1, 10]
+  causal = RealFilter<F64>.new([4], [2], kernel, [:fill], anchor: [0], level: 3.0)
+  expect fills(causal, kernel, [1, 2, 3, 4], [31, 12, 23, 34])
+  expect fills(causal, kernel, [5, 6, 7, 8], [35, 56, 67, 78])
+  expect causal.apply([1, 2, 3, 4, 5]) fails WrongSize { expected: 4, found: 5 }
+
+  negative = RealFilter<F64>.new([4], [2], kernel, [:fill], anchor: [0], level: -2.0)
+  expect fills(negative, kernel, [1, 2, 3, 4], [-19, 12, 23, 34])
+}
+
+test "the level goes on as far as the kernel reaches" {
+  kernel = List.filled_by(7, k => F64((10).pow(k)))
+  filter = RealFilter<F64>.new([2], [7], kernel, [:fill], level: 3.0)
+  expect fills(filter, kernel, [4, 5], [3334533, 3345333])
+}
+
+test "beyond a corner, zero wins over fill, and fill wins over the rest" {
+  kernel: [F64] = [1, 10, 100, 1000]
+  cases: List<(List<Edge>, List<F64>)> = [
+    ([:fill, :fill], [1245, 2356, 3767, 4577, 5677, 6777]),
+    ([:fill, :wrap], [1245, 2356, 3164, 4577, 5677, 6477]),
+    ([:nearest, :fill], [1245, 2356, 3767, 4545, 5656, 6767]),
+    ([:fill, :zero], [1245, 2356, 3060, 4577, 5677, 6070]),
+    ([:zero, :fill], [1245, 2356, 3767, 4500, 5600, 6700]),
+  ]
+
+  for (edges, expected) in cases {
+    filter = RealFilter<F64>.new([2, 3], [2, 2], kernel, edges, level: 7.0)
+    expect fills(filter, kernel, [1, 2, 3, 4, 5, 6], expected)
+  }
+}
+
+test "one level serves every axis of a stack" {
+  edges = List.filled(3, Edge.fill)
+  filter = RealFilter<F64>.new([8, 16, 16], [3, 3, 3], List.filled(27, 1.0), edges, level: 2.0)
+  output = filter.apply(List.filled(8 * 16 * 16, 3.0))
+  places = [(0, 0, 0), (7, 15, 15), (0, 0, 5), (0, 5, 5), (4, 5, 5)]
+  found = places.map(((i, j, k)) => output[(i * 16 + j) * 16 + k])
+  expect are_near(found, [62, 62, 66, 72, 81], 1e-12)
+}
+
 // The choices for one axis. The anchor is taken modulo the kernel's length.
 data Choice { edge: Edge, anchor: u8 }
 
-data Problem { signal: List<Int>, kernel: List<Int>, choices: List<Choice> }
+data Problem { signal: List<Int>, kernel: List<Int>, choices: List<Choice>, level: Int = -2 }
 
 // It has to keep its stated bound, and 100u too, which is tighter for all but tiny shapes.
 fn Problem.is_solved<T: Measured>(self, kinds: (Signal, Signal), seed: u16) -> Bool {
@@ -68,11 +134,14 @@ fn Problem.is_solved<T: Measured>(self, kinds: (Signal, Signal), seed: u16) -> B
   anchor = List.filled_by(@kernel.size, axis => Int(@choices[axis].anchor) % @kernel[axis])
   signal = kinds.0.real_samples<T>(size_of(@signal), seed)
   kernel = kinds.1.real_samples<T>(size_of(@kernel), seed +% 1)
-  filter = RealFilter<T>.new(@signal, @kernel, kernel, edges, anchor[..])
+  level = T.from_int(@level)
+  filter = RealFilter<T>.new(@signal, @kernel, kernel, edges, anchor[..], level)
   (a, b) = (signal.map(x => x.precise()), kernel.map(x => x.precise()))
-  (found, expected) = (filter.apply(signal), direct_filter(@signal, a, @kernel, b, edges, anchor))
+  found = filter.apply(signal)
+  expected = direct_filter(@signal, a, @kernel, b, edges, anchor, level.precise())
   limit = min(filter.error_bound(), 100.0 * T.unit_roundoff() * F64(filter.most_copies()).sqrt())
-  allowed = limit * norm(a.map(x => x.high)) * norm(b.map(x => x.high))
+  places = filled_places(@signal, @kernel, edges)
+  allowed = limit * filled_norm(a, level.precise(), places) * norm(b.map(x => x.high))
   gaps = List.filled_by(found.size, at => found[at].precise().minus(expected[at]).high.abs())
   found.size == expected.size and gaps.all(gap => gap <= allowed)
 }
@@ -108,8 +177,9 @@ test "a line's filter keeps its bound" (
   choice: Choice,
   kinds: (Signal, Signal),
   seed: u16,
+  level: i16,
 ) {
-  problem = Problem { signal: [lengths.0], kernel: [lengths.1], choices: [choice] }
+  problem = Problem { signal: [lengths.0], kernel: [lengths.1], choices: [choice], level }
   expect problem.is_always_solved(kinds, seed)
 }
 

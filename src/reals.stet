@@ -37,15 +37,28 @@ fn edge_row<T: Scalar, n>(items: [T], at: Int) -> [T; n] {
 }
 
 // Loads n items of an extended line, from a position on.
-pub inline fn load_extended<T: Scalar, n>(items: [T], extension: Extension, at: Int) -> [T; n] {
+pub inline fn load_extended<T: Scalar, n>(
+  items: [T],
+  level: T,
+  extension: Extension,
+  at: Int,
+) -> [T; n] {
   if 0 <= at <= items.size - n { return whole_row<T, n>(items[at..at + n]) }
   if at + n <= -extension.before or at >= items.size + extension.after { return [T.from_int(0); n] }
-  margin_row<T, n>(items, extension, at)
+  margin_row<T, n>(items, level, extension, at)
 }
 
-fn margin_row<T: Scalar, n>(items: [T], extension: Extension, at: Int) -> [T; n] {
+fn margin_row<T: Scalar, n>(items: [T], level: T, extension: Extension, at: Int) -> [T; n] {
   var row = [T.from_int(0); n]
-  for lane in 0..n { row[lane] = items[extension.source(at + lane) else continue] }
+  extension.extend(items, level, at, edit row)
+  row
+}
+
+// The same for a line that's all at the level, as a row beyond an image's filled edge is.
+pub fn load_level<T: Scalar, n>(level: T, extension: Extension, at: Int) -> [T; n] {
+  if 0 <= at <= extension.length - n { return [level; n] }
+  var row = [T.from_int(0); n]
+  extension.extend_level(level, at, edit row)
   row
 }
 

@@ -153,11 +153,11 @@ fn Problem.check<T: Builtin>(self, edit rng: Rng) {
   check<T>("real {self}", @error(widened(as_complex(a)), widened(as_complex(b)), output))
 }
 
-// The index that an edge rule gives a position, or none for a zero.
+// The index that an edge rule gives a position, or none for a zero or the level.
 fn index_at(edge: Edge, length: Int, position: Int) -> Int? {
   (turns, rest) = (position.floor_div(length), position.floor_mod(length))
   match edge {
-    :zero => if turns == 0 { rest } else { none }
+    :zero | :fill => if turns == 0 { rest } else { none }
     :nearest => position.clamp(0, length - 1)
     :mirror => if turns % 2 == 0 { rest } else { length - 1 - rest }
     :wrap => rest

@@ -2,7 +2,7 @@
 import random
 import /src/bounds { ErrorBound }
 import /src/complex { Complex }
-import /src/edges { Edge }
+import /src/edges { Edge, Source }
 import /src/scalar { Scalar, ratio }
 import ./floats { Exact, Measured, Precise, distance, exact, exact_root }
 
@@ -66,19 +66,40 @@ pub fn direct_convolution(
   output
 }
 
-// The index of the item that an edge rule puts at a position, or none for a zero.
-pub fn item_at(edge: Edge, length: Int, position: Int) -> Int? {
+// What an edge rule puts at a position.
+pub fn item_at(edge: Edge, length: Int, position: Int) -> Source {
   var index = position
   while not (0 <= index < length) {
     index = match edge {
-      :zero => return none
+      :zero => return :zero
+      :fill => return :level
       :nearest => if index < 0 { 0 } else { length - 1 }
       :mirror => if index < 0 { -1 - index } else { 2 * length - 1 - index }
       :wrap => if index < 0 { index + length } else { index - length }
     }
   }
 
-  index
+  :item(index)
+}
+
+// The number at some indexes, which may be beyond the edges.
+fn extended_at(
+  lengths: [Int],
+  signal: [Precise],
+  edges: [Edge],
+  level: Precise,
+  position: fn(Int) -> Int,
+) -> Precise {
+  var at = 0, is_filled = false
+  for axis, length in lengths {
+    match item_at(edges[axis], length, position(axis)) {
+      :item(index) => at = at * length + index
+      :level => is_filled = true
+      :zero => return Precise.from_int(0)
+    }
+  }
+
+  if is_filled { level } else { signal[at] }
 }
 
 // output[i] = the sum of kernel[j] signal[i + anchor - j], where each axis has its own edge rule.
@@ -89,24 +110,36 @@ pub fn direct_filter(
   kernel: [Precise],
   edges: [Edge],
   anchor: [Int],
+  level: Precise = Precise { high: 0.0 },
 ) -> List<Precise> {
   kernel_indexes = all_indexes(kernel_lengths)
   all_indexes(lengths).map(i => {
     var sum = Precise.from_int(0)
     for kernel_at, j in kernel_indexes {
-      var at = 0, is_zero = false
-      for axis, length in lengths {
-        index = item_at(edges[axis], length, i[axis] + anchor[axis] - j[axis])
-        if index is some(found) { at = at * length + found } else { is_zero = true }
-      }
-
-      sum = sum.plus(
-        kernel[kernel_at].times(if is_zero { Precise.from_int(0) } else { signal[at] })
-      )
+      item = extended_at(lengths, signal, edges, level, axis => i[axis] + anchor[axis] - j[axis])
+      sum = sum.plus(kernel[kernel_at].times(item))
     }
 
     sum
   })
+}
+
+// How many places of an extended signal have the level. They're those that have no zero, less those
+// that have an item of the signal.
+pub fn filled_places(lengths: [Int], kernel_lengths: [Int], edges: [Edge]) -> Int {
+  var no_zero = 1, items = 1
+  for axis, length in lengths {
+    extended = length + kernel_lengths[axis] - 1
+    no_zero *= if edges[axis] is :zero { length } else { extended }
+    items *= if edges[axis] is :zero | :fill { length } else { extended }
+  }
+
+  no_zero - items
+}
+
+// The norm that a filter's bound is relative to.
+pub fn filled_norm(signal: [Precise], level: Precise, places: Int) -> F64 {
+  (signal.sum(x => x.high * x.high) + F64(places) * level.high * level.high).sqrt()
 }
 
 pub fn as_complex<T: Scalar>(samples: [T]) -> List<Complex<T>> {

@@ -19,7 +19,7 @@ fn taps_on_first(edge: Edge) -> List<F64> {
   List.filled_by(2048, i => {
     own = Int(i <= 15)
     F64(match edge {
-      :zero => own
+      :zero | :fill => own
       :nearest => max(16 - i, 0)
       :mirror => own + Int(i <= 14)
       :wrap => own + Int(i >= 2048 - 15)

@@ -1,4 +1,4 @@
-import /tests/direct { direct_filter, filled_norm, filled_places, size_of }
+import /tests/direct { direct_filter, filled_norm, filled_places, real_noise, size_of }
 import /tests/floats { Coarse, Half, Measured, Precise }
 import /tests/signals { Long, Short, Signal, Tiny }
 import ./convolution { RealConvolution }
@@ -215,6 +215,59 @@ test "so do channels, in patches or padded, whichever input is larger" (choices:
     problem = Problem { signal, kernel, choices: copy choices[..signal.size] }
     expect problem.is_solved<F64>(noises, 1)
   }
+}
+
+// A padded line, patches of a line and of an image, channels, a long kernel and a stack.
+fn each_method() -> (List<Int>, List<Int>) {
+  each(
+    ([17], [16]),
+    ([300], [20]),
+    ([40, 37], [5, 12]),
+    ([15, 16, 3], [2, 3, 1]),
+    ([3, 1], [9, 20]),
+    ([4, 5, 6], [2, 3, 7]),
+  )
+}
+
+test "under fill on every axis, a signal that's flat at the level gives a flat result" {
+  ((lengths, taps), level) = (each_method(), each(100.0, -0.37, 1e100))
+  (signal, kernel) = (List.filled(size_of(lengths), level), real_noise<F64>(size_of(taps), 1))
+  anchor = taps.map(n => n - 1)
+  edges = taps.map(_ => Edge.fill)
+  for filter in [
+    RealFilter<F64>.new(lengths, taps, kernel, edges, level: level),
+    RealFilter<F64>.new(lengths, taps, kernel, edges, anchor[..], level),
+  ] {
+    gains = filter.apply(signal).map(x => x / level)
+    expect are_near(gains, List.filled(signal.size, kernel.sum()), 1e-13)
+  }
+}
+
+test "a level changes nothing unless a sum reaches it, and fill with no level is zero" {
+  (lengths, taps) = each_method()
+  (signal, kernel) = (real_noise<F64>(size_of(lengths), 1), real_noise<F64>(size_of(taps), 2))
+  edge = each(Edge.zero, :nearest, :mirror, :wrap)
+  plain = RealFilter<F64>.new(lengths, taps, kernel, taps.map(_ => edge))
+  unreached = taps.map(n => if n == 1 { Edge.fill } else { edge })
+  var others = [RealFilter<F64>.new(lengths, taps, kernel, unreached, level: F64.nan())].list()
+  if edge is :zero {
+    others.push(RealFilter<F64>.new(lengths, taps, kernel, taps.map(_ => Edge.fill)))
+  }
+
+  for other in others {
+    expect other.apply(signal) == plain.apply(signal) and other.error_bound() == plain.error_bound()
+  }
+}
+
+test "a level that's NaN or infinite spoils every item whose sum reaches it" {
+  ((lengths, taps), level) = (each_method(), each(F64.nan(), F64.infinity(), -F64.infinity()))
+  (signal, kernel) = (List.filled(size_of(lengths), 1.0), List.filled(size_of(taps), 1.0))
+  edges = [Edge.fill].list() + List.filled(taps.size - 1, each(Edge.fill, :zero))
+  output = RealFilter<F64>.new(lengths, taps, kernel, edges, level: level).apply(signal)
+  (a, b) = (signal.map(x => x.precise()), kernel.map(x => x.precise()))
+  sums = direct_filter(lengths, a, taps, b, edges, taps.map(n => n / 2), level.precise())
+  expect sums.any(sum => not sum.high.is_finite())
+  for i, sum in sums { expect sum.high.is_finite() or not output[i].is_finite() }
 }
 
 test "channels have the bound of one of them, and a filter for several refuses just one" {

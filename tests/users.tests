@@ -77,10 +77,11 @@ test "so it does in patches, shared or not" {
 test "so it does in a filter, in patches, by channels or padded" {
   shapes: (List<Int>, List<Int>) = each(([300], [20]), ([150, 2], [9, 1]), ([4, 5, 6], [2, 3, 7]))
   (signal, kernel) = (wave(size_of(shapes.0), 1), wave(size_of(shapes.1), 2))
-  edges = shapes.0.map(_ => Edge.mirror)
-  filter = RealFilter<Boxed>.new(shapes.0, shapes.1, kernel.map(x => boxed(x)), edges)
+  edges = List.filled(shapes.0.size, each(Edge.mirror, :fill))
+  filter =
+    RealFilter<Boxed>.new(shapes.0, shapes.1, kernel.map(x => boxed(x)), edges, level: boxed(0.7))
   expect filter.apply(signal.map(x => boxed(x))).map(x => x.number())
-    == RealFilter<F64>.new(shapes.0, shapes.1, kernel, edges).apply(signal)
+    == RealFilter<F64>.new(shapes.0, shapes.1, kernel, edges, level: 0.7).apply(signal)
 }
 
 test "a type that states no range is never refused for it" {
@@ -144,7 +145,7 @@ test "several tasks can use one plan at once" {
 }
 
 test "or one filter, or a copy of it" {
-  filter = RealFilter<F64>.new([300], [9], wave(9, 2), [:wrap])
+  filter = RealFilter<F64>.new([300], [9], wave(9, 2), [each(Edge.wrap, :fill)], level: 0.7)
   (steps, copies) = ([1, 2, 3], List.filled(2, filter))
   expected = steps.map(step => filter.apply(wave(300, step)))
   simulate(only: [], () => {

@@ -70,11 +70,11 @@ That's λ = √(2r) (3ε + 15) + 66 for a filter that's kept whole. The steps' �
 So no item of the convolution is off by more than (2w + λ + 3)u ‖a‖‖b‖. We report it with t = 1, which adds 1. With no large factors, w = λ = ε, and it's the bound above. Otherwise each axis that has them adds a term in √r log r.
 
 ## Filters
-A filter's edge rules extend its signal a to e, which is n + k - 1 long where the signal is n and the kernel k. Each item of e is a zero or an exact copy of one of a's. If none is copied more than M times, ‖e‖ ≤ √M ‖a‖. Each index follows its own axis's rule, so M is the product of each axis's own M. With margins of p = k - 1 - anchor before the signal and q = anchor after it, those are:
+A filter's edge rules extend its signal a to e, which is n + k - 1 long where the signal is n and the kernel k. Each item of e is a zero, the level or an exact copy of one of a's. Without the level, if none is copied more than M times, ‖e‖ ≤ √M ‖a‖. Each index follows its own axis's rule, so M is the product of each axis's own M. With margins of p = k - 1 - anchor before the signal and q = anchor after it, those are:
 
 | Rule | M |
 |-|-|
-| zero | 1 |
+| zero or fill | 1 |
 | nearest | 1 + max(p, q), or 1 + p + q if n is 1 |
 | wrap | 1 + (p + q)/n, rounded up |
 | mirror | 1, plus 1 for each whole reflection in either margin, plus 1 if a margin has part of one, and 1 more if the two parts share an item |
@@ -84,6 +84,8 @@ Each output is one item of a circular convolution of e and the kernel b, with no
 In patches, ε is one patch's total, and isn't doubled. Each patch of a pair is a part of e, with zeros where it reaches beyond the margins, so the pair has up to 2M copies of an item, and √(2M) stands for √M. If the upper patch gives every row of the output, the lower one is left empty, and it's √M again. That's usual where the kernel is much longer than the signal. It matters there, since a filter's patch has to hold the kernel, while the linear convolution's only holds the smaller input, and so has a smaller ε.
 
 Channels that are filtered one by one have the bound of one, as in a convolution. Their axes have no margins.
+
+If a level v fills F places of e, then ‖e‖² ≤ M‖a‖² + Fv² ≤ M(‖a‖² + Fv²). So all of the above holds with √(‖a‖² + Fv²) in place of ‖a‖. A pair of patches has each of those places twice at most, and no channel has more of them than the whole signal. The level can't be left out of that norm, since its sums are rounded even if a is all zeros. Counting it in M, as one more item with F copies, would loosen the bound by √F even for a level of 0.
 
 ## Errors of errors
 Let s be either first-order bound, times u, and w the overall one. An error that passes through a further inexact step is magnified by at most 1 plus that step's overall bound, so all orders together stay under s / (1 - w). We report s / (1 - 2w), so that a round trip, whose s and w are doubled, is within twice what's reported. If 2w reaches 1, the bound is infinite.

@@ -57,6 +57,11 @@ fn main() {
   // With an anchor of 0, no output comes before its cause.
   echo = RealFilter<F64>.new([4], [2], [1.0, 10.0], [:zero], anchor: [0])
   Console.print("{echo.apply([1.0, 2.0, 3.0, 4.0]).map(x => x.round())}")  // [1, 12, 23, 34]
+
+  // This camera reads 100 where there's no light, so that's what lies beyond the edges.
+  smooth = RealFilter<F64>.new([4], [3], List.filled(3, 1.0 / 3.0), [:fill], level: 100.0)
+  field = smooth.apply([103.0, 100.0, 100.0, 100.0])
+  Console.print("{field.map(x => x.round())}")  // [101, 101, 100, 100]
 }
 ```
 
@@ -68,8 +73,10 @@ It gives output[i] = Σ kernel[j] × signal[i + anchor - j], over every index j 
 | `:nearest` | a a **a b c d** d d |
 | `:mirror` | b a **a b c d** d c |
 | `:wrap` | c d **a b c d** a b |
+| `:fill` | v v **a b c d** v v |
 
-- **Long kernels and corners.** The kernel may be longer than the signal. Each pattern then goes on, so mirror repeats every 2n items, and wrap every n. Beyond a corner, each index follows its own axis's rule, and zero wins.
+- **The level.** v is the filter's `level`, which is 0 unless you give it. It can be any number of the float type, and serves every axis and every channel. It has no effect if no axis has `:fill`. It counts as your data, both in the [error bound](#error-bounds) and in what can overflow.
+- **Long kernels and corners.** The kernel may be longer than the signal. Each pattern then goes on, so mirror repeats every 2n items, and wrap every n. Beyond a corner, each index follows its own axis's rule. Zero wins there, and fill wins over the other three.
 - **Refusals.** Shapes have a linear convolution's limits and reasons, with the extended signal, n + k - 1 long, counting as its output. Edge rules or an anchor for the wrong number of axes fail with `BadFilter`, and so does an anchor outside the kernel. A kernel or a signal with the wrong number of items fails with `WrongSize`. The float type's range is the last reason.
 - **Cost.** If the kernel is nowhere longer than the signal, `apply` takes at most about twice the time and memory of the matching linear convolution, under any rules, with or without channels. It's usually about the same, and less for a large kernel: a quarter of the time for [1024, 1024] by [1023, 1023], and three quarters for [64, 512, 512] by [9, 15, 15]. Every filter takes n log n time in the extended signal's size.
 - **Memory.** A filter keeps its kernel's spectrum, for one patch or one channel if it has those. Otherwise that's about as large as the extended signal.
@@ -89,7 +96,9 @@ For a `RealPlan`, add 22u and double it.
 
 **Convolutions.** No item is off by more than `error_bound()`, times the signal's norm, times the kernel's. That's about three times the bound of a transform of the padded shape, or of one patch, and in a line or an image it doubles for each circular axis that has a prime factor over 61. With three or more axes longer than 1, a circular convolution's bound is three to five times its transform's `overall`, so it has the same terms in √r log r.
 
-**Filters.** No item is off by more than `error_bound()`, times the norm of the signal that you pass, times the kernel's. That's at most about twice the matching linear convolution's bound, times the square root of the most times that one item appears in the extended signal.
+**Filters.** No item is off by more than `error_bound()`, times the norm of the signal that you pass, times the kernel's. That's at most about twice the matching linear convolution's bound, times the square root of the most times that one of the signal's items appears in the extended signal.
+
+**A level counts in the signal's norm,** once for each place that it fills. So with a level of v in F places, use √(norm² + F v²). Under fill on every axis, F is the extended signal's number of items less the signal's, such as 2078² - 2048² for [2048, 2048] by [31, 31]. It's never more than that under mixed rules. `error_bound()` itself is the same as under zero.
 
 These are worst cases. On noise in F64, the overall error that we measure is 1e-15 or less, primes included.
 

@@ -259,6 +259,19 @@ test "a level changes nothing unless a sum reaches it, and fill with no level is
   }
 }
 
+test "a level far above the signal keeps the bound, under any mix of rules" (choices: [Choice; 3]) {
+  set_time_limit(120s)
+  shapes: List<(List<Int>, List<Int>)> = [
+    ([14, 18], [3, 4]),
+    ([15, 16, 2], [2, 3, 1]),
+    ([3, 2, 4], [2, 3, 3]),
+  ]
+  for (signal, kernel) in shapes {
+    problem = Problem { signal, kernel, choices: copy choices[..signal.size], level: 1_000_003 }
+    expect problem.is_solved<F32>(noises, 1) and problem.is_solved<Coarse>((:silence, :steady), 1)
+  }
+}
+
 test "a level that's NaN or infinite spoils every item whose sum reaches it" {
   ((lengths, taps), level) = (each_method(), each(F64.nan(), F64.infinity(), -F64.infinity()))
   (signal, kernel) = (List.filled(size_of(lengths), 1.0), List.filled(size_of(taps), 1.0))

@@ -5,7 +5,7 @@ import /src/edges { Edge }
 import /src/plan { Plan }
 import /src/real_filter { RealFilter }
 import /src/real_plan { RealPlan }
-import ./direct { as_complex, size_of }
+import ./direct { as_complex, filled_places, size_of }
 import ./signals { Signal }
 import ./traced { Traced, traced, traced_norm, worst_error }
 
@@ -83,4 +83,17 @@ test "nor a filter's" {
   filter = RealFilter<Traced>.new(shapes.0, shapes.1, kernel, shapes.0.map(_ => edge))
   output = as_complex(filter.apply(signal))
   expect keeps_bound(as_complex(signal), as_complex(kernel), output, filter.error_bound())
+}
+
+// With a silent signal, all of the error comes from the level.
+test "nor that of one with a level, which counts in the signal's norm" {
+  set_time_limit(120s)
+  shapes: (List<Int>, List<Int>) = each(([17], [16]), ([120], [9]), ([2], [130]), ([3, 8], [6, 9]))
+  signal = samples(each(Signal.steady, :silence), size_of(shapes.0)).map(z => z.re)
+  kernel = samples(:steady, size_of(shapes.1), 1).map(z => z.re)
+  (edges, level) = (shapes.0.map(_ => Edge.fill), samples(:steady, 1, 2)[0].re)
+  filter = RealFilter<Traced>.new(shapes.0, shapes.1, kernel, edges, level: level)
+  counted = as_complex(signal + List.filled(filled_places(shapes.0, shapes.1, edges), level))
+  output = as_complex(filter.apply(signal))
+  expect keeps_bound(counted, as_complex(kernel), output, filter.error_bound())
 }

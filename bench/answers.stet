@@ -47,7 +47,13 @@ fn print_convolution<T: Builtin>(signal: [Int], kernel: [Int]) {
 }
 
 fn print_filter<T: Builtin>(signal: [Int], kernel: [Int], edge: Edge) {
-  filter = RealFilter<T>.new(signal, kernel, noise<T>(kernel, 2), kernel.map(_ => edge))
+  filter = RealFilter<T>.new(
+    signal,
+    kernel,
+    noise<T>(kernel, 2),
+    kernel.map(_ => edge),
+    level: T.from_int(3),
+  )
   Console.print("{signal} with {kernel}, {edge} {checksum(filter.apply(noise<T>(signal, 1)))}")
 }
 
@@ -67,6 +73,7 @@ fn print_all<T: Builtin>() {
   print_filter<T>([500_000], [96_000], :wrap)
   print_filter<T>([600, 700], [31, 31], :mirror)
   print_filter<T>([40, 100, 90], [1, 5, 5], :nearest)
+  print_filter<T>([500, 450], [300, 401], :fill)
 }
 
 fn main() {

@@ -99,7 +99,8 @@ fn report_filter(is_by_hand: Bool, edge: Edge, lengths: [Int], kernel_lengths: [
     plan = RealConvolution<F64>.linear(lengths, kernel_lengths)
     report(() => plan.apply(signal, kernel).size)
   } else {
-    filter = RealFilter<F64>.new(lengths, kernel_lengths, kernel, lengths.map(_ => edge))
+    filter =
+      RealFilter<F64>.new(lengths, kernel_lengths, kernel, lengths.map(_ => edge), level: 100.0)
     report(() => filter.apply(signal).size)
   }
 }

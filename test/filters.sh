@@ -36,7 +36,7 @@ check() {
   compare memory 3 4 200 "$@"
 }
 
-for rule in zero nearest mirror wrap; do
+for rule in zero nearest mirror wrap fill; do
   check 200 $rule 2048x2048 31x31
   check 200 $rule 2048x2048x3 31x31x1
   check 99 $rule 1024x1024 1023x1023
@@ -44,6 +44,7 @@ done
 
 check 200 zero 2880000x2 101x1
 check 200 mirror 300000x9 3x9  # Half of what's loaded is in the margins.
+check 200 fill 300000x9 3x9
 check 99 mirror 64x512x512 9x15x15
 
 exit $status

@@ -164,39 +164,48 @@ fn index_at(edge: Edge, length: Int, position: Int) -> Int? {
   }
 }
 
-// Makes an array of new lengths. `source` takes an axis and a new index, and gives the old one.
-fn resampled(
-  items: [F64],
-  lengths: [Int],
-  new_lengths: [Int],
-  source: fn(Int, Int) -> Int?,
-) -> List<F64> {
+// The old place of each item in an array of new lengths. `source` takes an axis and a new index,
+// and gives the old one.
+fn old_places(lengths: [Int], new_lengths: [Int], source: fn(Int, Int) -> Int?) -> List<Int?> {
   var places: List<Int?> = [0]
   for axis, length in new_lengths {
     indexes = List.filled_by(length, k => source(axis, k))
     places = places.flat_map(outer => indexes.map(index => (try outer) * lengths[axis] + try index))
   }
 
-  places.map(place => place.map(at => items[at]) else 0.0)
+  places
 }
 
 // A filter is compared with extending, convolving and cropping by hand.
 fn Problem.check_filter<T: Builtin>(self, edit rng: Rng) {
   axes = List.filled_by(@signal.size, axis => axis)
-  edges = axes.map(_ => Edge.all[rng.below(4)])
+  edges = axes.map(_ => Edge.all[rng.below(Edge.all.size)])
   anchor = @kernel.map(length => Int(rng.below(length)))
   signal = real_noise<T>(size_of(@signal), edit rng)
   kernel = real_noise<T>(size_of(@kernel), edit rng)
-  found = RealFilter<T>.new(@signal, @kernel, kernel, edges, anchor[..]).apply(signal)
+  level = real_noise<T>(1, edit rng)[0]
+  found = RealFilter<T>.new(@signal, @kernel, kernel, edges, anchor[..], level).apply(signal)
 
   lengths = axes.map(axis => @signal[axis] + @kernel[axis] - 1)
-  extended = resampled(signal.map(x => x.widened()), @signal, lengths, (axis, k) => {
-    index_at(edges[axis], @signal[axis], k + anchor[axis] - (@kernel[axis] - 1))
+  starts = axes.map(axis => anchor[axis] - (@kernel[axis] - 1))
+  items = old_places(@signal, lengths, (axis, k) => {
+    index_at(edges[axis], @signal[axis], starts[axis] + k)
+  })
+
+  // Any other place has the level, unless it's beyond an edge whose rule is zero.
+  not_zeros = old_places(@signal, lengths, (axis, k) => {
+    if edges[axis] is :zero { index_at(:zero, @signal[axis], starts[axis] + k) } else { 0 }
+  })
+
+  extended = List.filled_by(items.size, place => {
+    if items[place] is some(at) { return signal[at].widened() }
+    if not_zeros[place] is none { 0.0 } else { level.widened() }
   })
 
   (plan, taps) = (RealConvolution<F64>.linear(lengths, @kernel), kernel.map(x => x.widened()))
   full = plan.apply(extended, taps)
-  expected = resampled(full, plan.output_lengths(), @signal, (axis, k) => k + @kernel[axis] - 1)
+  expected = old_places(plan.output_lengths(), @signal, (axis, k) => k + @kernel[axis] - 1)
+    .map(place => full[place else never])
 
   scale = norm(as_complex(extended)) * norm(as_complex(taps))
   error = distance(widened(as_complex(found)), as_complex(expected)) / scale

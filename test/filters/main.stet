@@ -48,6 +48,29 @@ fn check_lit_corner(edge: Edge, channels: Size) {
   check("{what} in F32", output, expected, narrow.error_bound() * norm(image) * norm(ones))
 }
 
+// A camera reads 100 in the dark, and one corner of one channel is bright.
+fn check_dark_field(channels: Size) {
+  (lengths, taps) = ([2048, 2048, channels], [31, 31, 1])
+  (axes, lit, counts) = (if channels == 1 { 2 } else { 3 }, channels / 2, taps_on_first(:fill))
+  var image = List.filled(2048 * 2048 * channels, 100.0)
+  var expected = copy image
+  image[lit] = 1061.0
+  for at in 0..2048 * 2048 {
+    expected[at * channels + lit] += counts[at / 2048] * counts[at % 2048]
+  }
+
+  // These limits are far tighter than the bound, which is relative to the whole image's norm.
+  (edges, mean) = (List.filled(axes, Edge.fill), List.filled(31 * 31, 1.0 / 961.0))
+  what = "a dark field of {lengths} under fill"
+  filter = RealFilter<F64>.new(lengths[..axes], taps[..axes], mean, edges, level: 100.0)
+  check(what, filter.apply(image), expected, 1e-12)
+
+  narrow =
+    RealFilter<F32>.new(lengths[..axes], taps[..axes], mean.map(x => F32(x)), edges, level: 100.0)
+  output = narrow.apply(image.map(x => F32(x))).map(x => F64(x))
+  check("{what} in F32", output, expected, 1e-3)
+}
+
 fn check_filter(what: Str, filter: RealFilter<F64>, signal: [F64], kernel: [F64], expected: [F64]) {
   check(what, filter.apply(signal), expected, filter.error_bound() * norm(signal) * norm(kernel))
 }
@@ -70,6 +93,9 @@ fn main() {
     check_lit_corner(edge, 1)
     check_lit_corner(edge, 3)
   }
+
+  check_dark_field(1)
+  check_dark_field(3)
 
   ones = List.filled(64 * 512 * 512, 1.0)
   check_filter(

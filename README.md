@@ -148,7 +148,7 @@ fn main() {
 - `Plan.new` and `RealPlan.new` refuse just the shapes that are listed above, for either limit or for the float type's range.
 - A convolution refuses a shape that's empty or over a limit, and so does a linear one for its output. It never runs a transform that's beyond the range. It accepts any other shape, unless padding could take that over 2^48 items or beyond the range. For a real linear one, that allows for a patch of 100 times the padded size, so where the range is closer than that, acceptance is only tested.
 - A filter is only made if its shapes are within a linear convolution's limits, and its edge rules, its anchor and its kernel's number of items suit them. It's accepted on the same terms as a real linear convolution, and has the lengths that you gave for the signal. It never runs a transform that's beyond the range, and never blames the range for one of those other faults.
-- Along each axis, a filter's edge rule picks the item that the table above shows, at every position that its sum reaches. That those items are then loaded into the right places is only tested.
+- Along each axis, a filter's edge rule picks the item, the zero or the level that the table above shows, at every position that its sum reaches. That those are then loaded into the right places is only tested, at corners too.
 - No plan blames the range for a shape that's empty or over a limit.
 - However a complex plan splits up its work, the lengths of the parts multiply back to its size. Reordering a part's items keeps each one once.
 - A convolution's padding puts each item at its own indexes, among zeros, and leaves room for the ends not to meet.
@@ -164,7 +164,7 @@ None of that is about the numbers in a result. That every item gets written, in 
 The rest have indexes and sizes that are only **checked at run time:** real transforms, long complex lines, Bluestein's algorithm, patches, channels and a filter's extending and cropping. test/shapes.stet runs some 3,000 shapes through them, in F64 and F32.
 
 **Only tested:**
-- **The values.** Transforms, convolutions and filters are compared with direct sums in double-double precision, for F64, F32, a double-double and a float whose errors all lean one way. Longer transforms are compared with a plain recursive one. Arrays of up to 3 million items are checked at sample points and by round trips, and large linear convolutions are compared with circular ones. Large filters are compared with extending, convolving and cropping by hand. Users' types, including one that owns memory, are also run at sizes that use several threads.
+- **The values.** Transforms, convolutions and filters are compared with direct sums in double-double precision, for F64, F32, a double-double and a float whose errors all lean one way. Longer transforms are compared with a plain recursive one. Arrays of up to 3 million items are checked at sample points and by round trips, and large linear convolutions are compared with circular ones. Large filters are compared with extending, convolving and cropping by hand. Under fill, a signal that's flat at the level is checked to stay flat. Users' types, including one that owns memory, are also run at sizes that use several threads.
 - **The error bounds,** whose derivation was made by hand. Each term is pinned to a figure from ERRORS.md. On small shapes, roots, butterflies, `per_item` and the convolutions' and filters' bounds are compared with the worst that any float type could do on the same input. Bluestein's `overall` and the half-kept filter are only pinned and measured.
 - **The n log n time,** by counting the work that complex plans, real plans, filters and convolutions have chosen (linear ones with kernels of up to two axes), and by timing a large prime and shapes with thousands of axes of length 1.
 - **What channels and circular convolutions of three or more axes cost,** beside doing the same by hand.

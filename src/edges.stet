@@ -35,6 +35,9 @@ pub fn Extension.new(
 pub inline fn Extension.source(self, position: Int) -> Source {
   claim never panics
   claim if result is :item(index) { index < @length }
+
+  // The level never hides an item of the signal, or gets into an axis that has another rule.
+  claim if result is :level { @edge is :fill and not (0 <= position < @length) }
   claim result
     == if -@before <= position < @length + @after {
       by_rule(@edge, @length, position)
@@ -59,6 +62,10 @@ pub inline fn Extension.source(self, position: Int) -> Source {
 // What's at a position along this axis, in a row that the earlier axes took from `row`. Beyond a
 // corner zero wins, and then the level.
 pub inline fn Extension.source_in(self, row: Source, position: Int) -> Source {
+  spec both = [row, @source(position)]
+  claim (result is :zero) == both.has(:zero)
+  claim (result is :level) == (both.has(:level) and not both.has(:zero))
+
   match (row, @source(position)) {
     (:item(outer), :item(index)) => :item(outer * @length + index)
     (:zero, _) | (_, :zero) => :zero

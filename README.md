@@ -143,18 +143,21 @@ fn main() {
 ```
 
 ## What's proved, and what's tested
+The proofs are about sizes, refusals and some panics. **No number in a result is proved.** That every item gets written, in the right place and with the right value, is only tested.
+
 **Proved,** for calls that don't panic or run out of memory:
 - A transform, a convolution or a filter refuses its data exactly when that has the wrong number of items. Otherwise its result has the right number.
-- `Plan.new` and `RealPlan.new` refuse just the shapes that are listed above, for either limit or for the float type's range.
-- A convolution refuses a shape that's empty or over a limit, and so does a linear one for its output. It never runs a transform that's beyond the range. It accepts any other shape, unless padding could take that over 2^48 items or beyond the range. For a real linear one, that allows for a patch of 100 times the padded size, so where the range is closer than that, acceptance is only tested.
-- A filter is only made if its shapes are within a linear convolution's limits, and its edge rules, its anchor and its kernel's number of items suit them. It's accepted on the same terms as a real linear convolution, and has the lengths that you gave for the signal. It never runs a transform that's beyond the range, and never blames the range for one of those other faults.
-- Along each axis, a filter's edge rule picks the item, the zero or the level that the table above shows, at every position that its sum reaches. That those are then loaded into the right places is only tested, at corners too.
-- No plan blames the range for a shape that's empty or over a limit.
-- However a complex plan splits up its work, the lengths of the parts multiply back to its size. Reordering a part's items keeps each one once.
-- A convolution's padding puts each item at its own indexes, among zeros, and leaves room for the ends not to meet.
-- Rounding a length up to a fast one adds at most a quarter.
+- `Plan.new` and `RealPlan.new` refuse a shape exactly when it's empty, over a [limit](#plans) or beyond the float type's range.
+- A convolution or a filter is never made for a shape that's empty or over a limit. That goes for a linear convolution's output and a filter's extended signal too. Nor is one made whose transform would be beyond the range.
+- A filter is only made if its edge rules, its anchor and its kernel's number of items suit its shapes. It has the lengths that you gave for the signal.
+- A convolution or a filter with none of those faults is accepted, if the most padding that it could get is within 2^48 items and within the range. For a real linear convolution or a filter, the range has to cover 100 times that size. In a narrow type such as half precision, that leaves all but tiny ones only tested, and a filter may be refused where its linear convolution isn't.
+- The range is never blamed for a shape that's empty or over a limit, or for a filter's other arguments. Which of the other reasons a refusal gives is only tested.
 
-None of that is about the numbers in a result. That every item gets written, in the right place and with the right value, is only tested. So is which of the other reasons a refusal gives.
+**Proved of single steps.** That a whole call puts these steps together rightly is only tested.
+- Each edge rule picks the item, the zero or the level that the [table](#filters) shows, as far as the kernel reaches along one axis. That `apply` follows your rule and anchor on each axis, and uses your level, is only tested, at corners too.
+- When a complex plan splits a transform into shorter ones, their lengths multiply back to its size. Reordering their items loses none and repeats none.
+- Padding a convolution's input puts each item at its own indexes, among zeros, with room for the ends not to meet. That doesn't cover patches, which most real linear convolutions of a line or an image use.
+- Padding a length to a fast one adds at most a quarter.
 
 **Making a transform's or a convolution's plan is proved not to panic,** for any shape, if there's enough memory and the float type's own functions don't panic. For a filter, that's proved of checking its arguments and planning its transform. Transforming its kernel is only checked at run time. Using a plan isn't proved not to panic, apart from these parts:
 - The short transforms that all others are built from, if they're given enough working space.
@@ -168,6 +171,6 @@ The rest have indexes and sizes that are only **checked at run time:** real tran
 - **The error bounds,** whose derivation was made by hand. Each term is pinned to a figure from ERRORS.md. On small shapes, roots, butterflies, `per_item` and the convolutions' and filters' bounds are compared with the worst that any float type could do on the same input. Bluestein's `overall` and the half-kept filter are only pinned and measured.
 - **The n log n time,** by counting the work that complex plans, real plans, filters and convolutions have chosen (linear ones with kernels of up to two axes), and by timing a large prime and shapes with thousands of axes of length 1.
 - **What channels and circular convolutions of three or more axes cost,** beside doing the same by hand.
-- **A filter's cost and bound,** beside its linear convolution's.
+- **A filter's cost and bound,** beside its linear convolution's. Time is only compared on one core. On several, some narrow signals miss the stated cost, as REVIEWS.md shows.
 - **That 10 times a transform's number of items is all the range that a plan needs,** for transforms, convolutions and filters.
 - **That answers don't depend on the number of cores,** bit for bit, on 1 to 4 of them.

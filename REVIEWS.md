@@ -37,3 +37,59 @@ All of it was from a separate project that imports the package.
 - One filter in eight tasks, refusals at the ends of Int, and README.md's examples.
 
 I didn't try a plan that runs out of memory.
+
+## 2027-01-07, a second review, at 88284c4
+Two new bugs, both in speed, and neither costs more than a fraction of a second at these sizes. I found no panic, and no value outside its bound unless something overflowed or underflowed. Times are typical best ones, on four cores unless they say otherwise.
+
+### Bug: a real transform whose last axis is 1 takes 5 to 7 times as long as a complex one
+**Input.** A gray image that keeps its axis of channels, `RealPlan.new([2048, 2048, 1])`, or mono sound, `[1048576, 1]`.
+
+**Right answer.** README.md, under "Real data": it takes about half the time of a complex transform, and at worst an odd n "saves nothing". So it should take no longer than the complex one, or not much.
+
+**What it did.** The values are right.
+
+| Call | Shape | Type | Real | Complex | Real, without the last axis |
+|-|-|-|-|-|-|
+| `forward` | [2048, 2048, 1] | F64 | 64 ms | 13 ms | 8 ms |
+| `forward` | [2048, 2048, 1] | F32 | 34 ms | 4.6 ms | 2.7 ms |
+| `forward` | [1048576, 1] | F64 | 15 ms | 2.9 ms | 2.3 ms |
+| A circular convolution, with making its plan | [2048, 2048, 1] | F64 | 245 ms | 111 ms | 39 ms |
+
+On one core, the first two take 2.5 and 2.9 times the complex time. For the last row, build bench/by_hand.stet, and compare `call real 2048x2048x1` with `call complex 2048x2048x1`. bench/main.stet shows the others, but as only 2 to 3 times, since its complex time includes copying the signal. Other odd lengths took up to about twice the complex time, and one took 2.9 times in a single run.
+
+### Bug: a tall kernel of one column takes twice as long as one of three
+**Input.** A real linear convolution or a filter of a large image, down its columns, by some hundreds of rows or more. One pass of a separable blur is such a call.
+
+**Right answer.** README.md, under "Small kernels": "the smaller one input is, the less time and memory it takes". The only exception there is an output with a side under 8 or 16.
+
+**What it did.** In F64, the smaller kernel is the slower one. Adding two columns of zeros to it gives the same values in about half the time.
+
+| Signal | Kernel | Convolution | Filter |
+|-|-|-|-|
+| [4096, 4096] | [1001, 1] | 313 ms | 266 ms |
+| [4096, 4096] | [1001, 3] | 116 ms | 137 ms |
+| [2048, 2048] | [701, 1] | 75 ms | 57 ms |
+| [2048, 2048] | [701, 31] | 32 ms | 36 ms |
+
+To see it, compare `hand zero 4096x4096 1001x1` with `hand zero 4096x4096 1001x3` in bench/by_hand.stet, or use `call` for the filter. On one core, that convolution takes 620 ms against 345.
+
+### The first review's bug is still there
+It also shows with shorter kernels, and under nearest. In F64, [91055, 6] by [173, 6] takes 11.3 ms against its convolution's 2.9.
+
+### For the owner to decide
+1. **A real transform can overflow at half of the type's range.** README.md only warns that a transform adds up all of its items. In half precision, a [64, 64] image that's flat at 10 adds up to 40,960, which is under 65,504, and `Plan.forward` gives that. `RealPlan.forward` gives infinity, and so does `inverse` of the right spectrum. [16] at 2,500 and [8, 8, 8] at 100 overflow too, but [4096] at 10 doesn't. SPEC.md assumes no overflow, so I didn't count it as a bug.
+2. **One large prime factor can cost far more than README.md's "three or four times".** A complex transform of 67 × 2^14 takes 42 ms in F64, against 3.1 ms for 2^20, and in F32 it's 27 against 1.6. README.md allows it only one core, but even on one it takes 5 or 6 times as long. A prime of that size is over twice as quick, by README.md's own table.
+3. **A spectrum of the wrong length can fit a real plan.** Lengths 4 and 5 both keep 3 items, so a plan for [4] turns the spectrum of 1, 2, 3, 4, 5 into 1.87, 2.65, 4.38, 6.10 with no refusal. NOTES.md says that only the number of items is compared.
+4. **Two thin images need a lot of memory,** as NOTES.md says. [179849, 10] by [179849, 9] in F64 peaks at 850 MB, for an output of 52 MB.
+
+### What I tried
+Apart from the two benchmarks, all of it was from a separate project that adds the package.
+- **Other builds.** 2,100 random shapes of up to 500,000 items, in F64 and F32, went through both transforms, their round trips, a filter, and real linear and circular convolutions. Sample items were compared with direct sums. The signals were noise, flat, alternating, impulses, tones, chirps and ramps. Hashes of the answers were the same with `--dev`, `--min` and `--no-avx512`, and for the 2,000 smaller shapes, in JavaScript.
+- **Other float types,** on 1,500 such shapes each: bfloat16, a seven-digit decimal, one that always rounds up, and one of 512 bytes.
+- **Real inverses** of spectra that no real signal has, which gave the nearest real signal.
+- **README.md's formulas for bounds,** against `error_bound()`, on every length under 20,000, on about 20,000 shapes of up to five axes and on 60,000 filters. They all held.
+- **Time and peak memory,** on about 4,600 random large shapes: real beside complex, a kernel beside a smaller one, filters beside convolutions, and channels and circular convolutions beside doing them by hand. Filters' memory, channels and circular convolutions of three or more axes kept to their stated costs.
+- **Other callers.** README.md's examples in a `stet release`, a plan as a `const`, and plans made and used inside a caller's parallel loop.
+- **Running out of memory,** under a limit from `tasks.isolated`, in making a plan and in using one. The call was stopped, and the plan gave the same answers afterward.
+
+I didn't try another processor, Wasm, or using up the whole machine's memory.

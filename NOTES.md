@@ -1,7 +1,7 @@
 # Notes
 
 ## Open questions
-- Is it right that a filter's level counts in its bound as part of the signal? The ticket for fill gives no bound, and one that's relative to the signal's norm alone can't hold: a signal of zeros would allow no error, but the level's sums are still rounded. So to keep rule 10, that norm counts the level once for each place that it fills, and `error_bound()` doesn't depend on the level.
+None.
 
 ## Rules that must always hold
 1. A transform gives me what the direct sum would, within the stated error, for any shape and any float type.

@@ -146,3 +146,19 @@ test "a filter counts one patch, so half precision can filter a long line" {
   output = RealFilter<Half>.new([20_000], [5], ones[..5], [:mirror]).apply(ones)
   expect output.size == 20_000 and output.all(x => x.value.is_near(5.0, 0.05))
 }
+
+// What a filter under zero and a linear convolution make of one bright pixel in a [256, 256] image,
+// by a [3, 3] kernel that has only its middle item.
+fn lone_pixel_results(pixel: F64, middle: F64) -> List<F64> {
+  var image = List.filled(256 * 256, Half(0.0)), kernel = List.filled(9, Half(0.0))
+  (image[128 * 256 + 128], kernel[4]) = (Half(pixel), Half(middle))
+  filter = RealFilter<Half>.new([256, 256], [3, 3], kernel, [:zero, :zero])
+  full = RealConvolution<Half>.linear([256, 256], [3, 3]).apply(image, kernel)
+  [filter.apply(image)[128 * 256 + 128].value, full[129 * 258 + 129].value]
+}
+
+test "a small kernel doesn't vanish in half precision, and nor does a small signal" {
+  set_time_limit(120s)
+  (pixel, middle) = each((1000.0, 1.0), (1000.0, 0.0001), (0.0001, 1000.0))
+  for x in lone_pixel_results(pixel, middle) { expect (x / (pixel * middle)).is_near(1.0, 0.01) }
+}

@@ -102,6 +102,20 @@ fn extended_at(
   if is_filled { level } else { signal[at] }
 }
 
+// A signal with the margins that a kernel reaches from this anchor.
+pub fn extended(
+  lengths: [Int],
+  signal: [Precise],
+  kernel_lengths: [Int],
+  edges: [Edge],
+  anchor: [Int],
+  level: Precise,
+) -> List<Precise> {
+  before = List.filled_by(lengths.size, axis => kernel_lengths[axis] - 1 - anchor[axis])
+  all_indexes(List.filled_by(lengths.size, axis => lengths[axis] + kernel_lengths[axis] - 1))
+    .map(i => extended_at(lengths, signal, edges, level, axis => i[axis] - before[axis]))
+}
+
 // output[i] = the sum of kernel[j] signal[i + anchor - j], where each axis has its own edge rule.
 pub fn direct_filter(
   lengths: [Int],

@@ -114,6 +114,10 @@ pub Coarse is Measured {
   fn precise(self) -> Precise { Precise { high: @value } }
 }
 
+pub Half is Measured {
+  fn precise(self) -> Precise { Precise { high: @value } }
+}
+
 pub Precise is Measured {
   fn precise(self) -> Precise { self }
 }

@@ -1,7 +1,7 @@
 # Where the error bounds come from
-This is the argument behind src/bounds.stet. It was made by hand, and isn't proved. A second reader has checked all but the parts on channels, on three or more axes and on filters. src/bounds.tests pins each of its terms. That file and tests/worst_case.tests also compare it, on small shapes, with the worst that any float type could do.
+This is the argument behind src/bounds.stet. It was made by hand, and isn't proved. A second reader has checked all but the parts on channels, on three or more axes, on filters and on overflow and underflow. src/bounds.tests pins each of its terms. That file and tests/worst_case.tests also compare it, on small shapes, with the worst that any float type could do.
 
-u is the float type's unit roundoff, ‖x‖ is the square root of the sum of x's squared magnitudes, and ‖x‖₁ is the sum of its magnitudes. We assume what `Scalar` asks of the type, and that nothing overflows or underflows. Errors are counted to first order, in units of u, until "Errors of errors".
+u is the float type's unit roundoff, ‖x‖ is the square root of the sum of x's squared magnitudes, and ‖x‖₁ is the sum of its magnitudes. We assume what `Scalar` asks of the type, and until the last two sections, that nothing overflows or underflows. Errors are counted to first order, in units of u, until "Errors of errors".
 
 ## Roots of unity: 8
 π is within 1.7u, relatively, and the angle takes four more roundings. It's at most π/4, so it's off by at most 4.5u. The sine and cosine add 2u each, which is 2.9u as a distance.
@@ -46,6 +46,8 @@ The total is then doubled. The compact spectrum's norm can be √2 times smaller
 ## Convolution
 A padded shape never needs Bluestein's algorithm. Let it have N items, and let ε be its plan's total, real or complex. For inputs a and b, the product C of their spectra has ‖C‖₁ ≤ N‖a‖‖b‖, and by Cauchy-Schwarz the magnitudes of its errors add up to (2ε + 3)u times that. The inverse divides both by N, and adds εu‖C‖₁/N to each item. So no item is off by more than (3ε + 3)u ‖a‖‖b‖. A real inverse joins items in pairs before it transforms them, which can double ‖C‖₁/N, but its ε has been doubled already.
 
+The code divides by N in two parts, just before the product: the signal's spectrum by a power of two, p, that's within √2 times of √N, and the kernel's by N/p. Any rounding of p cancels, so that costs 6. An inverse that then divides by 1 costs 2 more. The three ε's have 12 for scaling, which leaves 4 to spare.
+
 A real linear convolution may be cut into patches. Each item is then one item of a complex convolution, between the whole kernel and a pair of patches. Two patches overlap, so the pair's norm can be √2‖a‖. We allow for that by doubling ε, which is the total for one patch.
 
 Channels that are filtered one by one have the bound of one, since no channel's norm is more than the whole signal's.
@@ -89,3 +91,26 @@ If a level v fills F places of e, then ‖e‖² ≤ M‖a‖² + Fv² ≤ M(‖
 
 ## Errors of errors
 Let s be either first-order bound, times u, and w the overall one. An error that passes through a further inexact step is magnified by at most 1 plus that step's overall bound, so all orders together stay under s / (1 - w). We report s / (1 - 2w), so that a round trip, whose s and w are doubled, is within twice what's reported. If 2w reaches 1, the bound is infinite.
+
+## Overflow
+README.md's high limits are H, a tenth of the largest number. Each value in a pass is a sum of some of the inputs, times factors of size 1 at most, so it's within ‖x‖₁. These can multiply that:
+
+| Cause | Factor |
+|-|-|
+| A compact spectrum stands for a full one | 2 |
+| Two real lines, or two overlapping patches, are transformed as one | 2 |
+| A radix of 8 or 16 adds an item's two parts before it scales them | √2 |
+| Rounding, wherever the bound is finite | √e |
+
+That's 9.4 in all. Bluestein's second transform has outputs within ‖x‖₁, and values within √5 times that, since its odd radices are 3 and 5. Its errors can double that, and it pairs no lines.
+
+In a convolution, the scaled product of the spectra has ‖C‖₁/N ≤ ‖a‖‖b‖, and that's the input of its inverse. So it's the product of the norms that has to be within H.
+
+## Underflow
+With README.md's s, each rounding may be off by a further us. A transform has L items, where L ≤ H, and L ≤ 16N for README.md's N. src/work.tests checks the second of those. A plan's own constants are normal numbers, or else are parts of roots and of Bluestein's filter, beside which us is negligible.
+
+**Transforms.** An input has ‖x‖ ≥ 25s√L, and no pass shrinks it. So one rounding of every item adds errors of norm √(2L) us, which is under 0.06 in our units. A twiddle factor has 3 roundings, and a butterfly has 4 in a row, apart from its own roots. A root and its product only use 10.3 of their 11, which pays for both. An odd radix p has 2p roundings in each output, when the norm has grown by √p, and its roots have 0.6√p to spare. Real forms and Bluestein's algorithm have more to spare than the passes do. An inverse's result has a norm of ‖X‖/√N, which is why its low limit is √N times higher.
+
+**Convolutions and filters.** Each spectrum still has a norm of at least its input's over √2 once it's scaled, so those two roundings add 0.2. After that, each rounding can add √2 us to an output. The product has 3 for each of its L items. Each pass of the inverse at least halves the number of items that feed an output, and with them the total is under 20L us. Since ‖a‖‖b‖ ≥ 100sL/16, that's 3.2, and both are within the 4 that scaling left to spare.
+
+None of this depends on how much of the signal is in a patch or a channel, since the bound is relative to all of it. A filter's bound is relative to √M times its signal's norm, which is at least the extended signal's.

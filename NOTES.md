@@ -11,7 +11,7 @@ None.
 5. Data that doesn't fit my plan is refused, and never padded or cut short. Data that fits is never refused.
 6. Using a plan doesn't change it, so the same data always gets the same answer.
 7. A transform's `per_item` bound grows as log n at every length. Its `overall` may have a term in √n.
-8. If my float type states its range, any plan that I'm given is right within its stated bound, unless my data overflows or underflows.
+8. If my float type states its range, any plan that I'm given is right within its stated bound, for all data inside README.md's limits, high and low.
 9. Asking for a plan gives me a plan or a refusal, memory permitting.
 10. A filter gives me what its direct sum would, within its stated bound, at the edges too.
 11. A filter's result has my signal's shape, and data that doesn't fit is refused.

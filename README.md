@@ -82,7 +82,7 @@ It gives output[i] = Σ kernel[j] × signal[i + anchor - j], over every index j 
 - **Memory.** A filter keeps its kernel's spectrum, for one patch or one channel if it has those. Otherwise that's about as large as the extended signal.
 
 ## Error bounds
-A signal's *norm* is the square root of the sum of its squared magnitudes, and u is the float type's unit roundoff: 1.1e-16 for F64, and 6e-8 for F32. The bounds assume accurate trigonometry, and no overflow or underflow. ERRORS.md derives them.
+A signal's *norm* is the square root of the sum of its squared magnitudes, and u is the float type's unit roundoff: 1.1e-16 for F64, and 6e-8 for F32. The bounds assume accurate trigonometry, and data that's [neither too large nor too small](#how-large-and-how-small). ERRORS.md derives them.
 
 **Transforms.** `plan.error_bound()` holds for `forward` and for `inverse`, and a round trip restores the input within twice it. It has two fractions of the exact result's norm. No item is off by more than `per_item`, and the norm of all the errors is at most `overall`. For N items, to first order in u:
 
@@ -112,12 +112,32 @@ These are worst cases. On noise in F64, the overall error that we measure is 1e-
 
 The times are from bench/main.stet, for a complex transform on a 2 GHz Xeon with AVX-512.
 
+## How large and how small
+Inside these limits, every transform, convolution and filter is within its bound. They have a margin, so data outside them often comes out right too, but it may give infinities or zeros. It's never refused.
+
+| | Half precision | F32 | F64 |
+|-|-|-|-|
+| H, a tenth of the largest finite number | 6,550 | 3.4e37 | 1.7e307 |
+| s, the smallest normal number | 2^-14 | 2^-126 | 2^-1022 |
+
+N is the number of items in a transform's shape, in a convolution's output or in a filter's extended signal, or H if that's less.
+
+| What you pass | High limit | Low limit |
+|-|-|-|
+| Each signal and each kernel | Its magnitudes add up to at most H | Its norm is at least 100 s √N |
+| A signal and its kernel together | The product of their norms is at most H | That product is at least 100 s N |
+| A spectrum, to `inverse` | Its magnitudes add up to at most H | Its norm is at least 100 s N |
+
+A filter's signal counts as its edge rules extend it, with the level in each place that it fills. If an input is all zeros, only the high limits apply. To bring an input inside, multiply it by a power of two, and divide the result by the same.
+
+In half precision, a [64, 64] image of ones is inside, and one of tens isn't, since it adds up to 40,960. A [256, 256] image with one pixel of 1000 is inside by a kernel whose norm is 1, but not by one of 0.0001, since 100 s √N is 0.49.
+
 ## Your own float type
 Give it a line for `Scalar`. It may own memory. src/scalar.stet says how accurate each function has to be, and tests/floats.tests has a double-double. If your type has a fused multiply-add, you can give it as `fused_times_plus`.
 
 **If your type overflows below 1e17, state its range,** as in `fn largest_finite_number() -> F64 { 65_504.0 }` for IEEE half precision. A plan needs whole numbers of up to 10 times its transform's number of items, however small your data is. It's refused with `BadShape.beyond_range` exactly when that's more than the stated number, and no other reason applies. So half precision can do 6,550 items. A convolution or a filter counts the transform that it runs: its padded shape, or one patch. If it filters channels one by one, that's one channel's. A type that states nothing is never refused for its range, and if such a number overflows, its results are wrong with no warning.
 
-Keeping your data from overflowing is up to you. A transform adds up all of its items, and `inverse` does so before it divides.
+The [limits on your data](#how-large-and-how-small) hold for your type too, if it states its range or overflows above 1e17. Its s is the size below which it loses precision: a smaller result may be off by u × s, but no more. So if it flushes such results to zero, s is its smallest normal number over u. The limits need s to be at most 1/100 and at most 1/N, as it always is in IEEE's types.
 
 ```stet
 import local/fourier { RealPlan, Scalar }
@@ -169,6 +189,7 @@ The rest have indexes and sizes that are only **checked at run time:** real tran
 **Only tested:**
 - **The values.** Transforms, convolutions and filters are compared with direct sums in double-double precision, for F64, F32, a double-double and a float whose errors all lean one way. Longer transforms are compared with a plain recursive one. Arrays of up to 3 million items are checked at sample points and by round trips, and large linear convolutions are compared with circular ones. Large filters are compared with extending, convolving and cropping by hand. Under fill, a signal that's flat at the level is checked to stay flat. Users' types, including one that owns memory, are also run at sizes that use several threads.
 - **The error bounds,** whose derivation was made by hand. Each term is pinned to a figure from ERRORS.md. On small shapes, roots, butterflies, `per_item` and the convolutions' and filters' bounds are compared with the worst that any float type could do on the same input. Bluestein's `overall` and the half-kept filter are only pinned and measured.
+- **The limits on how large and how small data may be,** whose derivation was made by hand too. Each kind of plan is run at both ends of them, in half precision, F32 and an F32 that flushes to zero.
 - **The n log n time,** by counting the work that complex plans, real plans, filters and convolutions have chosen (linear ones with kernels of up to two axes), and by timing a large prime and shapes with thousands of axes of length 1.
 - **What channels and circular convolutions of three or more axes cost,** beside doing the same by hand.
 - **A filter's cost and bound,** beside its linear convolution's. Time is only compared on one core. On several, some narrow signals miss the stated cost, as REVIEWS.md shows.

@@ -42,7 +42,7 @@ test "a long line is shared among threads, in both directions" {
   signal = noise<F64>(length, 3)
   var spectrum = copy signal, inverse = copy signal
   bluestein.run(edit spectrum, Direction<F64>.forward())
-  bluestein.run(edit inverse, Direction<F64>.inverse(length))
+  bluestein.run(edit inverse, Direction<F64>.inverse(1.0 / F64(length)))
   expect errors(spectrum, plain_transform([length], signal)).overall < 1e-15
   expect errors(inverse, plain_inverse([length], signal)).overall < 1e-15
 }

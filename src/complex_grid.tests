@@ -4,6 +4,7 @@ import /tests/plain { plain_inverse, plain_transform }
 import ./circle { Circle }
 import ./folding { Sides }
 import ./grid { Form }
+import ./scalar { ratio }
 
 fn is_accurate<T: Measured>(sides: Sides, form: Form, is_shared: Bool) -> Bool {
   grid = Grid.new(sides, form, :complex, is_shared, Circle<T>.new())
@@ -11,7 +12,7 @@ fn is_accurate<T: Measured>(sides: Sides, form: Form, is_shared: Bool) -> Bool {
   signal = noise<T>(grid.size(), 1)
   var spectrum = copy signal, inverse = copy signal
   transform(grid, edit spectrum, Direction<T>.forward())
-  transform(grid, edit inverse, Direction<T>.inverse(grid.size()))
+  transform(grid, edit inverse, Direction<T>.inverse(ratio<T>(1, grid.size())))
   errors(spectrum, plain_transform(lengths, signal)).overall < 6.0 * T.unit_roundoff()
     and errors(inverse, plain_inverse(lengths, signal)).overall < 6.0 * T.unit_roundoff()
 }

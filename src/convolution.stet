@@ -12,6 +12,7 @@ import ./patching { Patching }
 import ./plan { Plan }
 import ./real_plan { RealPlan }
 import ./scalar { Scalar }
+import ./scaling { Scales }
 import ./products { product, product_of_larger }
 import ./shape { BadShape, WrongSize, check_range, is_in_range, is_shape }
 
@@ -84,8 +85,11 @@ pub fn Convolution.apply(self, signal: [Complex<T>], kernel: [Complex<T>]) -> Li
   multiply(
     edit spectrum,
     @padding.with_padded(@padding.kernel, kernel, zero, x => @plan.forward(x)),
+    @plan.size(),
   )
-  @padding.unpad(@plan.inverse(spectrum), zero, (a, b) => a.plus(b))
+
+  @plan.run_inverse(edit spectrum, T.from_int(1))
+  @padding.unpad(spectrum, zero, (a, b) => a.plus(b))
 }
 
 // No item of the output is off by more than this, times the signal's norm, times the kernel's.
@@ -257,8 +261,12 @@ fn convolve_padded<T: Scalar>(
 ) -> List<T> fails WrongSize {
   zero = T.from_int(0)
   var spectrum = padding.with_padded(padding.signal, signal, zero, x => plan.forward(x))
-  multiply(edit spectrum, padding.with_padded(padding.kernel, kernel, zero, x => plan.forward(x)))
-  padding.unpad(plan.inverse(spectrum), zero, (a, b) => a.plus(b))
+  multiply(
+    edit spectrum,
+    padding.with_padded(padding.kernel, kernel, zero, x => plan.forward(x)),
+    plan.size(),
+  )
+  padding.unpad(plan.run_inverse(spectrum, 1), zero, (a, b) => a.plus(b))
 }
 
 // No item of the output is off by more than this, times the signal's norm, times the kernel's.
@@ -271,8 +279,12 @@ pub fn RealConvolution.error_bound(self) -> F64 {
   convolution_error<T>(roundings, @padding.max_terms())
 }
 
-internal fn multiply<T: Scalar>(edit spectrum: [Complex<T>], gains: [Complex<T>]) {
+// Also divides by the transform's size, so the inverse mustn't.
+internal fn multiply<T: Scalar>(edit spectrum: [Complex<T>], gains: [Complex<T>], size: Size) {
   require gains.size == spectrum.size
 
-  for k, gain in gains { spectrum[k] = spectrum[k].times(gain) }
+  scales = Scales<T>.new(size)
+  for k, gain in gains {
+    spectrum[k] = spectrum[k].scaled(scales.signal).times(gain.scaled(scales.kernel))
+  }
 }

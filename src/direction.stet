@@ -1,15 +1,13 @@
 // An inverse transform is a forward one between two conjugations, and then a scaling.
 import ./complex { Complex }
 import ./lanes { Lanes }
-import ./scalar { Scalar, ratio }
+import ./scalar { Scalar }
 
 pub type Direction<T: Scalar> { is_inverse: Bool, scale: T }
 
 pub fn Direction.forward() -> Direction<T> { Direction { is_inverse: false, scale: T.from_int(1) } }
 
-pub fn Direction.inverse(size: Size) -> Direction<T> {
-  Direction { is_inverse: true, scale: ratio<T>(1, size) }
-}
+pub fn Direction.inverse(take scale: T) -> Direction<T> { Direction { is_inverse: true, scale } }
 
 pub inline fn Direction.entering<T, n>(self, z: Lanes<T, n>) -> Lanes<T, n> {
   if @is_inverse { z.conjugate() } else { z }

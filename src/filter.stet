@@ -10,23 +10,27 @@ import ./board { Board, Cell, Span, each_piece }
 import ./grid { Grid, new_tile }
 import ./kernel { Kernel }
 import ./lanes { Lanes }
-import ./scalar { Scalar, ratio }
+import ./scalar { Scalar }
 import ./sheet { TileMap }
 import ./tables { Table }
 
-// A kernel's spectrum, over the grid's size. There's a table for each tile of rows, in which the
-// outputs are in the places where the kernel leaves them.
+// A kernel's spectrum, scaled. There's a table for each tile of rows, in which the outputs are in
+// the places where the kernel leaves them.
 pub type Gains<T: Scalar> {
   tiles: List<Table<T>>,
   // If this is set, a tile s that has no table is the mirror image of tile `mirror_sum - s`.
   pub readonly mirror_sum: Size?,
+  signal_scale: T?,  // For the signal's spectrum, unless the tables have all of the scaling.
 }
 
 // `load` is as in `Grid.transform_columns`. `is_even` says that it's a line that has the same items
-// at k and -k, and then so does its spectrum, and a large one is only half kept.
+// at k and -k, and then so does its spectrum, and a large one is only half kept. The
+// scales' product has to be 1 over the grid's size.
 pub inline fn Gains.new<T, n>(
   grid: Grid<T>,
   is_even: Bool,
+  scale: T,
+  take signal_scale: T?,
   load: pure fn(Size, Size) -> Lanes<T, n>,
 ) -> Gains<T> {
   sheet = grid.transform_columns(load)
@@ -35,7 +39,11 @@ pub inline fn Gains.new<T, n>(
   prove grid.tile_map.has_strips(sheet, grid.column_tiling.tiles)
   mirror_sum = if is_even and grid.is_shared { mirror_sum_of(grid.down, n) } else { none }
   kept = mirror_sum.map(sum => sum / 2 + 1) else grid.row_tiling.tiles
-  Gains { tiles: parallel.filled_by(kept, s => gains_of_tile(grid, sheet, s)), mirror_sum }
+  Gains {
+    tiles: parallel.filled_by(kept, s => gains_of_tile(grid, sheet, s, scale)),
+    mirror_sum,
+    signal_scale,
+  }
 }
 
 // The kernel's last digit splits its places into groups. Group 0 has the outputs that are multiples
@@ -49,7 +57,12 @@ fn mirror_sum_of<T: Scalar>(down: Kernel<T>, n: Size) -> Size? {
   if group % n == 0 { (down.length + group) / n - 1 } else { none }
 }
 
-simd fn gains_of_tile<T: Scalar, n>(grid: Grid<T>, sheet: [Cell<T, n>], s: Size) -> Table<T> {
+simd fn gains_of_tile<T: Scalar, n>(
+  grid: Grid<T>,
+  sheet: [Cell<T, n>],
+  s: Size,
+  scale: T,
+) -> Table<T> {
   require grid.is_for(:filter, n) and s < grid.row_tiling.tiles
   require grid.tile_map.fits(sheet, grid.column_tiling.tiles)
   claim never panics
@@ -58,7 +71,6 @@ simd fn gains_of_tile<T: Scalar, n>(grid: Grid<T>, sheet: [Cell<T, n>], s: Size)
   var tile = new_tile<T, n>(grid.across)
   load_rows(edit tile, grid, sheet, grid.tile_map, s, s * n)
   grid.across.run_reversed(edit tile)
-  scale = ratio<T>(1, grid.size())
   Table<T>.of_rows<n>(grid.columns(), at => tile[at].scaled(scale))
 }
 
@@ -123,6 +135,10 @@ simd fn Gains.filter_rows<T, n>(
     top = (s - first) * n
     load_rows(edit tile, grid, strip, map, s, top)
     grid.across.run_twice(edit tile, (start, edit run) => {
+      if @signal_scale is some(scale) {
+        for edit z in run { z = z.scaled(scale) }
+      }
+
       for at, edit z in run {
         z = z.times_each(@row<n>(s, start + at, grid.columns())).conjugate()
       }

@@ -69,16 +69,16 @@ pub fn Packing.forward(self, signal: [T]) -> List<Complex<T>> {
   }
 }
 
-pub fn Packing.inverse(self, spectrum: [Complex<T>]) -> List<T> {
+pub fn Packing.inverse(self, spectrum: [Complex<T>], divisor: Size) -> List<T> {
   claim result.size == @size()
 
   if @is_packed() {
     var pairs = filled_grid(@inner.shape, (row, k) => @packed(spectrum, row, k))
-    @inner.run_inverse(edit pairs)
+    @inner.run_inverse(edit pairs, ratio<T>(2, divisor))
     List.filled_by(@size(), at => if at % 2 == 0 { pairs[at / 2].re } else { pairs[at / 2].im })
   } else {
     var full = filled_grid(@shape, (row, k) => @full_item(spectrum, row, k))
-    @inner.run_inverse(edit full)
+    @inner.run_inverse(edit full, ratio<T>(1, divisor))
     full.map(z => z.re)
   }
 }

@@ -8,7 +8,7 @@ import ./direction { Direction }
 import ./divisors { divides }
 import ./factors { Factors, factor }
 import ./grid { Grid }
-import ./scalar { Scalar }
+import ./scalar { Scalar, ratio }
 import ./products { product, product_of_join }
 import ./shape {
   BadShape, Shape, WrongSize, check_range, is_in_range, is_plannable, is_shape, max_size,
@@ -141,7 +141,7 @@ pub fn Plan.inverse(self, take spectrum: List<Complex<T>>) -> List<Complex<T>> f
   claim if succeeds { result.size == @size() }
 
   @shape.check(spectrum.size)
-  @run_inverse(edit spectrum)
+  @run_inverse(edit spectrum, ratio<T>(1, @size()))
   spectrum
 }
 
@@ -169,11 +169,12 @@ internal fn Plan.run_forward(self, edit items: List<Complex<T>>) {
   @run(edit items, Direction<T>.forward())
 }
 
-internal fn Plan.run_inverse(self, edit items: List<Complex<T>>) {
+// Multiplies its sums by `scale`.
+internal fn Plan.run_inverse(self, edit items: List<Complex<T>>, take scale: T) {
   require items.size == @size()
   claim items.size == old items.size
 
-  @run(edit items, Direction<T>.inverse(@size()))
+  @run(edit items, Direction<T>.inverse(scale))
 }
 
 // A lone step handles the direction as it reads and writes, which saves two passes over the data.

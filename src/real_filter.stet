@@ -225,8 +225,8 @@ fn RealFilter.convolve(self, signal: [T], edit output: [T]) {
     :padded(plan, gains) => {
       {
         var spectrum = plan.forward(@padding.extend(signal, @extensions, @level, T.from_int(0)))
-        multiply(edit spectrum, gains)
-        @padding.crop(plan.inverse(spectrum), edit output)
+        multiply(edit spectrum, gains, plan.size())
+        @padding.crop(plan.run_inverse(spectrum, 1), edit output)
       } catch _ {
         panic("a signal that fits doesn't fit its own plan")
       }

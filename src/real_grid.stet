@@ -16,7 +16,6 @@ pub type RealGrid<T: Scalar> {
   pub readonly from_real: Grid<T>,
   pub readonly to_real: Grid<T>,
   half: T,
-  scale: T,
 }
 
 // Returns none for a shape that a grid doesn't suit.
@@ -33,7 +32,7 @@ pub fn RealGrid.for_shape(shape: Shape, circle: Circle<T>) -> RealGrid<T>? {
 }
 
 fn RealGrid.new(take from_real: Grid<T>, take to_real: Grid<T>) -> RealGrid<T> {
-  RealGrid { half: ratio<T>(1, 2), scale: ratio<T>(1, to_real.size()), from_real, to_real }
+  RealGrid { half: ratio<T>(1, 2), from_real, to_real }
 }
 
 // `size` is the compact spectrum's.
@@ -219,17 +218,22 @@ simd fn RealGrid.write_strip<T, n>(
 
 // `size` is the signal's. A real signal is its own conjugate, so it's the forward transform of its
 // spectrum's conjugate, scaled.
-pub fn RealGrid.inverse(self, spectrum: [Complex<T>], size: Size) -> List<T> {
+pub fn RealGrid.inverse(self, spectrum: [Complex<T>], size: Size, divisor: Size) -> List<T> {
   claim result.size == size
 
-  if is_narrow<T>() { @inverse_in<16>(spectrum, size) } else { @inverse_in<8>(spectrum, size) }
+  scale = ratio<T>(1, divisor)
+  if is_narrow<T>() {
+    @inverse_in<16>(spectrum, size, scale)
+  } else {
+    @inverse_in<8>(spectrum, size, scale)
+  }
 }
 
-fn RealGrid.inverse_in<T, n>(self, spectrum: [Complex<T>], size: Size) -> List<T> {
+fn RealGrid.inverse_in<T, n>(self, spectrum: [Complex<T>], size: Size, scale: T) -> List<T> {
   claim result.size == size
 
   grid = @to_real
-  (rows, columns, scale) = (grid.rows(), grid.columns(), @scale)
+  (rows, columns) = (grid.rows(), grid.columns())
   (sheet, empty) = grid.begin(size, T.from_int(0), () => {
     if grid.is_line {
       grid.transform_columns((j, t) => line_row<T, n>(spectrum, size, j * columns + t * n, columns))
@@ -253,7 +257,7 @@ fn RealGrid.inverse_in<T, n>(self, spectrum: [Complex<T>], size: Size) -> List<T
   } else {
     strip_size = grid.row_tiling.start(1) * n * columns
     signal.parallel_chunks(strip_size, (start, edit part) => {
-      @write_real_rows(sheet, start / strip_size, edit part)
+      @write_real_rows(sheet, start / strip_size, scale, edit part)
     })
   }
 
@@ -341,10 +345,16 @@ simd fn RealGrid.transform_real_rows<T, n>(
   grid.across.run(edit tile)
 }
 
-simd fn RealGrid.write_real_rows<T, n>(self, sheet: Sheet<T, n>, number: Size, edit part: [T]) {
+simd fn RealGrid.write_real_rows<T, n>(
+  self,
+  sheet: Sheet<T, n>,
+  number: Size,
+  take scale: T,
+  edit part: [T],
+) {
   simd512.enable()
   grid = @to_real
-  (columns, scale, first) = (grid.columns(), @scale, grid.row_tiling.start(number))
+  (columns, first) = (grid.columns(), grid.row_tiling.start(number))
   var tile = new_tile<T, n>(grid.across)
   for s in first..grid.row_tiling.start(number + 1) by 2 {
     @transform_real_rows(edit tile, sheet, s)

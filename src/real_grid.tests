@@ -30,7 +30,8 @@ fn is_accurate<T: Measured>(sides: Sides, form: Form, is_shared: Bool) -> Bool {
 
   nearest = as_complex(plain_inverse(lengths, doubled).map(z => z.re))
   errors(grid.forward(signal, spectrum.size), compact).overall < 6.0 * T.unit_roundoff()
-    and errors(as_complex(grid.inverse(spectrum, size)), nearest).overall < 6.0 * T.unit_roundoff()
+    and errors(as_complex(grid.inverse(spectrum, size, size)), nearest).overall
+      < 6.0 * T.unit_roundoff()
 }
 
 type Side = Int where 1 <= it <= 50

@@ -77,9 +77,17 @@ pub fn RealPlan.inverse(self, spectrum: [Complex<T>]) -> List<T> fails WrongSize
   claim if succeeds { result.size == @size() }
 
   @spectrum_shape.check(spectrum.size)
+  @run_inverse(spectrum, @size())
+}
+
+// Divides its sums by `divisor`.
+internal fn RealPlan.run_inverse(self, spectrum: [Complex<T>], divisor: Size) -> List<T> {
+  require spectrum.size == @spectrum_size()
+  claim result.size == @size()
+
   match @method {
-    :grid(grid) => grid.inverse(spectrum, @size())
-    :packing(packing) => packing.inverse(spectrum)
+    :grid(grid) => grid.inverse(spectrum, @size(), divisor)
+    :packing(packing) => packing.inverse(spectrum, divisor)
   }
 }
 

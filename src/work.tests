@@ -242,3 +242,17 @@ test "so does one whose kernel is far longer than its signal" {
   expect filter_keeps_up([each(1, 3, 150)], [each(2789, 13_592, 165_454)])
   expect filter_keeps_up([9, 13], [28, 6760]) and filter_keeps_up([291, 1], [1, 668])
 }
+
+// ERRORS.md needs this for the low limits on data.
+test "no transform has over 16 times the items of its convolution's output" (
+  sides: [FilterSide; 4],
+  shrink: [Tiny; 4],
+) {
+  lengths = List.filled_by(4, at => sides[at].ceil_div(shrink[at].pow(3)))
+  for axes in 1..=2 {
+    (signal, kernel) = (lengths[..axes], lengths[2..][..axes])
+    plan = RealConvolution<F32>.linear(signal, kernel)
+    most = 16 * size_of(plan.output_lengths())
+    expect plan.transform_size() <= most and filter_for(signal, kernel).transform_size() <= most
+  }
+}

@@ -162,3 +162,18 @@ test "a small kernel doesn't vanish in half precision, and nor does a small sign
   (pixel, middle) = each((1000.0, 1.0), (1000.0, 0.0001), (0.0001, 1000.0))
   for x in lone_pixel_results(pixel, middle) { expect (x / (pixel * middle)).is_near(1.0, 0.01) }
 }
+
+test "a real plan takes a flat signal whose sum fits in half precision, and gives it back" {
+  cases: List<(List<Int>, F64)> = [
+    ([64, 64], 1.0),
+    ([64, 64], 10.0),
+    ([16], 2500.0),
+    ([8, 8, 8], 100.0),
+  ]
+  for (lengths, level) in cases {
+    plan = RealPlan<Half>.new(lengths)
+    spectrum = plan.forward(List.filled(plan.size(), Half(level)))
+    expect spectrum[0].re.value == level * F64(plan.size())
+    expect plan.inverse(spectrum).all(x => x.value == level)
+  }
+}

@@ -149,6 +149,30 @@ test "so does one that's as large as half precision allows" {
   expect each(Transform.all).is_right<Half>(lengths, each(Signal.steady, :impulse), each(End.all))
 }
 
+// This is far beyond the limits. A complex plan can take it, since it never has more than √2 times
+// the sum.
+test "a real plan needs no more range than a complex one for a large sum" (
+  shape: SmallShape,
+  kind: Signal,
+) {
+  (lengths, most) = (shape.lengths(), F32.largest_finite_number() / 1.5)
+  items = kind.items(size_of(lengths), 5, true)
+  signal = scaled<F32>(items, most / max(sizes_of(widened(items)).sum, 1e-9))
+  expect are_finite(Transform.forward.run(lengths, signal))
+  expect are_finite(Transform.real_forward.run(lengths, signal))
+
+  var spectrum = List.filled(size_of(lengths), Complex<F32>.zero())
+  spectrum[0].re = F32(most)
+  expect are_finite(Transform.inverse.run(lengths, spectrum))
+  expect are_finite(
+    Transform.real_inverse.run(lengths, spectrum[..RealPlan<F32>.new(lengths).spectrum_size()])
+  )
+}
+
+fn are_finite(items: [Complex<F32>]) -> Bool {
+  items.all(z => z.re.is_finite() and z.im.is_finite())
+}
+
 data Inputs { kinds: (Signal, Signal), ends: (End, End) }
 
 // It's circular if it has no kernel's lengths.

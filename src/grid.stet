@@ -10,7 +10,7 @@ import ./folding { Sides, Use, fold, max_items }
 import ./kernel { Kernel, max_length }
 import ./lanes { Lanes, lane_count, transpose }
 import ./products { product, product_skips_ones }
-import ./scalar { Scalar, ratio }
+import ./scalar { Scalar }
 import ./shape { max_size }
 import ./sheet { Count, Sheet, TileMap, Tiling, cleared, large_list }
 import ./tables { Table, Twiddles, row_of }
@@ -150,8 +150,7 @@ pub fn Grid.new(sides: Sides, form: Form, use: Use, is_shared: Bool, circle: Cir
   }
 }
 
-// Output k of column j has the factor exp(-2πi jk/size). Separating real columns doubles their
-// outputs, so theirs are halved.
+// Output k of column j has the factor exp(-2πi jk/size).
 fn line_twiddles<T: Scalar>(
   sides: Sides,
   use: Use,
@@ -181,8 +180,7 @@ fn line_twiddles<T: Scalar>(
       coarse: Table.filled_by(kept.columns.ceil_div(n), (t, lane) => {
         proof product_grows(t * n, sides.columns, outputs[lane], sides.rows + 2 * n)
         prove t * n * outputs[lane] <= 2 * max_items
-        root = circle.root(t * n * outputs[lane] % size, size)
-        if use is :from_real { root.scaled(ratio<T>(1, 2)) } else { root }
+        circle.root(t * n * outputs[lane] % size, size)
       }),
       fine: Table.filled_by(n, (j, lane) => circle.root(j * outputs[lane] % size, size)),
     }

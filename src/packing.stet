@@ -59,7 +59,9 @@ pub fn Packing.forward(self, signal: [T]) -> List<Complex<T>> {
   claim result.size == @spectrum_size()
 
   if @is_packed() {
-    var pairs = List.filled_by(@inner.size(), at => Complex(signal[2 * at], signal[2 * at + 1]))
+    // Unpacking doubles them, so they're halved first, and can't overflow there.
+    var pairs =
+      List.filled_by(@inner.size(), at => Complex(signal[2 * at], signal[2 * at + 1]).scaled(@half))
     @inner.run_forward(edit pairs)
     filled_grid(@spectrum_shape, (row, k) => @unpacked(pairs, row, k))
   } else {
@@ -86,15 +88,15 @@ pub fn Packing.inverse(self, spectrum: [Complex<T>], divisor: Size) -> List<T> {
 inline fn Packing.is_packed(self) -> Bool { not @twiddles.is_empty() }
 
 // The packed spectrum is E + iO, where E is the even samples' and O the odd ones'. Each of those is
-// its own mirror image, which tells them apart, and then X = E + exp(-2πi k/n) O.
+// its own mirror image, which tells them apart, and then X = E + exp(-2πi k/n) O. This gives 2X.
 inline fn Packing.unpacked(self, pairs: [Complex<T>], row: Int, k: Int) -> Complex<T> {
   columns = @twiddles.size - 1
   z = pairs[row * columns + if k == columns { 0 } else { k }]
   mirrored = pairs[@mirror_rows[row] * columns + if k == 0 { 0 } else { columns - k }].conjugate()
-  z.plus(mirrored).minus(z.minus(mirrored).times(@twiddles[k]).times_i()).scaled(@half)
+  z.plus(mirrored).minus(z.minus(mirrored).times(@twiddles[k]).times_i())
 }
 
-// The reverse of `unpacked`.
+// Returns E + iO, from X.
 inline fn Packing.packed(self, spectrum: [Complex<T>], row: Int, k: Int) -> Complex<T> {
   low = @full_item(spectrum, row, k)
   high = @full_item(spectrum, row, k + @twiddles.size - 1)
@@ -107,7 +109,11 @@ inline fn Packing.full_item(self, spectrum: [Complex<T>], row: Int, k: Int) -> C
   kept = n / 2 + 1
   if 0 < 2 * k < n { return spectrum[row * kept + k] }
   mirrored = spectrum[@mirror_rows[row] * kept + min(k, n - k)].conjugate()
-  if 2 * k > n { mirrored } else { spectrum[row * kept + k].plus(mirrored).scaled(@half) }
+  if 2 * k > n { return mirrored }
+
+  // Adding an item to itself could overflow.
+  if @mirror_rows[row] == row { return Complex.from_real(mirrored.re) }
+  spectrum[row * kept + k].plus(mirrored).scaled(@half)
 }
 
 // Makes an array from each item's row and column.

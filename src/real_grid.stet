@@ -46,7 +46,7 @@ fn RealGrid.forward_in<T, n>(self, signal: [T], size: Size) -> List<Complex<T>> 
   claim result.size == size
 
   grid = @from_real
-  (rows, columns, is_shared) = (grid.rows(), grid.columns(), grid.is_shared)
+  (rows, columns, is_shared, half) = (grid.rows(), grid.columns(), grid.is_shared, @half)
   (sheet, empty) = grid.begin(size, Complex<T>.zero(), () => {
     grid.transform_columns((j, t) => {
       (at, left) = (j * columns + 2 * t * n, columns - 2 * t * n)
@@ -55,10 +55,11 @@ fn RealGrid.forward_in<T, n>(self, signal: [T], size: Size) -> List<Complex<T>> 
         signal.prefetch(at + loads_ahead * columns + n)
       }
 
+      // Separating the two lines doubles them, so they're halved first, and can't overflow there.
       Lanes {
         re: load_reals<T, n>(signal, at, 0, nearest_lane<n>(left)),
         im: load_reals<T, n>(signal, at + n, 0, nearest_lane<n>(left - n)),
-      }
+      }.scaled(half)
     })
   })
 
@@ -92,7 +93,7 @@ inline fn RealGrid.each_real_frequency(self, visit: fn(Int)) {
 }
 
 // Each tile of the sheet has the spectra of two tiles of real columns. This separates their outputs
-// for tile s of the rows, and transforms that. An image's results come out doubled.
+// for tile s of the rows, and transforms that.
 simd fn RealGrid.transform_rows<T, n>(self, edit tile: [Lanes<T, n>], sheet: Sheet<T, n>, s: Size) {
   simd512.enable()
   grid = @from_real
@@ -184,7 +185,7 @@ simd fn RealGrid.write_strip<T, n>(
 ) {
   simd512.enable()
   grid = @from_real
-  (rows, columns, half) = (grid.rows(), grid.columns(), @half)
+  (rows, columns) = (grid.rows(), grid.columns())
   width = columns / 2 + 1
   top = grid.row_tiling.start(number) * n
   var tile = new_tile<T, n>(grid.across)
@@ -199,7 +200,7 @@ simd fn RealGrid.write_strip<T, n>(
       end: min(n, rows / 2 + 1 - k),
     }
 
-    store_runs(edit lower, runs, column => tile[column].scaled(half))
+    store_runs(edit lower, runs, column => tile[column])
 
     // Rows 0 and rows/2 are their own mirror images.
     mirrored_runs = Runs {
@@ -211,7 +212,7 @@ simd fn RealGrid.write_strip<T, n>(
     }
 
     store_runs(edit upper, mirrored_runs, column => {
-      tile[if column == 0 { 0 } else { columns - column }].conjugate().scaled(half)
+      tile[if column == 0 { 0 } else { columns - column }].conjugate()
     })
   }
 }
@@ -299,9 +300,14 @@ inline fn RealGrid.image_row<T, n>(
   z = Lanes<T, n>.load(spectrum, j * width + column, width).conjugate()
   if 0 < column and 2 * (column + n - 1) < columns { return z }
 
-  // Columns 0 and columns/2 are their own mirror images.
+  // Columns 0 and columns/2 are their own mirror images. Adding an item to itself could overflow.
   mirror = if j == 0 { 0 } else { rows - j }
-  mean = z.plus(Lanes<T, n>.load(spectrum, mirror * width + column, -width)).scaled(@half)
+  mean = if mirror == j {
+    Lanes { re: z.re, im: [T.from_int(0); n] }
+  } else {
+    z.plus(Lanes<T, n>.load(spectrum, mirror * width + column, -width)).scaled(@half)
+  }
+
   first = i32(if column == 0 { 0 } else { -1 })
   last = i32(if columns % 2 == 0 { min(columns / 2 - column, n) } else { -1 })
   Lanes<T, n>.filled_by(lane => {

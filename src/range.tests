@@ -177,3 +177,9 @@ test "a real plan takes a flat signal whose sum fits in half precision, and give
     expect plan.inverse(spectrum).all(x => x.value == level)
   }
 }
+
+test "half precision can have a tall kernel of one column, whose lines fit where a patch doesn't" {
+  ones = List.filled(701, Half(1.0))
+  expect RealConvolution<Half>.linear([2048, 2048], [701, 1]) succeeds
+  expect RealFilter<Half>.new([2048, 2048], [701, 1], ones, [:zero, :zero]) succeeds
+}

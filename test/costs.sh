@@ -1,12 +1,16 @@
 #!/bin/sh
-# Checks that a convolution costs little more than making it by hand does. Other scripts run beside
-# this one, so it compares processor time on one core. Memory is compared on four.
+# Checks the costs in bench/stated.stet, and that a convolution costs little more than making it by
+# hand does. Other scripts run beside this one, so it compares processor time on one core. Memory is
+# compared on four.
 set -eu
 
 folder=$(mktemp -d)
 trap 'rm -rf "$folder"' EXIT
 stet build bench/by_hand.stet -o "$folder/by_hand"
+stet build bench/stated.stet -o "$folder/stated"
 status=0
+
+STET_CORES=1 "$folder/stated" || status=1
 
 # Takes a cost's name, its column, the number of cores, the limit in percent, and the convolution.
 compare() {

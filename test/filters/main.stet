@@ -1,5 +1,5 @@
 // Checks every item of some large filtered signals. test/filters.sh builds and runs this.
-import fourier { Edge, RealFilter }
+import fourier { Edge, RealConvolution, RealFilter }
 
 data Failed { what: Text }
 
@@ -75,6 +75,24 @@ fn check_filter(what: Str, filter: RealFilter<F64>, signal: [F64], kernel: [F64]
   check(what, filter.apply(signal), expected, filter.error_bound() * norm(signal) * norm(kernel))
 }
 
+// Each output counts the rows of ones that a column of 1,001 ones covers.
+fn check_one_column() {
+  (lengths, taps, ones) = ([4096, 4096], [1001, 1], List.filled(4096 * 4096, 1.0))
+  check(
+    "a convolution by one column",
+    RealConvolution<F64>.linear(lengths, taps).apply(ones, ones[..1001]),
+    List.filled_by(5096 * 4096, at => F64(min(min(at / 4096 + 1, 1001), 5096 - at / 4096))),
+    1e-10,
+  )
+
+  check(
+    "a filter of one column",
+    RealFilter<F64>.new(lengths, taps, ones[..1001], [:zero, :zero]).apply(ones),
+    List.filled_by(ones.size, at => F64(min(min(at / 4096 + 501, 1001), 4596 - at / 4096))),
+    1e-10,
+  )
+}
+
 fn main() {
   table: List<(Edge, List<F64>)> = [
     (:zero, [1, 1, 1, 0, 0]),
@@ -96,6 +114,7 @@ fn main() {
 
   check_dark_field(1)
   check_dark_field(3)
+  check_one_column()
 
   ones = List.filled(64 * 512 * 512, 1.0)
   check_filter(

@@ -1,0 +1,92 @@
+// Times calls beside the ones that README.md compares them with, in F64 and F32, and fails if any
+// is over its stated cost. It compares processor time, which other programs disturb less, and so is
+// meant for one core. test/costs.sh runs this.
+import fourier { Edge, RealConvolution, RealFilter, Scalar }
+import unix { Process }
+
+type Race { misses: Size = 0 }
+
+fn Race.now(self) -> Int {
+  :ok(user, system, _) = Process.resource_usage() else panic("the usage can't be read")
+  user + system
+}
+
+// The microseconds that some work takes. Quick work is repeated.
+fn Race.time<E>(self, work: fn() -> Size fails E) -> F64 fails E {
+  start = @now()
+  var count = 0
+  loop {
+    if work() == 0 { panic("there's no output") }
+    count += 1
+    spent = @now() - start
+    if spent >= 5000 { return F64(spent) / F64(count) }
+  }
+}
+
+// The two take turns, and the best time of each counts. A miss gets more turns.
+fn Race.run<E>(
+  edit self,
+  what: Str,
+  limit: F64,
+  call: fn() -> Size fails E,
+  other: fn() -> Size fails E,
+) fails E {
+  var own = F64.infinity(), usual = F64.infinity()
+  for turn in 1..=30 {
+    (own, usual) = (min(own, @time(call)), min(usual, @time(other)))
+    if turn >= 3 and own <= limit * usual { break }
+  }
+
+  is_miss = own > limit * usual
+  @misses += Int(is_miss)
+  verdict = if is_miss { "OVER" } else { "within" }
+  Console.print("{what}: {(own / usual).to_fixed(2)} times, {verdict} {limit}")
+}
+
+fn samples<T: Scalar>(lengths: [Int]) -> List<T> {
+  var size = 1
+  for length in lengths { size *= length }
+  List.filled_by(size, at => T.from_int(at % 7))
+}
+
+fn filter_for<T: Scalar>(lengths: [Int], taps: [Int], edge: Edge) -> RealFilter<T> {
+  RealFilter<T>.new(lengths, taps, samples<T>(taps), taps.map(_ => edge), level: T.from_int(3))
+}
+
+// The kernel has one column, along the axis after its long one.
+fn Race.one_column<T: Scalar>(edit self, lengths: [Int], taps: [Int]) {
+  var wider = copy taps
+  wider[(taps.find_where(n => n > 1) else panic("the kernel isn't tall")) + 1] = 3
+  (signal, kernel, wide_kernel) = (samples<T>(lengths), samples<T>(taps), samples<T>(wider))
+  plan = RealConvolution<T>.linear(lengths, taps)
+  wide_plan = RealConvolution<T>.linear(lengths, wider)
+  @run(
+    "a convolution of {lengths} by {taps}, beside {wider}",
+    1.5,
+    () => plan.apply(signal, kernel).size,
+    () => wide_plan.apply(signal, wide_kernel).size,
+  )
+
+  (filter, wide_filter) =
+    (filter_for<T>(lengths, taps, :zero), filter_for<T>(lengths, wider, :zero))
+  @run(
+    "a filter of {lengths} by {taps}, beside {wider}",
+    1.5,
+    () => filter.apply(signal).size,
+    () => wide_filter.apply(signal).size,
+  )
+}
+
+fn Race.listed<T: Scalar>(edit self) {
+  @one_column<T>([4096, 4096], [1001, 1])
+  @one_column<T>([2048, 2048], [701, 1])
+}
+
+fn main() -> u8 {
+  var race = Race {}
+  Console.print("In F64:")
+  race.listed<F64>()
+  Console.print("In F32:")
+  race.listed<F32>()
+  u8(race.misses > 0)
+}

@@ -1,12 +1,16 @@
 // Times calls beside the ones that README.md compares them with, in F64 and F32, and fails if any
-// is over its stated cost. It compares processor time, which other programs disturb less, and so is
-// meant for one core. test/costs.sh runs this.
+// is over its stated cost. With no argument, it compares processor time, which other programs
+// disturb less, and so is meant for one core. Given a number, it also draws that many shapes of
+// each kind, and compares the time that passes. test/costs.sh and slow/stated.sh run this.
 import fourier { Edge, RealConvolution, RealFilter, Scalar }
+import random { Rng }
 import unix { Process }
 
-type Race { misses: Size = 0 }
+// If it has a start, it counts the time that has passed since then.
+type Race { start: MonotonicTime?, misses: Size = 0 }
 
 fn Race.now(self) -> Int {
+  if @start is some(start) { return (Clock.monotonic() - start).micros() }
   :ok(user, system, _) = Process.resource_usage() else panic("the usage can't be read")
   user + system
 }
@@ -32,7 +36,7 @@ fn Race.run<E>(
   other: fn() -> Size fails E,
 ) fails E {
   var own = F64.infinity(), usual = F64.infinity()
-  for turn in 1..=30 {
+  for turn in 1..=15 {
     (own, usual) = (min(own, @time(call)), min(usual, @time(other)))
     if turn >= 3 and own <= limit * usual { break }
   }
@@ -82,11 +86,33 @@ fn Race.listed<T: Scalar>(edit self) {
   @one_column<T>([2048, 2048], [701, 1])
 }
 
+// Each number of digits is about as likely.
+fn between(least: Int, most: Int, edit rng: Rng) -> Int {
+  (F64(least) * (F64(most + 1) / F64(least)).pow(rng.float())).to_int_clamped(least, most)
+}
+
+fn Race.drawn<T: Scalar>(edit self, edit rng: Rng) {
+  (size, columns) = (between(200_000, 6_000_000, edit rng), between(4, 4096, edit rng))
+  (rows, channels) = (size / columns, between(2, 4, edit rng))
+  taps = between(3, rows, edit rng)
+  match rng.below(4) {
+    0 => @one_column<T>([rows, columns.ceil_div(channels), channels], [taps, 1, 1])
+    1 => @one_column<T>([channels, rows, columns.ceil_div(channels)], [1, taps, 1])
+    else => @one_column<T>([rows, columns], [taps, 1])
+  }
+}
+
+fn Race.all<T: Scalar>(edit self, draws: Int, edit rng: Rng) {
+  @listed<T>()
+  for _ in 0..draws { @drawn<T>(edit rng) }
+}
+
 fn main() -> u8 {
-  var race = Race {}
+  draws = Env.args().first()?.to_int()
+  var race = Race { start: draws.map(_ => Clock.monotonic()) }, rng = random.new(1)
   Console.print("In F64:")
-  race.listed<F64>()
+  race.all<F64>(draws else 0, edit rng)
   Console.print("In F32:")
-  race.listed<F32>()
+  race.all<F32>(draws else 0, edit rng)
   u8(race.misses > 0)
 }

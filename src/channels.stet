@@ -1,7 +1,6 @@
 // Where a kernel is longer than 1 along just one or two axes, its signal is a set of separate lines
 // or images, its *channels*. This splits them, has each one filtered, and joins the results.
 import ./padding { Padding }
-import ./patching { Patching }
 import ./products { are_axes }
 import ./shape { Length, Shape }
 
@@ -14,9 +13,6 @@ const job_items = 32_768
 
 // How many items of one channel are joined before the next one's, which share their cache lines.
 const joined_at_once = 64
-
-// A shorter line takes longer to set up than to filter.
-const short_line = 512
 
 pub type Channels {
   pub readonly count: Size,
@@ -36,22 +32,16 @@ data Layout {
 // An axis whose neighbors are `step` items apart.
 data Stride { length: Size, step: Size }
 
-// Returns none if the signal is best filtered whole, in the `patching` that it would then have. The
-// kernel is longer than 1 along these axes.
-pub fn Channels.choose(padding: Padding, axes: [Int], patching: Patching?) -> Channels? {
+// Each channel is a line or an image along these axes. Returns none if there's only one.
+pub fn Channels.along(padding: Padding, axes: [Int]) -> Channels? {
   proved require are_axes(axes, padding.output.lengths.size)
   claim never panics
-  claim if result is not none { axes.size > 0 }
 
-  if not (1 <= axes.size <= 2) { return none }
+  if not (1 <= axes.size <= 2) or padding.output.long_axes().all(axis => axes.has(axis)) {
+    return none
+  }
 
-  // A lone channel only gains if it's padded, and sheds a last axis that's too short to halve.
-  is_alone = padding.output.long_axes() == axes
-  if is_alone and (patching is not none or padding.output.columns() > 1) { return none }
-
-  // An image's patches do many lines at once, with no copying. But shared ones are slow.
   (signal, output) = (Layout(padding.signal, axes), Layout(padding.output, axes))
-  if patching is some(image) and (not image.is_shared or output.size < short_line) { return none }
   Channels {
     count: padding.signal.size / signal.size,
     signal,

@@ -7,7 +7,7 @@ fn stamp(channel: [Int], at: Int) -> Int { 1000 * channel[at % channel.size] + a
 
 fn goes_to_its_place(lengths: [Int], kernel: [Int]) -> Bool {
   padding = Padding.linear(lengths, kernel)
-  channels = Channels.choose(padding, padding.kernel.long_axes(), none)
+  channels = Channels.along(padding, padding.kernel.long_axes())
     else return padding.output.long_axes().all(axis => kernel[axis] > 1)
   var output = List.filled(padding.output.size, -1)
   channels.filter(
@@ -48,18 +48,4 @@ test "each channel is split off and joined again, whichever axes it's on" (
 
 test "so it is if there are several jobs in each batch" {
   expect goes_to_its_place([901, 79], [2, 1]) and goes_to_its_place([79, 901], [1, 2])
-}
-
-fn count(signal: [Int], kernel: [Int]) -> Size? {
-  padding = Padding.linear(signal, kernel)
-  Channels.choose(padding, padding.kernel.long_axes(), Patching.choose(signal, kernel, 8))?.count
-}
-
-test "a signal is split if it has channels, unless an image's patches are quicker" {
-  expect count([2_880_000, 2], [101, 1]) == 2 and count([5, 64, 3, 64], [1, 3, 1, 3]) == 15
-  expect count([8, 500_000], [1, 101]) == 8
-  expect count([500_000, 8], [101, 1]) is none and count([20, 200_000], [5, 1]) is none
-  expect count([1, 900, 1], [1, 3, 1]) is none and count([90, 2], [3, 2]) is none
-  expect count([1, 513, 1, 1, 1], [1, 2, 1, 2, 1]) == 1
-  expect count([90, 2], [1, 1]) is none and count([9, 9, 9, 2], [3, 3, 3, 1]) is none
 }

@@ -3,17 +3,16 @@ import ./bounds { convolution_error, patch_error }
 import ./channels { Channels }
 import ./circle { Circle }
 import ./complex { Complex }
+import ./division { Division }
 import ./lanes { lane_count }
-import ./padding {
-  Padding, are_convolvable, circular_room, full_lengths, is_full_size, linear_room,
-}
+import ./padding { Padding, are_convolvable, circular_room, is_full_size, linear_room }
 import ./patches { Patches }
 import ./patching { Patching }
 import ./plan { Plan }
 import ./real_plan { RealPlan }
 import ./scalar { Scalar }
 import ./scaling { Scales }
-import ./products { product, product_of_larger }
+import ./products { product }
 import ./shape { BadShape, WrongSize, check_range, is_in_range, is_shape }
 
 // The most items that a patch may have. It's seldom as large as the output, unless that's tiny.
@@ -106,7 +105,6 @@ pub type RealConvolution<T: Scalar> {
   internal readonly method: RealMethod<T>,
 }
   claim if @method is :padded(plan) { plan.size() == @padding.padded.size }
-  claim if @channels is none { identical(@padding, @whole) }
 
 internal type RealMethod<T: Scalar> = patches(Patches<T>) | padded(RealPlan<T>)
 
@@ -130,31 +128,8 @@ pub fn RealConvolution.linear(signal_lengths: [Int], kernel_lengths: [Int]) -> R
   }
 
   whole = Padding.linear(signal_lengths, kernel_lengths)
-  (axes, patching) = (whole.kernel.long_axes(), patching_for<T>(whole))
-  channels =
-    Channels.choose(whole, axes, patching) else return RealConvolution.undivided(whole, patching)
-  padding = whole.along(axes)
-  RealConvolution {
-    method: RealMethod<T>.new(padding, patching_for<T>(padding)),
-    whole,
-    channels,
-    padding,
-  }
-}
-
-internal fn patching_for<T: Scalar>(padding: Padding, is_filter: Bool = false) -> Patching? {
-  proved require is_full_size(
-    padding.output.lengths, padding.signal.lengths, padding.kernel.lengths,
-  )
-  claim never panics
-  claim if result is some(chosen) {
-    chosen.is_usable(lane_count<T>())
-      and chosen.patch.rows * chosen.patch.columns <= 100 * padding.padded.size
-  }
-
-  prove full_lengths(padding.signal.lengths, padding.kernel.lengths) == padding.output.lengths
-  proof product_of_larger(padding.output.lengths, padding.padded.lengths)
-  Patching.choose(padding.signal.lengths, padding.kernel.lengths, lane_count<T>(), is_filter)
+  Division { channels, padding, patching, .. } = Division.choose<T>(whole, false)
+  RealConvolution { method: RealMethod<T>.new(padding, patching), whole, channels, padding }
 }
 
 pub fn RealConvolution.circular(lengths: [Int]) -> RealConvolution<T> fails BadShape {
@@ -165,19 +140,8 @@ pub fn RealConvolution.circular(lengths: [Int]) -> RealConvolution<T> fails BadS
   claim if succeeds { result.takes(product(lengths), product(lengths)) }
   claim if succeeds { result.output_lengths() == lengths }
 
-  RealConvolution.undivided(Padding.circular(lengths), none)
-}
-
-fn RealConvolution.undivided(take whole: Padding, patching: Patching?) -> RealConvolution<T>
-    fails BadShape {
-  proved require if patching is some(chosen) { chosen.is_usable(lane_count<T>()) }
-
-  RealConvolution {
-    method: RealMethod<T>.new(whole, patching),
-    padding: whole,
-    whole,
-    channels: none,
-  }
+  whole = Padding.circular(lengths)
+  RealConvolution { method: RealMethod<T>.new(whole, none), padding: whole, whole, channels: none }
 }
 
 internal fn RealMethod.new(padding: Padding, patching: Patching?) -> RealMethod<T> fails BadShape {
@@ -222,7 +186,7 @@ pub fn RealConvolution.apply(self, signal: [T], kernel: [T]) -> List<T> fails Wr
 
   @whole.signal.check(signal.size)
   @whole.kernel.check(kernel.size)
-  if @channels is none and @method is :padded(plan) {
+  if @method is :padded(plan) and @padding.output.size == @whole.output.size {
     return convolve_padded(plan, @padding, signal, kernel)
   }
 
@@ -244,11 +208,7 @@ fn RealConvolution.convolve(self, signal: [T], kernel: [T], edit output: [T]) {
   match @method {
     :patches(patches) => patches.convolve(signal, kernel, edit output)
     :padded(plan) => {
-      filtered = convolve_padded(plan, @padding, signal, kernel) catch _ {
-        panic("a channel of data that fits doesn't fit its own plan")
-      }
-
-      for at, x in filtered { output[at] = x }
+      for at, x in convolve_padded(plan, @padding, signal, kernel) { output[at] = x }
     }
   }
 }
@@ -258,15 +218,21 @@ fn convolve_padded<T: Scalar>(
   padding: Padding,
   signal: [T],
   kernel: [T],
-) -> List<T> fails WrongSize {
+) -> List<T> {
+  claim result.size == padding.output.size
+
   zero = T.from_int(0)
-  var spectrum = padding.with_padded(padding.signal, signal, zero, x => plan.forward(x))
-  multiply(
-    edit spectrum,
-    padding.with_padded(padding.kernel, kernel, zero, x => plan.forward(x)),
-    plan.size(),
-  )
-  padding.unpad(plan.run_inverse(spectrum, 1), zero, (a, b) => a.plus(b))
+  {
+    var spectrum = padding.with_padded(padding.signal, signal, zero, x => plan.forward(x))
+    multiply(
+      edit spectrum,
+      padding.with_padded(padding.kernel, kernel, zero, x => plan.forward(x)),
+      plan.size(),
+    )
+    padding.unpad(plan.run_inverse(spectrum, 1), zero, (a, b) => a.plus(b))
+  } catch _ {
+    panic("data that fits doesn't fit its own plan")
+  }
 }
 
 // No item of the output is off by more than this, times the signal's norm, times the kernel's.

@@ -149,6 +149,10 @@ pub spec fn is_full_size(output: [Int], signal: [Int], kernel: [Int]) -> Bool {
     and every axis in 0..output.size { output[axis] == signal[axis] + kernel[axis] - 1 }
 }
 
+pub spec fn Padding.is_linear(self) -> Bool {
+  is_full_size(@output.lengths, @signal.lengths, @kernel.lengths)
+}
+
 // Copies an array of the signal's or the kernel's shape into the corner of a padded one.
 pub fn Padding.pad<Item: Copy + Owned>(self, shape: Shape, items: [Item], zero: Item) -> List<Item>
     fails WrongSize {

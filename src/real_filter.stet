@@ -2,7 +2,8 @@
 import ./bounds { filter_error, loaded_patch_error }
 import ./channels { Channels }
 import ./complex { Complex }
-import ./convolution { RealMethod, has_room, multiply, patch_room, patching_for }
+import ./convolution { RealMethod, has_room, multiply, patch_room }
+import ./division { Division }
 import ./edges { Edge, Extension }
 import ./filter { Gains }
 import ./padding { Padding, are_convolvable, linear_room }
@@ -118,14 +119,12 @@ fn Outline.new(
   extensions = extensions_for(whole, edges, anchor)
   whole.kernel.check(items)
 
-  axes = whole.kernel.long_axes()
-  channels = Channels.choose(whole, axes, patching_for<T>(whole, is_filter: true))
-  padding = if channels is none { whole } else { whole.along(axes) }
+  Division { channels, axes, padding, patching } = Division.choose<T>(whole, true)
   Outline {
     shape: whole.signal,
     channels: channels.map(found => found.keeping_size()),
-    extensions: if channels is none { extensions } else { axes.map(axis => extensions[axis]) },
-    method: RealMethod<T>.new(padding, patching_for<T>(padding, is_filter: true)),
+    extensions: axes.map(axis => extensions[axis]),
+    method: RealMethod<T>.new(padding, patching),
     padding,
   }
 }

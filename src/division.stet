@@ -6,6 +6,7 @@ import ./padding { Padding, full_lengths }
 import ./patching { Patching }
 import ./products { are_axes, product_of_larger }
 import ./scalar { Scalar }
+import ./shape { has_range_for }
 
 // A shorter line takes longer to set up than to filter.
 const short_line = 512
@@ -60,5 +61,10 @@ fn patching_for<T: Scalar>(padding: Padding, is_filter: Bool) -> Patching? {
 
   prove full_lengths(padding.signal.lengths, padding.kernel.lengths) == padding.output.lengths
   proof product_of_larger(padding.output.lengths, padding.padded.lengths)
-  Patching.choose(padding.signal.lengths, padding.kernel.lengths, lane_count<T>(), is_filter)
+  (signal, kernel, n) = (padding.signal.lengths[..], padding.kernel.lengths[..], lane_count<T>())
+  quickest = try Patching.choose(signal, kernel, n, is_filter)
+  if has_range_for<T>(quickest.patch.rows * quickest.patch.columns) { return quickest }
+
+  // The patch that does the least arithmetic may be thinner, and fit.
+  Patching.choose(signal, kernel, n, is_filter, weighs_width: false)
 }

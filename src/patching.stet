@@ -24,6 +24,7 @@ pub data Patching {
   is_line: Bool,
   is_swapped: Bool = false,
   is_filter: Bool = false,  // Whether the result has the signal's size, and not the whole output's.
+  weighs_width: Bool = true,  // Whether its cost counts what's lost by being thin.
   patch: Sides,
   is_shared: Bool = false,
 }
@@ -34,6 +35,7 @@ pub fn Patching.choose(
   kernel: [Int],
   n: Size,
   is_filter: Bool = false,
+  weighs_width: Bool = true,
 ) -> Patching? {
   require n is 8 | 16
   proved require signal.size == kernel.size and are_lengths(signal) and are_lengths(kernel)
@@ -53,6 +55,7 @@ pub fn Patching.choose(
     is_line: axes.size == 1,
     is_swapped,
     is_filter,
+    weighs_width,
     patch: Sides { rows: n, columns: n },
   }
 
@@ -202,9 +205,29 @@ fn Patching.transform_count(self, n: Size) -> F64? {
     // Each pass waits for memory about as long as it computes, or less if the cores' caches hold
     // it.
     slowness = if board_rows <= F64(max_cached_rows) { 1.6 } else { 2.0 }
-    return slowness * (2.0 * F64(bands) * F64(across) + 1.0) / F64(typical_cores)
+    return @thinness(n, across) * slowness * (2.0 * F64(bands) * F64(across) + 1.0)
+      / F64(typical_cores)
   }
 
   if board_rows > F64(max_private_rows) { return none }
-  2.0 * F64(bands.ceil_div(typical_cores)) * F64(across) + 1.0
+  @thinness(n, across) * 2.0 * F64(bands.ceil_div(typical_cores)) * F64(across) + 1.0
+}
+
+// How many times slower an image's patch is for having few tiles of columns.
+fn Patching.thinness(self, n: Size, across: Int) -> F64 {
+  proved require n is 8 | 16
+  claim never panics
+
+  tiles = @patch.columns / n
+  if @is_line or not @weighs_width { return 1.0 }
+
+  // A board deals out its tiles in pairs, so a thin one leaves cores idle.
+  if @is_shared {
+    if tiles >= 4 * typical_cores { return 1.0 }
+    busiest = min(tiles, 2 * tiles.ceil_div(2 * typical_cores))
+    return F64(busiest * typical_cores) / F64(tiles)
+  }
+
+  // Memory is slow to read in short pieces. Any other kernel's overlap keeps its patches wide.
+  if @kernel.columns == 1 and across > 1 { 1.0 + 0.5 / F64(tiles) } else { 1.0 }
 }

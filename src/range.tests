@@ -183,3 +183,25 @@ test "half precision can have a tall kernel of one column, whose lines fit where
   expect RealConvolution<Half>.linear([2048, 2048], [701, 1]) succeeds
   expect RealFilter<Half>.new([2048, 2048], [701, 1], ones, [:zero, :zero]) succeeds
 }
+
+// An F32 that states a range of a million.
+data Modest { value: F32 }
+
+Modest is Scalar {
+  fn unit_roundoff() -> F64 { F32.unit_roundoff() }
+  fn largest_finite_number() -> F64 { 1e6 }
+  fn from_int(n: Int) -> Modest { Modest { value: F32(n) } }
+  fn plus(self, other: Modest) -> Modest { Modest { value: @value + other.value } }
+  fn minus(self, other: Modest) -> Modest { Modest { value: @value - other.value } }
+  fn times(self, other: Modest) -> Modest { Modest { value: @value * other.value } }
+  fn over(self, other: Modest) -> Modest { Modest { value: @value / other.value } }
+  fn negated(self) -> Modest { Modest { value: -@value } }
+  fn sin(self) -> Modest { Modest { value: @value.sin() } }
+  fn cos(self) -> Modest { Modest { value: @value.cos() } }
+}
+
+test "a thinner patch is used if the quickest is beyond the range" {
+  (signal, kernel) = ([271, 150], [214, 37])
+  expect RealConvolution<F32>.linear(signal, kernel).transform_size() > 100_000
+  expect RealConvolution<Modest>.linear(signal, kernel) succeeds
+}

@@ -80,8 +80,12 @@ pub fn Shape.check(self, size: Size) fails WrongSize {
 
 // A root of unity is worked out from 4 times its length, and Bluestein's algorithm pads a length by
 // up to 2.5 times.
+pub fn has_range_for<T: Scalar>(size: Size) -> Bool {
+  10 * size <= T.largest_finite_number().to_int_clamped()
+}
+
 pub fn check_range<T: Scalar>(size: Size) fails BadShape {
-  if 10 * size > T.largest_finite_number().to_int_clamped() { fail :beyond_range }
+  if not has_range_for<T>(size) { fail :beyond_range }
 }
 
 // The length of the last axis.

@@ -50,7 +50,7 @@ The code divides by N in two parts, just before the product: the signal's spectr
 
 A real linear convolution may be cut into patches. Each item is then one item of a complex convolution, between the whole kernel and a pair of patches. Two patches overlap, so the pair's norm can be √2‖a‖. We allow for that by doubling ε, which is the total for one patch.
 
-Channels that are filtered one by one have the bound of one, since no channel's norm is more than the whole signal's.
+Channels that are filtered one by one have the bound of one, since no channel's norm is more than the whole signal's. Lines that are taken as the columns of an image have that image's.
 
 A circular convolution of a line or an image wraps each padded axis, which adds up t of those items, where t doubles for each such axis. That costs t(3ε + 3 + t).
 

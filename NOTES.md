@@ -28,6 +28,6 @@ None.
 - Only a real linear convolution and a filter split their signal's channels.
 - Channels aren't always kept apart. The bound is relative to the whole signal's norm, and a NaN in one channel may spoil its neighbors.
 - A bound is infinite if the float type is too coarse for the shape to promise anything.
-- Patches are chosen for speed, whatever the float type's range. A convolution or a filter whose patch is beyond the range is refused, even if a smaller patch would fit. A filter's patch has to hold its kernel, so a long kernel can be refused where its linear convolution isn't.
+- Patches are chosen for speed. If the quickest is beyond the float type's range, the one that does the least arithmetic is tried, and so are separate lines if the kernel is longer than 1 along just one axis. If those are beyond it too, the convolution or the filter is refused, even if a smaller patch would fit. A filter's patch has to hold its kernel, so a long kernel can be refused where its linear convolution isn't.
 - A convolution's or a filter's padded shape has to be within the limit of 2^48 items too, even if it's made in patches or by channels. A circular one of a line or an image pads each axis that has a prime factor over 61 to between 2 and 2.5 times its length.
 - Nothing limits memory. A complex transform and its plan need about as much again as the data, or up to about 5 times as much if a length has a large prime factor. A convolution of two large, thin images can need nearly 20 times its output's size.

@@ -38,7 +38,7 @@ A plan is a plain value that's never changed by use, so you can store it, copy i
 - **Limits.** A shape is too large if it has an axis longer than 2^31, or more than 2^48 items in all. That goes for a linear convolution's output too. A convolution's padding counts towards the items, but not towards an axis. Within the limits, making a plan can still run out of memory, so give a shape from outside a limit that suits your machine.
 - **Radices.** The primes up to 61, with small ones merged into radices of up to 16. Bluestein's algorithm does what's left of a length, and takes three or four times as long.
 - **Threads.** A large line or image is shared among the machine's cores, and the environment variable `STET_CORES` limits how many. Answers don't depend on that number. A shape that's very thin, has three or more axes, or has a prime factor over 61 may get only one core.
-- **Small kernels.** A real linear convolution of a line or an image is made in overlapping patches, so the smaller one input is, the less time and memory it takes. That leaves out an image whose output has a side under 8, or 16 in F32.
+- **Small kernels.** A real linear convolution of a line or an image is made in overlapping patches, so the smaller one input is, the less time and memory it takes. That leaves out an image whose output has a side under 8, or 16 in F32. A tall kernel of one column, as in one pass of a separable blur, takes at most about 1.5 times as long as it would with a column of zeros on each side, and usually less time than that does. That goes for a filter too, and for a stack of images.
 - **Channels.** If a real linear convolution's kernel is longer than 1 along just one or two axes, its signal is a set of separate lines or images, such as `[samples, 2]` by `[taps, 1]`, or `[rows, columns, 3]` by `[31, 31, 1]`. One call filters them all, on whichever axes they lie. It takes at most about twice the time and memory of splitting, filtering and joining them yourself, and usually less time than that does.
 - **Circular convolutions.** In a line or an image, each axis that has a prime factor over 61 is padded to over twice its length, which multiplies the time and memory, but keeps the bound tight. With three or more axes longer than 1, nothing is padded. That takes at most about 2.5 times the time and memory of multiplying two spectra yourself and inverting.
 

@@ -70,6 +70,7 @@ fn print_all<T: Builtin>() {
   print_convolution<T>([200_000, 2], [101, 1])
   print_convolution<T>([40, 100, 90], [1, 5, 5])
   print_convolution<T>([30, 7, 9000], [4, 1, 1])
+  print_convolution<T>([2, 1500, 300, 2], [1, 701, 1, 1])
   print_filter<T>([500_000], [96_000], :wrap)
   print_filter<T>([600, 700], [31, 31], :mirror)
   print_filter<T>([40, 100, 90], [1, 5, 5], :nearest)

@@ -138,12 +138,15 @@ fn Layout.split<Item: Copy + Owned>(self, array: [Item], channel: Size, edit ite
 fn Layout.join<Item: Copy + Owned>(self, batch: [Item], first: Size, edit array: [Item]) {
   starts = List.filled_by(batch.size / @size, k => @start(first + k))
   Stride { length, step } = @columns
+
+  // Items that are a large power of two apart compete for a few places in the cache.
+  at_once = if step % 256 == 0 { 8 } else { joined_at_once }
   for row in 0..@rows.length {
-    for left in 0..length by joined_at_once {
+    for left in 0..length by at_once {
       for channel, start in starts {
         source = batch.chunk(channel * @rows.length + row, length)
         edit target = array[start + row * @rows.step..]
-        for k in left..min(left + joined_at_once, length) { target[k * step] = source[k] }
+        for k in left..min(left + at_once, length) { target[k * step] = source[k] }
       }
     }
   }

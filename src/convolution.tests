@@ -122,6 +122,8 @@ test "so does one of several channels, in patches or padded, whichever input is 
     Problem { signal: [3, 4], kernel: [1, 150] },
     Problem { signal: [2, 1, 3], kernel: [1, 40, 1] },
     Problem { signal: [15, 2, 16], kernel: [2, 1, 3] },
+    Problem { signal: [2, 15, 5, 3], kernel: [1, 4, 1, 1] },
+    Problem { signal: [30, 6], kernel: [3, 1] },
   )
 
   expect problem.is_always_solved(:noise, :noise, 1)

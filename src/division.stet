@@ -11,10 +11,16 @@ import ./shape { has_range_for }
 // A shorter line takes longer to set up than to filter.
 const short_line = 512
 
+// A shared patch with this many rows of lanes needs no more memory than four cores' own patches do.
+const small_patch_rows = 10_000
+
+// One with more than this many is far beyond the cores' caches.
+const large_patch_rows = 65_536
+
 // The padding and the patching are for one channel, or for the whole if there are no channels.
 pub data Division {
   channels: Channels?,
-  axes: List<Int>,  // Which of the whole's axes the padding has.
+  axes: List<Int>,  // The whole's axis that each of the padding's starts with.
   padding: Padding,
   patching: Patching?,
 }
@@ -24,17 +30,71 @@ pub fn Division.choose<T: Scalar>(whole: Padding, is_filter: Bool) -> Division {
   claim never panics
 
   (long, filtered) = (whole.output.long_axes(), whole.kernel.long_axes())
-  all: List<Int> = if long.is_empty() { [0] } else { long }
-  undivided = Division.along<T>(whole, all, is_filter)
-  if not (1 <= filtered.size <= 2) { return undivided }
-
-  // An image's patches do many lines at once, with no copying. But shared ones are slow.
-  if undivided.patching is some(image)
-      and (not image.is_shared or whole.output.along(filtered).size < short_line) {
-    return undivided
+  if not (1 <= filtered.size <= 2) {
+    return Division.along<T>(whole, if long.is_empty() { [0] } else { long }, is_filter)
   }
 
-  Division.along<T>(whole, filtered, is_filter)
+  plain = Division.along<T>(whole, filtered, is_filter)
+  [axis] = filtered[..] else return plain
+  images = Division.of_images<T>(whole, axis, is_filter) else return plain
+  if images.fits<T>() and (images.beats_lines<T>(is_filter) or not plain.fits<T>()) {
+    images
+  } else {
+    plain
+  }
+}
+
+// Takes the lines along an axis as the columns of images, whose patches do many of them at once
+// with no copying. All of the later axes make up a row. If there are none, the lines can be one
+// image's rows.
+fn Division.of_images<T: Scalar>(whole: Padding, axis: Size, is_filter: Bool) -> Division? {
+  proved require axis < whole.signal.lengths.size
+  claim never panics
+
+  (long, lengths) = (whole.output.long_axes(), whole.signal.lengths[..])
+  var width = whole.signal.size
+  for length in lengths[..=axis] { width /= length }
+  if width == 1 and long.size != 2 { return none }
+  stack = Padding.linear(
+    [whole.signal.size / lengths[axis] / width, lengths[axis], width],
+    [1, whole.kernel.size, 1],
+  ) catch _ {
+    return none  // Merging has made an axis too long.
+  }
+
+  images = Division.along<T>(stack, if width == 1 { [0, 1] } else { [1, 2] }, is_filter)
+  if images.patching is none { return none }
+  Division { ..images, axes: if width == 1 { long } else { [axis, axis + 1] } }
+}
+
+// Whether the float type has the range for its transform.
+fn Division.fits<T: Scalar>(self) -> Bool {
+  has_range_for<T>(@patching?.size() else @padding.padded.size)
+}
+
+// A filter has to keep up with its convolution, so it has images wherever that does, unless that
+// cuts the kernel.
+fn Division.beats_lines<T: Scalar>(self, is_filter: Bool) -> Bool {
+  if @patching is some(own) and @is_quick_in<T>(own) { return true }
+  is_filter
+    and patching_for<T>(@padding, false) is some(other)
+    and not other.is_swapped
+    and @is_quick_in<T>(other)
+}
+
+// A shared patch needs about six times its own size in memory, and it's slower than lines that can
+// be used where they are. A large one only beats copying them out if the rows are a whole number of
+// kilobytes long, since a column's items then compete for a few places in the cache.
+fn Division.is_quick_in<T: Scalar>(self, patching: Patching) -> Bool {
+  (output, is_tall) = (patching.output(), @padding.kernel.columns() == 1)
+  length = if is_tall { output.rows } else { output.columns }
+  if not patching.is_shared or length < short_line { return true }
+
+  n = lane_count<T>()
+  rows = patching.size() / n
+  is_tall
+    and (rows <= small_patch_rows or patching.size() <= @padding.output.size / 4)
+    and (rows <= large_patch_rows or output.columns % (16 * n) == 0)
 }
 
 // Each transform runs along these axes, and the others hold channels.
@@ -63,7 +123,7 @@ fn patching_for<T: Scalar>(padding: Padding, is_filter: Bool) -> Patching? {
   proof product_of_larger(padding.output.lengths, padding.padded.lengths)
   (signal, kernel, n) = (padding.signal.lengths[..], padding.kernel.lengths[..], lane_count<T>())
   quickest = try Patching.choose(signal, kernel, n, is_filter)
-  if has_range_for<T>(quickest.patch.rows * quickest.patch.columns) { return quickest }
+  if has_range_for<T>(quickest.size()) { return quickest }
 
   // The patch that does the least arithmetic may be thinner, and fit.
   Patching.choose(signal, kernel, n, is_filter, weighs_width: false)

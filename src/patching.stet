@@ -61,7 +61,10 @@ pub fn Patching.choose(
 
   output = problem.output()
   if i128(output.rows) * output.columns < min_output_size { return none }
-  if not problem.is_line and min(output.rows, output.columns) < n { return none }
+
+  // A kernel of one column gets patches wherever it would with a column of zeros on each side.
+  least_columns = if b.rows > 1 and b.columns == 1 { n - 2 } else { n }
+  if not problem.is_line and (output.rows < n or output.columns < least_columns) { return none }
   proof product_of_some(full_lengths(signal, kernel), axes, signal.size)
   spec sides = picked(full_lengths(signal, kernel), axes)
   prove sides == if problem.is_line { [output.columns] } else { [output.rows, output.columns] }
@@ -85,6 +88,9 @@ fn sides_of(lengths: [Int], axes: [Int]) -> Sides {
 pub fn Patching.output(self) -> Sides {
   Sides { rows: @signal.rows + @kernel.rows - 1, columns: @signal.columns + @kernel.columns - 1 }
 }
+
+// How many items a patch has.
+pub fn Patching.size(self) -> Size { @patch.rows * @patch.columns }
 
 // The sides of what the patches have to fill.
 pub fn Patching.filled(self) -> Sides {
@@ -120,7 +126,7 @@ fn Patching.with_best_patch(self, n: Size) -> Patching? {
   proved require if @is_line {
     @output().columns >= min_output_size
   } else {
-    min(@output().rows, @output().columns) >= n
+    @output().rows >= n and @output().columns >= n - 2
   }
 
   claim never panics
@@ -228,6 +234,11 @@ fn Patching.thinness(self, n: Size, across: Int) -> F64 {
     return F64(busiest * typical_cores) / F64(tiles)
   }
 
-  // Memory is slow to read in short pieces. Any other kernel's overlap keeps its patches wide.
-  if @kernel.columns == 1 and across > 1 { 1.0 + 0.5 / F64(tiles) } else { 1.0 }
+  // Memory is slow to read in short pieces. Any other kernel's overlap keeps its patches wide, and
+  // a very tall one leaves no room for more tiles.
+  if @kernel.columns == 1 and 8 * @kernel.rows <= max_private_rows and across > 1 {
+    1.0 + 0.5 / F64(tiles)
+  } else {
+    1.0
+  }
 }

@@ -27,9 +27,9 @@ test "any line and any image that's large enough has a patch" (a: AnyLength, b: 
   expect Patching.choose([a, b], [b, 3], 16) is not none
 }
 
-test "a shared patch is wide enough for four cores, unless the image isn't" {
-  for signal in [[4096, 4096], [30_000, 200]] {
-    patching = chosen(signal, [signal[0] / 4 + 2000, each(1, 3)])
+test "a shared patch is wide enough for four cores" {
+  for signal in [[16_000, 4096], [30_000, 200]] {
+    patching = chosen(signal, [6001, each(1, 3)])
     expect patching.is_shared and patching.patch.columns >= 64
   }
 }

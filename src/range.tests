@@ -9,6 +9,7 @@ import ./plan { Plan }
 import ./real_filter { RealFilter }
 import ./real_plan { RealPlan }
 import ./scalar { Scalar }
+import ./shape { BadShape }
 
 // Whether it inverts a spectrum that has only 1024 at frequency 0, within its bound.
 fn inverts_steady(plan: Plan<Half>, expected: F64) -> Bool {
@@ -119,12 +120,15 @@ test "so is a linear one" (shape: SmallShape, stretch: Short, taps: [Tiny; 3]) {
     expect Convolution<Strict>.linear(signal, kernel).apply(items(signal), items(kernel)) succeeds
   }
 
-  if 10 * RealConvolution<F32>.linear(signal, kernel).transform_size() > strict_limit {
-    expect RealConvolution<Strict>.linear(signal, kernel) fails :beyond_range
-  } else {
-    plan = RealConvolution<Strict>.linear(signal, kernel)
-    expect plan.apply(reals(signal), reals(kernel)) succeeds
+  // A real one may find a smaller transform than an F32's, which has lines or thinner patches.
+  plan = RealConvolution<Strict>.linear(signal, kernel) catch reason {
+    expect reason is :beyond_range
+    expect 10 * RealConvolution<F32>.linear(signal, kernel).transform_size() > strict_limit
+    return
   }
+
+  expect 10 * plan.transform_size() <= strict_limit
+  expect plan.apply(reals(signal), reals(kernel)) succeeds
 }
 
 test "so is a filter" (shape: SmallShape, stretch: Short, taps: [Short; 3], edge: Edge) {
@@ -133,12 +137,13 @@ test "so is a filter" (shape: SmallShape, stretch: Short, taps: [Short; 3], edge
   kernel = List.filled_by(signal.size, axis => Int(taps[axis]))
   edges = kernel.map(_ => edge)
   wide = RealFilter<F32>.new(signal, kernel, reals(kernel).map(_ => F32(1.0)), edges)
-  if 10 * wide.transform_size() > strict_limit {
-    expect RealFilter<Strict>.new(signal, kernel, reals(kernel), edges) fails :beyond_range
-  } else {
-    expect RealFilter<Strict>.new(signal, kernel, reals(kernel), edges)
-      .apply(reals(signal)) succeeds
+  filter = RealFilter<Strict>.new(signal, kernel, reals(kernel), edges) catch reason {
+    expect reason is BadShape(:beyond_range) and 10 * wide.transform_size() > strict_limit
+    return
   }
+
+  expect 10 * filter.transform_size() <= strict_limit
+  expect filter.apply(reals(signal)) succeeds
 }
 
 test "a filter counts one patch, so half precision can filter a long line" {

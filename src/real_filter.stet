@@ -123,7 +123,10 @@ fn Outline.new(
   Outline {
     shape: whole.signal,
     channels: channels.map(found => found.keeping_size()),
-    extensions: axes.map(axis => extensions[axis]),
+    extensions: List.filled_by(axes.size, k => Extension {
+      ..extensions[axes[k]],
+      length: padding.signal.lengths[k],
+    }),
     method: RealMethod<T>.new(padding, patching),
     padding,
   }

@@ -206,6 +206,7 @@ test "so do channels, in patches or padded, whichever input is larger" (choices:
     ([3, 4], [1, 150]),
     ([2, 1, 3], [1, 40, 1]),
     ([15, 2, 16], [2, 1, 3]),
+    ([2, 30, 6], [1, 4, 1]),
   ]
 
   for (signal, kernel) in shapes {
@@ -215,6 +216,13 @@ test "so do channels, in patches or padded, whichever input is larger" (choices:
     problem = Problem { signal, kernel, choices: copy choices[..signal.size] }
     expect problem.is_solved<F64>(noises, 1)
   }
+}
+
+test "so does a kernel of one column, whose patches take the later axes as one" (
+  choices: [Choice; 3],
+) {
+  problem = Problem { signal: [20, 5, 3], kernel: [4, 1, 1], choices: choices.list() }
+  expect problem.is_solved<F64>(noises, 1) and problem.is_solved<F32>(noises, 1)
 }
 
 // A padded line, patches of a line and of an image, channels, a long kernel and a stack.

@@ -164,8 +164,8 @@ test "a small kernel takes the same work for each item, however large the signal
 type ChannelCount = Int where 1 <= it <= 20
 
 // The channels lie before the filtered axes, between them and after them. An image's patches may be
-// larger than a line's, and do more work, since they save copying each line. But they have to fit
-// in one core's cache.
+// larger than a line's, and do more work, since they save copying each line. But they have to be
+// small, or a small part of the output.
 test "channels plan little more work or working space than filtering each one does" (
   counts: [ChannelCount; 3],
   sides: (TimedSide, TimedSide),
@@ -180,7 +180,8 @@ test "channels plan little more work or working space than filtering each one do
     plan = RealConvolution<F32>.linear(signal, [1, height, 1, width, 1])
     by_hand = size_of(count) * real_convolution_work(one)
     if width == 1 and plan.method is :patches(patches) and not patches.grid.is_line {
-      expect real_convolution_work(plan) <= 4 * by_hand and not patches.grid.is_shared
+      expect real_convolution_work(plan) <= 4 * by_hand
+      expect plan.transform_size() <= max(160_000, size_of(plan.output_lengths()) / 4)
     } else {
       expect real_convolution_work(plan) <= by_hand
       expect plan.transform_size() <= one.transform_size()

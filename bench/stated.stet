@@ -81,9 +81,32 @@ fn Race.one_column<T: Scalar>(edit self, lengths: [Int], taps: [Int]) {
   )
 }
 
+fn Race.filter<T: Scalar>(edit self, lengths: [Int], taps: [Int], edge: Edge) {
+  (signal, kernel) = (samples<T>(lengths), samples<T>(taps))
+  (filter, plan) = (filter_for<T>(lengths, taps, edge), RealConvolution<T>.linear(lengths, taps))
+  @run(
+    "a filter of {lengths} by {taps} under {edge}, beside its convolution",
+    2.0,
+    () => filter.apply(signal).size,
+    () => plan.apply(signal, kernel).size,
+  )
+}
+
 fn Race.listed<T: Scalar>(edit self) {
   @one_column<T>([4096, 4096], [1001, 1])
   @one_column<T>([2048, 2048], [701, 1])
+  for edge in [Edge.zero, :nearest, :mirror, :fill] {
+    @filter<T>([48_000, 16], [2049, 1], edge)
+    @filter<T>([91_055, 6], [173, 6], edge)
+    @filter<T>([131_072, 8], [301, 8], edge)
+  }
+
+  @filter<T>([62_500, 128], [2389, 1], :zero)
+  if @start is none { return }
+
+  // These only show anything on several cores.
+  @filter<T>([10_739, 119], [7, 119], :wrap)
+  for edge in [Edge.zero, :mirror, :fill] { @filter<T>([2_000_000, 8], [301, 3], edge) }
 }
 
 // Each number of digits is about as likely.

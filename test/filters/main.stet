@@ -93,6 +93,28 @@ fn check_one_column() {
   )
 }
 
+fn check_narrow() {
+  ones = List.filled(2_000_000 * 8, 1.0)
+  check(
+    "a long, narrow signal under zero",
+    RealFilter<F64>.new([2_000_000, 8], [301, 3], ones[..903], [:zero, :zero]).apply(ones),
+    List.filled_by(ones.size, at => {
+      (row, column) = (at / 8, at % 8)
+      F64(min(min(row + 151, 301), 2_000_150 - row) * if column is 0 | 7 { 2 } else { 3 })
+    }),
+    1e-10,
+  )
+
+  size = 91_055 * 6
+  check(
+    "one under nearest",
+    RealFilter<F64>.new([91_055, 6], [173, 6], ones[..1038], [:nearest, :nearest])
+      .apply(ones[..size]),
+    List.filled(size, 1038.0),
+    1e-10,
+  )
+}
+
 fn main() {
   table: List<(Edge, List<F64>)> = [
     (:zero, [1, 1, 1, 0, 0]),
@@ -115,6 +137,7 @@ fn main() {
   check_dark_field(1)
   check_dark_field(3)
   check_one_column()
+  check_narrow()
 
   ones = List.filled(64 * 512 * 512, 1.0)
   check_filter(

@@ -114,7 +114,7 @@ fn between(least: Int, most: Int, edit rng: Rng) -> Int {
   (F64(least) * (F64(most + 1) / F64(least)).pow(rng.float())).to_int_clamped(least, most)
 }
 
-fn Race.drawn<T: Scalar>(edit self, edit rng: Rng) {
+fn Race.drawn_column<T: Scalar>(edit self, edit rng: Rng) {
   (size, columns) = (between(200_000, 6_000_000, edit rng), between(4, 4096, edit rng))
   (rows, channels) = (size / columns, between(2, 4, edit rng))
   taps = between(3, rows, edit rng)
@@ -125,9 +125,19 @@ fn Race.drawn<T: Scalar>(edit self, edit rng: Rng) {
   }
 }
 
+fn Race.drawn_filter<T: Scalar>(edit self, edit rng: Rng) {
+  (size, columns) = (between(200_000, 6_000_000, edit rng), between(2, 160, edit rng))
+  rows = size / columns
+  taps = [between(2, min(rows, 20_000), edit rng), between(1, columns, edit rng)]
+  @filter<T>([rows, columns], taps, Edge.all[rng.below(Edge.all.size)])
+}
+
 fn Race.all<T: Scalar>(edit self, draws: Int, edit rng: Rng) {
   @listed<T>()
-  for _ in 0..draws { @drawn<T>(edit rng) }
+  for _ in 0..draws {
+    @drawn_column<T>(edit rng)
+    @drawn_filter<T>(edit rng)
+  }
 }
 
 fn main() -> u8 {

@@ -38,3 +38,28 @@ test "it has lines if they're quicker, a patch would need too much memory, or a 
   expect count([100_000, 64], [50_000, 1]) == 64
   expect count([64, 1 << 20, 1 << 20], [3, 1, 1]) == 1 << 40
 }
+
+// Whether each core has its own patches, and no lines are copied. No other way is as quick on
+// several cores, though a count of the arithmetic wouldn't show that.
+fn Division.has_own_patches(self) -> Bool {
+  @channels is none and @patching is some(chosen) and not chosen.is_shared
+}
+
+type Rows = Int where 3000 <= it <= 200_000
+type Columns = Int where 1 <= it <= 130
+type Taps = Int where 1 <= it <= 3000
+
+test "a narrow filter gives each core its own patches wherever its convolution does" (
+  signal: (Rows, Columns),
+  kernel: (Taps, Columns),
+) {
+  for taps in [kernel.0, kernel.0.isqrt()] {
+    for width in [1, min(3, signal.1), min(kernel.1, signal.1)] {
+      whole = Padding.linear([signal.0, signal.1], [taps, width])
+      expect Division.choose<F64>(whole, true).has_own_patches()
+        or not Division.choose<F64>(whole, false).has_own_patches()
+      expect Division.choose<F32>(whole, true).has_own_patches()
+        or not Division.choose<F32>(whole, false).has_own_patches()
+    }
+  }
+}

@@ -192,6 +192,6 @@ The rest have indexes and sizes that are only **checked at run time:** real tran
 - **The limits on how large and how small data may be,** whose derivation was made by hand too. Each kind of plan is run at both ends of them, in half precision, F32 and an F32 that flushes to zero.
 - **The n log n time,** by counting the work that complex plans, real plans, filters and convolutions have chosen (linear ones with kernels of up to two axes), and by timing a large prime and shapes with thousands of axes of length 1.
 - **What channels and circular convolutions of three or more axes cost,** beside doing the same by hand.
-- **A filter's cost and bound,** beside its linear convolution's. Time is only compared on one core. On several, some narrow signals miss the stated cost, as REVIEWS.md shows.
+- **A filter's cost and bound,** beside its linear convolution's. So is what a kernel of one column costs. The scripts in test/ compare time on one core, and slow/stated.sh does so on four too, for shapes that it draws.
 - **That 10 times a transform's number of items is all the range that a plan needs,** for transforms, convolutions and filters.
 - **That answers don't depend on the number of cores,** bit for bit, on 1 to 4 of them.

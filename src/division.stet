@@ -122,7 +122,17 @@ fn patching_for<T: Scalar>(padding: Padding, is_filter: Bool) -> Patching? {
   prove full_lengths(padding.signal.lengths, padding.kernel.lengths) == padding.output.lengths
   proof product_of_larger(padding.output.lengths, padding.padded.lengths)
   (signal, kernel, n) = (padding.signal.lengths[..], padding.kernel.lengths[..], lane_count<T>())
-  quickest = try Patching.choose(signal, kernel, n, is_filter)
+  var quickest = try Patching.choose(signal, kernel, n, is_filter)
+
+  // A filter's smaller output flatters a shared patch, so it only has one if its convolution does.
+  if is_filter
+      and quickest.is_shared
+      and Patching.choose(signal, kernel, n) is some(other)
+      and not other.is_shared
+      and not other.is_swapped {
+    quickest = Patching { ..other, is_filter }
+  }
+
   if has_range_for<T>(quickest.size()) { return quickest }
 
   // The patch that does the least arithmetic may be thinner, and fit.

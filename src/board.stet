@@ -44,7 +44,8 @@ fn fill_strip<T: Scalar, n>(
     cell.reserve_exact((span.end - span.first) * (rows.end - rows.first))
   }
 
-  (height, at_once) = (grid.tile_map.height, grid.column_tiling.per_strip)
+  (height, at_once) =
+    (grid.tile_map.height, min(grid.column_tiling.per_strip, span.end - span.first))
   var tiles = cleared<T, n>(at_once * height)
   for first in span.first..span.end by at_once {
     count = min(at_once, span.end - first)

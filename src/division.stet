@@ -12,7 +12,7 @@ import ./shape { has_range_for }
 const short_line = 512
 
 // A shared patch with this many rows of lanes needs no more memory than four cores' own patches do.
-const small_patch_rows = 10_000
+const small_patch_rows = 4000
 
 // One with more than this many is far beyond the cores' caches.
 const large_patch_rows = 65_536
@@ -82,18 +82,22 @@ fn Division.beats_lines<T: Scalar>(self, is_filter: Bool) -> Bool {
     and @is_quick_in<T>(other)
 }
 
-// A shared patch needs about six times its own size in memory, and it's slower than lines that can
-// be used where they are. A large one only beats copying them out if the rows are a whole number of
-// kilobytes long, since a column's items then compete for a few places in the cache.
+// Whether these patches are quicker than lines, and need no great amount of memory.
 fn Division.is_quick_in<T: Scalar>(self, patching: Patching) -> Bool {
   (output, is_tall) = (patching.output(), @padding.kernel.columns() == 1)
   length = if is_tall { output.rows } else { output.columns }
-  if not patching.is_shared or length < short_line { return true }
+  if length < short_line { return true }
 
+  // A patch that has to fit in one core's cache may be nearly all overlap.
+  if not patching.is_shared { return 5 * patching.kernel.rows <= 4 * patching.patch.rows }
+
+  // A shared one needs about six times its own size in memory, and it's slower than lines that can
+  // be used where they are. A large one only beats copying them out if the rows are a whole number
+  // of kilobytes long, since a column's items then compete for a few places in the cache.
   n = lane_count<T>()
   rows = patching.size() / n
   is_tall
-    and (rows <= small_patch_rows or patching.size() <= @padding.output.size / 4)
+    and rows <= small_patch_rows + @padding.output.size / n / 4
     and (rows <= large_patch_rows or output.columns % (16 * n) == 0)
 }
 
@@ -124,12 +128,11 @@ fn patching_for<T: Scalar>(padding: Padding, is_filter: Bool) -> Patching? {
   (signal, kernel, n) = (padding.signal.lengths[..], padding.kernel.lengths[..], lane_count<T>())
   var quickest = try Patching.choose(signal, kernel, n, is_filter)
 
-  // A filter's smaller output flatters a shared patch, so it only has one if its convolution does.
+  // A filter's smaller output flatters a shared patch, so it has one just if its convolution does.
   if is_filter
-      and quickest.is_shared
       and Patching.choose(signal, kernel, n) is some(other)
-      and not other.is_shared
-      and not other.is_swapped {
+      and not other.is_swapped
+      and other.is_shared != quickest.is_shared {
     quickest = Patching { ..other, is_filter }
   }
 

@@ -219,26 +219,22 @@ fn Patching.transform_count(self, n: Size) -> F64? {
   @thinness(n, across) * 2.0 * F64(bands.ceil_div(typical_cores)) * F64(across) + 1.0
 }
 
-// How many times slower an image's patch is for having few tiles of columns.
+// How many times slower an image's patch is for having few tiles of columns. That matters for a
+// kernel of one column, which has no overlap to keep its patches wide, and for a filter, which can
+// get by with thinner ones than its convolution.
 fn Patching.thinness(self, n: Size, across: Int) -> F64 {
   proved require n is 8 | 16
   claim never panics
 
-  tiles = @patch.columns / n
-  if @is_line or not @weighs_width { return 1.0 }
+  (tiles, is_one_column) = (F64(@patch.columns / n), @kernel.rows > 1 and @kernel.columns == 1)
+  if @is_line or not @weighs_width or not (is_one_column or @is_filter) { return 1.0 }
 
   // A board deals out its tiles in pairs, so a thin one leaves cores idle.
   if @is_shared {
-    if tiles >= 4 * typical_cores { return 1.0 }
-    busiest = min(tiles, 2 * tiles.ceil_div(2 * typical_cores))
-    return F64(busiest * typical_cores) / F64(tiles)
+    return F64(typical_cores) / (tiles / 2.0).clamp(1.0, F64(typical_cores))
   }
 
-  // Memory is slow to read in short pieces. Any other kernel's overlap keeps its patches wide, and
-  // a very tall one leaves no room for more tiles.
-  if @kernel.columns == 1 and 8 * @kernel.rows <= max_private_rows and across > 1 {
-    1.0 + 0.5 / F64(tiles)
-  } else {
-    1.0
-  }
+  // Memory is slow to read in short pieces, but a very tall kernel leaves no room for more tiles.
+  has_room = 8 * @kernel.rows <= max_private_rows
+  if is_one_column and has_room and across > 1 { 1.0 + 0.5 / tiles } else { 1.0 }
 }

@@ -27,9 +27,9 @@ test "any line and any image that's large enough has a patch" (a: AnyLength, b: 
   expect Patching.choose([a, b], [b, 3], 16) is not none
 }
 
-test "a shared patch is wide enough for four cores" {
+test "a shared patch for one column is wide enough for four cores" {
   for signal in [[16_000, 4096], [30_000, 200]] {
-    patching = chosen(signal, [6001, each(1, 3)])
+    patching = chosen(signal, [6001, 1])
     expect patching.is_shared and patching.patch.columns >= 64
   }
 }

@@ -206,7 +206,8 @@ Modest is Scalar {
 }
 
 test "a thinner patch is used if the quickest is beyond the range" {
-  (signal, kernel) = ([271, 150], [214, 37])
-  expect RealConvolution<F32>.linear(signal, kernel).transform_size() > 100_000
-  expect RealConvolution<Modest>.linear(signal, kernel) succeeds
+  (signal, kernel, edges) = ([1026, 372], [480, 6], [Edge.zero, :zero])
+  ones = List.filled(480 * 6, F32(1.0))
+  expect RealFilter<F32>.new(signal, kernel, ones, edges).transform_size() > 100_000
+  expect RealFilter<Modest>.new(signal, kernel, ones.map(value => Modest { value }), edges) succeeds
 }

@@ -181,7 +181,7 @@ test "channels plan little more work or working space than filtering each one do
     by_hand = size_of(count) * real_convolution_work(one)
     if width == 1 and plan.method is :patches(patches) and not patches.grid.is_line {
       expect real_convolution_work(plan) <= 4 * by_hand
-      expect plan.transform_size() <= max(160_000, size_of(plan.output_lengths()) / 4)
+      expect plan.transform_size() <= 80_000 + size_of(plan.output_lengths()) / 4
     } else {
       expect real_convolution_work(plan) <= by_hand
       expect plan.transform_size() <= one.transform_size()

@@ -229,9 +229,13 @@ fn Patching.thinness(self, n: Size, across: Int) -> F64 {
   (tiles, is_one_column) = (F64(@patch.columns / n), @kernel.rows > 1 and @kernel.columns == 1)
   if @is_line or not @weighs_width or not (is_one_column or @is_filter) { return 1.0 }
 
-  // A board deals out its tiles in pairs, so a thin one leaves cores idle.
+  // A board deals out its tiles in pairs, so a thin one leaves cores idle. With no overlap, a tall
+  // one gains nothing from more than a pair for each core, and takes more memory.
   if @is_shared {
-    return F64(typical_cores) / (tiles / 2.0).clamp(1.0, F64(typical_cores))
+    share = tiles / F64(2 * typical_cores)
+    if share < 1.0 { return min(1.0 / share, F64(typical_cores)) }
+    is_tall = 2 * typical_cores * @patch.rows >= min_shared_rows
+    return if is_one_column and is_tall { share } else { 1.0 }
   }
 
   // Memory is slow to read in short pieces, but a very tall kernel leaves no room for more tiles.

@@ -2,7 +2,7 @@
 // is over its stated cost. With no argument, it compares processor time, which other programs
 // disturb less, and so is meant for one core. Given a number, it also draws that many shapes of
 // each kind, and compares the time that passes. test/costs.sh and slow/stated.sh run this.
-import fourier { Edge, RealConvolution, RealFilter, Scalar }
+import fourier { Complex, Edge, Plan, RealConvolution, RealFilter, RealPlan, Scalar }
 import random { Rng }
 import unix { Process }
 
@@ -92,9 +92,47 @@ fn Race.filter<T: Scalar>(edit self, lengths: [Int], taps: [Int], edge: Edge) {
   )
 }
 
+// The shape gets a last axis of 1. The complex plan reuses one list, so it's timed with no copying.
+fn Race.last_axis<T: Scalar>(edit self, lengths: [Int]) {
+  (shape, signal) = (lengths + [1], samples<T>(lengths))
+  (plan, real_plan) = (Plan<T>.new(shape), RealPlan<T>.new(shape))
+  spectrum = real_plan.forward(signal)
+  var items = List.filled(signal.size, Complex<T>.zero())
+  @run(
+    "a real transform of {shape}",
+    1.25,
+    () => real_plan.forward(signal).size,
+    () => {
+      items = plan.forward(items.take())
+      items.size
+    },
+  )
+
+  @run(
+    "its inverse",
+    1.25,
+    () => real_plan.inverse(spectrum).size,
+    () => {
+      items = plan.inverse(items.take())
+      items.size
+    },
+  )
+
+  (circular, plain) = (RealConvolution<T>.circular(shape), RealConvolution<T>.circular(lengths))
+  @run(
+    "a circular convolution of {shape}, beside {lengths}",
+    1.25,
+    () => circular.apply(signal, signal).size,
+    () => plain.apply(signal, signal).size,
+  )
+}
+
 fn Race.listed<T: Scalar>(edit self) {
   @one_column<T>([4096, 4096], [1001, 1])
   @one_column<T>([2048, 2048], [701, 1])
+  @last_axis<T>([2048, 2048])
+  @last_axis<T>([1040, 1392])
+  @last_axis<T>([1_048_576])
   for edge in [Edge.zero, :nearest, :mirror, :fill] {
     @filter<T>([48_000, 16], [2049, 1], edge)
     @filter<T>([91_055, 6], [173, 6], edge)

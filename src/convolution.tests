@@ -15,6 +15,13 @@ test "a circular convolution with an impulse is a rotation" {
   expect rounded(plan.apply([1.0, 2.0, 3.0], [0.0, 1.0, 0.0])) == [3.0, 1.0, 2.0]
 }
 
+test "so it is with a last axis of 1" {
+  plan = RealConvolution<F64>.circular([4, 1])
+  expect plan.output_lengths() == [4, 1]
+  expect rounded(plan.apply([1.0, 2.0, 3.0, 4.0], [1.0, 10.0, 0.0, 0.0]))
+    == [41.0, 12.0, 23.0, 34.0]
+}
+
 test "neither input is conjugated" {
   i = Complex(0.0, 1.0)
   expect Convolution<F64>.linear([1], [1]).apply([i], [i]) == [Complex(-1.0, 0.0)]

@@ -13,6 +13,18 @@ test "only the columns up to n/2 are kept" {
   expect RealPlan<F64>.new([3, each(6, 7)]).spectrum_lengths() == [3, 4]
 }
 
+test "a last axis of 1 keeps the whole spectrum" {
+  (line, image, signal) =
+    (RealPlan<F64>.new([4, 1]), RealPlan<F64>.new([2, 2, 1]), [1.0, 2.0, 3.0, 4.0])
+  expect line.spectrum_lengths() == [4, 1] and image.spectrum_lengths() == [2, 2, 1]
+  expect line.forward(signal)
+    == [Complex(10.0, 0.0), Complex(-2.0, 2.0), Complex(-2.0, 0.0), Complex(-2.0, -2.0)]
+  expect image.forward(signal) == as_complex([10.0, -2.0, -4.0, 0.0])
+  expect line.inverse(line.forward(signal)) == signal
+    and image.inverse(image.forward(signal)) == signal
+  expect line.inverse(as_complex([0.0, 4.0, 0.0, 0.0])) == [1.0, 0.0, -1.0, 0.0]
+}
+
 fn direct_compact<T: Measured>(lengths: [Int], signal: [T]) -> List<Exact> {
   n = lengths[lengths.size - 1]
   direct_sum(lengths, as_complex(signal)).chunks(n).list().flat_map(row => copy row[..=n / 2])

@@ -170,11 +170,22 @@ fn Race.drawn_filter<T: Scalar>(edit self, edit rng: Rng) {
   @filter<T>([rows, columns], taps, Edge.all[rng.below(Edge.all.size)])
 }
 
+// It has one to three axes before the last, and half of the time they have only small factors.
+fn Race.drawn_last_axis<T: Scalar>(edit self, edit rng: Rng) {
+  (axes, is_smooth) = (1 + rng.below(3), rng.below(2) == 0)
+  most = [3_000_000, 2000, 150][axes - 1]
+  @last_axis<T>(List.filled_by(axes, _ => {
+    length = between(most.isqrt(), most, edit rng)
+    if is_smooth { length - length % (1 << max(length.bit_width() - 5, 0)) } else { length }
+  }))
+}
+
 fn Race.all<T: Scalar>(edit self, draws: Int, edit rng: Rng) {
   @listed<T>()
   for _ in 0..draws {
     @drawn_column<T>(edit rng)
     @drawn_filter<T>(edit rng)
+    @drawn_last_axis<T>(edit rng)
   }
 }
 

@@ -68,6 +68,22 @@ test "so does one of an awkward length" {
   expect F64(real_work(RealPlan<F32>.new([size]))) <= 12.5 * n_log_n([size])
 }
 
+// Only a grid is shared among threads, and reads and writes real data with no copying.
+test "last axes of 1 don't cost a real plan its grid, or a convolution its halved spectrum" (
+  sides: [TimedSide; 2],
+  ones: Tiny,
+) {
+  shapes: List<List<Int>> = [[8 * sides[0] + 512], [sides[0], sides[1]], [sides[0].isqrt(), 5, 6]]
+  for lengths in shapes {
+    longer = lengths + List.filled(ones, 1)
+    expect RealPlan<F32>.new(longer).method is :grid(_)
+      or RealPlan<F32>.new(lengths).method is not :grid(_)
+    expect RealConvolution<F32>.circular(longer).method is :padded(plan)
+      and RealConvolution<F32>.circular(lengths).method is :padded(plain)
+      and plan.spectrum_size() <= plain.spectrum_size()
+  }
+}
+
 fn pair_count(patches: Patches<F32>, size: Size) -> Int {
   (step, width) = (patches.step(), patches.output_width)
   size.ceil_div(2 * step.rows * width) * width.ceil_div(step.columns)

@@ -63,6 +63,8 @@ fn print_all<T: Builtin>() {
   print_transforms<T>([131_071])
   print_transforms<T>([2 * 100_003])
   print_transforms<T>([630, 715])
+  print_transforms<T>([630, 715, 1])
+  print_transforms<T>([1 << 19, 1])
   print_convolution<T>([500_000], [101])
   print_convolution<T>([500_000], [96_000])
   print_convolution<T>([600, 700], [31, 31])

@@ -100,6 +100,7 @@ pub fn Convolution.error_bound(self) -> F64 {
 pub type RealConvolution<T: Scalar> {
   whole: Padding,
   // If this is set, the padding and the method are for one channel, and otherwise for the whole.
+  // The padding may have fewer axes.
   internal readonly channels: Channels?,
   padding: Padding,
   internal readonly method: RealMethod<T>,
@@ -141,7 +142,8 @@ pub fn RealConvolution.circular(lengths: [Int]) -> RealConvolution<T> fails BadS
   claim if succeeds { result.output_lengths() == lengths }
 
   whole = Padding.circular(lengths)
-  RealConvolution { method: RealMethod<T>.new(whole, none), padding: whole, whole, channels: none }
+  padding = whole.along(whole.output.needed_axes())  // A last axis of 1 couldn't be halved.
+  RealConvolution { method: RealMethod<T>.new(padding, none), whole, channels: none, padding }
 }
 
 internal fn RealMethod.new(padding: Padding, patching: Patching?) -> RealMethod<T> fails BadShape {

@@ -29,9 +29,9 @@ pub fn Division.choose<T: Scalar>(whole: Padding, is_filter: Bool) -> Division {
   proved require whole.is_linear()
   claim never panics
 
-  (long, filtered) = (whole.output.long_axes(), whole.kernel.long_axes())
+  filtered = whole.kernel.long_axes()
   if not (1 <= filtered.size <= 2) {
-    return Division.along<T>(whole, if long.is_empty() { [0] } else { long }, is_filter)
+    return Division.along<T>(whole, whole.output.needed_axes(), is_filter)
   }
 
   plain = Division.along<T>(whole, filtered, is_filter)

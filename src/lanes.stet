@@ -32,6 +32,14 @@ pub inline fn Lanes.filled_by(f: fn(Int) -> Complex<T>) -> Lanes<T, n> {
 
 pub inline fn Lanes.at(self, lane: Int) -> Complex<T> { Complex { re: @re[lane], im: @im[lane] } }
 
+// This stays in registers, where setting one lane wouldn't.
+pub inline fn Lanes.with_lane(self, which: Int, z: Complex<T>) -> Lanes<T, n> {
+  Lanes<T, n>.filled_by(lane => Complex {
+    re: if i32(lane) == i32(which) { z.re } else { @re[lane] },
+    im: if i32(lane) == i32(which) { z.im } else { @im[lane] },
+  })
+}
+
 pub inline fn Lanes.plus(self, other: Lanes<T, n>) -> Lanes<T, n> {
   Lanes<T, n>.filled_by(lane => @at(lane).plus(other.at(lane)))
 }

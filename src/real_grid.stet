@@ -6,7 +6,7 @@ import cpu/simd512
 import ./circle { Circle }
 import ./complex { Complex }
 import ./grid { Grid, new_tile }
-import ./lanes { Lanes, Runs, is_narrow, loads_ahead, store_runs, transpose }
+import ./lanes { Lanes, Runs, is_narrow, lane_count, loads_ahead, store_runs, transpose }
 import ./reals { load_reals, nearest_lane, store_reals }
 import ./scalar { Scalar, ratio }
 import ./shape { Shape }
@@ -15,6 +15,7 @@ import ./sheet { Sheet }
 pub type RealGrid<T: Scalar> {
   pub readonly from_real: Grid<T>,
   pub readonly to_real: Grid<T>,
+  is_whole: Bool,  // Whether it keeps all of the spectrum, as it has to if the last axis is 1.
   half: T,
 }
 
@@ -23,19 +24,30 @@ pub fn RealGrid.for_shape(shape: Shape, circle: Circle<T>) -> RealGrid<T>? {
   proved require shape.has_plan()
   claim never panics
 
-  // A grid ignores axes of length 1, so it would halve the wrong one.
-  if shape.columns() == 1 { return none }
+  // A short line's whole spectrum is quicker to get from a complex transform.
+  (is_whole, n) = (shape.columns() == 1, lane_count<T>())
+  if is_whole and shape.long_axes().size == 1 and shape.size <= 2 * n * n { return none }
   RealGrid.new(
     try Grid.for_lengths(shape.lengths, :from_real, circle),
     try Grid.for_lengths(shape.lengths, :to_real, circle),
+    is_whole,
   )
 }
 
-fn RealGrid.new(take from_real: Grid<T>, take to_real: Grid<T>) -> RealGrid<T> {
-  RealGrid { half: ratio<T>(1, 2), from_real, to_real }
+fn RealGrid.new(
+  take from_real: Grid<T>,
+  take to_real: Grid<T>,
+  is_whole: Bool = false,
+) -> RealGrid<T> {
+  RealGrid { half: ratio<T>(1, 2), from_real, to_real, is_whole }
 }
 
-// `size` is the compact spectrum's.
+// How many of a row's outputs are kept.
+inline fn RealGrid.width(self, columns: Size) -> Size {
+  if @is_whole { columns } else { columns / 2 + 1 }
+}
+
+// `size` is the spectrum's.
 pub fn RealGrid.forward(self, signal: [T], size: Size) -> List<Complex<T>> {
   claim result.size == size
 
@@ -72,7 +84,7 @@ fn RealGrid.forward_in<T, n>(self, signal: [T], size: Size) -> List<Complex<T>> 
       (edit part, at, s, z, mirrored) => put_both_halves(edit part, at, rows, s * n, z, mirrored),
     )
   } else {
-    spectrum.edit_split((rows / 2 + 1) * (columns / 2 + 1), (edit lower, edit upper) => {
+    spectrum.edit_split((rows / 2 + 1) * @width(columns), (edit lower, edit upper) => {
       @write_halves(sheet, 0, grid.row_tiling.strips(), edit lower, edit upper)
     })
   }
@@ -86,7 +98,7 @@ inline fn RealGrid.each_real_frequency(self, visit: fn(Int)) {
   grid = @from_real
   (rows, columns) = if grid.is_line { (1, grid.size()) } else { (grid.rows(), grid.columns()) }
   for row in 0..2 - rows % 2 {
-    start = row * (rows / 2) * (columns / 2 + 1)
+    start = row * (rows / 2) * @width(columns)
     visit(start)
     if columns % 2 == 0 { visit(start + columns / 2) }
   }
@@ -162,7 +174,7 @@ fn RealGrid.write_halves<T, n>(
   grid = @from_real
   middle = (first + end) / 2
   (top, cut) = (grid.row_tiling.start(first) * n, grid.row_tiling.start(middle) * n)
-  width = grid.columns() / 2 + 1
+  width = @width(grid.columns())
   lower.edit_split((cut - top) * width, (edit early, edit late) => {
     upper.edit_split(
       upper.size - (cut - max(top, 1)) * width,
@@ -186,7 +198,7 @@ simd fn RealGrid.write_strip<T, n>(
   simd512.enable()
   grid = @from_real
   (rows, columns) = (grid.rows(), grid.columns())
-  width = columns / 2 + 1
+  width = @width(columns)
   top = grid.row_tiling.start(number) * n
   var tile = new_tile<T, n>(grid.across)
   for s in grid.row_tiling.start(number)..grid.row_tiling.start(number + 1) {
@@ -236,7 +248,9 @@ fn RealGrid.inverse_in<T, n>(self, spectrum: [Complex<T>], size: Size, scale: T)
   grid = @to_real
   (rows, columns) = (grid.rows(), grid.columns())
   (sheet, empty) = grid.begin(size, T.from_int(0), () => {
-    if grid.is_line {
+    if @is_whole {
+      grid.transform_columns((j, t) => @whole_row<n>(spectrum, j, t * n))
+    } else if grid.is_line {
       grid.transform_columns((j, t) => line_row<T, n>(spectrum, size, j * columns + t * n, columns))
     } else {
       grid.transform_columns((j, t) => @image_row<n>(spectrum, j, t * n))
@@ -317,6 +331,38 @@ inline fn RealGrid.image_row<T, n>(
       im: if is_own { mean.im[lane] } else { z.im[lane] },
     }
   })
+}
+
+// The same for a whole spectrum, in which each item is averaged with its mirror image.
+inline fn RealGrid.whole_row<T, n>(
+  self,
+  spectrum: [Complex<T>],
+  j: Size,
+  column: Size,
+) -> Lanes<T, n> {
+  (rows, columns) = (@to_real.rows(), @to_real.columns())
+  (at, opposite) = (j * columns + column, if j == 0 { 0 } else { rows - j })
+
+  // The mirror images run down from here, except that column 0's is in column 0.
+  top = (if @to_real.is_line { rows - j } else { opposite + 1 }) * columns - column
+  var mirrors = if top >= n - 1 {
+    Lanes<T, n>.load(spectrum, top - (n - 1), -columns).reversed()
+  } else {
+    Lanes<T, n>.filled_by(k => spectrum.get(top - k) else Complex.zero())
+  }
+
+  if column == 0 { mirrors = mirrors.with_lane(0, spectrum[opposite * columns]) }
+  z = Lanes<T, n>.load(spectrum, at, columns)
+  var mean = z.conjugate().plus(mirrors).scaled(@half)
+
+  // Adding an item to itself could overflow.
+  if column == 0 and opposite == j { mean = mean.with_lane(0, Complex.from_real(z.re[0])) }
+  lane = (top - at) / 2
+  if at + lane == top - lane and 0 <= lane < n and column + lane > 0 {
+    mean = mean.with_lane(lane, Complex.from_real(spectrum[at + lane].re))
+  }
+
+  mean
 }
 
 // Transforms tiles s and s + 1 of the rows, whose results are the real and the imaginary parts.

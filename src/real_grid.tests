@@ -34,6 +34,24 @@ fn is_accurate<T: Measured>(sides: Sides, form: Form, is_shared: Bool) -> Bool {
       < 6.0 * T.unit_roundoff()
 }
 
+// The inverse has to leave out the part of the noise that no real signal has.
+fn is_accurate_whole<T: Measured>(sides: Sides, form: Form, is_shared: Bool) -> Bool {
+  circle = Circle<T>.new()
+  grid = RealGrid.new(
+    Grid.new(sides, form, :from_real, is_shared, circle),
+    Grid.new(sides, form, :to_real, is_shared, circle),
+    is_whole: true,
+  )
+
+  size = sides.rows * sides.columns
+  lengths = if form is :line { [1, size] } else { [Int(sides.rows), sides.columns] }
+  (signal, spectrum) = (real_noise<T>(size, 1), noise<T>(size, 2))
+  nearest = as_complex(plain_inverse(lengths, spectrum).map(z => z.re))
+  allowed = 6.0 * T.unit_roundoff()
+  errors(grid.forward(signal, size), plain_transform(lengths, as_complex(signal))).overall < allowed
+    and errors(as_complex(grid.inverse(spectrum, size, size)), nearest).overall < allowed
+}
+
 type Side = Int where 1 <= it <= 50
 
 test "a line or an image is transformed, however it falls into tiles" (
@@ -47,10 +65,21 @@ test "a line or an image is transformed, however it falls into tiles" (
   expect is_accurate<F32>(Sides { rows: rows + 14, columns }, form, is_shared)
 }
 
+test "so is one whose whole spectrum is kept" (
+  rows: Side,
+  columns: Side,
+  form: Form,
+  is_shared: Bool,
+) {
+  expect is_accurate_whole<F64>(Sides { rows: rows + 6, columns }, form, is_shared)
+  expect is_accurate_whole<F32>(Sides { rows: rows + 14, columns }, form, is_shared)
+}
+
 test "so is one that's shared among threads" {
   set_time_limit(120s)
   sides = each(Sides { rows: 128, columns: 135 }, Sides { rows: 105, columns: 160 })
-  expect is_accurate<F64>(sides, each(Form.all), true)
+  form = each(Form.all)
+  expect is_accurate<F64>(sides, form, true) and is_accurate_whole<F64>(sides, form, true)
 }
 
 test "the frequencies that are their own mirror images are exactly real" {

@@ -109,6 +109,15 @@ pub fn Shape.long_axes(self) -> List<Int> {
   axes
 }
 
+// The same, or the first axis if there are none, since a shape needs one.
+pub fn Shape.needed_axes(self) -> List<Int> {
+  claim never panics
+  claim result.size > 0 and are_axes(result, @lengths.size)
+
+  axes = @long_axes()
+  if axes.is_empty() { [0] } else { axes }
+}
+
 // The same shape, with only these axes.
 pub fn Shape.along(self, axes: [Int]) -> Shape {
   proved require axes.size > 0 and are_axes(axes, @lengths.size)

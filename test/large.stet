@@ -287,6 +287,8 @@ fn main() {
   check_transforms([1_000_003])  // Only half of this one's chirp spectrum is kept.
   check_transforms([12 * 10_007])
   check_transforms([1040, 1392])
+  check_transforms([1040, 1392, 1])
+  check_transforms([1 << 20, 1])
   check_transforms([521, 514])
   check_transforms([30, 67, 64])
   check_transforms([2, 3 << 19])  // This is too thin for a grid, and its rows take three sweeps.

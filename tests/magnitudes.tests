@@ -154,8 +154,10 @@ test "so does one that's as large as half precision allows" {
 test "a real plan needs no more range than a complex one for a large sum" (
   shape: SmallShape,
   kind: Signal,
+  has_last_one: Bool,
 ) {
-  (lengths, most) = (shape.lengths(), F32.largest_finite_number() / 1.5)
+  lengths = if has_last_one { shape.lengths().map(n => 4 * n) + [1] } else { shape.lengths() }
+  most = F32.largest_finite_number() / 1.5
   items = kind.items(size_of(lengths), 5, true)
   signal = scaled<F32>(items, most / max(sizes_of(widened(items)).sum, 1e-9))
   expect are_finite(Transform.forward.run(lengths, signal))

@@ -39,7 +39,7 @@ A large filter is only half kept, and the rest is read from its mirror image. Al
 ## Real forms
 Packing or unpacking a spectrum is a multiple of a unitary map too. It costs 1 for a sum, 11 for a twiddle factor, 1 for another sum and 4 for halving, and the inverse's averaging of columns 0 and n/2 costs 5 more. That's 22.
 
-A grid transforms two real lines as one complex one, in place of that. Separating or joining them is also such a map, and costs 1 for a sum. With 4 for halving and 5 for averaging, that's within the same 22. The two directions may fold a line differently, so ε is the larger of theirs.
+A grid transforms two real lines as one complex one, in place of that. Separating or joining them is also such a map, and costs 1 for a sum. With 4 for halving and 5 for averaging, that's within the same 22. If the last axis is 1, the inverse averages every item with its mirror image, which is that same 5. The two directions may fold a line differently, so ε is the larger of theirs.
 
 The total is then doubled. The compact spectrum's norm can be √2 times smaller than the full one's, and on the way back, an error in it counts again for its mirror image.
 

@@ -34,6 +34,7 @@ A plan is a plain value that's never changed by use, so you can store it, copy i
 - **Layout.** An array is one flat list, row by row, so the last index changes fastest. Write `[rows, columns]` for an image. Frequency 0 comes first, and along an axis of length n, frequency -k is at n - k.
 - **Scaling.** `forward` gives X[k] = Σ x[j] exp(-2πi jk/n), unscaled, and `inverse` divides by the number of items, as in NumPy.
 - **Real data.** Only columns 0 to n/2 of the last axis are kept, since the rest are their conjugates. That takes about half the time of a complex transform. An odd n saves nothing if the shape is tiny or very thin, has three or more axes, or has a prime factor over 61.
+- **A last axis of 1,** as in a gray image's `[rows, columns, 1]`, keeps the whole spectrum. That takes at most about 1.25 times a complex transform's time in each direction, and less than one for most lines and images. Only the inverse of a tiny image, which takes under a microsecond, can be nearer twice. A real convolution or a filter takes about the same time with that axis as without it.
 - **Refusals.** A list with the wrong number of items fails with `WrongSize`. A shape fails with `BadShape` if it has no axes, has a length under 1, or is too large. So does a kernel with a different number of axes from its signal, and a transform that's beyond your own float type's range.
 - **Limits.** A shape is too large if it has an axis longer than 2^31, or more than 2^48 items in all. That goes for a linear convolution's output too. A convolution's padding counts towards the items, but not towards an axis. Within the limits, making a plan can still run out of memory, so give a shape from outside a limit that suits your machine.
 - **Radices.** The primes up to 61, with small ones merged into radices of up to 16. Bluestein's algorithm does what's left of a length, and takes three or four times as long.
@@ -192,6 +193,6 @@ The rest have indexes and sizes that are only **checked at run time:** real tran
 - **The limits on how large and how small data may be,** whose derivation was made by hand too. Each kind of plan is run at both ends of them, in half precision, F32 and an F32 that flushes to zero.
 - **The n log n time,** by counting the work that complex plans, real plans, filters and convolutions have chosen (linear ones with kernels of up to two axes), and by timing a large prime and shapes with thousands of axes of length 1.
 - **What channels and circular convolutions of three or more axes cost,** beside doing the same by hand.
-- **A filter's cost and bound,** beside its linear convolution's. So is what a kernel of one column costs. The scripts in test/ compare time on one core, and slow/stated.sh does so on four too, for shapes that it draws.
+- **A filter's cost and bound,** beside its linear convolution's. So are the costs of a kernel of one column and of a last axis of 1. The scripts in test/ compare time on one core, and slow/stated.sh does so on four too, for shapes that it draws.
 - **That 10 times a transform's number of items is all the range that a plan needs,** for transforms, convolutions and filters.
 - **That answers don't depend on the number of cores,** bit for bit, on 1 to 4 of them.

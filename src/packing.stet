@@ -1,12 +1,18 @@
 // Real transforms of any shape, by way of a complex one. If n, the length of the last axis, is
 // even, each two neighboring samples are packed into one complex number, which halves the work.
-// Otherwise they're transformed as they are.
+// Otherwise they're transformed as they are. If n is 1, the whole spectrum is kept, and the rows
+// are taken along the last axis that's longer.
+import parallel
+import cpu/simd512
 import ./circle { Circle }
 import ./complex { Complex }
 import ./plan { Plan }
 import ./products { product, product_only_grows }
 import ./scalar { Scalar, ratio }
 import ./shape { Shape, max_size }
+
+// A line of this size is transformed on several cores, so its other passes have to be too.
+const long_line = 65_536
 
 pub type Packing<T: Scalar> {
   shape: Shape,
@@ -23,12 +29,13 @@ pub fn Packing.new(shape: Shape, spectrum_shape: Shape, circle: Circle<T>) -> Pa
   claim result.size() == shape.size and result.spectrum_size() == spectrum_shape.size
 
   n = shape.columns()
-  proof product_only_grows(shape.lengths, shape.lengths.size - 1)
+  last = shape.long_axes().last() else 0
+  proof product_only_grows(shape.lengths, last)
   Packing {
     shape,
     spectrum_shape,
     inner: Plan<T>.for_shape(shape.narrowed(if n % 2 == 0 { n / 2 } else { n })),
-    mirror_rows: mirror_rows(shape.lengths[..shape.lengths.size - 1]),
+    mirror_rows: mirror_rows(shape.lengths[..last]),
     twiddles: List.filled_by(if n % 2 == 0 { n / 2 + 1 } else { 0 }, k => circle.root(k, n)),
     half: ratio<T>(1, 2),
   }
@@ -67,6 +74,7 @@ pub fn Packing.forward(self, signal: [T]) -> List<Complex<T>> {
   } else {
     var full = signal.map(sample => Complex.from_real(sample))
     @inner.run_forward(edit full)
+    if @is_whole() { return full }
     filled_grid(@spectrum_shape, (row, k) => full[row * @shape.columns() + k])
   }
 }
@@ -78,6 +86,8 @@ pub fn Packing.inverse(self, spectrum: [Complex<T>], divisor: Size) -> List<T> {
     var pairs = filled_grid(@inner.shape, (row, k) => @packed(spectrum, row, k))
     @inner.run_inverse(edit pairs, ratio<T>(2, divisor))
     List.filled_by(@size(), at => if at % 2 == 0 { pairs[at / 2].re } else { pairs[at / 2].im })
+  } else if @is_whole() {
+    @invert_whole(spectrum, ratio<T>(1, divisor))
   } else {
     var full = filled_grid(@shape, (row, k) => @full_item(spectrum, row, k))
     @inner.run_inverse(edit full, ratio<T>(1, divisor))
@@ -86,6 +96,49 @@ pub fn Packing.inverse(self, spectrum: [Complex<T>], divisor: Size) -> List<T> {
 }
 
 inline fn Packing.is_packed(self) -> Bool { not @twiddles.is_empty() }
+inline fn Packing.is_whole(self) -> Bool { @shape.columns() == 1 }
+
+// A real signal is its own conjugate, so it's the forward transform of its spectrum's.
+fn Packing.invert_whole(self, spectrum: [Complex<T>], scale: T) -> List<T> {
+  claim result.size == @size()
+
+  if @mirror_rows.size > 1 or @size() < long_line {
+    var full = @nearest_conjugates(spectrum)
+    @inner.run_forward(edit full)
+    return full.map(z => z.re.times(scale))
+  }
+
+  (n, half) = (@size(), @half)
+  var full = parallel.filled_by(n, k => {
+    if k == 0 or 2 * k == n { return Complex.from_real(spectrum[k].re) }
+    spectrum[k].conjugate().plus(spectrum[n - k]).scaled(half)
+  })
+
+  @inner.run_forward(edit full)
+  parallel.map(full, z => z.re.times(scale))
+}
+
+// Averages each item of a whole spectrum with its mirror image, and gives the conjugates.
+simd fn Packing.nearest_conjugates(self, spectrum: [Complex<T>]) -> List<Complex<T>> {
+  simd512.enable()
+  (n, half) = (spectrum.size / @mirror_rows.size, @half)
+  var means = copy spectrum
+  for row, opposite in @mirror_rows {
+    mirrors = spectrum.chunk(opposite, n)
+    edit items = means.chunk(row, n)
+    items[0] = items[0].conjugate().plus(mirrors[0]).scaled(half)
+    for k in 1..n {
+      items[k] = items[k].conjugate().plus(mirrors[n - k]).scaled(half)
+    }
+
+    // Adding an item to itself could overflow.
+    if opposite != row { continue }
+    items[0] = Complex.from_real(mirrors[0].re)
+    if n % 2 == 0 { items[n / 2] = Complex.from_real(mirrors[n / 2].re) }
+  }
+
+  means
+}
 
 // The packed spectrum is E + iO, where E is the even samples' and O the odd ones'. Each of those is
 // its own mirror image, which tells them apart, and then X = E + exp(-2πi k/n) O. This gives 2X.

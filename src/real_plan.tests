@@ -2,8 +2,9 @@ import /tests/direct {
   all_indexes, as_complex, direct_inverse, direct_sum, errors, noise, real_noise,
 }
 import /tests/floats { Coarse, Exact, Measured, Precise, exact }
-import /tests/signals { Signal, SmallShape }
+import /tests/signals { Signal, SmallShape, Tiny }
 import ./factors { is_smooth }
+import ./plan { Plan }
 
 test "only the columns up to n/2 are kept" {
   plan = RealPlan<F64>.new([4])
@@ -69,6 +70,19 @@ test "so do images whose rows don't fill the lanes" {
 test "so do arrays of several axes, odd and even" {
   expect is_accurate([each(1, 2, 5), each(1, 2, 3, 8)])
   expect is_accurate([3, 4, each(5, 6)]) and is_accurate([67, 2])
+}
+
+test "so do any of those with a last axis of 1" (shape: SmallShape, ones: Tiny) {
+  expect is_accurate(shape.lengths() + List.filled(ones, 1))
+}
+
+test "a long line with a last axis of 1 inverts to the real part of a complex one" {
+  set_time_limit(120s)
+  size = each(65_537, 2 * 32_771)
+  spectrum = noise<F64>(size, 6)
+  expected = Plan<F64>.new([size]).inverse(spectrum).map(z => exact(Complex.from_real(z.re)))
+  expect errors(as_complex(RealPlan<F64>.new([size, 1]).inverse(spectrum)), expected).overall
+    < 2e-15
 }
 
 fn keeps_bound<T: Measured>(lengths: [Int], kind: Signal, seed: u16) -> Bool {

@@ -12,7 +12,7 @@ import ./filter { Gains }
 import ./grid { Grid }
 import ./kernel { max_length }
 import ./lanes { Lanes, is_narrow, lane_count }
-import ./scalar { Scalar, ratio }
+import ./scalar { Scalar }
 import ./shape { max_axis }
 import ./tables { Table }
 
@@ -131,7 +131,7 @@ fn chirp_gains<T: Scalar, n>(length: Size, grid: Grid<T>, circle: Circle<T>) -> 
   // The chirp at length - k is the one at k, negated if the length is odd.
   half = parallel.filled_by(length / 2 + 1, k => half_turns(square(k), length, circle).conjugate())
   (size, columns) = (grid.size(), grid.columns())
-  Gains.new(grid, true, ratio<T>(1, size), none, (row, t) => {
+  Gains.new(grid, true, 1, (row, t) => {
     Lanes<T, n>.filled_by(lane => {
       at = row * columns + t * n + lane
       k = min(at, size - at)

@@ -10,8 +10,8 @@ import ./patches { Patches }
 import ./patching { Patching }
 import ./plan { Plan }
 import ./real_plan { RealPlan }
-import ./scalar { Scalar }
-import ./scaling { Scales }
+import ./scalar { Scalar, ratio }
+import ./scaling { split_for }
 import ./products { product }
 import ./shape { BadShape, WrongSize, check_range, is_in_range, is_shape }
 
@@ -251,8 +251,9 @@ pub fn RealConvolution.error_bound(self) -> F64 {
 internal fn multiply<T: Scalar>(edit spectrum: [Complex<T>], gains: [Complex<T>], size: Size) {
   require gains.size == spectrum.size
 
-  scales = Scales<T>.new(size)
+  split = split_for(size)
+  (signal_scale, kernel_scale) = (ratio<T>(1, split), ratio<T>(split, size))
   for k, gain in gains {
-    spectrum[k] = spectrum[k].scaled(scales.signal).times(gain.scaled(scales.kernel))
+    spectrum[k] = spectrum[k].scaled(signal_scale).times(gain.scaled(kernel_scale))
   }
 }

@@ -1,12 +1,13 @@
 // How a real linear convolution or a filter divides its signal into channels, and those into
 // patches.
 import ./channels { Channels }
+import ./factors { product_of }
 import ./lanes { lane_count }
 import ./padding { Padding, full_lengths }
 import ./patching { Patching }
-import ./products { are_axes, product_of_larger }
+import ./products { are_axes, product_of_join, product_of_larger, product_only_grows }
 import ./scalar { Scalar }
-import ./shape { has_range_for }
+import ./shape { has_range_for, is_in_range }
 
 // A shorter line takes longer to set up than to filter.
 const short_line = 512
@@ -25,9 +26,31 @@ pub data Division {
   patching: Patching?,
 }
 
+// How many items its transform has.
+pub spec fn Division.transform_size(self) -> Int {
+  if @patching is some(chosen) {
+    chosen.patch.rows * chosen.patch.columns
+  } else {
+    @padding.padded.size
+  }
+}
+
+// Its axes are among this many, and its patches can be made.
+pub spec fn Division.is_usable<T: Scalar>(self, axes: Int) -> Bool {
+  @padding.is_linear()
+    and @axes.size == @padding.signal.lengths.size
+    and (every axis in @axes { 0 <= axis < axes })
+    and if @patching is some(chosen) { chosen.is_usable(lane_count<T>()) }
+}
+
 pub fn Division.choose<T: Scalar>(whole: Padding, is_filter: Bool) -> Division {
   proved require whole.is_linear()
   claim never panics
+  claim result.is_usable<T>(whole.output.lengths.size)
+
+  // Images are never the reason for a refusal.
+  claim is_in_range<T>(result.transform_size())
+    or result.transform_size() <= 100 * whole.padded.size
 
   filtered = whole.kernel.long_axes()
   if not (1 <= filtered.size <= 2) {
@@ -50,15 +73,15 @@ pub fn Division.choose<T: Scalar>(whole: Padding, is_filter: Bool) -> Division {
 fn Division.of_images<T: Scalar>(whole: Padding, axis: Size, is_filter: Bool) -> Division? {
   proved require axis < whole.signal.lengths.size
   claim never panics
+  claim if result is some(images) { images.is_usable<T>(whole.output.lengths.size) }
 
   (long, lengths) = (whole.output.long_axes(), whole.signal.lengths[..])
-  var width = whole.signal.size
-  for length in lengths[..=axis] { width /= length }
+  proof product_of_join(lengths[..=axis], lengths[axis + 1..])
+  proof product_only_grows(lengths, axis + 1)
+  proof product_only_grows(lengths, axis)
+  (count, width) = (product_of(lengths[..axis]), product_of(lengths[axis + 1..]))
   if width == 1 and long.size != 2 { return none }
-  stack = Padding.linear(
-    [whole.signal.size / lengths[axis] / width, lengths[axis], width],
-    [1, whole.kernel.size, 1],
-  ) catch _ {
+  stack = Padding.linear([count, lengths[axis], width], [1, whole.kernel.size, 1]) catch _ {
     return none  // Merging has made an axis too long.
   }
 
@@ -69,12 +92,20 @@ fn Division.of_images<T: Scalar>(whole: Padding, axis: Size, is_filter: Bool) ->
 
 // Whether the float type has the range for its transform.
 fn Division.fits<T: Scalar>(self) -> Bool {
+  proved require if @patching is some(chosen) { chosen.is_usable(lane_count<T>()) }
+  claim never panics
+  claim result == is_in_range<T>(@transform_size())
+
   has_range_for<T>(@patching?.size() else @padding.padded.size)
 }
 
 // A filter has to keep up with its convolution, so it has images wherever that does, unless that
 // cuts the kernel.
 fn Division.beats_lines<T: Scalar>(self, is_filter: Bool) -> Bool {
+  proved require @padding.is_linear()
+  proved require if @patching is some(chosen) { chosen.is_usable(lane_count<T>()) }
+  claim never panics
+
   if @patching is some(own) and @is_quick_in<T>(own) { return true }
   is_filter
     and patching_for<T>(@padding, false) is some(other)
@@ -84,6 +115,9 @@ fn Division.beats_lines<T: Scalar>(self, is_filter: Bool) -> Bool {
 
 // Whether these patches are quicker than lines, and need no great amount of memory.
 fn Division.is_quick_in<T: Scalar>(self, patching: Patching) -> Bool {
+  proved require patching.is_usable(lane_count<T>())
+  claim never panics
+
   (output, is_tall) = (patching.output(), @padding.kernel.columns() == 1)
   length = if is_tall { output.rows } else { output.columns }
   if length < short_line { return true }
@@ -105,6 +139,8 @@ fn Division.is_quick_in<T: Scalar>(self, patching: Patching) -> Bool {
 fn Division.along<T: Scalar>(whole: Padding, axes: [Int], is_filter: Bool) -> Division {
   proved require whole.is_linear() and axes.size > 0 and are_axes(axes, whole.output.lengths.size)
   claim never panics
+  claim result.axes == axes and result.is_usable<T>(whole.output.lengths.size)
+  claim result.transform_size() <= 100 * whole.padded.size
 
   padding = whole.along(axes)
   Division {

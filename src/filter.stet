@@ -10,27 +10,25 @@ import ./board { Board, Cell, Span, each_piece }
 import ./grid { Grid, new_tile }
 import ./kernel { Kernel }
 import ./lanes { Lanes }
-import ./scalar { Scalar }
+import ./scalar { Scalar, ratio }
 import ./sheet { TileMap }
 import ./tables { Table }
 
-// A kernel's spectrum, scaled. There's a table for each tile of rows, in which the outputs are in
-// the places where the kernel leaves them.
+// A kernel's spectrum, times `split` and over the grid's size. There's a table for each tile of
+// rows, in which the outputs are in the places where the kernel leaves them.
 pub type Gains<T: Scalar> {
   tiles: List<Table<T>>,
   // If this is set, a tile s that has no table is the mirror image of tile `mirror_sum - s`.
   pub readonly mirror_sum: Size?,
-  signal_scale: T?,  // For the signal's spectrum, unless the tables have all of the scaling.
+  split: Size,  // What the signal's spectrum is divided by. See scaling.stet.
 }
 
 // `load` is as in `Grid.transform_columns`. `is_even` says that it's a line that has the same items
-// at k and -k, and then so does its spectrum, and a large one is only half kept. The
-// scales' product has to be 1 over the grid's size.
+// at k and -k, and then so does its spectrum, and a large one is only half kept.
 pub inline fn Gains.new<T, n>(
   grid: Grid<T>,
   is_even: Bool,
-  scale: T,
-  take signal_scale: T?,
+  split: Size,
   load: pure fn(Size, Size) -> Lanes<T, n>,
 ) -> Gains<T> {
   sheet = grid.transform_columns(load)
@@ -40,9 +38,9 @@ pub inline fn Gains.new<T, n>(
   mirror_sum = if is_even and grid.is_shared { mirror_sum_of(grid.down, n) } else { none }
   kept = mirror_sum.map(sum => sum / 2 + 1) else grid.row_tiling.tiles
   Gains {
-    tiles: parallel.filled_by(kept, s => gains_of_tile(grid, sheet, s, scale)),
+    tiles: parallel.filled_by(kept, s => gains_of_tile(grid, sheet, s, split)),
     mirror_sum,
-    signal_scale,
+    split,
   }
 }
 
@@ -61,7 +59,7 @@ simd fn gains_of_tile<T: Scalar, n>(
   grid: Grid<T>,
   sheet: [Cell<T, n>],
   s: Size,
-  scale: T,
+  split: Size,
 ) -> Table<T> {
   require grid.is_for(:filter, n) and s < grid.row_tiling.tiles
   require grid.tile_map.fits(sheet, grid.column_tiling.tiles)
@@ -71,6 +69,7 @@ simd fn gains_of_tile<T: Scalar, n>(
   var tile = new_tile<T, n>(grid.across)
   load_rows(edit tile, grid, sheet, grid.tile_map, s, s * n)
   grid.across.run_reversed(edit tile)
+  scale = ratio<T>(split, grid.size())
   Table<T>.of_rows<n>(grid.columns(), at => tile[at].scaled(scale))
 }
 
@@ -130,12 +129,12 @@ simd fn Gains.filter_rows<T, n>(
 ) {
   simd512.enable()
   var tile = new_tile<T, n>(grid.across)
-  first = grid.row_tiling.start(number)
+  (first, scale) = (grid.row_tiling.start(number), ratio<T>(1, @split))
   for s in first..grid.row_tiling.start(number + 1) {
     top = (s - first) * n
     load_rows(edit tile, grid, strip, map, s, top)
     grid.across.run_twice(edit tile, (start, edit run) => {
-      if @signal_scale is some(scale) {
+      if @split > 1 {
         for edit z in run { z = z.scaled(scale) }
       }
 

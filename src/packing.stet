@@ -29,16 +29,23 @@ pub fn Packing.new(shape: Shape, spectrum_shape: Shape, circle: Circle<T>) -> Pa
   claim result.size() == shape.size and result.spectrum_size() == spectrum_shape.size
 
   n = shape.columns()
-  last = shape.long_axes().last() else 0
-  proof product_only_grows(shape.lengths, last)
   Packing {
     shape,
     spectrum_shape,
     inner: Plan<T>.for_shape(shape.narrowed(if n % 2 == 0 { n / 2 } else { n })),
-    mirror_rows: mirror_rows(shape.lengths[..last]),
+    mirror_rows: mirror_rows_of(shape),
     twiddles: List.filled_by(if n % 2 == 0 { n / 2 + 1 } else { 0 }, k => circle.root(k, n)),
     half: ratio<T>(1, 2),
   }
+}
+
+// The rows run along the last axis that's longer than 1.
+fn mirror_rows_of(shape: Shape) -> List<Size> {
+  claim never panics
+
+  last = shape.long_axes().last() else 0
+  proof product_only_grows(shape.lengths, last)
+  mirror_rows(shape.lengths[..last])
 }
 
 fn mirror_rows(lengths: [Int]) -> List<Size> {
@@ -74,7 +81,7 @@ pub fn Packing.forward(self, signal: [T]) -> List<Complex<T>> {
   } else {
     var full = signal.map(sample => Complex.from_real(sample))
     @inner.run_forward(edit full)
-    if @is_whole() { return full }
+    if full.size == @spectrum_size() { return full }
     filled_grid(@spectrum_shape, (row, k) => full[row * @shape.columns() + k])
   }
 }
@@ -86,7 +93,7 @@ pub fn Packing.inverse(self, spectrum: [Complex<T>], divisor: Size) -> List<T> {
     var pairs = filled_grid(@inner.shape, (row, k) => @packed(spectrum, row, k))
     @inner.run_inverse(edit pairs, ratio<T>(2, divisor))
     List.filled_by(@size(), at => if at % 2 == 0 { pairs[at / 2].re } else { pairs[at / 2].im })
-  } else if @is_whole() {
+  } else if @shape.columns() == 1 {
     @invert_whole(spectrum, ratio<T>(1, divisor))
   } else {
     var full = filled_grid(@shape, (row, k) => @full_item(spectrum, row, k))
@@ -96,10 +103,10 @@ pub fn Packing.inverse(self, spectrum: [Complex<T>], divisor: Size) -> List<T> {
 }
 
 inline fn Packing.is_packed(self) -> Bool { not @twiddles.is_empty() }
-inline fn Packing.is_whole(self) -> Bool { @shape.columns() == 1 }
 
 // A real signal is its own conjugate, so it's the forward transform of its spectrum's.
 fn Packing.invert_whole(self, spectrum: [Complex<T>], scale: T) -> List<T> {
+  require spectrum.size == @size()
   claim result.size == @size()
 
   if @mirror_rows.size > 1 or @size() < long_line {
@@ -120,6 +127,8 @@ fn Packing.invert_whole(self, spectrum: [Complex<T>], scale: T) -> List<T> {
 
 // Averages each item of a whole spectrum with its mirror image, and gives the conjugates.
 simd fn Packing.nearest_conjugates(self, spectrum: [Complex<T>]) -> List<Complex<T>> {
+  claim result.size == spectrum.size
+
   simd512.enable()
   (n, half) = (spectrum.size / @mirror_rows.size, @half)
   var means = copy spectrum

@@ -17,7 +17,7 @@ import ./lanes { Lanes, is_narrow, lane_count, loads_ahead }
 import ./patching { Patching }
 import ./reals { load_extended, load_level, load_reals, nearest_lane, store_reals }
 import ./scalar { Scalar }
-import ./scaling { Scales }
+import ./scaling { split_for }
 
 // Each job has its own board, so there shouldn't be many more jobs than cores.
 const max_jobs = 32
@@ -88,8 +88,7 @@ pub fn Patches.gains(self, kernel: [T]) -> Gains<T> {
 }
 
 fn Patches.gains_in<T, n>(self, kernel: [T]) -> Gains<T> {
-  scales = Scales<T>.new(@grid.size())
-  Gains.new(@grid, false, scales.kernel, scales.signal, (row, t) => {
+  Gains.new(@grid, false, split_for(@grid.size()), (row, t) => {
     Lanes { re: load_row<T, n>(kernel, @kernel_width, row, t * n), im: [T.from_int(0); n] }
   })
 }

@@ -11,7 +11,7 @@ import ./patches { Patches }
 import ./products { product }
 import ./real_plan { RealPlan }
 import ./scalar { Scalar }
-import ./shape { BadShape, Shape, WrongSize, is_in_range }
+import ./shape { BadShape, Shape, WrongSize, is_in_range, max_axis }
 
 // Edge rules or an anchor that don't suit a filter's shapes.
 pub type BadFilter = wrong_edge_count | wrong_anchor_size | anchor_outside(Int)
@@ -123,10 +123,7 @@ fn Outline.new(
   Outline {
     shape: whole.signal,
     channels: channels.map(found => found.keeping_size()),
-    extensions: List.filled_by(axes.size, k => Extension {
-      ..extensions[axes[k]],
-      length: padding.signal.lengths[k],
-    }),
+    extensions: extensions_along(extensions, axes, padding.signal),
     method: RealMethod<T>.new(padding, patching),
     padding,
   }
@@ -184,6 +181,16 @@ fn extensions_for(padding: Padding, edges: [Edge], anchor: [Int]?) -> List<Exten
     if not (0 <= index < kernel[axis]) { fail BadFilter.anchor_outside(axis) }
     Extension(edges[axis], signal[axis], kernel[axis], index)
   })
+}
+
+// The extensions for one channel. Where it merges axes, they have no margins, so only the length
+// changes.
+fn extensions_along(all: [Extension], axes: [Int], channel: Shape) -> List<Extension> {
+  proved require axes.size == channel.lengths.size and every axis in axes { 0 <= axis < all.size }
+  proved require every length in channel.lengths { length <= max_axis }
+  claim never panics
+
+  List.filled_by(axes.size, k => Extension { ..all[axes[k]], length: channel.lengths[k] })
 }
 
 // The signal's lengths, which are the result's too.

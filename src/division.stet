@@ -77,8 +77,6 @@ fn Division.of_images<T: Scalar>(whole: Padding, axis: Size, is_filter: Bool) ->
 
   (long, lengths) = (whole.output.long_axes(), whole.signal.lengths[..])
   proof product_of_join(lengths[..=axis], lengths[axis + 1..])
-  proof product_only_grows(lengths, axis + 1)
-  proof product_only_grows(lengths, axis)
   (count, width) = (product_of(lengths[..axis]), product_of(lengths[axis + 1..]))
   if width == 1 and long.size != 2 { return none }
   stack = Padding.linear([count, lengths[axis], width], [1, whole.kernel.size, 1]) catch _ {

@@ -129,17 +129,14 @@ simd fn Gains.filter_rows<T, n>(
 ) {
   simd512.enable()
   var tile = new_tile<T, n>(grid.across)
-  (first, scale) = (grid.row_tiling.start(number), ratio<T>(1, @split))
+  (first, is_split, scale) = (grid.row_tiling.start(number), @split > 1, ratio<T>(1, @split))
   for s in first..grid.row_tiling.start(number + 1) {
     top = (s - first) * n
     load_rows(edit tile, grid, strip, map, s, top)
     grid.across.run_twice(edit tile, (start, edit run) => {
-      if @split > 1 {
-        for edit z in run { z = z.scaled(scale) }
-      }
-
       for at, edit z in run {
-        z = z.times_each(@row<n>(s, start + at, grid.columns())).conjugate()
+        scaled = if is_split { z.scaled(scale) } else { z }
+        z = scaled.times_each(@row<n>(s, start + at, grid.columns())).conjugate()
       }
     })
 

@@ -179,13 +179,13 @@ data Inputs { kinds: (Signal, Signal), ends: (End, End) }
 
 // It's circular if it has no kernel's lengths.
 fn Inputs.are_convolved<T: Ranged>(self, lengths: [Int], taps: [Int]?, is_real: Bool) -> Bool {
-  (plan, real_plan) = if taps is some(given) {
-    (Convolution<T>.linear(lengths, given), RealConvolution<T>.linear(lengths, given))
+  real_plan = if taps is some(given) {
+    RealConvolution<T>.linear(lengths, given)
   } else {
-    (Convolution<T>.circular(lengths), RealConvolution<T>.circular(lengths))
+    RealConvolution<T>.circular(lengths)
   }
 
-  (kernel_lengths, full) = (taps else lengths, plan.output_lengths())
+  (kernel_lengths, full) = (taps else lengths, real_plan.output_lengths())
   x = @kinds.0.items(size_of(lengths), 5, is_real)
   y = @kinds.1.items(size_of(kernel_lengths), 6, is_real)
   factors = limits_for<T>(size_of(full)).factors(sizes_of(widened(x)), sizes_of(widened(y)), @ends)
@@ -194,6 +194,12 @@ fn Inputs.are_convolved<T: Ranged>(self, lengths: [Int], taps: [Int]?, is_real: 
   (found, bound) = if is_real {
     (as_complex(real_plan.apply(real_parts(signal), real_parts(kernel))), real_plan.error_bound())
   } else {
+    plan = if taps is some(given) {
+      Convolution<T>.linear(lengths, given)
+    } else {
+      Convolution<T>.circular(lengths)
+    }
+
     (plan.apply(signal, kernel), plan.error_bound())
   }
 
@@ -254,6 +260,16 @@ test "so does a filter, whose signal counts as it's extended" (
   expect inputs.are_filtered<Half>(method.lengths, method.taps, edge)
   expect inputs.are_filtered<F32>(method.lengths, method.taps, edge)
   expect inputs.are_filtered<Flushed>(method.lengths, method.taps, edge)
+}
+
+test "so do those whose transforms are about as large as half precision allows" {
+  set_time_limit(120s)
+  shapes: (List<Int>, List<Int>) =
+    each(([20_000], [5]), ([120, 120], [3, 3]), ([16, 16, 16], [3, 2, 3]))
+  kinds = each((Signal.impulse, Signal.steady), (:steady, :impulse), (:noise, :noise))
+  inputs = Inputs { kinds, ends: (each(End.all), each(End.all)) }
+  expect inputs.are_convolved<Half>(shapes.0, shapes.1[..], true)
+  expect inputs.are_filtered<Half>(shapes.0, shapes.1, :mirror)
 }
 
 fn Limits.admit(self, signal: Sizes, kernel: Sizes) -> Bool {

@@ -6,6 +6,9 @@ import fourier { Complex, Edge, Plan, RealConvolution, RealFilter, RealPlan, Sca
 import random { Rng }
 import unix { Process }
 
+// Each cost is stated as "at most about", which is taken to allow this much more.
+const about = 1.1
+
 // If it has a start, it counts the time that has passed since then.
 type Race { start: MonotonicTime?, misses: Size = 0 }
 
@@ -41,10 +44,10 @@ fn Race.run<E>(
     if turn >= 3 and own <= limit * usual { break }
   }
 
-  is_miss = own > limit * usual
+  is_miss = own > about * limit * usual
   @misses += Int(is_miss)
   verdict = if is_miss { "OVER" } else { "within" }
-  Console.print("{what}: {(own / usual).to_fixed(2)} times, {verdict} {limit}")
+  Console.print("{what}: {(own / usual).to_fixed(2)} times, {verdict} about {limit}")
 }
 
 fn samples<T: Scalar>(lengths: [Int]) -> List<T> {

@@ -12,7 +12,7 @@ import ./scalar { Scalar, ratio }
 import ./shape { Shape, max_size }
 
 // A line of this size is transformed on several cores, so its other passes have to be too.
-const long_line = 65_536
+const long_line = 32_768
 
 pub type Packing<T: Scalar> {
   shape: Shape,

@@ -2,6 +2,7 @@
 // patches.
 import ./channels { Channels }
 import ./factors { product_of }
+import ./folding { Sides }
 import ./lanes { lane_count }
 import ./padding { Padding, full_lengths }
 import ./patching { Patching }
@@ -120,8 +121,13 @@ fn Division.is_quick_in<T: Scalar>(self, patching: Patching) -> Bool {
   length = if is_tall { output.rows } else { output.columns }
   if length < short_line { return true }
 
-  // A patch that has to fit in one core's cache may be nearly all overlap.
-  if not patching.is_shared { return 5 * patching.kernel.rows <= 4 * patching.patch.rows }
+  // A patch that has to fit in one core's cache may be nearly all overlap and idle lanes.
+  Sides { rows: height, columns: width } = patching.patch
+  if not patching.is_shared {
+    new_rows = F64(height - patching.kernel.rows + 1) / F64(height)
+    return not is_tall
+      or new_rows * F64(output.columns) / F64(output.columns.round_up(width)) >= 0.2
+  }
 
   // A shared one needs about six times its own size in memory, and it's slower than lines that can
   // be used where they are. A large one only beats copying them out if the rows are a whole number

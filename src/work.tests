@@ -68,12 +68,17 @@ test "so does one of an awkward length" {
   expect F64(real_work(RealPlan<F32>.new([size]))) <= 12.5 * n_log_n([size])
 }
 
-// Only a grid is shared among threads, and reads and writes real data with no copying.
+// Only a grid is shared among threads, and reads and writes real data with no copying. A line of up
+// to 512 items is quicker without one.
 test "last axes of 1 don't cost a real plan its grid, or a convolution its halved spectrum" (
   sides: [TimedSide; 2],
   ones: Tiny,
 ) {
-  shapes: List<List<Int>> = [[8 * sides[0] + 512], [sides[0], sides[1]], [sides[0].isqrt(), 5, 6]]
+  shapes: List<List<Int>> = [
+    [8 * sides[0] + 512],
+    [sides[0] + 1, sides[1] + 1],
+    [sides[0].isqrt(), 5, 6],
+  ]
   for lengths in shapes {
     longer = lengths + List.filled(ones, 1)
     expect RealPlan<F32>.new(longer).method is :grid(_)
@@ -272,4 +277,10 @@ test "no transform has over 16 times the items of its convolution's output" (
     most = 16 * size_of(plan.output_lengths())
     expect plan.transform_size() <= most and filter_for(signal, kernel).transform_size() <= most
   }
+}
+
+test "a short, narrow image doesn't get patches that are nearly all waste" {
+  one = RealConvolution<F32>.linear([513], [916])
+  expect real_convolution_work(RealConvolution<F32>.linear([513, 17], [916, 1]))
+    <= 17 * real_convolution_work(one)
 }

@@ -135,6 +135,7 @@ fn Division.is_quick_in<T: Scalar>(self, patching: Patching) -> Bool {
   n = lane_count<T>()
   rows = patching.size() / n
   is_tall
+    and output.columns > 4 * n  // Or there's no work for more than two cores.
     and rows <= small_patch_rows + @padding.output.size / n / 4
     and (rows <= large_patch_rows or output.columns % (16 * n) == 0)
 }

@@ -234,8 +234,10 @@ fn Patching.thinness(self, n: Size, across: Int) -> F64 {
   if @is_shared {
     share = tiles / F64(2 * typical_cores)
     if share < 1.0 { return min(1.0 / share, F64(typical_cores)) }
-    is_tall = 2 * typical_cores * @patch.rows >= min_shared_rows
-    return if is_one_column and is_tall { share } else { 1.0 }
+    if not is_one_column { return 1.0 }
+
+    // A short one reads memory in longer pieces, but that shouldn't tip the choice towards sharing.
+    return if 2 * typical_cores * @patch.rows >= min_shared_rows { share } else { 1.25 }
   }
 
   // Memory is slow to read in short pieces, but a very tall kernel leaves no room for more tiles.

@@ -6,17 +6,14 @@ None.
 ## Rules that must always hold
 1. A transform gives me what the direct sum would, within the stated error, for any shape and any float type.
 2. The inverse gives me my input back, within the stated error.
-3. The real forms and the convolutions give me what their direct sums would, within their stated errors.
+3. The real forms, the convolutions and the filters give me what their direct sums would, within their stated errors. A filter does so at the edges too, and its result has my signal's shape.
 4. Every shape takes n log n time, however many of its axes are prime.
-5. Data that doesn't fit my plan is refused, and never padded or cut short. Data that fits is never refused.
+5. Data that doesn't fit my plan or my filter is refused, and never padded or cut short. Data that fits is never refused.
 6. Using a plan doesn't change it, so the same data always gets the same answer.
 7. A transform's `per_item` bound grows as log n at every length. Its `overall` may have a term in √n.
 8. If my float type states its range, any plan that I'm given is right within its stated bound, for all data inside README.md's limits, high and low.
-9. Asking for a plan gives me a plan or a refusal, memory permitting.
-10. A filter gives me what its direct sum would, within its stated bound, at the edges too.
-11. A filter's result has my signal's shape, and data that doesn't fit is refused.
-12. Asking for a filter gives me one or a refusal, memory permitting.
-13. Under fill on every axis, a signal that's flat at the level gives me a flat result, out to its corners.
+9. Asking for a plan or a filter gives me one or a refusal, memory permitting.
+10. Under fill on every axis, a signal that's flat at the level gives me a flat result, out to its corners.
 
 ## Other rules
 - Data is a flat list, so only its number of items is compared with the plan. A 3×2 array fits a plan for 2×3.

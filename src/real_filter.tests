@@ -11,9 +11,14 @@ fn are_near(found: [F64], expected: [F64], allowed: F64) -> Bool {
     and List.filled_by(found.size, at => found[at] - expected[at]).all(gap => gap.abs() <= allowed)
 }
 
-// Whether a filter that was made from this kernel gives what's expected, within its bound.
+// Whether a filter that was made from this kernel gives what's expected, within its bound. A level
+// counts in the signal's norm for each place that it fills.
 fn gives(filter: RealFilter<F64>, kernel: [F64], signal: [F64], expected: [F64]) -> Bool {
-  are_near(filter.apply(signal), expected, filter.error_bound() * norm(signal) * norm(kernel))
+  (channel, edges) = (filter.padding, filter.extensions.map(extension => extension.edge))
+  places = (filter.channels?.count else 1)
+    * filled_places(channel.signal.lengths, channel.kernel.lengths, edges)
+  scale = norm(signal.list() + List.filled(places, filter.level)) * norm(kernel)
+  are_near(filter.apply(signal), expected, filter.error_bound() * scale)
 }
 
 // The kernel is the powers of ten, so each digit of an output shows one item of the signal.
@@ -60,19 +65,11 @@ test "each axis has its own rule, and zero wins beyond a corner" {
   expect gives(second, kernel, signal, [1245, 2356, 3366, 4500, 5600, 6600])
 }
 
-// The same for a filter with a level, which counts in the signal's norm for each place it fills.
-fn fills(filter: RealFilter<F64>, kernel: [F64], signal: [F64], expected: [F64]) -> Bool {
-  edges = filter.extensions.map(extension => extension.edge)
-  places = filled_places(filter.lengths(), filter.padding.kernel.lengths, edges)
-  scale = norm(signal.list() + List.filled(places, filter.level)) * norm(kernel)
-  are_near(filter.apply(signal), expected, filter.error_bound() * scale)
-}
-
 test "fill has the level beyond the ends, which is 0 unless it's given" {
   signal: [F64] = [1, 2, 3, 4, 5]
   kernel: [F64] = [1, 10, 100, 1000, 10_000]
   filled = RealFilter<F64>.new([5], [5], kernel, [:fill], level: 6.0)
-  expect fills(filled, kernel, signal, [66123, 61234, 12345, 23456, 34566])
+  expect gives(filled, kernel, signal, [66123, 61234, 12345, 23456, 34566])
   expect spells(:fill, signal, 5, [123, 1234, 12345, 23450, 34500])
 
   zero = RealFilter<F64>.new([5], [5], kernel, [:zero], level: 6.0)
@@ -84,18 +81,18 @@ test "fill has the level beyond the ends, which is 0 unless it's given" {
 test "a filter keeps its level for each signal, and it may be negative" {
   kernel: [F64] = [1, 10]
   causal = RealFilter<F64>.new([4], [2], kernel, [:fill], anchor: [0], level: 3.0)
-  expect fills(causal, kernel, [1, 2, 3, 4], [31, 12, 23, 34])
-  expect fills(causal, kernel, [5, 6, 7, 8], [35, 56, 67, 78])
+  expect gives(causal, kernel, [1, 2, 3, 4], [31, 12, 23, 34])
+  expect gives(causal, kernel, [5, 6, 7, 8], [35, 56, 67, 78])
   expect causal.apply([1, 2, 3, 4, 5]) fails WrongSize { expected: 4, found: 5 }
 
   negative = RealFilter<F64>.new([4], [2], kernel, [:fill], anchor: [0], level: -2.0)
-  expect fills(negative, kernel, [1, 2, 3, 4], [-19, 12, 23, 34])
+  expect gives(negative, kernel, [1, 2, 3, 4], [-19, 12, 23, 34])
 }
 
 test "the level goes on as far as the kernel reaches" {
   kernel = List.filled_by(7, k => F64((10).pow(k)))
   filter = RealFilter<F64>.new([2], [7], kernel, [:fill], level: 3.0)
-  expect fills(filter, kernel, [4, 5], [3334533, 3345333])
+  expect gives(filter, kernel, [4, 5], [3334533, 3345333])
 }
 
 test "beyond a corner, zero wins over fill, and fill wins over the rest" {
@@ -110,7 +107,7 @@ test "beyond a corner, zero wins over fill, and fill wins over the rest" {
 
   for (edges, expected) in cases {
     filter = RealFilter<F64>.new([2, 3], [2, 2], kernel, edges, level: 7.0)
-    expect fills(filter, kernel, [1, 2, 3, 4, 5, 6], expected)
+    expect gives(filter, kernel, [1, 2, 3, 4, 5, 6], expected)
   }
 }
 

@@ -27,6 +27,25 @@ test "neither input is conjugated" {
   expect Convolution<F64>.linear([1], [1]).apply([i], [i]) == [Complex(-1.0, 0.0)]
 }
 
+fn rounded_parts(values: [Complex<F64>]) -> List<(F64, F64)> {
+  values.map(z => (z.re.round_to(9), z.im.round_to(9)))
+}
+
+test "a complex convolution keeps every overlap if it's linear, and wraps if it's circular" {
+  signal = [Complex(1.0, 1.0), Complex(2.0, 0.0), Complex(0.0, -1.0)]
+  kernel = [Complex(0.0, 1.0), Complex(1.0, -1.0), Complex(0.0, 0.0)]
+  expect rounded_parts(Convolution<F64>.linear([3], [2]).apply(signal, kernel[..2]))
+    == [(-1.0, 1.0), (2.0, 2.0), (3.0, -2.0), (-1.0, -1.0)]
+  expect rounded_parts(Convolution<F64>.circular([3]).apply(signal, kernel))
+    == [(-2.0, 0.0), (2.0, 2.0), (3.0, -2.0)]
+}
+
+test "a real convolution of one item by one is their product, however many axes they have" {
+  point = [1, 1, 1]
+  expect rounded(RealConvolution<F64>.linear(point, point).apply([3.0], [4.0])) == [12.0]
+  expect rounded(RealConvolution<F64>.circular(point).apply([3.0], [4.0])) == [12.0]
+}
+
 data Problem { signal: List<Int>, kernel: List<Int>, is_circular: Bool = false }
 
 fn circular(lengths: [Int]) -> Problem {

@@ -189,6 +189,33 @@ test "half precision can have a tall kernel of one column, whose lines fit where
   expect RealFilter<Half>.new([2048, 2048], [701, 1], ones, [:zero, :zero]) succeeds
 }
 
+fn half_filter(signal: [Int], kernel: [Int]) -> RealFilter<Half> {
+  ones = List.filled(size_of(kernel), Half(1.0))
+  RealFilter<Half>.new(signal, kernel, ones, kernel.map(_ => Edge.zero))
+}
+
+test "half precision is given a large convolution or filter if some patch or line of it fits" {
+  (signal, kernel) = each(
+    ([512, 512], [3, 3]),
+    ([100_000, 2], [31, 1]),
+    ([2274, 57], [177, 1]),
+    ([32, 2048], [15, 1]),
+  )
+
+  expect RealConvolution<Half>.linear(signal, kernel) succeeds
+  expect half_filter(signal, kernel) succeeds
+}
+
+test "half precision is refused a small kernel on an image whose chosen patch doesn't fit" {
+  expect RealConvolution<Half>.linear([1024, 1024], [3, 3]) fails :beyond_range
+  expect half_filter([1024, 1024], [3, 3]) fails :beyond_range
+}
+
+test "a filter's patch has to hold its kernel, so it can be refused where its convolution isn't" {
+  expect RealConvolution<Half>.linear([100], [10_000]) succeeds
+  expect half_filter([100], [10_000]) fails :beyond_range
+}
+
 // An F32 that states a range of a million.
 data Modest { value: F32 }
 

@@ -111,6 +111,25 @@ test "beyond a corner, zero wins over fill, and fill wins over the rest" {
   }
 }
 
+test "a kernel along the first axis of a stack follows that axis's rule" {
+  (lengths, taps, anchor) = ([3, 2, 2], [2, 1, 1], [0, 0, 0])
+  (signal, kernel) = (List.filled_by(12, at => F64(at + 1)), [1.0, 10.0])
+  rest: List<F64> = [15, 26, 37, 48, 59, 70, 81, 92]
+  wrapped = RealFilter<F64>.new(lengths, taps, kernel, [:wrap, :zero, :zero], anchor[..])
+  expect gives(wrapped, kernel, signal, [91.0, 102.0, 113.0, 124.0].list() + rest)
+
+  filled = RealFilter<F64>.new(lengths, taps, kernel, [:fill, :zero, :zero], anchor[..], 7.0)
+  expect gives(filled, kernel, signal, [71.0, 72.0, 73.0, 74.0].list() + rest)
+}
+
+test "a signal of one item has the level on each side, if the kernel reaches that far" {
+  (point, edges) = ([1, 1, 1], List.filled(3, Edge.fill))
+  expect gives(RealFilter<F64>.new(point, point, [4], edges, level: 7.0), [4], [3], [12])
+
+  kernel: [F64] = [1, 10, 100]
+  expect gives(RealFilter<F64>.new(point, [1, 3, 1], kernel, edges, level: 7.0), kernel, [3], [737])
+}
+
 test "one level serves every axis of a stack" {
   edges = List.filled(3, Edge.fill)
   filter = RealFilter<F64>.new([8, 16, 16], [3, 3, 3], List.filled(27, 1.0), edges, level: 2.0)
@@ -366,6 +385,15 @@ test "so are the shapes that a linear convolution refuses" {
   expect RealFilter<F64>.new([2_147_483_549], [101], List.filled(101, 1.0), [
     each(Edge.all),
   ]) fails :too_large
+}
+
+test "a filter with several faults is refused for the first of them" {
+  two: [F64] = [1, 2]
+  expect RealFilter<F64>.new([0], [3], two, [:zero, :zero], [5, 5]) fails :empty_axis(0)
+  expect RealFilter<F64>.new([4], [3], two, [:zero, :zero], [5, 5]) fails :wrong_edge_count
+  expect RealFilter<F64>.new([4], [3], two, [:zero], [5, 5]) fails :wrong_anchor_size
+  expect RealFilter<F64>.new([4], [3], two, [:zero], [5]) fails :anchor_outside(0)
+  expect RealFilter<F64>.new([4], [3], two, [:zero], [1]) fails WrongSize { expected: 3, found: 2 }
 }
 
 test "the float type's range is the last reason" {

@@ -26,6 +26,24 @@ test "a last axis of 1 keeps the whole spectrum" {
   expect line.inverse(as_complex([0.0, 4.0, 0.0, 0.0])) == [1.0, 0.0, -1.0, 0.0]
 }
 
+test "an image keeps half of its columns, or all of them if it has a last axis of 1" {
+  (image, gray) = (RealPlan<F64>.new([2, 3]), RealPlan<F64>.new([2, 3, 1]))
+  signal: [F64] = [1, 2, 3, 4, 5, 6]
+  (sum, first, down) = (Complex(21.0, 0.0), Complex(-3.0, (3.0).sqrt()), Complex(-9.0, 0.0))
+  zero = Complex<F64>.zero()
+  expect image.spectrum_lengths() == [2, 2]
+  expect is_rounding_of(image.forward(signal), [sum, first, down, zero])
+  expect is_rounding_of(gray.forward(signal), [sum, first, first.conjugate(), down, zero, zero])
+
+  // No real signal has this spectrum.
+  nearest = gray.inverse(as_complex([0.0, 12.0, 0.0, 0.0, 0.0, 0.0]))
+  expect is_rounding_of(as_complex(nearest), as_complex([2.0, -1.0, -1.0, 2.0, -1.0, -1.0]))
+}
+
+fn is_rounding_of(found: [Complex<F64>], expected: [Complex<F64>]) -> Bool {
+  errors(found, expected.map(z => exact(z))).overall < 1e-15
+}
+
 fn direct_compact<T: Measured>(lengths: [Int], signal: [T]) -> List<Exact> {
   n = lengths[lengths.size - 1]
   direct_sum(lengths, as_complex(signal)).chunks(n).list().flat_map(row => copy row[..=n / 2])

@@ -272,6 +272,13 @@ test "so do those whose transforms are about as large as half precision allows" 
   expect inputs.are_filtered<Half>(shapes.0, shapes.1, :mirror)
 }
 
+test "an F64 convolution is right near both ends of the limits" {
+  (factor, square) = each((1e153, 1e306), (1e-152, 1e-304))
+  signal = [1.0, 2.0, 3.0, 4.0].map(x => x * factor)
+  output = RealConvolution<F64>.circular([4]).apply(signal, [factor, factor, 0.0, 0.0])
+  expect output.map(x => (x / square).round_to(9)) == [5.0, 3.0, 5.0, 7.0]
+}
+
 fn Limits.admit(self, signal: Sizes, kernel: Sizes) -> Bool {
   [signal, kernel].all(input => input.sum <= @most and input.norm >= @least)
     and @least_product <= signal.norm * kernel.norm <= @most

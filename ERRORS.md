@@ -19,7 +19,7 @@ A pass is a multiple of a unitary map. So it keeps the errors that came before i
 | 6, 10, 12, 14 or 15 | The sum for its two factors | They're coprime, so Good and Thomas's algorithm has no twiddle factors between them |
 | 8 or 16 | 14 or 15 | A radix of 4, a twiddle factor, and a radix of 2 or 4 |
 
-A kernel's first pass has no twiddle factors, which leaves 11 to spare. In a sweep, that pays for the factors that follow the kernel. A line on a grid goes through two kernels, and their 22 pays for the factor between them, which is applied as two roots. If one side is 1, there's only one kernel's 11, but then both roots are at an angle of 0. Each is off by 2.9 at most, and its product by 2.
+A network's first pass has no twiddle factors, which leaves 11 to spare. In a sweep, that pays for the factors that follow the network. A line on a grid goes through two networks, and their 22 pays for the factor between them, which is applied as two roots. If one side is 1, there's only one network's 11, but then both roots are at an angle of 0. Each is off by 2.9 at most, and its product by 2.
 
 Call the total ε. Then the errors' norm is at most εu times the result's. Each input reaches each output by one path, so it's also true that no output is off by more than εu‖x‖₁. The inverse's scaling adds 4, which is counted in every plan.
 

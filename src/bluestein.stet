@@ -10,7 +10,7 @@ import ./divisors { max_radix }
 import ./factors { fast_length }
 import ./filter { Gains }
 import ./grid { Grid }
-import ./kernel { max_length }
+import ./network { max_length }
 import ./lanes { Lanes, is_narrow, lane_count }
 import ./scalar { Scalar }
 import ./shape { max_axis }
@@ -122,8 +122,8 @@ inline fn Chirp.start<T, n>(self, row: Size, t: Size) -> Size {
   (row / n * @tile_count + t) * n + row % n
 }
 
-// The kernel has the chirp's conjugate at k and at -k. Each of these roots is worked out by itself,
-// since the kernel's error counts for more than the signal's.
+// Transforms a line that has the chirp's conjugate at k and at -k. Each of these roots is worked
+// out by itself, since their errors count for more than the signal's.
 fn chirp_gains<T: Scalar, n>(length: Size, grid: Grid<T>, circle: Circle<T>) -> Gains<T> {
   proved require 1 <= length <= max_axis and grid.is_for(:filter, n)
   claim never panics

@@ -1,7 +1,7 @@
 // Worst-case errors. ERRORS.md derives each of these numbers.
 import ./bluestein { Bluestein }
 import ./grid { Grid }
-import ./kernel { Kernel }
+import ./network { Network }
 import ./real_grid { RealGrid }
 import ./scalar { Scalar }
 import ./sweep { Sweep }
@@ -77,16 +77,16 @@ fn simple_error(radix: Size) -> F64 {
   }
 }
 
-// A kernel's first pass has no twiddle factors, and its sweep's or its grid's take their place in
+// A network's first pass has no twiddle factors, and its sweep's or its grid's take their place in
 // the count.
-fn kernel_error<T: Scalar>(kernel: Kernel<T>) -> F64 {
-  kernel.passes.sum(pass => butterfly_error(pass.radix) + twiddle_error)
+fn network_error<T: Scalar>(network: Network<T>) -> F64 {
+  network.passes.sum(pass => butterfly_error(pass.radix) + twiddle_error)
 }
 
-pub fn sweep_error<T: Scalar>(sweep: Sweep<T>) -> F64 { kernel_error(sweep.kernel) }
+pub fn sweep_error<T: Scalar>(sweep: Sweep<T>) -> F64 { network_error(sweep.network) }
 
 pub fn grid_error<T: Scalar>(grid: Grid<T>) -> F64 {
-  kernel_error(grid.down) + kernel_error(grid.across)
+  network_error(grid.down) + network_error(grid.across)
 }
 
 pub fn real_grid_error<T: Scalar>(grid: RealGrid<T>) -> Roundings {

@@ -47,7 +47,7 @@ fn grid_of(rows: Size, columns: Size, use: Use) -> Grid<F64> {
   Grid.new(Sides { rows, columns }, :line, use, false, Circle<F64>.new())
 }
 
-test "a grid costs both of its kernels, and 11 for each pass" {
+test "a grid costs both of its networks, and 11 for each pass" {
   // The radices are 16 and 8, and then 12.
   expect agrees(grid_error(grid_of(128, 12, :complex)), 15.0 + 14.0 + 22.05 + 3.0 * 11.0)
 }
@@ -103,11 +103,11 @@ test "a product keeps to what's allowed for it" {
 test "each butterfly keeps to its cost, whichever input has the signal" {
   set_time_limit(120s)
   radix = each(2..=17)
-  kernel = Kernel.new([radix], Circle<Traced>.new())
+  network = Network.new([radix], Circle<Traced>.new())
   for input in 0..radix {
     var tile = List.filled(radix, Lanes<Traced, 8>.zero())
     tile[input] = turned_units(0)
-    kernel.run(edit tile)
+    network.run(edit tile)
     expect tile.all(row => worst_lane(row) <= butterfly_error(radix) + 1e-9)
   }
 }

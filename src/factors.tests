@@ -6,7 +6,7 @@ test factor {
   2 * 67 * 67 * 71 => Factors { radices: [2], rest: 67 * 67 * 71 }
 }
 
-test "the radices are ones that the kernel has, and no small factor is left" (length: Length) {
+test "the radices are ones that the network has, and no small factor is left" (length: Length) {
   Factors { radices, rest } = factor(length)
   expect radices.all(radix => radix is 2 | 4 or radix % 2 == 1)
   for small in 2..=max_radix { expect rest % small != 0 }

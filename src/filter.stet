@@ -8,14 +8,14 @@ import parallel
 import cpu/simd512
 import ./board { Board, Cell, Span, each_piece }
 import ./grid { Grid, new_tile }
-import ./kernel { Kernel }
+import ./network { Network }
 import ./lanes { Lanes }
 import ./scalar { Scalar, ratio }
 import ./sheet { TileMap }
 import ./tables { Table }
 
 // A kernel's spectrum, times `split` and over the grid's size. There's a table for each tile of
-// rows, in which the outputs are in the places where the kernel leaves them.
+// rows, in which the outputs are in the places where the network leaves them.
 pub type Gains<T: Scalar> {
   tiles: List<Table<T>>,
   // If this is set, a tile s that has no table is the mirror image of tile `mirror_sum - s`.
@@ -44,9 +44,10 @@ pub inline fn Gains.new<T, n>(
   }
 }
 
-// The kernel's last digit splits its places into groups. Group 0 has the outputs that are multiples
-// of that radix. In the rest, output -k is as far from the end as output k is from their start.
-fn mirror_sum_of<T: Scalar>(down: Kernel<T>, n: Size) -> Size? {
+// The network's last digit splits its places into groups. Group 0 has the outputs that are
+// multiples of that radix. In the rest, output -k is as far from the end as output k is from their
+// start.
+fn mirror_sum_of<T: Scalar>(down: Network<T>, n: Size) -> Size? {
   require n is 8 | 16
   claim never panics
   claim if result is some(sum) { sum / 2 < down.length.ceil_div(n) }

@@ -1,5 +1,5 @@
 // Chooses the matrix that a line is folded into.
-import ./kernel { cycles_per_row, max_length }
+import ./network { cycles_per_row, max_length }
 import ./shape { max_size }
 
 // A patch can be several times as large as its convolution's output.
@@ -9,7 +9,7 @@ pub const max_items = 16 * max_size
 const min_shared_blocks = 600
 
 // Real data needs only half of the columns' outputs, and making it needs only half of the columns.
-// A filter is complex, and leaves the columns' outputs in the places where the kernel puts them.
+// A filter is complex, and leaves the columns' outputs in the places where the network puts them.
 pub type Use = complex | filter | from_real | to_real
 
 pub data Sides { rows: Size, columns: Size }

@@ -7,7 +7,7 @@ import ./circle { Circle }
 import ./divisors { chunk_has_rows, has_small_factors, is_chunk }
 import ./factors { is_smooth }
 import ./folding { Sides, Use, fold, max_items }
-import ./kernel { Kernel, max_length }
+import ./network { Network, max_length }
 import ./lanes { Lanes, lane_count, transpose }
 import ./products { product, product_skips_ones }
 import ./scalar { Scalar }
@@ -29,8 +29,8 @@ const runs_at_once = 8
 const cached_sheet_rows = 320
 
 pub type Grid<T: Scalar> {
-  pub readonly down: Kernel<T>,    // Transforms columns.
-  pub readonly across: Kernel<T>,  // Transforms rows.
+  pub readonly down: Network<T>,    // Transforms columns.
+  pub readonly across: Network<T>,  // Transforms rows.
   pub readonly is_line: Bool,
   pub readonly use: Use,
   pub readonly is_shared: Bool,  // Whether its strips go to several threads.
@@ -132,9 +132,9 @@ pub fn Grid.new(sides: Sides, form: Form, use: Use, is_shared: Bool, circle: Cir
     per_strip: if is_shared { min(strip_tiles, column_tiles) } else { column_tiles },
   }
 
-  down = Kernel.for_length(sides.rows, circle)
+  down = Network.for_length(sides.rows, circle)
   Grid {
-    across: Kernel.for_length(sides.columns, circle),
+    across: Network.for_length(sides.columns, circle),
     is_line,
     use,
     is_shared,
@@ -154,7 +154,7 @@ pub fn Grid.new(sides: Sides, form: Form, use: Use, is_shared: Bool, circle: Cir
 fn line_twiddles<T: Scalar>(
   sides: Sides,
   use: Use,
-  down: Kernel<T>,
+  down: Network<T>,
   circle: Circle<T>,
 ) -> List<Twiddles<T>> {
   spec lanes = lane_count<T>()
@@ -217,11 +217,11 @@ pub proof fn Grid.chunk_is_strip(self, start: Int, size: Int) {
   chunk_has_rows(start, size, @strip_height(), @rows(), @columns())
 }
 
-// Room for a kernel's output, and rows after it to fill the last block.
-pub fn new_tile<T: Scalar, n>(kernel: Kernel<T>) -> List<Lanes<T, n>> {
-  claim result.size == kernel.length.round_up(n)
+// Room for a network's output, and rows after it to fill the last block.
+pub fn new_tile<T: Scalar, n>(network: Network<T>) -> List<Lanes<T, n>> {
+  claim result.size == network.length.round_up(n)
 
-  cleared<T, n>(kernel.length.round_up(n))
+  cleared<T, n>(network.length.round_up(n))
 }
 
 // Runs the first pass, and makes a list for the result. Only one thread can clear a list, so the
@@ -362,7 +362,7 @@ pub inline fn Grid.turn_block_back<T, n>(
   transpose(i => row(i).times_each(row_of<T, n>(fine, i)).times_each(coarse), put)
 }
 
-// Turns a block, and puts its rows where the kernel needs them.
+// Turns a block, and puts its rows where the network needs them.
 pub inline fn Grid.place_block<T, n>(
   self,
   edit tile: [Lanes<T, n>],

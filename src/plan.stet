@@ -27,7 +27,7 @@ internal type Step<T: Scalar> = grid(Grid<T>) | sweep(Sweep<T>) | bluestein(Blue
 spec fn Step.length(self) -> Int {
   match self {
     :grid(grid) => grid.rows() * grid.columns()
-    :sweep(sweep) => sweep.kernel.length
+    :sweep(sweep) => sweep.network.length
     :bluestein(bluestein) => bluestein.length
   }
 }
@@ -104,7 +104,7 @@ fn axis_steps<T: Scalar>(axis: Axis, circle: Circle<T>) -> List<Step<T>> {
   Factors { radices, rest } = factor(axis.length)
   sweeps = sweeps_for(axis, radices, circle)
   var steps = List<Step<T>>()
-  spec lengths = sweeps.map(sweep => sweep.kernel.length)
+  spec lengths = sweeps.map(sweep => sweep.network.length)
   for at, sweep in take sweeps {
     invariant steps.map(step => step.length()) == lengths[..at]
     invariant every step in steps { step.fits(axis.size) }

@@ -1,10 +1,10 @@
-// Chooses the radices of a kernel's passes.
+// Chooses the radices of a network's passes.
 import ./divisors { has_small_factors, max_radix }
 import ./factors { factor }
 import ./products { multiply_item, product, product_in_any_order, product_without }
 import ./shape { Length }
 
-// Whether the kernel has a butterfly of this size.
+// Whether the network has a butterfly of this size.
 pub fn is_radix(radix: Int) -> Bool { 2 <= radix <= max_radix and (radix <= 16 or radix % 2 == 1) }
 
 // Merges small radices, since each pass goes through the tile and has twiddle factors. The first

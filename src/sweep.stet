@@ -1,11 +1,11 @@
 // The outer transform. A sweep is one step of Stockham's algorithm, with a radix of up to a
 // thousand or so. It copies a few lines at a time into a tile that stays in the cache, has the
-// kernel transform them, and copies them out. So a million points only go through memory twice.
+// network transform them, and copies them out. So a million points only go through memory twice.
 import ./circle { Circle }
 import ./complex { Complex }
 import ./divisors { max_radix, radices_have_small_factors }
 import ./factors { balanced_groups, product_of }
-import ./kernel { Kernel, max_length }
+import ./network { Network, max_length }
 import ./lanes { Lanes }
 import ./products { product, product_of_join }
 import ./scalar { Scalar }
@@ -14,7 +14,7 @@ import ./shape { max_size }
 // Lines that aren't side by side are copied one item at a time, so more lanes wouldn't help.
 const lane_count = 8
 
-// The kernel length to aim for at most. A tile of F64s is then 128 KB.
+// The length of network to aim for at most. A tile of F64s is then 128 KB.
 const cached_length = 1024
 
 // Below this, a second sweep costs more than leaving lanes idle does.
@@ -23,18 +23,18 @@ const min_split_length = 16
 // One axis of an array of `size` items. Neighbors along it are `width` items apart.
 pub data Axis { length: Size, width: Size, size: Size }
 
-// Splits each transform along an axis into `kernel.length` shorter ones, of length `rest`.
+// Splits each transform along an axis into `network.length` shorter ones, of length `rest`.
 pub type Sweep<T: Scalar> {
-  pub readonly kernel: Kernel<T>,
+  pub readonly network: Network<T>,
   rest: Size,
   width: Size,
-  twiddles: List<Complex<T>>,  // For each of the kernel's outputs, a factor for each position.
+  twiddles: List<Complex<T>>,  // For each of the network's outputs, a factor for each position.
 }
   claim @rest >= 1 and @width >= 1 and @block_size() <= max_size
-  claim @twiddles.size == if @rest == 1 { 0 } else { @kernel.length * @rest }
+  claim @twiddles.size == if @rest == 1 { 0 } else { @network.length * @rest }
 
 // The data is made of blocks of this size, which have whole lines.
-pub spec fn Sweep.block_size(self) -> Int { @kernel.length * @rest * @width }
+pub spec fn Sweep.block_size(self) -> Int { @network.length * @rest * @width }
 
 // Returns sweeps that take these radices out of the axis. If they're all of its factors, that
 // transforms it.
@@ -44,7 +44,7 @@ pub fn sweeps_for<T: Scalar>(axis: Axis, radices: [Int], circle: Circle<T>) -> L
   proved require product(radices) >= 1 and axis.length % product(radices) == 0
   proved require axis.length <= max_length
   claim never panics
-  claim product(result.map(sweep => sweep.kernel.length)) == product(radices)
+  claim product(result.map(sweep => sweep.network.length)) == product(radices)
   claim every sweep in result { sweep.block_size() == axis.length * axis.width }
 
   var sweeps = List<Sweep<T>>(), span = axis.length, width = axis.width
@@ -52,7 +52,7 @@ pub fn sweeps_for<T: Scalar>(axis: Axis, radices: [Int], circle: Circle<T>) -> L
   spec lengths = groups.map(group => product(group))
   spec unswept = axis.length / product(radices)
   for at, group in groups {
-    invariant sweeps.map(sweep => sweep.kernel.length) == lengths[..at]
+    invariant sweeps.map(sweep => sweep.network.length) == lengths[..at]
     invariant span == product(lengths[at..]) * unswept
     invariant 1 <= span <= axis.length and span * width == axis.length * axis.width
     invariant every sweep in sweeps { sweep.block_size() == axis.length * axis.width }
@@ -60,17 +60,17 @@ pub fn sweeps_for<T: Scalar>(axis: Axis, radices: [Int], circle: Circle<T>) -> L
     proof product_of_join([lengths[at]], lengths[at + 1..])
     proof radices_have_small_factors(group)
     prove lengths[at] <= span <= axis.length
-    kernel = Kernel.for_length(product_of(group), circle)
-    rest = span / kernel.length
-    proof division_is_unique(span, kernel.length, product(lengths[at + 1..]) * unswept, 0)
+    network = Network.for_length(product_of(group), circle)
+    rest = span / network.length
+    proof division_is_unique(span, network.length, product(lengths[at + 1..]) * unswept, 0)
     twiddles = List.filled_by(if rest == 1 { 0 } else { span }, k => {
       prove (k / rest) * (k % rest) <= k by { mul_monotonic(k % rest, rest, k / rest) }
       circle.root((k / rest) * (k % rest), span)
     })
 
-    sweeps.push(Sweep { kernel, rest, width, twiddles })
+    sweeps.push(Sweep { network, rest, width, twiddles })
     span = rest
-    width *= kernel.length
+    width *= network.length
   }
 
   sweeps
@@ -98,7 +98,7 @@ pub fn Sweep.run(self, edit items: List<Complex<T>>, edit spare: List<Complex<T>
   claim items.size == old items.size
   claim spare.is_empty() or spare.size == items.size
 
-  length = @kernel.length
+  length = @network.length
   line_count = items.size / length
   spec blocks = items.size / @block_size()
   proof division_is_unique(items.size, length, blocks * @rest * @width, 0)
@@ -116,14 +116,14 @@ pub fn Sweep.run(self, edit items: List<Complex<T>>, edit spare: List<Complex<T>
       proof_only(first),
       proof_only(blocks),
     )
-    gather(items, lines.from, @rest * @width, @kernel.places, edit tile)
-    @kernel.run(edit tile)
+    gather(items, lines.from, @rest * @width, @network.places, edit tile)
+    @network.run(edit tile)
     if @rest == 1 {
       // The last step puts each line back where it was.
       scatter(tile, lines.to, @width, edit items)
     } else {
-      gather(@twiddles, lines.position, @rest, @kernel.places, edit factors)
-      multiply(edit tile, factors, @kernel.places)
+      gather(@twiddles, lines.position, @rest, @network.places, edit factors)
+      multiply(edit tile, factors, @network.places)
       scatter(tile, lines.to, @width, edit spare)
     }
   }
@@ -163,26 +163,26 @@ fn Sweep.next_lines(
   proved require first + count <= blocks * @rest * @width and size <= max_size
   claim never panics
   claim if count == lane_count { @is_at(cursor, first + lane_count) }
-  claim are_inside(result.from, @kernel.length, @rest * @width, size)
-  claim are_inside(result.to, @kernel.length, @width, size)
-  claim are_inside(result.position, @kernel.length, @rest, @kernel.length * @rest)
+  claim are_inside(result.from, @network.length, @rest * @width, size)
+  claim are_inside(result.to, @network.length, @width, size)
+  claim are_inside(result.position, @network.length, @rest, @network.length * @rest)
 
   var lines = Lines { from: [0; lane_count], to: [0; lane_count], position: [0; lane_count] }
   for lane in 0..lane_count {
     invariant @is_at(cursor, first + if count == lane_count { lane } else { min(lane, count - 1) })
     invariant every done in 0..lane {
-      lines.from[done] + (@kernel.length - 1) * @rest * @width < size
-        and lines.to[done] + (@kernel.length - 1) * @width < size
+      lines.from[done] + (@network.length - 1) * @rest * @width < size
+        and lines.to[done] + (@network.length - 1) * @width < size
         and lines.position[done] < @rest
     }
 
     prove cursor.block < blocks
     proof mul_monotonic(cursor.block + 1, blocks, @block_size())
     proof mul_monotonic(cursor.position + 1, @rest, @width)
-    proof mul_monotonic(cursor.position + 1, @rest, @width * @kernel.length)
-    start = cursor.block * (@kernel.length * @rest * @width) + cursor.column
+    proof mul_monotonic(cursor.position + 1, @rest, @width * @network.length)
+    start = cursor.block * (@network.length * @rest * @width) + cursor.column
     lines.from[lane] = start + cursor.position * @width
-    lines.to[lane] = start + cursor.position * @width * @kernel.length
+    lines.to[lane] = start + cursor.position * @width * @network.length
     lines.position[lane] = cursor.position
     if lane + 1 < count or count == lane_count { @advance(edit cursor) }
   }

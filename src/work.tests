@@ -5,15 +5,15 @@ import ./convolution { Convolution, RealConvolution }
 import ./edges { Edge }
 import ./factors { factor }
 import ./grid { Grid }
-import ./kernel { Kernel }
+import ./network { Network }
 import ./patches { Patches }
 import ./plan { Plan }
 import ./real_filter { RealFilter }
 import ./real_plan { RealPlan }
 
 // For each item, a butterfly takes time in proportion to the radices that it's made of.
-fn work_per_item(kernel: Kernel<F32>) -> Int {
-  kernel.passes.sum(pass => factor(pass.radix).radices.sum())
+fn work_per_item(network: Network<F32>) -> Int {
+  network.passes.sum(pass => factor(pass.radix).radices.sum())
 }
 
 fn grid_work(grid: Grid<F32>) -> Int {
@@ -23,7 +23,7 @@ fn grid_work(grid: Grid<F32>) -> Int {
 fn work(plan: Plan<F32>) -> Int {
   plan.steps.sum(step => match step {
     :grid(grid) => grid_work(grid)
-    :sweep(sweep) => plan.size() * work_per_item(sweep.kernel)
+    :sweep(sweep) => plan.size() * work_per_item(sweep.network)
     :bluestein(bluestein) => 2 * (plan.size() / bluestein.length) * grid_work(bluestein.grid)
   })
 }

@@ -3,17 +3,17 @@ import /tests/direct { direct_sum, errors, noise, size_of }
 fn largest_error(radices: [Int]) -> F64 {
   length = size_of(radices)
   lines = List.filled_by(8, lane => noise<F64>(length, lane))
-  kernel = Kernel.new(radices, Circle<F64>.new())
+  network = Network.new(radices, Circle<F64>.new())
   rows = List.filled_by(length, j => Lanes<F64, 8>.filled_by(lane => lines[lane][j]))
   var tile = copy rows, reversed = copy rows
-  for j, row in rows { tile[kernel.places[j]] = row }
-  kernel.run(edit tile)
-  kernel.run_reversed(edit reversed)
+  for j, row in rows { tile[network.places[j]] = row }
+  network.run(edit tile)
+  network.run_reversed(edit reversed)
 
   var largest = 0.0
   for lane, line in lines {
     expected = direct_sum([length], line)
-    from_reversed = List.filled_by(length, k => reversed[kernel.places[k]].at(lane))
+    from_reversed = List.filled_by(length, k => reversed[network.places[k]].at(lane))
     largest = max(largest, errors(tile.map(item => item.at(lane)), expected).overall)
     largest = max(largest, errors(from_reversed, expected).overall)
   }

@@ -1,5 +1,6 @@
-// The inner transform. It works on several short lines at once, one in each lane of a tile. Its
-// passes work in place, so either its inputs or its outputs are in digit-reversed order.
+// A network of butterflies, which is the short transform that all others are built from. It works
+// on several lines at once, one in each lane of a tile. Its passes work in place, so either its
+// inputs or its outputs are in digit-reversed order.
 import ./butterflies { butterfly }
 import ./circle { Circle }
 import ./complex { Complex }
@@ -12,7 +13,7 @@ import ./scalar { Scalar }
 // This many rows of 128 bytes leave room in a core's first cache for what they're read from.
 const cached_rows = 256
 
-pub type Kernel<T: Scalar> {
+pub type Network<T: Scalar> {
   pub readonly length: Size,
   pub readonly passes: List<Pass<T>>,
   // Where each row goes in digit-reversed order. Rows that only fill out a block stay put.
@@ -78,16 +79,16 @@ pub const max_length = 1 << 32
 type Radix = Int where 2 <= it <= 61
 type Step = Int where 1 <= it <= max_length
 
-pub fn Kernel.for_length(length: Size, circle: Circle<T>) -> Kernel<T> {
+pub fn Network.for_length(length: Size, circle: Circle<T>) -> Network<T> {
   require length <= max_length
   proved require has_small_factors(length)
   claim never panics
   claim result.length == length
 
-  Kernel.new(radices_for(length), circle)
+  Network.new(radices_for(length), circle)
 }
 
-pub fn Kernel.new(radices: [Int], circle: Circle<T>) -> Kernel<T> {
+pub fn Network.new(radices: [Int], circle: Circle<T>) -> Network<T> {
   require radices.all(radix => is_radix(radix))
   proved require product(radices) <= max_length
   claim never panics
@@ -114,7 +115,7 @@ pub fn Kernel.new(radices: [Int], circle: Circle<T>) -> Kernel<T> {
   length = order.size
   var places = reversed
   for spare in length..length.round_up(16) { places.push(u32(spare)) }
-  Kernel { length, passes, places, order, early_passes, run_length }
+  Network { length, passes, places, order, early_passes, run_length }
 }
 
 // Digit-reversed order, and its inverse.
@@ -154,7 +155,7 @@ fn Pass.new(radix: Radix, step: Step, circle: Circle<T>) -> Pass<T> {
   }
 }
 
-// Roughly how many cycles a kernel takes for each row, for choosing between plans.
+// Roughly how many cycles a network takes for each row, for choosing between plans.
 pub fn cycles_per_row(length: Size) -> F64 {
   radices_for(length).sum(radix => match radix {
     2 | 4 | 8 | 16 => 2.0 + 1.2 * F64(radix).log2()
@@ -165,7 +166,7 @@ pub fn cycles_per_row(length: Size) -> F64 {
 fn is_unrolled(radix: Int) -> Bool { radix <= 16 and radix is not 9 | 11 }
 
 // Transforms a tile whose rows are in their `places`, and leaves the outputs in order.
-pub fn Kernel.run<T, n>(self, edit tile: [Lanes<T, n>]) {
+pub fn Network.run<T, n>(self, edit tile: [Lanes<T, n>]) {
   require tile.size >= @length
   claim never panics
 
@@ -174,7 +175,7 @@ pub fn Kernel.run<T, n>(self, edit tile: [Lanes<T, n>]) {
 
 // The same, but `fill` is first given each run of rows, with where it starts, and so brings it into
 // the cache.
-pub inline fn Kernel.run_with<T, n>(
+pub inline fn Network.run_with<T, n>(
   self,
   edit tile: [Lanes<T, n>],
   fill: fn(Size, edit [Lanes<T, n>]),
@@ -191,7 +192,7 @@ pub inline fn Kernel.run_with<T, n>(
 
 // Transforms a tile whose rows are in order, and leaves the outputs in their `places`. A
 // transform's matrix is symmetric, so it can be made of the same steps in reverse.
-pub fn Kernel.run_reversed<T, n>(self, edit tile: [Lanes<T, n>]) {
+pub fn Network.run_reversed<T, n>(self, edit tile: [Lanes<T, n>]) {
   require tile.size >= @length
   claim never panics
 
@@ -199,7 +200,7 @@ pub fn Kernel.run_reversed<T, n>(self, edit tile: [Lanes<T, n>]) {
 }
 
 // The same, but `drain` is given each run of outputs while that's in the cache.
-pub inline fn Kernel.run_reversed_with<T, n>(
+pub inline fn Network.run_reversed_with<T, n>(
   self,
   edit tile: [Lanes<T, n>],
   drain: fn(Size, [Lanes<T, n>]),
@@ -216,7 +217,7 @@ pub inline fn Kernel.run_reversed_with<T, n>(
 
 // Does `run_reversed`, `change` and `run`. `change` is given each run of rows while that's in the
 // cache, with where it starts.
-pub inline fn Kernel.run_twice<T, n>(
+pub inline fn Network.run_twice<T, n>(
   self,
   edit tile: [Lanes<T, n>],
   change: fn(Size, edit [Lanes<T, n>]),
@@ -228,14 +229,14 @@ pub inline fn Kernel.run_twice<T, n>(
   })
 }
 
-fn Kernel.run_late_reversed<T, n>(self, edit tile: [Lanes<T, n>]) {
+fn Network.run_late_reversed<T, n>(self, edit tile: [Lanes<T, n>]) {
   require tile.size >= @length
   claim never panics
 
   for pass in reverse @passes[@early_passes..] { pass.run(edit tile[..@length], :twiddles_last) }
 }
 
-fn Kernel.run_early_reversed<T, n>(self, edit run: [Lanes<T, n>]) {
+fn Network.run_early_reversed<T, n>(self, edit run: [Lanes<T, n>]) {
   require run.size == @run_length
   claim never panics
 

@@ -26,15 +26,15 @@ Call the total ε. Then the errors' norm is at most εu times the result's. Each
 ## Bluestein's algorithm
 Let r be its length, which is at least 67, and ε the cost of one padded transform.
 
-A sum of up to r terms of the chirp, at any frequency, is at most 3.5√r. The phase steps are 1/r of a turn apart, so at most 2δr + 1 of them are within δ of a whole turn. The others form two runs, each of which adds up to 2/πδ at most, by the Kusmin-Landau inequality. The best δ gives 3.2√r + 2. The filter is made of two such sums, so it's nowhere more than 7 times the transform's own gain of √r.
+A sum of up to r terms of the chirp, at any frequency, is at most 3.5√r. The phase steps are 1/r of a turn apart, so at most 2δr + 1 of them are within δ of a whole turn. The others form two runs, each of which adds up to 2/πδ at most, by the Kusmin-Landau inequality. The best δ gives 3.2√r + 2. The chirp's spectrum is made of two such sums, so it's nowhere more than 7 times the transform's own gain of √r.
 
-**Running it** takes two transforms and a product with the scaled filter, whose errors can each be magnified by that 7, and two products with the chirp, which is applied as three roots each time. That's 7(2ε + 7) + 66.
+**Running it** takes two transforms and a product with that spectrum, once it's scaled. Their errors can each be magnified by that 7. It also takes two products with the chirp, which is applied as three roots each time. That's 7(2ε + 7) + 66.
 
-**The filter** has an error d of its own, since it's a transform of 2r rounded roots. If m is the padded length, ‖d‖ ≤ (ε + 8)u √(2rm), and no item of d is over (ε + 8)u 2r.
+**The chirp's spectrum** has an error d of its own, since it's a transform of 2r rounded roots. If m is the padded length, ‖d‖ ≤ (ε + 8)u √(2rm), and no item of d is over (ε + 8)u 2r.
 - By the second of those, d adds 2√r (ε + 8) to `overall`. This is the one term that doesn't grow as a logarithm. It needs nearly all the roundings to line up at one frequency, and the signal's energy to be there too.
 - By the first and Cauchy-Schwarz, d adds only √2 (ε + 8) to any one item. An item of a round trip is the error's product with a row of the inverse, which is a chirp by the time that it meets d, so there it's 3.5 times that. `per_item` counts the larger figure.
 
-A large filter is only half kept, and the rest is read from its mirror image. All of d might be in the half that's kept, so both of those terms are then multiplied by √2.
+A large one is only half kept, and the rest is read from its mirror image. All of d might be in the half that's kept, so both of those terms are then multiplied by √2.
 
 ## Real forms
 Packing or unpacking a spectrum is a multiple of a unitary map too. It costs 1 for a sum, 11 for a twiddle factor, 1 for another sum and 4 for halving, and the inverse's averaging of columns 0 and n/2 costs 5 more. That's 22.
@@ -50,24 +50,24 @@ The code divides by N in two parts, just before the product: the signal's spectr
 
 A real linear convolution may be cut into patches. Each item is then one item of a complex convolution, between the whole kernel and a pair of patches. Two patches overlap, so the pair's norm can be √2‖a‖. We allow for that by doubling ε, which is the total for one patch.
 
-Channels that are filtered one by one have the bound of one, since no channel's norm is more than the whole signal's. Lines that are taken as the columns of an image have that image's.
+Channels that are convolved one by one have the bound of one, since no channel's norm is more than the whole signal's. Lines that are taken as the columns of an image have that image's.
 
 A circular convolution of a line or an image wraps each padded axis, which adds up t of those items, where t doubles for each such axis. That costs t(3ε + 3 + t).
 
 ## Circular convolution of three or more axes
 This isn't padded, so its transforms may use Bluestein's algorithm. The argument for the two spectra only needs the norms of their errors, so it holds with the plan's `overall`, w, in place of ε. The inverse needs a number λ such that no item of an unscaled transform of x is off by more than λu‖x‖₁. The code calls that `per_input`. For passes, λ = ε.
 
-For Bluestein's algorithm on one line x, take r, m, ε and d as above. The filter G is the transform of under 2r roots, so ‖G‖ ≤ √(2rm), and by Cauchy-Schwarz ‖G‖₁/m ≤ √(2r). In the same way, ‖d‖₁/m ≤ (ε + 8)u √(2r). The second transform passes each of its inputs' errors to an output with a factor of size 1. So in units of u‖x‖₁, an item is off by at most the sum of these:
+For Bluestein's algorithm on one line x, take r, m, ε and d as above. The chirp's spectrum G is the transform of under 2r roots, so ‖G‖ ≤ √(2rm), and by Cauchy-Schwarz ‖G‖₁/m ≤ √(2r). In the same way, ‖d‖₁/m ≤ (ε + 8)u √(2r). The second transform passes each of its inputs' errors to an output with a factor of size 1. So in units of u‖x‖₁, an item is off by at most the sum of these:
 
 | Source | Cost | Why |
 |-|-|-|
 | The first transform | √(2r) ε | Each of its outputs is off by εu‖x‖₁ at most, and is multiplied by an item of G/m |
-| Scaling the filter, and the product | √(2r) 7 | No output of the first transform is over ‖x‖₁, so the products' magnitudes add up to √(2r)‖x‖₁ at most |
-| The filter's own error | √(2r) (ε + 8) | The same, with d for G. It's √2 times that if the filter is half kept |
+| Scaling G, and the product | √(2r) 7 | No output of the first transform is over ‖x‖₁, so the products' magnitudes add up to √(2r)‖x‖₁ at most |
+| G's own error | √(2r) (ε + 8) | The same, with d for G. It's √2 times that if G is half kept |
 | The second transform | √(2r) ε | Its inputs are those products |
 | The two products with the chirp | 66 | Each input reaches each output with a factor of size 1 |
 
-That's λ = √(2r) (3ε + 15) + 66 for a filter that's kept whole. The steps' λs add up, since one output of the whole transform takes one item from each of some lines of a step, and no input feeds two of those lines. The scaling's 4 is added, and a real plan adds 22 and doubles the total, as it does for w.
+That's λ = √(2r) (3ε + 15) + 66 if G is kept whole. The steps' λs add up, since one output of the whole transform takes one item from each of some lines of a step, and no input feeds two of those lines. The scaling's 4 is added, and a real plan adds 22 and doubles the total, as it does for w.
 
 So no item of the convolution is off by more than (2w + λ + 3)u ‖a‖‖b‖. We report it with t = 1, which adds 1. With no large factors, w = λ = ε, and it's the bound above. Otherwise each axis that has them adds a term in √r log r.
 
@@ -107,7 +107,7 @@ That's 9.4 in all. Bluestein's second transform has outputs within ‖x‖₁, a
 In a convolution, the scaled product of the spectra has ‖C‖₁/N ≤ ‖a‖‖b‖, and that's the input of its inverse. So it's the product of the norms that has to be within H.
 
 ## Underflow
-With README.md's s, each rounding may be off by a further us. A transform has L items, where L ≤ H, and L ≤ 16N for README.md's N. src/work.tests checks the second of those. A plan's own constants are normal numbers, or else are parts of roots and of Bluestein's filter, beside which us is negligible.
+With README.md's s, each rounding may be off by a further us. A transform has L items, where L ≤ H, and L ≤ 16N for README.md's N. src/work.tests checks the second of those. A plan's own constants are normal numbers, or else are parts of roots and of the chirp's spectrum, beside which us is negligible.
 
 **Transforms.** An input has ‖x‖ ≥ 25s√L, and no pass shrinks it. So one rounding of every item adds errors of norm √(2L) us, which is under 0.06 in our units. A twiddle factor has 3 roundings, and a butterfly has 4 in a row, apart from its own roots. A root and its product only use 10.3 of their 11, which pays for both. An odd radix p has 2p roundings in each output, when the norm has grown by √p, and its roots have 0.6√p to spare. Real forms and Bluestein's algorithm have more to spare than the passes do. An inverse's result has a norm of ‖X‖/√N, which is why its low limit is √N times higher.
 

@@ -40,7 +40,7 @@ A plan is a plain value that's never changed by use, so you can store it, copy i
 - **Radices.** The primes up to 61, with small ones merged into radices of up to 16. Bluestein's algorithm does what's left of a length, and takes three or four times as long.
 - **Threads.** A large line or image is shared among the machine's cores, and the environment variable `STET_CORES` limits how many. Answers don't depend on that number. A shape that's very thin, has three or more axes, or has a prime factor over 61 may get only one core.
 - **Small kernels.** A real linear convolution of a line or an image is made in overlapping patches, so the smaller one input is, the less time and memory it takes. That leaves out an image whose output has a side under 8, or 16 in F32. A tall kernel of one column, as in one pass of a separable blur, takes at most about 1.5 times as long as it would with a column of zeros on each side, and usually less time than that does. That goes for a filter too, and for a stack of images.
-- **Channels.** If a real linear convolution's kernel is longer than 1 along just one or two axes, its signal is a set of separate lines or images, such as `[samples, 2]` by `[taps, 1]`, or `[rows, columns, 3]` by `[31, 31, 1]`. One call filters them all, on whichever axes they lie. It takes at most about twice the time and memory of splitting, filtering and joining them yourself, and usually less time than that does.
+- **Channels.** If a real linear convolution's kernel is longer than 1 along just one or two axes, its signal is a set of separate lines or images, such as `[samples, 2]` by `[taps, 1]`, or `[rows, columns, 3]` by `[31, 31, 1]`. One call convolves them all, on whichever axes they lie. It takes at most about twice the time and memory of splitting, convolving and joining them yourself, and usually less time than that does.
 - **Circular convolutions.** In a line or an image, each axis that has a prime factor over 61 is padded to over twice its length, which multiplies the time and memory, but keeps the bound tight. With three or more axes longer than 1, nothing is padded. That takes at most about 2.5 times the time and memory of multiplying two spectra yourself and inverting.
 
 ## Filters
@@ -136,7 +136,7 @@ In half precision, a [64, 64] image of ones is inside, and one of tens isn't, si
 ## Your own float type
 Give it a line for `Scalar`. It may own memory. src/scalar.stet says how accurate each function has to be, and tests/floats.tests has a double-double. If your type has a fused multiply-add, you can give it as `fused_times_plus`.
 
-**If your type overflows below 1e17, state its range,** as in `fn largest_finite_number() -> F64 { 65_504.0 }` for IEEE half precision. A plan needs whole numbers of up to 10 times its transform's number of items, however small your data is. It's refused with `BadShape.beyond_range` exactly when that's more than the stated number, and no other reason applies. So half precision can do 6,550 items. A convolution or a filter counts the transform that it runs: its padded shape, or one patch. If it filters channels one by one, that's one channel's. A type that states nothing is never refused for its range, and if such a number overflows, its results are wrong with no warning.
+**If your type overflows below 1e17, state its range,** as in `fn largest_finite_number() -> F64 { 65_504.0 }` for IEEE half precision. A plan needs whole numbers of up to 10 times its transform's number of items, however small your data is. It's refused with `BadShape.beyond_range` exactly when that's more than the stated number, and no other reason applies. So half precision can do 6,550 items. A convolution or a filter counts the transform that it runs: its padded shape, or one patch. If it takes channels one by one, that's one channel's. A type that states nothing is never refused for its range, and if such a number overflows, its results are wrong with no warning.
 
 The [limits on your data](#how-large-and-how-small) hold for your type too, if it states its range or overflows above 1e17. Its s is the size below which it loses precision: a smaller result may be off by u × s, but no more. So if it flushes such results to zero, s is its smallest normal number over u. The limits need s to be at most 1/100 and at most 1/N, as it always is in IEEE's types.
 
@@ -189,7 +189,7 @@ The rest have indexes and sizes that are only **checked at run time:** real tran
 
 **Only tested:**
 - **The values.** Transforms, convolutions and filters are compared with direct sums in double-double precision, for F64, F32, a double-double and a float whose errors all lean one way. Longer transforms are compared with a plain recursive one. Arrays of up to 3 million items are checked at sample points and by round trips, and large linear convolutions are compared with circular ones. Large filters are compared with extending, convolving and cropping by hand. Under fill, a signal that's flat at the level is checked to stay flat. Users' types, including one that owns memory, are also run at sizes that use several threads.
-- **The error bounds,** whose derivation was made by hand. Each term is pinned to a figure from ERRORS.md. On small shapes, roots, butterflies, `per_item` and the convolutions' and filters' bounds are compared with the worst that any float type could do on the same input. Bluestein's `overall` and the half-kept filter are only pinned and measured.
+- **The error bounds,** whose derivation was made by hand. Each term is pinned to a figure from ERRORS.md. On small shapes, roots, butterflies, `per_item` and the convolutions' and filters' bounds are compared with the worst that any float type could do on the same input. Bluestein's `overall` and a chirp's spectrum that's only half kept are only pinned and measured.
 - **The limits on how large and how small data may be,** whose derivation was made by hand too. Each kind of plan is run at both ends of them, in half precision, F32 and an F32 that flushes to zero.
 - **The n log n time,** by counting the work that complex plans, real plans, filters and convolutions have chosen (linear ones with kernels of up to two axes), and by timing a large prime and shapes with thousands of axes of length 1.
 - **What channels and circular convolutions of three or more axes cost,** beside doing the same by hand.

@@ -52,18 +52,18 @@ fn places(lengths: [Int], axes: [Int]) -> List<Int> {
   found
 }
 
-// Copies out one channel at a time, filters it, and copies that into the output.
-fn filter_each(lengths: [Int], signal: [F64], kernel_lengths: [Int], kernel: [F64]) -> List<F64> {
+// Copies out one channel at a time, convolves it, and copies that into the output.
+fn convolve_each(lengths: [Int], signal: [F64], kernel_lengths: [Int], kernel: [F64]) -> List<F64> {
   axes = List.filled_by(lengths.size, axis => axis)
-  filtered = axes.filter(axis => kernel_lengths[axis] > 1)
+  convolved = axes.filter(axis => kernel_lengths[axis] > 1)
   others = axes.filter(axis => kernel_lengths[axis] == 1)
   full = axes.map(axis => lengths[axis] + kernel_lengths[axis] - 1)
   plan = RealConvolution<F64>.linear(
-    filtered.map(axis => lengths[axis]),
-    filtered.map(axis => kernel_lengths[axis]),
+    convolved.map(axis => lengths[axis]),
+    convolved.map(axis => kernel_lengths[axis]),
   )
 
-  (down, last) = (filtered[..filtered.size - 1], filtered[filtered.size - 1])
+  (down, last) = (convolved[..convolved.size - 1], convolved[convolved.size - 1])
   (rows, columns, step) = (places(lengths, down), lengths[last], size_of(lengths[last + 1..]))
   (full_rows, full_step) = (places(full, down), size_of(full[last + 1..]))
   targets = places(full, others)
@@ -86,7 +86,7 @@ fn report_linear(is_by_hand: Bool, lengths: [Int], kernel_lengths: [Int]) {
   (signal, kernel) = (samples(lengths), samples(kernel_lengths))
   report(() => {
     if is_by_hand {
-      return filter_each(lengths, signal, kernel_lengths, kernel).size
+      return convolve_each(lengths, signal, kernel_lengths, kernel).size
     }
 
     RealConvolution<F64>.linear(lengths, kernel_lengths).apply(signal, kernel).size

@@ -8,7 +8,7 @@ import ./complex { Complex }
 import ./direction { Direction }
 import ./divisors { max_radix }
 import ./factors { fast_length }
-import ./filter { Gains }
+import ./grid_convolution { Gains }
 import ./grid { Grid }
 import ./network { max_length }
 import ./lanes { Lanes, is_narrow, lane_count }
@@ -45,7 +45,7 @@ pub fn Bluestein.new(length: Size, width: Size, circle: Circle<T>) -> Bluestein<
   Bluestein.on_grid(
     length,
     width,
-    Grid.for_line(fast_length(2 * length - 1), :filter, circle),
+    Grid.for_line(fast_length(2 * length - 1), :convolution, circle),
     circle,
   )
 }
@@ -57,7 +57,7 @@ fn Bluestein.on_grid(
   circle: Circle<T>,
 ) -> Bluestein<T> {
   require grid.size() >= 2 * length - 1
-  proved require 1 <= length <= max_axis and grid.is_line and grid.use is :filter
+  proved require 1 <= length <= max_axis and grid.is_line and grid.use is :convolution
   claim never panics
 
   Bluestein {
@@ -125,7 +125,7 @@ inline fn Chirp.start<T, n>(self, row: Size, t: Size) -> Size {
 // Transforms a line that has the chirp's conjugate at k and at -k. Each of these roots is worked
 // out by itself, since their errors count for more than the signal's.
 fn chirp_gains<T: Scalar, n>(length: Size, grid: Grid<T>, circle: Circle<T>) -> Gains<T> {
-  proved require 1 <= length <= max_axis and grid.is_for(:filter, n)
+  proved require 1 <= length <= max_axis and grid.is_for(:convolution, n)
   claim never panics
 
   // The chirp at length - k is the one at k, negated if the length is odd.

@@ -35,7 +35,8 @@ test "a long line is shared among threads, in both directions" {
   set_time_limit(120s)
   length = each(4125, 4374, 6144)
   circle = Circle<F64>.new()
-  grid = Grid.new(fold(fast_length(2 * length - 1), :filter, 8), :line, :filter, true, circle)
+  grid =
+    Grid.new(fold(fast_length(2 * length - 1), :convolution, 8), :line, :convolution, true, circle)
   bluestein = Bluestein.on_grid(length, 1, grid, circle)
   expect bluestein.gains.mirror_sum is not none
 

@@ -98,13 +98,13 @@ pub fn bluestein_error<T: Scalar>(bluestein: Bluestein<T>) -> Roundings {
   convolving = 2.0 * transform + product_error + scaling_error
   running = 2.0 * chirp_peak * convolving + 2.0 * chirp_error
 
-  // Half of a spectrum may have all of its error, which counts twice if that half is mirrored.
-  filter = (transform + root_error)
+  // Half of the chirp's spectrum may have all of its error, which counts twice if it's mirrored.
+  spectrum = (transform + root_error)
     * if bluestein.gains.mirror_sum is none { 1.0 } else { (2.0).sqrt() }
   Roundings {
-    per_item: running + (2.0).sqrt() * chirp_peak * filter,
-    overall: running + 2.0 * F64(bluestein.length).sqrt() * filter,
-    per_input: (2.0 * F64(bluestein.length)).sqrt() * (convolving + filter) + 2.0 * chirp_error,
+    per_item: running + (2.0).sqrt() * chirp_peak * spectrum,
+    overall: running + 2.0 * F64(bluestein.length).sqrt() * spectrum,
+    per_input: (2.0 * F64(bluestein.length)).sqrt() * (convolving + spectrum) + 2.0 * chirp_error,
   }
 }
 

@@ -53,25 +53,25 @@ test "a grid costs both of its networks, and 11 for each pass" {
 }
 
 test "a pair of patches costs twice what its grid does" {
-  expect patch_error(grid_of(16, 8, :filter)) == Roundings(2.0 * (26.0 + 25.0 + 4.0))
+  expect patch_error(grid_of(16, 8, :convolution)) == Roundings(2.0 * (26.0 + 25.0 + 4.0))
 }
 
-test "Bluestein's algorithm pays for three roots in each chirp, and for its filter" {
+test "Bluestein's algorithm pays for three roots in each chirp, and for the chirp's spectrum" {
   bluestein = Bluestein.new(127, 1, Circle<F64>.new())
   expect grid_error(bluestein.grid) == 52.0 and bluestein.gains.mirror_sum is none
 
-  // Running it costs 7 (2 × 52 + 7) + 66, and the filter's error is 52 + 8.
+  // Running it costs 7 (2 × 52 + 7) + 66, and the spectrum's error is 52 + 8.
   Roundings { per_item, overall, per_input } = bluestein_error(bluestein)
   expect agrees(per_item, 843.0 + 296.98)   // 3.5 × √2 × 60
   expect agrees(overall, 843.0 + 1352.33)   // 2 × √127 × 60
   expect agrees(per_input, 66.0 + 2725.29)  // √254 × (111 + 60)
 }
 
-test "a filter that's half kept costs √2 times as much" {
+test "a chirp's spectrum that's half kept costs √2 times as much" {
   bluestein = Bluestein.new(32_749, 1, Circle<F64>.new())
   expect grid_error(bluestein.grid) == 104.0 and bluestein.gains.mirror_sum is not none
 
-  // Running it costs 7 (2 × 104 + 7) + 66, and the filter's error is √2 (104 + 8).
+  // Running it costs 7 (2 × 104 + 7) + 66, and the spectrum's error is √2 (104 + 8).
   Roundings { per_item, overall, per_input } = bluestein_error(bluestein)
   expect agrees(per_item, 1571.0 + 784.0)     // 3.5 × 2 × 112
   expect agrees(overall, 1571.0 + 57_327.37)  // 2 × √32,749 × √2 × 112

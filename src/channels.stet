@@ -1,5 +1,5 @@
 // Where a kernel is longer than 1 along just one or two axes, its signal is a set of separate lines
-// or images, its *channels*. This splits them, has each one filtered, and joins the results.
+// or images, its *channels*. This splits them, has each one convolved, and joins the results.
 import ./padding { Padding }
 import ./products { are_axes }
 import ./shape { Length, Shape }
@@ -82,14 +82,16 @@ fn Layout.start(self, channel: Size) -> Size {
 }
 
 // Fills the output. `convolve` takes one channel of the signal, and fills that of the output.
-pub fn Channels.filter<Item: Copy + Owned>(
+pub fn Channels.convolve_each<Item: Copy + Owned>(
   self,
   signal: [Item],
   edit output: [Item],
   zero: Item,
   convolve: pure fn([Item], edit [Item]),
 ) {
-  if @is_planar { return @filter_batch(signal, 0, edit output, zero, convolve) }
+  if @is_planar {
+    return @convolve_batch(signal, 0, edit output, zero, convolve)
+  }
 
   // A thread can only edit one stretch of a list, so the results wait in a batch to be joined.
   size = @output.size
@@ -97,7 +99,7 @@ pub fn Channels.filter<Item: Copy + Owned>(
   var results = List.filled(at_once * size, zero)
   for first in 0..@count by at_once {
     edit batch = results[..min(at_once, @count - first) * size]
-    @filter_batch(signal, first, edit batch, zero, convolve)
+    @convolve_batch(signal, first, edit batch, zero, convolve)
     @output.join(batch, first, edit output)
   }
 }
@@ -105,7 +107,7 @@ pub fn Channels.filter<Item: Copy + Owned>(
 fn Channels.per_job(self) -> Size { max(min_per_job, job_items / @output.size) }
 
 // Fills a batch with the results of the channels from `first` on, one after another.
-fn Channels.filter_batch<Item: Copy + Owned>(
+fn Channels.convolve_batch<Item: Copy + Owned>(
   self,
   signal: [Item],
   first: Size,

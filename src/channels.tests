@@ -10,12 +10,12 @@ fn goes_to_its_place(lengths: [Int], kernel: [Int]) -> Bool {
   channels = Channels.along(padding, padding.kernel.long_axes())
     else return padding.output.long_axes().all(axis => kernel[axis] > 1)
   var output = List.filled(padding.output.size, -1)
-  channels.filter(
+  channels.convolve_each(
     List.filled_by(size_of(lengths), at => at),
     edit output,
     0,
-    (channel, edit filtered) => {
-      for at, edit item in filtered { item = stamp(channel, at) }
+    (channel, edit part) => {
+      for at, edit item in part { item = stamp(channel, at) }
     },
   )
 

@@ -195,8 +195,8 @@ pub fn RealConvolution.apply(self, signal: [T], kernel: [T]) -> List<T> fails Wr
   zero = T.from_int(0)
   var output = List.filled(@whole.output.size, zero)
   if @channels is some(channels) {
-    channels.filter(signal, edit output, zero, (channel, edit filtered) => {
-      @convolve(channel, kernel, edit filtered)
+    channels.convolve_each(signal, edit output, zero, (channel, edit part) => {
+      @convolve(channel, kernel, edit part)
     })
   } else {
     @convolve(signal, kernel, edit output)
@@ -205,7 +205,7 @@ pub fn RealConvolution.apply(self, signal: [T], kernel: [T]) -> List<T> fails Wr
   output
 }
 
-// Filters one channel, or the whole signal if it isn't split.
+// Convolves one channel, or the whole signal if it isn't split.
 fn RealConvolution.convolve(self, signal: [T], kernel: [T], edit output: [T]) {
   match @method {
     :patches(patches) => patches.convolve(signal, kernel, edit output)

@@ -10,7 +10,7 @@ import ./products { are_axes, product_of_join, product_of_larger, product_only_g
 import ./scalar { Scalar }
 import ./shape { has_range_for, is_in_range }
 
-// A shorter line takes longer to set up than to filter.
+// A shorter line takes longer to set up than to convolve.
 const short_line = 512
 
 // A shared patch with this many rows of lanes needs no more memory than four cores' own patches do.
@@ -53,13 +53,13 @@ pub fn Division.choose<T: Scalar>(whole: Padding, is_filter: Bool) -> Division {
   claim is_in_range<T>(result.transform_size())
     or result.transform_size() <= 100 * whole.padded.size
 
-  filtered = whole.kernel.long_axes()
-  if not (1 <= filtered.size <= 2) {
+  convolved = whole.kernel.long_axes()
+  if not (1 <= convolved.size <= 2) {
     return Division.along<T>(whole, whole.output.needed_axes(), is_filter)
   }
 
-  plain = Division.along<T>(whole, filtered, is_filter)
-  [axis] = filtered[..] else return plain
+  plain = Division.along<T>(whole, convolved, is_filter)
+  [axis] = convolved[..] else return plain
   images = Division.of_images<T>(whole, axis, is_filter) else return plain
   if images.fits<T>() and (images.beats_lines<T>(is_filter) or not plain.fits<T>()) {
     images

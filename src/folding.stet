@@ -9,8 +9,8 @@ pub const max_items = 16 * max_size
 const min_shared_blocks = 600
 
 // Real data needs only half of the columns' outputs, and making it needs only half of the columns.
-// A filter is complex, and leaves the columns' outputs in the places where the network puts them.
-pub type Use = complex | filter | from_real | to_real
+// A convolution is complex, and leaves the columns' outputs where the network puts them.
+pub type Use = complex | convolution | from_real | to_real
 
 pub data Sides { rows: Size, columns: Size }
 
@@ -22,7 +22,7 @@ pub fn Sides.are_within_limits(self) -> Bool {
 // How much of the matrix is kept between the two passes.
 pub fn Sides.kept(self, use: Use, n: Size) -> Sides {
   match use {
-    :complex | :filter => self
+    :complex | :convolution => self
     :from_real => Sides { rows: @rows / 2 + 1, columns: @columns }
     :to_real => Sides { rows: @rows.round_up(2 * n), columns: @columns / 2 + 1 }
   }

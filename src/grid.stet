@@ -60,7 +60,7 @@ pub type Grid<T: Scalar> {
 
 spec fn Grid.kept_rows(self) -> Int {
   match @use {
-    :complex | :filter => @rows()
+    :complex | :convolution => @rows()
     :from_real => @rows() / 2 + 1
     :to_real => @rows().round_up(2 * lane_count<T>())
   }
@@ -171,7 +171,7 @@ fn line_twiddles<T: Scalar>(
   parallel.filled_by(kept.rows.ceil_div(n), s => {
     outputs = List.filled_by(n, lane => {
       row = s * n + lane
-      if use is :filter and row < sides.rows { Int(down.order[row]) } else { row }
+      if use is :convolution and row < sides.rows { Int(down.order[row]) } else { row }
     })
 
     prove every output in outputs { 0 <= output <= sides.rows + 2 * n }
@@ -247,7 +247,7 @@ pub inline fn Grid.transform_columns<T, n>(
   claim @tile_map.has_strips(result, @column_tiling.tiles)
 
   is_small = not @is_shared and @column_tiling.tiles * @tile_map.height <= cached_sheet_rows
-  if is_small and @use is not :filter { return [@small_sheet(load)] }
+  if is_small and @use is not :convolution { return [@small_sheet(load)] }
 
   parallel.filled_by(@column_tiling.strips(), strip => {
     (first, end) = (@column_tiling.start(strip), @column_tiling.start(strip + 1))
@@ -278,7 +278,7 @@ pub inline fn Grid.transform_tiles<T, n>(
   @load_tiles(edit tiles, first, load)
   for t in 0..tiles.size / @tile_map.height {
     edit tile = tiles.chunk(t, @tile_map.height)
-    if @use is :filter {
+    if @use is :convolution {
       @down.run_reversed_with(edit tile, drain)
       drain(@rows(), tile[@rows()..])
     } else {
@@ -318,7 +318,7 @@ simd fn Grid.load_tiles<T, n>(
   height = @tile_map.height
   count = tiles.size / height
   for j in 0..@rows() {
-    at = if @use is :filter { j } else { Size(@down.places[j]) }
+    at = if @use is :convolution { j } else { Size(@down.places[j]) }
     for t in 0..count { tiles[t * height + at] = load(j, first + t) }
   }
 }

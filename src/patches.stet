@@ -10,7 +10,7 @@ import cpu/simd512
 import ./board { Board, Span }
 import ./circle { Circle }
 import ./edges { Extension }
-import ./filter { Gains }
+import ./grid_convolution { Gains }
 import ./folding { Sides }
 import ./grid { Grid }
 import ./lanes { Lanes, is_narrow, lane_count, loads_ahead }
@@ -40,7 +40,7 @@ pub fn Patches.new(patching: Patching, circle: Circle<T>) -> Patches<T> {
     grid: Grid.new(
       patching.patch,
       if patching.is_line { :line } else { :image },
-      :filter,
+      :convolution,
       patching.is_shared,
       circle,
     ),

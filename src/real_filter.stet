@@ -5,7 +5,7 @@ import ./complex { Complex }
 import ./convolution { RealMethod, has_room, multiply, patch_room }
 import ./division { Division }
 import ./edges { Edge, Extension }
-import ./filter { Gains }
+import ./grid_convolution { Gains }
 import ./padding { Padding, are_convolvable, linear_room }
 import ./patches { Patches }
 import ./products { product }
@@ -214,8 +214,8 @@ pub fn RealFilter.apply(self, signal: [T]) -> List<T> fails WrongSize {
   zero = T.from_int(0)
   var output = List.filled(signal.size, zero)
   if @channels is some(channels) {
-    channels.filter(signal, edit output, zero, (channel, edit filtered) => {
-      @convolve(channel, edit filtered)
+    channels.convolve_each(signal, edit output, zero, (channel, edit part) => {
+      @convolve(channel, edit part)
     })
   } else {
     @convolve(signal, edit output)

@@ -1,4 +1,5 @@
-// A user's float types, at sizes that are shared among threads or keep half of a filter.
+// A user's float types, at sizes that are shared among threads or keep half of a chirp's
+// spectrum.
 import /tests/direct { as_complex, errors, noise, real_noise }
 import /tests/floats { Coarse, Precise, exact }
 import /tests/signals { Threaded, threaded_in_16, threaded_in_8 }

@@ -184,10 +184,10 @@ test "a small kernel takes the same work for each item, however large the signal
 
 type ChannelCount = Int where 1 <= it <= 20
 
-// The channels lie before the filtered axes, between them and after them. An image's patches may be
-// larger than a line's, and do more work, since they save copying each line. But they have to be
-// small, or a small part of the output.
-test "channels plan little more work or working space than filtering each one does" (
+// The channels lie before the kernel's long axes, between them and after them. An image's patches
+// may be larger than a line's, and do more work, since they save copying each line. But they have
+// to be small, or a small part of the output.
+test "channels plan little more work or working space than convolving each one does" (
   counts: [ChannelCount; 3],
   sides: (TimedSide, TimedSide),
   taps: (TimedSide, Tiny),

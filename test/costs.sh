@@ -33,7 +33,7 @@ check 200 linear 2x2880000 1x101
 check 200 linear 2048x2048x3 31x31x1
 check 200 linear 20000x256 6001x1  # Its shared patch is nearly as large as it may be.
 
-# Few channels or many, before the filtered axes, between them or after them.
+# Few channels or many, before the kernel's long axes, between them or after them.
 for count in 2 8 50 4000; do
   length=$((2000000 / count))
   check 200 linear "${count}x$length" 1x101

@@ -44,7 +44,7 @@ fn unboxed(items: [Complex<Boxed>]) -> List<Complex<F64>> {
   items.map(z => Complex(z.re.number(), z.im.number()))
 }
 
-test "so it does on several threads, and with half of a filter kept" {
+test "so it does on several threads, and with half of a chirp's spectrum kept" {
   set_time_limit(120s)
   lengths =
     each([threaded_in_8.line].list(), copy threaded_in_8.image, [threaded_in_8.prime].list())

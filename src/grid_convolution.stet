@@ -14,8 +14,9 @@ import ./scalar { Scalar, ratio }
 import ./sheet { TileMap }
 import ./tables { Table }
 
-// A kernel's spectrum, times `split` and over the grid's size. There's a table for each tile of
-// rows, in which the outputs are in the places where the network leaves them.
+// The spectrum of a convolution's kernel, which in Bluestein's algorithm is made from the chirp.
+// It's multiplied by `split`, and divided by the grid's size. There's a table for each tile of
+// rows, whose outputs are in the order that the network leaves them in.
 pub type Gains<T: Scalar> {
   tiles: List<Table<T>>,
   // If this is set, a tile s that has no table is the mirror image of tile `mirror_sum - s`.
@@ -62,7 +63,7 @@ simd fn gains_of_tile<T: Scalar, n>(
   s: Size,
   split: Size,
 ) -> Table<T> {
-  require grid.is_for(:filter, n) and s < grid.row_tiling.tiles
+  require grid.is_for(:convolution, n) and s < grid.row_tiling.tiles
   require grid.tile_map.fits(sheet, grid.column_tiling.tiles)
   claim never panics
 
@@ -110,7 +111,7 @@ pub inline fn Gains.convolve<T, n>(
   board.fill(grid, load)
   board.each_row_strip(
     grid,
-    (number, map, edit strip) => @filter_rows(grid, edit strip, map, number),
+    (number, map, edit strip) => @convolve_rows(grid, edit strip, map, number),
   )
   board.each_column_strip((tiles, edit strip) => {
     if grid.is_shared {
@@ -121,7 +122,7 @@ pub inline fn Gains.convolve<T, n>(
   })
 }
 
-simd fn Gains.filter_rows<T, n>(
+simd fn Gains.convolve_rows<T, n>(
   self,
   grid: Grid<T>,
   edit strip: [Cell<T, n>],

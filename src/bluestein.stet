@@ -11,7 +11,7 @@ import ./factors { fast_length }
 import ./grid_convolution { Gains }
 import ./grid { Grid }
 import ./network { max_length }
-import ./lanes { Lanes, is_narrow, lane_count }
+import ./lanes { Lanes, is_low_precision, lane_count }
 import ./scalar { Scalar }
 import ./shape { max_axis }
 import ./tables { Table }
@@ -64,7 +64,7 @@ fn Bluestein.on_grid(
     length,
     width,
     chirp: Chirp.new(length, grid.columns(), circle),
-    gains: if is_narrow<T>() {
+    gains: if is_low_precision<T>() {
       chirp_gains<T, 16>(length, grid, circle)
     } else {
       chirp_gains<T, 8>(length, grid, circle)
@@ -144,7 +144,7 @@ fn chirp_gains<T: Scalar, n>(length: Size, grid: Grid<T>, circle: Circle<T>) -> 
 
 // Transforms each line of the axis.
 pub fn Bluestein.run(self, edit items: [Complex<T>], direction: Direction<T>) {
-  if is_narrow<T>() {
+  if is_low_precision<T>() {
     @run_in<16>(edit items, direction)
   } else {
     @run_in<8>(edit items, direction)

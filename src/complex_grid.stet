@@ -4,14 +4,14 @@ import ./board { Board, Cell }
 import ./complex { Complex }
 import ./direction { Direction }
 import ./grid { Grid, new_tile }
-import ./lanes { Lanes, Runs, is_narrow, store_runs }
+import ./lanes { Lanes, Runs, is_low_precision, store_runs }
 import ./scalar { Scalar }
 import ./sheet { Sheet, TileMap }
 
 pub fn transform<T: Scalar>(grid: Grid<T>, edit items: [Complex<T>], direction: Direction<T>) {
   require grid.use is :complex and items.size == grid.size()
 
-  if is_narrow<T>() {
+  if is_low_precision<T>() {
     transform_in<T, 16>(grid, edit items, direction)
   } else {
     transform_in<T, 8>(grid, edit items, direction)

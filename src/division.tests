@@ -49,7 +49,7 @@ type Rows = Int where 3000 <= it <= 200_000
 type Columns = Int where 1 <= it <= 130
 type Taps = Int where 1 <= it <= 3000
 
-test "a narrow filter gives each core its own patches wherever its convolution does" (
+test "a thin filter gives each core its own patches wherever its convolution does" (
   signal: (Rows, Columns),
   kernel: (Taps, Columns),
 ) {

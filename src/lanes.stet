@@ -3,11 +3,12 @@ import ./complex { Complex }
 import ./scalar { Scalar }
 
 // A type that's no more precise than an F32 is taken to be as small as one, and gets 16 lanes where
-// others get 8. Either fills a 64-byte vector. The choice only affects speed.
-pub inline fn is_narrow<T: Scalar>() -> Bool { T.unit_roundoff() > 1e-8 }
+// others get 8. Either fills a 64-byte vector. Grids and patches are chosen to fill the lanes, so
+// this also affects a plan's roundings, its bound and whether it's beyond the type's range.
+pub inline fn is_low_precision<T: Scalar>() -> Bool { T.unit_roundoff() > 1e-8 }
 
 pub fn lane_count<T: Scalar>() -> Size {
-  if is_narrow<T>() { 16 } else { 8 }
+  if is_low_precision<T>() { 16 } else { 8 }
 }
 
 // How many loads ahead to prefetch. The processor doesn't follow long steps by itself.

@@ -32,7 +32,7 @@ pub fn Packing.new(shape: Shape, spectrum_shape: Shape, circle: Circle<T>) -> Pa
   Packing {
     shape,
     spectrum_shape,
-    inner: Plan<T>.for_shape(shape.narrowed(if n % 2 == 0 { n / 2 } else { n })),
+    inner: Plan<T>.for_shape(shape.with_columns(if n % 2 == 0 { n / 2 } else { n })),
     mirror_rows: mirror_rows_of(shape),
     twiddles: List.filled_by(if n % 2 == 0 { n / 2 + 1 } else { 0 }, k => circle.root(k, n)),
     half: ratio<T>(1, 2),

@@ -13,7 +13,7 @@ import ./edges { Extension }
 import ./grid_convolution { Gains }
 import ./folding { Sides }
 import ./grid { Grid }
-import ./lanes { Lanes, is_narrow, lane_count, loads_ahead }
+import ./lanes { Lanes, is_low_precision, lane_count, loads_ahead }
 import ./patching { Patching }
 import ./reals { load_extended, load_level, load_reals, nearest_lane, store_reals }
 import ./scalar { Scalar }
@@ -66,7 +66,7 @@ inline fn load_row<T: Scalar, n>(items: [T], width: Size, row: Int, column: Int)
 
 pub fn Patches.convolve(self, signal: [T], kernel: [T], edit output: [T]) {
   (cut, whole) = if @is_swapped { (kernel, signal) } else { (signal, kernel) }
-  if is_narrow<T>() {
+  if is_low_precision<T>() {
     @convolve_in<16>(cut, whole, edit output)
   } else {
     @convolve_in<8>(cut, whole, edit output)
@@ -84,7 +84,7 @@ fn Patches.convolve_in<T, n>(self, signal: [T], kernel: [T], edit output: [T]) {
 }
 
 pub fn Patches.gains(self, kernel: [T]) -> Gains<T> {
-  if is_narrow<T>() { @gains_in<16>(kernel) } else { @gains_in<8>(kernel) }
+  if is_low_precision<T>() { @gains_in<16>(kernel) } else { @gains_in<8>(kernel) }
 }
 
 fn Patches.gains_in<T, n>(self, kernel: [T]) -> Gains<T> {
@@ -102,7 +102,7 @@ pub fn Patches.filter(
   level: T,
   edit output: [T],
 ) {
-  if is_narrow<T>() {
+  if is_low_precision<T>() {
     @filter_in<16>(gains, signal, extensions, level, edit output)
   } else {
     @filter_in<8>(gains, signal, extensions, level, edit output)

@@ -6,7 +6,7 @@ import cpu/simd512
 import ./circle { Circle }
 import ./complex { Complex }
 import ./grid { Grid, new_tile }
-import ./lanes { Lanes, Runs, is_narrow, lane_count, loads_ahead, store_runs, transpose }
+import ./lanes { Lanes, Runs, is_low_precision, lane_count, loads_ahead, store_runs, transpose }
 import ./reals { load_reals, nearest_lane, store_reals }
 import ./scalar { Scalar, ratio }
 import ./shape { Shape }
@@ -51,7 +51,7 @@ inline fn RealGrid.width(self, columns: Size) -> Size {
 pub fn RealGrid.forward(self, signal: [T], size: Size) -> List<Complex<T>> {
   claim result.size == size
 
-  if is_narrow<T>() { @forward_in<16>(signal, size) } else { @forward_in<8>(signal, size) }
+  if is_low_precision<T>() { @forward_in<16>(signal, size) } else { @forward_in<8>(signal, size) }
 }
 
 fn RealGrid.forward_in<T, n>(self, signal: [T], size: Size) -> List<Complex<T>> {
@@ -235,7 +235,7 @@ pub fn RealGrid.inverse(self, spectrum: [Complex<T>], size: Size, divisor: Size)
   claim result.size == size
 
   scale = ratio<T>(1, divisor)
-  if is_narrow<T>() {
+  if is_low_precision<T>() {
     @inverse_in<16>(spectrum, size, scale)
   } else {
     @inverse_in<8>(spectrum, size, scale)

@@ -42,7 +42,7 @@ internal fn RealPlan.for_shape(take shape: Shape) -> RealPlan<T> {
   proved require shape.has_plan()
   claim never panics
 
-  spectrum_shape = shape.narrowed(shape.columns() / 2 + 1)
+  spectrum_shape = shape.with_columns(shape.columns() / 2 + 1)
   circle = Circle<T>.new()
   if RealGrid.for_shape(shape, circle) is some(grid) {
     return RealPlan { shape, spectrum_shape, method: :grid(grid) }

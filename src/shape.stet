@@ -136,7 +136,7 @@ pub fn Shape.along(self, axes: [Int]) -> Shape {
 }
 
 // The same shape, with a shorter last axis.
-pub fn Shape.narrowed(self, columns: Length) -> Shape {
+pub fn Shape.with_columns(self, columns: Length) -> Shape {
   require columns <= @columns()
   claim never panics
   claim result.size == @rows() * columns

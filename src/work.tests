@@ -113,7 +113,7 @@ fn is_quick(plan: Convolution<F32>, real_plan: RealConvolution<F32>, limit: F64)
   F64(3 * work(plan.plan)) <= allowed and F64(real_convolution_work(real_plan)) <= allowed
 }
 
-// A search found up to 12 for lines. It found 61 for small, narrow images, whose patches are three
+// A search found up to 12 for lines. It found 61 for small, thin images, whose patches are three
 // times as wide as they are, once the overlap is rounded up to whole rows of lanes.
 fn is_linear_quick(signal: [Int], kernel: [Int]) -> Bool {
   limit = if signal.size == 1 { 20.0 } else { 75.0 }
@@ -279,7 +279,7 @@ test "no transform has over 16 times the items of its convolution's output" (
   }
 }
 
-test "a short, narrow image doesn't get patches that are nearly all waste" {
+test "a short, thin image doesn't get patches that are nearly all waste" {
   one = RealConvolution<F32>.linear([513], [916])
   expect real_convolution_work(RealConvolution<F32>.linear([513, 17], [916, 1]))
     <= 17 * real_convolution_work(one)

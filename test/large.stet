@@ -69,7 +69,7 @@ fn check_transforms(lengths: [Int]) {
 }
 
 // F64's results are as good as exact beside those of F32, which has twice as many lanes.
-fn check_narrow_transforms(lengths: [Int]) {
+fn check_f32_transforms(lengths: [Int]) {
   (plan, real_plan) = (Plan<F32>.new(lengths), RealPlan<F32>.new(lengths))
   signal = noise(plan.size(), 5).map(x => F32(x))
   wide = signal.map(x => F64(x))
@@ -110,9 +110,9 @@ fn check_linear_convolution(signal_shape: [Int], kernel_shape: [Int]) {
   what = "{signal_shape} with {kernel_shape}"
   check(what, largest_gap(convolution.apply(signal, kernel), expected) / scale, 1e-16)
 
-  narrow = RealConvolution<F32>.linear(signal_shape, kernel_shape)
+  in_f32 = RealConvolution<F32>.linear(signal_shape, kernel_shape)
     .apply(signal.map(x => F32(x)), kernel.map(x => F32(x)))
-  check("{what} in F32", largest_gap(narrow.map(x => F64(x)), expected) / scale, 5e-8)
+  check("{what} in F32", largest_gap(in_f32.map(x => F64(x)), expected) / scale, 5e-8)
 }
 
 fn padded(items: [F64], shape: [Int], larger: [Int]) -> List<F64> {
@@ -292,10 +292,10 @@ fn main() {
   check_transforms([521, 514])
   check_transforms([30, 67, 64])
   check_transforms([2, 3 << 19])  // This is too thin for a grid, and its rows take three sweeps.
-  check_narrow_transforms([1 << 20])
-  check_narrow_transforms([1_000_003])
-  check_narrow_transforms([1040, 1392])
-  check_narrow_transforms([945, 1001])
+  check_f32_transforms([1 << 20])
+  check_f32_transforms([1_000_003])
+  check_f32_transforms([1040, 1392])
+  check_f32_transforms([945, 1001])
   check_circular_convolution(250_007)
   check_linear_convolution([1, 1_000_000], [1, 101])
   check_linear_convolution([1, 1_000_000], [1, 96_000])

@@ -43,9 +43,9 @@ fn check_lit_corner(edge: Edge, channels: Size) {
   filter = RealFilter<F64>.new(lengths[..axes], taps[..axes], ones, edges)
   check_filter(what, filter, image, ones, expected)
 
-  narrow = RealFilter<F32>.new(lengths[..axes], taps[..axes], ones.map(x => F32(x)), edges)
-  output = narrow.apply(image.map(x => F32(x))).map(x => F64(x))
-  check("{what} in F32", output, expected, narrow.error_bound() * norm(image) * norm(ones))
+  in_f32 = RealFilter<F32>.new(lengths[..axes], taps[..axes], ones.map(x => F32(x)), edges)
+  output = in_f32.apply(image.map(x => F32(x))).map(x => F64(x))
+  check("{what} in F32", output, expected, in_f32.error_bound() * norm(image) * norm(ones))
 }
 
 // A camera reads 100 in the dark, and one corner of one channel is bright.
@@ -65,9 +65,9 @@ fn check_dark_field(channels: Size) {
   filter = RealFilter<F64>.new(lengths[..axes], taps[..axes], mean, edges, level: 100.0)
   check(what, filter.apply(image), expected, 1e-12)
 
-  narrow =
+  in_f32 =
     RealFilter<F32>.new(lengths[..axes], taps[..axes], mean.map(x => F32(x)), edges, level: 100.0)
-  output = narrow.apply(image.map(x => F32(x))).map(x => F64(x))
+  output = in_f32.apply(image.map(x => F32(x))).map(x => F64(x))
   check("{what} in F32", output, expected, 1e-3)
 }
 
@@ -93,10 +93,10 @@ fn check_one_column() {
   )
 }
 
-fn check_narrow() {
+fn check_thin() {
   ones = List.filled(2_000_000 * 8, 1.0)
   check(
-    "a long, narrow signal under zero",
+    "a long, thin signal under zero",
     RealFilter<F64>.new([2_000_000, 8], [301, 3], ones[..903], [:zero, :zero]).apply(ones),
     List.filled_by(ones.size, at => {
       (row, column) = (at / 8, at % 8)
@@ -137,7 +137,7 @@ fn main() {
   check_dark_field(1)
   check_dark_field(3)
   check_one_column()
-  check_narrow()
+  check_thin()
 
   ones = List.filled(64 * 512 * 512, 1.0)
   check_filter(

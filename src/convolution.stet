@@ -5,23 +5,17 @@ import ./circle { Circle }
 import ./complex { Complex }
 import ./division { Division }
 import ./lanes { lane_count }
-import ./padding { Padding, are_convolvable, circular_room, is_full_size, linear_room }
+import ./padding {
+  Padding, are_convolvable, circular_room, has_patch_room, has_room, is_full_size, linear_room,
+}
 import ./patches { Patches }
 import ./patching { Patching }
 import ./plan { Plan }
 import ./real_plan { RealPlan }
-import ./scalar { Scalar, ratio }
-import ./scaling { split_for }
+import ./scalar { Scalar }
+import ./scaling { multiply_spectra }
 import ./products { product }
 import ./shape { BadShape, WrongSize, check_range, is_in_range, is_shape }
-
-// The most items that a patch may have. It's seldom as large as the output, unless that's tiny.
-internal spec fn patch_room(signal: [Int], kernel: [Int]) -> Int {
-  min(100 * linear_room(signal, kernel), 1 << 52)
-}
-
-// Whether a padded shape may have this many items.
-internal spec fn has_room<T: Scalar>(size: Int) -> Bool { size <= 1 << 48 and is_in_range<T>(size) }
 
 // Convolves complex data: output[k] = Σ signal[j] kernel[k - j].
 pub type Convolution<T: Scalar> { padding: Padding, internal readonly plan: Plan<T> }
@@ -81,14 +75,13 @@ pub fn Convolution.apply(self, signal: [Complex<T>], kernel: [Complex<T>]) -> Li
 
   zero = Complex<T>.zero()
   var spectrum = @padding.with_padded(@padding.signal, signal, zero, x => @plan.forward(x))
-  multiply(
+  multiply_spectra(
     edit spectrum,
     @padding.with_padded(@padding.kernel, kernel, zero, x => @plan.forward(x)),
     @plan.size(),
   )
 
-  @plan.run_inverse(edit spectrum, T.from_int(1))
-  @padding.unpad(spectrum, zero, (a, b) => a.plus(b))
+  @padding.unpad(@plan.unscaled_inverse(spectrum), zero, (a, b) => a.plus(b))
 }
 
 // No item of the output is off by more than this, times the signal's norm, times the kernel's.
@@ -115,8 +108,7 @@ pub fn RealConvolution.linear(signal_lengths: [Int], kernel_lengths: [Int]) -> R
   claim if succeeds or fails :beyond_range { are_convolvable(signal_lengths, kernel_lengths) }
   claim if succeeds { is_in_range<T>(result.transform_size()) }
   claim if are_convolvable(signal_lengths, kernel_lengths)
-      and has_room<T>(linear_room(signal_lengths, kernel_lengths))
-      and is_in_range<T>(patch_room(signal_lengths, kernel_lengths)) {
+      and has_patch_room<T>(signal_lengths, kernel_lengths) {
     succeeds
   }
 
@@ -226,12 +218,12 @@ fn convolve_padded<T: Scalar>(
   zero = T.from_int(0)
   {
     var spectrum = padding.with_padded(padding.signal, signal, zero, x => plan.forward(x))
-    multiply(
+    multiply_spectra(
       edit spectrum,
       padding.with_padded(padding.kernel, kernel, zero, x => plan.forward(x)),
       plan.size(),
     )
-    padding.unpad(plan.run_inverse(spectrum, 1), zero, (a, b) => a.plus(b))
+    padding.unpad(plan.unscaled_inverse(spectrum), zero, (a, b) => a.plus(b))
   } catch _ {
     panic("data that fits doesn't fit its own plan")
   }
@@ -245,15 +237,4 @@ pub fn RealConvolution.error_bound(self) -> F64 {
   }
 
   convolution_error<T>(roundings, @padding.max_terms())
-}
-
-// Also divides by the transform's size, so the inverse mustn't.
-internal fn multiply<T: Scalar>(edit spectrum: [Complex<T>], gains: [Complex<T>], size: Size) {
-  require gains.size == spectrum.size
-
-  split = split_for(size)
-  (signal_scale, kernel_scale) = (ratio<T>(1, split), ratio<T>(split, size))
-  for k, gain in gains {
-    spectrum[k] = spectrum[k].scaled(signal_scale).times(gain.scaled(kernel_scale))
-  }
 }

@@ -6,6 +6,7 @@ import parallel
 import cpu/simd512
 import ./circle { Circle }
 import ./complex { Complex }
+import ./direction { Direction }
 import ./plan { Plan }
 import ./products { product, product_only_grows }
 import ./scalar { Scalar, ratio }
@@ -76,11 +77,11 @@ pub fn Packing.forward(self, signal: [T]) -> List<Complex<T>> {
     // Unpacking doubles them, so they're halved first, and can't overflow there.
     var pairs =
       List.filled_by(@inner.size(), at => Complex(signal[2 * at], signal[2 * at + 1]).scaled(@half))
-    @inner.run_forward(edit pairs)
+    @inner.run(edit pairs, Direction<T>.forward())
     filled_grid(@spectrum_shape, (row, k) => @unpacked(pairs, row, k))
   } else {
     var full = signal.map(sample => Complex.from_real(sample))
-    @inner.run_forward(edit full)
+    @inner.run(edit full, Direction<T>.forward())
     if full.size == @spectrum_size() { return full }
     filled_grid(@spectrum_shape, (row, k) => full[row * @shape.columns() + k])
   }
@@ -91,13 +92,13 @@ pub fn Packing.inverse(self, spectrum: [Complex<T>], divisor: Size) -> List<T> {
 
   if @is_packed() {
     var pairs = filled_grid(@inner.shape, (row, k) => @packed(spectrum, row, k))
-    @inner.run_inverse(edit pairs, ratio<T>(2, divisor))
+    @inner.run(edit pairs, Direction<T>.inverse(ratio<T>(2, divisor)))
     List.filled_by(@size(), at => if at % 2 == 0 { pairs[at / 2].re } else { pairs[at / 2].im })
   } else if @shape.columns() == 1 {
     @invert_whole(spectrum, ratio<T>(1, divisor))
   } else {
     var full = filled_grid(@shape, (row, k) => @full_item(spectrum, row, k))
-    @inner.run_inverse(edit full, ratio<T>(1, divisor))
+    @inner.run(edit full, Direction<T>.inverse(ratio<T>(1, divisor)))
     full.map(z => z.re)
   }
 }
@@ -111,7 +112,7 @@ fn Packing.invert_whole(self, spectrum: [Complex<T>], scale: T) -> List<T> {
 
   if @mirror_rows.size > 1 or @size() < long_line {
     var full = @nearest_conjugates(spectrum)
-    @inner.run_forward(edit full)
+    @inner.run(edit full, Direction<T>.forward())
     return full.map(z => z.re.times(scale))
   }
 
@@ -121,7 +122,7 @@ fn Packing.invert_whole(self, spectrum: [Complex<T>], scale: T) -> List<T> {
     spectrum[k].conjugate().plus(spectrum[n - k]).scaled(half)
   })
 
-  @inner.run_forward(edit full)
+  @inner.run(edit full, Direction<T>.forward())
   parallel.map(full, z => z.re.times(scale))
 }
 

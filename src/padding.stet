@@ -4,7 +4,8 @@ import ./divisors { has_small_factors }
 import ./edges { Extension, Source }
 import ./factors { fast_length, is_smooth }
 import ./products { are_axes, is_within, product, product_of_larger, product_only_grows }
-import ./shape { BadShape, Shape, WrongSize, is_shape, max_axis }
+import ./scalar { Scalar }
+import ./shape { BadShape, Shape, WrongSize, is_in_range, is_shape, max_axis }
 
 pub type Padding {
   pub readonly signal: Shape,
@@ -40,6 +41,19 @@ pub spec fn are_convolvable(signal: [Int], kernel: [Int]) -> Bool {
 // The most items that padding may give: the output's, if it were a quarter longer along each axis.
 pub spec fn linear_room(signal: [Int], kernel: [Int]) -> Int {
   product(full_lengths(signal, kernel).map(n => n + n / 4))
+}
+
+// The most items that a patch may have. It's seldom as large as the output, unless that's tiny.
+spec fn patch_room(signal: [Int], kernel: [Int]) -> Int {
+  min(100 * linear_room(signal, kernel), 1 << 52)
+}
+
+// Whether a padded shape may have this many items.
+pub spec fn has_room<T: Scalar>(size: Int) -> Bool { size <= 1 << 48 and is_in_range<T>(size) }
+
+// Whether a linear convolution has room for any padding or patch that it might get.
+pub spec fn has_patch_room<T: Scalar>(signal: [Int], kernel: [Int]) -> Bool {
+  has_room<T>(linear_room(signal, kernel)) and is_in_range<T>(patch_room(signal, kernel))
 }
 
 // Whether it has more axes than a line or an image.

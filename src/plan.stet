@@ -131,7 +131,7 @@ pub fn Plan.forward(self, take signal: List<Complex<T>>) -> List<Complex<T>> fai
   claim if succeeds { result.size == @size() }
 
   @shape.check(signal.size)
-  @run_forward(edit signal)
+  @run(edit signal, Direction<T>.forward())
   signal
 }
 
@@ -141,7 +141,16 @@ pub fn Plan.inverse(self, take spectrum: List<Complex<T>>) -> List<Complex<T>> f
   claim if succeeds { result.size == @size() }
 
   @shape.check(spectrum.size)
-  @run_inverse(edit spectrum, ratio<T>(1, @size()))
+  @run(edit spectrum, Direction<T>.inverse(ratio<T>(1, @size())))
+  spectrum
+}
+
+// The same, without dividing by the number of items.
+internal fn Plan.unscaled_inverse(self, take spectrum: List<Complex<T>>) -> List<Complex<T>> {
+  require spectrum.size == @size()
+  claim result.size == @size()
+
+  @run(edit spectrum, Direction<T>.inverse(T.from_int(1)))
   spectrum
 }
 
@@ -162,23 +171,8 @@ internal fn Plan.roundings(self) -> Roundings {
   total
 }
 
-internal fn Plan.run_forward(self, edit items: List<Complex<T>>) {
-  require items.size == @size()
-  claim items.size == old items.size
-
-  @run(edit items, Direction<T>.forward())
-}
-
-// Multiplies its sums by `scale`.
-internal fn Plan.run_inverse(self, edit items: List<Complex<T>>, take scale: T) {
-  require items.size == @size()
-  claim items.size == old items.size
-
-  @run(edit items, Direction<T>.inverse(scale))
-}
-
 // A lone step handles the direction as it reads and writes, which saves two passes over the data.
-fn Plan.run(self, edit items: List<Complex<T>>, direction: Direction<T>) {
+internal fn Plan.run(self, edit items: List<Complex<T>>, direction: Direction<T>) {
   require items.size == @size()
   claim items.size == old items.size
 

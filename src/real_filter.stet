@@ -2,15 +2,16 @@
 import ./bounds { filter_error, loaded_patch_error }
 import ./channels { Channels }
 import ./complex { Complex }
-import ./convolution { RealMethod, has_room, multiply, patch_room }
+import ./convolution { RealMethod }
 import ./division { Division }
 import ./edges { Edge, Extension }
 import ./grid_convolution { Gains }
-import ./padding { Padding, are_convolvable, linear_room }
+import ./padding { Padding, are_convolvable, has_patch_room }
 import ./patches { Patches }
 import ./products { product }
 import ./real_plan { RealPlan }
 import ./scalar { Scalar }
+import ./scaling { multiply_spectra }
 import ./shape { BadShape, Shape, WrongSize, is_in_range, max_axis }
 
 // Edge rules or an anchor that don't suit a filter's shapes.
@@ -85,10 +86,6 @@ pub fn RealFilter.new(
     extensions,
     level,
   }
-}
-
-spec fn has_patch_room<T: Scalar>(signal: [Int], kernel: [Int]) -> Bool {
-  has_room<T>(linear_room(signal, kernel)) and is_in_range<T>(patch_room(signal, kernel))
 }
 
 // All of a filter but its kernel's spectrum. Unlike a transform, making this is proved not to
@@ -234,8 +231,8 @@ fn RealFilter.convolve(self, signal: [T], edit output: [T]) {
     :padded(plan, gains) => {
       {
         var spectrum = plan.forward(@padding.extend(signal, @extensions, @level, T.from_int(0)))
-        multiply(edit spectrum, gains, plan.size())
-        @padding.crop(plan.run_inverse(spectrum, 1), edit output)
+        multiply_spectra(edit spectrum, gains, plan.size())
+        @padding.crop(plan.unscaled_inverse(spectrum), edit output)
       } catch _ {
         panic("a signal that fits doesn't fit its own plan")
       }

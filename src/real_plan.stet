@@ -77,11 +77,18 @@ pub fn RealPlan.inverse(self, spectrum: [Complex<T>]) -> List<T> fails WrongSize
   claim if succeeds { result.size == @size() }
 
   @spectrum_shape.check(spectrum.size)
-  @run_inverse(spectrum, @size())
+  @inverse_over(spectrum, @size())
 }
 
-// Divides its sums by `divisor`.
-internal fn RealPlan.run_inverse(self, spectrum: [Complex<T>], divisor: Size) -> List<T> {
+// The same, without dividing by the number of items.
+internal fn RealPlan.unscaled_inverse(self, spectrum: [Complex<T>]) -> List<T> {
+  require spectrum.size == @spectrum_size()
+  claim result.size == @size()
+
+  @inverse_over(spectrum, 1)
+}
+
+fn RealPlan.inverse_over(self, spectrum: [Complex<T>], divisor: Size) -> List<T> {
   require spectrum.size == @spectrum_size()
   claim result.size == @size()
 

@@ -73,35 +73,6 @@ pub inline fn Extension.source_in(self, row: Source, position: Int) -> Source {
   }
 }
 
-// Copies an extended line, from a position on, into a target that starts as zeros.
-pub inline fn Extension.extend<Item: Copy + Owned>(
-  self,
-  line: [Item],
-  level: Item,
-  start: Int,
-  edit target: [Item],
-) {
-  for position in max(start, -@before)..min(start + target.size, @length + @after) {
-    match @source(position) {
-      :item(index) => target[position - start] = line[index]
-      :level => target[position - start] = level
-      :zero => {}
-    }
-  }
-}
-
-// The same for a line that's all at the level, as a row beyond an image's filled edge is.
-pub inline fn Extension.extend_level<Item: Copy + Owned>(
-  self,
-  level: Item,
-  start: Int,
-  edit target: [Item],
-) {
-  for k, edit item in target {
-    if @source_in(:level, start + k) is :level { item = level }
-  }
-}
-
 // Only a kernel that's longer than its signal needs the division, which is slow.
 inline fn phase_of(position: Int, period: Size) -> Size {
   if -period <= position < 0 { return position + period }
@@ -138,4 +109,46 @@ pub fn Extension.most_copies(self) -> Size {
       1 + wholes + Int(first + last > 0) + Int(parts_meet)
     }
   }
+}
+
+// All that lies around a signal: each axis's margins, and the level for those whose rule is fill.
+pub data Border<Item: Copy + Owned> {
+  outer: List<Extension>,  // For the axes before the last. A line has none, and an image has one.
+  columns: Extension,      // For the last axis.
+  level: Item,
+}
+
+// Takes an extension for each axis.
+pub fn Border.new(extensions: [Extension], take level: Item) -> Border<Item> {
+  require extensions.size > 0
+  claim never panics
+
+  last = extensions.size - 1
+  Border { outer: copy extensions[..last], columns: extensions[last], level }
+}
+
+// Copies an extended row, from a position on, into a target that starts as zeros.
+pub inline fn Border.extend_row(self, row: [Item], start: Int, edit target: [Item]) {
+  Extension { length, before, after, .. } = @columns
+  for position in max(start, -before)..min(start + target.size, length + after) {
+    match @columns.source(position) {
+      :item(index) => target[position - start] = row[index]
+      :level => target[position - start] = @level
+      :zero => {}
+    }
+  }
+}
+
+// The same for a row that's all at the level, as one beyond an image's filled edge is.
+pub inline fn Border.extend_level_row(self, start: Int, edit target: [Item]) {
+  for k, edit item in target {
+    if @columns.source_in(:level, start + k) is :level { item = @level }
+  }
+}
+
+// The most times that one item appears in the extended signal.
+pub fn Border.most_copies(self) -> Size {
+  var copies = @columns.most_copies()
+  for extension in @outer { copies *= extension.most_copies() }
+  copies
 }

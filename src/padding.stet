@@ -1,7 +1,7 @@
 // How a convolution's arrays are padded to a shape that's fast to transform, and how its result is
 // taken back out. A transform convolves circularly, so the padding has to keep the ends apart.
 import ./divisors { has_small_factors }
-import ./edges { Extension, Source }
+import ./edges { Border, Extension, Source }
 import ./factors { fast_length, is_smooth }
 import ./products { are_axes, is_within, product, product_of_larger, product_only_grows }
 import ./scalar { Scalar }
@@ -255,18 +255,16 @@ pub fn Padding.unpad<Item: Copy + Owned>(
 pub fn Padding.extend<Item: Copy + Owned>(
   self,
   signal: [Item],
-  extensions: [Extension],
-  level: Item,
+  border: Border<Item>,
   zero: Item,
 ) -> List<Item> {
   var padded = List.filled(@padded.size, zero)
-  last = extensions[extensions.size - 1]
-  for row, source in source_rows(extensions[..extensions.size - 1], @padded.lengths) {
+  (columns, start) = (border.columns.length, -border.columns.before)
+  for row, source in source_rows(border.outer, @padded.lengths) {
     edit target = padded.chunk(row, @padded.columns())
     match source {
-      :item(index) =>
-        last.extend(signal.chunk(index, last.length), level, -last.before, edit target)
-      :level => last.extend_level(level, -last.before, edit target)
+      :item(index) => border.extend_row(signal.chunk(index, columns), start, edit target)
+      :level => border.extend_level_row(start, edit target)
       :zero => {}
     }
   }

@@ -9,7 +9,7 @@ import parallel
 import cpu/simd512
 import ./board { Board, Span }
 import ./circle { Circle }
-import ./edges { Extension }
+import ./edges { Border }
 import ./grid_convolution { Gains }
 import ./folding { Sides }
 import ./grid { Grid }
@@ -93,19 +93,12 @@ fn Patches.gains_in<T, n>(self, kernel: [T]) -> Gains<T> {
   })
 }
 
-// Fills a filter's output. A line has one extension, and an image has two.
-pub fn Patches.filter(
-  self,
-  gains: Gains<T>,
-  signal: [T],
-  extensions: [Extension],
-  level: T,
-  edit output: [T],
-) {
+// Fills a filter's output.
+pub fn Patches.filter(self, gains: Gains<T>, signal: [T], border: Border<T>, edit output: [T]) {
   if is_low_precision<T>() {
-    @filter_in<16>(gains, signal, extensions, level, edit output)
+    @filter_in<16>(gains, signal, border, edit output)
   } else {
-    @filter_in<8>(gains, signal, extensions, level, edit output)
+    @filter_in<8>(gains, signal, border, edit output)
   }
 }
 
@@ -113,17 +106,15 @@ fn Patches.filter_in<T, n>(
   self,
   gains: Gains<T>,
   signal: [T],
-  extensions: [Extension],
-  level: T,
+  border: Border<T>,
   edit output: [T],
 ) {
-  (rows, columns) = (extensions[0], extensions[extensions.size - 1])
   (down, is_paired) = (@step().rows, @is_paired(output.size))
   @fill<n>(gains, edit output, (row, column) => {
     Lanes {
-      re: @load_shifted<n>(signal, level, rows, columns, row, column),
+      re: @load_shifted<n>(signal, border, row, column),
       im: if is_paired {
-        @load_shifted<n>(signal, level, rows, columns, row + down, column)
+        @load_shifted<n>(signal, border, row + down, column)
       } else {
         [T.from_int(0); n]
       },
@@ -140,24 +131,23 @@ pub fn Patches.is_paired(self, size: Size) -> Bool { size > @band_size() / 2 }
 inline fn Patches.load_shifted<T, n>(
   self,
   signal: [T],
-  level: T,
-  rows: Extension,
-  columns: Extension,
+  border: Border<T>,
   row: Int,
   column: Int,
 ) -> [T; n] {
-  (width, position) = (@signal_width, column + columns.after)
+  (width, position) = (@signal_width, column + border.columns.after)
   if @grid.is_line {
     signal.prefetch((row + loads_ahead) * width + position)
-    return load_extended<T, n>(signal, level, columns, row * width + position)
+    return load_extended<T, n>(signal, border, row * width + position)
   }
 
+  rows = border.outer[0]
   match rows.source(row + rows.after) {
     :item(source) => {
       signal.prefetch((source + loads_ahead) * width + position)
-      load_extended<T, n>(signal.chunk(source, width), level, columns, position)
+      load_extended<T, n>(signal.chunk(source, width), border, position)
     }
-    :level => load_level<T, n>(level, columns, position)
+    :level => load_level<T, n>(border, position)
     :zero => [T.from_int(0); n]
   }
 }

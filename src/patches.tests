@@ -3,7 +3,7 @@ import /tests/direct {
 }
 import /tests/floats { Measured, distance, exact }
 import ./complex { Complex }
-import ./edges { Edge }
+import ./edges { Edge, Extension }
 
 fn is_accurate<T: Measured>(patching: Patching) -> Bool {
   (a, b, output) = (patching.signal, patching.kernel, patching.output())
@@ -59,13 +59,8 @@ fn filters_accurately<T: Measured>(patching: Patching, edges: [Edge], anchors: [
   patches = Patches.new(Patching { ..patching, is_filter: true }, Circle<T>.new())
   level = T.from_int(-2)
   var found = List.filled(signal.size, T.from_int(1000))
-  patches.filter(
-    patches.gains(kernel),
-    signal,
-    extensions[Int(patching.is_line)..],
-    level,
-    edit found,
-  )
+  border = Border(extensions[Int(patching.is_line)..], level)
+  patches.filter(patches.gains(kernel), signal, border, edit found)
   (x, y) = (signal.map(item => item.precise()), kernel.map(item => item.precise()))
   expected = direct_filter(lengths, x, taps, y, edges, anchor, level.precise())
   copies = F64(extensions[0].most_copies() * extensions[1].most_copies())

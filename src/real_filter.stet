@@ -4,7 +4,7 @@ import ./channels { Channels }
 import ./complex { Complex }
 import ./convolution { RealMethod }
 import ./division { Division }
-import ./edges { Edge, Extension }
+import ./edges { Border, Edge, Extension }
 import ./grid_convolution { Gains }
 import ./padding { Padding, are_convolvable, has_patch_room }
 import ./patches { Patches }
@@ -34,8 +34,7 @@ pub type RealFilter<T: Scalar> {
   // If this is set, the rest are for one channel, and otherwise for the whole.
   internal readonly channels: Channels?,
   padding: Padding,  // Its output has the extended signal's shape.
-  extensions: List<Extension>,
-  level: T,
+  border: Border<T>,
   internal readonly method: FilterMethod<T>,
 }
 
@@ -83,8 +82,7 @@ pub fn RealFilter.new(
     shape,
     channels,
     padding,
-    extensions,
-    level,
+    border: Border(extensions, level),
   }
 }
 
@@ -224,13 +222,10 @@ pub fn RealFilter.apply(self, signal: [T]) -> List<T> fails WrongSize {
 // Filters one channel, or the whole signal if it isn't split.
 fn RealFilter.convolve(self, signal: [T], edit output: [T]) {
   match @method {
-    :patches(patches, gains) => {
-      extensions = @padding.output.long_axes().map(axis => @extensions[axis])
-      patches.filter(gains, signal, extensions, @level, edit output)
-    }
+    :patches(patches, gains) => patches.filter(gains, signal, @border, edit output)
     :padded(plan, gains) => {
       {
-        var spectrum = plan.forward(@padding.extend(signal, @extensions, @level, T.from_int(0)))
+        var spectrum = plan.forward(@padding.extend(signal, @border, T.from_int(0)))
         multiply_spectra(edit spectrum, gains, plan.size())
         @padding.crop(plan.unscaled_inverse(spectrum), edit output)
       } catch _ {
@@ -247,15 +242,8 @@ pub fn RealFilter.error_bound(self) -> F64 {
   match @method {
     :patches(patches, _) => {
       layers = if patches.is_paired(@padding.signal.size) { 2 } else { 1 }
-      filter_error<T>(loaded_patch_error(patches.grid), layers * @most_copies())
+      filter_error<T>(loaded_patch_error(patches.grid), layers * @border.most_copies())
     }
-    :padded(plan, _) => filter_error<T>(plan.roundings(), @most_copies())
+    :padded(plan, _) => filter_error<T>(plan.roundings(), @border.most_copies())
   }
-}
-
-// The most times that one item appears in the extended signal.
-fn RealFilter.most_copies(self) -> Size {
-  var copies = 1
-  for extension in @extensions { copies *= extension.most_copies() }
-  copies
 }

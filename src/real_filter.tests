@@ -14,10 +14,11 @@ fn are_near(found: [F64], expected: [F64], allowed: F64) -> Bool {
 // Whether a filter that was made from this kernel gives what's expected, within its bound. A level
 // counts in the signal's norm for each place that it fills.
 fn gives(filter: RealFilter<F64>, kernel: [F64], signal: [F64], expected: [F64]) -> Bool {
-  (channel, edges) = (filter.padding, filter.extensions.map(extension => extension.edge))
+  (channel, border) = (filter.padding, filter.border)
+  edges = (border.outer + [border.columns]).map(extension => extension.edge)
   places = (filter.channels?.count else 1)
     * filled_places(channel.signal.lengths, channel.kernel.lengths, edges)
-  scale = norm(signal.list() + List.filled(places, filter.level)) * norm(kernel)
+  scale = norm(signal.list() + List.filled(places, border.level)) * norm(kernel)
   are_near(filter.apply(signal), expected, filter.error_bound() * scale)
 }
 
@@ -155,7 +156,8 @@ fn Problem.is_solved<T: Measured>(self, kinds: (Signal, Signal), seed: u16) -> B
   (a, b) = (signal.map(x => x.precise()), kernel.map(x => x.precise()))
   found = filter.apply(signal)
   expected = direct_filter(@signal, a, @kernel, b, edges, anchor, level.precise())
-  limit = min(filter.error_bound(), 100.0 * T.unit_roundoff() * F64(filter.most_copies()).sqrt())
+  copies = F64(filter.border.most_copies())
+  limit = min(filter.error_bound(), 100.0 * T.unit_roundoff() * copies.sqrt())
   places = filled_places(@signal, @kernel, edges)
   allowed = limit * filled_norm(a, level.precise(), places) * norm(b.map(x => x.high))
   gaps = List.filled_by(found.size, at => found[at].precise().minus(expected[at]).high.abs())

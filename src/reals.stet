@@ -1,5 +1,5 @@
 // Moves real numbers in and out of lanes.
-import ./edges { Extension }
+import ./edges { Border }
 import ./scalar { Scalar }
 
 // Loads n items from `at` on. Only the lanes from `first` up to `end` are kept, and the others get
@@ -36,29 +36,27 @@ fn edge_row<T: Scalar, n>(items: [T], at: Int) -> [T; n] {
   row
 }
 
-// Loads n items of an extended line, from a position on.
-pub inline fn load_extended<T: Scalar, n>(
-  items: [T],
-  level: T,
-  extension: Extension,
-  at: Int,
-) -> [T; n] {
+// Loads n items of an extended row, from a position on.
+pub inline fn load_extended<T: Scalar, n>(items: [T], border: Border<T>, at: Int) -> [T; n] {
   if 0 <= at <= items.size - n { return whole_row<T, n>(items[at..at + n]) }
-  if at + n <= -extension.before or at >= items.size + extension.after { return [T.from_int(0); n] }
-  margin_row<T, n>(items, level, extension, at)
+  if at + n <= -border.columns.before or at >= items.size + border.columns.after {
+    return [T.from_int(0); n]
+  }
+
+  margin_row<T, n>(items, border, at)
 }
 
-fn margin_row<T: Scalar, n>(items: [T], level: T, extension: Extension, at: Int) -> [T; n] {
+fn margin_row<T: Scalar, n>(items: [T], border: Border<T>, at: Int) -> [T; n] {
   var row = [T.from_int(0); n]
-  extension.extend(items, level, at, edit row)
+  border.extend_row(items, at, edit row)
   row
 }
 
-// The same for a line that's all at the level, as a row beyond an image's filled edge is.
-pub fn load_level<T: Scalar, n>(level: T, extension: Extension, at: Int) -> [T; n] {
-  if 0 <= at <= extension.length - n { return [level; n] }
+// The same for a row that's all at the level, as one beyond an image's filled edge is.
+pub fn load_level<T: Scalar, n>(border: Border<T>, at: Int) -> [T; n] {
+  if 0 <= at <= border.columns.length - n { return [border.level; n] }
   var row = [T.from_int(0); n]
-  extension.extend_level(level, at, edit row)
+  border.extend_level_row(at, edit row)
   row
 }
 

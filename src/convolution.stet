@@ -1,15 +1,11 @@
 // Plans for convolutions, which multiply two spectra.
 import ./bounds { convolution_error, patch_error }
-import ./channels { Channels }
-import ./circle { Circle }
 import ./complex { Complex }
+import ./convolver { Convolver }
 import ./division { Division }
-import ./lanes { lane_count }
 import ./padding {
   Padding, are_convolvable, circular_room, has_patch_room, has_room, is_full_size, linear_room,
 }
-import ./patches { Patches }
-import ./patching { Patching }
 import ./plan { Plan }
 import ./real_plan { RealPlan }
 import ./scalar { Scalar }
@@ -90,17 +86,7 @@ pub fn Convolution.error_bound(self) -> F64 {
 }
 
 // The same for real data, in about half the time and memory.
-pub type RealConvolution<T: Scalar> {
-  whole: Padding,
-  // If this is set, the padding and the method are for one channel, and otherwise for the whole.
-  // The padding may have fewer axes.
-  internal readonly channels: Channels?,
-  padding: Padding,
-  internal readonly method: RealMethod<T>,
-}
-  claim if @method is :padded(plan) { plan.size() == @padding.padded.size }
-
-internal type RealMethod<T: Scalar> = patches(Patches<T>) | padded(RealPlan<T>)
+pub type RealConvolution<T: Scalar> { whole: Padding, internal readonly convolver: Convolver<T> }
 
 pub fn RealConvolution.linear(signal_lengths: [Int], kernel_lengths: [Int]) -> RealConvolution<T>
     fails BadShape {
@@ -121,8 +107,7 @@ pub fn RealConvolution.linear(signal_lengths: [Int], kernel_lengths: [Int]) -> R
   }
 
   whole = Padding.linear(signal_lengths, kernel_lengths)
-  Division { channels, padding, patching, .. } = Division.choose<T>(whole, false)
-  RealConvolution { method: RealMethod<T>.new(padding, patching), whole, channels, padding }
+  RealConvolution { convolver: Convolver<T>.new(Division.choose<T>(whole, false)), whole }
 }
 
 pub fn RealConvolution.circular(lengths: [Int]) -> RealConvolution<T> fails BadShape {
@@ -134,29 +119,7 @@ pub fn RealConvolution.circular(lengths: [Int]) -> RealConvolution<T> fails BadS
   claim if succeeds { result.output_lengths() == lengths }
 
   whole = Padding.circular(lengths)
-  padding = whole.along(whole.output.needed_axes())  // A last axis of 1 couldn't be halved.
-  RealConvolution { method: RealMethod<T>.new(padding, none), whole, channels: none, padding }
-}
-
-internal fn RealMethod.new(padding: Padding, patching: Patching?) -> RealMethod<T> fails BadShape {
-  spec size = if patching is some(chosen) {
-    chosen.patch.rows * chosen.patch.columns
-  } else {
-    padding.padded.size
-  }
-
-  proved require if patching is some(chosen) { chosen.is_usable(lane_count<T>()) }
-  claim never panics
-  claim succeeds == is_in_range<T>(size)
-  claim if succeeds { result.transform_size() == size }
-
-  if patching is some(chosen) {
-    check_range<T>(chosen.patch.rows * chosen.patch.columns)
-    return :patches(Patches.new(chosen, Circle<T>.new()))
-  }
-
-  check_range<T>(padding.padded.size)
-  :padded(RealPlan<T>.for_shape(padding.padded))
+  RealConvolution { convolver: Convolver<T>.new(Division.undivided(whole)), whole }
 }
 
 pub spec fn RealConvolution.takes(self, signal_size: Int, kernel_size: Int) -> Bool {
@@ -165,14 +128,7 @@ pub spec fn RealConvolution.takes(self, signal_size: Int, kernel_size: Int) -> B
 
 pub fn RealConvolution.output_lengths(self) -> [Int] { @whole.output.lengths }
 
-internal fn RealConvolution.transform_size(self) -> Size { @method.transform_size() }
-
-internal fn RealMethod.transform_size(self) -> Size {
-  match self {
-    :patches(patches) => patches.grid.size()
-    :padded(plan) => plan.size()
-  }
-}
+internal fn RealConvolution.transform_size(self) -> Size { @convolver.transform_size() }
 
 pub fn RealConvolution.apply(self, signal: [T], kernel: [T]) -> List<T> fails WrongSize {
   claim succeeds == @takes(signal.size, kernel.size)
@@ -180,31 +136,21 @@ pub fn RealConvolution.apply(self, signal: [T], kernel: [T]) -> List<T> fails Wr
 
   @whole.signal.check(signal.size)
   @whole.kernel.check(kernel.size)
-  if @method is :padded(plan) and @padding.output.size == @whole.output.size {
-    return convolve_padded(plan, @padding, signal, kernel)
+
+  // A lone padded transform makes a list of its own, which needn't be copied.
+  padding = @convolver.division.padding
+  if @convolver.method is :padded(plan) and padding.output.size == @whole.output.size {
+    return convolve_padded(plan, padding, signal, kernel)
   }
 
-  zero = T.from_int(0)
-  var output = List.filled(@whole.output.size, zero)
-  if @channels is some(channels) {
-    channels.convolve_each(signal, edit output, zero, (channel, edit part) => {
-      @convolve(channel, kernel, edit part)
-    })
-  } else {
-    @convolve(signal, kernel, edit output)
-  }
-
-  output
-}
-
-// Convolves one channel, or the whole signal if it isn't split.
-fn RealConvolution.convolve(self, signal: [T], kernel: [T], edit output: [T]) {
-  match @method {
-    :patches(patches) => patches.convolve(signal, kernel, edit output)
-    :padded(plan) => {
-      for at, x in convolve_padded(plan, @padding, signal, kernel) { output[at] = x }
+  @convolver.by_channel(signal, @whole.output.size, (channel, edit output) => {
+    match @convolver.method {
+      :patches(patches) => patches.convolve(channel, kernel, edit output)
+      :padded(plan) => {
+        for at, x in convolve_padded(plan, padding, channel, kernel) { output[at] = x }
+      }
     }
-  }
+  })
 }
 
 fn convolve_padded<T: Scalar>(
@@ -231,10 +177,10 @@ fn convolve_padded<T: Scalar>(
 
 // No item of the output is off by more than this, times the signal's norm, times the kernel's.
 pub fn RealConvolution.error_bound(self) -> F64 {
-  roundings = match @method {
+  roundings = match @convolver.method {
     :patches(patches) => patch_error(patches.grid)
     :padded(plan) => plan.roundings()
   }
 
-  convolution_error<T>(roundings, @padding.max_terms())
+  convolution_error<T>(roundings, @convolver.division.padding.max_terms())
 }

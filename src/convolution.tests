@@ -204,7 +204,7 @@ test "so is the bound for a stack with a prime axis" {
 
 test "so is the bound for patches" {
   plan = RealConvolution<F64>.linear([14, 14], [3, 3])
-  expect plan.method is :patches(patches)
+  expect plan.convolver.method is :patches(patches)
     and patches.grid.rows() == 8
     and patches.grid.columns() == 24
 
@@ -226,7 +226,7 @@ test "data that doesn't fit is refused, even if the padding has room for it" {
 
 test "it's refused by a plan that cuts its signal into patches too" {
   plan = RealConvolution<F64>.linear([900], [5])
-  expect plan.method is :patches(_)
+  expect plan.convolver.method is :patches(_)
   (a, b, expected, found) = each((901, 5, 900, 901), (900, 4, 5, 4), (5, 900, 900, 5))
   expect plan.apply(real_noise<F64>(a, 1), real_noise<F64>(b, 2)) fails WrongSize {
     expected,

@@ -41,7 +41,21 @@ pub spec fn Division.is_usable<T: Scalar>(self, axes: Int) -> Bool {
   @padding.is_linear()
     and @axes.size == @padding.signal.lengths.size
     and (every axis in @axes { 0 <= axis < axes })
-    and if @patching is some(chosen) { chosen.is_usable(lane_count<T>()) }
+    and @has_usable_patches<T>()
+}
+
+pub spec fn Division.has_usable_patches<T: Scalar>(self) -> Bool {
+  if @patching is some(chosen) { chosen.is_usable(lane_count<T>()) }
+}
+
+// One padded transform of the whole. It leaves out the axes of length 1, since a last one couldn't
+// be halved.
+pub fn Division.undivided(whole: Padding) -> Division {
+  claim never panics
+  claim result.patching is none and result.padding.padded.size <= whole.padded.size
+
+  axes = whole.output.needed_axes()
+  Division { channels: none, padding: whole.along(axes), axes, patching: none }
 }
 
 pub fn Division.choose<T: Scalar>(whole: Padding, is_filter: Bool) -> Division {
@@ -91,7 +105,7 @@ fn Division.of_images<T: Scalar>(whole: Padding, axis: Size, is_filter: Bool) ->
 
 // Whether the float type has the range for its transform.
 fn Division.fits<T: Scalar>(self) -> Bool {
-  proved require if @patching is some(chosen) { chosen.is_usable(lane_count<T>()) }
+  proved require @has_usable_patches<T>()
   claim never panics
   claim result == is_in_range<T>(@transform_size())
 
@@ -102,7 +116,7 @@ fn Division.fits<T: Scalar>(self) -> Bool {
 // cuts the kernel.
 fn Division.beats_lines<T: Scalar>(self, is_filter: Bool) -> Bool {
   proved require @padding.is_linear()
-  proved require if @patching is some(chosen) { chosen.is_usable(lane_count<T>()) }
+  proved require @has_usable_patches<T>()
   claim never panics
 
   if @patching is some(own) and @is_quick_in<T>(own) { return true }

@@ -1,15 +1,12 @@
 // Filters, which convolve real signals with one kernel, and keep their size.
 import ./bounds { filter_error, loaded_patch_error }
-import ./channels { Channels }
 import ./complex { Complex }
-import ./convolution { RealMethod }
+import ./convolver { Convolver }
 import ./division { Division }
 import ./edges { Border, Edge, Extension }
 import ./grid_convolution { Gains }
 import ./padding { Padding, are_convolvable, has_patch_room }
-import ./patches { Patches }
 import ./products { product }
-import ./real_plan { RealPlan }
 import ./scalar { Scalar }
 import ./scaling { multiply_spectra }
 import ./shape { BadShape, Shape, WrongSize, is_in_range, max_axis }
@@ -31,17 +28,13 @@ BadFilter is Shown {
 // filter never changes it.
 pub type RealFilter<T: Scalar> {
   shape: Shape,
-  // If this is set, the rest are for one channel, and otherwise for the whole.
-  internal readonly channels: Channels?,
-  padding: Padding,  // Its output has the extended signal's shape.
-  border: Border<T>,
-  internal readonly method: FilterMethod<T>,
+  internal readonly convolver: Convolver<T>,  // Its padding's output is an extended channel.
+  border: Border<T>,                          // For one channel.
+  gains: KernelGains<T>,
 }
 
-// A real convolution's methods, each with the kernel's spectrum.
-internal type FilterMethod<T: Scalar> =
-  | patches(Patches<T>, Gains<T>)
-  | padded(RealPlan<T>, List<Complex<T>>)
+// The kernel's spectrum, in the layout that the convolver's method needs.
+type KernelGains<T: Scalar> = tiled(Gains<T>) | compact(List<Complex<T>>)
 
 // Whether there's an edge rule for each axis, and any anchor is an index into the kernel.
 spec fn are_suited(kernel: [Int], edges: [Edge], anchor: [Int]?) -> Bool {
@@ -75,78 +68,53 @@ pub fn RealFilter.new(
     result.lengths() == signal_lengths and result.size() == product(signal_lengths)
   }
 
-  Outline { shape, channels, padding, extensions, method } =
-    Outline<T>.new(signal_lengths, kernel_lengths, kernel.size, edges, anchor)
+  (shape, convolver, extensions) =
+    check_and_plan<T>(signal_lengths, kernel_lengths, kernel.size, edges, anchor)
   RealFilter {
-    method: with_spectrum(method, padding, kernel),
-    shape,
-    channels,
-    padding,
+    gains: transform_kernel(convolver, kernel),
     border: Border(extensions, level),
+    shape,
+    convolver,
   }
 }
 
-// All of a filter but its kernel's spectrum. Unlike a transform, making this is proved not to
-// panic.
-data Outline<T: Scalar> {
-  shape: Shape,
-  channels: Channels?,
-  padding: Padding,
-  extensions: List<Extension>,
-  method: RealMethod<T>,
-}
-
-fn Outline.new(
+// Gives the signal's shape, the convolver and one channel's extensions. It's apart from
+// transforming the kernel because, unlike that, it's proved not to panic.
+fn check_and_plan<T: Scalar>(
   signal: [Int],
   kernel: [Int],
   items: Size,
   edges: [Edge],
   anchor: [Int]?,
-) -> Outline<T> fails BadShape | BadFilter | WrongSize {
+) -> (Shape, Convolver<T>, List<Extension>) fails BadShape | BadFilter | WrongSize {
   spec is_sound = is_valid(signal, kernel, items, edges, anchor)
   claim never panics
   claim if succeeds or fails BadShape.beyond_range { is_sound }
-  claim if succeeds { is_in_range<T>(result.method.transform_size()) }
+  claim if succeeds { is_in_range<T>(result.1.transform_size()) }
   claim if is_sound and has_patch_room<T>(signal, kernel) { succeeds }
-  claim if succeeds { result.shape.lengths == signal }
+  claim if succeeds { result.0.lengths == signal and result.2.size > 0 }
 
   whole = Padding.linear(signal, kernel)
   extensions = extensions_for(whole, edges, anchor)
   whole.kernel.check(items)
 
-  Division { channels, axes, padding, patching } = Division.choose<T>(whole, true)
-  Outline {
-    shape: whole.signal,
-    channels: channels.map(found => found.keeping_size()),
-    extensions: extensions_along(extensions, axes, padding.signal),
-    method: RealMethod<T>.new(padding, patching),
-    padding,
-  }
+  var division = Division.choose<T>(whole, true)
+  division.channels = division.channels.map(found => found.keeping_size())
+  for_channel = extensions_along(extensions, division.axes, division.padding.signal)
+  (whole.signal, Convolver<T>.new(division), for_channel)
 }
 
-fn with_spectrum<T: Scalar>(
-  take method: RealMethod<T>,
-  padding: Padding,
-  kernel: [T],
-) -> FilterMethod<T> {
-  claim result.transform_size() == (old method).transform_size()
-
-  match take method {
-    :patches(patches) => {
-      gains = patches.gains(kernel)
-      :patches(patches, gains)
-    }
+fn transform_kernel<T: Scalar>(convolver: Convolver<T>, kernel: [T]) -> KernelGains<T> {
+  padding = convolver.division.padding
+  zero = T.from_int(0)
+  match convolver.method {
+    :patches(patches) => :tiled(patches.gains(kernel))
     :padded(plan) => {
-      gains = padding.with_padded(
-        padding.kernel,
-        kernel,
-        T.from_int(0),
-        x => plan.forward(x),
-      ) catch _ {
+      gains = padding.with_padded(padding.kernel, kernel, zero, x => plan.forward(x)) catch _ {
         panic("a kernel that fits doesn't fit its own plan")
       }
 
-      :padded(plan, gains)
+      :compact(gains)
     }
   }
 }
@@ -192,46 +160,31 @@ fn extensions_along(all: [Extension], axes: [Int], channel: Shape) -> List<Exten
 pub fn RealFilter.lengths(self) -> [Int] { @shape.lengths }
 pub fn RealFilter.size(self) -> Size { @shape.size }
 
-internal fn RealFilter.transform_size(self) -> Size { @method.transform_size() }
-
-fn FilterMethod.transform_size(self) -> Size {
-  match self {
-    :patches(patches, _) => patches.grid.size()
-    :padded(plan, _) => plan.size()
-  }
-}
+internal fn RealFilter.transform_size(self) -> Size { @convolver.transform_size() }
 
 pub fn RealFilter.apply(self, signal: [T]) -> List<T> fails WrongSize {
   claim succeeds == (signal.size == @size())
   claim if succeeds { result.size == product(@lengths()) }
 
   @shape.check(signal.size)
-  zero = T.from_int(0)
-  var output = List.filled(signal.size, zero)
-  if @channels is some(channels) {
-    channels.convolve_each(signal, edit output, zero, (channel, edit part) => {
-      @convolve(channel, edit part)
-    })
-  } else {
-    @convolve(signal, edit output)
-  }
-
-  output
+  @convolver.by_channel(signal, signal.size, (channel, edit output) => {
+    @filter_channel(channel, edit output)
+  })
 }
 
-// Filters one channel, or the whole signal if it isn't split.
-fn RealFilter.convolve(self, signal: [T], edit output: [T]) {
-  match @method {
-    :patches(patches, gains) => patches.filter(gains, signal, @border, edit output)
-    :padded(plan, gains) => {
-      {
-        var spectrum = plan.forward(@padding.extend(signal, @border, T.from_int(0)))
-        multiply_spectra(edit spectrum, gains, plan.size())
-        @padding.crop(plan.unscaled_inverse(spectrum), edit output)
-      } catch _ {
+fn RealFilter.filter_channel(self, signal: [T], edit output: [T]) {
+  padding = @convolver.division.padding
+  match (@convolver.method, @gains) {
+    (:patches(patches), :tiled(gains)) => patches.filter(gains, signal, @border, edit output)
+    (:padded(plan), :compact(gains)) => {
+      var spectrum = plan.forward(padding.extend(signal, @border, T.from_int(0))) catch _ {
         panic("a signal that fits doesn't fit its own plan")
       }
+
+      multiply_spectra(edit spectrum, gains, plan.size())
+      padding.crop(plan.unscaled_inverse(spectrum), edit output)
     }
+    else => panic("the kernel was transformed for another method")
   }
 }
 
@@ -239,11 +192,11 @@ fn RealFilter.convolve(self, signal: [T], edit output: [T]) {
 // norm is of the signal that `apply` is given, before it's extended, but it counts the level
 // as one more item for each place that the level fills.
 pub fn RealFilter.error_bound(self) -> F64 {
-  match @method {
-    :patches(patches, _) => {
-      layers = if patches.is_paired(@padding.signal.size) { 2 } else { 1 }
+  match @convolver.method {
+    :patches(patches) => {
+      layers = if patches.is_paired(@convolver.division.padding.signal.size) { 2 } else { 1 }
       filter_error<T>(loaded_patch_error(patches.grid), layers * @border.most_copies())
     }
-    :padded(plan, _) => filter_error<T>(plan.roundings(), @border.most_copies())
+    :padded(plan) => filter_error<T>(plan.roundings(), @border.most_copies())
   }
 }

@@ -14,9 +14,9 @@ fn are_near(found: [F64], expected: [F64], allowed: F64) -> Bool {
 // Whether a filter that was made from this kernel gives what's expected, within its bound. A level
 // counts in the signal's norm for each place that it fills.
 fn gives(filter: RealFilter<F64>, kernel: [F64], signal: [F64], expected: [F64]) -> Bool {
-  (channel, border) = (filter.padding, filter.border)
+  (channel, border) = (filter.convolver.division.padding, filter.border)
   edges = (border.outer + [border.columns]).map(extension => extension.edge)
-  places = (filter.channels?.count else 1)
+  places = (filter.convolver.division.channels?.count else 1)
     * filled_places(channel.signal.lengths, channel.kernel.lengths, edges)
   scale = norm(signal.list() + List.filled(places, border.level)) * norm(kernel)
   are_near(filter.apply(signal), expected, filter.error_bound() * scale)
@@ -229,8 +229,8 @@ test "so do channels, in patches or padded, whichever input is larger" (choices:
 
   for (signal, kernel) in shapes {
     ones = List.filled(size_of(kernel), 1.0)
-    expect RealFilter<F64>.new(signal, kernel, ones, kernel.map(_ => Edge.zero)).channels
-      is not none
+    filter = RealFilter<F64>.new(signal, kernel, ones, kernel.map(_ => Edge.zero))
+    expect filter.convolver.division.channels is not none
     problem = Problem { signal, kernel, choices: copy choices[..signal.size] }
     expect problem.is_solved<F64>(noises, 1)
   }
@@ -329,7 +329,7 @@ test "the bound is the one in ERRORS.md" {
 test "so is the bound for patches, whether they're in pairs or not" {
   (rows, layers) = each((14, 2.0), (6, 1.0))
   filter = RealFilter<F64>.new([rows, 14], [3, 3], List.filled(9, 1.0), [:mirror, :mirror])
-  expect filter.method is :patches(patches, _)
+  expect filter.convolver.method is :patches(patches)
     and patches.grid.rows() == 8
     and patches.grid.columns() == 24
 

@@ -20,7 +20,7 @@ fn Threaded.are_all_shared<T: Scalar>(self) -> Bool {
   })
     and Plan<T>.new([@prime]).steps is [:bluestein(bluestein)]
     and bluestein.gains.mirror_sum is not none
-    and RealConvolution<T>.linear([@taps], [@taps]).method is :patches(patches)
+    and RealConvolution<T>.linear([@taps], [@taps]).convolver.method is :patches(patches)
     and patches.grid.is_shared
 }
 

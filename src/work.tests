@@ -83,8 +83,8 @@ test "last axes of 1 don't cost a real plan its grid, or a convolution its halve
     longer = lengths + List.filled(ones, 1)
     expect RealPlan<F32>.new(longer).method is :grid(_)
       or RealPlan<F32>.new(lengths).method is not :grid(_)
-    expect RealConvolution<F32>.circular(longer).method is :padded(plan)
-      and RealConvolution<F32>.circular(lengths).method is :padded(plain)
+    expect RealConvolution<F32>.circular(longer).convolver.method is :padded(plan)
+      and RealConvolution<F32>.circular(lengths).convolver.method is :padded(plain)
       and plan.spectrum_size() <= plain.spectrum_size()
   }
 }
@@ -100,8 +100,8 @@ fn patch_work(patches: Patches<F32>, size: Size) -> Int {
 }
 
 fn real_convolution_work(plan: RealConvolution<F32>) -> Int {
-  count = plan.channels?.count else 1
-  count * match plan.method {
+  count = plan.convolver.division.channels?.count else 1
+  count * match plan.convolver.method {
     :patches(patches) => patch_work(patches, size_of(plan.output_lengths()) / count)
     :padded(padded) => 3 * real_work(padded)
   }
@@ -200,7 +200,7 @@ test "channels plan little more work or working space than convolving each one d
     signal: List<Int> = [count[0], rows, count[1], columns, count[2]]
     plan = RealConvolution<F32>.linear(signal, [1, height, 1, width, 1])
     by_hand = size_of(count) * real_convolution_work(one)
-    if width == 1 and plan.method is :patches(patches) and not patches.grid.is_line {
+    if width == 1 and plan.convolver.method is :patches(patches) and not patches.grid.is_line {
       expect real_convolution_work(plan) <= 4 * by_hand
       expect plan.transform_size() <= 80_000 + size_of(plan.output_lengths()) / 4
     } else {
@@ -221,10 +221,10 @@ fn filter_for(signal: [Int], kernel: [Int]) -> RealFilter<F32> {
 
 // This is for applying it, which leaves out the kernel's transform.
 fn filter_work(filter: RealFilter<F32>) -> Int {
-  count = filter.channels?.count else 1
-  count * match filter.method {
-    :patches(patches, _) => 2 * pair_count(patches, filter.size() / count) * grid_work(patches.grid)
-    :padded(padded, _) => 2 * real_work(padded)
+  count = filter.convolver.division.channels?.count else 1
+  count * match filter.convolver.method {
+    :patches(patches) => 2 * pair_count(patches, filter.size() / count) * grid_work(patches.grid)
+    :padded(padded) => 2 * real_work(padded)
   }
 }
 

@@ -13,11 +13,22 @@ import ./shape { has_range_for, is_in_range }
 // A shorter line takes longer to set up than to convolve.
 const short_line = 512
 
-// A shared patch with this many rows of lanes needs no more memory than four cores' own patches do.
-const small_patch_rows = 4000
+// A private patch isn't worth having unless this share of it gives new outputs.
+const min_useful_share = 0.2
+
+// An image that's no more tiles wide than this has no work for more than two cores.
+const two_cores_tiles = 4
+
+// A shared patch needs about six times its own size in memory. With this many vectors, that's no
+// more than four cores' private patches need. It may add one more for every few of the output's.
+const small_patch_vectors = 4000
+const outputs_per_patch_item = 4
 
 // One with more than this many is far beyond the cores' caches.
-const large_patch_rows = 65_536
+const large_patch_vectors = 65_536
+
+// How many tiles wide a kilobyte of an image's row is.
+const kilobyte_tiles = 16
 
 // The padding and the patching are for one channel, or for the whole if there are no channels.
 pub data Division {
@@ -140,18 +151,18 @@ fn Division.is_quick_in<T: Scalar>(self, patching: Patching) -> Bool {
   if not patching.is_shared {
     new_rows = F64(height - patching.kernel.rows + 1) / F64(height)
     return not is_tall
-      or new_rows * F64(output.columns) / F64(output.columns.round_up(width)) >= 0.2
+      or new_rows * F64(output.columns) / F64(output.columns.round_up(width)) >= min_useful_share
   }
 
-  // A shared one needs about six times its own size in memory, and it's slower than lines that can
-  // be used where they are. A large one only beats copying them out if the rows are a whole number
-  // of kilobytes long, since a column's items then compete for a few places in the cache.
+  // A shared one is slower than lines that can be used where they are. A large one only beats
+  // copying them out if the rows are a whole number of kilobytes long, since a column's items then
+  // compete for a few places in the cache.
   n = lane_count<T>()
-  rows = patching.size() / n
+  vectors = patching.size() / n
   is_tall
-    and output.columns > 4 * n  // Or there's no work for more than two cores.
-    and rows <= small_patch_rows + @padding.output.size / n / 4
-    and (rows <= large_patch_rows or output.columns % (16 * n) == 0)
+    and output.columns > two_cores_tiles * n
+    and vectors <= small_patch_vectors + @padding.output.size / n / outputs_per_patch_item
+    and (vectors <= large_patch_vectors or output.columns % (kilobyte_tiles * n) == 0)
 }
 
 // Each transform runs along these axes, and the others hold channels.

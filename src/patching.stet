@@ -10,12 +10,35 @@ import ./sheet { typical_cores }
 // A smaller output is quicker to make with one plain transform.
 const min_output_size = 128
 
-// A patch that one core does by itself has to fit in its cache, with the kernel's spectrum.
-const max_private_rows = 5000
+// A patch's size is counted in *vectors*, each of which is one row of one tile: n complex items, or
+// 128 bytes. A private patch, which one core does by itself, has to fit in that core's cache with
+// the kernel's spectrum.
+const max_private_vectors = 5000
 
 // A patch that all cores share has to be worth the sharing.
-const min_shared_rows = 4096
-const max_cached_rows = 32_768
+const min_shared_vectors = 4096
+
+// Each pass over a shared patch waits for memory about as long as it computes, or less if the
+// cores' caches hold it.
+const max_cached_vectors = 32_768
+const cached_slowdown = 1.6
+const uncached_slowdown = 2.0
+
+// What a transform costs besides its networks: for moving each vector, and for getting started.
+const cycles_per_vector = 10.0
+const setup_cycles = 1000.0
+
+// A board deals out its tiles in pairs, so it takes this many to keep every core busy.
+const busy_tiles = 2 * typical_cores
+
+// What a short, shared patch for one column is charged, so that its width doesn't favor sharing.
+const short_shared_slowdown = 1.25
+
+// Memory is slow to read in short pieces, so a patch that's one tile wide takes this much longer.
+const one_tile_penalty = 0.5
+
+// A private patch isn't charged that if its kernel leaves no room for this many tiles.
+const roomy_tiles = 8
 
 // A line's signal and kernel have one row.
 pub data Patching {
@@ -155,11 +178,11 @@ fn Patching.with_best_patch(self, n: Size) -> Patching? {
     invariant if best is some(found) { found.patch.rows * found.patch.columns <= tallest * widest }
 
     for (columns, across) in widths {
-      transform =
-        (F64(columns) * down + F64(rows) * across + 10.0 * F64(rows) * F64(columns)) / F64(n)
+      moving = cycles_per_vector * F64(rows) * F64(columns)
+      transform = (F64(columns) * down + F64(rows) * across + moving) / F64(n)
       for is_shared in [false, true] {
         choice = Patching { ..self, patch: Sides { rows, columns }, is_shared }
-        cycles = (transform + 1000.0) * (choice.transform_count(n) else continue)
+        cycles = (transform + setup_cycles) * (choice.transform_count(n) else continue)
         if cycles < least { (best, least) = (choice, cycles) }
       }
     }
@@ -204,18 +227,16 @@ fn Patching.transform_count(self, n: Size) -> F64? {
   rows = if @is_line { output.columns.ceil_div(@patch.columns) } else { output.rows }
   bands = rows.ceil_div(2 * (@patch.rows - overlap.rows))
   across = if @is_line { 1 } else { output.columns.ceil_div(@patch.columns - overlap.columns) }
-  board_rows = F64(@patch.rows) * F64(@patch.columns / n)
+  vectors = F64(@patch.rows) * F64(@patch.columns / n)
   if @is_shared {
-    if board_rows < F64(min_shared_rows) { return none }
+    if vectors < F64(min_shared_vectors) { return none }
 
-    // Each pass waits for memory about as long as it computes, or less if the cores' caches hold
-    // it.
-    slowness = if board_rows <= F64(max_cached_rows) { 1.6 } else { 2.0 }
+    slowness = if vectors <= F64(max_cached_vectors) { cached_slowdown } else { uncached_slowdown }
     return @thinness(n, across) * slowness * (2.0 * F64(bands) * F64(across) + 1.0)
       / F64(typical_cores)
   }
 
-  if board_rows > F64(max_private_rows) { return none }
+  if vectors > F64(max_private_vectors) { return none }
   @thinness(n, across) * 2.0 * F64(bands.ceil_div(typical_cores)) * F64(across) + 1.0
 }
 
@@ -232,15 +253,19 @@ fn Patching.thinness(self, n: Size, across: Int) -> F64 {
   // A board deals out its tiles in pairs, so a thin one leaves cores idle. With no overlap, a tall
   // one gains nothing from more than a pair for each core, and takes more memory.
   if @is_shared {
-    share = tiles / F64(2 * typical_cores)
+    share = tiles / F64(busy_tiles)
     if share < 1.0 { return min(1.0 / share, F64(typical_cores)) }
     if not is_one_column { return 1.0 }
 
     // A short one reads memory in longer pieces, but that shouldn't tip the choice towards sharing.
-    return if 2 * typical_cores * @patch.rows >= min_shared_rows { share } else { 1.25 }
+    return if busy_tiles * @patch.rows >= min_shared_vectors {
+      share
+    } else {
+      short_shared_slowdown
+    }
   }
 
   // Memory is slow to read in short pieces, but a very tall kernel leaves no room for more tiles.
-  has_room = 8 * @kernel.rows <= max_private_rows
-  if is_one_column and has_room and across > 1 { 1.0 + 0.5 / tiles } else { 1.0 }
+  has_room = roomy_tiles * @kernel.rows <= max_private_vectors
+  if is_one_column and has_room and across > 1 { 1.0 + one_tile_penalty / tiles } else { 1.0 }
 }

@@ -107,7 +107,7 @@ pub fn RealConvolution.linear(signal_lengths: [Int], kernel_lengths: [Int]) -> R
   }
 
   whole = Padding.linear(signal_lengths, kernel_lengths)
-  RealConvolution { convolver: Convolver<T>.new(Division.choose<T>(whole, false)), whole }
+  RealConvolution { convolver: Convolver<T>.new(Division.for_convolution<T>(whole)), whole }
 }
 
 pub fn RealConvolution.circular(lengths: [Int]) -> RealConvolution<T> fails BadShape {

@@ -1,5 +1,7 @@
+import ./filter_division { filter_division }
+
 fn count(signal: [Int], kernel: [Int]) -> Size? {
-  Division.choose<F64>(Padding.linear(signal, kernel), false).channels?.count
+  Division.for_convolution<F64>(Padding.linear(signal, kernel)).channels?.count
 }
 
 test "a signal is split if it has channels, unless an image's patches are quicker" {
@@ -11,13 +13,14 @@ test "a signal is split if it has channels, unless an image's patches are quicke
 }
 
 test "axes of length 1 are left out, so the last one can be halved" {
-  division = Division.choose<F64>(Padding.linear([1, 513, 1, 1, 1], [1, 2, 1, 2, 1]), false)
+  division = Division.for_convolution<F64>(Padding.linear([1, 513, 1, 1, 1], [1, 2, 1, 2, 1]))
   expect division.channels is none and division.padding.output.lengths == [514, 2]
 }
 
 fn image_of(signal: [Int], kernel: [Int]) -> List<Int> {
-  Division.choose<F64>(Padding.linear(signal, kernel), each(false, true)).padding.signal.lengths
-    .map(n => Int(n))
+  whole = Padding.linear(signal, kernel)
+  division = each(Division.for_convolution<F64>(whole), filter_division<F64>(whole))
+  division.padding.signal.lengths.map(n => Int(n))
 }
 
 test "a tall kernel of one column has an image's patches, whose rows take in the later axes" {
@@ -56,10 +59,10 @@ test "a thin filter gives each core its own patches wherever its convolution doe
   for taps in [kernel.0, kernel.0.isqrt()] {
     for width in [1, min(3, signal.1), min(kernel.1, signal.1)] {
       whole = Padding.linear([signal.0, signal.1], [taps, width])
-      expect Division.choose<F64>(whole, true).has_own_patches()
-        or not Division.choose<F64>(whole, false).has_own_patches()
-      expect Division.choose<F32>(whole, true).has_own_patches()
-        or not Division.choose<F32>(whole, false).has_own_patches()
+      expect filter_division<F64>(whole).has_own_patches()
+        or not Division.for_convolution<F64>(whole).has_own_patches()
+      expect filter_division<F32>(whole).has_own_patches()
+        or not Division.for_convolution<F32>(whole).has_own_patches()
     }
   }
 }

@@ -12,7 +12,7 @@ import ./circle { Circle }
 import ./edges { Border }
 import ./grid_convolution { Gains }
 import ./folding { Sides }
-import ./grid { Grid }
+import ./grid { Form, Grid }
 import ./lanes { Lanes, is_low_precision, lane_count, loads_ahead }
 import ./patching { Patching }
 import ./reals { load_extended, load_level, load_reals, nearest_lane, store_reals }
@@ -36,24 +36,20 @@ pub fn Patches.new(patching: Patching, circle: Circle<T>) -> Patches<T> {
   proved require patching.is_usable(lane_count<T>())
   claim never panics
 
+  Patching { inputs, output, patch, is_shared } = patching
+  form: Form = if inputs.is_line { :line } else { :image }
   Patches {
-    grid: Grid.new(
-      patching.patch,
-      if patching.is_line { :line } else { :image },
-      :convolution,
-      patching.is_shared,
-      circle,
-    ),
-    signal_width: width_of(patching, patching.signal),
-    kernel_width: width_of(patching, patching.kernel),
-    output_width: width_of(patching, patching.filled()),
-    overlap: patching.overlap(lane_count<T>()),
-    is_swapped: patching.is_swapped,
+    grid: Grid.new(patch, form, :convolution, is_shared, circle),
+    signal_width: width_of(patching, inputs.signal),
+    kernel_width: width_of(patching, inputs.kernel),
+    output_width: width_of(patching, output),
+    overlap: inputs.overlap(patch, lane_count<T>()),
+    is_swapped: inputs.is_swapped,
   }
 }
 
 fn width_of(patching: Patching, sides: Sides) -> Size {
-  if patching.is_line { patching.patch.columns } else { sides.columns }
+  if patching.inputs.is_line { patching.patch.columns } else { sides.columns }
 }
 
 // Loads n items of a row from a column on, with zeros for those that are outside the image. Its

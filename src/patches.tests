@@ -4,9 +4,10 @@ import /tests/direct {
 import /tests/floats { Measured, distance, exact }
 import ./complex { Complex }
 import ./edges { Edge, Extension }
+import ./patching { Inputs }
 
 fn is_accurate<T: Measured>(patching: Patching) -> Bool {
-  (a, b, output) = (patching.signal, patching.kernel, patching.output())
+  (a, b, output) = (patching.inputs.signal, patching.inputs.kernel, patching.output)
   (signal, kernel) = (real_noise<T>(a.rows * a.columns, 1), real_noise<T>(b.rows * b.columns, 2))
   var found = List.filled(output.rows * output.columns, T.from_int(1000))
   Patches.new(patching, Circle<T>.new()).convolve(signal, kernel, edit found)
@@ -23,7 +24,13 @@ fn is_accurate<T: Measured>(patching: Patching) -> Bool {
 fn sides(rows: Size, columns: Size) -> Sides { Sides { rows, columns } }
 
 fn line(signal: Size, kernel: Size, patch: Sides) -> Patching {
-  Patching { signal: sides(1, signal), kernel: sides(1, kernel), is_line: true, patch }
+  inputs = Inputs { signal: sides(1, signal), kernel: sides(1, kernel), is_line: true }
+  Patching { inputs, output: inputs.full(), patch }
+}
+
+fn image(signal: Sides, kernel: Sides, patch: Sides, is_shared: Bool) -> Patching {
+  inputs = Inputs { signal, kernel, is_line: false }
+  Patching { inputs, output: inputs.full(), patch, is_shared }
 }
 
 type Samples = Int where 1 <= it <= 1200
@@ -37,29 +44,22 @@ test "the patches of a line join up" (signal: Samples, kernel: Taps, is_shared: 
 }
 
 test "so do those of an image" (signal: (Pixels, Pixels), kernel: (Few, Few), is_shared: Bool) {
-  patching = Patching {
-    signal: sides(signal.0, signal.1),
-    kernel: sides(kernel.0, kernel.1),
-    is_line: false,
-    patch: sides(16, 32),
-    is_shared,
-  }
-
+  patching = image(sides(signal.0, signal.1), sides(kernel.0, kernel.1), sides(16, 32), is_shared)
   expect is_accurate<F64>(patching) and is_accurate<F32>(patching)
 }
 
 // Each axis has its own edge rule and anchor.
 fn filters_accurately<T: Measured>(patching: Patching, edges: [Edge], anchors: [u8]) -> Bool {
-  (a, b) = (patching.signal, patching.kernel)
+  (a, b) = (patching.inputs.signal, patching.inputs.kernel)
   (lengths, taps) = ([Int(a.rows), a.columns], [Int(b.rows), b.columns])
   anchor = List.filled_by(2, axis => Int(anchors[axis]) % taps[axis])
   extensions =
     List.filled_by(2, axis => Extension(edges[axis], lengths[axis], taps[axis], anchor[axis]))
   (signal, kernel) = (real_noise<T>(a.rows * a.columns, 1), real_noise<T>(b.rows * b.columns, 2))
-  patches = Patches.new(Patching { ..patching, is_filter: true }, Circle<T>.new())
+  patches = Patches.new(patching.keeping_size(), Circle<T>.new())
   level = T.from_int(-2)
   var found = List.filled(signal.size, T.from_int(1000))
-  border = Border(extensions[Int(patching.is_line)..], level)
+  border = Border(extensions[Int(patching.inputs.is_line)..], level)
   patches.filter(patches.gains(kernel), signal, border, edit found)
   (x, y) = (signal.map(item => item.precise()), kernel.map(item => item.precise()))
   expected = direct_filter(lengths, x, taps, y, edges, anchor, level.precise())
@@ -89,14 +89,8 @@ test "and an image" (
   anchors: [u8; 2],
   is_shared: Bool,
 ) {
-  patching = Patching {
-    signal: sides(signal.0, signal.1),
-    kernel: sides(kernel.0, 3 * kernel.1),
-    is_line: false,
-    patch: sides(16, 32),
-    is_shared,
-  }
-
+  patching =
+    image(sides(signal.0, signal.1), sides(kernel.0, 3 * kernel.1), sides(16, 32), is_shared)
   expect filters_accurately<F64>(patching, edges, anchors)
   expect filters_accurately<F32>(patching, edges, anchors)
 }
@@ -107,11 +101,5 @@ test "patches can be shared among threads" {
   set_time_limit(120s)
   patch = sides(96, 96)
   expect is_accurate<F64>(Patching { ..line(20_000, 3, patch), is_shared: true })
-  expect is_accurate<F64>(Patching {
-    signal: sides(200, 100),
-    kernel: sides(2, 2),
-    is_line: false,
-    patch,
-    is_shared: true,
-  })
+  expect is_accurate<F64>(image(sides(200, 100), sides(2, 2), patch, true))
 }

@@ -2,8 +2,8 @@
 import ./bounds { filter_error, loaded_patch_error }
 import ./complex { Complex }
 import ./convolver { Convolver }
-import ./division { Division }
 import ./edges { Border, Edge, Extension }
+import ./filter_division { filter_division }
 import ./grid_convolution { Gains }
 import ./padding { Padding, are_convolvable, has_patch_room }
 import ./products { product }
@@ -98,8 +98,7 @@ fn check_and_plan<T: Scalar>(
   extensions = extensions_for(whole, edges, anchor)
   whole.kernel.check(items)
 
-  var division = Division.choose<T>(whole, true)
-  division.channels = division.channels.map(found => found.keeping_size())
+  division = filter_division<T>(whole)
   for_channel = extensions_along(extensions, division.axes, division.padding.signal)
   (whole.signal, Convolver<T>.new(division), for_channel)
 }

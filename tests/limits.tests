@@ -1,6 +1,7 @@
 // Shapes at the limits and beyond them, such as a damaged file's header could give.
 import fourier { BadShape, Convolution, Edge, Plan, RealConvolution, RealFilter, RealPlan }
-import /src/patching { Patching }
+import /src/division { Division }
+import /src/padding { Padding }
 import /src/sheet { Count }
 import ./direct { size_of }
 import ./floats { Half }
@@ -40,7 +41,8 @@ test "a shape may still have more items than that" {
 
 // The plan would take over 64 GB, so this only asks about its patch.
 test "a grid can count the tiles of a patch that's wider than any axis" {
-  chosen = Patching.choose([1 << 16, 1 << 16], [2, (1 << 31) - (1 << 16)], 8) else never
+  whole = Padding.linear([1 << 16, 1 << 16], [2, (1 << 31) - (1 << 16)])
+  chosen = Division.for_convolution<F64>(whole).patching else never
   expect chosen.patch.columns == 1 << 32
   expect Count.of(chosen.patch.columns / 8) is not none
 }

@@ -2,6 +2,7 @@
 import ./divisors { multiple_keeps_small_factors, radices_have_small_factors }
 import ./factors { fast_length }
 import ./folding { Sides, tile_cycles }
+import ./one_column
 import ./patching { Inputs, Patching, is_side }
 import ./shape { max_axis }
 import ./sheet { typical_cores }
@@ -12,10 +13,10 @@ const min_output_size = 128
 // A patch's size is counted in *vectors*, each of which is one row of one tile: n complex items, or
 // 128 bytes. A private patch, which one core does by itself, has to fit in that core's cache with
 // the kernel's spectrum.
-const max_private_vectors = 5000
+pub const max_private_vectors = 5000
 
 // A patch that all cores share has to be worth the sharing.
-const min_shared_vectors = 4096
+pub const min_shared_vectors = 4096
 
 // Each pass over a shared patch waits for memory about as long as it computes, or less if the
 // cores' caches hold it.
@@ -28,16 +29,7 @@ const cycles_per_vector = 10.0
 const setup_cycles = 1000.0
 
 // A board deals out its tiles in pairs, so it takes this many to keep every core busy.
-const busy_tiles = 2 * typical_cores
-
-// What a short, shared patch for one column is charged, so that its width doesn't favor sharing.
-const short_shared_slowdown = 1.25
-
-// Memory is slow to read in short pieces, so a patch that's one tile wide takes this much longer.
-const one_tile_penalty = 0.5
-
-// A private patch isn't charged that if its kernel leaves no room for this many tiles.
-const roomy_tiles = 8
+pub const busy_tiles = 2 * typical_cores
 
 pub data Candidate { patch: Sides, is_shared: Bool, transform_cycles: F64 }
 
@@ -64,11 +56,7 @@ pub fn Candidates.new(inputs: Inputs, n: Size) -> Candidates {
 fn fills_lanes(inputs: Inputs, n: Size) -> Bool {
   full = inputs.full()
   if i128(full.rows) * full.columns < min_output_size { return false }
-
-  // A kernel of one column gets patches wherever it would with a column of zeros on each side.
-  given = if inputs.is_swapped { inputs.signal } else { inputs.kernel }
-  least_columns = if given.rows > 1 and given.columns == 1 { n - 2 } else { n }
-  inputs.is_line or full.rows >= n and full.columns >= least_columns
+  inputs.is_line or full.rows >= n and full.columns + one_column.spare_columns(inputs) >= n
 }
 
 fn all_candidates(inputs: Inputs, n: Size) -> List<Candidate> {
@@ -156,7 +144,7 @@ pub fn Candidates.quickest(self) -> Patching? {
   claim if result is some(chosen) { @allow(chosen) }
 
   full = @inputs.full()
-  @least(candidate => @cycles(candidate, full, @one_column_slowdown(candidate)))
+  @least(candidate => @cycles(candidate, full, one_column.slowdown(self, candidate)))
 }
 
 // Those that would, if a thin patch weren't slow. They may be smaller.
@@ -195,22 +183,4 @@ pub fn Candidates.idle_slowdown(self, candidate: Candidate) -> F64 {
   tiles = candidate.patch.columns / @n
   if @inputs.is_line or not candidate.is_shared or tiles >= busy_tiles { return 1.0 }
   min(1.0 / (F64(tiles) / F64(busy_tiles)), F64(typical_cores))
-}
-
-// A kernel of one column has no overlap to keep its patches wide, so it's charged for their width.
-pub fn Candidates.one_column_slowdown(self, candidate: Candidate) -> F64 {
-  Inputs { signal, kernel, .. } = @inputs
-  if kernel.rows == 1 or kernel.columns > 1 { return 1.0 }
-
-  (patch, tiles) = (candidate.patch, candidate.patch.columns / @n)
-  if not candidate.is_shared {
-    has_room = roomy_tiles * kernel.rows <= max_private_vectors
-    is_in_pieces = patch.columns < signal.columns
-    return if has_room and is_in_pieces { 1.0 + one_tile_penalty / F64(tiles) } else { 1.0 }
-  }
-
-  // A tall one gains nothing from more tiles than keep the cores busy, and takes more memory.
-  if tiles < busy_tiles { return @idle_slowdown(candidate) }
-  is_tall = busy_tiles * patch.rows >= min_shared_vectors
-  if is_tall { F64(tiles) / F64(busy_tiles) } else { short_shared_slowdown }
 }

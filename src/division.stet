@@ -8,12 +8,14 @@
 //
 // Each channel, or the whole, is then cut into patches if it's a line or an image that can fill the
 // lanes, and is otherwise padded for one transform. See `with_convolution_patches`.
-// filter_division.stet has all that a filter does differently.
+// filter_division.stet has all that a filter does differently, and one_column.stet all that a
+// kernel of one column changes.
 import ./candidates { Candidates }
 import ./channels { Channels }
 import ./factors { product_of }
 import ./folding { Sides }
 import ./lanes { lane_count }
+import ./one_column
 import ./padding { Padding }
 import ./patching { Inputs, Patching }
 import ./products { are_axes, product, product_of_join, product_of_larger, product_only_grows }
@@ -22,23 +24,6 @@ import ./shape { has_range_for, is_in_range }
 
 // A shorter line takes longer to set up than to convolve.
 const short_line = 512
-
-// A private patch isn't worth having unless this share of it gives new outputs.
-const min_useful_share = 0.2
-
-// An image that's no more tiles wide than this has no work for more than two cores.
-const two_cores_tiles = 4
-
-// A shared patch needs about six times its own size in memory. With this many vectors, that's no
-// more than four cores' private patches need. It may add one more for every few of the output's.
-const small_patch_vectors = 4000
-const outputs_per_patch_item = 4
-
-// One with more than this many is far beyond the cores' caches.
-const large_patch_vectors = 65_536
-
-// How many tiles wide a kilobyte of an image's row is.
-const kilobyte_tiles = 16
 
 // The padding and the patching are for one channel, or for the whole if there are no channels.
 pub data Division {
@@ -217,25 +202,10 @@ pub fn Division.beats_lines<T: Scalar>(self) -> Bool {
   claim never panics
 
   patching = @patching else return false
-  (output, is_tall) = (patching.inputs.full(), @padding.kernel.columns() == 1)
-  length = if is_tall { output.rows } else { output.columns }
-  if length < short_line { return true }
+  Sides { rows, columns } = patching.inputs.full()
 
-  // A patch that has to fit in one core's cache may be nearly all overlap and idle lanes.
-  Sides { rows: height, columns: width } = patching.patch
-  if not patching.is_shared {
-    new_rows = F64(height - patching.inputs.kernel.rows + 1) / F64(height)
-    return not is_tall
-      or new_rows * F64(output.columns) / F64(output.columns.round_up(width)) >= min_useful_share
-  }
-
-  // A shared one is slower than lines that can be used where they are. A large one only beats
-  // copying them out if the rows are a whole number of kilobytes long, since a column's items then
-  // compete for a few places in the cache.
-  n = lane_count<T>()
-  vectors = patching.size() / n
-  is_tall
-    and output.columns > two_cores_tiles * n
-    and vectors <= small_patch_vectors + @padding.output.size / n / outputs_per_patch_item
-    and (vectors <= large_patch_vectors or output.columns % (kilobyte_tiles * n) == 0)
+  // Rows can be convolved where they are, which is quicker than a shared patch.
+  lines_are_rows = @padding.kernel.columns() > 1
+  if lines_are_rows { return columns < short_line or not patching.is_shared }
+  rows < short_line or one_column.beats_lines(patching, @padding.output.size, lane_count<T>())
 }

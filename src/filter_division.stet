@@ -12,6 +12,7 @@
 import ./candidates { Candidate, Candidates }
 import ./division { Division }
 import ./lanes { lane_count }
+import ./one_column
 import ./padding { Padding }
 import ./patching { Patching }
 import ./scalar { Scalar }
@@ -63,7 +64,7 @@ fn quickest(candidates: Candidates) -> Patching? {
   claim if result is some(chosen) { candidates.allow(chosen) }
 
   own = try candidates.least(candidate => {
-    slowdown = max(candidates.one_column_slowdown(candidate), candidates.idle_slowdown(candidate))
+    slowdown = max(one_column.slowdown(candidates, candidate), candidates.idle_slowdown(candidate))
     cycles(candidates, candidate, slowdown)
   })
 

@@ -41,6 +41,17 @@ pub inline fn Lanes.with_lane(self, which: Int, z: Complex<T>) -> Lanes<T, n> {
   })
 }
 
+// Takes these two lanes from the other. A number that isn't a lane's is ignored.
+pub inline fn Lanes.with_lanes(self, which: (i32, i32), other: Lanes<T, n>) -> Lanes<T, n> {
+  Lanes<T, n>.filled_by(lane => {
+    is_taken = (i32(lane) == which.0) | (i32(lane) == which.1)
+    Complex {
+      re: if is_taken { other.re[lane] } else { @re[lane] },
+      im: if is_taken { other.im[lane] } else { @im[lane] },
+    }
+  })
+}
+
 pub inline fn Lanes.plus(self, other: Lanes<T, n>) -> Lanes<T, n> {
   Lanes<T, n>.filled_by(lane => @at(lane).plus(other.at(lane)))
 }

@@ -7,10 +7,10 @@ import cpu/simd512
 import ./circle { Circle }
 import ./complex { Complex }
 import ./direction { Direction }
+import ./mirrors { averaged, mirror_rows_of }
 import ./plan { Plan }
-import ./products { product, product_only_grows }
 import ./scalar { Scalar, ratio }
-import ./shape { Shape, max_size }
+import ./shape { Shape }
 
 // A line of this size is transformed on several cores, so its other passes have to be too.
 const long_line = 32_768
@@ -38,33 +38,6 @@ pub fn Packing.new(shape: Shape, spectrum_shape: Shape, circle: Circle<T>) -> Pa
     twiddles: List.filled_by(if n % 2 == 0 { n / 2 + 1 } else { 0 }, k => circle.root(k, n)),
     half: ratio<T>(1, 2),
   }
-}
-
-// The rows run along the last axis that's longer than 1.
-fn mirror_rows_of(shape: Shape) -> List<Size> {
-  claim never panics
-
-  last = shape.long_axes().last() else 0
-  proof product_only_grows(shape.lengths, last)
-  mirror_rows(shape.lengths[..last])
-}
-
-fn mirror_rows(lengths: [Int]) -> List<Size> {
-  proved require product(lengths) <= max_size and every length in lengths { length >= 1 }
-  claim never panics
-
-  var mirrors: List<Size> = [0]
-  for axis, length in lengths {
-    invariant every row in mirrors { row < product(lengths[..axis]) }
-
-    proof product_only_grows(lengths, axis + 1)
-    if length == 1 { continue }  // It would change nothing, and there can be any number of these.
-    mirrors = mirrors.flat_map(
-      outer => List.filled_by(length, k => Size(outer * length + (length - k) % length))
-    )
-  }
-
-  mirrors
 }
 
 pub fn Packing.size(self) -> Size { @shape.size }
@@ -118,8 +91,8 @@ fn Packing.invert_whole(self, spectrum: [Complex<T>], scale: T) -> List<T> {
 
   (n, half) = (@size(), @half)
   var full = parallel.filled_by(n, k => {
-    if k == 0 or 2 * k == n { return Complex.from_real(spectrum[k].re) }
-    spectrum[k].conjugate().plus(spectrum[n - k]).scaled(half)
+    opposite = if k == 0 { 0 } else { n - k }
+    averaged(spectrum[k].conjugate(), spectrum[opposite], opposite == k, half)
   })
 
   @inner.run(edit full, Direction<T>.forward())
@@ -136,15 +109,16 @@ simd fn Packing.nearest_conjugates(self, spectrum: [Complex<T>]) -> List<Complex
   for row, opposite in @mirror_rows {
     mirrors = spectrum.chunk(opposite, n)
     edit items = means.chunk(row, n)
-    items[0] = items[0].conjugate().plus(mirrors[0]).scaled(half)
+    items[0] = averaged(items[0].conjugate(), mirrors[0], opposite == row, half)
+
+    // This loop would be slower if it looked for the middle item, so that's redone after it.
     for k in 1..n {
-      items[k] = items[k].conjugate().plus(mirrors[n - k]).scaled(half)
+      items[k] = averaged(items[k].conjugate(), mirrors[n - k], false, half)
     }
 
-    // Adding an item to itself could overflow.
-    if opposite != row { continue }
-    items[0] = Complex.from_real(mirrors[0].re)
-    if n % 2 == 0 { items[n / 2] = Complex.from_real(mirrors[n / 2].re) }
+    if opposite == row and n % 2 == 0 {
+      items[n / 2] = averaged(mirrors[n / 2].conjugate(), mirrors[n / 2], true, half)
+    }
   }
 
   means
@@ -173,10 +147,7 @@ inline fn Packing.full_item(self, spectrum: [Complex<T>], row: Int, k: Int) -> C
   if 0 < 2 * k < n { return spectrum[row * kept + k] }
   mirrored = spectrum[@mirror_rows[row] * kept + min(k, n - k)].conjugate()
   if 2 * k > n { return mirrored }
-
-  // Adding an item to itself could overflow.
-  if @mirror_rows[row] == row { return Complex.from_real(mirrored.re) }
-  spectrum[row * kept + k].plus(mirrored).scaled(@half)
+  averaged(spectrum[row * kept + k], mirrored, @mirror_rows[row] == row, @half)
 }
 
 // Makes an array from each item's row and column.

@@ -7,6 +7,7 @@ import ./circle { Circle }
 import ./complex { Complex }
 import ./grid { Grid, new_tile }
 import ./lanes { Lanes, Runs, is_low_precision, lane_count, loads_ahead, store_runs, transpose }
+import ./mirrors { averaged_lanes, no_lane }
 import ./reals { load_reals, nearest_lane, store_reals }
 import ./scalar { Scalar, ratio }
 import ./shape { Shape }
@@ -314,23 +315,13 @@ inline fn RealGrid.image_row<T, n>(
   z = Lanes<T, n>.load(spectrum, j * width + column, width).conjugate()
   if 0 < column and 2 * (column + n - 1) < columns { return z }
 
-  // Columns 0 and columns/2 are their own mirror images. Adding an item to itself could overflow.
-  mirror = if j == 0 { 0 } else { rows - j }
-  mean = if mirror == j {
-    Lanes { re: z.re, im: [T.from_int(0); n] }
-  } else {
-    z.plus(Lanes<T, n>.load(spectrum, mirror * width + column, -width)).scaled(@half)
-  }
-
-  first = i32(if column == 0 { 0 } else { -1 })
-  last = i32(if columns % 2 == 0 { min(columns / 2 - column, n) } else { -1 })
-  Lanes<T, n>.filled_by(lane => {
-    is_own = (i32(lane) == first) | (i32(lane) == last)
-    Complex {
-      re: if is_own { mean.re[lane] } else { z.re[lane] },
-      im: if is_own { mean.im[lane] } else { z.im[lane] },
-    }
-  })
+  // Only columns 0 and columns/2 have their mirror images among those that are kept.
+  first = if column == 0 { i32(0) } else { no_lane }
+  last = if columns % 2 == 0 { i32(min(columns / 2 - column, n)) } else { no_lane }
+  opposite = if j == 0 { 0 } else { rows - j }
+  images = Lanes<T, n>.load(spectrum, opposite * width + column, -width)
+  own = if opposite == j { (first, last) } else { (no_lane, no_lane) }
+  z.with_lanes((first, last), averaged_lanes(z, images, own, @half))
 }
 
 // The same for a whole spectrum, in which each item is averaged with its mirror image.
@@ -352,17 +343,16 @@ inline fn RealGrid.whole_row<T, n>(
   }
 
   if column == 0 { mirrors = mirrors.with_lane(0, spectrum[opposite * columns]) }
-  z = Lanes<T, n>.load(spectrum, at, columns)
-  var mean = z.conjugate().plus(mirrors).scaled(@half)
 
-  // Adding an item to itself could overflow.
-  if column == 0 and opposite == j { mean = mean.with_lane(0, Complex.from_real(z.re[0])) }
-  lane = (top - at) / 2
-  if at + lane == top - lane and 0 <= lane < n and column + lane > 0 {
-    mean = mean.with_lane(lane, Complex.from_real(spectrum[at + lane].re))
-  }
+  // An item is its own image in column 0, or where the items and their images cross.
+  middle = (top - at) / 2
+  is_crossing = at + middle == top - middle and 0 <= middle < n and column + middle > 0
+  own = (
+    if column == 0 and opposite == j { i32(0) } else { no_lane },
+    if is_crossing { i32(middle) } else { no_lane },
+  )
 
-  mean
+  averaged_lanes(Lanes<T, n>.load(spectrum, at, columns).conjugate(), mirrors, own, @half)
 }
 
 // Transforms tiles s and s + 1 of the rows, whose results are the real and the imaginary parts.

@@ -1,0 +1,61 @@
+// A real signal's spectrum is its own mirror image, X[-k] = conj(X[k]). A real inverse may be given
+// one that isn't. It then takes the nearest that is, by averaging each item with its image.
+import ./complex { Complex }
+import ./lanes { Lanes }
+import ./products { product, product_only_grows }
+import ./scalar { Scalar }
+import ./shape { Shape, max_size }
+
+// The caller has conjugated one of the two. An item that's its own image just loses its imaginary
+// part, since adding it to itself could overflow.
+pub inline fn averaged<T: Scalar>(
+  item: Complex<T>,
+  image: Complex<T>,
+  is_own: Bool,
+  half: T,
+) -> Complex<T> {
+  if is_own { Complex.from_real(item.re) } else { item.plus(image).scaled(half) }
+}
+
+// The same for each lane. This is a separate copy for speed, since it has to be vector code. At
+// most two items of a row are their own images, and `own` has their lanes, or else `no_lane`.
+pub inline fn averaged_lanes<T: Scalar, n>(
+  items: Lanes<T, n>,
+  images: Lanes<T, n>,
+  own: (i32, i32),
+  half: T,
+) -> Lanes<T, n> {
+  means = items.plus(images).scaled(half)
+  if own.0 == no_lane and own.1 == no_lane { return means }
+  means.with_lanes(own, Lanes { re: items.re, im: [T.from_int(0); n] })
+}
+
+pub const no_lane: i32 = -1
+
+// For each row, the one whose indexes are its negatives. The rows run along the last axis that's
+// longer than 1.
+pub fn mirror_rows_of(shape: Shape) -> List<Size> {
+  claim never panics
+
+  last = shape.long_axes().last() else 0
+  proof product_only_grows(shape.lengths, last)
+  mirror_rows(shape.lengths[..last])
+}
+
+fn mirror_rows(lengths: [Int]) -> List<Size> {
+  proved require product(lengths) <= max_size and every length in lengths { length >= 1 }
+  claim never panics
+
+  var mirrors: List<Size> = [0]
+  for axis, length in lengths {
+    invariant every row in mirrors { row < product(lengths[..axis]) }
+
+    proof product_only_grows(lengths, axis + 1)
+    if length == 1 { continue }  // It would change nothing, and there can be any number of these.
+    mirrors = mirrors.flat_map(
+      outer => List.filled_by(length, k => Size(outer * length + (length - k) % length))
+    )
+  }
+
+  mirrors
+}

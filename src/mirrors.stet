@@ -6,6 +6,22 @@ import ./products { product, product_only_grows }
 import ./scalar { Scalar }
 import ./shape { Shape, max_size }
 
+// How much of each row of a spectrum is kept. A last axis of 1 can't be halved, so then the rows
+// run along the last axis that's longer, and are kept whole.
+pub type Kept = half | whole
+
+pub fn Kept.for_shape(shape: Shape) -> Kept {
+  if shape.columns() == 1 { :whole } else { :half }
+}
+
+// How many items are kept of a row that has this many.
+pub inline fn Kept.width(self, columns: Size) -> Size {
+  match self {
+    :half => columns / 2 + 1
+    :whole => columns
+  }
+}
+
 // The caller has conjugated one of the two. An item that's its own image just loses its imaginary
 // part, since adding it to itself could overflow.
 pub inline fn averaged<T: Scalar>(

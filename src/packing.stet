@@ -1,9 +1,6 @@
-// Real transforms of any shape, by way of a complex one. If n, the length of the last axis, is
-// even, each two neighboring samples are packed into one complex number, which halves the work.
-// Otherwise they're transformed as they are. If n is 1, the whole spectrum is kept, and the rows
-// are taken along the last axis that's longer.
-import parallel
-import cpu/simd512
+// Real transforms that keep half of the spectrum, by way of a complex one, for the shapes that no
+// grid suits. If n, the length of the last axis, is even, each two neighboring samples are packed
+// into one complex number, which halves the work. Otherwise they're transformed as they are.
 import ./circle { Circle }
 import ./complex { Complex }
 import ./direction { Direction }
@@ -11,9 +8,6 @@ import ./mirrors { averaged, mirror_rows_of }
 import ./plan { Plan }
 import ./scalar { Scalar, ratio }
 import ./shape { Shape }
-
-// A line of this size is transformed on several cores, so its other passes have to be too.
-const long_line = 32_768
 
 pub type Packing<T: Scalar> {
   shape: Shape,
@@ -25,7 +19,7 @@ pub type Packing<T: Scalar> {
 }
 
 pub fn Packing.new(shape: Shape, spectrum_shape: Shape, circle: Circle<T>) -> Packing<T> {
-  proved require shape.has_plan()
+  proved require shape.has_plan() and shape.columns() > 1
   claim never panics
   claim result.size() == shape.size and result.spectrum_size() == spectrum_shape.size
 
@@ -55,7 +49,6 @@ pub fn Packing.forward(self, signal: [T]) -> List<Complex<T>> {
   } else {
     var full = signal.map(sample => Complex.from_real(sample))
     @inner.run(edit full, Direction<T>.forward())
-    if full.size == @spectrum_size() { return full }
     filled_grid(@spectrum_shape, (row, k) => full[row * @shape.columns() + k])
   }
 }
@@ -67,8 +60,6 @@ pub fn Packing.inverse(self, spectrum: [Complex<T>], divisor: Size) -> List<T> {
     var pairs = filled_grid(@inner.shape, (row, k) => @packed(spectrum, row, k))
     @inner.run(edit pairs, Direction<T>.inverse(ratio<T>(2, divisor)))
     List.filled_by(@size(), at => if at % 2 == 0 { pairs[at / 2].re } else { pairs[at / 2].im })
-  } else if @shape.columns() == 1 {
-    @invert_whole(spectrum, ratio<T>(1, divisor))
   } else {
     var full = filled_grid(@shape, (row, k) => @full_item(spectrum, row, k))
     @inner.run(edit full, Direction<T>.inverse(ratio<T>(1, divisor)))
@@ -77,52 +68,6 @@ pub fn Packing.inverse(self, spectrum: [Complex<T>], divisor: Size) -> List<T> {
 }
 
 inline fn Packing.is_packed(self) -> Bool { not @twiddles.is_empty() }
-
-// A real signal is its own conjugate, so it's the forward transform of its spectrum's.
-fn Packing.invert_whole(self, spectrum: [Complex<T>], scale: T) -> List<T> {
-  require spectrum.size == @size()
-  claim result.size == @size()
-
-  if @mirror_rows.size > 1 or @size() < long_line {
-    var full = @nearest_conjugates(spectrum)
-    @inner.run(edit full, Direction<T>.forward())
-    return full.map(z => z.re.times(scale))
-  }
-
-  (n, half) = (@size(), @half)
-  var full = parallel.filled_by(n, k => {
-    opposite = if k == 0 { 0 } else { n - k }
-    averaged(spectrum[k].conjugate(), spectrum[opposite], opposite == k, half)
-  })
-
-  @inner.run(edit full, Direction<T>.forward())
-  parallel.map(full, z => z.re.times(scale))
-}
-
-// Averages each item of a whole spectrum with its mirror image, and gives the conjugates.
-simd fn Packing.nearest_conjugates(self, spectrum: [Complex<T>]) -> List<Complex<T>> {
-  claim result.size == spectrum.size
-
-  simd512.enable()
-  (n, half) = (spectrum.size / @mirror_rows.size, @half)
-  var means = copy spectrum
-  for row, opposite in @mirror_rows {
-    mirrors = spectrum.chunk(opposite, n)
-    edit items = means.chunk(row, n)
-    items[0] = averaged(items[0].conjugate(), mirrors[0], opposite == row, half)
-
-    // This loop would be slower if it looked for the middle item, so that's redone after it.
-    for k in 1..n {
-      items[k] = averaged(items[k].conjugate(), mirrors[n - k], false, half)
-    }
-
-    if opposite == row and n % 2 == 0 {
-      items[n / 2] = averaged(mirrors[n / 2].conjugate(), mirrors[n / 2], true, half)
-    }
-  }
-
-  means
-}
 
 // The packed spectrum is E + iO, where E is the even samples' and O the odd ones'. Each of those is
 // its own mirror image, which tells them apart, and then X = E + exp(-2πi k/n) O. This gives 2X.

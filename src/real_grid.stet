@@ -7,7 +7,7 @@ import ./circle { Circle }
 import ./complex { Complex }
 import ./grid { Grid, new_tile }
 import ./lanes { Lanes, Runs, is_low_precision, lane_count, loads_ahead, store_runs, transpose }
-import ./mirrors { averaged_lanes, no_lane }
+import ./mirrors { Kept, averaged_lanes, no_lane }
 import ./reals { load_reals, nearest_lane, store_reals }
 import ./scalar { Scalar, ratio }
 import ./shape { Shape }
@@ -16,7 +16,7 @@ import ./sheet { Sheet }
 pub type RealGrid<T: Scalar> {
   pub readonly from_real: Grid<T>,
   pub readonly to_real: Grid<T>,
-  is_whole: Bool,  // Whether it keeps all of the spectrum, as it has to if the last axis is 1.
+  kept: Kept,
   half: T,
 }
 
@@ -26,26 +26,17 @@ pub fn RealGrid.for_shape(shape: Shape, circle: Circle<T>) -> RealGrid<T>? {
   claim never panics
 
   // A short line's whole spectrum is quicker to get from a complex transform.
-  (is_whole, n) = (shape.columns() == 1, lane_count<T>())
-  if is_whole and shape.long_axes().size == 1 and shape.size <= 2 * n * n { return none }
+  (kept, n) = (Kept.for_shape(shape), lane_count<T>())
+  if kept is :whole and shape.long_axes().size == 1 and shape.size <= 2 * n * n { return none }
   RealGrid.new(
     try Grid.for_lengths(shape.lengths, :from_real, circle),
     try Grid.for_lengths(shape.lengths, :to_real, circle),
-    is_whole,
+    kept,
   )
 }
 
-fn RealGrid.new(
-  take from_real: Grid<T>,
-  take to_real: Grid<T>,
-  is_whole: Bool = false,
-) -> RealGrid<T> {
-  RealGrid { half: ratio<T>(1, 2), from_real, to_real, is_whole }
-}
-
-// How many of a row's outputs are kept.
-inline fn RealGrid.width(self, columns: Size) -> Size {
-  if @is_whole { columns } else { columns / 2 + 1 }
+fn RealGrid.new(take from_real: Grid<T>, take to_real: Grid<T>, kept: Kept) -> RealGrid<T> {
+  RealGrid { half: ratio<T>(1, 2), from_real, to_real, kept }
 }
 
 // `size` is the spectrum's.
@@ -85,7 +76,7 @@ fn RealGrid.forward_in<T, n>(self, signal: [T], size: Size) -> List<Complex<T>> 
       (edit part, at, s, z, mirrored) => put_both_halves(edit part, at, rows, s * n, z, mirrored),
     )
   } else {
-    spectrum.edit_split((rows / 2 + 1) * @width(columns), (edit lower, edit upper) => {
+    spectrum.edit_split((rows / 2 + 1) * @kept.width(columns), (edit lower, edit upper) => {
       @write_halves(sheet, 0, grid.row_tiling.strips(), edit lower, edit upper)
     })
   }
@@ -99,7 +90,7 @@ inline fn RealGrid.each_real_frequency(self, visit: fn(Int)) {
   grid = @from_real
   (rows, columns) = if grid.is_line { (1, grid.size()) } else { (grid.rows(), grid.columns()) }
   for row in 0..2 - rows % 2 {
-    start = row * (rows / 2) * @width(columns)
+    start = row * (rows / 2) * @kept.width(columns)
     visit(start)
     if columns % 2 == 0 { visit(start + columns / 2) }
   }
@@ -175,7 +166,7 @@ fn RealGrid.write_halves<T, n>(
   grid = @from_real
   middle = (first + end) / 2
   (top, cut) = (grid.row_tiling.start(first) * n, grid.row_tiling.start(middle) * n)
-  width = @width(grid.columns())
+  width = @kept.width(grid.columns())
   lower.edit_split((cut - top) * width, (edit early, edit late) => {
     upper.edit_split(
       upper.size - (cut - max(top, 1)) * width,
@@ -199,7 +190,7 @@ simd fn RealGrid.write_strip<T, n>(
   simd512.enable()
   grid = @from_real
   (rows, columns) = (grid.rows(), grid.columns())
-  width = @width(columns)
+  width = @kept.width(columns)
   top = grid.row_tiling.start(number) * n
   var tile = new_tile<T, n>(grid.across)
   for s in grid.row_tiling.start(number)..grid.row_tiling.start(number + 1) {
@@ -249,12 +240,12 @@ fn RealGrid.inverse_in<T, n>(self, spectrum: [Complex<T>], size: Size, scale: T)
   grid = @to_real
   (rows, columns) = (grid.rows(), grid.columns())
   (sheet, empty) = grid.begin(size, T.from_int(0), () => {
-    if @is_whole {
-      grid.transform_columns((j, t) => @whole_row<n>(spectrum, j, t * n))
-    } else if grid.is_line {
-      grid.transform_columns((j, t) => line_row<T, n>(spectrum, size, j * columns + t * n, columns))
-    } else {
-      grid.transform_columns((j, t) => @image_row<n>(spectrum, j, t * n))
+    match @kept {
+      :half if grid.is_line => grid.transform_columns((j, t) => {
+        line_row<T, n>(spectrum, size, j * columns + t * n, columns)
+      })
+      :half => grid.transform_columns((j, t) => @image_row<n>(spectrum, j, t * n))
+      :whole => grid.transform_columns((j, t) => @whole_row<n>(spectrum, j, t * n))
     }
   })
 

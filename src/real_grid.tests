@@ -11,6 +11,7 @@ fn is_accurate<T: Measured>(sides: Sides, form: Form, is_shared: Bool) -> Bool {
   grid = RealGrid.new(
     Grid.new(sides, form, :from_real, is_shared, circle),
     Grid.new(sides, form, :to_real, is_shared, circle),
+    :half,
   )
 
   size = sides.rows * sides.columns
@@ -40,7 +41,7 @@ fn is_accurate_whole<T: Measured>(sides: Sides, form: Form, is_shared: Bool) -> 
   grid = RealGrid.new(
     Grid.new(sides, form, :from_real, is_shared, circle),
     Grid.new(sides, form, :to_real, is_shared, circle),
-    is_whole: true,
+    :whole,
   )
 
   size = sides.rows * sides.columns
@@ -97,6 +98,7 @@ test "the bound is that of whichever direction has the larger one" {
   grid = RealGrid.new(
     Grid.new(forward, :line, :from_real, false, circle),
     Grid.new(inverse, :line, :to_real, false, circle),
+    :half,
   )
 
   // The radices are 8, 8 and 4, and the scaling costs 4.

@@ -3,11 +3,13 @@
 import ./bounds { ErrorBound, Roundings, real_error, real_grid_error }
 import ./circle { Circle }
 import ./complex { Complex }
+import ./mirrors { Kept }
 import ./packing { Packing }
 import ./real_grid { RealGrid }
 import ./scalar { Scalar }
 import ./products { product }
 import ./shape { BadShape, Shape, WrongSize, check_range, is_in_range, is_shape }
+import ./whole_spectrum { WholeSpectrum }
 
 pub type RealPlan<T: Scalar> {
   shape: Shape,
@@ -17,8 +19,11 @@ pub type RealPlan<T: Scalar> {
   claim if @method is :packing(packing) {
     packing.size() == @shape.size and packing.spectrum_size() == @spectrum_shape.size
   }
+  claim if @method is :whole(whole) {
+    whole.size() == @shape.size and whole.size() == @spectrum_shape.size
+  }
 
-internal type Method<T: Scalar> = grid(RealGrid<T>) | packing(Packing<T>)
+internal type Method<T: Scalar> = grid(RealGrid<T>) | packing(Packing<T>) | whole(WholeSpectrum<T>)
 
 // Takes the length of each axis of the signal, such as `[samples]` or `[rows, columns]`.
 pub fn RealPlan.new(lengths: [Int]) -> RealPlan<T> fails BadShape {
@@ -44,11 +49,13 @@ internal fn RealPlan.for_shape(take shape: Shape) -> RealPlan<T> {
 
   spectrum_shape = shape.with_columns(shape.columns() / 2 + 1)
   circle = Circle<T>.new()
-  if RealGrid.for_shape(shape, circle) is some(grid) {
-    return RealPlan { shape, spectrum_shape, method: :grid(grid) }
+  method: Method<T> = match (RealGrid.for_shape(shape, circle), Kept.for_shape(shape)) {
+    (some(grid), _) => :grid(grid)
+    (none, :half) => :packing(Packing.new(shape, spectrum_shape, circle))
+    (none, :whole) => :whole(WholeSpectrum<T>.new(shape))
   }
 
-  RealPlan { method: :packing(Packing.new(shape, spectrum_shape, circle)), shape, spectrum_shape }
+  RealPlan { shape, spectrum_shape, method }
 }
 
 pub fn RealPlan.lengths(self) -> [Int] { @shape.lengths }
@@ -67,6 +74,7 @@ pub fn RealPlan.forward(self, signal: [T]) -> List<Complex<T>> fails WrongSize {
   match @method {
     :grid(grid) => grid.forward(signal, @spectrum_size())
     :packing(packing) => packing.forward(signal)
+    :whole(whole) => whole.forward(signal)
   }
 }
 
@@ -95,6 +103,7 @@ fn RealPlan.inverse_over(self, spectrum: [Complex<T>], divisor: Size) -> List<T>
   match @method {
     :grid(grid) => grid.inverse(spectrum, @size(), divisor)
     :packing(packing) => packing.inverse(spectrum, divisor)
+    :whole(whole) => whole.inverse(spectrum, divisor)
   }
 }
 
@@ -106,5 +115,6 @@ internal fn RealPlan.roundings(self) -> Roundings {
   real_error(match @method {
     :grid(grid) => real_grid_error(grid)
     :packing(packing) => packing.inner.roundings()
+    :whole(whole) => whole.inner.roundings()
   })
 }

@@ -53,6 +53,7 @@ fn real_work(plan: RealPlan<F32>) -> Int {
   match plan.method {
     :grid(grid) => max(grid_work(grid.from_real), grid_work(grid.to_real))
     :packing(packing) => work(packing.inner)
+    :whole(whole) => work(whole.inner)
   }
 }
 

@@ -22,31 +22,34 @@ pub inline fn Kept.width(self, columns: Size) -> Size {
   }
 }
 
-// The caller has conjugated one of the two. An item that's its own image just loses its imaginary
-// part, since adding it to itself could overflow.
+// The caller has conjugated one of the two. `is_own` says that the item is its own image.
 pub inline fn averaged<T: Scalar>(
   item: Complex<T>,
   image: Complex<T>,
   is_own: Bool,
   half: T,
 ) -> Complex<T> {
-  if is_own { Complex.from_real(item.re) } else { item.plus(image).scaled(half) }
+  if is_own { averaged_with_itself(item) } else { item.plus(image).scaled(half) }
 }
 
-// The same for each lane. This is a separate copy for speed, since it has to be vector code. At
-// most two items of a row are their own images, and `own` has their lanes, or else `no_lane`.
+// Adding an item to itself could overflow, so this just drops its imaginary part.
+pub inline fn averaged_with_itself<T: Scalar>(item: Complex<T>) -> Complex<T> {
+  Complex.from_real(item.re)
+}
+
+// `averaged` for each lane. This is a separate copy for speed, since it has to be vector code.
 pub inline fn averaged_lanes<T: Scalar, n>(
   items: Lanes<T, n>,
   images: Lanes<T, n>,
-  own: (i32, i32),
+  are_own: Bool,
   half: T,
 ) -> Lanes<T, n> {
-  means = items.plus(images).scaled(half)
-  if own.0 == no_lane and own.1 == no_lane { return means }
-  means.with_lanes(own, Lanes { re: items.re, im: [T.from_int(0); n] })
+  if are_own {
+    Lanes { re: items.re, im: [T.from_int(0); n] }
+  } else {
+    items.plus(images).scaled(half)
+  }
 }
-
-pub const no_lane: i32 = -1
 
 // For each row, the one whose indexes are its negatives. The rows run along the last axis that's
 // longer than 1.

@@ -7,7 +7,7 @@ import ./circle { Circle }
 import ./complex { Complex }
 import ./grid { Grid, new_tile }
 import ./lanes { Lanes, Runs, is_low_precision, lane_count, loads_ahead, store_runs, transpose }
-import ./mirrors { Kept, averaged_lanes, no_lane }
+import ./mirrors { Kept, averaged_lanes, averaged_with_itself }
 import ./reals { load_reals, nearest_lane, store_reals }
 import ./scalar { Scalar, ratio }
 import ./shape { Shape }
@@ -307,12 +307,11 @@ inline fn RealGrid.image_row<T, n>(
   if 0 < column and 2 * (column + n - 1) < columns { return z }
 
   // Only columns 0 and columns/2 have their mirror images among those that are kept.
-  first = if column == 0 { i32(0) } else { no_lane }
-  last = if columns % 2 == 0 { i32(min(columns / 2 - column, n)) } else { no_lane }
   opposite = if j == 0 { 0 } else { rows - j }
   images = Lanes<T, n>.load(spectrum, opposite * width + column, -width)
-  own = if opposite == j { (first, last) } else { (no_lane, no_lane) }
-  z.with_lanes((first, last), averaged_lanes(z, images, own, @half))
+  first = i32(if column == 0 { 0 } else { -1 })
+  last = i32(if columns % 2 == 0 { min(columns / 2 - column, n) } else { -1 })
+  z.with_lanes((first, last), averaged_lanes(z, images, opposite == j, @half))
 }
 
 // The same for a whole spectrum, in which each item is averaged with its mirror image.
@@ -334,16 +333,18 @@ inline fn RealGrid.whole_row<T, n>(
   }
 
   if column == 0 { mirrors = mirrors.with_lane(0, spectrum[opposite * columns]) }
+  z = Lanes<T, n>.load(spectrum, at, columns)
+  var means = averaged_lanes(z.conjugate(), mirrors, false, @half)
 
-  // An item is its own image in column 0, or where the items and their images cross.
-  middle = (top - at) / 2
-  is_crossing = at + middle == top - middle and 0 <= middle < n and column + middle > 0
-  own = (
-    if column == 0 and opposite == j { i32(0) } else { no_lane },
-    if is_crossing { i32(middle) } else { no_lane },
-  )
+  // An item may be its own image in column 0, or where the items and their images cross. That's
+  // rare, so it's quicker to mend those lanes afterwards.
+  if column == 0 and opposite == j { means = means.with_lane(0, averaged_with_itself(z.at(0))) }
+  lane = (top - at) / 2
+  if at + lane == top - lane and 0 <= lane < n and column + lane > 0 {
+    means = means.with_lane(lane, averaged_with_itself(spectrum[at + lane]))
+  }
 
-  averaged_lanes(Lanes<T, n>.load(spectrum, at, columns).conjugate(), mirrors, own, @half)
+  means
 }
 
 // Transforms tiles s and s + 1 of the rows, whose results are the real and the imaginary parts.

@@ -4,7 +4,7 @@ import parallel
 import cpu/simd512
 import ./complex { Complex }
 import ./direction { Direction }
-import ./mirrors { averaged, mirror_rows_of }
+import ./mirrors { averaged, averaged_with_itself, mirror_rows_of }
 import ./plan { Plan }
 import ./scalar { Scalar, ratio }
 import ./shape { Shape }
@@ -66,9 +66,7 @@ simd fn WholeSpectrum.nearest_conjugates(self, spectrum: [Complex<T>]) -> List<C
       items[k] = averaged(items[k].conjugate(), mirrors[n - k], false, half)
     }
 
-    if opposite == row and n % 2 == 0 {
-      items[n / 2] = averaged(mirrors[n / 2].conjugate(), mirrors[n / 2], true, half)
-    }
+    if opposite == row and n % 2 == 0 { items[n / 2] = averaged_with_itself(mirrors[n / 2]) }
   }
 
   means

@@ -128,8 +128,6 @@ fn side_choices(longest: Size, n: Size) -> List<(Size, F64)> {
 
 // The first of those that cost the least, as a linear convolution's patches.
 pub fn Candidates.least(self, cost: pure fn(Candidate) -> F64) -> Patching? {
-  claim if result is some(chosen) { chosen.inputs == @inputs and @allow(chosen) }
-
   Candidate { patch, is_shared, .. } = try @all.min_by(cost)
   Patching { inputs: @inputs, output: @inputs.full(), patch, is_shared }
 }

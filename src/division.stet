@@ -60,8 +60,8 @@ pub spec fn Division.has_usable_patches<T: Scalar>(self) -> Bool {
   if @patching is some(chosen) { chosen.is_usable(lane_count<T>()) }
 }
 
-// Whether it's beyond the float type's range only if a patch of the plain division could be. So
-// images are never the reason for a refusal.
+// Whether its transform is within the float type's range, or else no larger than a patch of the
+// whole could be. So images, which can have more padding, are never the reason for a refusal.
 pub spec fn Division.is_modest<T: Scalar>(self, whole: Padding) -> Bool {
   is_in_range<T>(@transform_size()) or @transform_size() <= 100 * whole.padded.size
 }

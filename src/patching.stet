@@ -39,6 +39,7 @@ pub spec fn are_lengths(lengths: [Int]) -> Bool {
 
 pub spec fn Inputs.are_valid(self) -> Bool {
   are_lengths([@signal.rows, @signal.columns, @kernel.rows, @kernel.columns])
+    and if @is_line { @signal.rows == 1 and @kernel.rows == 1 }
 }
 
 pub fn Inputs.is_kernel_larger(self) -> Bool {

@@ -1,7 +1,7 @@
 // Prints a checksum of every bit of some answers, for each method that uses several threads.
 // test/cores.sh runs this, and it also shows whether a change has altered any answer.
 import fourier { Complex, Edge, Plan, RealConvolution, RealFilter, RealPlan, Scalar }
-import random
+import /tests/samples { real_noise, size_of }
 
 trait Builtin: Scalar { all_bits(self) -> u64 uses nothing }
 
@@ -13,10 +13,8 @@ F32 is Builtin {
   fn all_bits(self) -> u64 { @bits() }
 }
 
-fn noise<T: Scalar>(lengths: [Int], seed: Int) -> List<T> {
-  var rng = random.new(seed), size = 1
-  for length in lengths { size *= length }
-  List.filled_by(size, _ => T.from_int(rng.between(-1000, 1000)).over(T.from_int(997)))
+fn samples_for<T: Scalar>(lengths: [Int], seed: Int) -> List<T> {
+  real_noise<T>(size_of(lengths), seed)
 }
 
 fn checksum<T: Builtin>(values: [T]) -> u64 {
@@ -34,7 +32,7 @@ fn complex_checksum<T: Builtin>(items: [Complex<T>]) -> (u64, u64) {
 
 fn print_transforms<T: Builtin>(lengths: [Int]) {
   (plan, real_plan, samples) =
-    (Plan<T>.new(lengths), RealPlan<T>.new(lengths), noise<T>(lengths, 1))
+    (Plan<T>.new(lengths), RealPlan<T>.new(lengths), samples_for<T>(lengths, 1))
   spectrum = plan.forward(samples.map(x => Complex.from_real(x)))
   compact = real_plan.forward(samples)
   Console.print("{lengths} {complex_checksum(spectrum)} {complex_checksum(plan.inverse(spectrum))}")
@@ -42,7 +40,8 @@ fn print_transforms<T: Builtin>(lengths: [Int]) {
 }
 
 fn print_convolution<T: Builtin>(signal: [Int], kernel: [Int]) {
-  output = RealConvolution<T>.linear(signal, kernel).apply(noise<T>(signal, 1), noise<T>(kernel, 2))
+  output = RealConvolution<T>.linear(signal, kernel)
+    .apply(samples_for<T>(signal, 1), samples_for<T>(kernel, 2))
   Console.print("{signal} with {kernel} {checksum(output)}")
 }
 
@@ -50,11 +49,13 @@ fn print_filter<T: Builtin>(signal: [Int], kernel: [Int], edge: Edge) {
   filter = RealFilter<T>.new(
     signal,
     kernel,
-    noise<T>(kernel, 2),
+    samples_for<T>(kernel, 2),
     kernel.map(_ => edge),
     level: T.from_int(3),
   )
-  Console.print("{signal} with {kernel}, {edge} {checksum(filter.apply(noise<T>(signal, 1)))}")
+  Console.print(
+    "{signal} with {kernel}, {edge} {checksum(filter.apply(samples_for<T>(signal, 1)))}"
+  )
 }
 
 fn print_all<T: Builtin>() {

@@ -7,17 +7,12 @@
 // matching linear convolution, whose edges are left as they are. Neither counts making its plan.
 import fourier { Complex, Convolution, Edge, Plan, RealConvolution, RealFilter, RealPlan }
 import unix { Process }
+import /tests/samples { size_of }
 
 data BadArguments {}
 
 fn parse_shape(word: Str) -> List<Int> {
   word.split('x').map(part => part.to_int() else fail BadArguments {})
-}
-
-fn size_of(lengths: [Int]) -> Int {
-  var size = 1
-  for length in lengths { size *= length }
-  size
 }
 
 fn samples(lengths: [Int]) -> List<F64> { List.filled_by(size_of(lengths), at => F64(at % 7)) }

@@ -1,12 +1,7 @@
 // Times a day's work for a tuner and a microscope. Each plan is made once, and its time is counted.
 // Name some of the parts, such as `frames` or `prime`, to run only those.
-import fourier { Complex, Plan, RealConvolution, RealPlan, Scalar }
-import random
-
-fn noise<T: Scalar>(size: Size, seed: Int) -> List<T> {
-  var rng = random.new(seed)
-  List.filled_by(size, _ => T.from_int(rng.between(-1000, 1000)).over(T.from_int(1000)))
-}
+import fourier { Complex, Plan, RealConvolution, RealPlan }
+import /tests/samples { real_noise }
 
 // Prints how long some work took, and the checksum that it returned.
 fn report<E>(name: Str, work: fn() -> F64 fails E) -> Duration fails E {
@@ -19,7 +14,7 @@ fn report<E>(name: Str, work: fn() -> F64 fails E) -> Duration fails E {
 
 // Each frame starts a little further into one recording.
 fn frames(length: Size) -> Duration {
-  sound = noise<F32>(length + 50_000 * 16, 1)
+  sound = real_noise<F32>(length + 50_000 * 16, 1)
   report("frames of {length}", () => {
     plan = RealPlan<F32>.new([length])
     var checksum = 0.0
@@ -35,7 +30,7 @@ fn frames(length: Size) -> Duration {
 // From here on, each input starts one item further into the same noise.
 fn images(rows: Size, columns: Size) -> Duration {
   size = rows * columns
-  pixels = noise<F32>(size + 20, 2)
+  pixels = real_noise<F32>(size + 20, 2)
   report("images of {rows}x{columns}", () => {
     plan = RealPlan<F32>.new([rows, columns])
     var checksum = 0.0
@@ -50,7 +45,7 @@ fn images(rows: Size, columns: Size) -> Duration {
 
 fn blurs(rows: Size, columns: Size) -> Duration {
   size = rows * columns
-  (pixels, kernel) = (noise<F32>(size + 20, 2), noise<F32>(31 * 31, 3))
+  (pixels, kernel) = (real_noise<F32>(size + 20, 2), real_noise<F32>(31 * 31, 3))
   report("blurs of {rows}x{columns}", () => {
     plan = RealConvolution<F32>.linear([rows, columns], [31, 31])
     var checksum = 0.0
@@ -64,7 +59,7 @@ fn blurs(rows: Size, columns: Size) -> Duration {
 
 fn recordings(taps: Size) -> Duration {
   size = 2_880_000
-  (sound, kernel) = (noise<F64>(size + 10, 4), noise<F64>(taps, 5))
+  (sound, kernel) = (real_noise<F64>(size + 10, 4), real_noise<F64>(taps, 5))
   report("recordings with {taps} taps", () => {
     plan = RealConvolution<F64>.linear([size], [taps])
     var checksum = 0.0
@@ -77,7 +72,7 @@ fn recordings(taps: Size) -> Duration {
 }
 
 fn signals(size: Size) -> Duration {
-  parts = noise<F64>(size + 21, 6)
+  parts = real_noise<F64>(size + 21, 6)
   report("signals of {size}", () => {
     plan = Plan<F64>.new([size])
     var checksum = 0.0

@@ -5,6 +5,7 @@
 import fourier { Complex, Edge, Plan, RealConvolution, RealFilter, RealPlan, Scalar }
 import random { Rng }
 import unix { Process }
+import /tests/samples { size_of }
 
 // Each cost is stated as "at most about", which is taken to allow this much more.
 const about = 1.1
@@ -51,9 +52,7 @@ fn Race.run<E>(
 }
 
 fn samples<T: Scalar>(lengths: [Int]) -> List<T> {
-  var size = 1
-  for length in lengths { size *= length }
-  List.filled_by(size, at => T.from_int(at % 7))
+  List.filled_by(size_of(lengths), at => T.from_int(at % 7))
 }
 
 fn filter_for<T: Scalar>(lengths: [Int], taps: [Int], edge: Edge) -> RealFilter<T> {

@@ -1,5 +1,6 @@
-import /tests/direct { errors, largest_line_error, noise }
+import /tests/direct { errors, largest_line_error }
 import /tests/plain { plain_inverse, plain_transform }
+import /tests/samples { noise }
 import ./folding { fold }
 
 fn largest_error(blocks: Size, length: Size, width: Size) -> F64 {

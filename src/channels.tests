@@ -1,4 +1,5 @@
-import /tests/direct { all_indexes, size_of }
+import /tests/direct { all_indexes }
+import /tests/samples { size_of }
 import /tests/signals { Tiny }
 
 // Stands in for a convolution. Each output shows its place, and that its whole channel was in

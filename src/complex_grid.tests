@@ -1,6 +1,7 @@
-import /tests/direct { errors, noise }
+import /tests/direct { errors }
 import /tests/floats { Measured }
 import /tests/plain { plain_inverse, plain_transform }
+import /tests/samples { noise }
 import ./circle { Circle }
 import ./folding { Sides }
 import ./grid { Form }

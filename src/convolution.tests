@@ -1,5 +1,6 @@
-import /tests/direct { as_complex, direct_convolution, noise, norm, real_noise, size_of }
+import /tests/direct { direct_convolution }
 import /tests/floats { Coarse, Measured, Precise, distance, exact }
+import /tests/samples { as_complex, noise, norm, real_noise, size_of }
 import /tests/signals { Long, Short, Signal, SmallShape, Tiny }
 
 fn rounded(values: [F64]) -> List<F64> { values.map(x => x.round_to(9)) }

@@ -1,4 +1,5 @@
-import /tests/direct { direct_sum, errors, noise, size_of }
+import /tests/direct { direct_sum, errors }
+import /tests/samples { noise, size_of }
 
 fn largest_error(radices: [Int]) -> F64 {
   length = size_of(radices)

@@ -1,7 +1,6 @@
-import /tests/direct {
-  as_complex, direct_convolution, direct_filter, filled_norm, filled_places, norm, real_noise,
-}
+import /tests/direct { direct_convolution, direct_filter, filled_norm, filled_places }
 import /tests/floats { Measured, distance, exact }
+import /tests/samples { as_complex, norm, real_noise }
 import ./complex { Complex }
 import ./edges { Edge, Extension }
 import ./patching { Inputs }

@@ -1,5 +1,6 @@
-import /tests/direct { direct_inverse, direct_sum, errors, noise }
+import /tests/direct { direct_inverse, direct_sum, errors }
 import /tests/floats { Coarse, Measured, Precise, exact }
+import /tests/samples { noise }
 import /tests/signals { Signal, SmallShape }
 
 test "the sign, the scaling and the layout" {

@@ -1,4 +1,4 @@
-import /tests/direct { size_of }
+import /tests/samples { size_of }
 
 test "the radices multiply back to the length" {
   for length in 1..=2000 {

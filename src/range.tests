@@ -1,6 +1,6 @@
 // Float types with a narrow range, in which a plan's own constants could overflow.
-import /tests/direct { size_of }
 import /tests/floats { Half }
+import /tests/samples { size_of }
 import /tests/signals { Short, SmallShape, Tiny }
 import ./complex { Complex }
 import ./convolution { Convolution, RealConvolution }

@@ -1,9 +1,8 @@
-import /tests/direct { direct_filter, filled_norm, filled_places, real_noise, size_of }
+import /tests/direct { direct_filter, filled_norm, filled_places }
 import /tests/floats { Coarse, Half, Measured, Precise }
+import /tests/samples { real_noise, real_norm, size_of }
 import /tests/signals { Long, Short, Signal, Tiny }
 import ./convolution { RealConvolution }
-
-fn norm(items: [F64]) -> F64 { items.sum(x => x * x).sqrt() }
 
 fn are_near(found: [F64], expected: [F64], allowed: F64) -> Bool {
   allowed < 1e-5
@@ -18,7 +17,7 @@ fn gives(filter: RealFilter<F64>, kernel: [F64], signal: [F64], expected: [F64])
   edges = (border.outer + [border.columns]).map(extension => extension.edge)
   places = (filter.convolver.division.channels?.count else 1)
     * filled_places(channel.signal.lengths, channel.kernel.lengths, edges)
-  scale = norm(signal.list() + List.filled(places, border.level)) * norm(kernel)
+  scale = real_norm(signal.list() + List.filled(places, border.level)) * real_norm(kernel)
   are_near(filter.apply(signal), expected, filter.error_bound() * scale)
 }
 
@@ -159,7 +158,7 @@ fn Problem.is_solved<T: Measured>(self, kinds: (Signal, Signal), seed: u16) -> B
   copies = F64(filter.border.most_copies())
   limit = min(filter.error_bound(), 100.0 * T.unit_roundoff() * copies.sqrt())
   places = filled_places(@signal, @kernel, edges)
-  allowed = limit * filled_norm(a, level.precise(), places) * norm(b.map(x => x.high))
+  allowed = limit * filled_norm(a, level.precise(), places) * real_norm(b)
   gaps = List.filled_by(found.size, at => found[at].precise().minus(expected[at]).high.abs())
   found.size == expected.size and gaps.all(gap => gap <= allowed)
 }

@@ -1,6 +1,7 @@
-import /tests/direct { as_complex, errors, noise, real_noise }
+import /tests/direct { errors }
 import /tests/floats { Exact, Measured, Precise, exact }
 import /tests/plain { plain_inverse, plain_transform }
+import /tests/samples { as_complex, noise, real_noise }
 import ./bounds { Roundings, real_grid_error }
 import ./folding { Sides }
 import ./grid { Form }

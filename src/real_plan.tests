@@ -1,7 +1,6 @@
-import /tests/direct {
-  all_indexes, as_complex, direct_inverse, direct_sum, errors, noise, real_noise,
-}
+import /tests/direct { all_indexes, direct_inverse, direct_sum, errors }
 import /tests/floats { Coarse, Exact, Measured, Precise, exact }
+import /tests/samples { as_complex, noise, real_noise }
 import /tests/signals { Signal, SmallShape, Tiny }
 import ./factors { is_smooth }
 import ./plan { Plan }

@@ -1,4 +1,5 @@
-import /tests/direct { largest_line_error, noise }
+import /tests/direct { largest_line_error }
+import /tests/samples { noise }
 import ./factors { factor }
 
 // Transforms the middle axis of a 3-D array, and returns the error of its worst line.

@@ -1,7 +1,8 @@
 // A user's float types, at sizes that are shared among threads or keep half of a chirp's
 // spectrum.
-import /tests/direct { as_complex, errors, noise, real_noise }
+import /tests/direct { errors }
 import /tests/floats { Coarse, Precise, exact }
+import /tests/samples { as_complex, noise, real_noise, real_norm }
 import /tests/signals { Threaded, threaded_in_16, threaded_in_8 }
 import ./complex { Complex }
 import ./convolution { RealConvolution }
@@ -66,7 +67,7 @@ test "so do its patches" {
   (signal, kernel) = (real_noise<Coarse>(taps, 1), real_noise<Coarse>(taps, 2))
   (a, b) = (signal.map(x => x.value), kernel.map(x => x.value))
   expected = RealConvolution<F64>.linear([taps], [taps]).apply(a, b)
-  allowed = plan.error_bound() * a.sum(x => x * x).sqrt() * b.sum(x => x * x).sqrt()
+  allowed = plan.error_bound() * real_norm(a) * real_norm(b)
   for at, x in plan.apply(signal, kernel) { expect (x.value - expected[at]).abs() <= allowed }
 }
 

@@ -1,5 +1,5 @@
 // Counts the work that each kind of plan has chosen to do, which has to grow as n log n.
-import /tests/direct { size_of }
+import /tests/samples { size_of }
 import /tests/signals { Tiny }
 import ./convolution { Convolution, RealConvolution }
 import ./edges { Edge }

@@ -2,7 +2,7 @@
 // run on several threads.
 import fourier { Complex, Convolution, Edge, Plan, RealConvolution, RealFilter, RealPlan }
 import math { exact_dot, tau }
-import random
+import /tests/samples { norm, real_noise, real_norm }
 
 data Failed { what: Text }
 
@@ -10,13 +10,6 @@ fn check(what: Str, value: F64, limit: F64) {
   Console.print("{what}: {value}, with a limit of {limit}")
   if not (value <= limit) { fail Failed { what } }
 }
-
-fn noise(size: Size, seed: Int) -> List<F64> {
-  var rng = random.new(seed)
-  List.filled_by(size, _ => rng.normal())
-}
-
-fn norm(samples: [F64]) -> F64 { exact_dot(samples, samples).sqrt() }
 
 // One item of the direct sum of a real signal. Only the sines and cosines are rounded.
 fn direct_item(lengths: [Int], signal: [F64], item: Int) -> Complex<F64> {
@@ -39,13 +32,13 @@ fn distance(a: Complex<F64>, b: Complex<F64>) -> F64 { a.minus(b).magnitude_squa
 fn check_transforms(lengths: [Int]) {
   plan = Plan<F64>.new(lengths)
   real_plan = RealPlan<F64>.new(lengths)
-  signal = noise(plan.size(), 1)
+  signal = real_noise<F64>(plan.size(), 1)
   spectrum = plan.forward(signal.map(x => Complex.from_real(x)))
   compact = real_plan.forward(signal)
 
   // A typical item is as large as the signal's norm, so this is far tighter than the stated bound.
   for item in [1, plan.size() / 3, plan.size() - 2] {
-    error = distance(spectrum[item], direct_item(lengths, signal, item)) / norm(signal)
+    error = distance(spectrum[item], direct_item(lengths, signal, item)) / real_norm(signal)
     check("{lengths} item {item}", error, 1e-14)
   }
 
@@ -55,23 +48,23 @@ fn check_transforms(lengths: [Int]) {
     List.filled_by(compact.size, at => distance(compact[at], spectrum[at / kept * n + at % kept]))
   check(
     "{lengths} real against complex",
-    norm(gaps) / norm(signal) / F64(plan.size()).sqrt(),
+    real_norm(gaps) / real_norm(signal) / F64(plan.size()).sqrt(),
     3e-15,
   )
 
   restored = plan.inverse(spectrum)
   misses = List.filled_by(signal.size, at => distance(restored[at], Complex.from_real(signal[at])))
-  check("{lengths} round trip", norm(misses) / norm(signal), 3e-15)
+  check("{lengths} round trip", real_norm(misses) / real_norm(signal), 3e-15)
 
   real_restored = real_plan.inverse(compact)
   real_misses = List.filled_by(signal.size, at => real_restored[at] - signal[at])
-  check("{lengths} real round trip", norm(real_misses) / norm(signal), 3e-15)
+  check("{lengths} real round trip", real_norm(real_misses) / real_norm(signal), 3e-15)
 }
 
 // F64's results are as good as exact beside those of F32, which has twice as many lanes.
 fn check_f32_transforms(lengths: [Int]) {
   (plan, real_plan) = (Plan<F32>.new(lengths), RealPlan<F32>.new(lengths))
-  signal = noise(plan.size(), 5).map(x => F32(x))
+  signal = real_noise<F64>(plan.size(), 5).map(x => F32(x))
   wide = signal.map(x => F64(x))
   spectrum = plan.forward(signal.map(x => Complex.from_real(x)))
   expected = Plan<F64>.new(lengths).forward(wide.map(x => Complex.from_real(x)))
@@ -86,7 +79,7 @@ fn check_f32_transforms(lengths: [Int]) {
 
   restored = real_plan.inverse(compact)
   misses = List.filled_by(signal.size, at => F64(restored[at]) - wide[at])
-  check("{lengths} real round trip in F32", norm(misses) / norm(wide), 1e-6)
+  check("{lengths} real round trip in F32", real_norm(misses) / real_norm(wide), 1e-6)
 }
 
 fn relative_error(found: [Complex<F32>], expected: [Complex<F64>]) -> F64 {
@@ -94,7 +87,7 @@ fn relative_error(found: [Complex<F32>], expected: [Complex<F64>]) -> F64 {
     distance(Complex(F64(found[at].re), F64(found[at].im)), expected[at])
   })
 
-  norm(gaps) / expected.sum(z => z.magnitude_squared()).sqrt()
+  real_norm(gaps) / norm(expected)
 }
 
 // Compares every item with a circular convolution that's too long to wrap, and so has no patches.
@@ -102,11 +95,11 @@ fn relative_error(found: [Complex<F32>], expected: [Complex<F64>]) -> F64 {
 fn check_linear_convolution(signal_shape: [Int], kernel_shape: [Int]) {
   convolution = RealConvolution<F64>.linear(signal_shape, kernel_shape)
   shape = convolution.output_lengths()
-  signal = noise(signal_shape[0] * signal_shape[1], 6)
-  kernel = noise(kernel_shape[0] * kernel_shape[1], 7)
+  signal = real_noise<F64>(signal_shape[0] * signal_shape[1], 6)
+  kernel = real_noise<F64>(kernel_shape[0] * kernel_shape[1], 7)
   expected = RealConvolution<F64>.circular(shape)
     .apply(padded(signal, signal_shape, shape), padded(kernel, kernel_shape, shape))
-  scale = norm(signal) * norm(kernel)
+  scale = real_norm(signal) * real_norm(kernel)
   what = "{signal_shape} with {kernel_shape}"
   check(what, largest_gap(convolution.apply(signal, kernel), expected) / scale, 1e-16)
 
@@ -134,13 +127,13 @@ fn largest_gap(found: [F64], expected: [F64]) -> F64 {
 }
 
 fn check_circular_convolution(size: Size) {
-  (signal, kernel) = (noise(size, 2), noise(size, 3))
+  (signal, kernel) = (real_noise<F64>(size, 2), real_noise<F64>(size, 3))
   output = RealConvolution<F64>.circular([size]).apply(signal, kernel)
   for item in [0, size / 3, size - 1] {
     expected = exact_dot(signal, List.filled_by(size, j => kernel[(size + item - j) % size]))
     check(
       "convolution item {item}",
-      (output[item] - expected).abs() / norm(signal) / norm(kernel),
+      (output[item] - expected).abs() / real_norm(signal) / real_norm(kernel),
       1e-16,
     )
   }
@@ -155,7 +148,11 @@ fn check_within_bound(
 ) {
   output = plan.apply(signal, kernel)
   if output.size != expected.size { fail Failed { what: "the size of {what}" } }
-  check(what, largest_gap(output, expected) / norm(signal) / norm(kernel), plan.error_bound())
+  check(
+    what,
+    largest_gap(output, expected) / real_norm(signal) / real_norm(kernel),
+    plan.error_bound(),
+  )
 }
 
 // The left channel is all ones and the right all twos, so each output counts the taps that overlap.
@@ -210,8 +207,8 @@ fn check_prime_stack() {
 
   plan = Convolution<F64>.circular(lengths)
   output = plan.apply(signal.map(x => Complex.from_real(x)), kernel.map(x => Complex.from_real(x)))
-  gap = largest_gap(output.map(z => z.re), expected).hypot(norm(output.map(z => z.im)))
-  check("a complex stack", gap / norm(signal), plan.error_bound())
+  gap = largest_gap(output.map(z => z.re), expected).hypot(real_norm(output.map(z => z.im)))
+  check("a complex stack", gap / real_norm(signal), plan.error_bound())
 }
 
 // README.md rounds these to two digits.
@@ -235,13 +232,13 @@ fn seconds_for<E>(work: fn() fails E) -> F64 fails E {
 
 fn best_seconds(size: Size) -> F64 {
   plan = Plan<F64>.new([size])
-  var items = noise(size, 4).map(x => Complex.from_real(x))
+  var items = real_noise<F64>(size, 4).map(x => Complex.from_real(x))
   seconds_for(() => { items = plan.forward(items.take()) })
 }
 
 // The signal and the kernel both have this size. Patches gain the least there.
 fn best_convolution_seconds(plan: RealConvolution<F64>, size: Size) -> F64 {
-  samples = noise(size, 4)
+  samples = real_noise<F64>(size, 4)
   seconds_for(() => { _ = plan.apply(samples, samples) })
 }
 
@@ -266,7 +263,7 @@ fn all_results(lengths: [Int], samples: [F64]) -> List<Complex<F64>> {
 // An axis of length 1 adds no data. So wherever they are, thousands of them give the same results
 // as one does, in about the same time.
 fn check_axes_of_one(lengths: [Int]) {
-  samples = noise(Plan<F64>.new(lengths).size(), 8)
+  samples = real_noise<F64>(Plan<F64>.new(lengths).size(), 8)
   for at in 0..=lengths.size {
     few = lengths[..at] + [1] + lengths[at..]
     many = lengths[..at] + List.filled(3001, 1) + lengths[at..]

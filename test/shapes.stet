@@ -6,45 +6,27 @@
 import fourier { Complex, Convolution, Edge, Plan, RealConvolution, RealFilter, RealPlan, Scalar }
 import math { exact_dot, pi }
 import random { Rng }
+import /tests/samples { Readable, as_complex, noise, norm, size_of }
 
 data Failed { what: Text, error: F64 }
 
-trait Builtin: Scalar { widened(self) -> F64 uses nothing }
-
-F64 is Builtin {
-  fn widened(self) -> F64 { self }
-}
-
-F32 is Builtin {
-  fn widened(self) -> F64 { F64(self) }
-}
-
 type Wide = Complex<F64>
 
-fn widened<T: Builtin>(items: [Complex<T>]) -> List<Wide> {
-  items.map(z => Complex(z.re.widened(), z.im.widened()))
+fn widened<T: Readable>(items: [Complex<T>]) -> List<Wide> {
+  items.map(z => Complex(z.re.to_f64(), z.im.to_f64()))
 }
 
-fn as_complex<T: Scalar>(samples: [T]) -> List<Complex<T>> {
-  samples.map(x => Complex.from_real(x))
+// Each call gets new noise. None of it is all zeros, since errors are relative to its norm.
+fn drawn<T: Readable>(size: Size, edit rng: Rng) -> List<Complex<T>> {
+  loop {
+    items = noise<T>(size, rng.below(1 << 40))
+    if items.any(z => z.re.to_f64() != 0.0) { return items }
+  }
 }
 
-fn size_of(lengths: [Int]) -> Int {
-  var size = 1
-  for length in lengths { size *= length }
-  size
+fn drawn_reals<T: Readable>(size: Size, edit rng: Rng) -> List<T> {
+  drawn<T>(size, edit rng).map(z => z.re)
 }
-
-fn real_noise<T: Scalar>(size: Size, edit rng: Rng) -> List<T> {
-  List.filled_by(size, _ => T.from_int(2 * rng.between(-500, 499) + 1))
-}
-
-fn noise<T: Scalar>(size: Size, edit rng: Rng) -> List<Complex<T>> {
-  parts = real_noise<T>(2 * size, edit rng)
-  List.filled_by(size, at => Complex(parts[2 * at], parts[2 * at + 1]))
-}
-
-fn norm(items: [Wide]) -> F64 { items.sum(z => z.magnitude_squared()).sqrt() }
 
 fn distance(found: [Wide], expected: [Wide]) -> F64 {
   if found.size != expected.size { return F64.infinity() }
@@ -102,14 +84,14 @@ fn spectrum_error(lengths: [Int], signal: [Wide], spectrum: [Wide]) -> F64 {
   distance([found], [expected]) / norm(spectrum)
 }
 
-fn check_transforms<T: Builtin>(lengths: [Int], edit rng: Rng) {
+fn check_transforms<T: Readable>(lengths: [Int], edit rng: Rng) {
   (plan, real_plan) = (Plan<T>.new(lengths), RealPlan<T>.new(lengths))
-  signal = noise<T>(plan.size(), edit rng)
+  signal = drawn<T>(plan.size(), edit rng)
   (spectrum, wide) = (plan.forward(signal), widened(signal))
   check<T>("{lengths} forward", spectrum_error(lengths, wide, widened(spectrum)))
   check<T>("{lengths} inverse", distance(widened(plan.inverse(spectrum)), wide) / norm(wide))
 
-  samples = real_noise<T>(plan.size(), edit rng)
+  samples = drawn_reals<T>(plan.size(), edit rng)
   (compact, full) = (real_plan.forward(samples), widened(plan.forward(as_complex(samples))))
   n = lengths[lengths.size - 1]
   expected = full.chunks(n).list().flat_map(row => copy row[..=n / 2])
@@ -137,15 +119,15 @@ fn value_of(lengths: [Int], items: [Wide], periods: [Int]) -> Wide {
   weighted_sum(lengths, items, (k, axis) => half_turns(steps[axis] * k, periods[axis]))
 }
 
-fn Problem.check<T: Builtin>(self, edit rng: Rng) {
+fn Problem.check<T: Readable>(self, edit rng: Rng) {
   (plan, real_plan) = if @is_circular {
     (Convolution<T>.circular(@signal), RealConvolution<T>.circular(@signal))
   } else {
     (Convolution<T>.linear(@signal, @kernel), RealConvolution<T>.linear(@signal, @kernel))
   }
 
-  signal = noise<T>(size_of(@signal), edit rng)
-  kernel = noise<T>(size_of(@kernel), edit rng)
+  signal = drawn<T>(size_of(@signal), edit rng)
+  kernel = drawn<T>(size_of(@kernel), edit rng)
   check<T>("{self}", @error(widened(signal), widened(kernel), widened(plan.apply(signal, kernel))))
 
   (a, b) = (signal.map(z => z.re), kernel.map(z => z.re))
@@ -177,13 +159,13 @@ fn old_places(lengths: [Int], new_lengths: [Int], source: fn(Int, Int) -> Int?) 
 }
 
 // A filter is compared with extending, convolving and cropping by hand.
-fn Problem.check_filter<T: Builtin>(self, edit rng: Rng) {
+fn Problem.check_filter<T: Readable>(self, edit rng: Rng) {
   axes = List.filled_by(@signal.size, axis => axis)
   edges = axes.map(_ => Edge.all[rng.below(Edge.all.size)])
   anchor = @kernel.map(length => Int(rng.below(length)))
-  signal = real_noise<T>(size_of(@signal), edit rng)
-  kernel = real_noise<T>(size_of(@kernel), edit rng)
-  level = real_noise<T>(1, edit rng)[0]
+  signal = drawn_reals<T>(size_of(@signal), edit rng)
+  kernel = drawn_reals<T>(size_of(@kernel), edit rng)
+  level = drawn_reals<T>(1, edit rng)[0]
   found = RealFilter<T>.new(@signal, @kernel, kernel, edges, anchor[..], level).apply(signal)
 
   lengths = axes.map(axis => @signal[axis] + @kernel[axis] - 1)
@@ -198,11 +180,11 @@ fn Problem.check_filter<T: Builtin>(self, edit rng: Rng) {
   })
 
   extended = List.filled_by(items.size, place => {
-    if items[place] is some(at) { return signal[at].widened() }
-    if not_zeros[place] is none { 0.0 } else { level.widened() }
+    if items[place] is some(at) { return signal[at].to_f64() }
+    if not_zeros[place] is none { 0.0 } else { level.to_f64() }
   })
 
-  (plan, taps) = (RealConvolution<F64>.linear(lengths, @kernel), kernel.map(x => x.widened()))
+  (plan, taps) = (RealConvolution<F64>.linear(lengths, @kernel), kernel.map(x => x.to_f64()))
   full = plan.apply(extended, taps)
   expected = old_places(plan.output_lengths(), @signal, (axis, k) => k + @kernel[axis] - 1)
     .map(place => full[place else never])

@@ -1,16 +1,9 @@
 // The slow, plain definitions that the package is compared with, in twice an F64's precision.
-import random
 import /src/bounds { ErrorBound }
 import /src/complex { Complex }
 import /src/edges { Edge, Source }
-import /src/scalar { Scalar, ratio }
 import ./floats { Exact, Measured, Precise, distance, exact, exact_root }
-
-pub fn size_of(lengths: [Int]) -> Int {
-  var size = 1
-  for length in lengths { size *= length }
-  size
-}
+import ./samples { norm, size_of }
 
 // The indexes of each item of an array, in the order in which the items are stored.
 pub fn all_indexes(lengths: [Int]) -> List<List<Int>> {
@@ -155,23 +148,6 @@ pub fn filled_places(lengths: [Int], kernel_lengths: [Int], edges: [Edge]) -> In
 pub fn filled_norm(signal: [Precise], level: Precise, places: Int) -> F64 {
   (signal.sum(x => x.high * x.high) + F64(places) * level.high * level.high).sqrt()
 }
-
-pub fn as_complex<T: Scalar>(samples: [T]) -> List<Complex<T>> {
-  samples.map(x => Complex.from_real(x))
-}
-
-pub fn real_noise<T: Scalar>(size: Size, seed: Int) -> List<T> {
-  var rng = random.new(seed)
-  List.filled_by(size, _ => ratio<T>(rng.between(-10_000, 10_000), 9973))
-}
-
-pub fn noise<T: Scalar>(size: Size, seed: Int) -> List<Complex<T>> {
-  parts = real_noise<T>(2 * size, seed)
-  List.filled_by(size, at => Complex(parts[2 * at], parts[2 * at + 1]))
-}
-
-// The square root of the sum of the squares.
-pub fn norm(values: [Exact]) -> F64 { values.sum(z => z.magnitude_squared().high).sqrt() }
 
 // The largest item's error and the norm of all the errors, each relative to the expected norm.
 pub data Errors { per_item: F64, overall: F64 }

@@ -2,6 +2,7 @@
 import half { F16 }
 import /src/complex { Complex }
 import /src/scalar { Scalar }
+import ./samples { Readable }
 
 // The unrounded sum of two F64s, which has about twice their precision.
 pub data Precise { high: F64, low: F64 = 0.0 }
@@ -120,6 +121,10 @@ pub Half is Measured {
 
 pub Precise is Measured {
   fn precise(self) -> Precise { self }
+}
+
+pub Precise is Readable {
+  fn to_f64(self) -> F64 { @high }
 }
 
 pub type Exact = Complex<Precise>

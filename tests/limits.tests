@@ -3,8 +3,8 @@ import fourier { BadShape, Convolution, Edge, Plan, RealConvolution, RealFilter,
 import /src/division { Division }
 import /src/padding { Padding }
 import /src/sheet { Count }
-import ./direct { size_of }
 import ./floats { Half }
+import ./samples { size_of }
 import ./signals { Tiny }
 
 // Half goes first, since it's refused for its range where an F64 could use up the memory.

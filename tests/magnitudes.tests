@@ -1,7 +1,8 @@
 // Takes data to the very ends of README.md's limits on how large and how small it may be.
 import fourier { Complex, Convolution, Edge, Plan, RealConvolution, RealFilter, RealPlan, Scalar }
-import ./direct { as_complex, direct_convolution, direct_filter, errors, extended, norm, size_of }
+import ./direct { direct_convolution, direct_filter, errors, extended }
 import ./floats { Exact, Half, Measured, Precise, distance, exact }
+import ./samples { as_complex, norm, size_of }
 import ./signals { Signal, SmallShape }
 
 // A float type that can underflow.

@@ -1,8 +1,9 @@
 // The textbook's recursive transform, in twice an F64's precision. It shares no code with the
 // package's, and reaches sizes that are too large for a direct sum.
 import /src/complex { Complex }
-import ./direct { direct_sum, errors, noise }
+import ./direct { direct_sum, errors }
 import ./floats { Exact, Measured, Precise, exact, exact_root }
+import ./samples { noise }
 
 // `roots` is for a multiple of the line's length.
 fn line_transform(line: [Exact], roots: [Exact]) -> List<Exact> {

@@ -2,7 +2,7 @@
 import math { pi }
 import /src/complex { Complex }
 import /src/scalar { Scalar, ratio }
-import ./direct { noise }
+import ./samples { noise }
 
 // Few enough items for a direct sum.
 pub type SmallShape =

@@ -4,7 +4,7 @@ import fourier {
   RealPlan, Scalar, WrongSize,
 }
 import tasks
-import ./direct { size_of }
+import ./samples { size_of }
 import ./signals { SmallShape, threaded_in_8 }
 
 // A float that owns memory, as one of arbitrary precision would.

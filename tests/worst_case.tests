@@ -5,7 +5,8 @@ import /src/edges { Edge }
 import /src/plan { Plan }
 import /src/real_filter { RealFilter }
 import /src/real_plan { RealPlan }
-import ./direct { as_complex, filled_places, size_of }
+import ./direct { filled_places }
+import ./samples { as_complex, size_of }
 import ./signals { Signal }
 import ./traced { Traced, traced, traced_norm, worst_error }
 

@@ -1,9 +1,8 @@
 // Checks every item of some large filtered signals. test/filters.sh builds and runs this.
 import fourier { Edge, RealConvolution, RealFilter }
+import /tests/samples { real_norm }
 
 data Failed { what: Text }
-
-fn norm(samples: [F64]) -> F64 { samples.sum(x => x * x).sqrt() }
 
 fn check(what: Str, found: [F64], expected: [F64], allowed: F64) {
   if found.size != expected.size { fail Failed { what: "the size of {what}" } }
@@ -45,7 +44,12 @@ fn check_lit_corner(edge: Edge, channels: Size) {
 
   in_f32 = RealFilter<F32>.new(lengths[..axes], taps[..axes], ones.map(x => F32(x)), edges)
   output = in_f32.apply(image.map(x => F32(x))).map(x => F64(x))
-  check("{what} in F32", output, expected, in_f32.error_bound() * norm(image) * norm(ones))
+  check(
+    "{what} in F32",
+    output,
+    expected,
+    in_f32.error_bound() * real_norm(image) * real_norm(ones),
+  )
 }
 
 // A camera reads 100 in the dark, and one corner of one channel is bright.
@@ -72,7 +76,12 @@ fn check_dark_field(channels: Size) {
 }
 
 fn check_filter(what: Str, filter: RealFilter<F64>, signal: [F64], kernel: [F64], expected: [F64]) {
-  check(what, filter.apply(signal), expected, filter.error_bound() * norm(signal) * norm(kernel))
+  check(
+    what,
+    filter.apply(signal),
+    expected,
+    filter.error_bound() * real_norm(signal) * real_norm(kernel),
+  )
 }
 
 // Each output counts the rows of ones that a column of 1,001 ones covers.

@@ -57,30 +57,50 @@ test "a stack isn't padded, so it counts its own items" {
   expect RealConvolution<Half>.circular([2, 2, 1638]) fails :beyond_range
 }
 
-// This has no value. It only panics if it's given a whole number that's beyond its stated range.
-data Strict {}
+// This keeps only the largest whole number that a value was made from, and panics at one that's
+// beyond its stated range.
+data Largest<range> { n: Int }
+
+Largest<range> is Scalar {
+  fn unit_roundoff() -> F64 { F32.unit_roundoff() }  // So it gets the same methods as an F32.
+  fn largest_finite_number() -> F64 { F64(range) }
+
+  fn from_int(n: Int) -> Largest<range> {
+    if n.abs() > range { panic("{n} overflows") }
+    Largest { n: n.abs() }
+  }
+
+  fn plus(self, other: Largest<range>) -> Largest<range> { Largest { n: max(@n, other.n) } }
+  fn minus(self, other: Largest<range>) -> Largest<range> { @plus(other) }
+  fn times(self, other: Largest<range>) -> Largest<range> { @plus(other) }
+  fn over(self, other: Largest<range>) -> Largest<range> { @plus(other) }
+  fn negated(self) -> Largest<range> { self }
+  fn sin(self) -> Largest<range> { self }
+  fn cos(self) -> Largest<range> { self }
+}
 
 const strict_limit = 2560
 
-Strict is Scalar {
-  fn unit_roundoff() -> F64 { F32.unit_roundoff() }  // So it gets the same methods as an F32.
-  fn largest_finite_number() -> F64 { F64(strict_limit) }
+// The first is refused some of these tests' shapes, and the second none.
+type Strict = Largest<strict_limit>
+type Roomy = Largest<65_504>
 
-  fn from_int(n: Int) -> Strict {
-    if n.abs() > strict_limit { panic("{n} overflows") }
-    Strict {}
-  }
-
-  fn plus(self, _other: Strict) -> Strict { self }
-  fn minus(self, _other: Strict) -> Strict { self }
-  fn times(self, _other: Strict) -> Strict { self }
-  fn over(self, _other: Strict) -> Strict { self }
-  fn negated(self) -> Strict { self }
-  fn sin(self) -> Strict { self }
-  fn cos(self) -> Strict { self }
+fn largest_whole_number(lengths: [Int]) -> Int {
+  (plan, real_plan) = (Plan<Roomy>.new(lengths), RealPlan<Roomy>.new(lengths))
+  zeros = List.filled(plan.size(), Roomy.from_int(0))
+  restored = plan.inverse(plan.forward(zeros.map(x => Complex(x, x)))).map(z => z.re.plus(z.im))
+  (restored + real_plan.inverse(real_plan.forward(zeros))).map(x => x.n).max() else never
 }
 
-fn reals(lengths: [Int]) -> List<Strict> { List.filled(size_of(lengths), Strict {}) }
+test "a type needs no whole number over 10 times the number of items" (shape: SmallShape) {
+  expect largest_whole_number(shape.lengths()) <= 10 * size_of(shape.lengths())
+}
+
+test "a large prime can need whole numbers of nearly 10 times its length, and a power of two 4" {
+  expect largest_whole_number([769]) == 7680 and largest_whole_number([4096]) == 4 * 4096
+}
+
+fn reals(lengths: [Int]) -> List<Strict> { List.filled(size_of(lengths), Strict.from_int(0)) }
 fn items(lengths: [Int]) -> List<Complex<Strict>> { reals(lengths).map(x => Complex(x, x)) }
 
 test "a transform is refused just if it's beyond the range, and otherwise never overflows" (

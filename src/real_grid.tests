@@ -7,50 +7,31 @@ import ./folding { Sides }
 import ./grid { Form }
 
 // No real signal has the noise as its spectrum, so the inverse has to find the nearest.
-fn is_accurate<T: Measured>(sides: Sides, form: Form, is_shared: Bool) -> Bool {
+fn is_accurate<T: Measured>(sides: Sides, form: Form, is_shared: Bool, kept: Kept) -> Bool {
   circle = Circle<T>.new()
   grid = RealGrid.new(
     Grid.new(sides, form, :from_real, is_shared, circle),
     Grid.new(sides, form, :to_real, is_shared, circle),
-    :half,
+    kept,
   )
 
   size = sides.rows * sides.columns
   n = if form is :line { size } else { sides.columns }
-  lengths = [size / n, n]
-  (signal, spectrum) = (real_noise<T>(size, 1), noise<T>(size / n * (n / 2 + 1), 2))
-  compact = plain_transform(lengths, as_complex(signal))
-    .chunks(n)
-    .list()
-    .flat_map(row => copy row[..=n / 2])
-  doubled = List.filled_by(size, at => {
+  (lengths, width) = ([size / n, n], if kept is :whole { n } else { n / 2 + 1 })
+  (signal, spectrum) = (real_noise<T>(size, 1), noise<T>(size / n * width, 2))
+  expected =
+    plain_transform(lengths, as_complex(signal)).chunks(n).list().flat_map(row => copy row[..width])
+
+  // An item counts twice if its mirror image isn't kept.
+  weighted = List.filled_by(size, at => {
     (row, k) = (at / n, at % n)
-    if 2 * k > n { return Exact.zero() }
-    exact(spectrum[row * (n / 2 + 1) + k])
-      .scaled(Precise.from_int(if 2 * k % n == 0 { 1 } else { 2 }))
+    if k >= width { return Exact.zero() }
+    exact(spectrum[row * width + k]).scaled(Precise.from_int(1 + Int((n - k) % n >= width)))
   })
 
-  nearest = as_complex(plain_inverse(lengths, doubled).map(z => z.re))
-  errors(grid.forward(signal, spectrum.size), compact).overall < 6.0 * T.unit_roundoff()
-    and errors(as_complex(grid.inverse(spectrum, size, size)), nearest).overall
-      < 6.0 * T.unit_roundoff()
-}
-
-// The inverse has to leave out the part of the noise that no real signal has.
-fn is_accurate_whole<T: Measured>(sides: Sides, form: Form, is_shared: Bool) -> Bool {
-  circle = Circle<T>.new()
-  grid = RealGrid.new(
-    Grid.new(sides, form, :from_real, is_shared, circle),
-    Grid.new(sides, form, :to_real, is_shared, circle),
-    :whole,
-  )
-
-  size = sides.rows * sides.columns
-  lengths = if form is :line { [1, size] } else { [Int(sides.rows), sides.columns] }
-  (signal, spectrum) = (real_noise<T>(size, 1), noise<T>(size, 2))
-  nearest = as_complex(plain_inverse(lengths, spectrum).map(z => z.re))
+  nearest = as_complex(plain_inverse(lengths, weighted).map(z => z.re))
   allowed = 6.0 * T.unit_roundoff()
-  errors(grid.forward(signal, size), plain_transform(lengths, as_complex(signal))).overall < allowed
+  errors(grid.forward(signal, spectrum.size), expected).overall < allowed
     and errors(as_complex(grid.inverse(spectrum, size, size)), nearest).overall < allowed
 }
 
@@ -63,8 +44,8 @@ test "a line or an image is transformed, however it falls into tiles" (
   is_shared: Bool,
 ) {
   // These are the fewest rows that each type's grid takes.
-  expect is_accurate<F64>(Sides { rows: rows + 6, columns }, form, is_shared)
-  expect is_accurate<F32>(Sides { rows: rows + 14, columns }, form, is_shared)
+  expect is_accurate<F64>(Sides { rows: rows + 6, columns }, form, is_shared, :half)
+  expect is_accurate<F32>(Sides { rows: rows + 14, columns }, form, is_shared, :half)
 }
 
 test "so is one whose whole spectrum is kept" (
@@ -73,15 +54,14 @@ test "so is one whose whole spectrum is kept" (
   form: Form,
   is_shared: Bool,
 ) {
-  expect is_accurate_whole<F64>(Sides { rows: rows + 6, columns }, form, is_shared)
-  expect is_accurate_whole<F32>(Sides { rows: rows + 14, columns }, form, is_shared)
+  expect is_accurate<F64>(Sides { rows: rows + 6, columns }, form, is_shared, :whole)
+  expect is_accurate<F32>(Sides { rows: rows + 14, columns }, form, is_shared, :whole)
 }
 
 test "so is one that's shared among threads" {
   set_time_limit(120s)
   sides = each(Sides { rows: 128, columns: 135 }, Sides { rows: 105, columns: 160 })
-  form = each(Form.all)
-  expect is_accurate<F64>(sides, form, true) and is_accurate_whole<F64>(sides, form, true)
+  expect is_accurate<F64>(sides, each(Form.all), true, each(Kept.all))
 }
 
 test "the frequencies that are their own mirror images are exactly real" {

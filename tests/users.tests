@@ -5,7 +5,7 @@ import fourier {
 }
 import tasks
 import ./samples { size_of }
-import ./signals { SmallShape, threaded_in_8 }
+import ./signals { threaded_in_8 }
 
 // A float that owns memory, as one of arbitrary precision would.
 data Boxed { value: Box<F64> }
@@ -89,36 +89,6 @@ test "a type that states no range is never refused for it" {
   expect spectrum.map(z => z.re.number()) == [4.0, 2.0]
   expect Plan<Boxed>.new([256, 256]) succeeds
   expect Plan<Boxed>.new(List.filled(48, 2)) succeeds
-}
-
-// This keeps only the largest whole number that a value was made from.
-data Largest { n: Int }
-
-Largest is Scalar {
-  fn unit_roundoff() -> F64 { 1.0 / 2048.0 }
-  fn from_int(n: Int) -> Largest { Largest { n: n.abs() } }
-  fn plus(self, other: Largest) -> Largest { Largest { n: max(@n, other.n) } }
-  fn minus(self, other: Largest) -> Largest { @plus(other) }
-  fn times(self, other: Largest) -> Largest { @plus(other) }
-  fn over(self, other: Largest) -> Largest { @plus(other) }
-  fn negated(self) -> Largest { self }
-  fn sin(self) -> Largest { self }
-  fn cos(self) -> Largest { self }
-}
-
-fn largest_whole_number(lengths: [Int]) -> Int {
-  (plan, real_plan) = (Plan<Largest>.new(lengths), RealPlan<Largest>.new(lengths))
-  samples = List.filled(plan.size(), Largest { n: 0 })
-  restored = plan.inverse(plan.forward(samples.map(x => Complex(x, x)))).map(z => z.re.plus(z.im))
-  (restored + real_plan.inverse(real_plan.forward(samples))).map(x => x.n).max() else never
-}
-
-test "a type needs no whole number over 10 times the number of items" (shape: SmallShape) {
-  expect largest_whole_number(shape.lengths()) <= 10 * size_of(shape.lengths())
-}
-
-test "a large prime can need nearly that, and a power of two needs 4 times" {
-  expect largest_whole_number([769]) == 7680 and largest_whole_number([4096]) == 4 * 4096
 }
 
 // A pass over the rows for each axis would take a billion steps, and run out of time.

@@ -5,7 +5,7 @@ set -eu
 
 folder=$(mktemp -d)
 trap 'rm -rf "$folder"' EXIT
-stet build bench/stated.stet -o "$folder/stated"
+stet build test/programs/stated.stet -o "$folder/stated"
 status=0
 
 for cores in 1 4; do

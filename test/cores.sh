@@ -4,7 +4,7 @@ set -eu
 
 folder=$(mktemp -d)
 trap 'rm -rf "$folder"' EXIT
-stet build bench/answers.stet -o "$folder/answers"
+stet build test/programs/answers.stet -o "$folder/answers"
 
 STET_CORES=1 "$folder/answers" > "$folder/expected"
 test -s "$folder/expected"

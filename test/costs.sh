@@ -1,28 +1,21 @@
 #!/bin/sh
-# Checks the costs in bench/stated.stet, and that a convolution costs little more than making it by
-# hand does. Other scripts run beside this one, so it compares processor time on one core. Memory is
-# compared on four.
+# Checks the costs in test/programs/stated.stet, and that a convolution costs little more than
+# making it by hand does. Other scripts run beside this one, so it compares processor time on one
+# core. Memory is compared on four.
 set -eu
 
 folder=$(mktemp -d)
 trap 'rm -rf "$folder"' EXIT
-stet build bench/by_hand.stet -o "$folder/by_hand"
-stet build bench/stated.stet -o "$folder/stated"
+stet build test/programs/by_hand.stet -o "$folder/by_hand"
+stet build test/programs/stated.stet -o "$folder/stated"
 status=0
 
 STET_CORES=1 "$folder/stated" || status=1
 
-# Takes a cost's name, its column, the number of cores, the limit in percent, and the convolution.
-compare() {
-  name=$1 column=$2 cores=$3 limit=$4
-  shift 4
-  call=$(STET_CORES=$cores "$folder/by_hand" call "$@")
-  hand=$(STET_CORES=$cores "$folder/by_hand" hand "$@")
-  percent=$((100 * $(echo "$call" | cut -d ' ' -f "$column") / $(echo "$hand" | cut -d ' ' -f "$column")))
-  echo "$*: $percent% of the $name by hand, with a limit of $limit%"
-  if [ "$percent" -gt "$limit" ]; then status=1; fi
-}
+turns=1
+. test/programs/compare.sh
 
+# Takes the limit on time and memory, and the convolution.
 check() {
   compare time 2 1 "$@"
   compare memory 3 4 "$@"

@@ -5,29 +5,13 @@ set -eu
 
 folder=$(mktemp -d)
 trap 'rm -rf "$folder"' EXIT
-stet build test/filters/main.stet -o "$folder/filters"
-stet build bench/by_hand.stet -o "$folder/by_hand"
+stet build test/programs/filters.stet -o "$folder/filters"
+stet build test/programs/by_hand.stet -o "$folder/by_hand"
 "$folder/filters"
 status=0
 
-# Takes a cost's name, its column, the number of cores, the limit in percent, and the filter. Other
-# scripts can slow either side by half, so each has up to three turns, and its best one counts.
-compare() {
-  name=$1 column=$2 cores=$3 limit=$4
-  shift 4
-  rm -f "$folder/call" "$folder/hand"
-  for _ in 1 2 3; do
-    for way in call hand; do
-      STET_CORES=$cores "$folder/by_hand" $way "$@" | cut -d ' ' -f "$column" >> "$folder/$way"
-    done
-
-    percent=$((100 * $(sort -n "$folder/call" | head -1) / $(sort -n "$folder/hand" | head -1)))
-    if [ "$percent" -le "$limit" ]; then break; fi
-  done
-
-  echo "$*: $percent% of the convolution's $name, with a limit of $limit%"
-  if [ "$percent" -gt "$limit" ]; then status=1; fi
-}
+turns=3  # Other scripts can slow either side by half.
+. test/programs/compare.sh
 
 # Takes the limit on time, and the filter.
 check() {

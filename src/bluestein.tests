@@ -12,11 +12,11 @@ fn largest_error(blocks: Size, length: Size, width: Size) -> F64 {
 
 // Lengths 5 and 8 are padded to exactly 2n - 1, and 9 would fit in 16 if one too few were asked
 // for.
-test "it gives the direct sum at any length" {
+test "Bluestein's algorithm gives the direct sum at any length" {
   expect largest_error(1, each(1, 2, 5, 8, 9, 67, 97, 127), 1) < 1e-15
 }
 
-test "it transforms each line of an axis" {
+test "Bluestein's algorithm transforms each line of an axis" {
   expect largest_error(each(1, 3), 11, each(1, 2, 9)) < 1e-15
 }
 
@@ -32,7 +32,7 @@ test "the chirp's spectrum is nowhere above 7√n" {
 }
 
 // The plain transform is only fast on small factors, but the algorithm doesn't care about those.
-test "a long line is shared among threads, in both directions" {
+test "Bluestein's algorithm shares a long line among threads, in both directions" {
   set_time_limit(120s)
   length = each(4125, 4374, 6144)
   circle = Circle<F64>.new()

@@ -47,6 +47,6 @@ test "each channel is split off and joined again, whichever axes it's on" (
   expect goes_to_its_place(lengths.map(length => Int(length)), kernel)
 }
 
-test "so it is if there are several jobs in each batch" {
+test "each channel goes to its place when there are several jobs in each batch" {
   expect goes_to_its_place([901, 79], [2, 1]) and goes_to_its_place([79, 901], [1, 2])
 }

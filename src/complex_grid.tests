@@ -34,7 +34,7 @@ test "a grid can be shared though its sheet would fit in the cache" {
   expect is_accurate<F64>(Sides { rows: 1, columns: 33 }, :image, true)
 }
 
-test "so can a larger one, with short strips at its ends" {
+test "a large grid can be shared, with short strips at its ends" {
   set_time_limit(120s)
   sides = each(Sides { rows: 100, columns: 77 }, Sides { rows: 26, columns: 275 })
   expect is_accurate<F64>(sides, each(Form.all), true)

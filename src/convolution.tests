@@ -16,7 +16,7 @@ test "a circular convolution with an impulse is a rotation" {
   expect rounded(plan.apply([1.0, 2.0, 3.0], [0.0, 1.0, 0.0])) == [3.0, 1.0, 2.0]
 }
 
-test "so it is with a last axis of 1" {
+test "a circular convolution with a last axis of 1 wraps around" {
   plan = RealConvolution<F64>.circular([4, 1])
   expect plan.output_lengths() == [4, 1]
   expect rounded(plan.apply([1.0, 2.0, 3.0, 4.0], [1.0, 10.0, 0.0, 0.0]))
@@ -129,7 +129,7 @@ test "a linear convolution keeps its bound" (a: Long, b: Long, kinds: (Signal, S
   expect Problem { signal: [a], kernel: [b] }.is_always_solved(kinds.0, kinds.1, seed)
 }
 
-test "so does one of two axes, whichever input is larger" (
+test "a linear convolution of two axes keeps its bound, whichever input is larger" (
   a: (Short, Short),
   kinds: (Signal, Signal),
 ) {
@@ -137,12 +137,16 @@ test "so does one of two axes, whichever input is larger" (
   expect problem.is_solved<F64>(kinds.0, kinds.1, 1)
 }
 
-test "so does one of three axes" (a: (Tiny, Short, Tiny), b: (Tiny, Tiny, Short), seed: u16) {
+test "a linear convolution of three axes keeps its bound" (
+  a: (Tiny, Short, Tiny),
+  b: (Tiny, Tiny, Short),
+  seed: u16,
+) {
   problem = Problem { signal: [a.0, a.1, a.2], kernel: [b.0, b.1, b.2] }
   expect problem.is_solved<F64>(:noise, :noise, seed)
 }
 
-test "so does one of several channels, in patches or padded, whichever input is larger" {
+test "convolved channels keep their bound, in patches or padded, whichever input is larger" {
   set_time_limit(120s)
   problem = each(
     Problem { signal: [150, 2], kernel: [4, 1] },
@@ -175,14 +179,14 @@ test "a circular convolution wraps a prime length on any axis" {
   expect circular([2, 71]).is_solved<F64>(:noise, :noise, 1)
 }
 
-test "so does one of three axes, by Bluestein's algorithm" {
+test "a circular convolution of three axes does a prime length by Bluestein's algorithm" {
   set_time_limit(120s)
   lengths: List<Int> = each([67, 2, 2], [2, 71, 3], [2, 2, 67])
   kind = each(Signal.noise, :impulse, :chirp)
   expect circular(lengths).is_always_solved(kind, kind, 1)
 }
 
-test "the bound is the one in ERRORS.md" {
+test "a padded convolution's bound is the one in ERRORS.md" {
   u = F64.unit_roundoff()
   expect (Convolution<F64>.circular([4]).error_bound() / u).is_near(3.0 * 17.0 + 4.0, 1e-6)
   expect (RealConvolution<F64>.circular([8]).error_bound() / u).is_near(3.0 * 78.0 + 4.0, 1e-6)
@@ -193,7 +197,7 @@ test "the bound is the one in ERRORS.md" {
   )
 }
 
-test "so is the bound for a stack with a prime axis" {
+test "the bound for a stack with a prime axis is the one in ERRORS.md" {
   // src/bounds.tests has the figures for 127. The other two axes and the scaling add 28.
   (u, transforms) = (F64.unit_roundoff(), 2.0 * (2195.33 + 28.0) + 2791.29 + 28.0)
   expect (Convolution<F64>.circular([127, 2, 2]).error_bound() / u).is_near(transforms + 4.0, 0.1)
@@ -203,7 +207,7 @@ test "so is the bound for a stack with a prime axis" {
   )
 }
 
-test "so is the bound for patches" {
+test "a convolution in patches has the bound in ERRORS.md" {
   plan = RealConvolution<F64>.linear([14, 14], [3, 3])
   expect plan.convolver.method is :patches(patches)
     and patches.grid.rows() == 8
@@ -225,7 +229,7 @@ test "data that doesn't fit is refused, even if the padding has room for it" {
   }
 }
 
-test "it's refused by a plan that cuts its signal into patches too" {
+test "a convolution in patches refuses data that doesn't fit" {
   plan = RealConvolution<F64>.linear([900], [5])
   expect plan.convolver.method is :patches(_)
   (a, b, expected, found) = each((901, 5, 900, 901), (900, 4, 5, 4), (5, 900, 900, 5))

@@ -27,16 +27,16 @@ test "a tall kernel of one column has an image's patches, whose rows take in the
   expect image_of([4096, 4096], [1001, 1]) == [4096, 4096]
 }
 
-test "so it does in each image of a stack" {
+test "a tall kernel of one column has patches in each image of a stack" {
   (signal, kernel) = ([3, 2048, 100, 3], [1, 701, 1, 1])
   expect image_of(signal, kernel) == [2048, 300] and count(signal, kernel) == 3
 }
 
-test "it has them if the image is two columns short of filling the lanes" {
+test "one column has patches if the image is two columns short of filling the lanes" {
   expect count([500_000, 6], [101, 1]) is none and count([500_000, 5], [101, 1]) == 5
 }
 
-test "it has lines if they're quicker, a patch would need too much memory, or a row is too long" {
+test "one column has lines if they're quicker, a patch is too large, or a row is too long" {
   expect count([32_000, 500], [6001, 1]) == 500 and count([32_000, 512], [6001, 1]) is none
   expect count([100_000, 64], [50_000, 1]) == 64
   expect count([64, 1 << 20, 1 << 20], [3, 1, 1]) == 1 << 40

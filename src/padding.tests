@@ -4,14 +4,14 @@ test "a linear convolution is padded to hold all of it" {
   expect padding.max_terms() == 1
 }
 
-test "a circular one is only padded along axes with a large prime factor" {
+test "a circular convolution is only padded along axes with a large prime factor" {
   padding = Padding.circular([67, 1, 2 * 71])
   expect padding.output.lengths == [67, 1, 142] and padding.padded.lengths == [144, 1, 288]
   expect padding.max_terms() == 4
   expect Padding.circular([67, 14]).padded.lengths == [144, 14]
 }
 
-test "it isn't padded at all if three axes are longer than 1" {
+test "a circular convolution isn't padded at all if three axes are longer than 1" {
   padding = Padding.circular([67, 14, 2 * 71])
   expect padding.padded.lengths == [67, 14, 142] and padding.max_terms() == 1
 }

@@ -42,7 +42,11 @@ test "the patches of a line join up" (signal: Samples, kernel: Taps, is_shared: 
   expect is_accurate<F64>(patching) and is_accurate<F32>(patching)
 }
 
-test "so do those of an image" (signal: (Pixels, Pixels), kernel: (Few, Few), is_shared: Bool) {
+test "the patches of an image join up" (
+  signal: (Pixels, Pixels),
+  kernel: (Few, Few),
+  is_shared: Bool,
+) {
   patching = image(sides(signal.0, signal.1), sides(kernel.0, kernel.1), sides(16, 32), is_shared)
   expect is_accurate<F64>(patching) and is_accurate<F32>(patching)
 }
@@ -81,7 +85,7 @@ test "a filter's patches extend a line" (
   expect filters_accurately<F32>(patching, edges, anchors)
 }
 
-test "and an image" (
+test "a filter's patches extend an image" (
   signal: (Pixels, Pixels),
   kernel: (Few, Few),
   edges: [Edge; 2],

@@ -28,11 +28,11 @@ test "every short length gives the direct sum, and comes back" {
   for length in 1..=72 { expect is_accurate([length]) }
 }
 
-test "so do longer ones, with small factors, large ones or both" {
+test "longer lengths give the direct sum and come back, with small factors, large ones or both" {
   expect is_accurate([each(121, 128, 2 * 67, 210, 251, 256, 6 * 67)])
 }
 
-test "so do arrays of several axes" {
+test "arrays of several axes give the direct sum, and come back" {
   expect is_accurate([each(1, 2, 9), each(1, 5, 16)])
   expect is_accurate([3, 4, 5]) and is_accurate([2, 1, 3, 2, 2])
 }

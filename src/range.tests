@@ -24,7 +24,7 @@ test "half precision inverts a spectrum that's within its range" {
   expect inverts_steady(Plan<Half>.new([64, 64]), 0.25)
 }
 
-test "it's refused a plan for over 6,550 items, before any of that is made" {
+test "half precision is refused a plan for over 6,550 items, before any of that is made" {
   expect Plan<Half>.new([6550]) succeeds
   expect RealPlan<Half>.new([6550]) succeeds
   lengths: List<Int> = each([6551], [6552], [256, 256], [2_147_483_647])
@@ -34,7 +34,7 @@ test "it's refused a plan for over 6,550 items, before any of that is made" {
   expect RealConvolution<Half>.circular(lengths) fails :beyond_range
 }
 
-test "the other reasons for a refusal come first" {
+test "the other reasons for a refusal come before the range" {
   expect Plan<Half>.new([256, 256, 0]) fails :empty_axis(2)
   expect RealPlan<Half>.new([1 << 25, 1 << 25]) fails :too_large
   expect RealConvolution<Half>.linear([256, 256], [256]) fails :different_axes
@@ -119,7 +119,9 @@ test "a transform is refused just if it's beyond the range, and otherwise never 
   }
 }
 
-test "so is a circular convolution" (shape: SmallShape) {
+test "a circular convolution is refused just if it's beyond the range, and never overflows" (
+  shape: SmallShape,
+) {
   lengths = shape.lengths()
   if 10 * Convolution<F32>.circular(lengths).transform_size() > strict_limit {
     expect Convolution<Strict>.circular(lengths) fails :beyond_range
@@ -130,7 +132,11 @@ test "so is a circular convolution" (shape: SmallShape) {
   }
 }
 
-test "so is a linear one" (shape: SmallShape, stretch: Short, taps: [Tiny; 3]) {
+test "a linear convolution is only refused if it's beyond the range, and never overflows" (
+  shape: SmallShape,
+  stretch: Short,
+  taps: [Tiny; 3],
+) {
   var signal = shape.lengths()
   signal[0] *= stretch
   kernel = List.filled_by(signal.size, axis => Int(taps[axis]))
@@ -151,7 +157,12 @@ test "so is a linear one" (shape: SmallShape, stretch: Short, taps: [Tiny; 3]) {
   expect plan.apply(reals(signal), reals(kernel)) succeeds
 }
 
-test "so is a filter" (shape: SmallShape, stretch: Short, taps: [Short; 3], edge: Edge) {
+test "a filter is only refused if it's beyond the range, and never overflows" (
+  shape: SmallShape,
+  stretch: Short,
+  taps: [Short; 3],
+  edge: Edge,
+) {
   var signal = shape.lengths()
   signal[0] *= stretch
   kernel = List.filled_by(signal.size, axis => Int(taps[axis]))

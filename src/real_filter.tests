@@ -200,12 +200,16 @@ test "a line's filter keeps its bound" (
   expect problem.is_always_solved(kinds, seed)
 }
 
-test "so does an image's" (a: (Short, Short), b: (Short, Short), choices: [Choice; 2]) {
+test "an image's filter keeps its bound" (
+  a: (Short, Short),
+  b: (Short, Short),
+  choices: [Choice; 2],
+) {
   problem = Problem { signal: [a.0, a.1], kernel: [b.0, b.1], choices: choices.list() }
   expect problem.is_solved<F64>(noises, 1)
 }
 
-test "so does one of four axes" (a: [Tiny; 4], b: [Tiny; 4], choices: [Choice; 4]) {
+test "a filter of four axes keeps its bound" (a: [Tiny; 4], b: [Tiny; 4], choices: [Choice; 4]) {
   problem = Problem {
     signal: a.map(n => Int(n)),
     kernel: b.map(n => Int(n)),
@@ -215,7 +219,9 @@ test "so does one of four axes" (a: [Tiny; 4], b: [Tiny; 4], choices: [Choice; 4
   expect problem.is_solved<F64>(noises, 1)
 }
 
-test "so do channels, in patches or padded, whichever input is larger" (choices: [Choice; 3]) {
+test "filtered channels keep their bound, in patches or padded, whichever input is larger" (
+  choices: [Choice; 3],
+) {
   set_time_limit(120s)
   shapes: List<(List<Int>, List<Int>)> = [
     ([150, 2], [4, 1]),
@@ -235,7 +241,7 @@ test "so do channels, in patches or padded, whichever input is larger" (choices:
   }
 }
 
-test "so does a kernel of one column, whose patches take the later axes as one" (
+test "a filter of one column keeps its bound when its patches take the later axes as one" (
   choices: [Choice; 3],
 ) {
   problem = Problem { signal: [20, 5, 3], kernel: [4, 1, 1], choices: choices.list() }
@@ -316,7 +322,7 @@ test "channels have the bound of one of them, and a filter for several refuses j
   expect filter.apply(List.filled(600, 1.0)) fails WrongSize { expected: 3600, found: 600 }
 }
 
-test "the bound is the one in ERRORS.md" {
+test "a padded filter's bound is the one in ERRORS.md" {
   linear = RealConvolution<F64>.linear([6, 5, 4], [5, 5, 2]).error_bound()
   edges: List<Edge> = [each(Edge.zero, :nearest), :mirror, :wrap]
   filter = RealFilter<F64>.new([6, 5, 4], [5, 5, 2], List.filled(50, 1.0), edges)
@@ -325,7 +331,7 @@ test "the bound is the one in ERRORS.md" {
 }
 
 // The radices are as in src/convolution.tests, and mirroring makes 4 copies of an item.
-test "so is the bound for patches, whether they're in pairs or not" {
+test "a filter in patches has the bound in ERRORS.md, whether they're in pairs or not" {
   (rows, layers) = each((14, 2.0), (6, 1.0))
   filter = RealFilter<F64>.new([rows, 14], [3, 3], List.filled(9, 1.0), [:mirror, :mirror])
   expect filter.convolver.method is :patches(patches)
@@ -349,7 +355,7 @@ test "a NaN or an infinity spoils at least what the direct sum would" {
   }
 }
 
-test "so does one in a part of the kernel that only meets zeros" {
+test "a NaN in the kernel spoils every item, even if it only meets zeros" {
   taps = each(9, 900)
   kernel = [F64.nan()].list() + List.filled(taps - 1, 1.0)
   expect RealFilter<F64>.new([2], [taps], kernel, [:zero]).apply([1, 2]).all(x => x.is_nan())
@@ -379,7 +385,7 @@ test "edge rules, an anchor or data that don't fit are refused" {
     .apply(List.filled(items, 1.0)) fails WrongSize { expected: 4, found: items }
 }
 
-test "so are the shapes that a linear convolution refuses" {
+test "a filter is refused the shapes that a linear convolution is" {
   expect RealFilter<F64>.new([4, 4], [3], [1, 2, 3], [:zero, :zero]) fails :different_axes
   expect RealFilter<F64>.new([0], [3], [1, 2, 3], [:zero]) fails :empty_axis(0)
   expect RealFilter<F64>.new([], [], [], []) fails :no_axes

@@ -37,7 +37,7 @@ fn is_accurate<T: Measured>(sides: Sides, form: Form, is_shared: Bool, kept: Kep
 
 type Side = Int where 1 <= it <= 50
 
-test "a line or an image is transformed, however it falls into tiles" (
+test "a real grid transforms a line or an image, however it falls into tiles" (
   rows: Side,
   columns: Side,
   form: Form,
@@ -48,7 +48,7 @@ test "a line or an image is transformed, however it falls into tiles" (
   expect is_accurate<F32>(Sides { rows: rows + 14, columns }, form, is_shared, :half)
 }
 
-test "so is one whose whole spectrum is kept" (
+test "a real grid that keeps the whole spectrum is accurate, however it falls into tiles" (
   rows: Side,
   columns: Side,
   form: Form,
@@ -58,7 +58,7 @@ test "so is one whose whole spectrum is kept" (
   expect is_accurate<F32>(Sides { rows: rows + 14, columns }, form, is_shared, :whole)
 }
 
-test "so is one that's shared among threads" {
+test "a real grid is accurate when it's shared among threads" {
   set_time_limit(120s)
   sides = each(Sides { rows: 128, columns: 135 }, Sides { rows: 105, columns: 160 })
   expect is_accurate<F64>(sides, each(Form.all), true, each(Kept.all))

@@ -78,18 +78,20 @@ test "every short length gives the direct sums" {
   for length in 1..=70 { expect is_accurate([length]) }
 }
 
-test "so do longer ones" { expect is_accurate([each(127, 128, 2 * 67, 3 * 67, 4 * 67)]) }
+test "longer real lines give the direct sums" {
+  expect is_accurate([each(127, 128, 2 * 67, 3 * 67, 4 * 67)])
+}
 
-test "so do images whose rows don't fill the lanes" {
+test "real images whose rows don't fill the lanes give the direct sums" {
   expect is_accurate([each(4, 9, 18), each(4, 7, 17)])
 }
 
-test "so do arrays of several axes, odd and even" {
+test "real arrays of several axes give the direct sums, odd and even" {
   expect is_accurate([each(1, 2, 5), each(1, 2, 3, 8)])
   expect is_accurate([3, 4, each(5, 6)]) and is_accurate([67, 2])
 }
 
-test "so do any of those with a last axis of 1" (shape: SmallShape, ones: Tiny) {
+test "any real array with a last axis of 1 gives the direct sums" (shape: SmallShape, ones: Tiny) {
   expect is_accurate(shape.lengths() + List.filled(ones, 1))
 }
 
@@ -126,7 +128,7 @@ test "a user's floats keep the stated bound" (shape: SmallShape, kind: Signal, s
 
 expect RealPlan<F64>.new([8]).roundings() == Roundings(2.0 * (17.0 + 22.0))
 
-test "a grid's bound has the same 22 added, and is doubled too" {
+test "a real grid's bound has 22 added, and is doubled" {
   plan = RealPlan<F64>.new([16, 8])
   expect plan.method is :grid(_) and plan.roundings() == Roundings(2.0 * (26.0 + 25.0 + 4.0 + 22.0))
 }

@@ -25,7 +25,7 @@ fn Threaded.are_all_shared<T: Scalar>(self) -> Bool {
     and patches.grid.is_shared
 }
 
-test "these sizes get the methods that they're meant to test" {
+test "the threaded sizes get the methods that they're meant to test" {
   set_time_limit(120s)
   expect threaded_in_8.are_all_shared<F64>() and threaded_in_16.are_all_shared<Coarse>()
 }
@@ -48,7 +48,7 @@ test "a type whose errors all lean one way keeps the stated bound" {
   expect errors(plan.inverse(signal), expected).overall <= plan.error_bound().per_item < 0.01
 }
 
-test "so do its real forms" {
+test "threaded real transforms keep their bound in a type whose errors all lean one way" {
   set_time_limit(120s)
   lengths = each([threaded_in_16.line].list(), copy threaded_in_16.image)
   plan = RealPlan<Coarse>.new(lengths)
@@ -60,7 +60,7 @@ test "so do its real forms" {
     .are_within(plan.error_bound(), 2.0)
 }
 
-test "so do its patches" {
+test "shared patches keep their bound in a type whose errors all lean one way" {
   set_time_limit(120s)
   taps = threaded_in_16.taps
   plan = RealConvolution<Coarse>.linear([taps], [taps])

@@ -41,7 +41,7 @@ test "no length plans more than 12.5 n log n of work" (a: TimedLength, b: Tiny) 
   }
 }
 
-test "nor do the most awkward lengths" {
+test "the most awkward lengths plan at most 12.5 n log n of work" {
   size = each(61, 67, 97, 257, 61 * 61, 61 * 67, 67 * 67, 2 * 4099, 65_537)
   expect F64(work(Plan<F32>.new([size]))) <= 12.5 * F64(size) * F64(size).log2()
 }
@@ -57,14 +57,19 @@ fn real_work(plan: RealPlan<F32>) -> Int {
   }
 }
 
-test "a real plan keeps to the same limit" (a: TimedLength, b: Tiny, c: TimedSide, d: TimedSide) {
+test "a real plan does at most 12.5 n log n of work" (
+  a: TimedLength,
+  b: Tiny,
+  c: TimedSide,
+  d: TimedSide,
+) {
   shapes: List<List<Int>> = [[a], [a, b], [b, a], [c, d]]
   for lengths in shapes {
     expect F64(real_work(RealPlan<F32>.new(lengths))) <= 12.5 * n_log_n(lengths)
   }
 }
 
-test "so does one of an awkward length" {
+test "a real plan of an awkward length does at most 12.5 n log n of work" {
   size = each(61, 67, 2 * 67, 61 * 61, 61 * 67, 4099, 2 * 4099, 65_537)
   expect F64(real_work(RealPlan<F32>.new([size]))) <= 12.5 * n_log_n([size])
 }
@@ -141,11 +146,16 @@ test "no convolution of lines plans more than n log n of work, times a constant"
   expect is_linear_quick([a], [b]) and is_circular_quick([a])
 }
 
-test "nor does one of images" (a: TimedSide, b: TimedSide, c: TimedSide, d: TimedSide) {
+test "no convolution of images plans more than n log n of work, times a constant" (
+  a: TimedSide,
+  b: TimedSide,
+  c: TimedSide,
+  d: TimedSide,
+) {
   expect is_linear_quick([a, b], [c, d]) and is_circular_quick([a, b])
 }
 
-test "nor do the most awkward convolutions" {
+test "the most awkward convolutions plan n log n of work, times a constant" {
   expect is_circular_quick([each(1, 61, 67, 97), each(61, 67, 97, 61 * 61)])
   expect is_linear_quick([54, 3], [14, 15]) and is_linear_quick([55, 2], [7, 16])
   for kernel in [1, 2, 18, 34, 65] {
@@ -155,7 +165,7 @@ test "nor do the most awkward convolutions" {
 
 type StackSide = Int where 2 <= it <= 150
 
-test "a circular one of more axes plans just three transforms of its own shape" (
+test "a circular convolution of three or more axes plans just three transforms of its own shape" (
   sides: [StackSide; 6],
 ) {
   lengths = sides.map(side => Int(side))
@@ -248,7 +258,11 @@ test "a line's filter plans n log n work, and keeps near its convolution's work 
 
 type FilterSide = Int where 1 <= it <= 200
 
-test "so does an image's, or a stack's" (sides: [FilterSide; 4], a: Tiny, b: Tiny) {
+test "a filter of an image or a stack keeps near its convolution's work and bound" (
+  sides: [FilterSide; 4],
+  a: Tiny,
+  b: Tiny,
+) {
   set_time_limit(120s)
   (signal, kernel) = ([Int(sides[0]), sides[1]].list(), [Int(sides[2]), sides[3]].list())
   expect filter_keeps_up(signal, kernel) and filter_keeps_up(kernel, signal)
@@ -256,11 +270,11 @@ test "so does an image's, or a stack's" (sides: [FilterSide; 4], a: Tiny, b: Tin
   expect filter_keeps_up([a, signal[0], 3], [b, 2, kernel[0]])
 }
 
-test "so does one of a short image, which could be cut into many thin bands" {
+test "a filter keeps near its convolution on a short image, which could have many thin bands" {
   expect filter_keeps_up([16, each(33, 50, 200)], [16, each(1, 2, 9)])
 }
 
-test "so does one whose kernel is far longer than its signal" {
+test "a filter whose kernel is far longer than its signal keeps its limits on work and bound" {
   set_time_limit(120s)
   expect filter_keeps_up([each(1, 3, 150)], [each(2789, 13_592, 165_454)])
   expect filter_keeps_up([9, 13], [28, 6760]) and filter_keeps_up([291, 1], [1, 668])

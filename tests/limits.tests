@@ -17,27 +17,25 @@ test "an axis over 2^31 is refused" {
   expect RealConvolution<F64>.circular(lengths) fails :too_large
 }
 
-test "so it is in a linear convolution" {
+test "an axis over 2^31 is refused in a linear convolution" {
   (signal, kernel) = ([8_589_934_592, 8], [8_589_934_592, 1])
   expect RealConvolution<Half>.linear(signal, kernel) fails :too_large
   expect RealConvolution<F64>.linear(signal, kernel) fails :too_large
   expect Convolution<F64>.linear(signal, kernel) fails :too_large
 }
 
-test "so it is in that one's output" {
+test "an axis over 2^31 is refused in a linear convolution's output" {
   expect RealConvolution<F64>.linear([2_147_483_548], [101]).output_lengths() == [2_147_483_648]
   expect RealConvolution<F64>.linear([2_147_483_549], [101]) fails :too_large
   expect Convolution<F64>.linear([2_147_483_549], [101]) fails :too_large
 }
 
-test "that reason comes before the float type's range" {
+test "an axis over 2^31 is reported before the float type's range" {
   expect Plan<Half>.new([2_147_483_649]) fails :too_large
   expect RealPlan<Half>.new([2_147_483_649]) fails :too_large
 }
 
-test "a shape may still have more items than that" {
-  expect Plan<F64>.new([65_536, 65_536]) succeeds
-}
+test "a shape may have more than 2^31 items" { expect Plan<F64>.new([65_536, 65_536]) succeeds }
 
 // The plan would take over 64 GB, so this only asks about its patch.
 test "a grid can count the tiles of a patch that's wider than any axis" {

@@ -144,7 +144,7 @@ test "a transform keeps its bound at either end of the limits" (
   expect transform.is_right<Flushed>(shape.lengths(), kind, end)
 }
 
-test "so does one that's as large as half precision allows" {
+test "the largest transforms in half precision keep their bound at either end of the limits" {
   set_time_limit(120s)
   lengths: List<Int> = each([6480], [80, 81], [18, 18, 20], [2593], [6480, 1])
   expect each(Transform.all).is_right<Half>(lengths, each(Signal.steady, :impulse), each(End.all))
@@ -214,7 +214,11 @@ fn are_near<T: Measured>(found: [Complex<T>], expected: [Exact], most: F64) -> B
     and List.filled_by(found.size, at => distance(found[at], expected[at])).all(gap => gap <= most)
 }
 
-test "so does a circular convolution" (shape: SmallShape, inputs: Inputs, is_real: Bool) {
+test "a circular convolution keeps its bound at either end of the limits" (
+  shape: SmallShape,
+  inputs: Inputs,
+  is_real: Bool,
+) {
   expect inputs.are_convolved<Half>(shape.lengths(), none, is_real)
   expect inputs.are_convolved<F32>(shape.lengths(), none, is_real)
   expect inputs.are_convolved<Flushed>(shape.lengths(), none, is_real)
@@ -229,7 +233,11 @@ table Method  | lengths: List<Int> | taps: List<Int> {
   stack       | [4, 5, 6]          | [2, 3, 2]
 }
 
-test "so does a linear one" (method: Method, inputs: Inputs, is_real: Bool) {
+test "a linear convolution keeps its bound at either end of the limits" (
+  method: Method,
+  inputs: Inputs,
+  is_real: Bool,
+) {
   expect inputs.are_convolved<Half>(method.lengths, method.taps[..], is_real)
   expect inputs.are_convolved<F32>(method.lengths, method.taps[..], is_real)
   expect inputs.are_convolved<Flushed>(method.lengths, method.taps[..], is_real)
@@ -253,7 +261,7 @@ fn Inputs.are_filtered<T: Ranged>(self, lengths: [Int], taps: [Int], edge: Edge)
   are_near(as_complex(filter.apply(real_parts(signal))), as_complex(expected), most)
 }
 
-test "so does a filter, whose signal counts as it's extended" (
+test "a filter keeps its bound at either end of the limits on its extended signal" (
   method: Method,
   inputs: Inputs,
   edge: Edge,
@@ -263,7 +271,7 @@ test "so does a filter, whose signal counts as it's extended" (
   expect inputs.are_filtered<Flushed>(method.lengths, method.taps, edge)
 }
 
-test "so do those whose transforms are about as large as half precision allows" {
+test "the largest convolutions and filters in half precision are right at the ends of the limits" {
   set_time_limit(120s)
   shapes: (List<Int>, List<Int>) =
     each(([20_000], [5]), ([120, 120], [3, 3]), ([16, 16, 16], [3, 2, 3]))
@@ -297,7 +305,7 @@ test "the limits leave room for ordinary images in half precision" {
   expect limits.least <= 64.0 and limits.least_product <= 4096.0 <= limits.most
 }
 
-test "an average of ones gives ones there, under fill" {
+test "an average of ones gives ones in half precision, under fill" {
   (ones, mean) = (List.filled(24 * 24, Half(1.0)), List.filled(9, Half(1.0 / 9.0)))
   filter = RealFilter<Half>.new([24, 24], [3, 3], mean, [:fill, :fill], level: Half(1.0))
   expect filter.apply(ones).all(x => x.value.is_near(1.0, 0.01))

@@ -44,7 +44,7 @@ fn unboxed(items: [Complex<Boxed>]) -> List<Complex<F64>> {
   items.map(z => Complex(z.re.number(), z.im.number()))
 }
 
-test "so it does on several threads, and with half of a chirp's spectrum kept" {
+test "a float that owns memory matches F64 on several threads, and with half a chirp's spectrum" {
   set_time_limit(120s)
   lengths =
     each([threaded_in_8.line].list(), copy threaded_in_8.image, [threaded_in_8.prime].list())
@@ -54,7 +54,7 @@ test "so it does on several threads, and with half of a chirp's spectrum kept" {
   expect unboxed(spectrum) == plan.forward(signal)
 }
 
-test "so it does in large real transforms" {
+test "a float that owns memory matches F64 in large real transforms" {
   set_time_limit(120s)
   lengths = each([threaded_in_8.line].list(), copy threaded_in_8.image)
   (plan, boxed_plan) = (RealPlan<F64>.new(lengths), RealPlan<Boxed>.new(lengths))
@@ -64,7 +64,7 @@ test "so it does in large real transforms" {
   expect boxed_plan.inverse(spectrum).map(x => x.number()) == plan.inverse(unboxed(spectrum))
 }
 
-test "so it does in patches, shared or not" {
+test "a float that owns memory matches F64 in patches, shared or not" {
   set_time_limit(120s)
   (size, taps) = (threaded_in_8.taps, each(20, threaded_in_8.taps))
   (signal, kernel) = (wave(size, 1), wave(taps, 2))
@@ -74,7 +74,7 @@ test "so it does in patches, shared or not" {
     == RealConvolution<F64>.linear([size], [taps]).apply(signal, kernel)
 }
 
-test "so it does in a filter, in patches, by channels or padded" {
+test "a float that owns memory matches F64 in a filter, in patches, by channels or padded" {
   shapes: (List<Int>, List<Int>) = each(([300], [20]), ([150, 2], [9, 1]), ([4, 5, 6], [2, 3, 7]))
   (signal, kernel) = (wave(size_of(shapes.0), 1), wave(size_of(shapes.1), 2))
   edges = List.filled(shapes.0.size, each(Edge.mirror, :fill))
@@ -99,7 +99,7 @@ test "a real plan isn't slowed by axes of length 1" {
   expect plan.forward(List.filled(plan.size(), 1.0))[0] == Complex(16_384.0, 0.0)
 }
 
-test "nor is a convolution" {
+test "a convolution isn't slowed by axes of length 1" {
   ones = List.filled(16_384, Complex(1.0, 0.0))
   output = Convolution<F64>.circular(column_of_many_axes()).apply(ones, ones)
   expect output == ones.map(z => z.scaled(16_384.0))
@@ -114,7 +114,7 @@ test "several tasks can use one plan at once" {
   })
 }
 
-test "or one filter, or a copy of it" {
+test "several tasks can use one filter at once, or copies of it" {
   filter = RealFilter<F64>.new([300], [9], wave(9, 2), [each(Edge.wrap, :fill)], level: 0.7)
   (steps, copies) = ([1, 2, 3], List.filled(2, filter))
   expected = steps.map(step => filter.apply(wave(300, step)))
@@ -130,7 +130,7 @@ test "a NaN or an infinity spoils the result, and isn't hidden" {
   expect spectrum.all(z => not z.magnitude_squared().is_finite())
 }
 
-test "in a linear convolution, it spoils at least what the direct sum would" {
+test "a NaN or an infinity spoils at least what a linear convolution's direct sum would" {
   var signal = wave(3000, 1)
   at = each(0, 1234, 2999)
   signal[at] = each(F64.nan(), F64.infinity())

@@ -32,7 +32,7 @@ test "no float type could break a transform's bound" {
   expect inverse_share(lengths, each(Signal.tone, :chirp)) <= 1.0
 }
 
-test "one could come within half of it, so these tests would notice a bound that was halved" {
+test "some float type could use over half of a transform's bound, so halving it would show" {
   expect 0.5 < inverse_share([each(64, 256)], :tone) <= 1.0
 }
 
@@ -63,7 +63,7 @@ test "no float type could break a circular convolution's bound" {
 }
 
 // The first is padded, and the others are made in patches.
-test "nor a real linear one's" {
+test "no float type could break a real linear convolution's bound" {
   set_time_limit(120s)
   shapes: (List<Int>, List<Int>) = each(([17], [16]), ([100], [30]), ([14, 14], [3, 3]))
   plan = RealConvolution<Traced>.linear(shapes.0, shapes.1)
@@ -75,7 +75,7 @@ test "nor a real linear one's" {
 
 // The first is padded, the second has a pair of patches, and the others have a lone one. An impulse
 // at an end is the item that's copied the most.
-test "nor a filter's" {
+test "no float type could break a filter's bound" {
   set_time_limit(120s)
   shapes: (List<Int>, List<Int>) = each(([17], [16]), ([120], [9]), ([2], [130]), ([3, 8], [6, 9]))
   (edge, size) = (each(Edge.nearest, :mirror), size_of(shapes.0))
@@ -87,7 +87,7 @@ test "nor a filter's" {
 }
 
 // With a silent signal, all of the error comes from the level.
-test "nor that of one with a level, which counts in the signal's norm" {
+test "no float type could break the bound of a filter whose level counts in the signal's norm" {
   set_time_limit(120s)
   shapes: (List<Int>, List<Int>) = each(([17], [16]), ([120], [9]), ([2], [130]), ([3, 8], [6, 9]))
   signal = samples(each(Signal.steady, :silence), size_of(shapes.0)).map(z => z.re)

@@ -16,15 +16,10 @@ None.
 10. Under fill on every axis, a signal that's flat at the level gives me a flat result, out to its corners.
 
 ## Other rules
-- Data is a flat list, so only its number of items is compared with the plan. A 3×2 array fits a plan for 2×3.
 - A real inverse accepts a spectrum that no real signal has, such as one with an imaginary part at frequency 0. It returns the real signal whose spectrum is nearest, since filtering leaves such parts through rounding alone.
-- A NaN or an infinity isn't refused. It spreads through the result. In a convolution that's made in patches, it spoils every item that it would in the direct sum, and some others around them, but may leave the rest. If it's only in a part of a spectrum that no real signal has, a real inverse may leave it out, depending on the shape.
-- In a filter, a NaN spoils every item that it would in the direct sum, and may spoil more. One in the kernel spoils them all, even where it only meets the zeros beyond an edge.
-- A level that's NaN or infinite isn't refused. It spoils every item whose sum reaches it, and may spoil more. If no sum reaches it, as when fill is only on axes where the kernel's length is 1, it has no effect.
+- A NaN or an infinity isn't refused, in data or as a level. It spoils every item that it would in the direct sum, and may spoil more, though patches may leave some of the rest. One in a filter's kernel spoils them all, even where it only meets the zeros beyond an edge. If it's only in a part of a spectrum that no real signal has, a real inverse may leave it out, depending on the shape.
+- A level has no effect at all if no item's sum reaches it, as when fill is only on axes where the kernel's length is 1.
 - If a filter could be refused for several reasons, it gives the first of these: its shapes, its number of edge rules, its anchor's number of axes, an anchor outside the kernel, the kernel's number of items, and the float type's range. An empty anchor has the wrong number of axes, and doesn't stand for the default.
-- Only a real linear convolution and a filter split their signal's channels.
-- Channels aren't always kept apart. The bound is relative to the whole signal's norm, and a NaN in one channel may spoil its neighbors.
 - A bound is infinite if the float type is too coarse for the shape to promise anything.
-- Patches are chosen for speed. If the quickest is beyond the float type's range, the one that does the least arithmetic is tried, and so are separate lines if the kernel is longer than 1 along just one axis. If those are beyond it too, the convolution or the filter is refused, even if a smaller patch would fit. A filter's patch has to hold its kernel, so a long kernel can be refused where its linear convolution isn't.
-- A convolution's or a filter's padded shape has to be within the limit of 2^48 items too, even if it's made in patches or by channels. A circular one of a line or an image pads each axis that has a prime factor over 61 to between 2 and 2.5 times its length.
-- Nothing limits memory. A complex transform and its plan need about as much again as the data, or up to about 5 times as much if a length has a large prime factor. A convolution of two large, thin images can need nearly 20 times its output's size.
+- If the quickest patch is beyond the float type's range, the one that does the least arithmetic is tried, and so are separate lines if the kernel is longer than 1 along just one axis. If those are beyond it too, the convolution or the filter is refused, even if a smaller patch would fit. A filter's patch has to hold its kernel, however long that is.
+- A convolution's or a filter's padded shape counts towards the limit of 2^48 items even if it's made in patches or by channels.

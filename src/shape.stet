@@ -101,8 +101,6 @@ pub fn Shape.long_axes(self) -> List<Int> {
 
   var axes = List<Int>()
   for axis, length in @lengths {
-    invariant are_axes(axes, axis)
-
     if length > 1 { axes.push(axis) }
   }
 

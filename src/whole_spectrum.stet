@@ -80,8 +80,8 @@ fn WholeSpectrum.invert_long_line(self, spectrum: [Complex<T>], scale: T) -> Lis
 
   (n, half) = (@size(), @half)
   var items = parallel.filled_by(n, k => {
-    opposite = if k == 0 { 0 } else { n - k }
-    averaged(spectrum[k].conjugate(), spectrum[opposite], opposite == k, half)
+    if k == 0 or 2 * k == n { return averaged_with_itself(spectrum[k]) }
+    averaged(spectrum[k].conjugate(), spectrum[n - k], false, half)
   })
 
   @inner.run(edit items, Direction<T>.forward())

@@ -1,7 +1,7 @@
 # Notes
 
 ## Open questions
-None.
+- Should slow/stated.sh allow a stack's real inverse README.md's 1.4 times a complex one, when its last axis is 1? It still allows only 1.25, since no test was to check less, so it fails on a few such stacks. They take about 1.4 to 1.55 times.
 
 ## Rules that must always hold
 1. A transform gives me what the direct sum would, within the stated error, for any shape and any float type.
